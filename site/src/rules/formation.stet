@@ -1,0 +1,125 @@
+// The coaches of a train in running order, and the things that can be done to them.
+import ./vehicle { Vehicle }
+
+pub const max_vehicles = 40
+
+// One vehicle in a train. A locomotive is a Coach that has no number.
+pub data Coach {
+  number: Int?,
+  vehicle: Vehicle,
+  unit: Int,
+  destination: Text,
+  is_turned: Bool = false,
+  is_locked: Bool = false,
+}
+
+pub fn Coach.turned(self) -> Coach { Coach { ..self, is_turned: not @is_turned } }
+
+// The places from `from` up to but not including `to`, where the front of the train is 0.
+pub data Span { from: Size, to: Size } where from < to
+
+pub fn Span.has(self, place: Int) -> Bool { @from <= place < @to }
+
+pub type End = front | rear
+
+pub type Refusal = repeated(number: Int) | too_long | nothing_left
+
+pub spec fn has_no_repeats(coaches: [Coach]) -> Bool {
+  every later in 0..coaches.size {
+    every earlier in 0..later {
+      coaches[later].number is none or coaches[earlier].number != coaches[later].number
+    }
+  }
+}
+
+// The front of the train comes first. Other modules can't write `coaches`, so whatever messages
+// arrive, no coach is ever in a train twice.
+pub type Formation { pub readonly coaches: List<Coach> } where 1 <= coaches.size <= max_vehicles
+  claim has_no_repeats(@coaches)
+
+pub fn Formation.new(coaches: [Coach]) -> Formation {
+  claim succeeds == (1 <= coaches.size <= max_vehicles and has_no_repeats(coaches))
+  claim if succeeds { result.coaches == coaches }
+
+  if coaches.is_empty() { fail Refusal.nothing_left }
+  if coaches.size > max_vehicles { fail Refusal.too_long }
+  for place, coach in coaches {
+    if coach.number is some(number) and coaches[..place].any(other => other.number == number) {
+      fail Refusal.repeated(number)
+    }
+  }
+
+  Formation { coaches }
+}
+
+pub fn Formation.whole(self) -> Span { Span { from: 0, to: @coaches.size } }
+
+// The coaches in the span change ends, and each of them faces the other way.
+pub fn Formation.reversed(self, span: Span) -> Formation {
+  proved require span.to <= @coaches.size
+  claim result.coaches.size == @coaches.size
+  claim every place, coach in @coaches {
+    if span.has(place) {
+      result.coaches[span.from + span.to - 1 - place]
+        == Coach { ..coach, is_turned: not coach.is_turned }
+    } else {
+      result.coaches[place] == coach
+    }
+  }
+
+  turned = @coaches[span.from..span.to].reversed().map(coach => coach.turned())
+  Formation { coaches: @coaches[..span.from] + turned + @coaches[span.to..] }
+}
+
+pub proof fn two_reversals_restore_the_original(formation: Formation, span: Span) {
+  require span.to <= formation.coaches.size
+
+  claim formation.reversed(span).reversed(span) == formation
+}
+
+pub fn Formation.without(self, span: Span) -> Formation {
+  proved require span.to <= @coaches.size
+  claim fails == (span.from == 0 and span.to == @coaches.size)
+  claim if succeeds {
+    result.coaches == @coaches[..span.from] + @coaches[span.to..]
+  }
+
+  if span == @whole() { fail Refusal.nothing_left }
+  Formation { coaches: @coaches[..span.from] + @coaches[span.to..] }
+}
+
+pub fn Formation.joined(self, added: [Coach], end: End) -> Formation {
+  claim if succeeds {
+    result.coaches == if end == :front { added + @coaches } else { @coaches + added }
+  }
+
+  Formation(if end == :front { added + @coaches } else { @coaches + added })
+}
+
+pub fn Formation.sent_to(self, span: Span, destination: Str) -> Formation {
+  claim result.coaches.size == @coaches.size
+  claim every place, coach in @coaches {
+    result.coaches[place] == if span.has(place) { Coach { ..coach, destination } } else { coach }
+  }
+
+  var coaches = @coaches
+  for place, edit coach in coaches {
+    if span.has(place) { coach.destination = destination }
+  }
+
+  Formation { coaches }
+}
+
+pub fn Formation.with_locks(self, span: Span, is_locked: Bool) -> Formation {
+  claim result.coaches.size == @coaches.size
+  claim every place, coach in @coaches {
+    result.coaches[place] == if span.has(place) { Coach { ..coach, is_locked } } else { coach }
+  }
+
+  var coaches = @coaches
+  for place, edit coach in coaches {
+    if span.has(place) { coach.is_locked = is_locked }
+  }
+
+  Formation { coaches }
+}

@@ -1,0 +1,34 @@
+// Small trains for the tests of the rules.
+import ./formation { Coach, Formation }
+import ./vehicle { Door, Vehicle }
+
+// It's 20 m long, with a wheelchair door 3 m from its leading end and a plain one at 18 m.
+pub const accessible = Vehicle {
+  code: "W",
+  length: 2000,
+  doors: [Door { offset: 300, needs: [:wheelchair] }, Door { offset: 1800 }],
+}
+
+pub fn coach(number: Int?, unit: Int = 0) -> Coach {
+  Coach { number, vehicle: accessible, unit, destination: "Oban" }
+}
+
+// Makes a train whose units have these sizes, and whose coaches are numbered from 1.
+pub fn train_of(unit_sizes: [Int]) -> Formation {
+  var coaches = List<Coach>()
+  for unit, size in unit_sizes {
+    for _ in 0..size { coaches.push(coach(coaches.size + 1, unit)) }
+  }
+
+  Formation(coaches)
+}
+
+// Gives "1 ~3 ~2", where ~ marks a coach that's turned, and L is a locomotive.
+pub fn order(coaches: [Coach]) -> Text {
+  coaches
+    .map(it => {
+      name = if it.number is some(number) { "{number}" } else { "L" }
+      if it.is_turned { "~{name}" } else { name }
+    })
+    .join(" ")
+}

@@ -1,0 +1,24 @@
+// A kind of vehicle: how long it is, where its doors are, and who boards at each.
+import ./distance { Cm, metre }
+
+pub const max_vehicle_length = 100 * metre
+
+// The reasons for which staff meet someone at a door.
+pub table Need | label: Str {
+  wheelchair   | "Wheelchair door"
+  bicycle      | "Bicycle space"
+  first_class  | "First class"
+}
+
+// `offset` runs from the end that leads when the vehicle isn't turned to the middle of the door.
+pub data Door { offset: Cm, needs: List<Need> = [] }
+
+pub data Vehicle {
+  code: Text,
+  length: Cm,
+  doors: List<Door>,
+  is_locomotive: Bool = false,
+  has_cafe: Bool = false,
+} where 0 < length <= max_vehicle_length
+
+pub fn Vehicle.serves(self, need: Need) -> Bool { @doors.any(door => door.needs.has(need)) }
