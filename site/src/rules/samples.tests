@@ -1,5 +1,6 @@
 // Small trains for the tests of the rules.
 import ./formation { Coach, Formation }
+import ./platform { Mark, Platform }
 import ./vehicle { Door, Vehicle }
 
 // It's 20 m long, with a wheelchair door 3 m from its leading end and a plain one at 18 m.
@@ -31,4 +32,16 @@ pub fn order(coaches: [Coach]) -> Text {
       if it.is_turned { "~{name}" } else { name }
     })
     .join(" ")
+}
+
+// It's 100 m long, with four equal zones, and an eastbound mark for short trains.
+pub const halt = Platform {
+  name: "1",
+  length: 10_000,
+  zone_starts: [0, 2500, 5000, 7500],
+  marks: [
+    Mark { heading: :east, cars: 40, at: 9500 },
+    Mark { heading: :east, cars: 2, at: 7000 },
+    Mark { heading: :west, cars: 6, at: 1000 },
+  ],
 }

@@ -1,0 +1,77 @@
+// Lays a train along a platform, with its front at the stopping mark.
+import ./distance { Cm }
+import ./formation { Coach, Formation }
+import ./platform { Heading, Mark, Platform }
+import ./vehicle { Door }
+
+// Where one coach stands. `nose` is its end that's nearer to the front of the train.
+pub data Berth { coach: Coach, heading: Heading, nose: Cm }
+
+// The position that's `distance` further back along a train.
+fn behind(position: Cm, distance: Cm, heading: Heading) -> Cm {
+  if heading == :east { position - distance } else { position + distance }
+}
+
+pub fn Berth.tail(self) -> Cm { behind(@nose, @coach.vehicle.length, @heading) }
+
+pub fn Berth.west(self) -> Cm { min(@nose, @tail()) }
+
+pub fn Berth.east(self) -> Cm { max(@nose, @tail()) }
+
+pub fn Berth.position_of(self, door: Door) -> Cm {
+  // A door's offset runs from the coach's west end or its east end, depending on how it faces.
+  spec faces_east = (@heading == :east) != @coach.is_turned
+  claim result == if faces_east { @east() - door.offset } else { @west() + door.offset }
+
+  from_nose = if @coach.is_turned { @coach.vehicle.length - door.offset } else { door.offset }
+  behind(@nose, from_nose, @heading)
+}
+
+// The doors that would open onto the track.
+pub fn Berth.doors_beyond(self, platform: Platform) -> List<Door> {
+  @coach.vehicle.doors.filter(door => not platform.reaches(@position_of(door)))
+}
+
+pub data Layout { platform: Platform, mark: Mark, berths: List<Berth> }
+
+pub data NoMark { platform: Text, heading: Heading, cars: Int }
+
+pub fn lay_out(formation: Formation, platform: Platform, heading: Heading) -> Layout {
+  claim fails == (platform.mark_for(heading, formation.coaches.size) is none)
+  claim if succeeds {
+    result.platform == platform
+      and platform.mark_for(heading, formation.coaches.size) == result.mark
+      and result.berths.size == formation.coaches.size
+  }
+
+  // Each coach has one berth, which is as far behind the mark as the coaches ahead of it are long.
+  claim if succeeds {
+    every place, coach in formation.coaches {
+      ahead = formation.coaches[..place].sum(other => other.vehicle.length)
+      berth = result.berths[place]
+      berth.coach == coach
+        and berth.heading == heading
+        and berth.nose
+          == if heading == :east { result.mark.at - ahead } else { result.mark.at + ahead }
+    }
+  }
+
+  cars = formation.coaches.size
+  mark = platform.mark_for(heading, cars)
+    else fail NoMark { platform: platform.name, heading, cars }
+  var berths = List<Berth>(), nose = mark.at
+  for coach in formation.coaches {
+    berths.push(Berth { coach, heading, nose })
+    nose = behind(nose, coach.vehicle.length, heading)
+  }
+
+  Layout { platform, mark, berths }
+}
+
+pub fn Layout.length(self) -> Cm { @berths.sum(berth => berth.coach.vehicle.length) }
+
+// How far the train sticks out past the platform's ends.
+pub fn Layout.overhang(self) -> Cm {
+  rear = behind(@mark.at, @length(), @mark.heading)
+  max(0, -min(@mark.at, rear)) + max(0, max(@mark.at, rear) - @platform.length)
+}
