@@ -1,0 +1,70 @@
+// The doors at which staff meet people: one for each need that a coach serves.
+import ./layout { Berth, Layout }
+import ./platform { Platform, Spot }
+import ./vehicle { Door, Need }
+
+pub data MeetingPoint { need: Need, coach: Int, destination: Text, spot: Spot }
+
+// Someone with this need could get on by this door.
+pub spec fn can_board(berth: Berth, door: Door, need: Need, platform: Platform) -> Bool {
+  berth.coach.number is not none
+    and not berth.coach.is_locked
+    and door.needs.has(need)
+    and platform.reaches(berth.position_of(door))
+}
+
+// The point is at a usable door of this coach, and gives that coach's number and destination.
+pub spec fn is_at_door_of(point: MeetingPoint, berth: Berth, platform: Platform) -> Bool {
+  berth.coach.number == point.coach
+    and berth.coach.destination == point.destination
+    and point.spot.platform == platform
+    and any door in berth.coach.vehicle.doors {
+      can_board(berth, door, point.need, platform) and point.spot.at == berth.position_of(door)
+    }
+}
+
+// Takes the coach's first suitable door that's on the platform.
+fn point_at(berth: Berth, need: Need, platform: Platform) -> MeetingPoint? {
+  claim if result is some(point) {
+    point.need == need and is_at_door_of(point, berth, platform)
+  } else {
+    every door in berth.coach.vehicle.doors { not can_board(berth, door, need, platform) }
+  }
+
+  coach = try berth.coach.number
+  if berth.coach.is_locked { return none }
+  for door in berth.coach.vehicle.doors {
+    if door.needs.has(need) and platform.spot(berth.position_of(door)) is some(spot) {
+      return MeetingPoint { need, coach, destination: berth.coach.destination, spot }
+    }
+  }
+
+  none
+}
+
+// The points for one need, from the front of the train to the rear.
+fn points_for(need: Need, layout: Layout) -> List<MeetingPoint> {
+  layout.berths.filter_map(berth => point_at(berth, need, layout.platform))
+}
+
+pub fn meeting_points(layout: Layout) -> List<MeetingPoint> {
+  claim every point in result {
+    any berth in layout.berths { is_at_door_of(point, berth, layout.platform) }
+  }
+
+  // A door beyond the platform's end is never offered.
+  claim every point in result { 0 < point.spot.at < layout.platform.length }
+
+  // No coach that someone could board is left out.
+  claim every need: Need {
+    every berth in layout.berths {
+      every door in berth.coach.vehicle.doors {
+        if can_board(berth, door, need, layout.platform) {
+          any point in result { point.need == need and berth.coach.number == point.coach }
+        }
+      }
+    }
+  }
+
+  points_for(:wheelchair, layout) + points_for(:bicycle, layout) + points_for(:first_class, layout)
+}

@@ -1,0 +1,58 @@
+// Compares the meeting points that staff were told about with those that there are now.
+import ./meeting { MeetingPoint }
+
+// `to` is none if there's nowhere left to go.
+pub data Move { from: MeetingPoint, to: MeetingPoint? }
+
+// Whoever was waiting at one of these points could use the other.
+pub fn serves_same_people(a: MeetingPoint, b: MeetingPoint) -> Bool {
+  a.need == b.need and a.destination == b.destination
+}
+
+// Staff follow their own coach if they can, since seats are reserved in it. Otherwise they go to
+// the nearest that will do.
+fn replacement(from: MeetingPoint, now: [MeetingPoint]) -> MeetingPoint? {
+  claim if result is some(to) {
+    now.has(to) and serves_same_people(from, to)
+  } else {
+    every point in now { not serves_same_people(from, point) }
+  }
+
+  suitable = now.filter(point => serves_same_people(from, point))
+  if suitable.first_where(point => point.coach == from.coach) is some(same) { return same }
+  suitable.min_by(point => (point.spot.at - from.spot.at).abs())
+}
+
+pub fn moves_between(told: [MeetingPoint], now: [MeetingPoint]) -> List<Move> {
+  // A point is listed if it's no longer right, and only then.
+  claim every point in told {
+    now.has(point) or any move in result { move.from == point }
+  }
+
+  claim every move in result { told.has(move.from) and not now.has(move.from) }
+
+  // Nobody is sent to the wrong kind of door, or to a coach that's going somewhere else. Nobody is
+  // told that there's nowhere to go when there is.
+  claim every move in result {
+    if move.to is some(to) {
+      now.has(to) and to.need == move.from.need and to.destination == move.from.destination
+    } else {
+      every point in now {
+        point.need != move.from.need or point.destination != move.from.destination
+      }
+    }
+  }
+
+  told.filter(point => not now.has(point)).map(from => Move { from, to: replacement(from, now) })
+}
+
+// The points that nobody has been told about, and that no move leads to.
+pub fn new_points(told: [MeetingPoint], now: [MeetingPoint]) -> List<MeetingPoint> {
+  claim every point in now {
+    result.has(point)
+      == not (told.has(point) or moves_between(told, now).any(move => move.to == point))
+  }
+
+  moves = moves_between(told, now)
+  now.filter(point => not told.has(point) and not moves.any(move => move.to == point))
+}
