@@ -1,0 +1,148 @@
+// The ways in which a message names part of a train. Front and rear always mean the train as it
+// stands when the message is applied.
+import ./formation { Coach, End, Formation, Span }
+
+pub type Part =
+  | whole
+  | end_unit(End)
+  | middle_unit
+  | end_coaches(End, count: Int)
+  | coaches(low: Int, high: Int)
+
+pub type NoSuchPart =
+  | only_one_unit
+  | no_middle_unit
+  | too_few_coaches
+  | no_coach(Int)
+  | not_together(Int, Int)
+
+pub fn Part.span_in(self, formation: Formation) -> Span {
+  claim if succeeds { names(self, formation.coaches, result) }
+  claim every span: Span {
+    if names(self, formation.coaches, span) { succeeds and result == span }
+  }
+
+  coaches = formation.coaches
+  match self {
+    :whole => formation.whole()
+    :end_unit(end) => end_unit(coaches, end)
+    :middle_unit => middle_unit(coaches)
+    :end_coaches(:front, count) => front_coaches(coaches, count)
+    :end_coaches(:rear, count) => rear_coaches(coaches, count)
+    :coaches(low, high) => numbered(coaches, low, high)
+  }
+}
+
+fn end_unit(coaches: [Coach], end: End) -> Span {
+  if end == :front {
+    next = coaches.find_where(coach => coach.unit != coaches[0].unit)
+    Span { from: 0, to: next else fail NoSuchPart.only_one_unit }
+  } else {
+    previous = coaches.find_last_where(coach => coach.unit != coaches[coaches.size - 1].unit)
+    Span { from: (previous else fail NoSuchPart.only_one_unit) + 1, to: coaches.size }
+  }
+}
+
+// Only a train of three units has a middle one.
+fn middle_unit(coaches: [Coach]) -> Span {
+  (from, to) = (end_unit(coaches, :front).to, end_unit(coaches, :rear).from)
+  if from >= to or coaches[from..to].any(coach => coach.unit != coaches[from].unit) {
+    fail NoSuchPart.no_middle_unit
+  }
+
+  Span { from, to }
+}
+
+// Locomotives have no numbers, and don't count as coaches.
+fn is_numbered(coach: Coach) -> Bool { coach.number is not none }
+
+fn front_coaches(coaches: [Coach], count: Int) -> Span {
+  from = coaches.find_where(is_numbered) else fail NoSuchPart.too_few_coaches
+  for last in from..coaches.size {
+    if is_numbered(coaches[last]) and coaches[from..last + 1].count(is_numbered) == count {
+      return Span { from, to: last + 1 }
+    }
+  }
+
+  fail NoSuchPart.too_few_coaches
+}
+
+fn rear_coaches(coaches: [Coach], count: Int) -> Span {
+  to = (coaches.find_last_where(is_numbered) else fail NoSuchPart.too_few_coaches) + 1
+  for from in 0..to {
+    if is_numbered(coaches[from]) and coaches[from..to].count(is_numbered) == count {
+      return Span { from, to }
+    }
+  }
+
+  fail NoSuchPart.too_few_coaches
+}
+
+fn is_between(coach: Coach, low: Int, high: Int) -> Bool {
+  coach.number is some(number) and low <= number <= high
+}
+
+fn numbered(coaches: [Coach], low: Int, high: Int) -> Span {
+  first = coaches.find_where(coach => is_between(coach, low, high))
+  last = coaches.find_last_where(coach => is_between(coach, low, high))
+  (some(from), some(to)) = (first, last) else fail NoSuchPart.no_coach(low)
+  if not coaches.any(coach => coach.number == low) { fail NoSuchPart.no_coach(low) }
+  if not coaches.any(coach => coach.number == high) { fail NoSuchPart.no_coach(high) }
+  if not coaches[from..to + 1].all(coach => is_between(coach, low, high)) {
+    fail NoSuchPart.not_together(low, high)
+  }
+
+  Span { from, to: to + 1 }
+}
+
+// Says what each part means, without saying how to find it.
+pub spec fn names(part: Part, coaches: [Coach], span: Span) -> Bool {
+  span.to <= coaches.size and match part {
+    :whole => span.from == 0 and span.to == coaches.size
+    :end_unit(:front) => span.from == 0 and span.to < coaches.size and is_unit(coaches, span)
+    :end_unit(:rear) => span.from > 0 and span.to == coaches.size and is_unit(coaches, span)
+    :middle_unit => is_middle_unit(coaches, span)
+    :end_coaches(end, count) => are_end_coaches(coaches, span, end, count)
+    :coaches(low, high) => are_numbered(coaches, span, low, high)
+  }
+}
+
+spec fn is_unit(coaches: [Coach], span: Span) -> Bool {
+  unit = coaches[span.from].unit
+  (span.from == 0 or coaches[span.from - 1].unit != unit)
+    and (span.to == coaches.size or coaches[span.to].unit != unit)
+    and every place in span.from..span.to { coaches[place].unit == unit }
+}
+
+spec fn is_middle_unit(coaches: [Coach], span: Span) -> Bool {
+  span.from > 0
+    and span.to < coaches.size
+    and is_unit(coaches, span)
+    and (every place in 0..span.from { coaches[place].unit == coaches[0].unit })
+    and every place in span.to..coaches.size { coaches[place].unit == coaches[span.to].unit }
+}
+
+spec fn are_end_coaches(coaches: [Coach], span: Span, end: End, count: Int) -> Bool {
+  outside = if end == :front { coaches[..span.from] } else { coaches[span.to..] }
+  is_numbered(coaches[span.from])
+    and is_numbered(coaches[span.to - 1])
+    and coaches[span.from..span.to].count(is_numbered) == count
+    and not outside.any(is_numbered)
+}
+
+spec fn are_numbered(coaches: [Coach], span: Span, low: Int, high: Int) -> Bool {
+  coaches.any(coach => coach.number == low)
+    and coaches.any(coach => coach.number == high)
+    and every place, coach in coaches { span.has(place) == is_between(coach, low, high) }
+}
+
+pub proof fn names_the_same_span_once_reversed(part: Part, formation: Formation, span: Span) {
+  require names(part, formation.coaches, span)
+
+  claim names(part, formation.reversed(span).coaches, span)
+
+  before = formation.coaches[span.from..span.to]
+  after = formation.reversed(span).coaches[span.from..span.to]
+  prove after == before.reversed().map(coach => coach.turned())
+  prove after.count(is_numbered) == before.count(is_numbered)
+}

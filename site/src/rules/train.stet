@@ -1,0 +1,78 @@
+// One train's call at the station, and the changes that a message can make to it.
+import ./formation { Coach, End, Formation, two_reversals_restore_the_original }
+import ./part { Part, names_the_same_span_once_reversed }
+import ./platform { Heading, Platform }
+
+pub data Train {
+  id: Text,
+  time: Text,
+  formation: Formation,
+  platform: Platform,
+  heading: Heading,
+  divides_at: Text? = none,
+  is_cancelled: Bool = false,
+}
+
+pub type Change =
+  | reverse(Part)
+  | detach(Part)
+  | lock(Part)
+  | unlock(Part)
+  | send(Part, destination: Text)
+  | attach(End, List<Coach>)
+  | use_platform(Platform)
+  | head(Heading)
+  | divide_at(Text)
+  | cancel
+  | reinstate
+
+pub fn Train.after(self, change: Change) -> Train {
+  // No coach is lost unless it's detached, and none changes its destination unless it's sent.
+  claim if succeeds and change is not :detach(_) {
+    every before in @formation.coaches {
+      any now in result.formation.coaches {
+        now.number == before.number
+          and now.vehicle == before.vehicle
+          and (now.destination == before.destination or change is :send(_, _))
+      }
+    }
+  }
+
+  // The whole train can always be reversed, and then its last coach leads and each faces about.
+  spec size = @formation.coaches.size
+  claim if change == :reverse(:whole) {
+    succeeds
+      and result.formation.coaches.size == size
+      and every place, coach in @formation.coaches {
+        result.formation.coaches[size - 1 - place]
+          == Coach { ..coach, is_turned: not coach.is_turned }
+      }
+  }
+
+  now = @formation
+  match change {
+    :reverse(part) => @formed(now.reversed(part.span_in(now)))
+    :detach(part) => @formed(now.without(part.span_in(now)))
+    :lock(part) => @formed(now.with_locks(part.span_in(now), true))
+    :unlock(part) => @formed(now.with_locks(part.span_in(now), false))
+    :send(part, destination) => @formed(now.sent_to(part.span_in(now), destination))
+    :attach(end, coaches) => @formed(now.joined(coaches, end))
+    :use_platform(platform) => Train { ..self, platform }
+    :head(heading) => Train { ..self, heading }
+    :divide_at(place) => Train { ..self, divides_at: place }
+    :cancel => Train { ..self, is_cancelled: true }
+    :reinstate => Train { ..self, is_cancelled: false }
+  }
+}
+
+fn Train.formed(self, take formation: Formation) -> Train { Train { ..self, formation } }
+
+// Sending the same reversal twice gives back the original train, whichever part it names.
+pub proof fn reversing_twice_restores(train: Train, part: Part) {
+  claim if train.after(:reverse(part)) returns once { once.after(:reverse(part)) == train }
+
+  if part.span_in(train.formation) returns span {
+    names_the_same_span_once_reversed(part, train.formation, span)
+    two_reversals_restore_the_original(train.formation, span)
+  }
+}
