@@ -1,0 +1,66 @@
+// What the four pasted lists have in common: lines, words, distances and complaints.
+import unicode
+import ../rules/distance { Cm }
+
+pub data Line { number: Size, text: Text }
+
+// A reader fails with this. `why` is a whole sentence, for the person who wrote the line.
+pub data Unreadable { why: Text }
+
+pub data Problem { line: Line, why: Text }
+
+// Leaves out blank lines and comments. Text from e-mail often has no-break spaces and en dashes.
+pub fn lines_of(text: Str) -> List<Line> {
+  var found = List<Line>()
+  for index, raw in text.lines() {
+    plain = unicode.trim(raw).replace("\u{a0}", " ").replace("–", "-")
+    if not plain.is_empty() and not plain.starts_with("#") {
+      found.push(Line { number: index + 1, text: plain })
+    }
+  }
+
+  found
+}
+
+pub fn words_of(text: Str) -> List<Text> { text.words().map(word => "{word}") }
+
+// The words in lower case, apart from those that are only there to make it read well.
+pub fn key_words(text: Str, fillers: [Text]) -> List<Text> {
+  words_of(unicode.lower(text)).filter(word => not fillers.has(word))
+}
+
+pub fn clauses_of(text: Str) -> List<Text> {
+  text.split(',').map(clause => "{clause.trim()}").filter(clause => not clause.is_empty())
+}
+
+// The name and the length in a first clause such as "S 26 m". The name may itself be M.
+pub fn name_and_length(clauses: [Text]) -> (Text, Text)? {
+  words = words_of(try clauses.first())
+  if words.size == 2 or (words.size == 3 and words[2] == "m") { (words[0], words[1]) } else { none }
+}
+
+// Reads a number of up to four digits, which is more than anything on a train needs.
+pub fn read_count(word: Str) -> Int? {
+  if word.size > 4 { return none }
+  word.parse_digits(10)
+}
+
+// Reads metres, as in "26", "26.45" or "26m".
+pub fn read_distance(word: Str) -> Cm {
+  (whole, decimals) = word.trim_suffix("m").cut('.')
+  hundredths = (decimals else "").pad_end(2, '0')
+  if hundredths.size == 2 and (read_count(whole), read_count(hundredths)) is (some(m), some(cm)) {
+    return m * 100 + cm
+  }
+
+  fail Unreadable { why: "“{word}” isn't a distance. Write metres, as in 26 or 23.45." }
+}
+
+expect ["26", "26.4m", "0.05"].map(read_distance) == [2600, 2640, 5]
+
+test "a distance is never guessed at" {
+  word = each("", "-3", "2.345", "1e3", "2,5", ".5")
+  expect read_distance(word) fails Unreadable { .. }
+}
+
+expect lines_of("# note\r\n\r\n a\u{a0}1–2 \r\n") == [Line { number: 3, text: "a 1-2" }]

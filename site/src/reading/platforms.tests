@@ -1,0 +1,31 @@
+fn why(text: Str) -> Text {
+  _ = read_platform(text) catch e { return e.why }
+  "It was read."
+}
+
+test "a platform has zones and marks" {
+  platform = read_platform("p4a 100 m, zones every 40 m, east stop at 95.5, Westbound 4-car stop 8")
+  expect (platform.name, platform.length) == ("4A", 10_000)
+  expect platform.zone_starts == [0, 4000, 8000]
+  expect platform.marks
+    == [Mark { heading: :east, cars: 40, at: 9550 }, Mark { heading: :west, cars: 4, at: 800 }]
+}
+
+test "zones can be uneven" {
+  expect read_platform("1 90, zones from 0 20 65, west stop 0").zone_starts == [0, 2000, 6500]
+}
+
+test "a platform that can't be right is refused" {
+  expect why("P1 90, zones every 30") == "Add a stopping mark, as in “, east stop 230”."
+  expect why("P1 90, east stop 80") == "Add its zones, as in “, zones every 40”."
+  expect why("P1 90, zones every 30, east stop 91") == "A mark at 91 m isn't on a platform of 90 m."
+  expect why("P1 90, zones every 0") == "A zone is at least 1 m long."
+  expect why("P1 90, zones every 3") == "That makes 30 zones, and there are only 26 letters."
+  expect why("P1 90, north stop 3") == "A stopping mark is for east or west, and not “north”."
+  expect why("P1 90, west stop 3, west stop 5")
+    == "There are two westbound marks for the same trains."
+  expect why("Bay 90").starts_with("Start with a number and a length")
+  for zones in ["5 40", "0 40 40", "0 90"] {
+    expect why("P1 90, zones from {zones}, east stop 80").starts_with("List where each zone starts")
+  }
+}

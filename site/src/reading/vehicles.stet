@@ -1,0 +1,88 @@
+// Reads a vehicle, such as "DF 26 m, first class, wheelchair door 23, door 6".
+import ../rules/distance { Cm, metre, metres }
+import ../rules/vehicle { Door, Need, Vehicle, max_vehicle_length }
+import ./lines { Unreadable, clauses_of, key_words, name_and_length, read_distance }
+
+const fillers: List<Text> = ["m", "at", "and", "class", "space"]
+
+// A code starts with a letter, so that "3S" can only mean three of S.
+pub fn read_code(word: Str) -> Text {
+  code = word.upper_ascii()
+  if code.get(0) is some('A'..='Z') and code.bytes.all(c => c is 'A'..='Z' | '0'..='9') {
+    return code
+  }
+
+  fail Unreadable { why: "“{word}” isn't a code. Use letters and digits, starting with a letter." }
+}
+
+pub fn read_vehicle(text: Str) -> Vehicle {
+  clauses = clauses_of(text)
+  (code, length) = name_and_length(clauses)
+    else fail Unreadable { why: "Start with a code and a length, as in “S 26 m, doors 2 24”." }
+
+  var vehicle = bare_vehicle(read_code(code), read_distance(length))
+  var is_all_first_class = false
+  for clause in clauses[1..] {
+    words = key_words(clause, fillers)
+    match words.map(word => word[..]) {
+      ["first"] => is_all_first_class = true
+      ["cafe" | "café" | "buffet"] => vehicle.has_cafe = true
+      ["loco" | "locomotive"] => vehicle.is_locomotive = true
+      ["door" | "doors", ..] => add_doors(edit vehicle, words, none)
+      ["wheelchair", ..] => add_doors(edit vehicle, words, :wheelchair)
+      ["bicycle" | "bicycles" | "bike" | "bikes", ..] => add_doors(edit vehicle, words, :bicycle)
+      ["first", ..] => add_doors(edit vehicle, words, :first_class)
+      else => fail Unreadable {
+        why: "“{clause}” isn't known. Try doors, wheelchair door, bicycle door, first class, cafe or locomotive.",
+      }
+    }
+  }
+
+  if is_all_first_class {
+    for edit door in vehicle.doors { door.needs.push(:first_class) }
+  }
+
+  check_doors(vehicle)
+  vehicle
+}
+
+fn bare_vehicle(code: Str, length: Cm) -> Vehicle {
+  if not (metre <= length <= max_vehicle_length) {
+    fail Unreadable { why: "A vehicle is from 1 m to {metres(max_vehicle_length)} long." }
+  }
+
+  Vehicle { code, length, doors: [] }
+}
+
+// The first word says what kind of door, and the rest say where. A door may be named twice.
+fn add_doors(edit vehicle: Vehicle, words: [Text], need: Need?) {
+  positions = words[1..].filter(word => word != "door" and word != "doors")
+  if positions.is_empty() {
+    fail Unreadable { why: "Say how many metres along the door is, as in “{words.join(" ")} 2.5”." }
+  }
+
+  for position in positions {
+    offset = read_distance(position)
+    if not (0 < offset < vehicle.length) {
+      fail Unreadable {
+        why: "A door at {metres(offset)} isn't inside a vehicle of {metres(vehicle.length)}.",
+      }
+    }
+
+    if not vehicle.doors.any(door => door.offset == offset) { vehicle.doors.push(Door { offset }) }
+    for edit door in vehicle.doors {
+      if door.offset == offset and need is some(added) { door.needs.push(added) }
+    }
+  }
+}
+
+// Doors are never guessed, since a guess could put a meeting point where there's no door.
+fn check_doors(vehicle: Vehicle) {
+  if vehicle.is_locomotive and (vehicle.has_cafe or not vehicle.doors.is_empty()) {
+    fail Unreadable { why: "A locomotive carries no passengers, so give only its length." }
+  }
+
+  if not vehicle.is_locomotive and vehicle.doors.is_empty() {
+    fail Unreadable { why: "Say where its doors are, as in “, doors 2 18”, or add “, locomotive”." }
+  }
+}
