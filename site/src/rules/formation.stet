@@ -102,7 +102,7 @@ pub fn Formation.sent_to(self, span: Span, destination: Str) -> Formation {
     result.coaches[place] == if span.has(place) { Coach { ..coach, destination } } else { coach }
   }
 
-  var coaches = @coaches
+  var coaches = copy @coaches
   for place, edit coach in coaches {
     if span.has(place) { coach.destination = destination }
   }
@@ -116,7 +116,7 @@ pub fn Formation.with_locks(self, span: Span, is_locked: Bool) -> Formation {
     result.coaches[place] == if span.has(place) { Coach { ..coach, is_locked } } else { coach }
   }
 
-  var coaches = @coaches
+  var coaches = copy @coaches
   for place, edit coach in coaches {
     if span.has(place) { coach.is_locked = is_locked }
   }

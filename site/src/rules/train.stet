@@ -57,15 +57,15 @@ pub fn Train.after(self, change: Change) -> Train {
     :unlock(part) => @formed(now.with_locks(part.span_in(now), false))
     :send(part, destination) => @formed(now.sent_to(part.span_in(now), destination))
     :attach(end, coaches) => @formed(now.joined(coaches, end))
-    :use_platform(platform) => Train { ..self, platform }
-    :head(heading) => Train { ..self, heading }
-    :divide_at(place) => Train { ..self, divides_at: place }
-    :cancel => Train { ..self, is_cancelled: true }
-    :reinstate => Train { ..self, is_cancelled: false }
+    :use_platform(platform) => Train { ..copy self, platform }
+    :head(heading) => Train { ..copy self, heading }
+    :divide_at(place) => Train { ..copy self, divides_at: place }
+    :cancel => Train { ..copy self, is_cancelled: true }
+    :reinstate => Train { ..copy self, is_cancelled: false }
   }
 }
 
-fn Train.formed(self, take formation: Formation) -> Train { Train { ..self, formation } }
+fn Train.formed(self, take formation: Formation) -> Train { Train { ..copy self, formation } }
 
 // Sending the same reversal twice gives back the original train, whichever part it names.
 pub proof fn reversing_twice_restores(train: Train, part: Part) {

@@ -1,0 +1,110 @@
+// Reads one clause of a message, such as "rear unit detached" or "now platform 4".
+//
+// Every word has to be accounted for. A reader that only looked for key words would take "not
+// reversed" for "reversed".
+import unicode
+import ../rules/formation { End }
+import ../rules/train { Change, Train }
+import ./lines { Unreadable, key_words, read_count, words_of }
+import ./phrases { read_part, read_place }
+import ./platforms { read_heading, read_platform_name }
+import ./station { Station }
+
+const fillers: List<Text> = [
+  "the", "this", "train", "is", "are", "will", "be", "has", "have", "been", "now", "today",
+  "arrives", "arrive", "arriving", "runs", "running", "goes", "going", "continues", "diverted",
+]
+
+// `places` are the destinations that the train has had, for their spelling.
+pub fn read_changes(clause: Str, train: Train, station: Station, places: [Text]) -> List<Change> {
+  plain = clause.replace(" to be ", " ").replace(" TO BE ", " ").trim_prefix("to be ")
+  words = key_words(plain, fillers)
+  if read_platform_change(words, station) is some(changes) { return changes }
+  if read_action(words) is some(change) { return [change] }
+  if read_attachment(words, train, station) is some(change) { return [change] }
+  if read_journey(words_of(plain), places) is some(change) { return [change] }
+  fail Unreadable {
+    why: "“{clause}” isn't understood. Try “arrives reversed”, “rear unit detached” or “platform 4”.",
+  }
+}
+
+fn read_platform_change(words: [Text], station: Station) -> List<Change>? {
+  rest = words.filter(word => word is not "to" | "moved" | "changed" | "at" | "on")
+  match rest.map(word => word[..]) {
+    ["eastbound"] => [Change.head(:east)]
+    ["westbound"] => [Change.head(:west)]
+    ["platform", _, ..] => platform_and_heading(rest[1..], station)
+    [name, ..] if name.starts_with("p") => platform_and_heading(rest, station)
+    else => none
+  }
+}
+
+fn platform_and_heading(words: [Text], station: Station) -> List<Change>? {
+  move = Change.use_platform(station.platform(try read_platform_name(words[0])))
+  match words {
+    [_] => [move]
+    [_, heading] => [move, :head(try read_heading(heading))]
+    else => none
+  }
+}
+
+// The part of the train comes first, and the words from `split` on say what happens to it.
+fn read_action(words: [Text]) -> Change? {
+  for split in 0..words.size {
+    part = read_part(words[..split]) else continue
+    match words[split..].join(" ") {
+      "reversed" | "turned" | "in reverse" | "in reverse order" | "in reverse formation"
+        | "reverse formation" => return :reverse(part)
+      "detached" | "removed" => return :detach(part)
+      "locked" | "closed" | "out of use" | "locked out of use" => return :lock(part)
+      "unlocked" | "reopened" | "back in use" => return :unlock(part)
+      "cancelled" | "canceled" if part == :whole => return :cancel
+      "reinstated" if part == :whole => return :reinstate
+      else => continue
+    }
+  }
+
+  none
+}
+
+// Vehicles that are added go wherever the coach that they're coupled to is going.
+fn read_attachment(words: [Text], train: Train, station: Station) -> Change? {
+  verb = try words.find_where(word => word is "attached" | "added")
+  [side] = words[verb + 1..].filter(word => word is not "at" | "to" | "on") else return none
+  end = try End.from_name(side)
+  coaches = train.formation.coaches
+  neighbour = if end == :front { coaches[0] } else { coaches[coaches.size - 1] }
+  :attach(
+    end,
+    station.stock.expand(words[..verb].join(" "), neighbour.destination, existing: coaches),
+  )
+}
+
+// These words have their capitals, since the last of them name a place.
+fn read_journey(words: [Text], places: [Text]) -> Change? {
+  split = try place_start(words)
+  if words.get(split) is some(next) and is_platform(next) { return none }
+  lead = key_words(words[..split].join(" "), fillers)
+  part = match lead.map(word => word[..]) {
+    ["divides" | "splits", "at"] => return :divide_at(read_place(words[split..], places))
+    [.., "terminates" | "terminate", "at"] => try read_part(lead[..lead.size - 2])
+    [.., "to"] => try read_part(lead[..lead.size - 1])
+    else => return none
+  }
+
+  :send(part, read_place(words[split..], places))
+}
+
+fn is_platform(word: Str) -> Bool {
+  word.lower_ascii() == "platform" or read_platform_name(word) is not none
+}
+
+// The place follows the first "to" or "at", apart from the one in "coaches 6 to 10".
+fn place_start(words: [Text]) -> Size? {
+  for index, word in words {
+    is_in_range = words.get(index + 1) is some(next) and read_count(next) is not none
+    if unicode.lower(word) is "to" | "at" and not is_in_range { return index + 1 }
+  }
+
+  none
+}

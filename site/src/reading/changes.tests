@@ -1,0 +1,90 @@
+import ../rules/formation { Formation, Span }
+import ../rules/samples { order }
+
+fn station() -> Station {
+  var station = Station {}
+  station.stock.add("S 20, door 2")
+  station.add_platform("P4 100, zones every 25, east stop 90")
+  station
+}
+
+fn read_all(clause: Str) -> List<Change> {
+  known = station()
+  formation = Formation(known.stock.expand("2S", "Oban")).sent_to(Span { from: 1, to: 2 }, "Wick")
+  train = Train { id: "1A", time: "09:00", formation, platform: known.platforms[0], heading: :east }
+  read_changes(clause, train, known, ["Oban"])
+}
+
+fn one(clause: Str) -> Change {
+  [change] = read_all(clause) else panic("it isn't one change")
+  change
+}
+
+fn why(clause: Str) -> Text {
+  _ = read_all(clause) catch Unreadable(e) { return e.why }
+  "It was read."
+}
+
+test "a change can be worded in several ways" {
+  for clause in ["arrives reversed", "REVERSED", "will arrive in reverse order", "to be turned"] {
+    expect one(clause) == :reverse(:whole)
+  }
+
+  expect one("the rear unit is to be detached") == :detach(:end_unit(:rear))
+  expect one("middle unit reversed") == :reverse(:middle_unit)
+  expect one("front two coaches out of use") == :lock(:end_coaches(:front, 2))
+  expect one("rear coach reopened") == :unlock(:end_coaches(:rear, 1))
+  expect one("coach 4 removed") == :detach(:coaches(4, 4))
+  expect (one("is cancelled"), one("reinstated")) == (Change.cancel, Change.reinstate)
+  for range in ["6-7", "7 to 6", "6 and 7"] {
+    expect one("coaches {range} locked") == :lock(:coaches(6, 7))
+  }
+}
+
+test "a train can be divided or diverted" {
+  expect one("divides at Bridge of Allan") == :divide_at("Bridge of Allan")
+  expect one("coaches 6 to 10 to The Lakes") == :send(:coaches(6, 10), "The Lakes")
+  expect one("front unit terminates at Perth") == :send(:end_unit(:front), "Perth")
+  expect one("diverted to OBAN") == :send(:whole, "Oban")
+}
+
+test "the platform and the heading can change" {
+  four = station().platforms[0]
+  expect one("moved to platform 4") == :use_platform(four)
+  expect read_all("now P4 westbound") == [:use_platform(four), :head(:west)]
+  expect one("now westbound") == :head(:west)
+  expect why("platform 9") == "Platform 9 isn't in the list of platforms."
+}
+
+test "attached vehicles go where their neighbour is going" {
+  :attach(:rear, rear) = one("2S attached at the rear") else panic("it isn't attached")
+  expect order(rear) == "3 4" and rear.all(coach => coach.destination == "Wick")
+  :attach(:front, front) = one("S#9 added to front") else panic("it isn't attached")
+  expect order(front) == "9" and front[0].destination == "Oban"
+}
+
+test "a message that might mean something else isn't guessed at" {
+  clause = each(
+    "not reversed",
+    "no longer reversed",
+    "may be reversed",
+    "reverses at Perth",
+    "unit detached",
+    "rear unit detached at Perth",
+    "rear unit cancelled",
+    "coaches 3 and 7 locked",
+    "moved from platform 4",
+    "rear unit to platform 4",
+    "rear unit to P4",
+    "0 coaches removed",
+    "S attached",
+    "",
+  )
+  expect why(clause).starts_with("“{clause}” isn't understood.")
+}
+
+test "only a place is taken for a destination" {
+  expect why("to run fast") == "If “run fast” is a place, give it a capital letter."
+  expect why("rear unit to Wick and reversed").starts_with("“Wick and reversed” isn't a place.")
+  expect why("rear unit to") == "The name of a place is missing."
+}

@@ -1,0 +1,21 @@
+// What the vehicle list and the platform list say, which the trains and the messages refer to.
+import ../rules/platform { Platform }
+import ./coach_lists { Stock }
+import ./lines { Unreadable }
+import ./platforms { read_platform }
+
+pub data Station { stock: Stock = Stock(), platforms: List<Platform> = [] }
+
+pub fn Station.add_platform(edit self, text: Str) {
+  platform = read_platform(text)
+  if @platforms.any(other => other.name == platform.name) {
+    fail Unreadable { why: "Platform {platform.name} is already listed above." }
+  }
+
+  @platforms.push(platform)
+}
+
+pub fn Station.platform(self, name: Str) -> Platform {
+  @platforms.first_where(platform => platform.name == name)
+    else fail Unreadable { why: "Platform {name} isn't in the list of platforms." }
+}

@@ -1,0 +1,33 @@
+// Reads a booked train, such as "1A23 09:12 Aberdeen P2 east: IC5 + IC5, rear unit to Inverness".
+import ../rules/formation { Formation }
+import ../rules/stop { Stop }
+import ../rules/train { Train }
+import ./lines { Unreadable, words_of }
+import ./messages { apply, explain, read_time }
+import ./platforms { read_heading, read_platform_name }
+import ./station { Station }
+
+// `shorthand` is all that follows the colon.
+pub data Booking { shorthand: Text, stop: Stop }
+
+const usage = "Write a train as “1A23 09:12 Aberdeen P2 east: 3S F”."
+
+// After the coach list may come changes that are part of the plan, in the words of a message.
+pub fn read_booking(text: Str, station: Station) -> Booking {
+  (heading_text, some(shorthand)) = text.cut_last(':') else fail Unreadable { why: usage }
+  words = words_of(heading_text).filter(word => word.lower_ascii() is not "platform" | "to")
+  [id, time_word, _, .., platform_word, heading_word] = words else fail Unreadable { why: usage }
+  time = read_time(time_word)
+    else fail Unreadable { why: "“{time_word}” isn't a time. Write it as 09:12." }
+
+  heading = read_heading(heading_word) else fail Unreadable {
+    why: "Put “east” or “west” before the colon, to say which way it's heading.",
+  }
+
+  platform = station.platform(read_platform_name(platform_word) else fail Unreadable { why: usage })
+  (list, changes) = shorthand.cut(',')
+  coaches = station.stock.expand(list, words[2..words.size - 2].join(" "))
+  formation = Formation(coaches) catch refusal { fail explain(refusal) }
+  train = Train { id: id.upper_ascii(), time, formation, platform, heading }
+  Booking { shorthand: shorthand.trim(), stop: apply(changes else "", train, station, []) }
+}
