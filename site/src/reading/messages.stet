@@ -14,7 +14,7 @@ pub data Message { train_id: Text, body: Text }
 pub fn read_message(text: Str) -> Message {
   var words = words_of(text.trim_suffix("."))
   if words.size > 1 and read_time(words[0]) is not none { _ = words.remove(0) }
-  if words.size < 2 {
+  if words.size < 2 or clauses_of(words[1..].join(" ")).is_empty() {
     fail Unreadable { why: "Give the train and then the change, as in “1A23 arrives reversed”." }
   }
 

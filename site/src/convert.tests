@@ -1,0 +1,55 @@
+import ./example { example }
+import ./rules/samples { order }
+
+fn with_messages(messages: Str) -> Conversion { convert(Sheets { ..example, messages }) }
+
+fn points(stop: Stop) -> List<Text> {
+  stop.points.map(point => "{point.need.name} {point.coach} {point.spot.zone()} {point.spot.at}")
+}
+
+test "the example converts with no problems" {
+  conversion = convert(example)
+  expect conversion.problems.is_empty()
+  expect conversion.cards.map(card => order(card.now.train.formation.coaches))
+    == ["~10 ~9 ~8 ~7 ~6 ~5 ~4 ~3 ~2 ~1", "1 2 3", "L 1 2 3 4 5 6 7", "1 2 3"]
+
+  // The shorter train stops at the 3-car mark, at 40 m.
+  expect points(conversion.cards[1].now) == ["wheelchair 1 B 4750", "bicycle 3 D 10150"]
+
+  // The bicycle door would be at 4 + 20.5 + 6 × 22 + 16 = 172.5 m, on a platform of 150 m.
+  expect points(conversion.cards[2].now)
+    == ["wheelchair 3 C 7050", "first_class 1 A 2650", "first_class 2 B 4850"]
+}
+
+test "a message that's partly wrong changes nothing, and later ones still apply" {
+  conversion = with_messages("2n40 reversed, coach 9 locked\n\n09:01 2N40: front unit detached.")
+  card = conversion.cards[1]
+  expect order(card.now.train.formation.coaches) == "4 5 6"
+  expect card.steps.map(step => step.line) == [1, 3] and card.refused_count() == 1
+  expect conversion.problems_in(:messages).map(problem => problem.why)
+    == ["The train has no coach 9 by then."]
+}
+
+test "lines that name nothing, or name it twice, are reported" {
+  conversion = convert(Sheets {
+    ..example,
+    messages: "9Z99 reversed\n1S11\n1S11 ,",
+    trains: example.trains + "\n2d15 10:41 Perth P3 east: R3",
+    platforms: example.platforms + "\n1 90, zones every 30, east stop 80",
+  })
+
+  expect conversion.cards.size == 4
+  expect conversion.problems.map(((_, problem)) => problem.why) == [
+    "Platform 1 is already listed above.",
+    "2D15 is already listed above.",
+    "There's no card for a train called 9Z99.",
+    "Give the train and then the change, as in “1A23 arrives reversed”.",
+    "Give the train and then the change, as in “1A23 arrives reversed”.",
+  ]
+}
+
+test "any text at all converts without a panic" (sheet: Sheet, text: Text) {
+  var sheets = example
+  sheets.set(sheet, "{example.text(sheet)}\n{text}\n1S11 {text}\nX 20, {text}")
+  expect convert(sheets).cards.size >= 4
+}
