@@ -34,7 +34,7 @@ pub fn read_time(word: Str) -> Text? {
 pub fn apply(body: Str, train: Train, station: Station, known_places: [Text]) -> Stop
     fails Unreadable {
   {
-    var changed = train
+    var changed = copy train
     for clause in clauses_of(body) {
       places = known_places + changed.formation.coaches.map(coach => coach.destination)
       for change in read_changes(clause, changed, station, places) {

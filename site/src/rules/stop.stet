@@ -1,7 +1,9 @@
 // A train as it will stand at its platform, with the places where staff can meet people.
 import ./layout { Layout, lay_out }
 import ./meeting { MeetingPoint, meeting_points }
+import ./portions { Portion, portions }
 import ./train { Train }
+import ./vehicle { Need }
 
 pub type Stop {
   pub readonly train: Train,
@@ -24,4 +26,24 @@ pub fn Stop.new(train: Train) -> Stop {
 
   layout = lay_out(train.formation, train.platform, train.heading)
   Stop { train, layout, points: if train.is_cancelled { [] } else { meeting_points(layout) } }
+}
+
+pub fn Stop.portions(self) -> List<Portion> { portions(@layout.berths) }
+
+pub fn Stop.destinations(self) -> List<Text> { @portions().map(portion => portion.destination) }
+
+// The numbers of the coaches, from the front.
+pub fn Stop.numbers(self) -> List<Int> {
+  @train.formation.coaches.filter_map(coach => coach.number)
+}
+
+// The destinations for which someone with this need has no door to use. A wheelchair door is always
+// looked for, and the others only if the train has one somewhere, or was booked to.
+pub fn Stop.unserved(self, need: Need, booked: Stop) -> List<Text> {
+  coaches = booked.train.formation.coaches + @train.formation.coaches
+  is_expected = need == :wheelchair or coaches.any(coach => coach.vehicle.serves(need))
+  if @train.is_cancelled or not is_expected { return [] }
+  @destinations().filter(destination => {
+    not @points.any(point => point.need == need and point.destination == destination)
+  })
 }

@@ -1,0 +1,42 @@
+// Sorts a train's coaches by where they're going.
+import ./layout { Berth }
+
+pub data Portion { destination: Text, berths: List<Berth> }
+
+pub fn is_coach_for(berth: Berth, destination: Str) -> Bool {
+  berth.coach.number is not none and berth.coach.destination == destination
+}
+
+// The portions are in order from the front. A train that doesn't divide has one.
+pub fn portions(berths: [Berth]) -> List<Portion> {
+  // Each coach is in just one portion, which is the one for its own destination.
+  claim every portion in result {
+    portion.berths == berths.filter(berth => is_coach_for(berth, portion.destination))
+  }
+
+  claim every berth in berths {
+    berth.coach.number is none
+      or any portion in result { portion.destination == berth.coach.destination }
+  }
+
+  claim every later in 0..result.size {
+    every earlier in 0..later { result[earlier].destination != result[later].destination }
+  }
+
+  claim every portion in result {
+    every berth in portion.berths { berth.coach.destination == portion.destination }
+  }
+
+  var found = List<Portion>()
+  for berth in berths {
+    destination = berth.coach.destination
+    if berth.coach.number is not none and not found.any(it => it.destination == destination) {
+      found.push(Portion {
+        destination,
+        berths: berths.filter(it => is_coach_for(it, destination)),
+      })
+    }
+  }
+
+  found
+}
