@@ -1,0 +1,93 @@
+// One train's card: its heading, its diagram and its meeting points.
+import ../convert { Card }
+import ../rules/distance { metres }
+import ../rules/meeting { MeetingPoint }
+import ../rules/vehicle { Need }
+import ../wording/announcement { order_of, shortage }
+import ../wording/lists { listed }
+import ./diagram { Diagram }
+import ./symbols { NeedSymbol }
+
+pub view TrainCard(card: Card) {
+  <article class="train" data-train={card.id()} aria-label="Train {card.id()}">
+    <Heading card={card}/>
+    <div class="content">
+      <ul class="changes">
+        for change in changes(card) key change { <li class="badge warning">{change}</li> }
+      </ul>
+      if not card.now.train.is_cancelled {
+        <Diagram card={card}/>
+        <MeetingPoints card={card}/>
+      }
+    </div>
+  </article>
+}
+
+view Heading(card: Card) {
+  (train, layout) = (card.now.train, card.now.layout)
+  size = card.now.numbers().size.with_noun("coach", "coaches")
+
+  <header class.cancelled={train.is_cancelled}>
+    <hgroup>
+      <h2><time>{train.time}</time>" {listed(card.now.destinations())}"</h2>
+      <p>"{train.id} · {size} · {metres(layout.length())} · {train.heading.label}"</p>
+    </hgroup>
+    <p class="platform"><small>"Platform "</small>{train.platform.name}</p>
+  </header>
+}
+
+// How the train differs from what was booked, and whether it fits.
+fn changes(card: Card) -> List<Text> {
+  (now, booked) = (card.now.train, card.booked.train)
+  if now.is_cancelled { return ["Cancelled"] }
+  var found = List<Text>()
+  if now.platform != booked.platform { found.push("Was platform {booked.platform.name}") }
+  if now.heading != booked.heading { found.push("Was {booked.heading.label}") }
+  usual_size = card.booked.numbers().size
+  if card.now.numbers().size != usual_size {
+    found.push("Was {usual_size.with_noun("coach", "coaches")}")
+  }
+
+  match order_of(card.now, card.booked) {
+    :usual => {}
+    :reversed => found.push("Reversed")
+    :mixed => found.push("Order changed")
+  }
+
+  overhang = card.now.layout.overhang()
+  if overhang > 0 { found.push("{metres(overhang)} off the platform") }
+  found
+}
+
+view MeetingPoints(card: Card) {
+  <div class="needs">
+    for need in Need.all key need {
+      points = card.now.points.filter(point => point.need == need)
+      warning = shortage(need, card.booked, card.now)
+      <section data-need={need.name}>
+        <h3><NeedSymbol need={need}/>{need.label}</h3>
+        <ul>
+          for point in points key point.coach {
+            <Point point={point} shows_destination={card.now.destinations().size > 1}/>
+          }
+        </ul>
+        if warning is some(sentence) {
+          <p class="shortage">{sentence}</p>
+        } else if points.is_empty() {
+          <p class="muted">"None on this train."</p>
+        }
+      </section>
+    }
+  </div>
+}
+
+view Point(point: MeetingPoint, shows_destination: Bool) {
+  <li class="point">
+    <strong>"Zone {point.spot.zone()}"</strong>
+    " at {metres(point.spot.at)}, "
+    <span>
+      "coach {point.coach}"
+      if shows_destination { " to {point.destination}" }
+    </span>
+  </li>
+}
