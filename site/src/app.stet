@@ -1,9 +1,37 @@
-import ./convert { convert }
-import ./example { example }
-import ./views/card { TrainCard }
+// Shows platform staff where each coach will stop. The lists are on one side, and what they
+// convert to is on the other.
+import icons { Icon }
+import extra/panes/divider { Divider }
+import ./views/editor { Editor }
+import ./views/results { Results }
+
+const least_editor_width = 300
+const most_editor_width = 900
 
 view Page() {
-  <main class="flow">
-    for card in convert(example).cards key card.id() { <TrainCard card={card}/> }
-  </main>
+  var editor_width = 400
+  var width_at_grab = 400
+
+  <div class="page" style.--editor-width="{@editor_width}px">
+    <header>
+      <Icon class="logo" name={icons.train_front}/>
+      <hgroup>
+        <h1>"Platform positions"</h1>
+        <p>"Paste coach lists and late changes, and see where every door will stop."</p>
+      </hgroup>
+    </header>
+    <aside aria-label="Lists to convert"><Editor/></aside>
+    <Divider
+      class="divider"
+      label="Width of the lists"
+      size={@editor_width}
+      least={least_editor_width}
+      most={most_editor_width}
+      on.grab={@width_at_grab = @editor_width}
+      on.move={
+        @editor_width = (@width_at_grab + value).clamp(least_editor_width, most_editor_width)
+      }
+    />
+    <main><Results/></main>
+  </div>
 }

@@ -53,3 +53,50 @@ test "a diagram is described for those who can't see it" {
   expect tab.attribute(css("[data-train='2D15'] [role=img]"), "aria-label")
     == "From the front: coach 1 in zone D, coach 2 in zone C, coach 3 in zone B."
 }
+
+test "the cards follow the messages as they're typed, and two reversals cancel out" {
+  tab = open_tab("/")
+  points = css("[data-train='2D15'] .point")
+  booked: List<Text> = ["Zone D at 102.5 m, coach 1", "Zone B at 48.5 m, coach 3"]
+  expect tab.texts(points) == booked
+  tab.type("List of messages", "2D15 arrives reversed")
+  expect tab.texts(points) == ["Zone B at 48.5 m, coach 1", "Zone D at 102.5 m, coach 3"]
+  tab.type("List of messages", "2D15 arrives reversed\n2D15 arrives reversed")
+  expect tab.texts(points) == booked
+  expect tab.count(css(".changes li")) == 0
+}
+
+test "a message that isn't understood is shown beside the list and on its card" {
+  tab = open_tab("/")
+  expect tab.count(css(".left-out")) == 0
+  tab.type("List of messages", "# late running\n2D15 rear unit detached")
+  expect tab.texts(css(".problems li")) == ["Line 2. The train is only one unit by then."]
+  expect tab.texts(css("[data-train='2D15'] .refusal"))
+    == ["This card leaves out “rear unit detached”. The train is only one unit by then."]
+  expect tab.texts(css(".left-out p")) == ["1 line couldn't be used, so what's below may be wrong."]
+}
+
+test "a broken vehicle takes its trains away, and the warning leads to it" {
+  tab = open_tab("/")
+  tab.click("Vehicles")
+  vehicles = tab.value("List of vehicles")
+  tab.type("List of vehicles", vehicles.replace("LOC 20.5", "LOC twenty"))
+  expect tab.count(css("article")) == 3
+  tab.click(css("[role=tab]", text: "Platforms"))
+  tab.click("See vehicles, line 15")
+  expect tab.is_focused("List of vehicles")
+  tab.type("List of vehicles", vehicles)
+  expect tab.count(css("article")) == 4
+}
+
+test "the lists outlast a reload, and follow another tab" {
+  tab = open_tab("/")
+  tab.type("List of messages", "2D15 cancelled")
+  tab.reload()
+  expect tab.value("List of messages") == "2D15 cancelled"
+  expect tab.texts(css(".changes li")) == ["Cancelled"]
+  expect tab.count(css("[data-train='2D15'] .point")) == 0
+  open_tab("/").type("List of messages", "2D15 now westbound")
+  expect tab.value("List of messages") == "2D15 now westbound"
+  expect tab.texts(css(".changes li")) == ["Was eastbound"]
+}

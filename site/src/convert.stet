@@ -16,8 +16,6 @@ pub data Card { shorthand: Text, booked: Stop, steps: List<Step>, now: Stop }
 
 pub fn Card.id(self) -> Text { @booked.train.id }
 
-pub fn Card.refused_count(self) -> Int { @steps.count(step => step.outcome is :refused(_)) }
-
 // A line that can't be used is left out and listed in `problems`, and the rest are still converted.
 pub data Conversion {
   station: Station = Station {},

@@ -25,7 +25,8 @@ test "a message that's partly wrong changes nothing, and later ones still apply"
   conversion = with_messages("2n40 reversed, coach 9 locked\n\n09:01 2N40: front unit detached.")
   card = conversion.cards[1]
   expect order(card.now.train.formation.coaches) == "4 5 6"
-  expect card.steps.map(step => step.line) == [1, 3] and card.refused_count() == 1
+  expect card.steps.map(step => step.line) == [1, 3]
+  expect card.steps.map(step => step.outcome is :applied(_)) == [false, true]
   expect conversion.problems_in(:messages).map(problem => problem.why)
     == ["The train has no coach 9 by then."]
 }

@@ -37,3 +37,5 @@ ul { margin: 0; padding: 0; list-style: none }
 .needs li, .needs p { margin: 0.15rem 0 0 }
 .point span { display: inline-block }
 .shortage { color: var(--alarm); font-weight: 600 }
+
+.refusal { margin: 0; overflow-wrap: anywhere }

@@ -15,6 +15,7 @@ pub view TrainCard(card: Card) {
       <ul class="changes">
         for change in changes(card) key change { <li class="badge warning">{change}</li> }
       </ul>
+      <Refusals card={card}/>
       if not card.now.train.is_cancelled {
         <Diagram card={card}/>
         <MeetingPoints card={card}/>
@@ -34,6 +35,16 @@ view Heading(card: Card) {
     </hgroup>
     <p class="platform"><small>"Platform "</small>{train.platform.name}</p>
   </header>
+}
+
+view Refusals(card: Card) {
+  for step in card.steps key step.line {
+    if step.outcome is :refused(why) {
+      <p class="alert danger refusal">
+        <span><strong>"This card leaves out “{step.message}”. "</strong>{why}</span>
+      </p>
+    }
+  }
 }
 
 // How the train differs from what was booked, and whether it fits.

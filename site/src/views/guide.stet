@@ -1,0 +1,68 @@
+// How each list is written. A test checks that the converter accepts every example here.
+import ../sheets { Sheet }
+
+pub data Tip { example: Text, meaning: Text }
+
+pub table introduction(sheet: Sheet) -> Str {
+  :messages  => "One to a line, applied from the top. Front and rear mean the train as the lines above have left it."
+  :trains    => "One to a line: id, time, destination, platform and heading, and then the coaches from the front."
+  :vehicles  => "One to a line. Doors are in metres from the end that leads when the vehicle isn't turned."
+  :platforms => "One to a line. Distances are in metres from the west end, where zone A starts."
+}
+
+pub fn tips(sheet: Sheet) -> List<Tip> {
+  match sheet {
+    :messages => message_tips
+    :trains => train_tips
+    :vehicles => vehicle_tips
+    :platforms => platform_tips
+  }
+}
+
+fn tip(example: Str, meaning: Str) -> Tip { Tip { example, meaning } }
+
+const message_tips: List<Tip> = [
+  tip("1S11 arrives reversed", "Or one part of it, as in “rear unit reversed”."),
+  tip("2N40 rear unit detached", "Or the front unit, the middle unit, or the rear 2 coaches."),
+  tip("1H07 coaches 4-5 locked", "They can be unlocked again, or removed."),
+  tip("2D15 R3 attached at rear", "Any coach list, at the front or the rear."),
+  tip("2D15 now platform 2", "Add east or west if its heading changes too."),
+  tip("2N40 divides at Larbert, rear unit to Alloa", "Commas separate the changes in one message."),
+  tip("1H07 cancelled", "“Reinstated” brings it back."),
+]
+
+const train_tips: List<Tip> = [
+  tip("1A01 10:05 Perth P1 east: LOC F 3K", "A locomotive, one F and three of K."),
+  tip("1A02 10:15 Perth P2 west: R3 + ~R3", "A plus joins units, and ~ turns one around."),
+  tip("1A03 10:25 Perth P1 east: IC5#21", "Its coaches are numbered from 21, and not from 1."),
+  tip("1A04 10:35 Perth P2 east: 2R3, rear unit to Elgin", "A planned change follows a comma."),
+]
+
+const vehicle_tips: List<Tip> = [
+  tip("T 23 m, doors 1.5 21.5", "A code, a length and its doors."),
+  tip("TW 23 m, wheelchair door 2, bicycle door 21", "Staff meet people at these doors."),
+  tip(
+    "TF 23 m, first class, cafe, doors 2 21",
+    "If only one end is first, write “first class door 2”.",
+  ),
+  tip("E 19 m, locomotive", "It has no doors, and takes no coach number."),
+  tip("T4 = TW 2T ~TF", "A unit, which is made of vehicles that are listed above it."),
+]
+
+const platform_tips: List<Tip> = [
+  tip("P5 200 m, zones every 50, east stop 195", "The front of an eastbound train stops at 195 m."),
+  tip("P6 120 m, zones from 0 30 80, west stop 5", "Uneven zones, by where each one starts."),
+  tip("P7 200 m, zones every 50, west 4-car stop 60", "A mark for trains of up to four vehicles."),
+]
+
+pub view Guide(sheet: Sheet) {
+  <details open>
+    <summary>"How to write {sheet.label.lower_ascii()}"</summary>
+    <dl>
+      for entry in tips(sheet) key entry.example {
+        <div><dt><code>{entry.example}</code></dt><dd>{entry.meaning}</dd></div>
+      }
+    </dl>
+    <p>"A line that starts with # is a comment."</p>
+  </details>
+}
