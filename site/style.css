@@ -25,5 +25,6 @@ body { background: var(--desk) }
 
 @media print {
   body { background: none }
+  :root .screen-only { display: none }
   * { print-color-adjust: exact }
 }

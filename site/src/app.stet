@@ -2,6 +2,7 @@
 // convert to is on the other.
 import icons { Icon }
 import extra/panes/divider { Divider }
+import widgets/toasts
 import ./views/editor { Editor }
 import ./views/results { Results }
 
@@ -33,5 +34,6 @@ view Page() {
       }
     />
     <main><Results/></main>
+    <toasts.ToastList/>
   </div>
 }

@@ -1,6 +1,11 @@
-import test_tabs { css, open_tab }
+import test_tabs { BrowserTab, css, open_tab }
 
 with test_tabs
+
+fn paste_over(tab: BrowserTab, field: Str, text: Str) {
+  tab.type(field, "")
+  tab.paste(field, text)
+}
 
 test "each card lists its meeting points and what has changed" {
   tab = open_tab("/")
@@ -80,12 +85,12 @@ test "a broken vehicle takes its trains away, and the warning leads to it" {
   tab = open_tab("/")
   tab.click("Vehicles")
   vehicles = tab.value("List of vehicles")
-  tab.type("List of vehicles", vehicles.replace("LOC 20.5", "LOC twenty"))
+  paste_over(tab, "List of vehicles", vehicles.replace("LOC 20.5", "LOC twenty"))
   expect tab.count(css("article")) == 3
   tab.click(css("[role=tab]", text: "Platforms"))
   tab.click("See vehicles, line 15")
   expect tab.is_focused("List of vehicles")
-  tab.type("List of vehicles", vehicles)
+  paste_over(tab, "List of vehicles", vehicles)
   expect tab.count(css("article")) == 4
 }
 
@@ -99,4 +104,36 @@ test "the lists outlast a reload, and follow another tab" {
   open_tab("/").type("List of messages", "2D15 now westbound")
   expect tab.value("List of messages") == "2D15 now westbound"
   expect tab.texts(css(".changes li")) == ["Was eastbound"]
+}
+
+test "the announcement follows the messages, and can be copied" {
+  tab = open_tab("/")
+  tab.type("List of messages", "2D15 platform 2, coach 3 locked")
+  words = [
+    "This is a platform change. The 09:41 to Dundee will now leave from platform 2.",
+    "It has 3 coaches. Please wait in zones E and F.",
+    "For the wheelchair door, wait in zone F for coach 1.",
+    "No bicycle space is available at this platform. The doors are locked on coach 3.",
+  ].join(" ")
+  expect tab.texts(css("[data-train='2D15'] .announcement p")) == [words]
+  tab.click("Copy the announcement for 2D15")
+  expect tab.copied() == words
+}
+
+test "the steps show the train after each message" {
+  tab = open_tab("/")
+  tab.type("List of messages", "2N40 reversed\n2N40 coach 9 locked\n2N40 rear unit detached")
+  card = "[data-train='2N40']"
+  tab.click(css("{card} summary"))
+  expect tab.texts(css("{card} ol p")) == [
+    "Expand R3 + R3",
+    "Apply reversed from line 1",
+    "Skip coach 9 locked from line 2. The train has no coach 9 by then.",
+    "Apply rear unit detached from line 3",
+    "Lay 69 m of train westbound on platform 3, with its front at 40 m",
+  ]
+  expect tab.texts(css("{card} li:nth-child(1) .car")).join(", ")
+    == "1 RW, 2 RS, 3 RB, 4 RW, 5 RS, 6 RB"
+  expect tab.texts(css("{card} li:nth-child(2) .car b")).join(" ") == "6 5 4 3 2 1"
+  expect tab.texts(css("{card} li:nth-child(4) .car")).join(", ") == "6 ~RB, 5 ~RS, 4 ~RW"
 }

@@ -34,8 +34,23 @@ ul { margin: 0; padding: 0; list-style: none }
 .needs { display: grid; grid-template-columns: repeat(auto-fit, minmax(13rem, 1fr)); gap: 0.75rem 1.25rem }
 .needs section { margin: 0; padding: 0.5rem 0 0; border-top: 3px solid var(--need); font-size: 0.875rem }
 .needs h3 { display: flex; align-items: center; gap: 0.5rem; margin: 0 0 0.35rem; font-size: 0.95rem }
-.needs li, .needs p { margin: 0.15rem 0 0 }
-.point span { display: inline-block }
+.needs li, .needs p { margin: 0.25rem 0 0 }
+.point small { display: block; color: var(--muted-foreground); font-size: 0.8rem; line-height: 1.1 }
 .shortage { color: var(--alarm); font-weight: 600 }
 
 .refusal { margin: 0; overflow-wrap: anywhere }
+
+.announcement {
+  display: grid;
+  grid-template-columns: minmax(0, 1fr) auto;
+  align-items: center;
+  margin: 0;
+  padding: 0.5rem 0.5rem 0.75rem 0.9rem;
+  border: 0;
+  border-radius: var(--radius);
+  background: var(--desk);
+}
+
+.announcement h3 { display: flex; align-items: center; gap: 0.5rem; margin: 0; font-size: 0.875rem }
+.announcement h3 :global(svg) { width: 1rem; height: 1rem }
+.announcement p { grid-column: 1 / -1; margin: 0.15rem 0 0; font-size: 0.925rem; overflow-wrap: anywhere }

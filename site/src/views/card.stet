@@ -1,11 +1,14 @@
-// One train's card: its heading, its diagram and its meeting points.
+// One train's card: its heading, its diagram, its meeting points and its announcement.
+import icons { Icon }
 import ../convert { Card }
 import ../rules/distance { metres }
 import ../rules/meeting { MeetingPoint }
 import ../rules/vehicle { Need }
-import ../wording/announcement { order_of, shortage }
+import ../wording/announcement { announcement, order_of, shortage }
 import ../wording/lists { listed }
+import ./copy_button { CopyButton }
 import ./diagram { Diagram }
+import ./steps { Steps }
 import ./symbols { NeedSymbol }
 
 pub view TrainCard(card: Card) {
@@ -20,6 +23,8 @@ pub view TrainCard(card: Card) {
         <Diagram card={card}/>
         <MeetingPoints card={card}/>
       }
+      <Announcement card={card}/>
+      <Steps card={card}/>
     </div>
   </article>
 }
@@ -95,10 +100,17 @@ view MeetingPoints(card: Card) {
 view Point(point: MeetingPoint, shows_destination: Bool) {
   <li class="point">
     <strong>"Zone {point.spot.zone()}"</strong>
-    " at {metres(point.spot.at)}, "
-    <span>
-      "coach {point.coach}"
-      if shows_destination { " to {point.destination}" }
-    </span>
+    " at {metres(point.spot.at)}, coach {point.coach}"
+    if shows_destination { <small>" to {point.destination}"</small> }
   </li>
+}
+
+view Announcement(card: Card) {
+  words = announcement(card.booked, card.now).join(" ")
+
+  <section class="announcement">
+    <h3><Icon name={icons.megaphone}/>"Announcement"</h3>
+    <CopyButton text={words} label="Copy the announcement for {card.id()}"/>
+    <p>{words}</p>
+  </section>
 }

@@ -4,6 +4,7 @@
   display: grid;
   grid-template-columns: minmax(0, 1fr);
   gap: 0.75rem;
+  padding-top: 0.75rem;
 }
 
 .introduction { margin: 0; color: var(--muted-foreground); font-size: 0.85rem }

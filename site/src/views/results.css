@@ -2,7 +2,3 @@
 
 .left-out { display: flex; flex-wrap: wrap; align-items: center; justify-content: space-between; gap: 0.5rem }
 .left-out p { margin: 0 }
-
-@media print {
-  button { display: none }
-}

@@ -29,7 +29,7 @@ view LeftOut() {
       <strong>"{problems.size.with_noun("line", "lines")} couldn't be used, "</strong>
       "so what's below may be wrong."
     </p>
-    <button class="small" on.click={show(sheet)}>
+    <button class="small screen-only" on.click={show(sheet)}>
       "See {sheet.label.lower_ascii()}, line {first.line.number}"
     </button>
   </div>
