@@ -137,3 +137,47 @@ test "the steps show the train after each message" {
   expect tab.texts(css("{card} li:nth-child(2) .car b")).join(" ") == "6 5 4 3 2 1"
   expect tab.texts(css("{card} li:nth-child(4) .car")).join(", ") == "6 ~RB, 5 ~RS, 4 ~RW"
 }
+
+fn show_moves(tab: BrowserTab) { tab.click(css("#results [role=tab]:last-child")) }
+
+test "the moved list says where each point was, where to go and why" {
+  tab = open_tab("/")
+  expect tab.texts(css("#results [role=tab]")) == ["Platform cards 4", "Moved meeting points 14"]
+  tab.type("List of messages", "1H07 now platform 3")
+  expect tab.count(css(".news")) == 3 and tab.count(css("[data-train='1H07'] .news")) == 3
+  show_moves(tab)
+  expect tab.texts(css(".moved h2")) == ["4 meeting points have changed from the booked plan"]
+  expect tab.texts(css(".moved td"))[..10] == [
+    "09:34 1H07",
+    "Wheelchair door for Oban",
+    "Platform 2, zone C coach 3 at 86.5 m",
+    "Platform 3, zone C coach 3 at 70.5 m",
+    "The platform has changed.",
+    "09:34 1H07",
+    "Bicycle space for Oban",
+    "Platform 2, zone E coach 7 at 188.5 m",
+    "No meeting point",
+    "The platform doesn't reach that door of coach 7.",
+  ]
+  tab.click("Copy the list")
+  expect (tab.copied() else "").lines()[1]
+    .starts_with("09:34 1H07, bicycle space for Oban: no meeting point.")
+}
+
+test "once staff have been told, the list has only what has changed since" {
+  tab = open_tab("/")
+  tab.type("List of messages", "2D15 reversed")
+  show_moves(tab)
+  tab.click("Staff have been told")
+  expect tab.texts(css(".moved h2")) == ["Nothing has changed since staff were last told"]
+
+  // The train is back as it was booked, but the staff are now standing in the wrong places.
+  tab.type("List of messages", "")
+  tab.reload()
+  expect tab.count(css(".news")) == 2
+  show_moves(tab)
+  expect tab.texts(css(".target"))
+    == ["Platform 3, zone D coach 1 at 102.5 m", "Platform 3, zone B coach 3 at 48.5 m"]
+  tab.click("Compare with the booked plan")
+  expect tab.texts(css(".moved h2")) == ["Nothing has changed from the booked plan"]
+}

@@ -4,7 +4,7 @@ import ./rules/samples { order }
 fn with_messages(messages: Str) -> Conversion { convert(Sheets { ..example, messages }) }
 
 fn points(stop: Stop) -> List<Text> {
-  stop.points.map(point => "{point.need.name} {point.coach} {point.spot.zone()} {point.spot.at}")
+  stop.points.map(point => "{point.need.name} {point.coach} {point.spot.zone} {point.spot.at}")
 }
 
 test "the example converts with no problems" {

@@ -5,8 +5,11 @@ import storage
 import ./convert { convert }
 import ./example { example }
 import ./sheets { Sheet, Sheets }
+import ./wording/briefing { briefing }
 
-data Saved { sheets: Sheets }
+// `told` is the lists as they were when staff were last told. Keeping all of them means that any
+// later edit shows as a move, including a message that's corrected or deleted.
+data Saved { sheets: Sheets, told: Sheets? = none }
 Saved is Json
 
 live store = storage.slot("platform-positions", Saved { sheets: example })
@@ -14,9 +17,22 @@ live store = storage.slot("platform-positions", Saved { sheets: example })
 pub live sheets = @store.value.sheets
 pub live conversion = convert(@sheets)
 
+live told_sheets = @store.value.told
+pub live told = @told_sheets.map(convert)
+pub live has_told = @told_sheets is not none
+pub live moves = briefing(@conversion.cards, @told)
+
 // The list that the editor is showing.
 pub var open_sheet = Sheet.messages
 
 pub fn open(sheet: Sheet) { @open_sheet = sheet }
 
 pub fn write(sheet: Sheet, text: Str) { @store.change(saved => saved.sheets.set(sheet, text)) }
+
+// Records what's on this screen, even if another tab has only just saved something newer.
+pub fn mark_as_told() {
+  shown = @sheets
+  @store.change(saved => saved.told = copy shown)
+}
+
+pub fn compare_with_plan() { @store.change(saved => saved.told = none) }

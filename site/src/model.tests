@@ -112,7 +112,7 @@ test "meeting points match a plain model" (units: Units, messages: List<Message>
   lines = messages.map(message => "1A {model.follow(message)}").join("\n")
   sheets = Sheets { vehicles, platforms, trains: "1A 09:00 Oban P1 east: {list}", messages: lines }
   found = convert(sheets).cards[0].now.points.map(point => {
-    "{point.need.name[..1]} {point.coach} {point.destination} {point.spot.at} {point.spot.zone()}"
+    "{point.need.name[..1]} {point.coach} {point.destination} {point.spot.at} {point.spot.zone}"
   })
 
   expect found.sorted() == model.doors()

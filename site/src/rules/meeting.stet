@@ -17,7 +17,7 @@ pub spec fn can_board(berth: Berth, door: Door, need: Need, platform: Platform) 
 pub spec fn is_at_door_of(point: MeetingPoint, berth: Berth, platform: Platform) -> Bool {
   berth.coach.number == point.coach
     and berth.coach.destination == point.destination
-    and point.spot.platform == platform
+    and platform.spot(point.spot.at) == point.spot
     and any door in berth.coach.vehicle.doors {
       can_board(berth, door, point.need, platform) and point.spot.at == berth.position_of(door)
     }

@@ -48,16 +48,19 @@ pub fn Platform.zone_end(self, zone: Size) -> Cm { @zone_starts.get(zone + 1) el
 
 pub fn zone_letter(zone: Size) -> Str { zone_letters[zone..zone + 1] }
 
-// A place where someone can stand at a door. No code can make one that's off the platform.
-pub type Spot { pub readonly platform: Platform, pub readonly at: Cm }
-  claim 0 < @at < @platform.length
-  claim @at >= end_clearance and @platform.length - @at >= end_clearance
+// A place where someone can stand at a door. Only `Platform.spot` can make one. It holds just what
+// staff are told, so correcting something else about the platform doesn't count as moving it.
+pub type Spot { pub readonly platform: Text, pub readonly zone: Text, pub readonly at: Cm }
 
 pub fn Platform.spot(self, at: Cm) -> Spot? {
-  claim (result is not none) == @reaches(at)
-  claim if result is some(spot) { spot.at == at and spot.platform == self }
+  claim (result is not none) == (at >= 1 * metre and @length - at >= 1 * metre)
+  claim if result is some(spot) {
+    spot.at == at and spot.platform == @name and spot.zone == zone_letter(@zone_at(at))
+  }
 
-  if @reaches(at) { Spot { platform: self, at } } else { none }
+  if @reaches(at) {
+    Spot { platform: @name, zone: zone_letter(@zone_at(at)), at }
+  } else {
+    none
+  }
 }
-
-pub fn Spot.zone(self) -> Str { zone_letter(@platform.zone_at(@at)) }

@@ -35,6 +35,8 @@ ul { margin: 0; padding: 0; list-style: none }
 .needs section { margin: 0; padding: 0.5rem 0 0; border-top: 3px solid var(--need); font-size: 0.875rem }
 .needs h3 { display: flex; align-items: center; gap: 0.5rem; margin: 0 0 0.35rem; font-size: 0.95rem }
 .needs li, .needs p { margin: 0.25rem 0 0 }
+.needs li { display: flex; align-items: baseline; justify-content: space-between; gap: 0.4rem }
+.news { color: var(--changed); font-size: 0.72rem; font-weight: 600 }
 .point small { display: block; color: var(--muted-foreground); font-size: 0.8rem; line-height: 1.1 }
 .shortage { color: var(--alarm); font-weight: 600 }
 

@@ -11,7 +11,8 @@ import ./diagram { Diagram }
 import ./steps { Steps }
 import ./symbols { NeedSymbol }
 
-pub view TrainCard(card: Card) {
+// `told` is where staff believe the meeting points to be.
+pub view TrainCard(card: Card, told: List<MeetingPoint>) {
   <article class="train" data-train={card.id()} aria-label="Train {card.id()}">
     <Heading card={card}/>
     <div class="content">
@@ -21,7 +22,7 @@ pub view TrainCard(card: Card) {
       <Refusals card={card}/>
       if not card.now.train.is_cancelled {
         <Diagram card={card}/>
-        <MeetingPoints card={card}/>
+        <MeetingPoints card={card} told={told}/>
       }
       <Announcement card={card}/>
       <Steps card={card}/>
@@ -75,7 +76,7 @@ fn changes(card: Card) -> List<Text> {
   found
 }
 
-view MeetingPoints(card: Card) {
+view MeetingPoints(card: Card, told: List<MeetingPoint>) {
   <div class="needs">
     for need in Need.all key need {
       points = card.now.points.filter(point => point.need == need)
@@ -84,7 +85,11 @@ view MeetingPoints(card: Card) {
         <h3><NeedSymbol need={need}/>{need.label}</h3>
         <ul>
           for point in points key point.coach {
-            <Point point={point} shows_destination={card.now.destinations().size > 1}/>
+            <Point
+              point={point}
+              shows_destination={card.now.destinations().size > 1}
+              is_news={not told.has(point)}
+            />
           }
         </ul>
         if warning is some(sentence) {
@@ -97,11 +102,14 @@ view MeetingPoints(card: Card) {
   </div>
 }
 
-view Point(point: MeetingPoint, shows_destination: Bool) {
-  <li class="point">
-    <strong>"Zone {point.spot.zone()}"</strong>
-    " at {metres(point.spot.at)}, coach {point.coach}"
-    if shows_destination { <small>" to {point.destination}"</small> }
+view Point(point: MeetingPoint, shows_destination: Bool, is_news: Bool) {
+  <li>
+    <span class="point">
+      <strong>"Zone {point.spot.zone}"</strong>
+      " at {metres(point.spot.at)}, coach {point.coach}"
+      if shows_destination { <small>" to {point.destination}"</small> }
+    </span>
+    if is_news { <span class="news">"Changed"</span> }
   </li>
 }
 

@@ -1,20 +1,58 @@
 // What the lists convert to.
+import widgets/tabs
 import ../desk
 import ../sheets { Sheet }
+import ../wording/briefing { told_points }
 import ./card { TrainCard }
 import ./editor { field_id }
+import ./moved { Moved }
+
+type Output = cards | moves
 
 pub view Results() {
+  var output = Output.cards
+
   <div class="results">
+    <tabs.Tabs
+      id="results"
+      class="screen-only"
+      aria-label="Results"
+      items={Output.all}
+      selected={@output}
+      on.select={@output = value}
+    >
+      view label(item) {
+        match item {
+          :cards => {
+            "Platform cards " <span class="badge">"{desk.conversion.cards.size}"</span>
+          }
+          :moves => {
+            "Moved meeting points "
+            <span class="badge" class.warning={not desk.moves.is_empty()}>"{desk.moves.size}"</span>
+          }
+        }
+      }
+    </tabs.Tabs>
     <LeftOut/>
-    if desk.conversion.cards.is_empty() {
-      <div class="empty">
-        <h2>"No trains yet"</h2>
-        <p>"List your vehicles and your platforms, and then the trains that use them."</p>
-      </div>
-    }
-    for card in desk.conversion.cards key card.id() { <TrainCard card={card}/> }
+    <tabs.Panel id="results" class="output">
+      match @output {
+        :cards => <Cards/>
+        :moves => <Moved/>
+      }
+    </tabs.Panel>
   </div>
+}
+
+view Cards() {
+  if desk.conversion.cards.is_empty() {
+    <div class="empty">
+      <h2>"No trains yet"</h2>
+      <p>"List your vehicles and your platforms, and then the trains that use them."</p>
+    </div>
+  }
+  for card in desk.conversion.cards key card.id() {
+    <TrainCard card={card} told={told_points(card, desk.told)}/>
+  }
 }
 
 // This is printed too, so that nobody takes an incomplete set of cards for a whole one.

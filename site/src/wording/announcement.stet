@@ -112,7 +112,7 @@ fn doors_for(need: Need, booked: Stop, now: Stop) -> List<Text> {
   divides = now.destinations().size > 1
   choices = now.points.filter(point => point.need == need).map(point => {
     to = if divides { " to {point.destination}" } else { "" }
-    "in zone {point.spot.zone()} for coach {point.coach}{to}"
+    "in zone {point.spot.zone} for coach {point.coach}{to}"
   })
 
   var sentences = List<Text>()

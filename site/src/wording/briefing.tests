@@ -1,0 +1,46 @@
+import ../convert { convert }
+import ../example { example }
+import ../sheets { Sheets }
+
+fn after(messages: Str) -> Conversion { convert(Sheets { ..example, messages }) }
+
+fn reasons(messages: Str) -> List<Text> { briefing(after(messages).cards, none).map(it => it.why) }
+
+test "nothing has moved if there are no messages, or if they cancel out" {
+  expect reasons("") == []
+  expect reasons("1S11 reversed\n1S11 reversed") == []
+}
+
+test "a detached unit moves the coaches that are left, since they stop at another mark" {
+  expect briefing(after("2N40 rear unit detached").cards, none).map(it => it.line())[..2] == [
+    "09:20 2N40, wheelchair door for Glasgow: go to platform 3 zone B, coach 1 at 47.5 m. Was platform 3 zone A, coach 1 at 11.5 m. It's 36 m further east.",
+    "09:20 2N40, wheelchair door for Glasgow: go to platform 3 zone B, coach 1 at 47.5 m. Was platform 3 zone C, coach 4 at 80.5 m. Coach 4 isn't in the train.",
+  ]
+}
+
+test "each move says why" {
+  expect reasons("2D15 reversed") == ["It's 54 m further west.", "It's 54 m further east."]
+  expect reasons("2D15 cancelled") == ["The train is cancelled.", "The train is cancelled."]
+  expect reasons("2D15 coach 3 locked") == ["Coach 3 is locked."]
+  expect reasons("2D15 rear coach removed, RS attached at rear") == ["Coach 3 no longer has one."]
+  expect reasons("2D15 rear coach to Perth")
+    == ["Coach 3 now goes to Perth.", "It's a new meeting point."]
+  expect reasons("1H07 platform 3")[..2]
+    == ["The platform has changed.", "The platform doesn't reach that door of coach 7."]
+}
+
+test "staff who were told of a reversal are told when it's undone" {
+  told = after("2D15 reversed")
+  expect briefing(told.cards, told) == []
+  expect briefing(after("").cards, told).map(it => it.why)
+    == ["It's 54 m further east.", "It's 54 m further west."]
+}
+
+test "correcting a platform only moves the points that it affects" {
+  told = after("")
+  platforms =
+    example.platforms.replace("west stop 8", "west stop 9").replace("every 30", "every 50")
+  entries = briefing(convert(Sheets { ..example, messages: "", platforms }).cards, told)
+  expect entries.all(it => it.train != "1S11" and it.why == "The zones have changed.")
+  expect entries.filter(it => it.train == "2D15").map(it => it.now?.zone) == [some("C"), some("A")]
+}
