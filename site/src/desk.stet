@@ -2,6 +2,7 @@
 // to.
 import json { Json }
 import storage
+import widgets/toasts
 import ./convert { convert }
 import ./example { example }
 import ./sheets { Sheet, Sheets }
@@ -36,3 +37,14 @@ pub fn mark_as_told() {
 }
 
 pub fn compare_with_plan() { @store.change(saved => saved.told = none) }
+
+pub action report(message: Text) {
+  overlap if running
+
+  @open_sheet = :messages
+  index = @store.change(saved => saved.sheets.add_message(message))
+  if not await toasts.show_with_button("Added “{message}”.", "Undo") { return }
+  if not @store.change(saved => saved.sheets.remove_message(index, message)) {
+    toasts.show("The messages have changed since then, so nothing was undone.", kind: :warning)
+  }
+}

@@ -34,3 +34,20 @@ pub fn Sheets.set(edit self, sheet: Sheet, text: Str) {
     :platforms => @platforms = text
   }
 }
+
+// Returns the index of the new line, for `remove_message`.
+pub fn Sheets.add_message(edit self, message: Str) -> Size {
+  var lines = @messages.trim_end().lines().map(line => "{line}")
+  lines.push(message)
+  @messages = lines.join("\n")
+  lines.size - 1
+}
+
+// The order of messages matters, so a line that's the same but is somewhere else won't do.
+pub fn Sheets.remove_message(edit self, index: Size, message: Str) -> Bool {
+  var lines = @messages.lines().map(line => "{line}")
+  if lines.get(index) != message { return false }
+  _ = lines.remove(index)
+  @messages = lines.join("\n")
+  true
+}

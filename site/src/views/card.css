@@ -28,8 +28,9 @@ hgroup p { margin: 0; color: #b9c6dc; font-size: 0.875rem }
 .content { display: grid; grid-template-columns: minmax(0, 1fr); gap: 0.9rem; padding: 1rem 1.25rem }
 
 ul { margin: 0; padding: 0; list-style: none }
-.changes { display: flex; flex-wrap: wrap; gap: 0.4rem }
-.changes:not(:has(li)) { display: none }
+.status-line { display: flex; align-items: center; gap: 0.5rem }
+.changes { display: flex; flex: 1; flex-wrap: wrap; gap: 0.4rem }
+.changes li { margin: 0; font-size: 0.85rem; font-weight: 600 }
 
 .needs { display: grid; grid-template-columns: repeat(auto-fit, minmax(13rem, 1fr)); gap: 0.75rem 1.25rem }
 .needs section { margin: 0; padding: 0.5rem 0 0; border-top: 3px solid var(--need); font-size: 0.875rem }

@@ -6,6 +6,7 @@ import ../rules/meeting { MeetingPoint }
 import ../rules/vehicle { Need }
 import ../wording/announcement { announcement, order_of, shortage }
 import ../wording/lists { listed }
+import ./change_menu { ChangeMenu }
 import ./copy_button { CopyButton }
 import ./diagram { Diagram }
 import ./steps { Steps }
@@ -16,9 +17,12 @@ pub view TrainCard(card: Card, told: List<MeetingPoint>) {
   <article class="train" data-train={card.id()} aria-label="Train {card.id()}">
     <Heading card={card}/>
     <div class="content">
-      <ul class="changes">
-        for change in changes(card) key change { <li class="badge warning">{change}</li> }
-      </ul>
+      <div class="status-line">
+        <ul class="changes">
+          for change in changes(card) key change { <li class="badge warning">{change}</li> }
+        </ul>
+        <ChangeMenu train={card.now.train}/>
+      </div>
       <Refusals card={card}/>
       if not card.now.train.is_cancelled {
         <Diagram card={card}/>
