@@ -2,9 +2,11 @@
 // convert to is on the other.
 import icons { Icon }
 import extra/panes/divider { Divider }
+import widgets/dialog
 import widgets/toasts
 import ./views/editor { Editor }
 import ./views/results { Results }
+import ./views/toolbar { Toolbar }
 
 const least_editor_width = 300
 const most_editor_width = 900
@@ -20,6 +22,7 @@ view Page() {
         <h1>"Platform positions"</h1>
         <p>"Paste coach lists and late changes, and see where every door will stop."</p>
       </hgroup>
+      <Toolbar/>
     </header>
     <aside aria-label="Lists to convert"><Editor/></aside>
     <Divider
@@ -35,5 +38,6 @@ view Page() {
     />
     <main><Results/></main>
     <toasts.ToastList/>
+    <dialog.ConfirmDialog/>
   </div>
 }

@@ -219,3 +219,55 @@ test "Undo leaves the messages alone if they've been rewritten" {
   expect tab.value("List of messages") == "2D15 cancelled"
   expect tab.is_visible("The messages have changed since then, so nothing was undone.")
 }
+
+fn start_again(tab: BrowserTab, choice: Str, answer: Str) {
+  tab.click("Start again")
+  tab.click(choice)
+  tab.click(answer)
+}
+
+test "starting again asks first, and can keep the station" {
+  tab = open_tab("/")
+  start_again(tab, "With no trains", "Cancel")
+  expect tab.count(css("article")) == 4
+  start_again(tab, "With no trains", "Erase")
+  expect tab.is_visible("No trains yet") and tab.count(css(".left-out")) == 0
+  paste_over(tab, "List of trains", "5Z01 23:59 Perth P1 west: R3")
+  expect tab.texts(css(".point")) == ["Zone A at 15.5 m, coach 1", "Zone B at 69.5 m, coach 3"]
+}
+
+test "a station can be built from nothing" {
+  tab = open_tab("/")
+  start_again(tab, "With nothing at all", "Erase")
+  expect tab.value("List of vehicles") == ""
+  tab.type("List of vehicles", "W 20, wheelchair 4")
+  tab.press_in("List of vehicles", "enter")
+  tab.paste("List of vehicles", "S 10, door 5")
+  tab.click("Platforms")
+  paste_over(tab, "List of platforms", "1 50, zones every 25, east stop 45")
+  tab.click("Trains")
+  paste_over(tab, "List of trains", "X 7:00 Rye 1 east: S ~W")
+  expect tab.texts(css(".point")) == ["Zone A at 19 m, coach 2"]
+  expect tab.texts(css(".needs .muted")) == ["None on this train.", "None on this train."]
+}
+
+test "starting again forgets what staff were told" {
+  tab = open_tab("/")
+  show_moves(tab)
+  tab.click("Staff have been told")
+  start_again(tab, "With the example", "Erase")
+  expect tab.texts(css(".moved h2")) == ["14 meeting points have changed from the booked plan"]
+}
+
+test "the page fits a phone" {
+  tab = open_tab("/")
+  tab.resize(360, 740)
+  expect not tab.overflows_horizontally(css("html"))
+  show_moves(tab)
+  expect not tab.overflows_horizontally(css("html"))
+}
+
+test "clicking and typing at random never breaks the page" {
+  set_time_limit(120s)
+  open_tab("/").run_random_steps(40)
+}

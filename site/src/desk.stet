@@ -48,3 +48,9 @@ pub action report(message: Text) {
     toasts.show("The messages have changed since then, so nothing was undone.", kind: :warning)
   }
 }
+
+// Also forgets what staff were told, which was about other trains.
+pub fn start_with(lists: Sheets, first_sheet: Sheet) {
+  @store.set(Saved { sheets: lists })
+  @open_sheet = first_sheet
+}

@@ -56,7 +56,10 @@ const platform_tips: List<Tip> = [
 ]
 
 pub view Guide(sheet: Sheet) {
-  <details open>
+  // On a narrow screen the guide is above the cards, and would push them out of sight.
+  var has_room = Window.matches_media("(min-width: 60rem)")
+
+  <details open={@has_room}>
     <summary>"How to write {sheet.label.lower_ascii()}"</summary>
     <dl>
       for entry in tips(sheet) key entry.example {
