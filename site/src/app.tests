@@ -26,6 +26,8 @@ test "a door beyond the platform is crossed out, and isn't offered" {
   expect tab.count(css("[data-train='1H07'] .door.unusable[data-need=bicycle]")) == 1
   expect tab.count(css("[data-train='1H07'] [data-need=bicycle] .point")) == 0
   expect tab.count(css("[data-train='1H07'] .pin [data-need=bicycle]")) == 0
+  expect tab.texts(css(".drop")) == ["No platform"]
+    and tab.count(css("[data-train='1H07'] .drop")) == 1
   expect tab.texts(css(".shortage")) == ["No bicycle space is available at this platform."]
 }
 
@@ -77,7 +79,7 @@ test "a message that isn't understood is shown beside the list and on its card" 
   tab.type("List of messages", "# late running\n2D15 rear unit detached")
   expect tab.texts(css(".problems li")) == ["Line 2. The train is only one unit by then."]
   expect tab.texts(css("[data-train='2D15'] .refusal"))
-    == ["This card leaves out “rear unit detached”. The train is only one unit by then."]
+    == ["This card leaves out the message on line 2. The train is only one unit by then."]
   expect tab.texts(css(".left-out p")) == ["1 line couldn't be used, so what's below may be wrong."]
 }
 
@@ -109,15 +111,14 @@ test "the lists outlast a reload, and follow another tab" {
 test "the announcement follows the messages, and can be copied" {
   tab = open_tab("/")
   tab.type("List of messages", "2D15 platform 2, coach 3 locked")
-  words = [
-    "This is a platform change. The 09:41 to Dundee will now leave from platform 2.",
-    "It has 3 coaches. Please wait in zones E and F.",
-    "For the wheelchair door, wait in zone F for coach 1.",
-    "No bicycle space is available at this platform. The doors are locked on coach 3.",
-  ].join(" ")
-  expect tab.texts(css("[data-train='2D15'] .announcement p")) == [words]
+  paragraphs: List<Text> = [
+    "This is a platform change. The 09:41 to Dundee will now leave from platform 2. It has 3 coaches.",
+    "Please wait in zones E and F. The doors are locked on coach 3.",
+    "For the wheelchair door, wait in zone F for coach 1. No bicycle space is available at this platform.",
+  ]
+  expect tab.texts(css("[data-train='2D15'] .announcement p")) == paragraphs
   tab.click("Copy the announcement for 2D15")
-  expect tab.copied() == words
+  expect tab.copied() == paragraphs.join("\n")
 }
 
 test "the steps show the train after each message" {
@@ -204,6 +205,8 @@ test "a change from a card is added to the messages, and can be undone" {
   report(tab, "1S11", "Rear unit detached")
   expect tab.value("List of messages") == "{before}\n1S11 rear unit detached"
   expect tab.texts(css("[data-train='1S11'] h2")) == ["09:12 Inverness"]
+  expect tab.texts(css("[data-train='1S11'] .changes li"))
+    == ["Was for Aberdeen and Inverness", "Was 10 coaches", "Reversed"]
   tab.click("Undo")
   expect tab.value("List of messages") == before
   expect tab.texts(css("[data-train='1S11'] h2")) == ["09:12 Inverness and Aberdeen"]
@@ -270,4 +273,14 @@ test "the page fits a phone" {
 test "clicking and typing at random never breaks the page" {
   set_time_limit(120s)
   open_tab("/").run_random_steps(40)
+}
+
+test "a printout has the cards and their warnings, and none of the controls" {
+  tab = open_tab("/")
+  tab.type("List of messages", "9Z99 reversed")
+  controls: List<Text> = ["List of messages", "Report a change to 1S11", "Print"]
+  expect controls.all(control => tab.is_visible(control))
+  tab.set_printing(true)
+  expect not controls.any(control => tab.is_visible(control))
+  expect tab.is_visible(css(".left-out")) and tab.is_visible(css("[data-train='2D15'] .diagram"))
 }

@@ -12,7 +12,8 @@ const least_coach_width = 48
 const pin_spacing = 32
 
 // The drawing covers the platform and all of the train, from `west` to `east`.
-pub type Canvas { pub readonly width: Int, west: Cm, east: Cm } where west < east
+pub type Canvas { pub readonly width: Int, pub readonly west: Cm, pub readonly east: Cm }
+  where west < east
 
 // A train of many short vehicles gets a wider drawing, which scrolls.
 pub fn Canvas.new(layout: Layout) -> Canvas {
@@ -69,6 +70,16 @@ pub fn stretches(layout: Layout) -> List<Stretch> {
 
   found
 }
+
+const letter_width = 8.5
+
+// Cuts a label short if it would run into the next. The card's heading has it in full.
+pub fn fitted(label: Str, width: F64) -> Text {
+  room = (width / letter_width).to_int_clamped(4, 200) + 2
+  if label.char_count() <= room { label } else { "{label.first_chars(room - 1)}…" }
+}
+
+expect fitted("Inverness", 70.0) == "Inverness" and fitted("Kyle of Lochalsh", 70.0) == "Kyle of L…"
 
 // An outline that's `width` by `height`, with a sloping nose at either end that has a cab.
 pub fn coach_outline(width: F64, height: F64, has_west_cab: Bool, has_east_cab: Bool) -> Text {

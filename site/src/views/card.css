@@ -30,15 +30,15 @@ hgroup p { margin: 0; color: #b9c6dc; font-size: 0.875rem }
 ul { margin: 0; padding: 0; list-style: none }
 .status-line { display: flex; align-items: center; gap: 0.5rem }
 .changes { display: flex; flex: 1; flex-wrap: wrap; gap: 0.4rem }
-.changes li { margin: 0; font-size: 0.85rem; font-weight: 600 }
+.changes li { margin: 0; font-size: 0.85rem; font-weight: 600; white-space: normal }
 
 .needs { display: grid; grid-template-columns: repeat(auto-fit, minmax(13rem, 1fr)); gap: 0.75rem 1.25rem }
 .needs section { margin: 0; padding: 0.5rem 0 0; border-top: 3px solid var(--need); font-size: 0.875rem }
 .needs h3 { display: flex; align-items: center; gap: 0.5rem; margin: 0 0 0.35rem; font-size: 0.95rem }
-.needs li, .needs p { margin: 0.25rem 0 0 }
+.needs li, .needs p { margin: 0.4rem 0 0 }
 .needs li { display: flex; align-items: baseline; justify-content: space-between; gap: 0.4rem }
 .news { color: var(--changed); font-size: 0.72rem; font-weight: 600 }
-.point small { display: block; color: var(--muted-foreground); font-size: 0.8rem; line-height: 1.1 }
+.point small { display: block; color: inherit; font-size: inherit; line-height: 1.1 }
 .shortage { color: var(--alarm); font-weight: 600 }
 
 .refusal { margin: 0; overflow-wrap: anywhere }
@@ -56,4 +56,4 @@ ul { margin: 0; padding: 0; list-style: none }
 
 .announcement h3 { display: flex; align-items: center; gap: 0.5rem; margin: 0; font-size: 0.875rem }
 .announcement h3 :global(svg) { width: 1rem; height: 1rem }
-.announcement p { grid-column: 1 / -1; margin: 0.15rem 0 0; font-size: 0.925rem; overflow-wrap: anywhere }
+.announcement p { grid-column: 1 / -1; margin: 0.3rem 0 0; font-size: 0.925rem; overflow-wrap: anywhere }

@@ -51,7 +51,7 @@ view Refusals(card: Card) {
   for step in card.steps key step.line {
     if step.outcome is :refused(why) {
       <p class="alert danger refusal">
-        <span><strong>"This card leaves out “{step.message}”. "</strong>{why}</span>
+        <span><strong>"This card leaves out the message on line {step.line}. "</strong>{why}</span>
       </p>
     }
   }
@@ -64,6 +64,10 @@ fn changes(card: Card) -> List<Text> {
   var found = List<Text>()
   if now.platform != booked.platform { found.push("Was platform {booked.platform.name}") }
   if now.heading != booked.heading { found.push("Was {booked.heading.label}") }
+  if card.now.destinations().sorted() != card.booked.destinations().sorted() {
+    found.push("Was for {listed(card.booked.destinations())}")
+  }
+
   usual_size = card.booked.numbers().size
   if card.now.numbers().size != usual_size {
     found.push("Was {usual_size.with_noun("coach", "coaches")}")
@@ -110,19 +114,22 @@ view Point(point: MeetingPoint, shows_destination: Bool, is_news: Bool) {
   <li>
     <span class="point">
       <strong>"Zone {point.spot.zone}"</strong>
-      " at {metres(point.spot.at)}, coach {point.coach}"
-      if shows_destination { <small>" to {point.destination}"</small> }
+      " at {metres(point.spot.at)}, "
+      <small>
+        "coach {point.coach}"
+        if shows_destination { " to {point.destination}" }
+      </small>
     </span>
     if is_news { <span class="news">"Changed"</span> }
   </li>
 }
 
 view Announcement(card: Card) {
-  words = announcement(card.booked, card.now).join(" ")
+  paragraphs = announcement(card.booked, card.now).map(sentences => sentences.join(" "))
 
   <section class="announcement">
     <h3><Icon name={icons.megaphone}/>"Announcement"</h3>
-    <CopyButton text={words} label="Copy the announcement for {card.id()}"/>
-    <p>{words}</p>
+    <CopyButton text={paragraphs.join("\n")} label="Copy the announcement for {card.id()}"/>
+    for index, paragraph in paragraphs key index { <p>{paragraph}</p> }
   </section>
 }

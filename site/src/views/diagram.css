@@ -1,8 +1,14 @@
-.diagram { overflow-x: auto }
+.diagram { container-type: inline-size; overflow-x: auto }
 .diagram > svg { display: block; width: 100%; height: auto }
 
 @media screen {
   .diagram > svg { min-width: var(--least-width) }
+}
+
+.scroll-hint { position: sticky; left: 0; margin: 0; color: var(--muted-foreground); font-size: 0.75rem }
+
+@container (min-width: 640px) {
+  .scroll-hint { display: none }
 }
 
 text { fill: var(--foreground); text-anchor: middle }
@@ -13,6 +19,8 @@ text { fill: var(--foreground); text-anchor: middle }
 .zone.alternate rect { fill: light-dark(#d9dfe8, #2e3949) }
 .letter { font-size: 30px; font-weight: 800 }
 .tick { fill: var(--muted-foreground); font-size: 13px }
+.drop rect { fill: var(--alarm); fill-opacity: 0.13 }
+.drop text { fill: var(--alarm); font-size: 15px; font-weight: 600 }
 
 .mark line { stroke: var(--alarm); stroke-width: 2 }
 .mark path { fill: var(--alarm) }

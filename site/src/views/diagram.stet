@@ -1,12 +1,12 @@
 // Draws a train from the side, to scale, above its platform's lettered zones.
 import icons { Icon }
 import ../convert { Card }
-import ../rules/distance { metres }
+import ../rules/distance { Cm, metres }
 import ../rules/formation { max_vehicles }
 import ../rules/layout { Berth, Layout }
 import ../rules/platform { Mark, Platform, zone_letter }
 import ../rules/vehicle { Need }
-import ./canvas { Canvas, coach_outline, stretches }
+import ./canvas { Canvas, coach_outline, fitted, stretches }
 import ./symbols { NeedDisc, livery }
 
 // Heights in the drawing, from the top.
@@ -32,6 +32,8 @@ pub view Diagram(card: Card) {
     >
       <line class="rail" x1="0" x2={@canvas.width} y1={platform_y - 1} y2={platform_y - 1}/>
       <Zones platform={@layout.platform} canvas={@canvas} letters_y={@letters_y}/>
+      <Drop west={@canvas.west} east={0} canvas={@canvas}/>
+      <Drop west={@layout.platform.length} east={@canvas.east} canvas={@canvas}/>
       <Train card={card} canvas={@canvas}/>
       <StoppingMark mark={@layout.mark} canvas={@canvas}/>
       for index, pin in @pins key index {
@@ -43,6 +45,7 @@ pub view Diagram(card: Card) {
         </g>
       }
     </svg>
+    <p class="scroll-hint screen-only">"Scroll sideways for the rest of the platform."</p>
   </div>
 }
 
@@ -87,6 +90,20 @@ view Zones(platform: Platform, canvas: Canvas, letters_y: Int) {
   />
 }
 
+// Shades the track below any part of the train that has no platform beside it.
+view Drop(west: Cm, east: Cm, canvas: Canvas) {
+  if west >= east { return }
+
+  (x, width) = (canvas.x(west), canvas.length(east - west))
+
+  <g class="drop">
+    <rect x={x} y={platform_y} width={width} height="34"/>
+    if width > 100.0 {
+      <text x={x + width / 2.0} y={platform_y + 22}>"No platform"</text>
+    }
+  </g>
+}
+
 view StoppingMark(mark: Mark, canvas: Canvas) {
   kind = if mark.cars < max_vehicles { "{mark.cars}-car stop" } else { "Stop" }
   words = "{kind} at {metres(mark.at)}"
@@ -113,7 +130,7 @@ view Train(card: Card, canvas: Canvas) {
     (west, east) = (canvas.x(stretch.west) + 5.0, canvas.x(stretch.east) - 5.0)
     <g class="stretch" data-livery={livery(card, stretch.destination)}>
       <path d="M{west} {label_y + 10}v-4H{east}v4"/>
-      <text x={(west + east) / 2.0} y={label_y}>{stretch.destination}</text>
+      <text x={(west + east) / 2.0} y={label_y}>{fitted(stretch.destination, east - west)}</text>
     </g>
   }
 
@@ -160,17 +177,10 @@ view Body(layout: Layout, place: Int, width: F64) {
   } else {
     <text class="engine-name" x={width / 2.0} y="31">"Loco"</text>
   }
-  if coach.is_locked {
-    <Icon class="badge-icon" name={icons.lock} x={width / 2.0 + 13.0} y="6" width="15" height="15"/>
-  } else if coach.vehicle.has_cafe {
-    <Icon
-      class="badge-icon"
-      name={icons.coffee}
-      x={width / 2.0 + 13.0}
-      y="6"
-      width="15"
-      height="15"
-    />
+  if coach.number is some(number) and (coach.is_locked or coach.vehicle.has_cafe) {
+    x = width / 2.0 + 4.0 + 5.5 * F64("{number}".size)
+    icon = if coach.is_locked { icons.lock } else { icons.coffee }
+    <Icon name={icon} x={x} y="6" width="15" height="15"/>
   }
 }
 

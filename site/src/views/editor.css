@@ -19,3 +19,7 @@
   border-left: 3px solid var(--alarm);
   background: color-mix(in srgb, var(--alarm) 9%, transparent);
 }
+
+@media (max-width: 60rem) {
+  .sheet { --code-min-height: 5.5rem }
+}

@@ -48,8 +48,8 @@ pub view Moved() {
 
 view Entries() {
   live columns = [
-    data_table.column("time", "Train", cell_class: "card-top"),
-    data_table.column("need", "Meeting point"),
+    data_table.column("time", "Train", width: 80, cell_class: "card-top"),
+    data_table.column("need", "Meeting point", cell_class: "card-top"),
     data_table.column("was", "Was", has_data: false),
     data_table.column("now", "Go to", has_data: false),
     data_table.column("why", "Why", sortable: false, cell_class: "wrap"),

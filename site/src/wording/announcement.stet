@@ -5,18 +5,18 @@ import ../rules/stop { Stop }
 import ../rules/vehicle { Need }
 import ./lists { coaches_named, listed, zones_named }
 
-// Gives the sentences in the order that they're spoken. Changes are told against the booked train,
-// since that's what passengers expect.
-pub fn announcement(booked: Stop, now: Stop) -> List<Text> {
+// Gives paragraphs of sentences. Changes are told against the booked train, since that's what
+// passengers expect.
+pub fn announcement(booked: Stop, now: Stop) -> List<List<Text>> {
   if now.train.is_cancelled {
-    return ["We are sorry that the {service(booked)} is cancelled."]
+    return [["We are sorry that the {service(booked)} is cancelled."]]
   }
 
-  opening(booked, now)
-    + formation(booked, now)
-    + where_to_wait(now)
-    + Need.all.flat_map(need => doors_for(need, booked, now))
-    + coaches_to_avoid(now)
+  [
+    opening(booked, now) + formation(booked, now),
+    where_to_wait(now) + coaches_to_avoid(now),
+    Need.all.flat_map(need => doors_for(need, booked, now)),
+  ]
 }
 
 fn service(stop: Stop) -> Text { "{stop.train.time} to {listed(stop.destinations())}" }
@@ -138,7 +138,7 @@ pub fn shortage(need: Need, booked: Stop, now: Stop) -> Text? {
   "No {need.label.lower_ascii()} is available{which} at this platform."
 }
 
-pub fn coaches_to_avoid(now: Stop) -> List<Text> {
+fn coaches_to_avoid(now: Stop) -> List<Text> {
   var locked = List<Int>(), beyond = List<Int>(), partly_beyond = List<Int>()
   for berth in now.layout.berths {
     number = berth.coach.number else continue

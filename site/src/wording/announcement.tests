@@ -5,7 +5,7 @@ import ../sheets { Sheets }
 fn said(id: Str, messages: Str) -> List<Text> {
   conversion = convert(Sheets { ..example, messages })
   card = conversion.card(id) else panic("there's no such train")
-  announcement(card.booked, card.now)
+  announcement(card.booked, card.now).flat_map(sentences => sentences)
 }
 
 test "a train that's as booked" {
@@ -38,12 +38,12 @@ test "a train that's too long for its new platform" {
     "The 09:34 to Oban will now leave from platform 3.",
     "It has 7 coaches.",
     "Please wait in zones B to E.",
-    "For the wheelchair door, wait in zone C for coach 3.",
-    "No bicycle space is available at this platform.",
-    "For first class, wait in zone B for coach 2.",
     "The platform is too short to board coach 7.",
     "The platform doesn't reach every door of coach 6.",
     "The doors are locked on coach 1.",
+    "For the wheelchair door, wait in zone C for coach 3.",
+    "No bicycle space is available at this platform.",
+    "For first class, wait in zone B for coach 2.",
   ]
 }
 
