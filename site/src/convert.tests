@@ -54,3 +54,26 @@ test "any text at all converts without a panic" (sheet: Sheet, text: Text) {
   sheets.set(sheet, "{example.text(sheet)}\n{text}\n1S11 {text}\nX 20, {text}")
   expect convert(sheets).cards.size >= 4
 }
+
+test "a locomotive by itself isn't a train" {
+  problems = with_messages("1H07 coaches 1-7 removed").problems_in(:messages)
+  expect problems.map(problem => problem.why)
+    == ["That would leave no coaches. If the train isn't running, say “cancelled”."]
+}
+
+test "coaches that are attached beside a locomotive go where the other coaches do" {
+  conversion = with_messages("1H07 coaches 1-7 to Perth\n1H07 K attached at front")
+  expect conversion.cards[2].now.destinations() == ["Perth"]
+}
+
+test "a vehicle whose code is an ordinary word isn't dropped from a message" {
+  conversion = convert(Sheets {
+    ..example,
+    vehicles: example.vehicles + "\nBE 20, door 2",
+    messages: "2D15 RS BE attached at rear\n2D15 RS 1BE attached at rear",
+  })
+
+  expect conversion.problems_in(:messages).map(problem => problem.why)
+    == ["BE could be a word or a vehicle. Leave it out, or write 1BE."]
+  expect conversion.cards[3].now.numbers() == [1, 2, 3, 4, 5]
+}

@@ -3,8 +3,9 @@
 // Every word has to be accounted for. A reader that only looked for key words would take "not
 // reversed" for "reversed".
 import unicode
-import ../rules/formation { End }
+import ../rules/formation { Coach, End }
 import ../rules/train { Change, Train }
+import ./coach_lists { Stock }
 import ./lines { Unreadable, key_words, read_count, words_of }
 import ./phrases { read_part, read_place }
 import ./platforms { read_heading, read_platform_name }
@@ -21,7 +22,7 @@ pub fn read_changes(clause: Str, train: Train, station: Station, places: [Text])
   words = key_words(plain, fillers)
   if read_platform_change(words, station) is some(changes) { return changes }
   if read_action(words) is some(change) { return [change] }
-  if read_attachment(words, train, station) is some(change) { return [change] }
+  if read_attachment(plain, train, station.stock) is some(change) { return [change] }
   if read_journey(words_of(plain), places) is some(change) { return [change] }
   fail Unreadable {
     why: "“{clause}” isn't understood. Try “arrives reversed”, “rear unit detached” or “platform 4”.",
@@ -67,17 +68,32 @@ fn read_action(words: [Text]) -> Change? {
   none
 }
 
-// Vehicles that are added go wherever the coach that they're coupled to is going.
-fn read_attachment(words: [Text], train: Train, station: Station) -> Change? {
+fn read_attachment(clause: Str, train: Train, stock: Stock) -> Change? {
+  words = key_words(clause, fillers)
   verb = try words.find_where(word => word is "attached" | "added")
   [side] = words[verb + 1..].filter(word => word is not "at" | "to" | "on") else return none
   end = try End.from_name(side)
+  for word in key_words(clause, []) {
+    if fillers.has(word) and stock.has(word.upper_ascii()) {
+      code = word.upper_ascii()
+      fail Unreadable {
+        why: "{code} could be a word or a vehicle. Leave it out, or write 1{code}.",
+      }
+    }
+  }
+
   coaches = train.formation.coaches
-  neighbour = if end == :front { coaches[0] } else { coaches[coaches.size - 1] }
   :attach(
     end,
-    station.stock.expand(words[..verb].join(" "), neighbour.destination, existing: coaches),
+    stock.expand(words[..verb].join(" "), destination_at(end, coaches), existing: coaches),
   )
+}
+
+// Vehicles that are added go wherever the nearest coach is going. A locomotive is no guide, since a
+// message that names coaches doesn't change its destination.
+fn destination_at(end: End, coaches: [Coach]) -> Text {
+  inward = if end == :front { coaches } else { coaches.reversed() }
+  (inward.first_where(coach => coach.number is not none) else inward[0]).destination
 }
 
 // These words have their capitals, since the last of them name a place.

@@ -24,10 +24,10 @@ pub fn Stock.add(edit self, text: Str) {
   }
 }
 
+pub fn Stock.has(self, code: Str) -> Bool { @vehicles.has(code) or @units.has(code) }
+
 fn Stock.check_is_new(self, code: Str) {
-  if @vehicles.has(code) or @units.has(code) {
-    fail Unreadable { why: "{code} is already listed above." }
-  }
+  if @has(code) { fail Unreadable { why: "{code} is already listed above." } }
 }
 
 fn Stock.read_members(self, list: Str) -> List<Member> {

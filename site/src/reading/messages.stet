@@ -14,11 +14,12 @@ pub data Message { train_id: Text, body: Text }
 pub fn read_message(text: Str) -> Message {
   var words = words_of(text.trim_suffix("."))
   if words.size > 1 and read_time(words[0]) is not none { _ = words.remove(0) }
-  if words.size < 2 or clauses_of(words[1..].join(" ")).is_empty() {
+  body = words[min(1, words.size)..].join(" ")
+  if clauses_of(body).is_empty() {
     fail Unreadable { why: "Give the train and then the change, as in “1A23 arrives reversed”." }
   }
 
-  Message { train_id: words[0].trim_suffix(":").upper_ascii(), body: words[1..].join(" ") }
+  Message { train_id: words[0].trim_suffix(":").upper_ascii(), body }
 }
 
 // Gives "09:05" for "9:05".
@@ -42,6 +43,7 @@ pub fn apply(body: Str, train: Train, station: Station, known_places: [Text]) ->
       }
     }
 
+    if changed.formation.coaches.all(coach => coach.number is none) { fail Refusal.nothing_left }
     Stop(changed)
   } catch e {
     fail match e {
@@ -59,7 +61,7 @@ pub fn explain(refusal: Refusal) -> Unreadable {
   why = match refusal {
     :repeated(number) => "There would be two coaches numbered {number}."
     :too_long => "That's more than {max_vehicles} vehicles."
-    :nothing_left => "That would leave nothing of the train. If it isn't running, say “cancelled”."
+    :nothing_left => "That would leave no coaches. If the train isn't running, say “cancelled”."
   }
 
   Unreadable { why }

@@ -14,8 +14,10 @@ const usage = "Write a train as “1A23 09:12 Aberdeen P2 east: 3S F”."
 
 // After the coach list may come changes that are part of the plan, in the words of a message.
 pub fn read_booking(text: Str, station: Station) -> Booking {
-  (heading_text, some(shorthand)) = text.cut_last(':') else fail Unreadable { why: usage }
-  words = words_of(heading_text).filter(word => word.lower_ascii() is not "platform" | "to")
+  (heading_text, some(shorthand)) = text.trim_suffix(".").cut_last(':')
+    else fail Unreadable { why: usage }
+  words = words_of(heading_text.replace(",", " "))
+    .filter(word => word.lower_ascii() is not "platform" | "to")
   [id, time_word, _, .., platform_word, heading_word] = words else fail Unreadable { why: usage }
   time = read_time(time_word)
     else fail Unreadable { why: "“{time_word}” isn't a time. Write it as 09:12." }

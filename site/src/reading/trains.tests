@@ -13,7 +13,8 @@ fn why(text: Str) -> Text {
 }
 
 test "a train is read with the changes that are part of its plan" {
-  train = read("1a23 9:05 to Canterbury West platform 4 east: S + 2S, rear unit to Rye").stop.train
+  train =
+    read("1a23 9:05 to Canterbury West, platform 4 east: S + 2S, rear unit to Rye.").stop.train
   expect (train.id, train.time, train.platform.name) == ("1A23", "09:05", "4")
   expect train.formation.coaches.map(coach => coach.destination)
     == ["Canterbury West", "Rye", "Rye"]
@@ -33,5 +34,5 @@ test "a train that can't be laid out says why" {
   expect why("1A 09:05 Rye P4 east S") == usage
   expect why("1A 09:05 Rye P4 east: S, rear unit detached") == "The train is only one unit by then."
   expect why("1A 09:05 Rye P4 east: S, coach 2 locked") == "The train has no coach 2 by then."
-  expect why("1A 09:05 Rye P4 east: S, detached").starts_with("That would leave nothing")
+  expect why("1A 09:05 Rye P4 east: S, detached").starts_with("That would leave no coaches")
 }
