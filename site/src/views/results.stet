@@ -1,5 +1,6 @@
 // What the lists convert to.
 import widgets/tabs
+import ../convert { Card }
 import ../desk
 import ../sheets { Sheet }
 import ../wording/briefing { told_points }
@@ -50,9 +51,16 @@ view Cards() {
       <p>"List your vehicles and your platforms, and then the trains that use them."</p>
     </div>
   }
-  for card in desk.conversion.cards key card.id() {
-    <TrainCard card={card} told={told_points(card, desk.told)}/>
-  }
+  for card in desk.conversion.cards key card.id() { <SteadyCard card={card}/> }
+}
+
+// Each keystroke converts every train afresh. A live value that comes out the same stops there, so
+// only the cards that changed are drawn again.
+view SteadyCard(card: Card) {
+  live steady = card
+  live told = told_points(card, desk.told)
+
+  <TrainCard card={@steady} told={@told}/>
 }
 
 // This is printed too, so that nobody takes an incomplete set of cards for a whole one.
