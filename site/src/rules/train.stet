@@ -49,6 +49,16 @@ pub fn Train.after(self, change: Change) -> Train {
       }
   }
 
+  // A change is made to the part that it names.
+  claim if succeeds {
+    match change {
+      :reverse(part) => result.formation == @formation.reversed(part.span_in(@formation))
+      :detach(part) => result.formation == @formation.without(part.span_in(@formation))
+      :send(part, to) => result.formation == @formation.sent_to(part.span_in(@formation), to)
+      else => true
+    }
+  }
+
   now = @formation
   match change {
     :reverse(part) => @formed(now.reversed(part.span_in(now)))
