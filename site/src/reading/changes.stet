@@ -92,7 +92,7 @@ fn read_attachment(clause: Str, train: Train, stock: Stock) -> Change? {
 // Vehicles that are added go wherever the nearest coach is going. A locomotive is no guide, since a
 // message that names coaches doesn't change its destination.
 fn destination_at(end: End, coaches: [Coach]) -> Text {
-  inward = if end == :front { coaches } else { coaches.reversed() }
+  inward = if end == :front { copy coaches } else { coaches.reversed() }
   (inward.first_where(coach => coach.number is not none) else inward[0]).destination
 }
 

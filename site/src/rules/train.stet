@@ -83,6 +83,8 @@ pub proof fn reversing_twice_restores(train: Train, part: Part) {
 
   if part.span_in(train.formation) returns span {
     names_the_same_span_once_reversed(part, train.formation, span)
+
+    // The second message picks out the same coaches as the first, so it undoes it.
     two_reversals_restore_the_original(train.formation, span)
   }
 }
