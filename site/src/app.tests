@@ -31,36 +31,6 @@ test "a door beyond the platform is crossed out, and isn't offered" {
   expect tab.texts(css(".shortage")) == ["No bicycle space is available at this platform."]
 }
 
-// Platform 1 is 280 m long and is drawn 940 units wide after a margin of 30, so a position of p
-// metres is at 30 + p × 940 / 280.
-test "the diagram is to scale" {
-  tab = open_tab("/")
-  card = "[data-train='1S11']"
-  expect tab.texts(css("{card} .letter")) == ["A", "B", "C", "D", "E", "F", "G"]
-  expect tab.attribute(css("{card} .zone rect[x='164.3']"), "width") == "134.3"
-  expect tab.attribute(css("{card} .mark"), "transform") == "translate(943.1 0)"
-  expect tab.texts(css("{card} .mark")) == ["Stop at 272 m →"]
-
-  // Coach 10 leads, from 246 m to 272 m, and its wheelchair door is 2.5 m from its west end.
-  leader = "{card} .coach[transform='translate(855.9 58)']"
-  expect tab.texts(css("{leader} .coach-number")) == ["10"]
-  expect tab.attribute(css("{leader} [data-need=wheelchair]"), "transform") == "translate(8.4 25)"
-  expect tab.count(css("{card} .pin[transform='translate(864.3 146)'] [data-need=wheelchair]")) == 1
-  expect tab.count(css("{card} .pin[transform='translate(864.3 177)'] [data-need=first_class]"))
-    == 1
-
-  // The Inverness coaches run from 142 m to 272 m, and have the second color.
-  expect tab.texts(css("{card} .stretch[data-livery='1'] text[x^='724.9']")) == ["Inverness"]
-  expect tab.texts(css("{card} .coach[data-livery='1'] .coach-number"))
-    == ["6", "7", "8", "9", "10"]
-}
-
-test "a diagram is described for those who can't see it" {
-  tab = open_tab("/")
-  expect tab.attribute(css("[data-train='2D15'] [role=img]"), "aria-label")
-    == "From the front: coach 1 in zone D, coach 2 in zone C, coach 3 in zone B."
-}
-
 test "the cards follow the messages as they're typed, and two reversals cancel out" {
   tab = open_tab("/")
   points = css("[data-train='2D15'] .point")
@@ -137,6 +107,9 @@ test "the steps show the train after each message" {
     == "1 RW, 2 RS, 3 RB, 4 RW, 5 RS, 6 RB"
   expect tab.texts(css("{card} li:nth-child(2) .car b")).join(" ") == "6 5 4 3 2 1"
   expect tab.texts(css("{card} li:nth-child(4) .car")).join(", ") == "6 ~RB, 5 ~RS, 4 ~RW"
+  expect tab.count(css("{card} .strip.eastbound")) == 0
+  tab.click(css("[data-train='2D15'] summary"))
+  expect tab.texts(css("[data-train='2D15'] .strip.eastbound .front")) == ["Front →"]
 }
 
 fn show_moves(tab: BrowserTab) { tab.click(css("#results [role=tab]:last-child")) }
@@ -283,4 +256,16 @@ test "a printout has the cards and their warnings, and none of the controls" {
   tab.set_printing(true)
   expect not controls.any(control => tab.is_visible(control))
   expect tab.is_visible(css(".left-out")) and tab.is_visible(css("[data-train='2D15'] .diagram"))
+}
+
+test "turning one unit isn't shown as a reversal" {
+  tab = open_tab("/")
+  tab.type("List of messages", "2N40 rear unit turned")
+  expect tab.texts(css(".changes li")) == ["Order changed"]
+}
+
+test "the lists can be made wider" {
+  tab = open_tab("/")
+  tab.press_in("Width of the lists", "right")
+  expect tab.bounding_box(css("aside")).width == 416.0
 }

@@ -180,7 +180,14 @@ view Body(layout: Layout, place: Int, width: F64) {
   if coach.number is some(number) and (coach.is_locked or coach.vehicle.has_cafe) {
     x = width / 2.0 + 4.0 + 5.5 * F64("{number}".size)
     icon = if coach.is_locked { icons.lock } else { icons.coffee }
-    <Icon name={icon} x={x} y="6" width="15" height="15"/>
+    <Icon
+      name={icon}
+      class={if coach.is_locked { "padlock" } else { "cafe" }}
+      x={x}
+      y="6"
+      width="15"
+      height="15"
+    />
   }
 }
 

@@ -71,3 +71,16 @@ test "one turned unit isn't called a reversal, and nor are two reversals" {
 test "a cancelled train has nothing else to announce" {
   expect said("2D15", "2D15 cancelled") == ["We are sorry that the 09:41 to Dundee is cancelled."]
 }
+
+test "a missing wheelchair door is announced even if none was booked" {
+  conversion = convert(Sheets { ..example, trains: "1A 09:00 Oban P1 east: 2K", messages: "" })
+  card = conversion.cards[0]
+  expect announcement(card.booked, card.now)[2] == [
+    "No wheelchair door is available at this platform.",
+    "If you need one, please speak to a member of staff.",
+  ]
+}
+
+test "a train can divide without saying where" {
+  expect said("2N40", "2N40 rear unit to Alloa").has("This train divides on its way.")
+}
