@@ -177,17 +177,14 @@ view Body(layout: Layout, place: Int, width: F64) {
   } else {
     <text class="engine-name" x={width / 2.0} y="31">"Loco"</text>
   }
-  if coach.number is some(number) and (coach.is_locked or coach.vehicle.has_cafe) {
-    x = width / 2.0 + 4.0 + 5.5 * F64("{number}".size)
-    icon = if coach.is_locked { icons.lock } else { icons.coffee }
-    <Icon
-      name={icon}
-      class={if coach.is_locked { "padlock" } else { "cafe" }}
-      x={x}
-      y="6"
-      width="15"
-      height="15"
-    />
+
+  // An icon goes just after the coach's number.
+  x = width / 2.0 + 4.0 + 5.5 * F64("{coach.number else 0}".size)
+
+  if coach.is_locked and not is_engine {
+    <Icon class="padlock" name={icons.lock} x={x} y="6" width="15" height="15"/>
+  } else if coach.vehicle.has_cafe {
+    <Icon class="cafe" name={icons.coffee} x={x} y="6" width="15" height="15"/>
   }
 }
 
