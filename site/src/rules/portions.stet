@@ -3,7 +3,7 @@ import ./layout { Berth }
 
 pub data Portion { destination: Text, berths: List<Berth> }
 
-pub fn is_coach_for(berth: Berth, destination: Str) -> Bool {
+fn is_coach_for(berth: Berth, destination: Str) -> Bool {
   berth.coach.number is not none and berth.coach.destination == destination
 }
 
@@ -11,7 +11,9 @@ pub fn is_coach_for(berth: Berth, destination: Str) -> Bool {
 pub fn portions(berths: [Berth]) -> List<Portion> {
   // Each coach is in just one portion, which is the one for its own destination.
   claim every portion in result {
-    portion.berths == berths.filter(berth => is_coach_for(berth, portion.destination))
+    portion.berths == berths.filter(berth => {
+      berth.coach.number is not none and berth.coach.destination == portion.destination
+    })
   }
 
   claim every berth in berths {
