@@ -1,5 +1,7 @@
 import ./example { example }
 import ./rules/samples { order }
+import ./wording/announcement { announcement }
+import ./wording/briefing { briefing }
 
 fn with_messages(messages: Str) -> Conversion { convert(Sheets { ..example, messages }) }
 
@@ -76,4 +78,30 @@ test "a vehicle whose code is an ordinary word isn't dropped from a message" {
   expect conversion.problems_in(:messages).map(problem => problem.why)
     == ["BE could be a word or a vehicle. Leave it out, or write 1BE."]
   expect conversion.cards[3].now.numbers() == [1, 2, 3, 4, 5]
+}
+
+fn sentences(card: Card) -> List<Text> {
+  announcement(card.booked, card.now).flat_map(paragraph => paragraph)
+}
+
+test "an ordinary message isn't taken for a new place" {
+  conversion = with_messages(
+    each(
+      "1S11 to call additionally at Leuchars",
+      "1S11 rear unit to Inverness today",
+      "1S11 diverted to Plat 2",
+      "1S11 RUNNING TO TIME",
+      "1S11 terminates at Perth due to flooding",
+      "1S11 divides at Perth today",
+      "2N40 reversed, rear unit to Fort William",
+    )
+  )
+
+  card = conversion.cards[0]
+  expect card.now.destinations() == ["Aberdeen", "Inverness"]
+    and card.now.train.platform.name == "1"
+  expect sentences(card).has("This train divides at Perth.")
+  expect conversion.cards.all(it => it.now == it.booked)
+  expect briefing(conversion.cards, none) == []
+  expect conversion.problems_in(:messages).map(it => it.why.contains("put it in quotes")) == [true]
 }
