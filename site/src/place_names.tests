@@ -1,0 +1,118 @@
+// Sends generated messages that name places, or only seem to, and compares the whole converter with
+// a plain model of which names may be believed. The model shares no code with it.
+import ./convert { convert }
+import ./sheets { Sheets }
+
+const vehicles = "A 10, wheelchair door 3"
+const platforms = "1 70, zones every 20, east stop 66"
+const trains = """
+  0Z 08:00 OBAN P1 east: A
+  1A 09:00 Oban P1 east: A + A, divides at Perth, rear unit to Wick
+  2B 09:30 Fort William P1 east: A + A, divides at Bridge of Allan, rear unit to The Lakes
+  """
+
+// The train's own names come first, since its spelling of Oban isn't the other train's.
+const listed: List<Text> = ["Oban", "Perth", "Wick", "Fort William", "Bridge of Allan", "The Lakes"]
+
+table Name     | words: Str {
+  own          | "Oban"
+  own_junction | "Perth"
+  other        | "Fort William"
+  junction     | "Bridge of Allan"
+  planned      | "The Lakes"
+  one_word     | "Alloa"
+  hyphenated   | "Stoke-on-Trent"
+  two_words    | "Port Glasgow"
+  remark       | "Wick today"
+  instruction  | "call additionally at Leuchars"
+  number       | "Plat 2"
+  late_capital | "eBay"
+  nothing      | ""
+}
+
+table Lead   | words: Str                | is_for_front: Bool | is_for_rear: Bool {
+  whole      | "diverted to"             | true               | true
+  front      | "coaches 1 to 1 to"       | true               | false
+  rear       | "REAR UNIT TO"            | false              | true
+  terminates | "rear unit terminates at" | false              | true
+  divides    | "divides at"              | false              | false
+}
+
+table Quotes | open: Str | close: Str {
+  bare       | ""        | ""
+  straight   | "\""      | "\""
+  curly      | "“"       | "”"
+}
+
+type Capitals = usual | upper | lower
+
+data Clause { lead: Lead, name: Name, capitals: Capitals, quotes: Quotes }
+
+fn Clause.name_text(self) -> Text {
+  match @capitals {
+    :usual => @name.words
+    :upper => @name.words.upper_ascii()
+    :lower => @name.words.lower_ascii()
+  }
+}
+
+fn Clause.written(self) -> Text { "{@lead.words} {@quotes.open}{@name_text()}{@quotes.close}" }
+
+data Model { front: Text = "Oban", rear: Text = "Wick", junction: Text = "Perth" }
+
+fn Model.believed(self, clause: Clause) -> Text? {
+  name = clause.name_text()
+  for known in listed + [@front, @rear, @junction] {
+    if known.lower_ascii() == name.lower_ascii() { return known }
+  }
+
+  is_proper = (try name.get(0)) is 'A'..='Z' and not name.has(' ') and name != name.upper_ascii()
+  if is_proper or clause.quotes != :bare { name } else { none }
+}
+
+// This is none if the message should be left out.
+fn Model.after(self, clauses: [Clause]) -> Model? {
+  var next = copy self
+  for clause in clauses {
+    (lead, place) = (clause.lead, try next.believed(clause))
+    if lead.is_for_front { next.front = place }
+    if lead.is_for_rear { next.rear = place }
+    if not lead.is_for_front and not lead.is_for_rear { next.junction = place }
+  }
+
+  next
+}
+
+fn expect_as_modelled(messages: [List<Clause>]) {
+  var model = Model {}, left_out = List<Int>()
+  for index, clauses in messages {
+    if model.after(clauses) is some(next) { model = next } else { left_out.push(index + 1) }
+  }
+
+  lines = messages.map(clauses => "1A {clauses.map(clause => clause.written()).join(", ")}")
+  conversion = convert(Sheets { vehicles, platforms, trains, messages: lines.join("\n") })
+  now = conversion.cards[1].now
+  expect now.points.map(point => point.destination) == [model.front, model.rear]
+  expect now.train.divides_at == model.junction
+  expect conversion.problems.map(((_, problem)) => Int(problem.line.number)) == left_out
+}
+
+test "each way of writing a name is believed just when the rule allows it" {
+  for lead in Lead.all {
+    for name in Name.all {
+      for capitals in Capitals.all {
+        for quotes in Quotes.all {
+          expect_as_modelled([[Clause { lead, name, capitals, quotes }]])
+        }
+      }
+    }
+  }
+}
+
+type Clauses = List<Clause> where 1 <= it.size <= 3
+
+test "a run of messages only gives a train the places that the rule allows" (
+  messages: List<Clauses>,
+) {
+  expect_as_modelled(messages.map(clauses => clauses))
+}
