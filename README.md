@@ -28,6 +28,21 @@ you type. Each list has a guide below it.
 meeting points, press **Staff have been told**, and that list starts again from there. **Print**
 prints the cards or the moved list, whichever is showing.
 
+### Names of places
+
+In a message, a destination or a dividing place is one of these:
+
+- A name that the list of trains has, as a destination or a dividing place, or that this train
+  already has. Capitals don't matter, and the known spelling is kept.
+- One word that starts with a capital and isn't all in capitals, as in `rear unit to Alloa`.
+- Any name in double quotes, straight or curly, as in `rear unit to "Fort William"`. The quotes
+  aren't shown, and a known name still keeps its spelling. An empty name is refused.
+
+Otherwise the message is left out whole and flagged. **The rule's limit is that any single
+capitalised word is believed,** so `1S11 Running To Time` sends the train to a place called Time.
+
+Quotes work in the planned changes on a train's own line too, but a name there only needs a capital.
+
 ## The rules, and what's proved
 
 These are proved for every train and platform, in site/src/rules.
@@ -60,6 +75,9 @@ out a panic, such as from a number that overflows, though the readers limit ever
 - Nothing is guessed. A message that's unclear or impossible is left out whole, the later ones still
   apply, and the page says so above the results and on that train's card. Every coach needs its doors
   listed, and a train needs a stopping mark for its heading and length.
+- If a name is spelled in two ways, a train keeps its own spelling, and otherwise takes the first in
+  the list. A full stop at the end doesn't matter. A train's line that's left out makes no name known,
+  and a quoted name on a train's line takes its spelling only from that line and those above it.
 - "West" is just the end where zone A starts. A train uses the mark for the shortest trains that it
   counts among, and a locomotive counts as a car there, though it isn't a coach.
 - A door counts as on the platform if its middle is at least 1 m inside, to leave room for a ramp.

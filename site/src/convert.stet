@@ -55,6 +55,7 @@ fn Conversion.add_train(edit self, line: Line) {
   booking = read_booking(line.text, @station)
   id = booking.stop.train.id
   if @card(id) is not none { fail Unreadable { why: "{id} is already listed above." } }
+  for place in booking.places { @station.places.add(place) }
   @cards.push(Card {
     shorthand: booking.shorthand,
     booked: booking.stop,
@@ -69,11 +70,12 @@ fn Conversion.add_message(edit self, line: Line) {
     else fail Unreadable { why: "There's no card for a train called {message.train_id}." }
 
   edit card = @cards[index]
-  booked_places = card.booked.train.formation.coaches.map(coach => coach.destination)
-  card.now = apply(message.body, card.now.train, @station, booked_places) catch e {
+  booked_places = card.booked.train.places()
+  applied = apply(message.body, card.now.train, @station, :message(booked_places)) catch e {
     card.steps.push(Step { line: line.number, message: message.body, outcome: :refused(e.why) })
     fail e
   }
 
+  card.now = applied.stop
   card.steps.push(Step { line: line.number, message: message.body, outcome: :applied(card.now) })
 }

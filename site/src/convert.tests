@@ -105,3 +105,49 @@ test "an ordinary message isn't taken for a new place" {
   expect briefing(conversion.cards, none) == []
   expect conversion.problems_in(:messages).map(it => it.why.contains("put it in quotes")) == [true]
 }
+
+fn wheelchair_doors(card: Card) -> List<Text> {
+  card.now.points
+    .filter(point => point.need == :wheelchair)
+    .map(point => "{point.spot.zone} {point.spot.at} {point.coach} {point.destination}")
+}
+
+test "a new place is one capitalised word, or is in quotes" {
+  expect with_messages("2N40 divides at Larbert, rear unit to Alloa").cards[1].now.destinations()
+    == ["Glasgow", "Alloa"]
+  name = each(`"Fort William"`, "“Fort William”")
+  expect wheelchair_doors(with_messages("2N40 reversed, rear unit to {name}").cards[1])
+    == ["C 6550 4 Glasgow", "E 13450 1 Fort William"]
+}
+
+fn with_train(line: Str, messages: Str) -> Conversion {
+  convert(Sheets { ..example, trains: "{example.trains}\n{line}", messages })
+}
+
+test "a message can name any place on another train's line" {
+  conversion = with_train(
+    each(
+      "1Y41 10:15 Oban P2 west: R3 + R3, rear unit to Fort William",
+      "1Y41 10:15 Oban P2 west: R3 + R3, divides at Fort William, divides at Banavie",
+      "1Y41 10:15 Fort William P2 west: R3, terminates at Tulloch",
+    ),
+    "2D15 diverted to fort william",
+  )
+
+  expect conversion.cards[3].now.destinations() == ["Fort William"]
+}
+
+test "a listed name can end a message with its own full stop" {
+  conversion = with_train("1Y41 10:15 Queen St. P2 west: R3", "2D15 diverted to Queen St.")
+  expect conversion.cards[3].now.destinations() == ["Queen St."]
+}
+
+test "a name isn't learned from a line that's left out, or from a message to another train" {
+  conversion = with_train(
+    "2D15 10:15 Fort William P2 west: R3",
+    `2N40 to "Fort William"` + "\n2D15 to Fort William\n2N40 rear unit to FORT WILLIAM",
+  )
+
+  expect conversion.problems_in(:messages).map(problem => problem.line.number) == [2]
+  expect conversion.cards[1].now.destinations() == ["Fort William"]
+}

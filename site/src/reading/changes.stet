@@ -7,7 +7,8 @@ import ../rules/formation { Coach, End }
 import ../rules/train { Change, Train }
 import ./coach_lists { Stock }
 import ./lines { Unreadable, key_words, read_count, words_of }
-import ./phrases { read_part, read_place }
+import ./phrases { read_part }
+import ./places { Places, Source }
 import ./platforms { read_heading, read_platform_name }
 import ./station { Station }
 
@@ -16,14 +17,16 @@ const fillers: List<Text> = [
   "arrives", "arrive", "arriving", "runs", "running", "goes", "going", "continues", "diverted",
 ]
 
-// `places` are the destinations that the train has had, for their spelling.
-pub fn read_changes(clause: Str, train: Train, station: Station, places: [Text]) -> List<Change> {
+pub fn read_changes(clause: Str, train: Train, station: Station, source: Source) -> List<Change> {
   plain = clause.replace(" to be ", " ").replace(" TO BE ", " ").trim_prefix("to be ")
   words = key_words(plain, fillers)
   if read_platform_change(words, station) is some(changes) { return changes }
   if read_action(words) is some(change) { return [change] }
   if read_attachment(plain, train, station.stock) is some(change) { return [change] }
-  if read_journey(words_of(plain), places) is some(change) { return [change] }
+  if read_journey(words_of(plain), train, station.places, source) is some(change) {
+    return [change]
+  }
+
   fail Unreadable {
     why: "“{clause}” isn't understood. Try “arrives reversed”, “rear unit detached” or “platform 4”.",
   }
@@ -97,18 +100,19 @@ fn destination_at(end: End, coaches: [Coach]) -> Text {
 }
 
 // These words have their capitals, since the last of them name a place.
-fn read_journey(words: [Text], places: [Text]) -> Change? {
+fn read_journey(words: [Text], train: Train, places: Places, source: Source) -> Change? {
   split = try place_start(words)
+  name = words[split..].join(" ")
   if words.get(split) is some(next) and is_platform(next) { return none }
   lead = key_words(words[..split].join(" "), fillers)
   part = match lead.map(word => word[..]) {
-    ["divides" | "splits", "at"] => return :divide_at(read_place(words[split..], places))
+    ["divides" | "splits", "at"] => return :divide_at(places.read(name, train, source))
     [.., "terminates" | "terminate", "at"] => try read_part(lead[..lead.size - 2])
     [.., "to"] => try read_part(lead[..lead.size - 1])
     else => return none
   }
 
-  :send(part, read_place(words[split..], places))
+  :send(part, places.read(name, train, source))
 }
 
 fn is_platform(word: Str) -> Bool {

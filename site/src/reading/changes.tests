@@ -5,14 +5,16 @@ fn station() -> Station {
   var station = Station {}
   station.stock.add("S 20, door 2")
   station.add_platform("P4 100, zones every 25, east stop 90")
+  station.places.add("Bridge of Allan")
+  station.places.add("The Lakes")
   station
 }
 
-fn read_all(clause: Str) -> List<Change> {
+fn read_all(clause: Str, source: Source = :message([])) -> List<Change> {
   known = station()
   formation = Formation(known.stock.expand("2S", "Oban")).sent_to(Span { from: 1, to: 2 }, "Wick")
   train = Train { id: "1A", time: "09:00", formation, platform: known.platforms[0], heading: :east }
-  read_changes(clause, train, known, ["Oban"])
+  read_changes(clause, train, known, source)
 }
 
 fn one(clause: Str) -> Change {
@@ -20,8 +22,8 @@ fn one(clause: Str) -> Change {
   change
 }
 
-fn why(clause: Str) -> Text {
-  _ = read_all(clause) catch Unreadable(e) { return e.why }
+fn why(clause: Str, source: Source = :message([])) -> Text {
+  _ = read_all(clause, source) catch Unreadable(e) { return e.why }
   "It was read."
 }
 
@@ -83,8 +85,41 @@ test "a message that might mean something else isn't guessed at" {
   expect why(clause).starts_with("“{clause}” isn't understood.")
 }
 
-test "only a place is taken for a destination" {
-  expect why("to run fast") == "If “run fast” is a place, give it a capital letter."
-  expect why("rear unit to Wick and reversed").starts_with("“Wick and reversed” isn't a place.")
-  expect why("rear unit to") == "The name of a place is missing."
+test "in a message, only a place is taken for a destination" {
+  expect why("to run fast") == "If “run fast” is a place, put it in quotes."
+  expect why("rear unit to Wick and reversed")
+    == "If “Wick and reversed” is a place, put it in quotes. If not, put a comma between one change and the next."
+  for name in ["", `""`, "“ ”"] {
+    expect why("rear unit to {name}") == "The name of a place is missing."
+  }
+}
+
+test "a name isn't believed for being nearly one word, or nearly in quotes" {
+  name = each(
+    `"Fort William`,
+    `Alloa"`,
+    `"Oban" today`,
+    `"Oban" or "Wick"`,
+    "'Fort William'",
+    "Wick\u{202f}today",
+    "ÖREBRO",
+    "X",
+  )
+  expect why("diverted to {name}") == "If “{name}” is a place, put it in quotes."
+}
+
+test "any single capitalised word is believed" {
+  word = each("Örebro", "Bo'ness", "Time", "Reverse")
+  expect one("running to {word}") == :send(:whole, word)
+}
+
+test "in a train's plan, a name only needs a capital" {
+  expect read_all("to Port Glasgow", :plan) == [:send(:whole, "Port Glasgow")]
+  expect read_all("to THE LAKES", :plan) == [:send(:whole, "THE LAKES")]
+  expect read_all("to wick", :plan) == [:send(:whole, "Wick")]
+  expect read_all(`to "the lakes"`, :plan) == [:send(:whole, "The Lakes")]
+  expect why("to run fast", :plan) == "If “run fast” is a place, give it a capital letter."
+  expect why("rear unit to Wick and reversed", :plan)
+    .starts_with("“Wick and reversed” isn't a place.")
+  expect why("rear unit to", :plan) == "The name of a place is missing."
 }

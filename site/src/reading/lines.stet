@@ -33,6 +33,16 @@ pub fn clauses_of(text: Str) -> List<Text> {
   text.split(',').map(clause => "{clause.trim()}").filter(clause => not clause.is_empty())
 }
 
+fn is_quote(c: Char) -> Bool { c is '"' | '“' | '”' }
+
+pub fn has_quote(text: Str) -> Bool { text.char_list().any(is_quote) }
+
+// What's between the double quotes, if they're around the whole text and there are no others.
+pub fn in_quotes(text: Str) -> Str? {
+  ["", inside, ""] = unicode.split_where(text, is_quote) else return none
+  unicode.trim(inside)
+}
+
 // The name and the length in a first clause such as "S 26 m". The name may itself be M.
 pub fn name_and_length(clauses: [Text]) -> (Text, Text)? {
   words = words_of(try clauses.first())

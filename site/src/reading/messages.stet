@@ -6,6 +6,7 @@ import ../rules/stop { Stop }
 import ../rules/train { Train }
 import ./changes { read_changes }
 import ./lines { Unreadable, clauses_of, read_count, words_of }
+import ./places { Source }
 import ./station { Station }
 
 pub data Message { train_id: Text, body: Text }
@@ -30,21 +31,24 @@ pub fn read_time(word: Str) -> Text? {
   "{hour.zero_pad(2)}:{minute.zero_pad(2)}"
 }
 
+// `places` has each place that the changes named, even one that a later change replaced.
+pub data Applied { stop: Stop, places: List<Text> }
+
 // Makes every change in `body` in order, or none of them. The train is only laid out at the end, so
 // "platform 4, rear unit detached" needs no mark on platform 4 for the longer train.
-pub fn apply(body: Str, train: Train, station: Station, known_places: [Text]) -> Stop
+pub fn apply(body: Str, train: Train, station: Station, source: Source) -> Applied
     fails Unreadable {
   {
-    var changed = copy train
+    var changed = copy train, places = List<Text>()
     for clause in clauses_of(body) {
-      places = known_places + changed.formation.coaches.map(coach => coach.destination)
-      for change in read_changes(clause, changed, station, places) {
+      for change in read_changes(clause, changed, station, source) {
+        if change is :send(_, place) | :divide_at(place) { places.push(place) }
         changed = changed.after(change)
       }
     }
 
     if changed.formation.coaches.all(coach => coach.number is none) { fail Refusal.nothing_left }
-    Stop(changed)
+    Applied { stop: Stop(changed), places }
   } catch e {
     fail match e {
       Unreadable(unreadable) => unreadable

@@ -1,10 +1,11 @@
-// What the vehicle list and the platform list say, which the trains and the messages refer to.
+// The vehicles, platforms and places that have been listed, which trains and messages refer to.
 import ../rules/platform { Platform }
 import ./coach_lists { Stock }
 import ./lines { Unreadable }
+import ./places { Places }
 import ./platforms { read_platform }
 
-pub data Station { stock: Stock = Stock(), platforms: List<Platform> = [] }
+pub data Station { stock: Stock = Stock(), platforms: List<Platform> = [], places: Places = Places() }
 
 pub fn Station.add_platform(edit self, text: Str) {
   platform = read_platform(text)

@@ -7,8 +7,8 @@ import ./messages { apply, explain, read_time }
 import ./platforms { read_heading, read_platform_name }
 import ./station { Station }
 
-// `shorthand` is all that follows the colon.
-pub data Booking { shorthand: Text, stop: Stop }
+// `shorthand` is all that follows the colon, and `places` is each place that the line names.
+pub data Booking { shorthand: Text, stop: Stop, places: List<Text> }
 
 const usage = "Write a train as “1A23 09:12 Aberdeen P2 east: 3S F”."
 
@@ -28,8 +28,10 @@ pub fn read_booking(text: Str, station: Station) -> Booking {
 
   platform = station.platform(read_platform_name(platform_word) else fail Unreadable { why: usage })
   (list, changes) = shorthand.cut(',')
-  coaches = station.stock.expand(list, words[2..words.size - 2].join(" "))
+  destination = words[2..words.size - 2].join(" ")
+  coaches = station.stock.expand(list, destination)
   formation = Formation(coaches) catch refusal { fail explain(refusal) }
   train = Train { id: id.upper_ascii(), time, formation, platform, heading }
-  Booking { shorthand: shorthand.trim(), stop: apply(changes else "", train, station, []) }
+  plan = apply(changes else "", train, station, :plan)
+  Booking { shorthand: shorthand.trim(), stop: plan.stop, places: [destination] + plan.places }
 }

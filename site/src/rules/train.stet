@@ -75,6 +75,13 @@ pub fn Train.after(self, change: Change) -> Train {
   }
 }
 
+// Each vehicle's destination, and then the dividing place if there is one.
+pub fn Train.places(self) -> List<Text> {
+  var places = @formation.coaches.map(coach => coach.destination)
+  if @divides_at is some(place) { places.push(place) }
+  places
+}
+
 fn Train.formed(self, take formation: Formation) -> Train { Train { ..copy self, formation } }
 
 // Sending the same reversal twice gives back the original train, whichever part it names.

@@ -22,6 +22,6 @@ pub fn suggestions(train: Train, station: Station) -> List<Text> {
 }
 
 fn is_accepted(message: Str, train: Train, station: Station) -> Bool {
-  _ = apply(message, train, station, []) catch _ { return false }
+  _ = apply(message, train, station, :message([])) catch _ { return false }
   true
 }

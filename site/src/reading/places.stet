@@ -1,0 +1,74 @@
+// Decides whether some words are the name of a destination or a dividing place, and how it's spelled.
+import unicode
+import ../rules/train { Train }
+import ./lines { Unreadable, has_quote, in_quotes, words_of }
+
+// Changes are written on a train's own line, as part of its plan, or else in a message. `booked` is
+// the places that the train had before any message.
+pub type Source = plan | message(booked: List<Text>)
+
+// The destinations and dividing places in the list of trains, each as it's first spelled there.
+pub type Places { spellings: Map<Text, Text> }
+
+pub fn Places.new() -> Places { Places { spellings: Map() } }
+
+pub fn Places.add(edit self, name: Str) {
+  if not @spellings.has(key_of(name)) { @spellings[key_of(name)] = name }
+}
+
+// A message loses its last full stop, and "Queen St." still has to be found.
+fn key_of(name: Str) -> Text { unicode.name_key((in_quotes(name) else name).trim_suffix(".")) }
+
+// The train's own spelling comes first, so that one of its destinations doesn't become two.
+pub fn Places.known(self, name: Str, train: Train, source: Source) -> Text? {
+  own = if source is :message(booked) { booked + train.places() } else { train.places() }
+  key = key_of(name)
+  if own.first_where(other => key_of(other) == key) is some(same) { return same }
+  try @spellings.get(key)
+}
+
+pub fn Places.read(self, written: Str, train: Train, source: Source) -> Text {
+  quoted = in_quotes(written)
+  name = quoted else written
+  if name.is_empty() { fail Unreadable { why: "The name of a place is missing." } }
+  if source is :plan and quoted is none { return read_planned(name, train) }
+  if @known(name, train, source) is some(spelling) { return spelling }
+  if quoted is not none or is_capitalised_word(name) { return name }
+  hint = if has_instruction(name) { " If not, put a comma between one change and the next." } else { "" }
+  fail Unreadable { why: "If “{name}” is a place, put it in quotes.{hint}" }
+}
+
+// A word that's all in capitals says nothing, since whole messages are written that way.
+fn is_capitalised_word(name: Str) -> Bool {
+  initial = name.char_list().first() else return false
+  unicode.is_upper(initial)
+    and name != unicode.upper(name)
+    and unicode.words(name).size == 1
+    and not has_quote(name)
+}
+
+// A train's own line is where names are introduced, so any name with a capital will do there.
+fn read_planned(name: Str, train: Train) -> Text {
+  for coach in train.formation.coaches {
+    if unicode.name_key(coach.destination) == unicode.name_key(name) { return coach.destination }
+  }
+
+  if has_instruction(name) {
+    fail Unreadable { why: "“{name}” isn't a place. Put a comma between one change and the next." }
+  }
+
+  if name == unicode.lower(name) and name != unicode.upper(name) {
+    fail Unreadable { why: "If “{name}” is a place, give it a capital letter." }
+  }
+
+  name
+}
+
+// If one of these is among a place's words, the clause says more than where the train is going.
+const instructions: List<Text> = [
+  "reverse", "reversed", "turned", "detached", "removed", "attached", "added", "locked", "unlocked",
+  "closed", "reopened", "cancelled", "canceled", "reinstated", "divides", "terminates", "platform",
+  "unit", "portion", "coach", "coaches", "front", "rear", "not", "only",
+]
+
+fn has_instruction(name: Str) -> Bool { words_of(unicode.lower(name)).any(word => instructions.has(word)) }
