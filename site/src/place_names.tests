@@ -27,6 +27,8 @@ table Name     | words: Str {
   instruction  | "call additionally at Leuchars"
   number       | "Plat 2"
   late_capital | "eBay"
+  comma        | "Newport, Fife"
+  undecided    | "to be Advised"
   nothing      | ""
 }
 
@@ -62,6 +64,9 @@ data Model { front: Text = "Oban", rear: Text = "Wick", junction: Text = "Perth"
 
 fn Model.believed(self, clause: Clause) -> Text? {
   name = clause.name_text()
+
+  // Outside quotes, a comma ends the change, and what follows it here isn't another.
+  if clause.quotes == :bare and name.has(',') { return none }
   for known in listed + [@front, @rear, @junction] {
     if known.lower_ascii() == name.lower_ascii() { return known }
   }

@@ -18,18 +18,22 @@ const fillers: List<Text> = [
 ]
 
 pub fn read_changes(clause: Str, train: Train, station: Station, source: Source) -> List<Change> {
-  plain = clause.replace(" to be ", " ").replace(" TO BE ", " ").trim_prefix("to be ")
+  plain = without_to_be(clause)
   words = key_words(plain, fillers)
   if read_platform_change(words, station) is some(changes) { return changes }
   if read_action(words) is some(change) { return [change] }
   if read_attachment(plain, train, station.stock) is some(change) { return [change] }
-  if read_journey(words_of(plain), train, station.places, source) is some(change) {
+  if read_journey(words_of(clause), train, station.places, source) is some(change) {
     return [change]
   }
 
   fail Unreadable {
     why: "“{clause}” isn't understood. Try “arrives reversed”, “rear unit detached” or “platform 4”.",
   }
+}
+
+fn without_to_be(text: Str) -> Text {
+  text.replace(" to be ", " ").replace(" TO BE ", " ").trim_prefix("to be ")
 }
 
 fn read_platform_change(words: [Text], station: Station) -> List<Change>? {
@@ -99,12 +103,13 @@ fn destination_at(end: End, coaches: [Coach]) -> Text {
   (inward.first_where(coach => coach.number is not none) else inward[0]).destination
 }
 
-// These words have their capitals, since the last of them name a place.
+// These words are just as they were written, since the last of them name a place.
 fn read_journey(words: [Text], train: Train, places: Places, source: Source) -> Change? {
   split = try place_start(words)
   name = words[split..].join(" ")
-  if words.get(split) is some(next) and is_platform(next) { return none }
-  lead = key_words(words[..split].join(" "), fillers)
+  is_like_platform = words.get(split) is some(next) and is_platform(next)
+  if is_like_platform and places.known(name, train, source) is none { return none }
+  lead = key_words(without_to_be(words[..split].join(" ")), fillers)
   part = match lead.map(word => word[..]) {
     ["divides" | "splits", "at"] => return :divide_at(places.read(name, train, source))
     [.., "terminates" | "terminate", "at"] => try read_part(lead[..lead.size - 2])
@@ -119,11 +124,17 @@ fn is_platform(word: Str) -> Bool {
   word.lower_ascii() == "platform" or read_platform_name(word) is not none
 }
 
-// The place follows the first "to" or "at", apart from the one in "coaches 6 to 10".
+// The place follows the first "to" or "at", apart from those in "coaches 6 to 10" and "to be".
 fn place_start(words: [Text]) -> Size? {
-  for index, word in words {
-    is_in_range = words.get(index + 1) is some(next) and read_count(next) is not none
-    if unicode.lower(word) is "to" | "at" and not is_in_range { return index + 1 }
+  lower = words.map(word => unicode.lower(word))
+  for index in 0..lower.size {
+    follows_number = index > 0 and read_count(lower[index - 1]) is not none
+    match lower[index..].map(word => word[..]) {
+      ["to", next, ..] if follows_number and read_count(next) is not none => continue
+      ["to", "be", ..] => continue
+      ["to" | "at", ..] => return index + 1
+      else => continue
+    }
   }
 
   none

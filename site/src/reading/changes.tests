@@ -7,6 +7,7 @@ fn station() -> Station {
   station.add_platform("P4 100, zones every 25, east stop 90")
   station.places.add("Bridge of Allan")
   station.places.add("The Lakes")
+  station.places.add("5 Ways")
   station
 }
 
@@ -106,6 +107,13 @@ test "a name isn't believed for being nearly one word, or nearly in quotes" {
     "X",
   )
   expect why("diverted to {name}") == "If “{name}” is a place, put it in quotes."
+}
+
+test "nothing in a name is read as part of the change" {
+  name = each("Platform 4", "10", "Soon to be Closed", "S added at rear", "fort william")
+  expect one(`rear unit to be diverted to "` + name + `"`) == :send(:end_unit(:rear), name)
+  expect one("rear unit to 5 ways") == :send(:end_unit(:rear), "5 Ways")
+  expect why("divides at to be Advised") == "If “to be Advised” is a place, put it in quotes."
 }
 
 test "any single capitalised word is believed" {

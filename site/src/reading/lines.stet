@@ -30,17 +30,37 @@ pub fn key_words(text: Str, fillers: [Text]) -> List<Text> {
 }
 
 pub fn clauses_of(text: Str) -> List<Text> {
-  text.split(',').map(clause => "{clause.trim()}").filter(clause => not clause.is_empty())
+  split_outside_quotes(text, ',')
+    .map(clause => "{clause.trim()}")
+    .filter(clause => not clause.is_empty())
 }
 
 fn is_quote(c: Char) -> Bool { c is '"' | '“' | '”' }
 
-pub fn has_quote(text: Str) -> Bool { text.char_list().any(is_quote) }
+pub fn has_quote(text: Str) -> Bool { text.chars.any(is_quote) }
 
 // What's between the double quotes, if they're around the whole text and there are no others.
 pub fn in_quotes(text: Str) -> Str? {
   ["", inside, ""] = unicode.split_where(text, is_quote) else return none
   unicode.trim(inside)
+}
+
+// A last quote that's never closed is just a character, so it can't swallow the rest of the line.
+pub fn split_outside_quotes(text: Str, separator: Char) -> List<Str> {
+  var parts = List<Str>(), start = 0, is_quoted = false
+  for (at, c) in unicode.char_indices(text) {
+    if is_quote(c) {
+      is_quoted = not is_quoted and has_quote(text[at + c.utf8_size()..])
+    }
+
+    if c == separator and not is_quoted {
+      parts.push(text[start..at])
+      start = at + c.utf8_size()
+    }
+  }
+
+  parts.push(text[start..])
+  parts
 }
 
 // The name and the length in a first clause such as "S 26 m". The name may itself be M.
@@ -74,3 +94,4 @@ test "a distance is never guessed at" {
 }
 
 expect lines_of("# note\r\n\r\n a\u{a0}1–2 \r\n") == [Line { number: 3, text: "a 1-2" }]
+expect clauses_of(`a "b, c", “d, e”, "f, g`) == [`a "b, c"`, "“d, e”", `"f`, "g"]

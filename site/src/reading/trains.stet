@@ -2,7 +2,7 @@
 import ../rules/formation { Formation }
 import ../rules/stop { Stop }
 import ../rules/train { Train }
-import ./lines { Unreadable, words_of }
+import ./lines { Unreadable, split_outside_quotes, words_of }
 import ./messages { apply, explain, read_time }
 import ./platforms { read_heading, read_platform_name }
 import ./station { Station }
@@ -14,8 +14,9 @@ const usage = "Write a train as “1A23 09:12 Aberdeen P2 east: 3S F”."
 
 // After the coach list may come changes that are part of the plan, in the words of a message.
 pub fn read_booking(text: Str, station: Station) -> Booking {
-  (heading_text, some(shorthand)) = text.trim_suffix(".").cut_last(':')
-    else fail Unreadable { why: usage }
+  parts = split_outside_quotes(text.trim_suffix("."), ':')
+  [_, .., shorthand] = parts else fail Unreadable { why: usage }
+  heading_text = parts[..parts.size - 1].join(":")
   words = words_of(heading_text.replace(",", " "))
     .filter(word => word.lower_ascii() is not "platform" | "to")
   [id, time_word, _, .., platform_word, heading_word] = words else fail Unreadable { why: usage }

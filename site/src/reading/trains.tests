@@ -20,6 +20,13 @@ test "a train is read with the changes that are part of its plan" {
     == ["Canterbury West", "Rye", "Rye"]
 }
 
+test "a planned name in quotes may have commas and colons" {
+  train = read(
+    `1A 09:05 Rye P4 east: S + S, divides at “Ore: Low”, rear unit to "Lydd, Kent".`
+  ).stop.train
+  expect train.places() == ["Rye", "Lydd, Kent", "Ore: Low"]
+}
+
 test "a train is only laid out once all of a line's changes are made" {
   booking = read("1A 09:05 Rye P4 west: S + 2S, reversed, rear unit detached")
   expect order(booking.stop.train.formation.coaches) == "~3 ~2"
