@@ -42,6 +42,7 @@ Otherwise the message is left out whole and flagged. **The rule's limit is that 
 capitalised word is believed,** so `1S11 Running To Time` sends the train to a place called Time.
 
 Quotes work in the planned changes on a train's own line too, but a name there only needs a capital.
+In both, "to terminate at" and "to divide at" mean the same as "terminates at" and "divides at".
 
 ## The rules, and what's proved
 

@@ -151,3 +151,20 @@ test "a name isn't learned from a line that's left out, or from a message to ano
   expect conversion.problems_in(:messages).map(problem => problem.line.number) == [2]
   expect conversion.cards[1].now.destinations() == ["Fort William"]
 }
+
+test "a unit can be told to terminate, in a message or on its train's line" {
+  card = with_messages("1S11 rear unit to terminate at Perth").cards[0]
+  expect card.now.destinations() == ["Aberdeen", "Perth"]
+  expect wheelchair_doors(card) == ["E 16550 5 Aberdeen", "A 3550 10 Perth"]
+  line = "1Y41 10:15 Oban P2 west: R3 + R3, to divide at Upper Tyndrum, rear unit to terminate at Fort William"
+  planned = with_train(line, "").cards[4]
+  expect planned.now.destinations() == ["Oban", "Fort William"]
+  expect sentences(planned).has("This train divides at Upper Tyndrum.")
+}
+
+test "a dividing place in capitals takes its spelling from another train" {
+  conversion = with_messages("1S11 TO DIVIDE AT DUNDEE")
+  expect sentences(conversion.cards[0]).has("This train divides at Dundee.")
+  expect conversion.cards[0].now.destinations() == ["Aberdeen", "Inverness"]
+  expect briefing(conversion.cards, none) == []
+}

@@ -32,12 +32,14 @@ table Name     | words: Str {
   nothing      | ""
 }
 
-table Lead   | words: Str                | is_for_front: Bool | is_for_rear: Bool {
-  whole      | "diverted to"             | true               | true
-  front      | "coaches 1 to 1 to"       | true               | false
-  rear       | "REAR UNIT TO"            | false              | true
-  terminates | "rear unit terminates at" | false              | true
-  divides    | "divides at"              | false              | false
+table Lead     | words: Str                | is_for_front: Bool | is_for_rear: Bool {
+  whole        | "diverted to"             | true               | true
+  front        | "coaches 1 to 1 to"       | true               | false
+  rear         | "REAR UNIT TO"            | false              | true
+  terminates   | "rear unit terminates at" | false              | true
+  divides      | "divides at"              | false              | false
+  to_terminate | "to terminate at"         | true               | true
+  to_divide    | "IS TO DIVIDE AT"         | false              | false
 }
 
 table Quotes | open: Str | close: Str {

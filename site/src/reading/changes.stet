@@ -111,7 +111,9 @@ fn read_journey(words: [Text], train: Train, places: Places, source: Source) -> 
   if is_like_platform and places.known(name, train, source) is none { return none }
   lead = key_words(without_to_be(words[..split].join(" ")), fillers)
   part = match lead.map(word => word[..]) {
-    ["divides" | "splits", "at"] => return :divide_at(places.read(name, train, source))
+    ["divides" | "splits", "at"] | ["to", "divide", "at"] =>
+      return :divide_at(places.read(name, train, source))
+    [.., "to", "terminate", "at"] => try read_part(lead[..lead.size - 3])
     [.., "terminates" | "terminate", "at"] => try read_part(lead[..lead.size - 2])
     [.., "to"] => try read_part(lead[..lead.size - 1])
     else => return none
@@ -124,14 +126,15 @@ fn is_platform(word: Str) -> Bool {
   word.lower_ascii() == "platform" or read_platform_name(word) is not none
 }
 
-// The place follows the first "to" or "at", apart from those in "coaches 6 to 10" and "to be".
+// The place follows the first "to" or "at", apart from the "to" in "coaches 6 to 10" or before a
+// verb.
 fn place_start(words: [Text]) -> Size? {
   lower = words.map(word => unicode.lower(word))
   for index in 0..lower.size {
     follows_number = index > 0 and read_count(lower[index - 1]) is not none
     match lower[index..].map(word => word[..]) {
       ["to", next, ..] if follows_number and read_count(next) is not none => continue
-      ["to", "be", ..] => continue
+      ["to", "be", ..] | ["to", "terminate" | "divide", "at", ..] => continue
       ["to" | "at", ..] => return index + 1
       else => continue
     }

@@ -51,6 +51,16 @@ test "a train can be divided or diverted" {
   expect one("diverted to OBAN") == :send(:whole, "Oban")
 }
 
+test "“to terminate at” and “to divide at” mean “terminates at” and “divides at”" {
+  source = each(Source.plan, :message([]))
+  expect read_all("to terminate at Perth", source) == [:send(:whole, "Perth")]
+  expect read_all("coaches 6 to 10 are to terminate at Perth", source)
+    == [:send(:coaches(6, 10), "Perth")]
+  expect read_all("TO DIVIDE AT Perth", source) == [:divide_at("Perth")]
+  expect read_all(`to "Ore to divide at Rye"`, source) == [:send(:whole, "Ore to divide at Rye")]
+  expect why("to terminate at", source) == "The name of a place is missing."
+}
+
 test "the platform and the heading can change" {
   four = station().platforms[0]
   expect one("moved to platform 4") == :use_platform(four)
@@ -72,6 +82,9 @@ test "a message that might mean something else isn't guessed at" {
     "no longer reversed",
     "may be reversed",
     "reverses at Perth",
+    "not to terminate at Perth",
+    "not to divide at Perth",
+    "rear unit to divide at Perth",
     "unit detached",
     "rear unit detached at Perth",
     "rear unit cancelled",
