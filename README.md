@@ -79,7 +79,8 @@ out a panic, such as from a number that overflows, though the readers limit ever
 - If a name is spelled in two ways, a train keeps its own spelling, and otherwise takes the first in
   the list. A full stop at the end doesn't matter. A train's line that's left out makes no name known,
   and a quoted name on a train's line takes its spelling only from that line and those above it.
-- A name with a comma always needs its quotes, since a comma ends a change.
+- A name with a comma always needs its quotes, since a comma ends a change. So does a new name that
+  reads as a platform, such as Platform or P4a.
 - "West" is just the end where zone A starts. A train uses the mark for the shortest trains that it
   counts among, and a locomotive counts as a car there, though it isn't a coach.
 - A door counts as on the platform if its middle is at least 1 m inside, to leave room for a ramp.

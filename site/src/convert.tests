@@ -137,6 +137,11 @@ test "a message can name any place on another train's line" {
   expect conversion.cards[3].now.destinations() == ["Fort William"]
 }
 
+test "a name on a train's own line needs no quotes" {
+  conversion = with_train("1Y41 10:15 Oban P2 west: R3 + R3, rear unit to Fort William", "")
+  expect conversion.cards[4].now.destinations() == ["Oban", "Fort William"]
+}
+
 test "a listed name can end a message with its own full stop" {
   conversion = with_train("1Y41 10:15 Queen St. P2 west: R3", "2D15 diverted to Queen St.")
   expect conversion.cards[3].now.destinations() == ["Queen St."]

@@ -1,4 +1,5 @@
-// Decides whether some words are the name of a destination or a dividing place, and how it's spelled.
+// Decides whether some words are the name of a destination or a dividing place, and how it's
+// spelled.
 import unicode
 import ../rules/train { Train }
 import ./lines { Unreadable, has_quote, in_quotes, words_of }
@@ -17,7 +18,9 @@ pub fn Places.add(edit self, name: Str) {
 }
 
 // A message loses its last full stop, and "Queen St." still has to be found.
-fn key_of(name: Str) -> Text { unicode.name_key((in_quotes(name) else name).trim_suffix(".")) }
+fn key_of(name: Str) -> Text {
+  unicode.name_key((in_quotes(name) else name).trim_suffix("."))
+}
 
 // The train's own spelling comes first, so that one of its destinations doesn't become two.
 pub fn Places.known(self, name: Str, train: Train, source: Source) -> Text? {
@@ -34,7 +37,12 @@ pub fn Places.read(self, written: Str, train: Train, source: Source) -> Text {
   if source is :plan and quoted is none { return read_planned(name, train) }
   if @known(name, train, source) is some(spelling) { return spelling }
   if quoted is not none or is_capitalised_word(name) { return name }
-  hint = if has_instruction(name) { " If not, put a comma between one change and the next." } else { "" }
+  hint = if has_instruction(name) {
+    " If not, put a comma between one change and the next."
+  } else {
+    ""
+  }
+
   fail Unreadable { why: "If “{name}” is a place, put it in quotes.{hint}" }
 }
 
@@ -71,4 +79,6 @@ const instructions: List<Text> = [
   "unit", "portion", "coach", "coaches", "front", "rear", "not", "only",
 ]
 
-fn has_instruction(name: Str) -> Bool { words_of(unicode.lower(name)).any(word => instructions.has(word)) }
+fn has_instruction(name: Str) -> Bool {
+  words_of(unicode.lower(name)).any(word => instructions.has(word))
+}

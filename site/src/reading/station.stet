@@ -5,7 +5,11 @@ import ./lines { Unreadable }
 import ./places { Places }
 import ./platforms { read_platform }
 
-pub data Station { stock: Stock = Stock(), platforms: List<Platform> = [], places: Places = Places() }
+pub data Station {
+  stock: Stock = Stock(),
+  platforms: List<Platform> = [],
+  places: Places = Places(),
+}
 
 pub fn Station.add_platform(edit self, text: Str) {
   platform = read_platform(text)

@@ -28,6 +28,14 @@ const message_tips: List<Tip> = [
   tip("2D15 R3 attached at rear", "Any coach list, at the front or the rear."),
   tip("2D15 now platform 2", "Add east or west if its heading changes too."),
   tip("2N40 divides at Larbert, rear unit to Alloa", "Commas separate the changes in one message."),
+  tip(
+    "1S11 rear unit to terminate at Perth",
+    "A place can be any that's in the list of trains, or that this train already has. Capitals don't matter.",
+  ),
+  tip(
+    `2D15 diverted to "Fort William"`,
+    "Put any other place in double quotes, unless it's one word that starts with a capital and isn't all in capitals.",
+  ),
   tip("1H07 cancelled", "“Reinstated” brings it back."),
 ]
 
@@ -35,7 +43,10 @@ const train_tips: List<Tip> = [
   tip("1A01 10:05 Perth P1 east: LOC F 3K", "A locomotive, one F and three of K."),
   tip("1A02 10:15 Perth P2 west: R3 + ~R3", "A plus joins units, and ~ turns one around."),
   tip("1A03 10:25 Perth P1 east: IC5#21", "Its coaches are numbered from 21, and not from 1."),
-  tip("1A04 10:35 Perth P2 east: 2R3, rear unit to Elgin", "A planned change follows a comma."),
+  tip(
+    "1A04 10:35 Perth P2 east: 2R3, rear unit to Elgin",
+    "A planned change follows a comma. Its places need no quotes, but may have them.",
+  ),
 ]
 
 const vehicle_tips: List<Tip> = [
