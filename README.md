@@ -46,7 +46,7 @@ In both, "to terminate at" and "to divide at" mean the same as "terminates at" a
 
 ## The rules, and what's proved
 
-These are proved for every train and platform, in site/src/rules.
+These are proved for every train and platform, in site/src/rules and site/src/convert.stet.
 
 - **Order and orientation follow every reversal.** The coaches that are reversed change ends and each
   faces about, and the others stay as they were. A door is measured from whichever end its coach is
@@ -62,12 +62,15 @@ These are proved for every train and platform, in site/src/rules.
   cancelled, every coach that has such a door is offered.
 - **A meeting point is listed as moved just when it's no longer right.** Staff are only sent to a
   current point for the same need and destination, and are told that there's none only if there isn't.
+- **A message that's left out changes no train,** nor its positions or meeting points. Announcements
+  are worded from those alone. Which messages are left out is only tested.
 
-The rest is only tested: reading the four lists, applying the messages in order, the zones' letters,
-choosing among replacement points, what staff were last told, the wording of the announcements and
-of the moved list, and all that the page draws and saves. One test runs generated trains and messages
-from text to meeting points, and compares them with a separate, plain model. The proofs don't rule
-out a panic, such as from a number that overflows, though the readers limit every length and count.
+The rest is only tested: reading the four lists, the rule for names of places, applying the messages
+in order, the zones' letters, choosing among replacement points, what staff were last told, the
+wording of the announcements and of the moved list, and all that the page draws and saves. Generated
+trains and messages are run from text to meeting points, and compared with two separate, plain
+models, one of where the doors stop and one of which names are believed. The proofs don't rule out a
+panic, such as from a number that overflows, though the readers limit every length and count.
 
 ## What the brief left open
 

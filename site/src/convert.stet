@@ -65,6 +65,16 @@ fn Conversion.add_train(edit self, line: Line) {
 }
 
 fn Conversion.add_message(edit self, line: Line) {
+  // No message adds a card, or makes a place known to other trains.
+  claim @cards.size == old @cards.size and identical(@station, old @station)
+
+  // A card's positions, announcement and meeting points all come from these two stops.
+  claim if fails {
+    every at, before in old @cards {
+      @cards[at].now == before.now and @cards[at].booked == before.booked
+    }
+  }
+
   message = read_message(line.text)
   index = @cards.find_where(card => card.id() == message.train_id)
     else fail Unreadable { why: "There's no card for a train called {message.train_id}." }
