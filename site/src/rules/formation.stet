@@ -88,7 +88,15 @@ pub fn Formation.without(self, span: Span) -> Formation {
   Formation { coaches: @coaches[..span.from] + @coaches[span.to..] }
 }
 
+// With these added, the train wouldn't be too long or have a coach number twice.
+pub spec fn Formation.has_room_for(self, added: [Coach]) -> Bool {
+  @coaches.size + added.size <= max_vehicles and has_no_repeats(added) and every new in added {
+    new.number is none or every coach in @coaches { coach.number != new.number }
+  }
+}
+
 pub fn Formation.joined(self, added: [Coach], end: End) -> Formation {
+  claim succeeds == @has_room_for(added)
   claim if succeeds {
     result.coaches == if end == :front { added + @coaches } else { @coaches + added }
   }

@@ -49,14 +49,48 @@ pub fn Train.after(self, change: Change) -> Train {
       }
   }
 
-  // A change is made to the part that it names.
+  // A change is made to the part that it names, and any other change leaves the coaches alone.
   claim if succeeds {
-    match change {
-      :reverse(part) => result.formation == @formation.reversed(part.span_in(@formation))
-      :detach(part) => result.formation == @formation.without(part.span_in(@formation))
-      :send(part, to) => result.formation == @formation.sent_to(part.span_in(@formation), to)
-      else => true
+    result.formation == match change {
+      :reverse(part) => @formation.reversed(part.span_in(@formation))
+      :detach(part) => @formation.without(part.span_in(@formation))
+      :lock(part) => @formation.with_locks(part.span_in(@formation), true)
+      :unlock(part) => @formation.with_locks(part.span_in(@formation), false)
+      :send(part, to) => @formation.sent_to(part.span_in(@formation), to)
+      :attach(end, added) => @formation.joined(added, end)
+      :use_platform(_) | :head(_) | :divide_at(_) | :cancel | :reinstate => @formation
     }
+  }
+
+  // Each of the train's other details is altered only by its own change.
+  claim if succeeds {
+    result.id == @id
+      and result.time == @time
+      and result.platform == (if change is :use_platform(to) { to } else { @platform })
+      and result.heading == (if change is :head(to) { to } else { @heading })
+      and result.divides_at == (if change is :divide_at(at) { some(at) } else { @divides_at })
+      and result.is_cancelled == (change == :cancel or (@is_cancelled and change != :reinstate))
+  }
+
+  // Nobody is sent to a coach that isn't there or can't be opened: none appears unless it's
+  // attached, and none that was locked opens unless it's unlocked.
+  claim if succeeds and change is not :attach(_, _) {
+    every now in result.formation.coaches {
+      any before in @formation.coaches {
+        now.number == before.number
+          and now.vehicle == before.vehicle
+          and (now.is_locked or not before.is_locked or change is :unlock(_))
+      }
+    }
+  }
+
+  // A change is refused only if it can't be made.
+  claim succeeds == match change {
+    :reverse(part) | :lock(part) | :unlock(part) | :send(part, _) =>
+      part.span_in(@formation) succeeds
+    :detach(part) => part.span_in(@formation) returns span and span.to - span.from < size
+    :attach(_, added) => @formation.has_room_for(added)
+    :use_platform(_) | :head(_) | :divide_at(_) | :cancel | :reinstate => true
   }
 
   now = @formation

@@ -38,3 +38,12 @@ test "a part that isn't there is refused" {
   turned = train([2, 3]).after(:reverse(:end_unit(:rear)))
   expect turned.after(:lock(:coaches(2, 3))) fails :not_together(2, 3)
 }
+
+test "a train can be cancelled and reinstated, and a coach locked and opened" {
+  booked = train([2, 3])
+  expect booked.after(:cancel).is_cancelled
+  expect booked.after(:cancel).after(:reverse(:whole)).is_cancelled
+  expect booked.after(:cancel).after(:reinstate) == booked
+  locked = booked.after(:lock(:end_unit(:rear))).after(:unlock(:coaches(4, 4)))
+  expect locked.formation.coaches.map(it => it.is_locked) == [false, false, true, false, true]
+}
