@@ -1,5 +1,5 @@
 // Lays a train along a platform, with its front at the stopping mark.
-import ./distance { Cm }
+import ./distance { Cm, metre }
 import ./formation { Coach, Formation }
 import ./platform { Heading, Mark, Platform }
 import ./vehicle { Door }
@@ -14,9 +14,17 @@ fn behind(position: Cm, distance: Cm, heading: Heading) -> Cm {
 
 pub fn Berth.tail(self) -> Cm { behind(@nose, @coach.vehicle.length, @heading) }
 
-pub fn Berth.west(self) -> Cm { min(@nose, @tail()) }
+pub fn Berth.west(self) -> Cm {
+  claim result == if @heading == :west { @nose } else { @nose - @coach.vehicle.length }
 
-pub fn Berth.east(self) -> Cm { max(@nose, @tail()) }
+  min(@nose, @tail())
+}
+
+pub fn Berth.east(self) -> Cm {
+  claim result == if @heading == :east { @nose } else { @nose + @coach.vehicle.length }
+
+  max(@nose, @tail())
+}
 
 pub fn Berth.position_of(self, door: Door) -> Cm {
   // A door's offset runs from the coach's west end or its east end, depending on how it faces.
@@ -29,10 +37,30 @@ pub fn Berth.position_of(self, door: Door) -> Cm {
 
 // The doors that would open onto the track.
 pub fn Berth.doors_beyond(self, platform: Platform) -> List<Door> {
+  claim result == @coach.vehicle.doors.filter(door => {
+    @position_of(door) < 1 * metre or platform.length - @position_of(door) < 1 * metre
+  })
+
+  // No door is both warned of and a place to wait, and none is neither.
+  claim every door in @coach.vehicle.doors {
+    result.has(door) == (platform.spot(@position_of(door)) is none)
+  }
+
   @coach.vehicle.doors.filter(door => not platform.reaches(@position_of(door)))
 }
 
-pub data Layout { platform: Platform, mark: Mark, berths: List<Berth> }
+// Only `lay_out` can make one.
+pub type Layout {
+  pub readonly platform: Platform,
+  pub readonly mark: Mark,
+  pub readonly berths: List<Berth>,
+}
+  claim @platform.marks.has(@mark)
+  claim every place, berth in @berths {
+    ahead = @berths[..place].sum(other => other.coach.vehicle.length)
+    berth.heading == @mark.heading
+      and berth.nose == if @mark.heading == :east { @mark.at - ahead } else { @mark.at + ahead }
+  }
 
 pub data NoMark { platform: Text, heading: Heading, cars: Int }
 
@@ -70,8 +98,19 @@ pub fn lay_out(formation: Formation, platform: Platform, heading: Heading) -> La
 
 pub fn Layout.length(self) -> Cm { @berths.sum(berth => berth.coach.vehicle.length) }
 
+// How much of this vehicle has no platform beside it.
+pub spec fn Berth.length_beyond(self, platform: Platform) -> Cm {
+  length = @coach.vehicle.length
+  west = if @heading == :west { @nose } else { @nose - length }
+  length - max(0, min(west + length, platform.length) - max(west, 0))
+}
+
 // How far the train sticks out past the platform's ends.
 pub fn Layout.overhang(self) -> Cm {
+  claim result == @berths.sum(berth => berth.length_beyond(@platform))
+  claim (result == 0)
+    == every berth in @berths { 0 <= berth.west() and berth.east() <= @platform.length }
+
   rear = behind(@mark.at, @length(), @mark.heading)
   max(0, -min(@mark.at, rear)) + max(0, max(@mark.at, rear) - @platform.length)
 }

@@ -19,7 +19,9 @@ pub table Heading | label: Str {
 pub data Mark { heading: Heading, cars: Int, at: Cm }
 
 pub data Platform { name: Text, length: Cm, zone_starts: List<Cm>, marks: List<Mark> }
-  where 0 < length <= max_platform_length and 1 <= zone_starts.size <= max_zones
+  where 0 < length <= max_platform_length
+    and 1 <= zone_starts.size <= max_zones
+    and marks.all(mark => 0 <= mark.at <= length)
 
 // Picks the mark for the shortest trains that this one counts among.
 pub fn Platform.mark_for(self, heading: Heading, cars: Int) -> Mark? {
