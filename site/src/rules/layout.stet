@@ -1,6 +1,6 @@
 // Lays a train along a platform, with its front at the stopping mark.
 import ./distance { Cm, metre }
-import ./formation { Coach, Formation }
+import ./formation { Coach, Formation, has_no_repeats }
 import ./platform { Heading, Mark, Platform }
 import ./vehicle { Door }
 
@@ -56,6 +56,7 @@ pub type Layout {
   pub readonly berths: List<Berth>,
 }
   claim @platform.marks.has(@mark)
+  claim has_no_repeats(@berths.map(berth => berth.coach))
   claim every place, berth in @berths {
     ahead = @berths[..place].sum(other => other.coach.vehicle.length)
     berth.heading == @mark.heading

@@ -23,6 +23,14 @@ pub spec fn is_at_door_of(point: MeetingPoint, berth: Berth, platform: Platform)
     }
 }
 
+pub spec fn has_one_per_coach_and_need(points: [MeetingPoint]) -> Bool {
+  every later in 0..points.size {
+    every earlier in 0..later {
+      points[earlier].coach != points[later].coach or points[earlier].need != points[later].need
+    }
+  }
+}
+
 // Takes the coach's first suitable door that's on the platform.
 fn point_at(berth: Berth, need: Need, platform: Platform) -> MeetingPoint? {
   claim if result is some(point) {
@@ -44,6 +52,9 @@ fn point_at(berth: Berth, need: Need, platform: Platform) -> MeetingPoint? {
 
 // The points for one need, from the front of the train to the rear.
 fn points_for(need: Need, layout: Layout) -> List<MeetingPoint> {
+  claim every point in result { point.need == need }
+  claim has_one_per_coach_and_need(result)
+
   layout.berths.filter_map(berth => point_at(berth, need, layout.platform))
 }
 
@@ -54,6 +65,9 @@ pub fn meeting_points(layout: Layout) -> List<MeetingPoint> {
 
   // A door beyond the platform's end is never offered.
   claim every point in result { 0 < point.spot.at < layout.platform.length }
+
+  // Staff aren't sent to two doors of one coach for the same people.
+  claim has_one_per_coach_and_need(result)
 
   // No coach that someone could board is left out.
   claim every need: Need {

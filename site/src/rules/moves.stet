@@ -1,5 +1,5 @@
 // Compares the meeting points that staff were told about with those that there are now.
-import ./meeting { MeetingPoint }
+import ./meeting { MeetingPoint, has_one_per_coach_and_need }
 
 // `to` is none if there's nowhere left to go.
 pub data Move { from: MeetingPoint, to: MeetingPoint? }
@@ -11,9 +11,21 @@ pub fn serves_same_people(a: MeetingPoint, b: MeetingPoint) -> Bool {
 
 // Staff follow their own coach if they can, since seats are reserved in it. Otherwise they go to
 // the nearest that will do.
+pub spec fn is_best_choice(from: MeetingPoint, to: MeetingPoint, now: [MeetingPoint]) -> Bool {
+  to.coach == from.coach or every other in now {
+    if other.need == from.need and other.destination == from.destination {
+      other.coach != from.coach and gap(from, to) <= gap(from, other)
+    }
+  }
+}
+
+spec fn gap(a: MeetingPoint, b: MeetingPoint) -> Int {
+  max(a.spot.at - b.spot.at, b.spot.at - a.spot.at)
+}
+
 fn replacement(from: MeetingPoint, now: [MeetingPoint]) -> MeetingPoint? {
   claim if result is some(to) {
-    now.has(to) and serves_same_people(from, to)
+    now.has(to) and serves_same_people(from, to) and is_best_choice(from, to, now)
   } else {
     every point in now { not serves_same_people(from, point) }
   }
@@ -24,7 +36,8 @@ fn replacement(from: MeetingPoint, now: [MeetingPoint]) -> MeetingPoint? {
 }
 
 pub fn moves_between(told: [MeetingPoint], now: [MeetingPoint]) -> List<Move> {
-  // A point is listed if it's no longer right, and only then.
+  // A point is listed once if it's no longer right, and only then.
+  claim result.map(move => move.from) == told.filter(point => not now.has(point))
   claim every point in told {
     now.has(point) or any move in result { move.from == point }
   }
@@ -43,6 +56,10 @@ pub fn moves_between(told: [MeetingPoint], now: [MeetingPoint]) -> List<Move> {
     }
   }
 
+  claim every move in result {
+    if move.to is some(to) { is_best_choice(move.from, to, now) }
+  }
+
   told.filter(point => not now.has(point)).map(from => Move { from, to: replacement(from, now) })
 }
 
@@ -52,6 +69,10 @@ pub fn new_points(told: [MeetingPoint], now: [MeetingPoint]) -> List<MeetingPoin
     result.has(point)
       == not (told.has(point) or moves_between(told, now).any(move => move.to == point))
   }
+
+  // Nobody is told of a point that isn't there, or of one twice.
+  claim every point in result { now.has(point) }
+  claim if has_one_per_coach_and_need(now) { has_one_per_coach_and_need(result) }
 
   moves = moves_between(told, now)
   now.filter(point => not told.has(point) and not moves.any(move => move.to == point))

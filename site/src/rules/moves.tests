@@ -32,3 +32,7 @@ test "a coach that's now going elsewhere is no use, though it hasn't moved" {
   moves = moves_between([point(1, 900)], [point(1, 900, destination: "Mallaig")])
   expect moves == [Move { from: point(1, 900), to: none }]
 }
+
+test "of two points that are as near, staff go to the one nearer the front" {
+  expect moves_between([point(2, 5000)], [point(1, 7000), point(3, 3000)])[0].to?.coach == 1
+}

@@ -1,6 +1,6 @@
 // A train as it will stand at its platform, with the places where staff can meet people.
 import ./layout { Layout, lay_out }
-import ./meeting { MeetingPoint, meeting_points }
+import ./meeting { MeetingPoint, has_one_per_coach_and_need, meeting_points }
 import ./portions { Portion, portions }
 import ./train { Train }
 import ./vehicle { Need }
@@ -13,11 +13,14 @@ pub type Stop {
   // What's drawn is this train, at this platform, with each coach once and in order.
   claim @layout.platform == @train.platform
   claim @layout.berths.map(berth => berth.coach) == @train.formation.coaches
+  claim @train.platform.mark_for(@train.heading, @train.formation.coaches.size) == @layout.mark
   // Nobody is sent beyond the platform's end, or to meet a train that isn't coming.
   claim every point in @points { 0 < point.spot.at < @train.platform.length }
   claim if @train.is_cancelled { @points.is_empty() }
+  claim has_one_per_coach_and_need(@points)
 
 pub fn Stop.new(train: Train) -> Stop {
+  claim fails == (train.platform.mark_for(train.heading, train.formation.coaches.size) is none)
   claim if succeeds {
     result.train == train
       and result.layout == lay_out(train.formation, train.platform, train.heading)
