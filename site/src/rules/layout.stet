@@ -14,22 +14,31 @@ fn behind(position: Cm, distance: Cm, heading: Heading) -> Cm {
 
 pub fn Berth.tail(self) -> Cm { behind(@nose, @coach.vehicle.length, @heading) }
 
+// Claims use this and `door_at`, which share nothing with the code and can't overflow.
+pub spec fn Berth.west_end(self) -> Cm {
+  if @heading == :west { @nose } else { @nose - @coach.vehicle.length }
+}
+
+// A door's offset runs from the coach's west end or its east end, depending on how it faces.
+pub spec fn Berth.door_at(self, door: Door) -> Cm {
+  faces_east = (@heading == :east) != @coach.is_turned
+  @west_end() + if faces_east { @coach.vehicle.length - door.offset } else { door.offset }
+}
+
 pub fn Berth.west(self) -> Cm {
-  claim result == if @heading == :west { @nose } else { @nose - @coach.vehicle.length }
+  claim result == @west_end()
 
   min(@nose, @tail())
 }
 
 pub fn Berth.east(self) -> Cm {
-  claim result == if @heading == :east { @nose } else { @nose + @coach.vehicle.length }
+  claim result == @west_end() + @coach.vehicle.length
 
   max(@nose, @tail())
 }
 
 pub fn Berth.position_of(self, door: Door) -> Cm {
-  // A door's offset runs from the coach's west end or its east end, depending on how it faces.
-  spec faces_east = (@heading == :east) != @coach.is_turned
-  claim result == if faces_east { @east() - door.offset } else { @west() + door.offset }
+  claim result == @door_at(door)
 
   from_nose = if @coach.is_turned { @coach.vehicle.length - door.offset } else { door.offset }
   behind(@nose, from_nose, @heading)
@@ -38,7 +47,7 @@ pub fn Berth.position_of(self, door: Door) -> Cm {
 // The doors that would open onto the track.
 pub fn Berth.doors_beyond(self, platform: Platform) -> List<Door> {
   claim result == @coach.vehicle.doors.filter(door => {
-    @position_of(door) < 1 * metre or platform.length - @position_of(door) < 1 * metre
+    @door_at(door) < 1 * metre or platform.length - @door_at(door) < 1 * metre
   })
 
   // No door is both warned of and a place to wait, and none is neither.
@@ -101,16 +110,16 @@ pub fn Layout.length(self) -> Cm { @berths.sum(berth => berth.coach.vehicle.leng
 
 // How much of this vehicle has no platform beside it.
 pub spec fn Berth.length_beyond(self, platform: Platform) -> Cm {
-  length = @coach.vehicle.length
-  west = if @heading == :west { @nose } else { @nose - length }
+  (west, length) = (@west_end(), @coach.vehicle.length)
   length - max(0, min(west + length, platform.length) - max(west, 0))
 }
 
 // How far the train sticks out past the platform's ends.
 pub fn Layout.overhang(self) -> Cm {
   claim result == @berths.sum(berth => berth.length_beyond(@platform))
-  claim (result == 0)
-    == every berth in @berths { 0 <= berth.west() and berth.east() <= @platform.length }
+  claim (result == 0) == every berth in @berths {
+    0 <= berth.west_end() <= @platform.length - berth.coach.vehicle.length
+  }
 
   rear = behind(@mark.at, @length(), @mark.heading)
   max(0, -min(@mark.at, rear)) + max(0, max(@mark.at, rear) - @platform.length)

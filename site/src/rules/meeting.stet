@@ -1,4 +1,5 @@
 // The doors at which staff meet people: one for each need that a coach serves.
+import ./distance { metre }
 import ./layout { Berth, Layout }
 import ./platform { Platform, Spot }
 import ./vehicle { Door, Need }
@@ -10,7 +11,7 @@ pub spec fn can_board(berth: Berth, door: Door, need: Need, platform: Platform) 
   berth.coach.number is not none
     and not berth.coach.is_locked
     and door.needs.has(need)
-    and platform.reaches(berth.position_of(door))
+    and 1 * metre <= berth.door_at(door) <= platform.length - 1 * metre
 }
 
 // The point is at a usable door of this coach, and gives that coach's number and destination.
@@ -19,8 +20,29 @@ pub spec fn is_at_door_of(point: MeetingPoint, berth: Berth, platform: Platform)
     and berth.coach.destination == point.destination
     and platform.spot(point.spot.at) == point.spot
     and any door in berth.coach.vehicle.doors {
-      can_board(berth, door, point.need, platform) and point.spot.at == berth.position_of(door)
+      can_board(berth, door, point.need, platform) and point.spot.at == berth.door_at(door)
     }
+}
+
+pub spec fn are_all_at_doors(points: [MeetingPoint], layout: Layout) -> Bool {
+  every point in points {
+    any berth in layout.berths { is_at_door_of(point, berth, layout.platform) }
+  }
+}
+
+// Every coach that someone could board has a point for them.
+pub spec fn leave_out_no_coach(points: [MeetingPoint], layout: Layout) -> Bool {
+  every need: Need {
+    every berth in layout.berths {
+      every door in berth.coach.vehicle.doors {
+        if can_board(berth, door, need, layout.platform) {
+          any point in points {
+            point.need == need and is_at_door_of(point, berth, layout.platform)
+          }
+        }
+      }
+    }
+  }
 }
 
 pub spec fn has_one_per_coach_and_need(points: [MeetingPoint]) -> Bool {
@@ -59,26 +81,14 @@ fn points_for(need: Need, layout: Layout) -> List<MeetingPoint> {
 }
 
 pub fn meeting_points(layout: Layout) -> List<MeetingPoint> {
-  claim every point in result {
-    any berth in layout.berths { is_at_door_of(point, berth, layout.platform) }
-  }
+  claim are_all_at_doors(result, layout)
+  claim leave_out_no_coach(result, layout)
 
   // A door beyond the platform's end is never offered.
   claim every point in result { 0 < point.spot.at < layout.platform.length }
 
   // Staff aren't sent to two doors of one coach for the same people.
   claim has_one_per_coach_and_need(result)
-
-  // No coach that someone could board is left out.
-  claim every need: Need {
-    every berth in layout.berths {
-      every door in berth.coach.vehicle.doors {
-        if can_board(berth, door, need, layout.platform) {
-          any point in result { point.need == need and berth.coach.number == point.coach }
-        }
-      }
-    }
-  }
 
   points_for(:wheelchair, layout) + points_for(:bicycle, layout) + points_for(:first_class, layout)
 }

@@ -21,6 +21,13 @@ pub fn portions(berths: [Berth]) -> List<Portion> {
       or any portion in result { portion.destination == berth.coach.destination }
   }
 
+  // No destination is announced that no coach is going to.
+  claim every portion in result {
+    any berth in berths {
+      berth.coach.number is not none and berth.coach.destination == portion.destination
+    }
+  }
+
   claim every later in 0..result.size {
     every earlier in 0..later { result[earlier].destination != result[later].destination }
   }

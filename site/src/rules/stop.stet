@@ -1,6 +1,9 @@
 // A train as it will stand at its platform, with the places where staff can meet people.
 import ./layout { Layout, lay_out }
-import ./meeting { MeetingPoint, has_one_per_coach_and_need, meeting_points }
+import ./meeting {
+  MeetingPoint, are_all_at_doors, can_board, has_one_per_coach_and_need, leave_out_no_coach,
+  meeting_points,
+}
 import ./portions { Portion, portions }
 import ./train { Train }
 import ./vehicle { Need }
@@ -17,7 +20,9 @@ pub type Stop {
   // Nobody is sent beyond the platform's end, or to meet a train that isn't coming.
   claim every point in @points { 0 < point.spot.at < @train.platform.length }
   claim if @train.is_cancelled { @points.is_empty() }
-  claim has_one_per_coach_and_need(@points)
+  // Otherwise there's just one point for each coach and need that has a door to use.
+  claim are_all_at_doors(@points, @layout) and has_one_per_coach_and_need(@points)
+  claim @train.is_cancelled or leave_out_no_coach(@points, @layout)
 
 pub fn Stop.new(train: Train) -> Stop {
   claim fails == (train.platform.mark_for(train.heading, train.formation.coaches.size) is none)
@@ -33,16 +38,61 @@ pub fn Stop.new(train: Train) -> Stop {
 
 pub fn Stop.portions(self) -> List<Portion> { portions(@layout.berths) }
 
-pub fn Stop.destinations(self) -> List<Text> { @portions().map(portion => portion.destination) }
+// A locomotive doesn't count, since nobody travels in it.
+pub spec fn Stop.goes_to(self, destination: Text) -> Bool {
+  any berth in @layout.berths {
+    berth.coach.number is not none and berth.coach.destination == destination
+  }
+}
+
+pub fn Stop.destinations(self) -> List<Text> {
+  claim every destination: Text { result.has(destination) == @goes_to(destination) }
+
+  @portions().map(portion => portion.destination)
+}
 
 // The numbers of the coaches, from the front.
 pub fn Stop.numbers(self) -> List<Int> {
   @train.formation.coaches.filter_map(coach => coach.number)
 }
 
+// Someone with this need could get into a coach that's going there.
+pub spec fn Stop.has_door(self, need: Need, destination: Text) -> Bool {
+  any berth in @layout.berths {
+    berth.coach.destination == destination
+      and any door in berth.coach.vehicle.doors { can_board(berth, door, need, @layout.platform) }
+  }
+}
+
+// The train has such a door somewhere, even if it's locked or beyond the platform.
+pub spec fn Stop.carries(self, need: Need) -> Bool {
+  any coach in @train.formation.coaches {
+    any door in coach.vehicle.doors { door.needs.has(need) }
+  }
+}
+
 // The destinations for which someone with this need has no door to use. A wheelchair door is always
 // looked for, and the others only if the train has one somewhere, or was booked to.
 pub fn Stop.unserved(self, need: Need, booked: Stop) -> List<Text> {
+  spec is_looked_for = need == :wheelchair or @carries(need) or booked.carries(need)
+  claim every destination: Text {
+    result.has(destination)
+      == (is_looked_for
+        and not @train.is_cancelled
+        and @goes_to(destination)
+        and not @has_door(need, destination))
+  }
+
+  // Wherever a train is going, a wheelchair user is given a place to wait or else a warning.
+  claim if need == :wheelchair and not @train.is_cancelled {
+    every coach in @train.formation.coaches {
+      coach.number is none
+        or result.has(coach.destination) != any point in @points {
+          point.need == need and point.destination == coach.destination
+        }
+    }
+  }
+
   coaches = booked.train.formation.coaches + @train.formation.coaches
   is_expected = need == :wheelchair or coaches.any(coach => coach.vehicle.serves(need))
   if @train.is_cancelled or not is_expected { return [] }

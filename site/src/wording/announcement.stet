@@ -132,6 +132,8 @@ fn doors_for(need: Need, booked: Stop, now: Stop) -> List<Text> {
 
 // Says so if someone with this need can't get on, for any of the train's destinations.
 pub fn shortage(need: Need, booked: Stop, now: Stop) -> Text? {
+  claim (result is none) == now.unserved(need, booked).is_empty()
+
   unserved = now.unserved(need, booked)
   if unserved.is_empty() { return none }
   which = if now.destinations().size > 1 { " for {listed(unserved)}" } else { "" }
