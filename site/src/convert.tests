@@ -33,6 +33,27 @@ test "a message that's partly wrong changes nothing, and later ones still apply"
     == ["The train has no coach 9 by then."]
 }
 
+test "the changes in one message are made from left to right" {
+  coaches_after = with_messages("2N40 reversed, rear unit detached").cards[1].now.numbers()
+  expect coaches_after == [6, 5, 4]
+  expect with_messages("2N40 rear unit detached, reversed").cards[1].now.numbers() == [3, 2, 1]
+}
+
+fn why_left_out(message: Str) -> Text {
+  with_messages(message).problems_in(:messages).map(problem => problem.why).join(" ")
+}
+
+test why_left_out {
+  "2N40 middle unit detached"                 => "Only a train of three units has a middle one."
+  "2N40 rear 7 coaches locked"                => "The train hasn't that many coaches by then."
+  "2N40 coaches 0-2 locked"                   => "The train has no coach 0 by then."
+  "2N40 rear unit turned, coaches 3-4 locked" => "Coaches 3 to 4 aren't next to each other by then."
+  "2N40 34RS attached at rear"                => ""
+  "2N40 35RS attached at rear"                => "That's more than 40 vehicles."
+  "2N40 RS#6 attached at front"               => "There would be two coaches numbered 6."
+  "2N40 attached at rear"                     => "Say which vehicles, as in “3S F”."
+}
+
 test "lines that name nothing, or name it twice, are reported" {
   conversion = convert(Sheets {
     ..example,

@@ -3,7 +3,7 @@ import ../rules/formation { Refusal, max_vehicles }
 import ../rules/layout { NoMark }
 import ../rules/part { NoSuchPart }
 import ../rules/stop { Stop }
-import ../rules/train { Train }
+import ../rules/train { Change, Train }
 import ./changes { read_changes }
 import ./lines { Unreadable, clauses_of, read_count, words_of }
 import ./places { Source }
@@ -34,14 +34,68 @@ pub fn read_time(word: Str) -> Text? {
 // `places` has each place that the changes named, even one that a later change replaced.
 pub data Applied { stop: Stop, places: List<Text> }
 
+// Each clause is read against the train as the clauses before it have left it. This is none if one
+// can't be read or made.
+pub spec fn after_clauses(
+  clauses: [Text],
+  train: Train,
+  station: Station,
+  source: Source,
+) -> Train? {
+  last = clauses.last() else return train
+  before = try after_clauses(clauses[..clauses.size - 1], train, station, source)
+  if read_changes(last, before, station, source) returns changes {
+    after_changes(changes, before)
+  } else {
+    none
+  }
+}
+
+spec fn after_changes(changes: [Change], train: Train) -> Train? {
+  last = changes.last() else return train
+  before = try after_changes(changes[..changes.size - 1], train)
+  if before.after(last) returns changed { changed } else { none }
+}
+
 // Makes every change in `body` in order, or none of them. The train is only laid out at the end, so
 // "platform 4, rear unit detached" needs no mark on platform 4 for the longer train.
 pub fn apply(body: Str, train: Train, station: Station, source: Source) -> Applied
     fails Unreadable {
+  claim if succeeds {
+    result.stop.train == after_clauses(clauses_of(body), train, station, source)
+  }
+
+  // It's refused only if a change is, if no coach is left, or if there's nowhere to stop.
+  claim if after_clauses(clauses_of(body), train, station, source) is some(last) {
+    coaches = last.formation.coaches
+    succeeds
+      == (coaches.any(coach => coach.number is not none)
+        and last.platform.mark_for(last.heading, coaches.size) is not none)
+  }
+
+  // No message turns a train into another, or leaves it with only locomotives.
+  claim if succeeds {
+    result.stop.train.id == train.id
+      and result.stop.train.time == train.time
+      and any coach in result.stop.train.formation.coaches { coach.number is not none }
+  }
+
   {
     var changed = copy train, places = List<Text>()
-    for clause in clauses_of(body) {
-      for change in read_changes(clause, changed, station, source) {
+    clauses = clauses_of(body)
+    for at, clause in clauses {
+      invariant changed == after_clauses(clauses[..at], train, station, source)
+
+      invariant changed.id == train.id and changed.time == train.time
+
+      spec before = changed
+      proof a_refused_clause_is_final(clauses, at + 1, train, station, source)
+      changes = read_changes(clause, changed, station, source)
+      for done, change in changes {
+        invariant changed == after_changes(changes[..done], before)
+        invariant changed.id == train.id and changed.time == train.time
+
+        proof a_refused_change_is_final(changes, done + 1, before)
         if change is :send(_, place) | :divide_at(place) { places.push(place) }
         changed = changed.after(change)
       }
@@ -81,4 +135,32 @@ fn explain_missing(missing: NoSuchPart) -> Unreadable {
   }
 
   Unreadable { why }
+}
+
+proof fn a_refused_clause_is_final(
+  clauses: [Text],
+  count: Size,
+  train: Train,
+  station: Station,
+  source: Source,
+) {
+  require count <= clauses.size
+
+  claim if after_clauses(clauses[..count], train, station, source) is none {
+    after_clauses(clauses, train, station, source) is none
+  }
+
+  if count < clauses.size {
+    a_refused_clause_is_final(clauses[..clauses.size - 1], count, train, station, source)
+  }
+}
+
+proof fn a_refused_change_is_final(changes: [Change], count: Size, train: Train) {
+  require count <= changes.size
+
+  claim if after_changes(changes[..count], train) is none { after_changes(changes, train) is none }
+
+  if count < changes.size {
+    a_refused_change_is_final(changes[..changes.size - 1], count, train)
+  }
 }
