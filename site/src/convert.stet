@@ -17,22 +17,33 @@ pub data Card { shorthand: Text, booked: Stop, steps: List<Step>, now: Stop }
 pub fn Card.id(self) -> Text { @booked.train.id }
 
 // A line that can't be used is left out and listed in `problems`, and the rest are still converted.
-pub data Conversion {
-  station: Station = Station {},
-  cards: List<Card> = [],
-  problems: List<(Sheet, Problem)> = [],
+pub type Conversion {
+  pub readonly station: Station = Station {},
+  pub readonly cards: List<Card> = [],
+  pub readonly problems: List<(Sheet, Problem)> = [],
 }
-
-pub fn convert(sheets: Sheets) -> Conversion {
-  var conversion = Conversion {}
-  for sheet in [Sheet.vehicles, :platforms, :trains, :messages] {
-    for line in lines_of(sheets.text(sheet)) {
-      conversion.read(sheet, line) catch e {
-        conversion.problems.push((sheet, Problem { line, why: e.why }))
-      }
-    }
+  // A train has one card, so no message could mean two, and a card is about one train throughout.
+  claim every later in 0..@cards.size {
+    every earlier in 0..later { @cards[earlier].id() != @cards[later].id() }
+  }
+  claim every card in @cards {
+    card.now.train.id == card.booked.train.id and card.now.train.time == card.booked.train.time
   }
 
+pub fn convert(sheets: Sheets) -> Conversion {
+  // Each train has had its own messages and no others, from the top down.
+  claim result.follows(lines_of(sheets.messages))
+
+  // No message and no train is dropped without a word.
+  claim result.accounts_for(lines_of(sheets.messages))
+  claim result.trains_accounted_for() == lines_of(sheets.trains).size
+
+  var conversion = Conversion {}
+  for sheet in [Sheet.vehicles, :platforms, :trains] {
+    conversion.read_list(sheet, lines_of(sheets.text(sheet)))
+  }
+
+  conversion.read_list(:messages, lines_of(sheets.messages))
   conversion
 }
 
@@ -41,6 +52,22 @@ pub fn Conversion.problems_in(self, wanted: Sheet) -> List<Problem> {
 }
 
 pub fn Conversion.card(self, id: Str) -> read Card? { @cards.first_where(card => card.id() == id) }
+
+fn Conversion.read_list(edit self, sheet: Sheet, lines: [Line]) {
+  proved require @follows([])
+  claim if sheet == :messages { @follows(lines) and @accounts_for(lines) } else { @follows([]) }
+  claim @trains_accounted_for()
+    == (old self).trains_accounted_for() + if sheet == :trains { lines.size } else { 0 }
+
+  for at, line in lines {
+    invariant if sheet == :messages { @follows(lines[..at]) } else { @follows([]) }
+    invariant if sheet == :messages { @accounts_for(lines[..at]) }
+    invariant @trains_accounted_for()
+      == (old self).trains_accounted_for() + if sheet == :trains { at } else { 0 }
+
+    @read(sheet, line) catch e { @problems.push((sheet, Problem { line, why: e.why })) }
+  }
+}
 
 fn Conversion.read(edit self, sheet: Sheet, line: Line) {
   match sheet {
@@ -67,11 +94,37 @@ fn Conversion.add_train(edit self, line: Line) {
 fn Conversion.add_message(edit self, line: Line) {
   // No message adds a card, or makes a place known to other trains.
   claim @cards.size == old @cards.size and identical(@station, old @station)
+  claim identical(@problems, old @problems)
 
   // A card's positions, announcement and meeting points all come from these two stops.
   claim if fails {
     every at, before in old @cards {
       @cards[at].now == before.now and @cards[at].booked == before.booked
+    }
+  }
+
+  // A message changes its own train, starting from where the last one left it, and no other card.
+  claim every at, before in old @cards {
+    @cards[at].booked == before.booked
+      and @cards[at].now == (effect_of(line, before.booked, before.now, @station) else before.now)
+      and (is_about(line, before.id()) or identical(@cards[at], before))
+  }
+
+  claim succeeds
+    == any card in old @cards { effect_of(line, card.booked, card.now, @station) is not none }
+
+  // Its train's card records it, and says whether it was left out.
+  claim every at, before in old @cards {
+    if is_about(line, before.id()) {
+      steps = @cards[at].steps
+      steps.size == before.steps.size + 1
+        and steps[..before.steps.size] == before.steps
+        and steps[before.steps.size].line == line.number
+        and if steps[before.steps.size].outcome is :applied(stop) {
+          succeeds and stop == @cards[at].now
+        } else {
+          fails
+        }
     }
   }
 
@@ -88,4 +141,58 @@ fn Conversion.add_message(edit self, line: Line) {
 
   card.now = applied.stop
   card.steps.push(Step { line: line.number, message: message.body, outcome: :applied(card.now) })
+}
+
+// The rest is what the claims above mean.
+
+spec fn is_about(line: Line, id: Text) -> Bool {
+  read_message(line.text) returns message and message.train_id == id
+}
+
+// What this line makes of a train that stands as `before`. It's none if the line is about another
+// train, or can't be applied.
+spec fn effect_of(line: Line, booked: Stop, before: Stop, station: Station) -> Stop? {
+  if read_message(line.text) returns message
+      and message.train_id == booked.train.id
+      and apply(
+        message.body,
+        before.train,
+        station,
+        :message(booked.train.places()),
+      ) returns applied {
+    applied.stop
+  } else {
+    none
+  }
+}
+
+// The train after these lines of the messages, each applied to what the one above has left.
+spec fn after_messages(lines: [Line], booked: Stop, station: Station) -> Stop {
+  last = lines.last() else return booked
+  before = after_messages(lines[..lines.size - 1], booked, station)
+  effect_of(last, booked, before, station) else before
+}
+
+// Each card shows its train after these lines, and has a step for each that's about that train.
+spec fn Conversion.follows(self, lines: [Line]) -> Bool {
+  every card in @cards {
+    card.now == after_messages(lines, card.booked, @station)
+      and card.steps.map(step => step.line)
+        == lines.filter(line => is_about(line, card.id())).map(line => line.number)
+  }
+}
+
+// Each of these lines of the messages was applied to a train, or else is listed as a problem.
+spec fn Conversion.accounts_for(self, lines: [Line]) -> Bool {
+  every at, line in lines {
+    (any (sheet, problem) in @problems { sheet == :messages and problem.line == line })
+      or any card in @cards {
+        before = after_messages(lines[..at], card.booked, @station)
+        effect_of(line, card.booked, before, @station) is not none
+      }
+  }
+}
+
+spec fn Conversion.trains_accounted_for(self) -> Int {
+  @cards.size + @problems.count(((sheet, _)) => sheet == :trains)
 }

@@ -39,6 +39,17 @@ test "the changes in one message are made from left to right" {
   expect with_messages("2N40 rear unit detached, reversed").cards[1].now.numbers() == [3, 2, 1]
 }
 
+test "a message changes its own train alone, even if another's id starts the same way" {
+  conversion = with_train(
+    "2N4 10:15 Oban P2 west: R3 + R3",
+    "2N4 reversed\n2N40 cancelled\n2N4 rear unit detached",
+  )
+  expect conversion.cards.map(card => card.steps.map(step => step.line))
+    == [[], [2], [], [], [1, 3]]
+  expect conversion.cards.map(card => card.now == card.booked) == [true, false, true, true, false]
+  expect conversion.cards[4].now.numbers() == [6, 5, 4]
+}
+
 fn why_left_out(message: Str) -> Text {
   with_messages(message).problems_in(:messages).map(problem => problem.why).join(" ")
 }

@@ -11,6 +11,8 @@ pub data Problem { line: Line, why: Text }
 
 // Leaves out blank lines and comments. Text from e-mail often has no-break spaces and en dashes.
 pub fn lines_of(text: Str) -> List<Line> {
+  claim every at in 1..result.size { result[at - 1].number < result[at].number }
+
   var found = List<Line>()
   for index, raw in text.lines() {
     plain = unicode.trim(raw).replace("\u{a0}", " ").replace("–", "-")
