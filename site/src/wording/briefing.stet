@@ -3,7 +3,7 @@ import fields
 import ../convert { Card, Conversion }
 import ../rules/distance { metres }
 import ../rules/meeting { MeetingPoint }
-import ../rules/moves { Move, moves_between, new_points }
+import ../rules/moves { Move, is_best_choice, moves_between, new_points }
 import ../rules/stop { Stop }
 import ../rules/vehicle { Need }
 
@@ -26,24 +26,39 @@ pub Entry is fields.Fields
 
 // What staff believe about a train. If they haven't been told of it, that's the booked plan.
 pub fn told_points(card: Card, told: Conversion?) -> List<MeetingPoint> {
+  claim result == believed_points(card, told)
+
   if told is some(earlier) and earlier.card(card.id()) is some(known) { return known.now.points }
   card.booked.points
 }
 
 pub fn briefing(cards: [Card], told: Conversion?) -> List<Entry> {
-  var entries = List<Entry>()
-  for card in cards {
-    before = told_points(card, told)
-    for move in moves_between(before, card.now.points) {
-      entries.push(entry(card, move.from, move.from, move.to, reason(move, card.now)))
-    }
-
-    for point in new_points(before, card.now.points) {
-      entries.push(entry(card, point, none, point, "It's a new meeting point."))
-    }
+  claim every listed in result {
+    any card in cards { is_true_of(listed, card, believed_points(card, told)) }
   }
 
-  entries
+  claim every card in cards { covers(result, card, believed_points(card, told)) }
+
+  cards.flat_map(card => entries_for(card, told_points(card, told)))
+}
+
+fn entries_for(card: Card, before: [MeetingPoint]) -> List<Entry> {
+  claim every listed in result { is_true_of(listed, card, before) }
+  claim covers(result, card, before)
+
+  // No row is repeated.
+  claim result.size
+    == before.count(point => not card.now.points.has(point))
+      + new_points(before, card.now.points).size
+
+  moved = moves_between(before, card.now.points).map(move => {
+    entry(card, move.from, move.from, move.to, reason(move, card.now))
+  })
+
+  added = new_points(before, card.now.points)
+    .map(point => { entry(card, point, none, point, "It's a new meeting point.") })
+
+  moved + added
 }
 
 fn entry(
@@ -110,3 +125,57 @@ pub fn Entry.line(self) -> Text {
 }
 
 fn Place.words(self) -> Text { "platform {@platform} zone {@zone}, {@detail}" }
+
+// The rest is what the claims above mean.
+
+spec fn believed_points(card: Card, told: Conversion?) -> [MeetingPoint] {
+  earlier = told else return card.booked.points
+  known = earlier.cards.first_where(other => other.booked.train.id == card.booked.train.id)
+  if known is some(same) { same.now.points } else { card.booked.points }
+}
+
+// The row is about this train and the people who use this point, and `shown` says where it is.
+spec fn gives(listed: Entry, shown: Place?, card: Card, point: MeetingPoint) -> Bool {
+  listed.train == card.booked.train.id
+    and listed.time == card.now.train.time
+    and listed.need == point.need
+    and listed.destination == point.destination
+    and shown is some(words)
+    and words.platform == point.spot.platform
+    and words.zone == point.spot.zone
+    and words.detail == "coach {point.coach} at {metres(point.spot.at)}"
+}
+
+// A row only takes staff away from a point that's no longer right, and only sends them to one that
+// is. It says that there's nowhere to go only if there isn't.
+spec fn is_true_of(listed: Entry, card: Card, before: [MeetingPoint]) -> Bool {
+  now = card.now.points
+  if listed.was is none {
+    any to in now { gives(listed, listed.now, card, to) and not before.has(to) }
+  } else {
+    any from in before {
+      gives(listed, listed.was, card, from)
+        and not now.has(from)
+        and if listed.now is none {
+          every point in now {
+            point.need != from.need or point.destination != from.destination
+          }
+        } else {
+          any to in now {
+            gives(listed, listed.now, card, to) and is_best_choice(from, to, now)
+          }
+        }
+    }
+  }
+}
+
+// Nobody is left at a point that's no longer right, and no point is left that nobody knows of.
+spec fn covers(entries: [Entry], card: Card, before: [MeetingPoint]) -> Bool {
+  now = card.now.points
+  (every from in before {
+    now.has(from) or any listed in entries { gives(listed, listed.was, card, from) }
+  })
+    and every to in now {
+      before.has(to) or any listed in entries { gives(listed, listed.now, card, to) }
+    }
+}

@@ -44,3 +44,15 @@ test "correcting a platform only moves the points that it affects" {
   expect entries.all(it => it.train != "1S11" and it.why == "The zones have changed.")
   expect entries.filter(it => it.train == "2D15").map(it => it.now?.zone) == [some("C"), some("A")]
 }
+
+test "a new meeting point has no place that it was" {
+  expect briefing(after("2D15 RW attached at rear").cards, none).last()?.line()
+    == "09:41 2D15, wheelchair door for Dundee: go to platform 3 zone C, coach 4 at 69.5 m. It's a new meeting point."
+}
+
+test "a train that was added since staff were told is compared with its own booking" {
+  trains = "1Y41 10:15 Oban P2 west: R3\n{example.trains}"
+  now = convert(Sheets { ..example, trains, messages: "1Y41 coach 3 locked\n2D15 reversed" })
+  expect briefing(now.cards, after("2D15 reversed")).map(it => "{it.train}: {it.why}")
+    == ["1Y41: Coach 3 is locked."]
+}
