@@ -1,0 +1,124 @@
+// What the generated tests draw, and how a supervisor would write it.
+
+pub const vehicles = """
+  A 12, wheelchair door 3
+  B 9, bicycle door 7
+  C 15, first class door 4
+  D 10, first class, doors 8 3, wheelchair door 3
+  S 8, doors 1 6
+  L 7, locomotive
+  U = A ~B S
+  T = L 2D
+  """
+
+// Platform 3 has uneven zones, and no mark for a long train.
+pub const platforms = """
+  1 70, zones every 20, east stop 66, east 2-car stop 50, west stop 3
+  2 40, zones every 20, east stop 40, west stop 10
+  3 120, zones from 0 10 45 46 90, east 9-car stop 120, west 12-car stop 0, west 3-car stop 30
+  """
+
+pub type Code = a | b | c | d | s | l | u | t
+pub type Track = Int where 1 <= it <= 3
+pub type Number = Int where 1 <= it <= 8
+
+pub table Town | words: Str {
+  oban         | "Oban"
+  wick         | "Wick"
+  mallaig      | "Mallaig"
+}
+
+pub data Term { code: Code, is_doubled: Bool = false, is_turned: Bool = false }
+pub type Group = List<Term> where 1 <= it.size <= 4
+pub type Groups = List<Group> where 1 <= it.size <= 4
+
+// `first_number` is written on the first word.
+pub data CoachList { groups: Groups, first_number: Number? = none }
+
+pub fn CoachList.words(self) -> Text {
+  var words = List<Text>()
+  for group in @groups {
+    if not words.is_empty() { words.push("+") }
+    for term in group {
+      (turn, count) =
+        (if term.is_turned { "~" } else { "" }, if term.is_doubled { "2" } else { "" })
+      words.push("{turn}{count}{term.code.name.upper_ascii()}")
+    }
+  }
+
+  if @first_number is some(number) { words[0].add("#{number}") }
+  words.join(" ")
+}
+
+pub type Side = front | rear
+pub type Few = Int where 1 <= it <= 3
+pub type Piece = whole | unit(Side) | middle | end(Side, Few) | range(Number, Number)
+
+fn Piece.words(self) -> Text {
+  match self {
+    :whole => "train"
+    :unit(side) => "{side.name} unit"
+    :middle => "middle unit"
+    :end(side, 1) => "{side.name} coach"
+    :end(side, count) => "{side.name} {count} coaches"
+    :range(first, last) => if first == last { "coach {first}" } else { "coaches {first}-{last}" }
+  }
+}
+
+pub type Clause =
+  | reverse(Piece)
+  | detach(Piece)
+  | lock(Piece)
+  | unlock(Piece)
+  | send(Piece, Town)
+  | attach(CoachList, Side)
+  | move(Track)
+  | head(is_eastbound: Bool)
+  | divide(Town)
+  | cancel(is_cancelled: Bool)
+
+fn heading_word(is_eastbound: Bool) -> Text {
+  if is_eastbound { "east" } else { "west" }
+}
+
+fn Clause.words(self) -> Text {
+  match self {
+    :reverse(piece) => "{piece.words()} reversed"
+    :detach(piece) => "{piece.words()} detached"
+    :lock(piece) => "{piece.words()} locked"
+    :unlock(piece) => "{piece.words()} unlocked"
+    :send(piece, town) => "{piece.words()} to {town.words}"
+    :attach(list, side) => "{list.words()} attached at {side.name}"
+    :move(track) => "platform {track}"
+    :head(is_eastbound) => "now {heading_word(is_eastbound)}bound"
+    :divide(town) => "divides at {town.words}"
+    :cancel(is_cancelled) => if is_cancelled { "cancelled" } else { "reinstated" }
+  }
+}
+
+pub data Booking {
+  list: CoachList,
+  track: Track = 1,
+  is_eastbound: Bool = true,
+  plan: Clause? = none,
+}
+
+pub fn Booking.line(self, id: Str) -> Text {
+  plan = if @plan is some(clause) { ", {clause.words()}" } else { "" }
+  "{id} 09:00 Oban P{@track} {heading_word(@is_eastbound)}: {@list.words()}{plan}"
+}
+
+pub table Service | id: Str {
+  first           | "1A"
+  second          | "1A1"
+}
+
+pub data Message { service: Service, clause: Clause, next: Clause? = none }
+
+pub fn Message.clauses(self) -> List<Clause> {
+  if @next is some(next) { [@clause, next] } else { [@clause] }
+}
+
+pub fn Message.line(self) -> Text {
+  "{@service.id} {@clauses().map(clause => clause.words()).join(", ")}"
+}
