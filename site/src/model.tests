@@ -1,8 +1,10 @@
 // Compares the whole converter, from text onward, with the plain model in model/.
 import ./convert { Card, Conversion, convert }
+import ./model/announcer { expected_announcement }
 import ./model/inputs { Booking, Message, Service, platforms, vehicles }
 import ./model/train { Model, as_booked }
 import ./sheets { Sheets }
+import ./wording/announcement { announcement }
 
 // Two trains, and the messages about them.
 data Morning { first: Booking, second: Booking, messages: List<Message> }
@@ -78,4 +80,10 @@ test "the messages that are left out are the ones that the model refuses" (morni
   }
 
   expect morning.converted().problems_in(:messages).map(it => Int(it.line.number)) == left_out
+}
+
+test "announcements match the model's, word for word" (morning: Morning) {
+  for (card, journey) in morning.cards_and_journeys() {
+    expect announcement(card.booked, card.now) == expected_announcement(journey.booked, journey.now)
+  }
 }

@@ -194,10 +194,14 @@ pub fn Model.walk(self) -> (List<Door>, Int) {
 }
 
 // `marks` are the doors that will do, with the one to prefer first.
-pub table Purpose | marks: Str {
-  wheelchair      | "wx"
-  bicycle         | "b"
-  first_class     | "fx"
+pub table Purpose | marks: Str | thing: Str        | people: Str {
+  wheelchair      | "wx"       | "wheelchair door" | "the wheelchair door"
+  bicycle         | "b"        | "bicycle space"   | "bicycles"
+  first_class     | "fx"       | "first class"     | "first class"
+}
+
+pub fn Car.serves(self, purpose: Purpose) -> Bool {
+  @picture.any(mark => purpose.marks.bytes.has(mark))
 }
 
 pub data Point {
