@@ -2,9 +2,11 @@
 import ./convert { Card, Conversion, convert }
 import ./model/announcer { expected_announcement }
 import ./model/inputs { Booking, Message, Service, platforms, vehicles }
+import ./model/moved_list { expected_lines }
 import ./model/train { Model, as_booked }
 import ./sheets { Sheets }
 import ./wording/announcement { announcement }
+import ./wording/briefing { briefing }
 
 // Two trains, and the messages about them.
 data Morning { first: Booking, second: Booking, messages: List<Message> }
@@ -86,4 +88,33 @@ test "announcements match the model's, word for word" (morning: Morning) {
   for (card, journey) in morning.cards_and_journeys() {
     expect announcement(card.booked, card.now) == expected_announcement(journey.booked, journey.now)
   }
+}
+
+fn expect_moved_list(morning: Morning, told: Morning?) {
+  entries = briefing(morning.converted().cards, told.map(it => it.converted()))
+  earlier = told.map(it => it.journeys()) else []
+  expect entries.map(entry => entry.line()) == morning.journeys().flat_map(journey => {
+    known = earlier.first_where(it => it.id == journey.id)?.now else journey.booked
+    expected_lines(journey.id, known, journey.now)
+  })
+
+  // The table tells its rows apart by their ids.
+  expect Set.of(entries.map(entry => entry.id)).size == entries.size
+}
+
+test "the moved list matches the model's, as messages are added and deleted" (
+  morning: Morning,
+  later: List<Message>,
+) {
+  extended = Morning { ..morning, messages: morning.messages + later }
+  expect_moved_list(extended, none)
+  expect_moved_list(extended, morning)
+  expect_moved_list(morning, extended)
+}
+
+test "the moved list matches the model's when the trains are rewritten" (
+  morning: Morning,
+  told: Morning,
+) {
+  expect_moved_list(morning, told)
 }
