@@ -1,10 +1,11 @@
 // Compares the whole converter, from text onward, with the plain model in model/.
+import test_tabs { BrowserTab, css, open_tab }
 import ./convert { Card, Conversion, convert }
 import ./model/announcer { expected_announcement }
 import ./model/inputs { Booking, Message, Service, platforms, vehicles }
 import ./model/moved_list { expected_lines }
-import ./model/train { Model, as_booked }
-import ./sheets { Sheets }
+import ./model/train { Model, Purpose, as_booked }
+import ./sheets { Sheet, Sheets }
 import ./wording/announcement { announcement }
 import ./wording/briefing { briefing }
 
@@ -15,11 +16,13 @@ fn Morning.booking(self, service: Service) -> Booking {
   if service == :first { @first } else { @second }
 }
 
-fn Morning.converted(self) -> Conversion {
+fn Morning.sheets(self) -> Sheets {
   trains = Service.all.map(service => @booking(service).line(service.id)).join("\n")
   messages = @messages.map(message => message.line()).join("\n")
-  convert(Sheets { vehicles, platforms, trains, messages })
+  Sheets { vehicles, platforms, trains, messages }
 }
+
+fn Morning.converted(self) -> Conversion { convert(@sheets()) }
 
 // `left_out` is the lines of this train's messages that couldn't be applied.
 data Journey { id: Text, booked: Model, now: Model, left_out: List<Int> = [] }
@@ -117,4 +120,56 @@ test "the moved list matches the model's when the trains are rewritten" (
   told: Morning,
 ) {
   expect_moved_list(morning, told)
+}
+
+fn expect_card(tab: BrowserTab, journey: Journey) {
+  (card, now) = ("[data-train='{journey.id}']", journey.now)
+  paragraphs = expected_announcement(journey.booked, now)
+  expect tab.texts(css("{card} .announcement p")) == paragraphs.map(it => it.join(" "))
+  expect tab.count(css("{card} .refusal")) == journey.left_out.size
+  length = now.cars.sum(car => car.picture.size - 1)
+  heading = if now.is_eastbound { "eastbound" } else { "westbound" }
+  expect tab.texts(css("{card} hgroup p")) == [
+    "{journey.id} · {now.coaches().size.with_noun("coach", "coaches")} · {length} m · {heading}",
+  ]
+  if now.is_cancelled {
+    expect tab.count(css("{card} .diagram, {card} .needs")) == 0
+    return
+  }
+
+  divides = now.coaches().any(car => car.destination != now.coaches()[0].destination)
+  for purpose in Purpose.all {
+    points = now.points().filter(point => point.purpose == purpose)
+    expect tab.count(css("{card} .pin [data-need={purpose.name}]")) == points.size
+    expect tab.texts(css("{card} [data-need={purpose.name}] .point")) == points.map(it => {
+      "Zone {it.zone} at {it.at} m, coach {it.coach}{if divides { " to {it.destination}" } else { "" }}"
+    })
+  }
+
+  expect tab.texts(css("{card} .shortage")) == paragraphs[2].filter(it => it.starts_with("No "))
+  (doors, overhang) = now.walk()
+  expect tab.count(css("{card} .door.unusable"))
+    == doors.count(door => door.zone is none or door.car.is_locked)
+  badges = tab.texts(css("{card} .changes li")).filter(it => it.ends_with("off the platform"))
+  expect badges == if overhang > 0 { ["{overhang} m off the platform"] } else { [] }
+}
+
+type FewMessages = List<Message> where it.size <= 8
+
+test "the page's cards show what the model does" (
+  first: Booking,
+  second: Booking,
+  messages: FewMessages,
+) with test_tabs {
+  set_time_limit(120s)
+  morning = Morning { first, second, messages }
+  tab = open_tab("/")
+  for sheet in Sheet.all {
+    tab.click(css("#lists [role=tab]", text: sheet.label))
+    tab.type("List of {sheet.label.lower_ascii()}", "")
+    tab.paste("List of {sheet.label.lower_ascii()}", morning.sheets().text(sheet))
+  }
+
+  expect tab.count(css("article")) == morning.journeys().size
+  for journey in morning.journeys() { expect_card(tab, journey) }
 }

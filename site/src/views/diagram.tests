@@ -63,3 +63,21 @@ test "each unit has a cab at both ends" {
   expect tab.texts(css("{card} .coach:has([d*='V25.6Q']) .coach-number")) == ["1", "6"]
   expect tab.texts(css("{card} .coach:has([d$='25.6V52Z']) .coach-number")) == ["5", "10"]
 }
+
+test "a coach with no platform beside it isn't described as in a zone" {
+  tab = open_tab("/")
+  description = tab.attribute(css("[data-train='1H07'] [role=img]"), "aria-label") else ""
+  expect description.starts_with("From the front: locomotive in zone A, coach 1 in zone B,")
+  expect description.ends_with("coach 6 in zone E, coach 7 beyond the platform.")
+}
+
+// On platform 2 a position of p metres is at 30 + p × 940 / 240. The locomotive ends at 40.5 m, the
+// third coach at 106.5 m and the last at 194.5 m.
+test "each destination is written over the middle of its own coaches" {
+  tab = open_tab("/")
+  tab.type("List of messages", "1H07 coaches 1-3 to Perth")
+  labels = "[data-train='1H07'] .stretch text"
+  expect tab.texts(css(labels)) == ["Perth", "Oban"]
+  expect tab.texts(css("{labels}[x^='317.']")) == ["Perth"]
+  expect tab.texts(css("{labels}[x^='619.']")) == ["Oban"]
+}
