@@ -205,3 +205,24 @@ test "a dividing place in capitals takes its spelling from another train" {
   expect conversion.cards[0].now.destinations() == ["Aberdeen", "Inverness"]
   expect briefing(conversion.cards, none) == []
 }
+
+// The wheelchair doors are 100 m apart from 1,999 m, so the twentieth is the last on the platform.
+test "the longest train converts at the longest platform" {
+  conversion = convert(Sheets {
+    vehicles: "W 100, wheelchair door 99",
+    platforms: "1 2000, zones every 77, east stop 2000",
+    trains: "1A 09:00 Oban P1 east: 40W#9999",
+    messages: "1A reversed",
+  })
+
+  card = conversion.cards[0]
+  doors = wheelchair_doors(card)
+  expect (doors.size, doors[0], doors[19]) == (20, "Z 199900 10038 Oban", "B 9900 10019 Oban")
+  expect card.now.layout.overhang() == 200_000
+  expect sentences(card).has("The platform is too short to board coaches 9999 to 10018.")
+
+  // Staff were 2 m east of where doors now are, so none of them is sent to the one at 1,999 m.
+  entries = briefing(conversion.cards, none)
+  expect entries.count(entry => entry.was is not none) == 20
+  expect entries.filter(entry => entry.was is none).map(entry => entry.now?.zone) == [some("Z")]
+}

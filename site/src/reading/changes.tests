@@ -1,4 +1,5 @@
 import ../rules/formation { Formation, Span }
+import ../rules/part { Part }
 import ../rules/samples { order }
 
 fn station() -> Station {
@@ -42,6 +43,24 @@ test "a change can be worded in several ways" {
   for range in ["6-7", "7 to 6", "6 and 7"] {
     expect one("coaches {range} locked") == :lock(:coaches(6, 7))
   }
+}
+
+test "each word for a change means that change" {
+  rear = Part.end_unit(:rear)
+  wordings: List<(Text, Change)> = [
+    (
+      "reversed, turned, in reverse, in reverse order, in reverse formation, reverse formation",
+      :reverse(rear),
+    ),
+    ("detached, removed", :detach(rear)),
+    ("locked, closed, out of use, locked out of use", :lock(rear)),
+    ("unlocked, reopened, back in use", :unlock(rear)),
+  ]
+  for (words, change) in wordings {
+    for wording in words.split(',') { expect one("rear portion {wording.trim()}") == change }
+  }
+
+  expect (one("canceled"), one("splits at Perth")) == (Change.cancel, Change.divide_at("Perth"))
 }
 
 test "a train can be divided or diverted" {
@@ -88,6 +107,9 @@ test "a message that might mean something else isn't guessed at" {
     "unit detached",
     "rear unit detached at Perth",
     "rear unit cancelled",
+    "rear unit reinstated",
+    "platform 4 east or west",
+    "platform 4 closed",
     "coaches 3 and 7 locked",
     "moved from platform 4",
     "rear unit to platform 4",

@@ -17,6 +17,14 @@ pub fn read_heading(word: Str) -> Heading? {
 }
 
 pub fn read_platform(text: Str) -> Platform {
+  // The zones run from the west end to the east, and each has some length.
+  claim if succeeds {
+    starts = result.zone_starts
+    starts[0] == 0
+      and starts[starts.size - 1] < result.length
+      and every zone in 1..starts.size { starts[zone - 1] < starts[zone] }
+  }
+
   clauses = clauses_of(text)
   usage = Unreadable { why: "Start with a number and a length, as in “P2 240 m”." }
   (name_word, length_word) = name_and_length(clauses) else fail usage

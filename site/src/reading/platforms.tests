@@ -29,3 +29,15 @@ test "a platform that can't be right is refused" {
     expect why("P1 90, zones from {zones}, east stop 80").starts_with("List where each zone starts")
   }
 }
+
+test "a platform is from 10 m to 2,000 m long, with up to 26 zones" {
+  expect read_platform("1 10, zones every 10, east stop 10").zone_starts == [0]
+  expect read_platform("1 2000, zones every 77, east stop 0").zone_starts.size == 26
+  expect why("1 2000, zones every 76.92").starts_with("That makes 27 zones")
+  expect ["9.99", "2000.01"].all(length => why("1 {length}").starts_with("A platform is from"))
+}
+
+test "a platform with words left over isn't guessed at" {
+  clause = each("east stop 80 or 60", "zones every 30 40", "east long-car stop 80", "closed")
+  expect why("1 90, zones every 30, west stop 3, {clause}").starts_with("“{clause}” isn't known.")
+}

@@ -43,3 +43,11 @@ test "a train that can't be laid out says why" {
   expect why("1A 09:05 Rye P4 east: S, coach 2 locked") == "The train has no coach 2 by then."
   expect why("1A 09:05 Rye P4 east: S, detached").starts_with("That would leave no coaches")
 }
+
+test "a time is from 0:00 to 23:59" {
+  expect ["0:00", "23:59"].map(time => read("1A {time} Rye P4 east: S").stop.train.time)
+    == ["00:00", "23:59"]
+  for time in ["9:60", "9:5", "9:005"] {
+    expect why("1A {time} Rye P4 east: S") == "“{time}” isn't a time. Write it as 09:12."
+  }
+}

@@ -16,6 +16,12 @@ pub fn read_code(word: Str) -> Text {
 }
 
 pub fn read_vehicle(text: Str) -> Vehicle {
+  // A coach has doors, which are within its length, and a locomotive has none.
+  claim if succeeds {
+    result.is_locomotive == result.doors.is_empty()
+      and every door in result.doors { 0 < door.offset < result.length }
+  }
+
   clauses = clauses_of(text)
   (code, length) = name_and_length(clauses)
     else fail Unreadable { why: "Start with a code and a length, as in “S 26 m, doors 2 24”." }

@@ -28,3 +28,8 @@ test "a line that could put a door in the wrong place is refused" {
   expect why("800 26, door 2").starts_with("“800” isn't a code.")
   expect why(",").starts_with("Start with a code and a length")
 }
+
+test "a vehicle is from 1 m to 100 m long" {
+  expect ["1", "100"].all(length => why("L {length}, loco") == "It was read.")
+  expect ["0.99", "100.01"].all(length => why("L {length}, loco").starts_with("A vehicle is from"))
+}

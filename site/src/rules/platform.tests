@@ -16,3 +16,7 @@ test "there's no spot within a metre of either end" {
   expect [-100, 0, 99, 9901, 10_000, 10_100].all(at => halt.spot(at) is none)
   expect [100, 9900].all(at => halt.spot(at) is not none)
 }
+
+test "the zones are lettered through the alphabet" {
+  for zone in 0..max_zones { expect zone_letter(zone) == "{Char(u8('A' + zone))}" }
+}
