@@ -4,9 +4,13 @@ import icons { Icon }
 import extra/panes/divider { Divider }
 import widgets/dialog
 import widgets/toasts
+import ./desk
 import ./views/editor { Editor }
 import ./views/results { Results }
 import ./views/toolbar { Toolbar }
+
+// The lists are never erased without asking.
+claim before desk.start_with(_, _) { dialog.confirm returned true }
 
 const least_editor_width = 300
 const most_editor_width = 900

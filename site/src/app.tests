@@ -215,6 +215,28 @@ test "Undo leaves the messages alone if they've been rewritten" {
   expect tab.is_visible("The messages have changed since then, so nothing was undone.")
 }
 
+test "two tabs can report, undo and tell staff without losing each other's changes" {
+  (ann, bo) = (open_tab("/"), open_tab("/"))
+  ann.type("List of messages", "")
+  report(ann, "2D15", "Arrives reversed")
+  show_moves(bo)
+  bo.click("Staff have been told")
+  bo.click(css("#results [role=tab]:first-child"))
+  report(bo, "1H07", "Cancelled")
+  expect ann.value("List of messages") == "2D15 arrives reversed\n1H07 cancelled"
+  ann.click("Undo")
+
+  // Bo's message has moved up a line, so Undo can't be sure of it.
+  bo.click("Undo")
+  expect bo.is_visible("The messages have changed since then, so nothing was undone.")
+  for tab in [ann, bo] {
+    expect tab.value("List of messages") == "1H07 cancelled"
+    show_moves(tab)
+    expect tab.texts(css(".moved h2"))
+      == ["6 meeting points have changed since staff were last told"]
+  }
+}
+
 fn start_again(tab: BrowserTab, choice: Str, answer: Str) {
   tab.click("Start again")
   tab.click(choice)
