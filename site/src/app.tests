@@ -31,6 +31,13 @@ test "a door beyond the platform is crossed out, and isn't offered" {
   expect tab.texts(css(".shortage")) == ["No bicycle space is available at this platform."]
 }
 
+test "a card warns that the bicycle space it was booked with has gone" {
+  tab = open_tab("/")
+  tab.type("List of messages", "2D15 rear coach removed")
+  expect tab.texts(css("[data-train='2D15'] .shortage"))
+    == ["No bicycle space is available at this platform."]
+}
+
 test "the cards follow the messages as they're typed, and two reversals cancel out" {
   tab = open_tab("/")
   points = css("[data-train='2D15'] .point")
