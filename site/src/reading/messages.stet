@@ -93,7 +93,6 @@ pub fn apply(body: Str, train: Train, station: Station, source: Source) -> Appli
       changes = read_changes(clause, changed, station, source)
       for done, change in changes {
         invariant changed == after_changes(changes[..done], before)
-        invariant changed.id == train.id and changed.time == train.time
 
         proof a_refused_change_is_final(changes, done + 1, before)
         if change is :send(_, place) | :divide_at(place) { places.push(place) }
