@@ -46,31 +46,62 @@ In both, "to terminate at" and "to divide at" mean the same as "terminates at" a
 
 ## The rules, and what's proved
 
-These are proved for every train and platform, in site/src/rules and site/src/convert.stet.
+These are proved for every train and platform.
 
 - **Order and orientation follow every reversal.** The coaches that are reversed change ends and each
   faces about, and the others stay as they were. A door is measured from whichever end its coach is
   facing.
 - **Two reversals restore the original,** whether of the whole train, a unit or some coaches.
 - **Each coach appears once.** No train has a coach number twice, and none loses a coach unless it's
-  detached. Each coach has one place along the platform, as far behind the stopping mark as the
-  vehicles ahead of it are long.
+  detached, or gains one unless it's attached. Each coach has one place along the platform, as far
+  behind the stopping mark as the vehicles ahead of it are long.
 - **Each coach has its own destination.** Only a change of destination alters it, and only for the
-  coaches that are named. When a train divides, each coach is in just the portion for its destination.
+  coaches that are named. When a train divides, each coach is in just the portion for its
+  destination, and every portion has a coach.
+- **A change does what it says and nothing else,** to the coaches, their locks, the platform, the
+  heading, the dividing place or the cancellation. Once it's understood, it's refused only if the
+  part isn't there, or if the train would have no coaches, too many vehicles, a number twice or no
+  stopping mark.
 - **A door beyond the platform's end is never a meeting point.** Every meeting point is at a real door
-  of the right kind, on an unlocked coach, at least 1 m from both ends. Unless the train is
-  cancelled, every coach that has such a door is offered.
-- **A meeting point is listed as moved just when it's no longer right.** Staff are only sent to a
-  current point for the same need and destination, and are told that there's none only if there isn't.
-- **A message that's left out changes no train,** nor its positions or meeting points. Announcements
-  are worded from those alone. Which messages are left out is only tested.
+  of the right kind, on an unlocked coach, at least 1 m from both ends. Each coach that has such a
+  door has just one point for that need, and a cancelled train has none.
+- **A missing door is warned of.** Unless the train is cancelled, each of its destinations has a
+  wheelchair meeting point or else a warning, and never both. The same goes for bicycles and first
+  class, if the train has such a door or was booked to. The warning's words are only tested.
+- **What's off the platform is counted exactly.** The doors that count as beyond it are just those
+  where nobody could wait, and the overhang is the length of train with no platform beside it.
+- **Messages apply from the top, each to its own train alone,** and the changes in one message from
+  left to right. One that's left out changes no train, nor its positions or meeting points. Which
+  train and which changes a line's words mean is only tested.
+- **Nothing is dropped without a word.** Each message is applied or listed as a problem, and there's
+  a card or a problem for each line of the trains. No train has two cards.
+- **The moved list is true and complete.** It has a point that staff were told of just when that's no
+  longer right, and every current point that they don't know of. It only sends them to a current
+  point for the same train, need and destination: their own coach's if there is one, or else the
+  nearest. It says that there's none only if there isn't. That covers each row's platform, zone,
+  coach and position, but not its reason or the line that's copied.
+- **A vehicle or a platform that's accepted makes sense.** A coach has doors within its length, a
+  locomotive has none, and the zones run in order from the west end.
+- **Start again asks before it erases.** This rests on Stet's experimental model of a page.
 
-The rest is only tested: reading the four lists, the rule for names of places, applying the messages
-in order, the zones' letters, choosing among replacement points, what staff were last told, the
-wording of the announcements and of the moved list, and all that the page draws and saves. Generated
-trains and messages are run from text to meeting points, and compared with two separate, plain
-models, one of where the doors stop and one of which names are believed. The proofs don't rule out a
-panic, such as from a number that overflows, though the readers limit every length and count.
+That a stopping mark is on its platform, and the limits on lengths and counts, are conditions on
+their types. The readers refuse a line that breaks one, and they're checked at run time wherever the
+compiler can't prove them.
+
+The proofs say nothing about a run that panics, such as from a number that overflows, though the
+readers limit every length and count. They start from what the readers make of the text, and stop
+before the wording and the drawing. So these are only tested:
+
+- Splitting the four lists into lines and reading them, including the shorthand, the numbers and
+  destinations of attached coaches, and the rule for names of places.
+- The zones' letters, how a distance is written, the announcements and the moved list's reasons.
+- All that the page draws and saves, including the lists that **Staff have been told** keeps.
+
+Generated trains and messages are run from text onward, and compared with two plain models that share
+no code with the page. The one in site/src/model has every kind of coach list and change, in whole
+metres. It's compared on the coaches, the meeting points, the lines left out, and every word of the
+announcements and the moved list, and some of its cards are read back from the page. The other says
+which names are believed.
 
 ## What the brief left open
 
@@ -86,11 +117,15 @@ panic, such as from a number that overflows, though the readers limit every leng
   reads as a platform, such as Platform or P4a.
 - "West" is just the end where zone A starts. A train uses the mark for the shortest trains that it
   counts among, and a locomotive counts as a car there, though it isn't a coach.
+- A named unit is always a unit by itself, and so are the loose vehicles beside it. In `LOC IC5`, the
+  "front unit" is just the locomotive.
 - A door counts as on the platform if its middle is at least 1 m inside, to leave room for a ramp.
+  If a coach has several that would do, the meeting point is at the first that its vehicle lists.
 - Coaches are numbered from the front as booked, and keep their numbers. Attached ones go on from the
   highest number in the train, and take the nearest coach's destination.
-- Staff follow their own coach if they can, and otherwise go to the nearest that will do. A train
-  that's deleted from the list drops out of the moved list too, so cancel one that isn't coming.
+- Staff follow their own coach if they can, and otherwise go to the nearest that will do, or in a tie
+  the one nearer the front. A train that's deleted from the list drops out of the moved list too, so
+  cancel one that isn't coming.
 - Announcements and a card's badges compare with the booked train, which is what passengers expect.
 - A train has up to 40 vehicles of up to 100 m, and a platform up to 2,000 m and 26 zones.
 
