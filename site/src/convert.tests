@@ -95,6 +95,21 @@ test "a locomotive by itself isn't a train" {
     == ["That would leave no coaches. If the train isn't running, say “cancelled”."]
 }
 
+test "a locomotive by itself isn't taken for a unit" {
+  (list, message) = each(
+    ("LOC IC5", "front unit to Wick"),
+    ("LOC IC5", "front unit reversed"),
+    ("LOC R3 + R3", "front unit locked"),
+    ("R3 + R3 LOC", "rear unit detached"),
+    ("R3 LOC R3", "middle unit unlocked"),
+  )
+
+  conversion = with_train("1A 10:15 Oban P1 east: {list}", "1A {message}")
+  expect conversion.problems_in(:messages).map(problem => problem.why)
+    == ["Only a locomotive is there. Name the coaches, as in “front 3 coaches”."]
+  expect conversion.cards[4].now == conversion.cards[4].booked
+}
+
 test "coaches that are attached beside a locomotive go where the other coaches do" {
   conversion = with_messages("1H07 coaches 1-7 to Perth\n1H07 K attached at front")
   expect conversion.cards[2].now.destinations() == ["Perth"]
