@@ -87,21 +87,23 @@ fn Model.places(self, piece: Piece) -> List<Int>? {
   }
 
   coaches = all.filter(place => @cars[place].number > 0)
-  match piece {
+  found: List<Int> = match piece {
     :whole => all
-    :unit(_) if units.size == 1 => none
+    :unit(_) if units.size == 1 => return none
     :unit(side) => units[if side == :front { 0 } else { units.size - 1 }]
-    :middle => if units.size == 3 { units[1] } else { none }
-    :end(_, count) if count > coaches.size => none
+    :middle => if units.size == 3 { units[1] } else { return none }
+    :end(_, count) if count > coaches.size => return none
     :end(:front, count) => all.filter(place => coaches[0] <= place <= coaches[count - 1])
     :end(:rear, count) =>
       all.filter(place => coaches[coaches.size - count] <= place <= coaches[coaches.size - 1])
     :range(first, last) => {
       if not [first, last].all(number => @cars.any(car => car.number == number)) { return none }
       named = all.filter(place => min(first, last) <= @cars[place].number <= max(first, last))
-      if named[named.size - 1] - named[0] < named.size { named } else { none }
+      if named[named.size - 1] - named[0] < named.size { named } else { return none }
     }
   }
+
+  if piece == :whole or found.any(place => coaches.has(place)) { found } else { none }
 }
 
 fn Model.after_clause(self, clause: Clause) -> Model? {

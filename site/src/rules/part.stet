@@ -22,6 +22,11 @@ pub fn Part.span_in(self, formation: Formation) -> Span {
     if names(self, formation.coaches, span) { succeeds and result == span }
   }
 
+  // A message about part of a train is never accepted and then applied to none of its coaches.
+  claim if succeeds and self != :whole {
+    any place in result.from..result.to { formation.coaches[place].number is not none }
+  }
+
   coaches = formation.coaches
   match self {
     :whole => formation.whole()
