@@ -61,7 +61,8 @@ These are proved for every train and platform.
 - **A change does what it says and nothing else,** to the coaches, their locks, the platform, the
   heading, the dividing place or the cancellation. Once it's understood, it's refused only if the
   part isn't there, or if the train would have no coaches, too many vehicles, a number twice or no
-  stopping mark.
+  stopping mark. Any unit or coaches that it's made to include at least one coach, so it's never made
+  to a locomotive in their place.
 - **A door beyond the platform's end is never a meeting point.** Every meeting point is at a real door
   of the right kind, on an unlocked coach, at least 1 m from both ends. Each coach that has such a
   door has just one point for that need, and a cancelled train has none.
@@ -117,8 +118,9 @@ which names are believed.
   reads as a platform, such as Platform or P4a.
 - "West" is just the end where zone A starts. A train uses the mark for the shortest trains that it
   counts among, and a locomotive counts as a car there, though it isn't a coach.
-- A named unit is always a unit by itself, and so are the loose vehicles beside it. In `LOC IC5`, the
-  "front unit" is just the locomotive.
+- A named unit is always a unit by itself, and so are the loose vehicles beside it. A message about a
+  unit that's only locomotives is left out, such as "front unit" of `LOC IC5`, since it may mean the
+  next unit. So a locomotive can't be detached by itself.
 - A door counts as on the platform if its middle is at least 1 m inside, to leave room for a ramp.
   If a coach has several that would do, the meeting point is at the first that its vehicle lists.
 - Coaches are numbered from the front as booked, and keep their numbers. Attached ones go on from the

@@ -128,6 +128,7 @@ fn explain_missing(missing: NoSuchPart) -> Unreadable {
   why = match missing {
     :only_one_unit => "The train is only one unit by then."
     :no_middle_unit => "Only a train of three units has a middle one."
+    :only_locomotives => "Only a locomotive is there. Name the coaches, as in “front 3 coaches”."
     :too_few_coaches => "The train hasn't that many coaches by then."
     :no_coach(number) => "The train has no coach {number} by then."
     :not_together(low, high) => "Coaches {low} to {high} aren't next to each other by then."

@@ -12,6 +12,7 @@ pub type Part =
 pub type NoSuchPart =
   | only_one_unit
   | no_middle_unit
+  | only_locomotives
   | too_few_coaches
   | no_coach(Int)
   | not_together(Int, Int)
@@ -30,8 +31,8 @@ pub fn Part.span_in(self, formation: Formation) -> Span {
   coaches = formation.coaches
   match self {
     :whole => formation.whole()
-    :end_unit(end) => end_unit(coaches, end)
-    :middle_unit => middle_unit(coaches)
+    :end_unit(end) => with_a_coach(coaches, end_unit(coaches, end))
+    :middle_unit => with_a_coach(coaches, middle_unit(coaches))
     :end_coaches(:front, count) => front_coaches(coaches, count)
     :end_coaches(:rear, count) => rear_coaches(coaches, count)
     :coaches(low, high) => numbered(coaches, low, high)
@@ -60,6 +61,12 @@ fn middle_unit(coaches: [Coach]) -> Span {
 
 // Locomotives have no numbers, and don't count as coaches.
 fn is_numbered(coach: Coach) -> Bool { coach.number is not none }
+
+// Whoever says "front unit" of a hauled train may well mean the unit behind the locomotive.
+fn with_a_coach(coaches: [Coach], unit: Span) -> Span {
+  if not coaches[unit.from..unit.to].any(is_numbered) { fail NoSuchPart.only_locomotives }
+  unit
+}
 
 fn front_coaches(coaches: [Coach], count: Int) -> Span {
   from = coaches.find_where(is_numbered) else fail NoSuchPart.too_few_coaches
@@ -116,6 +123,7 @@ spec fn is_unit(coaches: [Coach], span: Span) -> Bool {
   unit = coaches[span.from].unit
   (span.from == 0 or coaches[span.from - 1].unit != unit)
     and (span.to == coaches.size or coaches[span.to].unit != unit)
+    and coaches[span.from..span.to].any(is_numbered)
     and every place in span.from..span.to { coaches[place].unit == unit }
 }
 
