@@ -127,6 +127,13 @@ test "a vehicle whose code is an ordinary word isn't dropped from a message" {
   expect conversion.cards[3].now.numbers() == [1, 2, 3, 4, 5]
 }
 
+test "the “a” in “a K” isn't taken for a vehicle" {
+  conversion = with_messages(each("2D15 a K attached at rear", "2D15 A K IS ATTACHED AT REAR"))
+  expect conversion.cards[3].now.numbers() == [1, 2, 3]
+  expect conversion.problems_in(:messages).map(problem => problem.why)
+    == ["A could be a word or a vehicle. Leave it out, or write 1A."]
+}
+
 fn sentences(card: Card) -> List<Text> {
   announcement(card.booked, card.now).flat_map(paragraph => paragraph)
 }
