@@ -1,6 +1,6 @@
 // A plain model of a train. It shares no code with the converter, and draws each vehicle as a
 // string that has a character for each metre.
-import ./inputs { Booking, Clause, CoachList, Code, Piece, Track }
+import ./inputs { Booking, Clause, CoachList, Code, Piece, Term, Track }
 
 // w, b and f are doors for wheelchairs, bicycles and first class, and d is a plain one. x is for
 // wheelchairs and first class, and was listed after its coach's f. A unit has several pictures.
@@ -106,6 +106,16 @@ fn Model.places(self, piece: Piece) -> List<Int>? {
   if piece == :whole or found.any(place => coaches.has(place)) { found } else { none }
 }
 
+// "A B attached" may mean one coach or two.
+fn could_be_english(list: CoachList) -> Bool {
+  for at, group in list.groups {
+    is_numbered = at == 0 and list.first_number is not none
+    if group.size > 1 and group[0] == Term { code: :a } and not is_numbered { return true }
+  }
+
+  false
+}
+
 fn Model.after_clause(self, clause: Clause) -> Model? {
   var next = copy self
   match clause {
@@ -120,6 +130,7 @@ fn Model.after_clause(self, clause: Clause) -> Model? {
       next.cars[place].destination = town.words
     }
     :attach(list, side) => {
+      if could_be_english(list) { return none }
       near = if @coaches().is_empty() { copy @cars } else { @coaches() }
       added = cars_of(list, near[if side == :front { 0 } else { near.size - 1 }].destination, @cars)
       next.cars = if side == :front { added + @cars } else { @cars + added }

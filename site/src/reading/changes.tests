@@ -95,6 +95,23 @@ test "attached vehicles go where their neighbour is going" {
   expect order(front) == "9" and front[0].destination == "Oban"
 }
 
+test "no small word in an attachment adds a vehicle, whichever of them is also a code" {
+  small = each(fillers + ["a", "an"])
+  word = each(small, small.upper_ascii())
+  var known = station()
+  known.stock.add("{word} 20, wheelchair door 2")
+  formation = Formation(known.stock.expand("S", "Oban"))
+  train = Train { id: "1A", time: "09:00", formation, platform: known.platforms[0], heading: :east }
+  for list in ["{word} S", "S + {word} S", "S+{word} 2S"] {
+    expect read_changes("{list} attached at rear", train, known, :plan) fails Unreadable { .. }
+  }
+
+  // With a count in front, it can only be a vehicle.
+  [:attach(_, added)] =
+    read_changes("1{word} S attached at rear", train, known, :plan) else panic("it isn't attached")
+  expect added.map(coach => coach.vehicle.code) == [word.upper_ascii(), "S"]
+}
+
 test "a message that might mean something else isn't guessed at" {
   clause = each(
     "not reversed",
