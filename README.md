@@ -111,6 +111,8 @@ which names are believed.
 - Nothing is guessed. A message that's unclear or impossible is left out whole, the later ones still
   apply, and the page says so above the results and on that train's card. Every coach needs its doors
   listed, and a train needs a stopping mark for its heading and length.
+- A vehicle's code may also be a word, so `A K attached at rear` could be one coach or two, and is left
+  out. Write `K` or `1A K`.
 - If a name is spelled in two ways, a train keeps its own spelling, and otherwise takes the first in
   the list. A full stop at the end doesn't matter. A train's line that's left out makes no name known,
   and a quoted name on a train's line takes its spelling only from that line and those above it.

@@ -80,9 +80,10 @@ fn read_attachment(clause: Str, train: Train, stock: Stock) -> Change? {
   verb = try words.find_where(word => word is "attached" | "added")
   [side] = words[verb + 1..].filter(word => word is not "at" | "to" | "on") else return none
   end = try End.from_name(side)
-  for word in key_words(clause, []) {
-    if fillers.has(word) and stock.has(word.upper_ascii()) {
-      code = word.upper_ascii()
+  list = words[..verb].join(" ")
+  for word in small_words(clause, list) {
+    code = word.upper_ascii()
+    if stock.has(code) {
       fail Unreadable {
         why: "{code} could be a word or a vehicle. Leave it out, or write 1{code}.",
       }
@@ -90,10 +91,17 @@ fn read_attachment(clause: Str, train: Train, stock: Stock) -> Change? {
   }
 
   coaches = train.formation.coaches
-  :attach(
-    end,
-    stock.expand(words[..verb].join(" "), destination_at(end, coaches), existing: coaches),
-  )
+  :attach(end, stock.expand(list, destination_at(end, coaches), existing: coaches))
+}
+
+// The words that may only be there to make it read well, including the "a" in "a K attached".
+fn small_words(clause: Str, list: Str) -> List<Text> {
+  var found = key_words(clause.replace("+", " "), []).filter(word => fillers.has(word))
+  for group in list.split('+') {
+    if words_of(group) is [first, _, ..] and first is "a" | "an" { found.push(first) }
+  }
+
+  found
 }
 
 // Vehicles that are added go wherever the nearest coach is going. A locomotive is no guide, since a
