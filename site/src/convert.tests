@@ -110,6 +110,20 @@ test "a locomotive by itself isn't taken for a unit" {
   expect conversion.cards[4].now == conversion.cards[4].booked
 }
 
+test "a portion isn't taken for a unit that has other coaches" {
+  (plan, message) = each(
+    ("rear 6 coaches to Wick", "rear portion detached"),
+    ("rear 6 coaches to Wick", "rear portion terminates at Perth"),
+    ("front coach to Wick", "front portion locked"),
+    ("coaches 5-6 to Wick", "middle portion reversed"),
+  )
+
+  conversion = with_train("1A 10:15 Oban P1 east: 3R3, {plan}", "1A {message}")
+  expect conversion.cards[4].now == conversion.cards[4].booked
+  expect conversion.problems_in(:messages).map(problem => problem.why)
+    == ["That portion isn't the same as a unit. Name its coaches, as in “coaches 4 to 9”."]
+}
+
 test "coaches that are attached beside a locomotive go where the other coaches do" {
   conversion = with_messages("1H07 coaches 1-7 to Perth\n1H07 K attached at front")
   expect conversion.cards[2].now.destinations() == ["Perth"]
