@@ -52,13 +52,22 @@ pub fn CoachList.words(self) -> Text {
 
 pub type Side = front | rear
 pub type Few = Int where 1 <= it <= 3
-pub type Piece = whole | unit(Side) | middle | end(Side, Few) | range(Number, Number)
+pub type Piece =
+  | whole
+  | unit(Side)
+  | middle
+  | portion(Side)
+  | middle_portion
+  | end(Side, Few)
+  | range(Number, Number)
 
 fn Piece.words(self) -> Text {
   match self {
     :whole => "train"
     :unit(side) => "{side.name} unit"
     :middle => "middle unit"
+    :portion(side) => "{side.name} portion"
+    :middle_portion => "middle portion"
     :end(side, 1) => "{side.name} coach"
     :end(side, count) => "{side.name} {count} coaches"
     :range(first, last) => if first == last { "coach {first}" } else { "coaches {first}-{last}" }

@@ -92,6 +92,8 @@ fn Model.places(self, piece: Piece) -> List<Int>? {
     :unit(_) if units.size == 1 => return none
     :unit(side) => units[if side == :front { 0 } else { units.size - 1 }]
     :middle => if units.size == 3 { units[1] } else { return none }
+    :portion(side) => try @as_portion(try @places(:unit(side)))
+    :middle_portion => try @as_portion(try @places(:middle))
     :end(_, count) if count > coaches.size => return none
     :end(:front, count) => all.filter(place => coaches[0] <= place <= coaches[count - 1])
     :end(:rear, count) =>
@@ -104,6 +106,14 @@ fn Model.places(self, piece: Piece) -> List<Int>? {
   }
 
   if piece == :whole or found.any(place => coaches.has(place)) { found } else { none }
+}
+
+// Once a train divides, a unit is only a portion if it has just the coaches for one town.
+fn Model.as_portion(self, unit: List<Int>) -> List<Int>? {
+  var portions = Map<Text, List<Int>>()
+  for car in @coaches() { portions.get_or_insert(car.destination, []).push(car.number) }
+  numbers = unit.map(place => @cars[place].number).filter(number => number > 0)
+  if portions.size == 1 or portions.values().has(numbers) { unit } else { none }
 }
 
 // "A B attached" may mean one coach or two.
