@@ -123,6 +123,8 @@ which names are believed.
 - A named unit is always a unit by itself, and so are the loose vehicles beside it. A message about a
   unit that's only locomotives is left out, such as "front unit" of `LOC IC5`, since it may mean the
   next unit. So a locomotive can't be detached by itself.
+- A "portion" in a message is a unit. If the train divides and that unit isn't just the coaches for one
+  destination, the message is left out.
 - A door counts as on the platform if its middle is at least 1 m inside, to leave room for a ramp.
   If a coach has several that would do, the meeting point is at the first that its vehicle lists.
 - Coaches are numbered from the front as booked, and keep their numbers. Attached ones go on from the

@@ -124,6 +124,12 @@ test "a portion isn't taken for a unit that has other coaches" {
     == ["That portion isn't the same as a unit. Name its coaches, as in “coaches 4 to 9”."]
 }
 
+test "a portion that's just one unit can be named" {
+  expect with_messages("1S11 rear portion detached").cards[0].now.destinations() == ["Aberdeen"]
+  expect with_messages("2N40 rear portion to Alloa").cards[1].now.destinations()
+    == ["Glasgow", "Alloa"]
+}
+
 test "coaches that are attached beside a locomotive go where the other coaches do" {
   conversion = with_messages("1H07 coaches 1-7 to Perth\n1H07 K attached at front")
   expect conversion.cards[2].now.destinations() == ["Perth"]

@@ -3,7 +3,7 @@
 // Every word has to be accounted for. A reader that only looked for key words would take "not
 // reversed" for "reversed".
 import unicode
-import ../rules/formation { Coach, End }
+import ../rules/formation { Coach, End, Formation }
 import ../rules/train { Change, Train }
 import ./coach_lists { Stock }
 import ./lines { Unreadable, key_words, read_count, words_of }
@@ -21,7 +21,7 @@ pub fn read_changes(clause: Str, train: Train, station: Station, source: Source)
   plain = without_to_be(clause)
   words = key_words(plain, fillers)
   if read_platform_change(words, station) is some(changes) { return changes }
-  if read_action(words) is some(change) { return [change] }
+  if read_action(words, train.formation) is some(change) { return [change] }
   if read_attachment(plain, train, station.stock) is some(change) { return [change] }
   if read_journey(words_of(clause), train, station.places, source) is some(change) {
     return [change]
@@ -57,9 +57,9 @@ fn platform_and_heading(words: [Text], station: Station) -> List<Change>? {
 }
 
 // The part of the train comes first, and the words from `split` on say what happens to it.
-fn read_action(words: [Text]) -> Change? {
+fn read_action(words: [Text], formation: Formation) -> Change? {
   for split in 0..words.size {
-    part = read_part(words[..split]) else continue
+    part = read_part(words[..split], formation) else continue
     match words[split..].join(" ") {
       "reversed" | "turned" | "in reverse" | "in reverse order" | "in reverse formation"
         | "reverse formation" => return :reverse(part)
@@ -121,9 +121,9 @@ fn read_journey(words: [Text], train: Train, places: Places, source: Source) -> 
   part = match lead.map(word => word[..]) {
     ["divides" | "splits", "at"] | ["to", "divide", "at"] =>
       return :divide_at(places.read(name, train, source))
-    [.., "to", "terminate", "at"] => try read_part(lead[..lead.size - 3])
-    [.., "terminates" | "terminate", "at"] => try read_part(lead[..lead.size - 2])
-    [.., "to"] => try read_part(lead[..lead.size - 1])
+    [.., "to", "terminate", "at"] => try read_part(lead[..lead.size - 3], train.formation)
+    [.., "terminates" | "terminate", "at"] => try read_part(lead[..lead.size - 2], train.formation)
+    [.., "to"] => try read_part(lead[..lead.size - 1], train.formation)
     else => return none
   }
 

@@ -1,14 +1,16 @@
 // Reads the phrase that names a part of a train, such as "rear unit" or "coaches 6 to 10".
-import ../rules/formation { End }
+import ../rules/formation { Coach, End, Formation }
 import ../rules/part { Part }
-import ./lines { read_count }
+import ./lines { Unreadable, read_count }
 
 // The words are in lower case. No words at all mean the whole train.
-pub fn read_part(words: [Text]) -> Part? {
+pub fn read_part(words: [Text], formation: Formation) -> Part? {
   match words.map(word => word[..]) {
     [] | ["all"] | ["whole"] | ["all", "coaches"] => :whole
-    ["middle", "unit" | "portion"] => :middle_unit
-    [end, "unit" | "portion"] => :end_unit(try End.from_name(end))
+    ["middle", "unit"] => :middle_unit
+    [end, "unit"] => :end_unit(try End.from_name(end))
+    ["middle", "portion"] => as_portion(:middle_unit, formation)
+    [end, "portion"] => as_portion(:end_unit(try End.from_name(end)), formation)
     [end, "coach"] => :end_coaches(try End.from_name(end), 1)
     [end, count, "coach" | "coaches"] => :end_coaches(try End.from_name(end), try read_few(count))
     ["coach" | "coaches", range] => {
@@ -19,6 +21,27 @@ pub fn read_part(words: [Text]) -> Part? {
     ["coaches", first, "and", last] => neighbours(try read_count(first), try read_count(last))
     else => none
   }
+}
+
+// Until a train divides, a portion is a unit. After that it's also all the coaches for one
+// destination, so the two have to agree.
+fn as_portion(unit: Part, formation: Formation) -> Part {
+  // If there's no such unit, the change is refused for that when it's made.
+  span = unit.span_in(formation) catch _ { return unit }
+  inside = destinations(formation.coaches[span.from..span.to])
+  outside = destinations(formation.coaches[..span.from] + formation.coaches[span.to..])
+  divides = destinations(formation.coaches).size > 1
+  if divides and (inside.size > 1 or outside.has(inside[0])) {
+    fail Unreadable {
+      why: "That portion isn't the same as a unit. Name its coaches, as in “coaches 4 to 9”.",
+    }
+  }
+
+  unit
+}
+
+fn destinations(coaches: [Coach]) -> List<Text> {
+  Set.of(coaches.filter(coach => coach.number is not none).map(coach => coach.destination)).keys()
 }
 
 fn numbered(first: Int, last: Int) -> Part { :coaches(min(first, last), max(first, last)) }
