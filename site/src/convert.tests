@@ -221,6 +221,18 @@ test "a listed name can end a message with its own full stop" {
   expect conversion.cards[3].now.destinations() == ["Queen St."]
 }
 
+test "a train isn't divided between two ways of writing its own destination" {
+  (line, message, name) = each(
+    (`"Newport, Fife" P2 west: 2R3`, `1Y41 rear unit to "Newport, Fife"`, "Newport, Fife"),
+    (`"Fort William" P2 west: 2R3, rear unit to Fort William`, "", "Fort William"),
+    ("Queen St. P2 west: 2R3, rear unit to Queen St.", "", "Queen St."),
+  )
+
+  conversion = with_train("1Y41 10:15 {line}", message)
+  expect conversion.problems == []
+  expect conversion.cards[4].now.destinations() == [name]
+}
+
 test "a name isn't learned from a line that's left out, or from a message to another train" {
   conversion = with_train(
     "2D15 10:15 Fort William P2 west: R3",
