@@ -123,3 +123,40 @@ test "a run of messages only gives a train the places that the rule allows" (
 ) {
   expect_as_modelled(messages.map(clauses => clauses))
 }
+
+table Town | words: Str {
+  plain    | "Fort William"
+  stop     | "Queen St."
+  comma    | "Newport, Fife"
+  colon    | "Ore: Low"
+  fillers  | "Platform to Nowhere"
+}
+
+data Spelling { quotes: Quotes, is_upper: Bool }
+
+fn Spelling.unquoted(self, town: Town) -> Text {
+  if @is_upper { town.words.upper_ascii() } else { town.words }
+}
+
+// Only the first two towns can be written without quotes.
+fn Spelling.of(self, town: Town) -> Text {
+  quotes = if @quotes == :bare and town is not :plain | :stop { Quotes.straight } else { @quotes }
+  "{quotes.open}{@unquoted(town)}{quotes.close}"
+}
+
+test "a town is one destination, however it's written on its train's line or in a message" (
+  town: Town,
+  booked: Spelling,
+  planned: Spelling,
+  sent: Spelling,
+) {
+  conversion = convert(Sheets {
+    vehicles,
+    platforms,
+    trains: "1A 09:00 to {booked.of(town)}, P1 east: A + A + A, rear unit to {planned.of(town)}",
+    messages: "1A front unit to {sent.of(town)}",
+  })
+
+  expect conversion.problems == []
+  expect conversion.cards[0].now.destinations() == [booked.unquoted(town)]
+}
