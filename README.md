@@ -41,8 +41,9 @@ In a message, a destination or a dividing place is one of these:
 Otherwise the message is left out whole and flagged. **The rule's limit is that any single
 capitalised word is believed,** so `1S11 Running To Time` sends the train to a place called Time.
 
-Quotes work in the planned changes on a train's own line too, but a name there only needs a capital.
-In both, "to terminate at" and "to divide at" mean the same as "terminates at" and "divides at".
+Quotes work on a train's own line too, for its destination and in its planned changes, but a name in a
+planned change only needs a capital. There and in a message, "to terminate at" and "to divide at" mean
+the same as "terminates at" and "divides at".
 
 ## The rules, and what's proved
 

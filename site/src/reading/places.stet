@@ -17,9 +17,14 @@ pub fn Places.add(edit self, name: Str) {
   if not @spellings.has(key_of(name)) { @spellings[key_of(name)] = name }
 }
 
-// A message loses its last full stop, and "Queen St." still has to be found.
-fn key_of(name: Str) -> Text {
-  unicode.name_key((in_quotes(name) else name).trim_suffix("."))
+// A line loses its last full stop, and "Queen St." still has to be found.
+fn key_of(name: Str) -> Text { unicode.name_key(name.trim_suffix(".")) }
+
+// Takes off the quotes, if there are any.
+pub fn read_name(written: Str) -> Text {
+  name = in_quotes(written) else written
+  if name.is_empty() { fail Unreadable { why: "The name of a place is missing." } }
+  name
 }
 
 // The train's own spelling comes first, so that one of its destinations doesn't become two.
@@ -31,12 +36,10 @@ pub fn Places.known(self, name: Str, train: Train, source: Source) -> Text? {
 }
 
 pub fn Places.read(self, written: Str, train: Train, source: Source) -> Text {
-  quoted = in_quotes(written)
-  name = quoted else written
-  if name.is_empty() { fail Unreadable { why: "The name of a place is missing." } }
-  if source is :plan and quoted is none { return read_planned(name, train) }
+  (name, is_quoted) = (read_name(written), in_quotes(written) is not none)
+  if source is :plan and not is_quoted { return read_planned(name, train) }
   if @known(name, train, source) is some(spelling) { return spelling }
-  if quoted is not none or is_capitalised_word(name) { return name }
+  if is_quoted or is_capitalised_word(name) { return name }
   hint = if has_instruction(name) {
     " If not, put a comma between one change and the next."
   } else {
@@ -58,7 +61,7 @@ fn is_capitalised_word(name: Str) -> Bool {
 // A train's own line is where names are introduced, so any name with a capital will do there.
 fn read_planned(name: Str, train: Train) -> Text {
   for coach in train.formation.coaches {
-    if unicode.name_key(coach.destination) == unicode.name_key(name) { return coach.destination }
+    if key_of(coach.destination) == key_of(name) { return coach.destination }
   }
 
   if has_instruction(name) {

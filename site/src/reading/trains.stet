@@ -2,8 +2,9 @@
 import ../rules/formation { Formation }
 import ../rules/stop { Stop }
 import ../rules/train { Train }
-import ./lines { Unreadable, split_outside_quotes, words_of }
+import ./lines { Unreadable, clauses_of, split_outside_quotes, words_of }
 import ./messages { apply, explain, read_time }
+import ./places { read_name }
 import ./platforms { read_heading, read_platform_name }
 import ./station { Station }
 
@@ -16,8 +17,7 @@ const usage = "Write a train as “1A23 09:12 Aberdeen P2 east: 3S F”."
 pub fn read_booking(text: Str, station: Station) -> Booking {
   parts = split_outside_quotes(text.trim_suffix("."), ':')
   [_, .., shorthand] = parts else fail Unreadable { why: usage }
-  heading_text = parts[..parts.size - 1].join(":")
-  words = words_of(heading_text.replace(",", " "))
+  words = heading_words(parts[..parts.size - 1].join(":"))
     .filter(word => word.lower_ascii() is not "platform" | "to")
   [id, time_word, _, .., platform_word, heading_word] = words else fail Unreadable { why: usage }
   time = read_time(time_word)
@@ -29,10 +29,16 @@ pub fn read_booking(text: Str, station: Station) -> Booking {
 
   platform = station.platform(read_platform_name(platform_word) else fail Unreadable { why: usage })
   (list, changes) = shorthand.cut(',')
-  destination = words[2..words.size - 2].join(" ")
+  destination = read_name(words[2..words.size - 2].join(" "))
   coaches = station.stock.expand(list, destination)
   formation = Formation(coaches) catch refusal { fail explain(refusal) }
   train = Train { id: id.upper_ascii(), time, formation, platform, heading }
   plan = apply(changes else "", train, station, :plan)
   Booking { shorthand: shorthand.trim(), stop: plan.stop, places: [destination] + plan.places }
+}
+
+// Commas count as spaces, and a name in quotes is one word.
+fn heading_words(text: Str) -> List<Text> {
+  spaced = clauses_of(text).flat_map(clause => words_of(clause)).join(" ")
+  split_outside_quotes(spaced, ' ').map(word => "{word}")
 }
