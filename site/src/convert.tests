@@ -167,6 +167,10 @@ test "an ordinary message isn't taken for a new place" {
       "1S11 RUNNING TO TIME",
       "1S11 terminates at Perth due to flooding",
       "1S11 divides at Perth today",
+      "1S11 rear unit to Aberdeen?",
+      "1S11 rear unit to Inverness...",
+      "1S11 rear unit to Alloa;reversed",
+      "1S11 diverted to Plat2",
       "2N40 reversed, rear unit to Fort William",
     )
   )
