@@ -28,6 +28,8 @@ table Name     | words: Str {
   number       | "Plat 2"
   late_capital | "eBay"
   comma        | "Newport, Fife"
+  question     | "Wick?"
+  run_on       | "Alloa;reversed"
   undecided    | "to be Advised"
   nothing      | ""
 }
@@ -73,7 +75,8 @@ fn Model.believed(self, clause: Clause) -> Text? {
     if known.lower_ascii() == name.lower_ascii() { return known }
   }
 
-  is_proper = (try name.get(0)) is 'A'..='Z' and not name.has(' ') and name != name.upper_ascii()
+  is_word = name.bytes.all(c => c is 'A'..='Z' | 'a'..='z' | '-')
+  is_proper = (try name.get(0)) is 'A'..='Z' and is_word and name != name.upper_ascii()
   if is_proper or clause.quotes != :bare { name } else { none }
 }
 
@@ -114,6 +117,27 @@ test "each way of writing a name is believed just when the rule allows it" {
       }
     }
   }
+}
+
+fn is_believed(name: Str) -> Bool {
+  convert(Sheets {
+    vehicles,
+    platforms,
+    trains,
+    messages: "1A rear unit to {name}, reversed",
+  }).problems.is_empty()
+}
+
+test "a word has only letters, with hyphens or apostrophes between them" {
+  for code in u8(33)..127 {
+    if code == ',' { continue }
+    is_letter = code is 'A'..='Z' | 'a'..='z'
+    expect is_believed("Al{Char(code)}loa") == (is_letter or code is '-' | '\'')
+    expect is_believed("Alloa{Char(code)}") == is_letter
+  }
+
+  expect ["Bo’ness", "Malmö", "Malmo\u{308}"].all(name => is_believed(name))
+  expect not ["Alloa…", "Alloa—reversed", "Oban\u{200b}"].any(name => is_believed(name))
 }
 
 type Clauses = List<Clause> where 1 <= it.size <= 3
