@@ -34,7 +34,8 @@ In a message, a destination or a dividing place is one of these:
 
 - A name that the list of trains has, as a destination or a dividing place, or that this train
   already has. Capitals don't matter, and the known spelling is kept.
-- One word that starts with a capital and isn't all in capitals, as in `rear unit to Alloa`.
+- One word that starts with a capital and isn't all in capitals, as in `rear unit to Alloa`. A word
+  is letters, which hyphens or apostrophes may join, so `Alloa?` isn't one.
 - Any name in double quotes, straight or curly, as in `rear unit to "Fort William"`. The quotes
   aren't shown, and a known name still keeps its spelling. An empty name is refused.
 

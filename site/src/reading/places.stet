@@ -2,7 +2,7 @@
 // spelled.
 import unicode
 import ../rules/train { Train }
-import ./lines { Unreadable, has_quote, in_quotes, words_of }
+import ./lines { Unreadable, in_quotes, words_of }
 
 // Changes are written on a train's own line, as part of its plan, or else in a message. `booked` is
 // the places that the train had before any message.
@@ -52,10 +52,15 @@ pub fn Places.read(self, written: Str, train: Train, source: Source) -> Text {
 // A word that's all in capitals says nothing, since whole messages are written that way.
 fn is_capitalised_word(name: Str) -> Bool {
   initial = name.char_list().first() else return false
-  unicode.is_upper(initial)
-    and name != unicode.upper(name)
-    and unicode.words(name).size == 1
-    and not has_quote(name)
+  unicode.is_upper(initial) and name != unicode.upper(name) and is_one_word(name)
+}
+
+// As in "Stoke-on-Trent" or "Bo'ness". An accent may be a character of its own.
+fn is_one_word(name: Str) -> Bool {
+  unicode.split_where(name, c => c is '-' | '\'' | '’').all(part => {
+    not part.is_empty()
+      and part.chars.all(c => unicode.is_letter(c) or unicode.mark_category(c) is not none)
+  })
 }
 
 // A train's own line is where names are introduced, so any name with a capital will do there.
