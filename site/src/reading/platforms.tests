@@ -41,3 +41,7 @@ test "a platform with words left over isn't guessed at" {
   clause = each("east stop 80 or 60", "zones every 30 40", "east long-car stop 80", "closed")
   expect why("1 90, zones every 30, west stop 3, {clause}").starts_with("“{clause}” isn't known.")
 }
+
+test "a platform's zones are only given once" {
+  expect why("1 100, zones every 50, east stop 90, zones every 10") == "Its zones are given twice."
+}
