@@ -45,3 +45,25 @@ test "a platform with words left over isn't guessed at" {
 test "a platform's zones are only given once" {
   expect why("1 100, zones every 50, east stop 90, zones every 10") == "Its zones are given twice."
 }
+
+table Clause | words: Str {
+  wide       | "zones every 50"
+  narrow     | "zones every 10"
+  uneven     | "zones from 0 30"
+  no_zones   | "zones from"
+  east       | "east stop 90"
+  other_east | "east stop 80"
+  short_east | "east 2-car stop 60"
+  west       | "west stop 5"
+}
+
+fn zones_and_marks(clauses: [Clause]) -> (List<Int>, List<Mark>)? {
+  words = clauses.map(clause => "{clause.words}")
+  platform = read_platform("1 100, {words.join(", ")}") catch _ { return none }
+  (platform.zone_starts, platform.marks.sorted_by(mark => mark.at))
+}
+
+test "no clause overrules another, so their order doesn't matter" {
+  clauses = [each(Clause.all), each(Clause.all), each(Clause.all)]
+  expect zones_and_marks(clauses) == zones_and_marks(clauses.reversed())
+}
