@@ -38,8 +38,10 @@ pub fn read_platform(text: Str) -> Platform {
   for clause in clauses[1..] {
     words = key_words(clause.replace("-car", " car"), fillers)
     match words.map(word => word[..]) {
+      ["zones", "every", _] | ["zones", "from", _, ..]
+        if not zone_starts.is_empty() => fail Unreadable { why: "Its zones are given twice." }
       ["zones", "every", size] => zone_starts = even_zones(read_distance(size), length)
-      ["zones", "from", ..] => zone_starts = words[2..].map(word => read_distance(word))
+      ["zones", "from", _, ..] => zone_starts = words[2..].map(word => read_distance(word))
       [heading, "stop", at] => add_mark(edit marks, heading, max_vehicles, at, length)
       [heading, cars, "car", "stop", at] if read_count(cars) is some(count) =>
         add_mark(edit marks, heading, count, at, length)
