@@ -50,6 +50,12 @@ test "a message changes its own train alone, even if another's id starts the sam
   expect conversion.cards[4].now.numbers() == [6, 5, 4]
 }
 
+test "a train's id may have a colon after it, on its own line as in a message" {
+  conversion = with_train("1Y41: 10:15 Oban P2 west: R3", "1Y41: reversed")
+  expect conversion.problems == []
+  expect conversion.card("1Y41")?.now.numbers() == [3, 2, 1]
+}
+
 fn why_left_out(message: Str) -> Text {
   with_messages(message).problems_in(:messages).map(problem => problem.why).join(" ")
 }
