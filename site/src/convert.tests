@@ -56,6 +56,19 @@ test "a train's id may have a colon after it, on its own line as in a message" {
   expect conversion.card("1Y41")?.now.numbers() == [3, 2, 1]
 }
 
+test "every card can be reached by the message that its menu writes" {
+  pieces: List<Text> = ["", "1a", "9", "12", ":", "#", ".", ",", "é", "to"]
+  for first in pieces {
+    for second in pieces {
+      for third in pieces {
+        sheets = Sheets { ..example, trains: "{first}{second}{third} 10:15 Oban P2 west: R3" }
+        card = convert(sheets).cards.first() else continue
+        expect convert(Sheets { ..sheets, messages: "{card.id()} cancelled" }).problems == []
+      }
+    }
+  }
+}
+
 fn why_left_out(message: Str) -> Text {
   with_messages(message).problems_in(:messages).map(problem => problem.why).join(" ")
 }
