@@ -20,8 +20,12 @@ pub fn read_message(text: Str) -> Message {
     fail Unreadable { why: "Give the train and then the change, as in “1A23 arrives reversed”." }
   }
 
-  Message { train_id: words[0].trim_suffix(":").upper_ascii(), body }
+  Message { train_id: read_train_id(words[0]), body }
 }
+
+const colons = ascii_set(":")
+
+pub fn read_train_id(word: Str) -> Text { word.trim_end_chars(colons).upper_ascii() }
 
 // Gives "09:05" for "9:05".
 pub fn read_time(word: Str) -> Text? {

@@ -3,7 +3,7 @@ import ../rules/formation { Formation }
 import ../rules/stop { Stop }
 import ../rules/train { Train }
 import ./lines { Unreadable, clauses_of, split_outside_quotes, words_of }
-import ./messages { apply, explain, read_time }
+import ./messages { apply, explain, read_time, read_train_id }
 import ./places { read_name }
 import ./platforms { read_heading, read_platform_name }
 import ./station { Station }
@@ -19,7 +19,15 @@ pub fn read_booking(text: Str, station: Station) -> Booking {
   [_, .., shorthand] = parts else fail Unreadable { why: usage }
   words = heading_words(parts[..parts.size - 1].join(":"))
     .filter(word => word.lower_ascii() is not "platform" | "to")
-  [id, time_word, _, .., platform_word, heading_word] = words else fail Unreadable { why: usage }
+  [id_word, time_word, _, .., platform_word, heading_word] = words
+    else fail Unreadable { why: usage }
+
+  // A message that started like this would be read as a comment, or as being about another train.
+  id = read_train_id(id_word)
+  if id.is_empty() or id.starts_with("#") or read_time(id) is not none {
+    fail Unreadable { why: "“{id_word}” can't be a train's id. Use one such as 1A23." }
+  }
+
   time = read_time(time_word)
     else fail Unreadable { why: "“{time_word}” isn't a time. Write it as 09:12." }
 
@@ -32,7 +40,7 @@ pub fn read_booking(text: Str, station: Station) -> Booking {
   destination = read_name(words[2..words.size - 2].join(" "))
   coaches = station.stock.expand(list, destination)
   formation = Formation(coaches) catch refusal { fail explain(refusal) }
-  train = Train { id: id.upper_ascii(), time, formation, platform, heading }
+  train = Train { id, time, formation, platform, heading }
   plan = apply(changes else "", train, station, :plan)
   Booking { shorthand: shorthand.trim(), stop: plan.stop, places: [destination] + plan.places }
 }

@@ -39,6 +39,7 @@ test "a train that can't be laid out says why" {
   expect why("1A 24:00 Rye P4 east: S") == "“24:00” isn't a time. Write it as 09:12."
   expect why("1A 09:05 Rye Harbour P4: S").starts_with("Put “east” or “west” before the colon")
   expect why("1A 09:05 Rye P4 east S") == usage
+  expect why("9:05 09:05 Rye P4 east: S") == "“9:05” can't be a train's id. Use one such as 1A23."
   expect why(`1A 09:05 "" P4 east: S`) == "The name of a place is missing."
   expect why("1A 09:05 Rye P4 east: S, rear unit detached") == "The train is only one unit by then."
   expect why("1A 09:05 Rye P4 east: S, coach 2 locked") == "The train has no coach 2 by then."
