@@ -12,6 +12,27 @@ It's written in Stet, whose pages are experimental. It has only been tried in Ch
     stet prove
     stet release        # writes the site to site/dist
 
+## Questions for the owner
+
+The brief doesn't settle these. Each can give a wrong card or moved list with no warning.
+
+1. **Should a train that loses its card stay in the moved list?** If its line is deleted, staff who
+   are waiting for it get no row. If **Staff have been told** is pressed while its line is missing or
+   unreadable, what they knew of it is forgotten. Listing it would also list departed trains.
+2. **Does a hauled train's locomotive change ends?** `arrives reversed` and `all coaches reversed`
+   both take it to the rear, and `coaches 1-7 reversed` leaves it in front. The doors differ by its
+   length. There's also no message that detaches just a locomotive.
+3. **Does a later change in a message mean the part that was just named?** It means the whole train,
+   so `rear unit reversed, locked` locks every coach. It could be flagged as unclear.
+4. **Should times that are out of order be flagged?** They're passed over, so a log that's pasted
+   newest first is applied backwards, and `rear unit detached` may take the wrong unit.
+5. **May an attached coach take a detached one's number?** It does if that was the highest, which
+   suits a swap. The moved list then gives the right place, but says that the same coach has moved.
+6. **Should a vehicle's line have to say "door"?** `bikes 6` and `wheelchair space 9` each make a door
+   that many metres along, even if the number was a count, or the place of the space.
+7. **Should the rule for names be stricter?** Besides its limit below, a train's own line takes
+   `rear unit to call additionally at Leuchars` for a destination.
+
 ## Using it
 
 The page opens with a made-up morning. Replace its four lists with your own, and the cards follow as
@@ -42,9 +63,9 @@ In a message, a destination or a dividing place is one of these:
 Otherwise the message is left out whole and flagged. **The rule's limit is that any single
 capitalised word is believed,** so `1S11 Running To Time` sends the train to a place called Time.
 
-Quotes work on a train's own line too, for its destination and in its planned changes, but a name in a
-planned change only needs a capital. There and in a message, "to terminate at" and "to divide at" mean
-the same as "terminates at" and "divides at".
+Quotes work on a train's own line too, for its destination and in its planned changes, but a name in
+a planned change only needs a capital. There and in a message, "to terminate at" and "to divide at"
+mean the same as "terminates at" and "divides at".
 
 ## The rules, and what's proved
 
@@ -62,9 +83,8 @@ These are proved for every train and platform.
   destination, and every portion has a coach.
 - **A change does what it says and nothing else,** to the coaches, their locks, the platform, the
   heading, the dividing place or the cancellation. Once it's understood, it's refused only if the
-  part isn't there, or if the train would have no coaches, too many vehicles, a number twice or no
-  stopping mark. Any unit or coaches that it's made to include at least one coach, so it's never made
-  to a locomotive in their place.
+  part isn't there or has no coach, or if the train would have no coaches, too many vehicles, a number
+  twice or no stopping mark. A change to part of a train is always made to at least one coach.
 - **A door beyond the platform's end is never a meeting point.** Every meeting point is at a real door
   of the right kind, on an unlocked coach, at least 1 m from both ends. Each coach that has such a
   door has just one point for that need, and a cancelled train has none.
@@ -78,11 +98,11 @@ These are proved for every train and platform.
   train and which changes a line's words mean is only tested.
 - **Nothing is dropped without a word.** Each message is applied or listed as a problem, and there's
   a card or a problem for each line of the trains. No train has two cards.
-- **The moved list is true and complete.** It has a point that staff were told of just when that's no
-  longer right, and every current point that they don't know of. It only sends them to a current
-  point for the same train, need and destination: their own coach's if there is one, or else the
-  nearest. It says that there's none only if there isn't. That covers each row's platform, zone,
-  coach and position, but not its reason or the line that's copied.
+- **The moved list is true and complete for each train that has a card.** It has a point that staff
+  were told of just when that's no longer right, and every current point that they don't know of. It
+  only sends them to a current point for the same train, need and destination: their own coach's if
+  there is one, or else the nearest. It says that there's none only if there isn't. That covers each
+  row's platform, zone, coach and position, but not its reason or the line that's copied.
 - **A vehicle or a platform that's accepted makes sense.** A coach has doors within its length, a
   locomotive has none, and the zones run in order from the west end.
 - **Start again asks before it erases.** This rests on Stet's experimental model of a page.
@@ -96,7 +116,8 @@ readers limit every length and count. They start from what the readers make of t
 before the wording and the drawing. So these are only tested:
 
 - Splitting the four lists into lines and reading them, including the shorthand, the numbers and
-  destinations of attached coaches, and the rule for names of places.
+  destinations of attached coaches, what "portion" means, and the rule for names of places. The
+  proofs compare destinations as they're spelled, so it's only tested that one town doesn't become two.
 - The zones' letters, how a distance is written, the announcements and the moved list's reasons.
 - All that the page draws and saves, including the lists that **Staff have been told** keeps.
 
