@@ -52,6 +52,7 @@ pub fn CoachList.words(self) -> Text {
 
 pub type Side = front | rear
 pub type Few = Int where 1 <= it <= 3
+
 pub type Piece =
   | whole
   | unit(Side)

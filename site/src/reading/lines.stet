@@ -39,7 +39,7 @@ pub fn clauses_of(text: Str) -> List<Text> {
 
 fn is_quote(c: Char) -> Bool { c is '"' | '“' | '”' }
 
-pub fn has_quote(text: Str) -> Bool { text.chars.any(is_quote) }
+fn has_quote(text: Str) -> Bool { text.chars.any(is_quote) }
 
 // What's between the double quotes, if they're around the whole text and there are no others.
 pub fn in_quotes(text: Str) -> Str? {
