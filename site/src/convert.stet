@@ -66,6 +66,11 @@ fn Conversion.read_list(edit self, sheet: Sheet, lines: [Line]) {
       == (old self).trains_accounted_for() + if sheet == :trains { at } else { 0 }
 
     @read(sheet, line) catch e { @problems.push((sheet, Problem { line, why: e.why })) }
+    prove if sheet == :messages {
+      every card in @cards {
+        card.now == after_messages(lines[..at + 1], card.booked, @station)
+      }
+    }
   }
 }
 
