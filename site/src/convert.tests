@@ -39,6 +39,50 @@ test "the changes in one message are made from left to right" {
   expect with_messages("2N40 rear unit detached, reversed").cards[1].now.numbers() == [3, 2, 1]
 }
 
+test "a second change that names no part isn't spread to the whole train" {
+  changes = each(
+    "rear unit reversed, locked",
+    "rear unit locked, cancelled",
+    "rear unit to Wick, terminates at Perth",
+    "rear unit reversed, all locked",
+    "rear unit reversed, the train is locked",
+    "rear unit reversed, now platform 2, locked",
+    "rear unit reversed, whole train unlocked, locked",
+    "rear unit detached, arrives in reverse order",
+    "R3 attached at rear, locked",
+    `rear unit reversed, diverted to "Whole Train"`,
+  )
+
+  conversion = with_train("1Y41 10:15 Oban P2 west: R3 + R3, {changes}", "1S11 {changes}")
+  expect conversion.cards.size == 4 and conversion.cards[0].now == conversion.cards[0].booked
+  last = changes.cut_last(',').1?.trim() else panic("it's only one change")
+  why = "“{last}” could mean just the coaches named before it. Name its own part, or say “whole train” or “all coaches”."
+  expect conversion.problems.map(((sheet, problem)) => (sheet, problem.why))
+    == [(Sheet.trains, why), (Sheet.messages, why)]
+}
+
+fn doors_after(messages: Str, id: Str) -> List<Text> {
+  conversion = with_messages(messages)
+  expect conversion.problems == []
+  wheelchair_doors(conversion.card(id) else panic("it has no card"))
+}
+
+test "a second change can name its own part, or the whole train" {
+  expect doors_after("1S11 rear unit reversed, rear unit locked", "1S11") == ["E 16550 5 Aberdeen"]
+  for whole in ["whole train", "all coaches", "the whole train is to be", "all the coaches are"] {
+    expect doors_after("1S11 rear unit reversed, {whole} locked", "1S11") == []
+    expect doors_after("1S11 rear unit locked, {whole} cancelled", "1S11") == []
+    expect doors_after("1S11 rear unit detached, {whole} diverted to Wick", "1S11")
+      == ["C 9850 5 Wick"]
+  }
+}
+
+test "“arrives reversed” means the whole train, even after a part" {
+  now = with_messages("2N40 rear unit detached, arrives reversed, now platform 1").cards[1].now
+  expect (now.numbers(), now.train.platform.name) == ([3, 2, 1], "1")
+  expect points(now)[0] == "wheelchair 1 B 6950"
+}
+
 test "a message changes its own train alone, even if another's id starts the same way" {
   conversion = with_train(
     "2N4 10:15 Oban P2 west: R3 + R3",
