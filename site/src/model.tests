@@ -2,7 +2,9 @@
 import test_tabs { BrowserTab, css, open_tab }
 import ./convert { Card, Conversion, convert }
 import ./model/announcer { expected_announcement }
-import ./model/inputs { Booking, Message, Service, platforms, vehicles }
+import ./model/inputs {
+  Booking, Clause, CoachList, Message, Piece, Service, Term, platforms, vehicles,
+}
 import ./model/moved_list { expected_lines }
 import ./model/train { Model, Purpose, as_booked }
 import ./sheets { Sheet, Sheets }
@@ -72,7 +74,7 @@ test "the coaches and the overhang match the model" (morning: Morning) {
   }
 }
 
-test "the messages that are left out are the ones that the model refuses" (morning: Morning) {
+fn expect_same_lines_left_out(morning: Morning) {
   for (card, journey) in morning.cards_and_journeys() {
     refused = card.steps.filter(step => step.outcome is :refused(_))
     expect refused.map(step => Int(step.line)) == journey.left_out
@@ -85,6 +87,45 @@ test "the messages that are left out are the ones that the model refuses" (morni
   }
 
   expect morning.converted().problems_in(:messages).map(it => Int(it.line.number)) == left_out
+}
+
+test "the messages that are left out are the ones that the model refuses" (morning: Morning) {
+  expect_same_lines_left_out(morning)
+}
+
+// Drawn lines seldom get as far as their second change, so this tries every pair of kinds.
+test "each change after each other is left out just when the model refuses it" {
+  list = CoachList { groups: [[Term { code: :u, is_doubled: true }]] }
+  var clauses: List<Clause> = [
+    :arrive_reversed, :attach(list, :rear), :move(2), :head(false), :divide(:wick),
+    :cancel(true, true), :cancel(true, false), :cancel(false, true), :cancel(false, false),
+  ]
+  for piece in [
+    Piece.unsaid,
+    :whole,
+    :unit(:rear),
+    :portion(:front),
+    :end(:rear, 1),
+    :range(1, 2),
+  ] {
+    clauses.extend([
+      :reverse(piece),
+      :detach(piece),
+      :lock(piece),
+      :unlock(piece),
+      :send(piece, :wick),
+    ])
+  }
+
+  for clause in clauses {
+    for next in clauses {
+      expect_same_lines_left_out(Morning {
+        first: Booking { list },
+        second: Booking { list, plan: [clause, next] },
+        messages: [Message { service: :first, clause, next }],
+      })
+    }
+  }
 }
 
 test "announcements match the model's, word for word" (morning: Morning) {

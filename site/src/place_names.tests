@@ -36,6 +36,7 @@ table Name     | words: Str {
 
 table Lead     | words: Str                | is_for_front: Bool | is_for_rear: Bool {
   whole        | "diverted to"             | true               | true
+  said_whole   | "whole train to"          | true               | true
   front        | "coaches 1 to 1 to"       | true               | false
   rear         | "REAR UNIT TO"            | false              | true
   terminates   | "rear unit terminates at" | false              | true
@@ -82,9 +83,11 @@ fn Model.believed(self, clause: Clause) -> Text? {
 
 // This is none if the message should be left out.
 fn Model.after(self, clauses: [Clause]) -> Model? {
-  var next = copy self
+  var next = copy self, has_named_a_part = false
   for clause in clauses {
     (lead, place) = (clause.lead, try next.believed(clause))
+    if has_named_a_part and lead is :whole | :to_terminate { return none }
+    if lead.is_for_front != lead.is_for_rear { has_named_a_part = true }
     if lead.is_for_front { next.front = place }
     if lead.is_for_rear { next.rear = place }
     if not lead.is_for_front and not lead.is_for_rear { next.junction = place }

@@ -53,7 +53,9 @@ pub fn CoachList.words(self) -> Text {
 pub type Side = front | rear
 pub type Few = Int where 1 <= it <= 3
 
+// `unsaid` means the whole train too, but doesn't say so.
 pub type Piece =
+  | unsaid
   | whole
   | unit(Side)
   | middle
@@ -64,7 +66,8 @@ pub type Piece =
 
 fn Piece.words(self) -> Text {
   match self {
-    :whole => "train"
+    :unsaid => "train"
+    :whole => "whole train"
     :unit(side) => "{side.name} unit"
     :middle => "middle unit"
     :portion(side) => "{side.name} portion"
@@ -77,6 +80,7 @@ fn Piece.words(self) -> Text {
 
 pub type Clause =
   | reverse(Piece)
+  | arrive_reversed
   | detach(Piece)
   | lock(Piece)
   | unlock(Piece)
@@ -85,7 +89,7 @@ pub type Clause =
   | move(Track)
   | head(is_eastbound: Bool)
   | divide(Town)
-  | cancel(is_cancelled: Bool)
+  | cancel(is_cancelled: Bool, says_whole: Bool)
 
 fn heading_word(is_eastbound: Bool) -> Text {
   if is_eastbound { "east" } else { "west" }
@@ -94,6 +98,7 @@ fn heading_word(is_eastbound: Bool) -> Text {
 fn Clause.words(self) -> Text {
   match self {
     :reverse(piece) => "{piece.words()} reversed"
+    :arrive_reversed => "arrives reversed"
     :detach(piece) => "{piece.words()} detached"
     :lock(piece) => "{piece.words()} locked"
     :unlock(piece) => "{piece.words()} unlocked"
@@ -102,19 +107,24 @@ fn Clause.words(self) -> Text {
     :move(track) => "platform {track}"
     :head(is_eastbound) => "now {heading_word(is_eastbound)}bound"
     :divide(town) => "divides at {town.words}"
-    :cancel(is_cancelled) => if is_cancelled { "cancelled" } else { "reinstated" }
+    :cancel(is_cancelled, says_whole) => {
+      verb = if is_cancelled { "cancelled" } else { "reinstated" }
+      if says_whole { "whole train {verb}" } else { verb }
+    }
   }
 }
+
+pub type Plan = List<Clause> where it.size <= 2
 
 pub data Booking {
   list: CoachList,
   track: Track = 1,
   is_eastbound: Bool = true,
-  plan: Clause? = none,
+  plan: Plan = [],
 }
 
 pub fn Booking.line(self, id: Str) -> Text {
-  plan = if @plan is some(clause) { ", {clause.words()}" } else { "" }
+  plan = @plan.map(clause => ", {clause.words()}").join("")
   "{id} 09:00 Oban P{@track} {heading_word(@is_eastbound)}: {@list.words()}{plan}"
 }
 

@@ -88,7 +88,7 @@ fn Model.places(self, piece: Piece) -> List<Int>? {
 
   coaches = all.filter(place => @cars[place].number > 0)
   found: List<Int> = match piece {
-    :whole => all
+    :unsaid | :whole => all
     :unit(_) if units.size == 1 => return none
     :unit(side) => units[if side == :front { 0 } else { units.size - 1 }]
     :middle => if units.size == 3 { units[1] } else { return none }
@@ -105,7 +105,7 @@ fn Model.places(self, piece: Piece) -> List<Int>? {
     }
   }
 
-  if piece == :whole or found.any(place => coaches.has(place)) { found } else { none }
+  if piece is :unsaid | :whole or found.any(place => coaches.has(place)) { found } else { none }
 }
 
 // Once a train divides, a unit is only a portion if it has just the coaches for one town.
@@ -133,6 +133,7 @@ fn Model.after_clause(self, clause: Clause) -> Model? {
       places = try @places(piece)
       turn(edit next.cars[places[0]..places[0] + places.size])
     }
+    :arrive_reversed => turn(edit next.cars)
     :detach(piece) => for place in reverse try @places(piece) { _ = next.cars.remove(place) }
     :lock(piece) => for place in try @places(piece) { next.cars[place].is_locked = true }
     :unlock(piece) => for place in try @places(piece) { next.cars[place].is_locked = false }
@@ -148,14 +149,32 @@ fn Model.after_clause(self, clause: Clause) -> Model? {
     :move(track) => next.track = track
     :head(is_eastbound) => next.is_eastbound = is_eastbound
     :divide(town) => next.junction = town.words
-    :cancel(is_cancelled) => next.is_cancelled = is_cancelled
+    :cancel(is_cancelled, _) => next.is_cancelled = is_cancelled
   }
 
   if next.can_be_coupled() { next } else { none }
 }
 
+fn piece_of(clause: Clause) -> Piece? {
+  match clause {
+    :reverse(piece) | :detach(piece) | :lock(piece) | :unlock(piece) | :send(piece, _) => piece
+    :cancel(_, says_whole) => if says_whole { Piece.whole } else { Piece.unsaid }
+    else => none
+  }
+}
+
+// After a clause about some of the train, one that doesn't say what it's about could be either.
+fn is_ambiguous(clauses: [Clause]) -> Bool {
+  first = clauses.find_where(clause => {
+    clause is :attach(_, _) or (piece_of(clause) else :unsaid) is not :unsaid | :whole
+  }) else return false
+
+  clauses[first..].any(clause => piece_of(clause) == Piece.unsaid)
+}
+
 // This is none if the message should be left out.
 pub fn Model.after(self, clauses: [Clause]) -> Model? {
+  if is_ambiguous(clauses) { return none }
   var next = copy self
   for clause in clauses { next = try next.after_clause(clause) }
   if next.coaches().is_empty() or next.mark() is none { none } else { next }
@@ -165,7 +184,7 @@ pub fn as_booked(booking: Booking) -> Model? {
   cars = cars_of(booking.list, "Oban", [])
   listed = Model { cars, track: booking.track, is_eastbound: booking.is_eastbound }
   if listed.coaches().is_empty() or not listed.can_be_coupled() { return none }
-  if booking.plan is some(clause) { listed.after([clause]) } else { listed.after([]) }
+  listed.after(booking.plan)
 }
 
 fn Model.mark(self) -> Int? {

@@ -32,6 +32,16 @@ pub fn read_changes(clause: Str, train: Train, station: Station, source: Source)
   }
 }
 
+// The clause means the whole train, whatever came before it. Only its first words count, since the
+// last may be the name of a place.
+pub fn says_whole_train(clause: Str) -> Bool {
+  words = key_words(clause, [])
+  start = words.find_where(word => not fillers.has(word)) else return false
+  words.join(" ") == "arrives reversed"
+    or words[start..].map(word => word[..]) is ["whole", "train", ..]
+    or key_words(clause, fillers).map(word => word[..]) is ["all", "coaches", ..]
+}
+
 fn without_to_be(text: Str) -> Text {
   text.replace(" to be ", " ").replace(" TO BE ", " ").trim_prefix("to be ")
 }

@@ -3,8 +3,8 @@ import ../rules/formation { Refusal, max_vehicles }
 import ../rules/layout { NoMark }
 import ../rules/part { NoSuchPart }
 import ../rules/stop { Stop }
-import ../rules/train { Change, Train }
-import ./changes { read_changes }
+import ../rules/train { Change, Reach, Train }
+import ./changes { read_changes, says_whole_train }
 import ./lines { Unreadable, clauses_of, read_count, words_of }
 import ./places { Source }
 import ./station { Station }
@@ -61,6 +61,30 @@ spec fn after_changes(changes: [Change], train: Train) -> Train? {
   if before.after(last) returns changed { changed } else { none }
 }
 
+// The clause at `at` has a change with this reach.
+spec fn reaches(
+  reach: Reach,
+  clauses: [Text],
+  at: Size,
+  train: Train,
+  station: Station,
+  source: Source,
+) -> Bool {
+  after_clauses(clauses[..at], train, station, source) is some(before)
+    and read_changes(clauses[at], before, station, source) returns changes
+    and changes.any(change => change.reach() == reach)
+}
+
+// Once a clause has named a part, no later one reaches the whole train without saying so.
+spec fn is_clear(clauses: [Text], train: Train, station: Station, source: Source) -> Bool {
+  every later in 0..clauses.size {
+    if reaches(:whole_train, clauses, later, train, station, source) {
+      says_whole_train(clauses[later])
+        or every earlier in 0..later { not reaches(:part, clauses, earlier, train, station, source) }
+    }
+  }
+}
+
 // Makes every change in `body` in order, or none of them. The train is only laid out at the end, so
 // "platform 4, rear unit detached" needs no mark on platform 4 for the longer train.
 pub fn apply(body: Str, train: Train, station: Station, source: Source) -> Applied
@@ -68,6 +92,9 @@ pub fn apply(body: Str, train: Train, station: Station, source: Source) -> Appli
   claim if succeeds {
     result.stop.train == after_clauses(clauses_of(body), train, station, source)
   }
+
+  // A change that may have been meant for some coaches never spreads to the rest.
+  claim if succeeds { is_clear(clauses_of(body), train, station, source) }
 
   // It's refused only if a change is, if no coach is left, or if there's nowhere to stop.
   claim if after_clauses(clauses_of(body), train, station, source) is some(last) {

@@ -26,6 +26,19 @@ pub type Change =
   | cancel
   | reinstate
 
+// How much of a train a change is about. Vehicles that are attached are a part of it.
+pub type Reach = whole_train | part | no_coaches
+
+pub fn Change.reach(self) -> Reach {
+  match self {
+    :reverse(part) | :detach(part) | :lock(part) | :unlock(part) | :send(part, _) =>
+      if part == :whole { :whole_train } else { :part }
+    :cancel | :reinstate => :whole_train
+    :attach(_, _) => :part
+    :use_platform(_) | :head(_) | :divide_at(_) => :no_coaches
+  }
+}
+
 pub fn Train.after(self, change: Change) -> Train {
   // No coach is lost unless it's detached, and none changes its destination unless it's sent.
   claim if succeeds and change is not :detach(_) {
