@@ -22,8 +22,6 @@ The brief doesn't settle these. Each can give a wrong card or moved list with no
 2. **Does a hauled train's locomotive change ends?** `arrives reversed` and `all coaches reversed`
    both take it to the rear, and `coaches 1-7 reversed` leaves it in front. The doors differ by its
    length. There's also no message that detaches just a locomotive.
-3. **Does a later change in a message mean the part that was just named?** It means the whole train,
-   so `rear unit reversed, locked` locks every coach. It could be flagged as unclear.
 4. **Should times that are out of order be flagged?** They're passed over, so a log that's pasted
    newest first is applied backwards, and `rear unit detached` may take the wrong unit.
 5. **May an attached coach take a detached one's number?** It does if that was the highest, which
@@ -48,6 +46,17 @@ you type. Each list has a guide below it.
 **Report a change** on a card writes the common messages for you. Once you've passed on the moved
 meeting points, press **Staff have been told**, and that list starts again from there. **Print**
 prints the cards or the moved list, whichever is showing.
+
+### Several changes in a line
+
+Once a line has named a unit, a portion or some coaches, any later change in it that reverses,
+detaches, locks, unlocks, cancels, reinstates or gives a destination has to name its own part, or say
+`whole train` or `all coaches`. Otherwise the line is flagged, which means that it's left out whole,
+with a reason. So write `rear unit reversed, rear unit locked`. This goes for a train's own line too.
+
+- The one exception is `arrives reversed`, in just those words, which always means the whole train.
+- Attaching vehicles names them, so `R3 attached at rear, locked` is flagged. A train's own coach list
+  doesn't, and nor does `all coaches`.
 
 ### Names of places
 
@@ -85,6 +94,8 @@ These are proved for every train and platform.
   heading, the dividing place or the cancellation. Once it's understood, it's refused only if the
   part isn't there or has no coach, or if the train would have no coaches, too many vehicles, a number
   twice or no stopping mark. A change to part of a train is always made to at least one coach.
+- **A change never spreads past a part that was named.** Once a line has named or attached a part, no
+  later change in it reaches the whole train unless it says so. Which words say so is only tested.
 - **A door beyond the platform's end is never a meeting point.** Every meeting point is at a real door
   of the right kind, on an unlocked coach, at least 1 m from both ends. Each coach that has such a
   door has just one point for that need, and a cancelled train has none.

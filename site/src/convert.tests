@@ -36,7 +36,8 @@ test "a message that's partly wrong changes nothing, and later ones still apply"
 test "the changes in one message are made from left to right" {
   coaches_after = with_messages("2N40 reversed, rear unit detached").cards[1].now.numbers()
   expect coaches_after == [6, 5, 4]
-  expect with_messages("2N40 rear unit detached, reversed").cards[1].now.numbers() == [3, 2, 1]
+  expect with_messages("2N40 rear unit detached, arrives reversed").cards[1].now.numbers()
+    == [3, 2, 1]
 }
 
 test "a second change that names no part isn't spread to the whole train" {

@@ -127,7 +127,7 @@ fn is_believed(name: Str) -> Bool {
     vehicles,
     platforms,
     trains,
-    messages: "1A rear unit to {name}, reversed",
+    messages: "1A rear unit to {name}, arrives reversed",
   }).problems.is_empty()
 }
 

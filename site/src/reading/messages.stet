@@ -77,11 +77,19 @@ spec fn reaches(
 
 // Once a clause has named a part, no later one reaches the whole train without saying so.
 spec fn is_clear(clauses: [Text], train: Train, station: Station, source: Source) -> Bool {
-  every later in 0..clauses.size {
-    if reaches(:whole_train, clauses, later, train, station, source) {
-      says_whole_train(clauses[later])
-        or every earlier in 0..later { not reaches(:part, clauses, earlier, train, station, source) }
-    }
+  every at in 0..clauses.size { is_clear_at(clauses, at, train, station, source) }
+}
+
+spec fn is_clear_at(
+  clauses: [Text],
+  at: Size,
+  train: Train,
+  station: Station,
+  source: Source,
+) -> Bool {
+  if reaches(:whole_train, clauses, at, train, station, source) {
+    says_whole_train(clauses[at])
+      or every earlier in 0..at { not reaches(:part, clauses, earlier, train, station, source) }
   }
 }
 
@@ -96,11 +104,13 @@ pub fn apply(body: Str, train: Train, station: Station, source: Source) -> Appli
   // A change that may have been meant for some coaches never spreads to the rest.
   claim if succeeds { is_clear(clauses_of(body), train, station, source) }
 
-  // It's refused only if a change is, if no coach is left, or if there's nowhere to stop.
+  // It's refused only if a change is, if it's unclear, if no coach is left, or if there's nowhere
+  // to stop.
   claim if after_clauses(clauses_of(body), train, station, source) is some(last) {
     coaches = last.formation.coaches
     succeeds
-      == (coaches.any(coach => coach.number is not none)
+      == (is_clear(clauses_of(body), train, station, source)
+        and coaches.any(coach => coach.number is not none)
         and last.platform.mark_for(last.heading, coaches.size) is not none)
   }
 
@@ -112,16 +122,28 @@ pub fn apply(body: Str, train: Train, station: Station, source: Source) -> Appli
   }
 
   {
-    var changed = copy train, places = List<Text>()
+    var changed = copy train, places = List<Text>(), has_named_part = false
     clauses = clauses_of(body)
     for at, clause in clauses {
       invariant changed == after_clauses(clauses[..at], train, station, source)
 
       invariant changed.id == train.id and changed.time == train.time
 
+      invariant has_named_part
+        == any earlier in 0..at { reaches(:part, clauses, earlier, train, station, source) }
+      invariant every earlier in 0..at { is_clear_at(clauses, earlier, train, station, source) }
+
       spec before = changed
       proof a_refused_clause_is_final(clauses, at + 1, train, station, source)
       changes = read_changes(clause, changed, station, source)
+      is_for_whole_train = changes.any(change => change.reach() == :whole_train)
+      if has_named_part and is_for_whole_train and not says_whole_train(clause) {
+        fail Unreadable {
+          why: "“{clause}” could mean just the coaches named before it. Name its own part, or say “whole train” or “all coaches”.",
+        }
+      }
+
+      if changes.any(change => change.reach() == :part) { has_named_part = true }
       for done, change in changes {
         invariant changed == after_changes(changes[..done], before)
 

@@ -29,6 +29,10 @@ const message_tips: List<Tip> = [
   tip("2D15 now platform 2", "Add east or west if its heading changes too."),
   tip("2N40 divides at Larbert, rear unit to Alloa", "Commas separate the changes in one message."),
   tip(
+    "1S11 rear unit reversed, rear unit locked",
+    "Once a part is named or attached, each later change to the coaches names its own, or says “whole train” or “all coaches”. So does a cancellation. Only “arrives reversed” needn't.",
+  ),
+  tip(
     "1S11 rear unit to terminate at Perth",
     "A place can be any that's in the list of trains, or that this train already has. Capitals don't matter.",
   ),
@@ -46,6 +50,10 @@ const train_tips: List<Tip> = [
   tip(
     "1A04 10:35 Perth P2 east: 2R3, rear unit to Elgin",
     "A planned change follows a comma. Its places need no quotes, but may have them.",
+  ),
+  tip(
+    "1A05 10:45 Perth P2 east: 2R3, rear unit locked, whole train reversed",
+    "As in a message, a change that follows a named part names its own, or says “whole train” or “all coaches”.",
   ),
 ]
 
