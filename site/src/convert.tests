@@ -84,6 +84,49 @@ test "“arrives reversed” means the whole train, even after a part" {
   expect points(now)[0] == "wheelchair 1 B 6950"
 }
 
+fn flagged(conversion: Conversion) -> List<(Int, Text)> {
+  conversion.problems_in(:messages).map(problem => (Int(problem.line.number), problem.why))
+}
+
+test "a log that's pasted newest first isn't applied backwards" {
+  log = "09:05 1S11 rear unit detached\n08:50 2N40 arrives reversed\n09:00 1S11 arrives reversed"
+  conversion = with_messages(log)
+  why = "This is earlier than the 09:05 message on line 1. Put the train's messages in order, oldest first, or correct the time."
+  expect flagged(conversion) == [(3, why)]
+  expect conversion.cards[0].now.numbers() == [1, 2, 3, 4, 5]
+  expect wheelchair_doors(conversion.cards[0]) == ["C 9850 5 Aberdeen"]
+  expect doors_after(log.replace("09:00", "09:05"), "1S11") == ["E 18150 5 Aberdeen"]
+}
+
+test "times count round midnight" {
+  (late, early) = ("23:58 1S11 arrives reversed", "00:02 1S11 rear unit detached")
+  expect with_messages("{late}\n{early}").cards[0].now.numbers() == [10, 9, 8, 7, 6]
+  expect doors_after("{late}\n{early}", "1S11") == ["E 18150 10 Inverness"]
+  expect flagged(with_messages("{early}\n{late}")).map(it => it.0) == [2]
+}
+
+test "a time is earlier if it's less than twelve hours back" {
+  (time, is_earlier) =
+    each(("20:59", true), ("9:01", true), ("9:00", false), ("8:59", false), ("21:01", false))
+  conversion = with_messages("21:00 2D15 reversed\n{time} 2D15 reversed")
+  expect flagged(conversion).size == if is_earlier { 1 } else { 0 }
+}
+
+test "a time is compared with the last one that was applied" {
+  log = """
+    09:00 2D15 reversed
+    09:10 2D15 reversed
+    2D15 reversed
+    09:30 2D15 coach 9 locked
+    09:05 2D15 reversed
+    09:06 2D15 reversed
+    09:20 2D15 reversed
+    """
+
+  expect flagged(with_messages(log)).map(((line, why)) => (line, why.contains("on line 2.")))
+    == [(4, false), (5, true), (6, true)]
+}
+
 test "a message changes its own train alone, even if another's id starts the same way" {
   conversion = with_train(
     "2N4 10:15 Oban P2 west: R3 + R3",
