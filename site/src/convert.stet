@@ -4,13 +4,17 @@ import ./reading/lines { Line, Problem, Unreadable, lines_of }
 import ./reading/messages { apply, read_message }
 import ./reading/station { Station }
 import ./reading/trains { read_booking }
+import ./rules/clock { Time, day }
 import ./rules/stop { Stop }
 import ./sheets { Sheet, Sheets }
 
 pub type Outcome = applied(Stop) | refused(why: Text)
 
 // One message about a train, without the train's id, and what came of it.
-pub data Step { line: Size, message: Text, outcome: Outcome }
+pub data Step { line: Size, time: Time?, message: Text, outcome: Outcome }
+
+// A message that was left out doesn't count.
+fn Step.applied_time(self) -> Time? { if @outcome is :applied(_) { @time } else { none } }
 
 pub data Card { shorthand: Text, booked: Stop, steps: List<Step>, now: Stop }
 
@@ -29,6 +33,8 @@ pub type Conversion {
   claim every card in @cards {
     card.now.train.id == card.booked.train.id and card.now.train.time == card.booked.train.time
   }
+  // A log that's pasted newest first is never applied backwards.
+  claim every card in @cards { never_steps_back(card.steps) }
 
 pub fn convert(sheets: Sheets) -> Conversion {
   // Each train has had its own messages and no others, from the top down.
@@ -125,6 +131,7 @@ fn Conversion.add_message(edit self, line: Line) {
       steps.size == before.steps.size + 1
         and steps[..before.steps.size] == before.steps
         and steps[before.steps.size].line == line.number
+        and steps[before.steps.size].time == read_message(line.text).time
         and if steps[before.steps.size].outcome is :applied(stop) {
           succeeds and stop == @cards[at].now
         } else {
@@ -140,18 +147,31 @@ fn Conversion.add_message(edit self, line: Line) {
   edit card = @cards[index]
   booked_places = card.booked.train.places()
   applied = apply(message.body, card.now.train, @station, :message(booked_places)) catch e {
-    card.steps.push(Step { line: line.number, message: message.body, outcome: :refused(e.why) })
+    card.steps.push(Step { line: line.number, time: message.time, message: message.body, outcome: :refused(e.why) })
     fail e
   }
 
   card.now = applied.stop
-  card.steps.push(Step { line: line.number, message: message.body, outcome: :applied(card.now) })
+  card.steps.push(Step { line: line.number, time: message.time, message: message.body, outcome: :applied(card.now) })
 }
 
 // The rest is what the claims above mean.
 
 spec fn is_about(line: Line, id: Text) -> Bool {
   read_message(line.text) returns message and message.train_id == id
+}
+
+// From each timed message that was applied to the next, the clock goes forward by at most twelve
+// hours.
+spec fn never_steps_back(steps: [Step]) -> Bool {
+  every later in 0..steps.size {
+    every earlier in 0..later {
+      if (steps[earlier].applied_time(), steps[later].applied_time()) is (some(from), some(to)) {
+        (to - from).floor_mod(day) <= day / 2
+          or any between in earlier + 1..later { steps[between].applied_time() is not none }
+      }
+    }
+  }
 }
 
 // What this line makes of a train that stands as `before`. It's none if the line is about another

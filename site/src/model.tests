@@ -3,7 +3,7 @@ import test_tabs { BrowserTab, css, open_tab }
 import ./convert { Card, Conversion, convert }
 import ./model/announcer { expected_announcement }
 import ./model/inputs {
-  Booking, Clause, CoachList, Message, Piece, Service, Term, platforms, vehicles,
+  Booking, Clause, CoachList, Message, Piece, Service, Stamp, Term, platforms, vehicles,
 }
 import ./model/moved_list { expected_lines }
 import ./model/train { Model, Purpose, as_booked }
@@ -29,14 +29,28 @@ fn Morning.converted(self) -> Conversion { convert(@sheets()) }
 // `left_out` is the lines of this train's messages that couldn't be applied.
 data Journey { id: Text, booked: Model, now: Model, left_out: List<Int> = [] }
 
+// Winds the clock back from the last stamp a minute at a time, stopping short of twelve hours.
+fn is_in_order(last: Stamp?, next: Stamp?) -> Bool {
+  (some(from), some(to)) = (last, next) else return true
+  var clock = from.minutes
+  for _ in 1..720 {
+    clock = if clock == 0 { 1439 } else { clock - 1 }
+    if clock == to.minutes { return false }
+  }
+
+  true
+}
+
 // This is none if the train's own line should be left out.
 fn Morning.journey(self, service: Service) -> Journey? {
   booked = try as_booked(@booking(service))
-  var journey = Journey { id: service.id, booked, now: booked }
+  var journey = Journey { id: service.id, booked, now: booked }, last_stamp: Stamp? = none
   for index, message in @messages {
     if message.service != service { continue }
-    if journey.now.after(message.clauses()) is some(next) {
+    if is_in_order(last_stamp, message.stamp)
+        and journey.now.after(message.clauses()) is some(next) {
       journey.now = next
+      if message.stamp is not none { last_stamp = message.stamp }
     } else {
       journey.left_out.push(index + 1)
     }
@@ -126,6 +140,18 @@ test "each change after each other is left out just when the model refuses it" {
       })
     }
   }
+}
+
+// Most drawn changes are refused anyway, so these are all reversals or else can't be made.
+test "a message is left out for its time just when the model's is" (
+  log: List<(Service, Stamp?, Bool)>,
+) {
+  booking = Booking { list: CoachList { groups: [[Term { code: :u }]] } }
+  messages = log.map(((service, stamp, is_possible)) => {
+    Message { service, stamp, clause: if is_possible { :arrive_reversed } else { :lock(:middle) } }
+  })
+
+  expect_same_lines_left_out(Morning { first: booking, second: booking, messages })
 }
 
 test "announcements match the model's, word for word" (morning: Morning) {

@@ -133,12 +133,24 @@ pub table Service | id: Str {
   second          | "1A1"
 }
 
-pub data Message { service: Service, clause: Clause, next: Clause? = none }
+// These are a minute apart round midnight and noon, so some are just twelve hours from others.
+pub table Stamp | words: Str | minutes: Int {
+  midnight      | "0:00"     | 0
+  just_after    | "00:01"    | 1
+  morning       | "09:05"    | 545
+  before_noon   | "11:59"    | 719
+  noon          | "12:00"    | 720
+  evening       | "18:30"    | 1110
+  just_before   | "23:59"    | 1439
+}
+
+pub data Message { service: Service, clause: Clause, next: Clause? = none, stamp: Stamp? = none }
 
 pub fn Message.clauses(self) -> List<Clause> {
   if @next is some(next) { [@clause, next] } else { [@clause] }
 }
 
 pub fn Message.line(self) -> Text {
-  "{@service.id} {@clauses().map(clause => clause.words()).join(", ")}"
+  time = if @stamp is some(stamp) { "{stamp.words} " } else { "" }
+  "{time}{@service.id} {@clauses().map(clause => clause.words()).join(", ")}"
 }

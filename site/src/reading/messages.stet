@@ -1,4 +1,5 @@
 // Applies a whole message to a train, and puts any refusal into words.
+import ../rules/clock { Time }
 import ../rules/formation { Refusal, max_vehicles }
 import ../rules/layout { NoMark }
 import ../rules/part { NoSuchPart }
@@ -9,30 +10,31 @@ import ./lines { Unreadable, clauses_of, read_count, words_of }
 import ./places { Source }
 import ./station { Station }
 
-pub data Message { train_id: Text, body: Text }
+pub data Message { time: Time?, train_id: Text, body: Text }
 
-// Reads "1A23 arrives reversed". A time in front, as in a pasted log, is passed over.
+// Reads "1A23 arrives reversed". It may have a time in front, as in a pasted log.
 pub fn read_message(text: Str) -> Message {
   var words = words_of(text.trim_suffix("."))
-  if words.size > 1 and read_time(words[0]) is not none { _ = words.remove(0) }
+  time = if words.size > 1 { read_time(words[0]) } else { none }
+  if time is not none { _ = words.remove(0) }
   body = words[min(1, words.size)..].join(" ")
   if clauses_of(body).is_empty() {
     fail Unreadable { why: "Give the train and then the change, as in “1A23 arrives reversed”." }
   }
 
-  Message { train_id: read_train_id(words[0]), body }
+  Message { time, train_id: read_train_id(words[0]), body }
 }
 
 const colons = ascii_set(":")
 
 pub fn read_train_id(word: Str) -> Text { word.trim_end_chars(colons).upper_ascii() }
 
-// Gives "09:05" for "9:05".
-pub fn read_time(word: Str) -> Text? {
+// Reads "09:05" or "9:05".
+pub fn read_time(word: Str) -> Time? {
   (hour_digits, some(minute_digits)) = word.cut(':') else return none
   (hour, minute) = (try read_count(hour_digits), try read_count(minute_digits))
   if hour > 23 or minute > 59 or minute_digits.size != 2 { return none }
-  "{hour.zero_pad(2)}:{minute.zero_pad(2)}"
+  hour * 60 + minute
 }
 
 // `places` has each place that the changes named, even one that a later change replaced.
