@@ -22,8 +22,6 @@ The brief doesn't settle these. Each can give a wrong card or moved list with no
 2. **Does a hauled train's locomotive change ends?** `arrives reversed` and `all coaches reversed`
    both take it to the rear, and `coaches 1-7 reversed` leaves it in front. The doors differ by its
    length. There's also no message that detaches just a locomotive.
-4. **Should times that are out of order be flagged?** They're passed over, so a log that's pasted
-   newest first is applied backwards, and `rear unit detached` may take the wrong unit.
 5. **May an attached coach take a detached one's number?** It does if that was the highest, which
    suits a swap. The moved list then gives the right place, but says that the same coach has moved.
 6. **Should a vehicle's line have to say "door"?** `bikes 6` and `wheelchair space 9` each make a door
@@ -57,6 +55,13 @@ with a reason. So write `rear unit reversed, rear unit locked`. This goes for a 
 - The one exception is `arrives reversed`, in just those words, which always means the whole train.
 - Attaching vehicles names them, so `R3 attached at rear, locked` is flagged. A train's own coach list
   doesn't, and nor does `all coaches`.
+
+### Times
+
+A message may start with a time, as in a log. Messages still apply from the top, but one is flagged if
+its time is earlier than that of the last timed message applied to the same train, and the reason
+names that message's line. "Earlier" means by less than twelve hours, counting round midnight, so
+00:02 may follow 23:58. An equal time or no time is fine, and other trains' times don't matter.
 
 ### Names of places
 
@@ -107,6 +112,9 @@ These are proved for every train and platform.
 - **Messages apply from the top, each to its own train alone,** and the changes in one message from
   left to right. One that's left out changes no train, nor its positions or meeting points. Which
   train and which changes a line's words mean is only tested.
+- **The timed messages applied to a train never step back in time.** From each to the next, the clock
+  goes forward by twelve hours at most, and a message is only left out for its time if it would break
+  that. Reading the time, and the line that the reason names, are only tested.
 - **Nothing is dropped without a word.** Each message is applied or listed as a problem, and there's
   a card or a problem for each line of the trains. No train has two cards.
 - **The moved list is true and complete for each train that has a card.** It has a point that staff
@@ -141,7 +149,7 @@ which names are believed.
 ## What the brief left open
 
 - Messages apply from the top, and "front" and "rear" mean the train as the lines above have left it.
-  A time in front of a message is passed over. The same reversal twice is two reversals.
+  The same reversal twice is two reversals.
 - Nothing is guessed. A message that's unclear or impossible is left out whole, the later ones still
   apply, and the page says so above the results and on that train's card. Every coach needs its doors
   listed, and a train needs a stopping mark for its heading and length.

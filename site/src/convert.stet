@@ -1,10 +1,10 @@
 // Turns the pasted lists into cards. It expands each coach list, applies the messages in order,
 // and lays the train against its stopping mark after each.
 import ./reading/lines { Line, Problem, Unreadable, lines_of }
-import ./reading/messages { apply, read_message }
+import ./reading/messages { Message, apply, read_message }
 import ./reading/station { Station }
 import ./reading/trains { read_booking }
-import ./rules/clock { Time, day }
+import ./rules/clock { Time, clock_text, day, is_earlier }
 import ./rules/stop { Stop }
 import ./sheets { Sheet, Sheets }
 
@@ -14,11 +14,30 @@ pub type Outcome = applied(Stop) | refused(why: Text)
 pub data Step { line: Size, time: Time?, message: Text, outcome: Outcome }
 
 // A message that was left out doesn't count.
-fn Step.applied_time(self) -> Time? { if @outcome is :applied(_) { @time } else { none } }
+fn Step.applied_time(self) -> Time? {
+  if @outcome is :applied(_) { @time } else { none }
+}
 
 pub data Card { shorthand: Text, booked: Stop, steps: List<Step>, now: Stop }
 
 pub fn Card.id(self) -> Text { @booked.train.id }
+
+fn Card.last_timed(self) -> read Step? {
+  @steps.last_where(step => step.applied_time() is not none)
+}
+
+// The train as this message would leave it.
+fn Card.after(self, message: Message, station: Station) -> Stop {
+  if @last_timed() is some(last)
+      and (message.time, last.time) is (some(time), some(last_time))
+      and is_earlier(time, last_time) {
+    fail Unreadable {
+      why: "This is earlier than the {clock_text(last_time)} message on line {last.line}. Put the train's messages in order, oldest first, or correct the time.",
+    }
+  }
+
+  apply(message.body, @now.train, station, :message(@booked.train.places())).stop
+}
 
 // A line that can't be used is left out and listed in `problems`, and the rest are still converted.
 pub type Conversion {
@@ -74,7 +93,7 @@ fn Conversion.read_list(edit self, sheet: Sheet, lines: [Line]) {
     @read(sheet, line) catch e { @problems.push((sheet, Problem { line, why: e.why })) }
     prove if sheet == :messages {
       every card in @cards {
-        card.now == after_messages(lines[..at + 1], card.booked, @station)
+        card.progress() == after_messages(lines[..at + 1], card.booked, @station)
       }
     }
   }
@@ -117,12 +136,14 @@ fn Conversion.add_message(edit self, line: Line) {
   // A message changes its own train, starting from where the last one left it, and no other card.
   claim every at, before in old @cards {
     @cards[at].booked == before.booked
-      and @cards[at].now == (effect_of(line, before.booked, before.now, @station) else before.now)
+      and @cards[at].progress()
+        == (effect_of(line, before.booked, before.progress(), @station) else before.progress())
       and (is_about(line, before.id()) or identical(@cards[at], before))
   }
 
-  claim succeeds
-    == any card in old @cards { effect_of(line, card.booked, card.now, @station) is not none }
+  claim succeeds == any card in old @cards {
+    effect_of(line, card.booked, card.progress(), @station) is not none
+  }
 
   // Its train's card records it, and says whether it was left out.
   claim every at, before in old @cards {
@@ -145,14 +166,24 @@ fn Conversion.add_message(edit self, line: Line) {
     else fail Unreadable { why: "There's no card for a train called {message.train_id}." }
 
   edit card = @cards[index]
-  booked_places = card.booked.train.places()
-  applied = apply(message.body, card.now.train, @station, :message(booked_places)) catch e {
-    card.steps.push(Step { line: line.number, time: message.time, message: message.body, outcome: :refused(e.why) })
+  stop = card.after(message, @station) catch e {
+    card.steps.push(Step {
+      line: line.number,
+      time: message.time,
+      message: message.body,
+      outcome: :refused(e.why),
+    })
+
     fail e
   }
 
-  card.now = applied.stop
-  card.steps.push(Step { line: line.number, time: message.time, message: message.body, outcome: :applied(card.now) })
+  card.now = stop
+  card.steps.push(Step {
+    line: line.number,
+    time: message.time,
+    message: message.body,
+    outcome: :applied(card.now),
+  })
 }
 
 // The rest is what the claims above mean.
@@ -174,26 +205,37 @@ spec fn never_steps_back(steps: [Step]) -> Bool {
   }
 }
 
+// How a train stands, and the time of the last timed message that was applied to it.
+spec data Progress { stop: Stop, time: Time? }
+
+spec fn Card.progress(self) -> Progress {
+  Progress { stop: @now, time: if @last_timed() is some(step) { step.time } else { none } }
+}
+
 // What this line makes of a train that stands as `before`. It's none if the line is about another
-// train, or can't be applied.
-spec fn effect_of(line: Line, booked: Stop, before: Stop, station: Station) -> Stop? {
+// train, is out of order, or can't be applied.
+spec fn effect_of(line: Line, booked: Stop, before: Progress, station: Station) -> Progress? {
   if read_message(line.text) returns message
       and message.train_id == booked.train.id
+      and not ((message.time, before.time) is (some(time), some(last)) and is_earlier(time, last))
       and apply(
         message.body,
-        before.train,
+        before.stop.train,
         station,
         :message(booked.train.places()),
       ) returns applied {
-    applied.stop
+    Progress {
+      stop: applied.stop,
+      time: if message.time is none { before.time } else { message.time },
+    }
   } else {
     none
   }
 }
 
 // The train after these lines of the messages, each applied to what the one above has left.
-spec fn after_messages(lines: [Line], booked: Stop, station: Station) -> Stop {
-  last = lines.last() else return booked
+spec fn after_messages(lines: [Line], booked: Stop, station: Station) -> Progress {
+  last = lines.last() else return Progress { stop: booked, time: none }
   before = after_messages(lines[..lines.size - 1], booked, station)
   effect_of(last, booked, before, station) else before
 }
@@ -201,7 +243,7 @@ spec fn after_messages(lines: [Line], booked: Stop, station: Station) -> Stop {
 // Each card shows its train after these lines, and has a step for each that's about that train.
 spec fn Conversion.follows(self, lines: [Line]) -> Bool {
   every card in @cards {
-    card.now == after_messages(lines, card.booked, @station)
+    card.progress() == after_messages(lines, card.booked, @station)
       and card.steps.map(step => step.line)
         == lines.filter(line => is_about(line, card.id())).map(line => line.number)
   }

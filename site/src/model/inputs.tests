@@ -116,12 +116,7 @@ fn Clause.words(self) -> Text {
 
 pub type Plan = List<Clause> where it.size <= 2
 
-pub data Booking {
-  list: CoachList,
-  track: Track = 1,
-  is_eastbound: Bool = true,
-  plan: Plan = [],
-}
+pub data Booking { list: CoachList, track: Track = 1, is_eastbound: Bool = true, plan: Plan = [] }
 
 pub fn Booking.line(self, id: Str) -> Text {
   plan = @plan.map(clause => ", {clause.words()}").join("")

@@ -4,7 +4,7 @@ import ../sheets { Sheet }
 pub data Tip { example: Text, meaning: Text }
 
 pub table introduction(sheet: Sheet) -> Str {
-  :messages  => "One to a line, applied from the top. Front and rear mean the train as the lines above have left it."
+  :messages  => "One to a line, oldest first, since they're applied from the top. Front and rear mean the train as the lines above have left it."
   :trains    => "One to a line: id, time, destination, platform and heading, and then the coaches from the front."
   :vehicles  => "One to a line. Doors are in metres from the end that leads when the vehicle isn't turned."
   :platforms => "One to a line. Distances are in metres from the west end, where zone A starts."
@@ -39,6 +39,10 @@ const message_tips: List<Tip> = [
   tip(
     `2D15 diverted to "Fort William"`,
     "Put any other place in double quotes, unless it's one word that starts with a capital and isn't all in capitals.",
+  ),
+  tip(
+    "09:05 2N40 arrives reversed",
+    "A time in front is optional. It mustn't be earlier than the last one applied to that train, counting round midnight.",
   ),
   tip("1H07 cancelled", "“Reinstated” brings it back."),
 ]
