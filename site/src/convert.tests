@@ -261,6 +261,24 @@ test "the “a” in “a K” isn't taken for a vehicle" {
     == ["A could be a word or a vehicle. Leave it out, or write 1A."]
 }
 
+fn with_vehicle(line: Str) -> Conversion {
+  vehicles = example.vehicles.replace("RS 23 m, doors 7.5 15.5", line)
+  convert(Sheets { ..example, vehicles, messages: "" })
+}
+
+test "a count on a vehicle's line isn't taken for a door" {
+  clause = each("wheelchair space 2", "bikes 6", "first class 12", "bikes 6 at door 7.5")
+  conversion = with_vehicle("RS 23 m, doors 7.5 15.5, {clause}")
+  expect conversion.problems_in(:vehicles).first()?.why
+    == "“{clause}” could be a count. Give only where the door is, as in “wheelchair door 2.5” or “bicycle door 7.5”."
+  expect conversion.card("2D15") is none
+}
+
+test "a vehicle's door can be named again for bicycles" {
+  conversion = with_vehicle("RS 23 m, doors 7.5 15.5, bike door 7.5")
+  expect points(conversion.cards[3].now)[1..] == ["bicycle 2 C 7950", "bicycle 3 B 4850"]
+}
+
 fn sentences(card: Card) -> List<Text> {
   announcement(card.booked, card.now).flat_map(paragraph => paragraph)
 }
