@@ -33,3 +33,34 @@ test "a vehicle is from 1 m to 100 m long" {
   expect ["1", "100"].all(length => why("L {length}, loco") == "It was read.")
   expect ["0.99", "100.01"].all(length => why("L {length}, loco").starts_with("A vehicle is from"))
 }
+
+// The words after a clause's first. Each number is another, so a door shows which one made it.
+type Word = number | door | doors | space | at | class
+
+test "no number becomes a door unless its clause calls it one" {
+  kind = each("door", "doors", "wheelchair", "bicycle", "bicycles", "bike", "bikes", "first")
+  rest = [Word.number, each(Word.all), each(Word.all)]
+  for shift in 0..rest.size {
+    var words: List<Text> = [kind]
+    var offsets = List<Int>()
+    var before_door = 0
+    var has_door = kind.starts_with("door")
+    for word in rest[shift..] + rest[..shift] {
+      if word is :door | :doors { has_door = true }
+      if word == :number {
+        offsets.push(words.size * metre)
+        if not has_door { before_door += 1 }
+      }
+
+      words.push(if word == :number { "{words.size}" } else { word.name })
+    }
+
+    // In "bikes 1 door 3", only the 3 is said to be a door.
+    line = "S 20, {words.join(" ")}"
+    if has_door and (before_door == 0 or before_door == offsets.size) {
+      expect read_vehicle(line).doors.map(door => door.offset) == offsets
+    } else {
+      expect read_vehicle(line) fails Unreadable { .. }
+    }
+  }
+}
