@@ -24,8 +24,6 @@ The brief doesn't settle these. Each can give a wrong card or moved list with no
    length. There's also no message that detaches just a locomotive.
 5. **May an attached coach take a detached one's number?** It does if that was the highest, which
    suits a swap. The moved list then gives the right place, but says that the same coach has moved.
-6. **Should a vehicle's line have to say "door"?** `bikes 6` and `wheelchair space 9` each make a door
-   that many metres along, even if the number was a count, or the place of the space.
 7. **Should the rule for names be stricter?** Besides its limit below, a train's own line takes
    `rear unit to call additionally at Leuchars` for a destination.
 
@@ -62,6 +60,12 @@ A message may start with a time, as in a log. Messages still apply from the top,
 its time is earlier than that of the last timed message applied to the same train, and the reason
 names that message's line. "Earlier" means by less than twelve hours, counting round midnight, so
 00:02 may follow 23:58. An equal time or no time is fine, and other trains' times don't matter.
+
+### Doors
+
+Any clause of a vehicle that gives positions has to have the word "door" or "doors", so `bikes 6` and
+`wheelchair space 2` are flagged. So is `bikes 6 at door 7.5`, which has numbers on both sides of that
+word. Plain `first class` marks all of the vehicle's doors.
 
 ### Names of places
 

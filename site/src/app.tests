@@ -264,7 +264,7 @@ test "a station can be built from nothing" {
   tab = open_tab("/")
   start_again(tab, "With nothing at all", "Erase")
   expect tab.value("List of vehicles") == ""
-  tab.type("List of vehicles", "W 20, wheelchair 4")
+  tab.type("List of vehicles", "W 20, wheelchair door 4")
   tab.press_in("List of vehicles", "enter")
   tab.paste("List of vehicles", "S 10, door 5")
   tab.click("Platforms")

@@ -34,10 +34,10 @@ pub fn read_vehicle(text: Str) -> Vehicle {
       ["first"] => is_all_first_class = true
       ["cafe" | "café" | "buffet"] => vehicle.has_cafe = true
       ["loco" | "locomotive"] => vehicle.is_locomotive = true
-      ["door" | "doors", ..] => add_doors(edit vehicle, words, none)
-      ["wheelchair", ..] => add_doors(edit vehicle, words, :wheelchair)
-      ["bicycle" | "bicycles" | "bike" | "bikes", ..] => add_doors(edit vehicle, words, :bicycle)
-      ["first", ..] => add_doors(edit vehicle, words, :first_class)
+      ["door" | "doors", ..] => add_doors(edit vehicle, clause, none)
+      ["wheelchair", ..] => add_doors(edit vehicle, clause, :wheelchair)
+      ["bicycle" | "bicycles" | "bike" | "bikes", ..] => add_doors(edit vehicle, clause, :bicycle)
+      ["first", ..] => add_doors(edit vehicle, clause, :first_class)
       else => fail Unreadable {
         why: "“{clause}” isn't known. Try doors, wheelchair door, bicycle door, first class, cafe or locomotive.",
       }
@@ -60,14 +60,31 @@ fn bare_vehicle(code: Str, length: Cm) -> Vehicle {
   Vehicle { code, length, doors: [] }
 }
 
-// The first word says what kind of door, and the rest say where. A door may be named twice.
-fn add_doors(edit vehicle: Vehicle, words: [Text], need: Need?) {
-  positions = words[1..].filter(word => word != "door" and word != "doors")
+fn is_door(word: Str) -> Bool { word is "door" | "doors" }
+
+// The first word says what kind of door, and the rest say where.
+fn positions_in(clause: Str) -> List<Text> {
+  words = key_words(clause, fillers)
+  positions = words[1..].filter(word => not is_door(word))
+  door = words.find_where(word => is_door(word))
   if positions.is_empty() {
-    fail Unreadable { why: "Say how many metres along the door is, as in “{words.join(" ")} 2.5”." }
+    example = if door is none { "{clause} door" } else { clause }
+    fail Unreadable { why: "Say how many metres along the door is, as in “{example} 2.5”." }
   }
 
-  for position in positions {
+  // The 6 is no more a position in "bikes 6 at door 7.5" than it is in "bikes 6".
+  if door is none or (door is some(at) and 1 < at <= positions.size) {
+    fail Unreadable {
+      why: "“{clause}” could be a count. Give only where the door is, as in “wheelchair door 2.5” or “bicycle door 7.5”.",
+    }
+  }
+
+  positions
+}
+
+// A door may be named twice.
+fn add_doors(edit vehicle: Vehicle, clause: Str, need: Need?) {
+  for position in positions_in(clause) {
     offset = read_distance(position)
     if not (0 < offset < vehicle.length) {
       fail Unreadable {

@@ -13,7 +13,7 @@ test "a vehicle has its length and its doors" {
 }
 
 test "first class can be at one end of a coach" {
-  doors = read_vehicle("M 20 m, first class door 2, bikes 18").doors
+  doors = read_vehicle("M 20 m, first class door 2, bike door 18").doors
   expect doors.map(door => door.needs) == [[:first_class], [:bicycle]]
 }
 
@@ -27,6 +27,13 @@ test "a line that could put a door in the wrong place is refused" {
   expect why("L 19, loco, door 2").starts_with("A locomotive carries no passengers")
   expect why("800 26, door 2").starts_with("“800” isn't a code.")
   expect why(",").starts_with("Start with a code and a length")
+}
+
+test "the hint for a missing position is itself accepted" {
+  (clause, hint) =
+    each(("wheelchair space", "wheelchair space door 2.5"), ("bike doors", "bike doors 2.5"))
+  expect why("S 26, {clause}") == "Say how many metres along the door is, as in “{hint}”."
+  expect why("S 26, {hint}") == "It was read."
 }
 
 test "a vehicle is from 1 m to 100 m long" {

@@ -63,7 +63,10 @@ const train_tips: List<Tip> = [
 
 const vehicle_tips: List<Tip> = [
   tip("T 23 m, doors 1.5 21.5", "A code, a length and its doors."),
-  tip("TW 23 m, wheelchair door 2, bicycle door 21", "Staff meet people at these doors."),
+  tip(
+    "TW 23 m, wheelchair door 2, bicycle door 21",
+    "Staff meet people at these doors. Always say “door” or “doors”, and leave out counts such as “bikes 6”.",
+  ),
   tip(
     "TF 23 m, first class, cafe, doors 2 21",
     "If only one end is first, write “first class door 2”.",
