@@ -1,4 +1,5 @@
 import test_tabs { BrowserTab, css, open_tab }
+import ./example { example }
 
 with test_tabs
 
@@ -180,6 +181,43 @@ test "once staff have been told, the list has only what has changed since" {
     == ["Platform 3, zone D coach 1 at 102.5 m", "Platform 3, zone B coach 3 at 48.5 m"]
   tab.click("Compare with the booked plan")
   expect tab.texts(css(".moved h2")) == ["Nothing has changed from the booked plan"]
+}
+
+fn rewrite(tab: BrowserTab, list: Str, text: Str) {
+  tab.click(css("#lists [role=tab]", text: list))
+  paste_over(tab, "List of {list.lower_ascii()}", text)
+}
+
+test "what staff were told isn't forgotten while a train's line is flagged" {
+  tab = open_tab("/")
+  rewrite(tab, "Messages", "1S11 arrives reversed")
+  show_moves(tab)
+  tab.click("Staff have been told")
+  rewrite(tab, "Trains", example.trains.replace("IC5 + IC5", "IC5 + IC6"))
+  messages = "1S11 arrives reversed\n2N40 rear unit detached"
+  tab.click(css("#lists [role=tab]:first-child"))
+  paste_over(tab, "List of messages", messages)
+  tab.click("Staff have been told")
+  expect tab.texts(css(".moved h2")) == ["4 meeting points have changed since staff were last told"]
+  expect tab.texts(css(".moved .alert")) == [
+    "Mend or delete line 1 of the trains first. Until then, “Staff have been told” records nothing.",
+  ]
+  expect tab.is_focused("List of trains")
+
+  paste_over(tab, "List of trains", example.trains)
+  rewrite(tab, "Messages", "{messages}\n1S11 arrives reversed")
+  expect tab.count(css(".moved .alert")) == 0
+  cells = tab.texts(css(".moved td"))
+  expect (cells.size, cells.count(it => it == "09:12 1S11"), cells.count(it => it == "09:20 2N40"))
+    == (50, 6, 4)
+  expect cells[5..9] == [
+    "09:12 1S11",
+    "Wheelchair door for Aberdeen",
+    "Platform 1, zone C coach 5 at 118.5 m",
+    "Platform 1, zone E coach 5 at 165.5 m",
+  ]
+  tab.click("Staff have been told")
+  expect tab.texts(css(".moved h2")) == ["Nothing has changed since staff were last told"]
 }
 
 fn report(tab: BrowserTab, id: Str, change: Str) {
