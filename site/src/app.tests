@@ -1,5 +1,6 @@
 import test_tabs { BrowserTab, css, open_tab }
 import ./example { example }
+import ./sheets { Sheet }
 
 with test_tabs
 
@@ -216,6 +217,34 @@ test "what staff were told isn't forgotten while a train's line is flagged" {
     "Platform 1, zone C coach 5 at 118.5 m",
     "Platform 1, zone E coach 5 at 165.5 m",
   ]
+  tab.click("Staff have been told")
+  expect tab.texts(css(".moved h2")) == ["Nothing has changed since staff were last told"]
+}
+
+test "no slip that flags a train's line lets the press record anything" {
+  (sheet, right, wrong, line) = each(
+    (Sheet.trains, "09:41", "09:61", 4),
+    (Sheet.trains, "2D15", "1S11", 4),
+    (Sheet.vehicles, "LOC 20.5", "LOC twenty", 3),
+    (Sheet.platforms, "P3 150", "P3 15O", 2),
+  )
+
+  tab = open_tab("/")
+  show_moves(tab)
+  rewrite(tab, sheet.label, example.text(sheet).replace(right, wrong))
+  saved = tab.stored(:local, "platform-positions")
+  tab.click("Staff have been told")
+  expect tab.stored(:local, "platform-positions") == saved
+  expect tab.has_text(css(".moved .alert"), "line {line} of the trains")
+}
+
+test "a flagged message, or a deleted train, doesn't stop the press" {
+  tab = open_tab("/")
+  show_moves(tab)
+  tab.click("Staff have been told")
+  rewrite(tab, "Trains", example.trains.lines()[1..].join("\n"))
+  rewrite(tab, "Messages", "1S11 arrives reversed\n2N40 rear unit detached\n2D15 reversed")
+  expect tab.is_visible(css(".left-out"))
   tab.click("Staff have been told")
   expect tab.texts(css(".moved h2")) == ["Nothing has changed since staff were last told"]
 }

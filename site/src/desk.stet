@@ -5,6 +5,7 @@ import storage
 import widgets/toasts
 import ./convert { convert }
 import ./example { example }
+import ./reading/lines { lines_of }
 import ./sheets { Sheet, Sheets }
 import ./wording/briefing { briefing }
 
@@ -31,8 +32,12 @@ pub fn open(sheet: Sheet) { @open_sheet = sheet }
 pub fn write(sheet: Sheet, text: Str) { @store.change(saved => saved.sheets.set(sheet, text)) }
 
 // Records what's on this screen, even if another tab has only just saved something newer.
-pub fn mark_as_told() {
-  shown = @sheets
+pub fn mark_as_told() { record_as_told(@sheets) }
+
+fn record_as_told(shown: Sheets) {
+  // A listed train that had no card would lose what staff knew of it.
+  proved require convert(shown).cards.size == lines_of(shown.trains).size
+
   @store.change(saved => saved.told = copy shown)
 }
 
