@@ -16,9 +16,6 @@ It's written in Stet, whose pages are experimental. It has only been tried in Ch
 
 The brief doesn't settle these. Each can give a wrong card or moved list with no warning.
 
-1. **Should a train that loses its card stay in the moved list?** If its line is deleted, staff who
-   are waiting for it get no row. If **Staff have been told** is pressed while its line is missing or
-   unreadable, what they knew of it is forgotten. Listing it would also list departed trains.
 2. **Does a hauled train's locomotive change ends?** `arrives reversed` and `all coaches reversed`
    both take it to the rear, and `coaches 1-7 reversed` leaves it in front. The doors differ by its
    length. There's also no message that detaches just a locomotive.
@@ -42,6 +39,13 @@ you type. Each list has a guide below it.
 **Report a change** on a card writes the common messages for you. Once you've passed on the moved
 meeting points, press **Staff have been told**, and that list starts again from there. **Print**
 prints the cards or the moved list, whichever is showing.
+
+### Telling staff
+
+While any line of the trains is flagged, **Staff have been told** records nothing, and the page says
+which line to mend or delete first. That includes a line that's flagged because of its vehicles or its
+platform. A train whose line is deleted leaves the moved list and is forgotten, since that's how
+departed trains are cleared. So cancel one that isn't coming.
 
 ### Several changes in a line
 
@@ -126,6 +130,8 @@ These are proved for every train and platform.
   only sends them to a current point for the same train, need and destination: their own coach's if
   there is one, or else the nearest. It says that there's none only if there isn't. That covers each
   row's platform, zone, coach and position, but not its reason or the line that's copied.
+- **Staff have been told only records lists in which every line of the trains has a card.** That it
+  does record them, and what the page says when it doesn't, are only tested.
 - **A vehicle or a platform that's accepted makes sense.** A coach has doors within its length, a
   locomotive has none, and the zones run in order from the west end.
 - **Start again asks before it erases.** This rests on Stet's experimental model of a page.
@@ -176,8 +182,7 @@ which names are believed.
 - Coaches are numbered from the front as booked, and keep their numbers. Attached ones go on from the
   highest number in the train, and take the nearest coach's destination.
 - Staff follow their own coach if they can, and otherwise go to the nearest that will do, or in a tie
-  the one nearer the front. A train that's deleted from the list drops out of the moved list too, so
-  cancel one that isn't coming.
+  the one nearer the front.
 - Announcements and a card's badges compare with the booked train, which is what passengers expect.
 - A train has up to 40 vehicles of up to 100 m, and a platform up to 2,000 m and 26 zones.
 

@@ -31,8 +31,14 @@ pub fn open(sheet: Sheet) { @open_sheet = sheet }
 
 pub fn write(sheet: Sheet, text: Str) { @store.change(saved => saved.sheets.set(sheet, text)) }
 
-// Records what's on this screen, even if another tab has only just saved something newer.
-pub fn mark_as_told() { record_as_told(@sheets) }
+// Records what's on this screen, even if another tab has only just saved something newer. While a
+// line of the trains is flagged, it records nothing and returns false.
+pub fn mark_as_told() -> Bool {
+  shown = @sheets
+  if not convert(shown).problems_in(:trains).is_empty() { return false }
+  record_as_told(shown)
+  true
+}
 
 fn record_as_told(shown: Sheets) {
   // A listed train that had no card would lose what staff knew of it.

@@ -6,7 +6,12 @@ import ../reading/lines { Problem }
 import ../sheets { Sheet }
 import ./guide { Guide, introduction }
 
-pub const field_id = "sheet-field"
+const field_id = "sheet-field"
+
+pub fn show_sheet(sheet: Sheet) {
+  desk.open(sheet)
+  Window.focus(field_id)
+}
 
 pub view Editor() {
   live sheet = desk.open_sheet

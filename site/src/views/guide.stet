@@ -5,7 +5,7 @@ pub data Tip { example: Text, meaning: Text }
 
 pub table introduction(sheet: Sheet) -> Str {
   :messages  => "One to a line, oldest first, since they're applied from the top. Front and rear mean the train as the lines above have left it."
-  :trains    => "One to a line: id, time, destination, platform and heading, and then the coaches from the front."
+  :trains    => "One to a line: id, time, destination, platform and heading, and then the coaches from the front. Delete a train once it has gone."
   :vehicles  => "One to a line. Doors are in metres from the end that leads when the vehicle isn't turned."
   :platforms => "One to a line. Distances are in metres from the west end, where zone A starts."
 }

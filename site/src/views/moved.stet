@@ -4,6 +4,7 @@ import extra/data_table
 import ../desk
 import ../wording/briefing { Entry, Place }
 import ./copy_button { CopyButton }
+import ./editor { show_sheet }
 import ./symbols { NeedSymbol }
 
 pub view Moved() {
@@ -30,7 +31,7 @@ pub view Moved() {
             text={desk.moves.map(entry => entry.line()).join("\n")}
             label="Copy the list"
           />
-          <button class="primary small" on.click={desk.mark_as_told()}>
+          <button class="primary small" on.click={if not desk.mark_as_told() { show_sheet(:trains) }}>
             <Icon name={icons.check}/>"Staff have been told"
           </button>
         }
@@ -41,6 +42,11 @@ pub view Moved() {
         "When a change moves a wheelchair, bicycle or first class door, it's listed here."
       </p>
     } else {
+      if desk.conversion.problems_in(:trains).first() is some(problem) {
+        <p class="alert warning screen-only">
+          "Mend or delete line {problem.line.number} of the trains first. Until then, “Staff have been told” records nothing."
+        </p>
+      }
       <Entries/>
     }
   </section>

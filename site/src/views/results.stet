@@ -2,10 +2,9 @@
 import widgets/tabs
 import ../convert { Card }
 import ../desk
-import ../sheets { Sheet }
 import ../wording/briefing { told_points }
 import ./card { TrainCard }
-import ./editor { field_id }
+import ./editor { show_sheet }
 import ./moved { Moved }
 
 type Output = cards | moves
@@ -75,13 +74,8 @@ view LeftOut() {
       <strong>"{problems.size.with_noun("line", "lines")} couldn't be used, "</strong>
       "so what's below may be wrong."
     </p>
-    <button class="small screen-only" on.click={show(sheet)}>
+    <button class="small screen-only" on.click={show_sheet(sheet)}>
       "See {sheet.label.lower_ascii()}, line {first.line.number}"
     </button>
   </div>
-}
-
-fn show(sheet: Sheet) {
-  desk.open(sheet)
-  Window.focus(field_id)
 }
