@@ -1,6 +1,7 @@
+import json
 import test_tabs { BrowserTab, css, open_tab }
 import ./example { example }
-import ./sheets { Sheet }
+import ./sheets { Sheet, Sheets }
 
 with test_tabs
 
@@ -247,6 +248,26 @@ test "a flagged message, or a deleted train, doesn't stop the press" {
   expect tab.is_visible(css(".left-out"))
   tab.click("Staff have been told")
   expect tab.texts(css(".moved h2")) == ["Nothing has changed since staff were last told"]
+}
+
+test "the page says so if an older record of what staff were told has a flagged train" {
+  sheets = Sheets { ..example, messages: "" }
+  vehicles = example.vehicles.replace("bicycle door 16", "bikes 16")
+  told = Sheets { ..example, vehicles, messages: "1H07 arrives reversed" }
+  saved = Map.of([("sheets", sheets), ("told", told)], entry => entry)
+  tab = open_tab("/")
+  tab.store(:local, "platform-positions", json.encode(saved))
+  tab.reload()
+  expect tab.texts(css(".unknown")) == [
+    "What staff were last told about 1H07 can't be read, so the moved list may miss it. Give them every point on the card, and then press “Staff have been told”.",
+  ]
+  show_moves(tab)
+  tab.click("Staff have been told")
+  expect tab.count(css(".unknown")) == 0
+
+  // A train that's added later was never theirs to know.
+  rewrite(tab, "Trains", "{example.trains}\n1Y41 10:15 Oban P2 west: R3")
+  expect tab.count(css(".unknown")) == 0
 }
 
 fn report(tab: BrowserTab, id: Str, change: Str) {
