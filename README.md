@@ -47,6 +47,11 @@ which line to mend or delete first. That includes a line that's flagged because 
 platform. A train whose line is deleted leaves the moved list and is forgotten, since that's how
 departed trains are cleared. So cancel one that isn't coming.
 
+What staff were told is kept as lists, and read by today's rules. If an older version of the page
+saved them and a train's line in them is flagged, the page names the trains that it can't be sure of,
+until the next press. It can't tell if one of their messages now reads differently, so after an update
+give staff the cards afresh.
+
 ### Several changes in a line
 
 Once a line has named a unit, a portion or some coaches, any later change in it that reverses,

@@ -7,7 +7,7 @@ import ./convert { convert }
 import ./example { example }
 import ./reading/lines { lines_of }
 import ./sheets { Sheet, Sheets }
-import ./wording/briefing { briefing }
+import ./wording/briefing { briefing, unknown_trains }
 
 // `told` is the lists as they were when staff were last told. Keeping all of them means that any
 // later edit shows as a move, including a message that's corrected or deleted.
@@ -23,6 +23,7 @@ live told_sheets = @store.value.told
 pub live told = @told_sheets.map(convert)
 pub live has_told = @told_sheets is not none
 pub live moves = briefing(@conversion.cards, @told)
+pub live unknown = unknown_trains(@conversion.cards, @told)
 
 // The list that the editor is showing.
 pub var open_sheet = Sheet.messages

@@ -10,6 +10,7 @@ import ./symbols { NeedSymbol }
 pub view Moved() {
   live since = if desk.has_told { "since staff were last told" } else { "from the booked plan" }
   live count = desk.moves.size
+  live has_news = @count > 0 or not desk.unknown.is_empty()
 
   <section class="moved">
     <header>
@@ -31,22 +32,24 @@ pub view Moved() {
             text={desk.moves.map(entry => entry.line()).join("\n")}
             label="Copy the list"
           />
+        }
+        if @has_news {
           <button class="primary small" on.click={if not desk.mark_as_told() { show_sheet(:trains) }}>
             <Icon name={icons.check}/>"Staff have been told"
           </button>
         }
       </div>
     </header>
+    if @has_news and desk.conversion.problems_in(:trains).first() is some(problem) {
+      <p class="alert warning screen-only">
+        "Mend or delete line {problem.line.number} of the trains first. Until then, “Staff have been told” records nothing."
+      </p>
+    }
     if @count == 0 {
       <p class="muted">
         "When a change moves a wheelchair, bicycle or first class door, it's listed here."
       </p>
     } else {
-      if desk.conversion.problems_in(:trains).first() is some(problem) {
-        <p class="alert warning screen-only">
-          "Mend or delete line {problem.line.number} of the trains first. Until then, “Staff have been told” records nothing."
-        </p>
-      }
       <Entries/>
     }
   </section>

@@ -2,4 +2,4 @@
 .results { max-width: 80rem; margin-inline: auto }
 
 .left-out { display: flex; flex-wrap: wrap; align-items: center; justify-content: space-between; gap: 0.5rem }
-.left-out p { margin: 0 }
+.left-out p, .unknown { margin: 0 }

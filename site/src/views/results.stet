@@ -3,6 +3,7 @@ import widgets/tabs
 import ../convert { Card }
 import ../desk
 import ../wording/briefing { told_points }
+import ../wording/lists { listed }
 import ./card { TrainCard }
 import ./editor { show_sheet }
 import ./moved { Moved }
@@ -34,6 +35,7 @@ pub view Results() {
       }
     </tabs.Tabs>
     <LeftOut/>
+    <Unknown/>
     <tabs.Panel id="results" class="output">
       match @output {
         :cards => <Cards/>
@@ -78,4 +80,13 @@ view LeftOut() {
       "See {sheet.label.lower_ascii()}, line {first.line.number}"
     </button>
   </div>
+}
+
+view Unknown() {
+  if desk.unknown.is_empty() { return }
+
+  <p class="alert danger unknown">
+    "What staff were last told about {listed(desk.unknown)} can't be read, so the moved list may miss it. "
+    "Give them every point on the card, and then press “Staff have been told”."
+  </p>
 }

@@ -32,6 +32,14 @@ pub fn told_points(card: Card, told: Conversion?) -> List<MeetingPoint> {
   card.booked.points
 }
 
+// The trains that may have been on a line that's flagged in what staff were told. Only a record that
+// an older version of the page saved can have such a line.
+pub fn unknown_trains(cards: [Card], told: Conversion?) -> List<Text> {
+  earlier = told else return []
+  if earlier.problems_in(:trains).is_empty() { return [] }
+  cards.map(card => card.id()).filter(id => earlier.card(id) is none)
+}
+
 pub fn briefing(cards: [Card], told: Conversion?) -> List<Entry> {
   claim every listed in result {
     any card in cards { is_true_of(listed, card, believed_points(card, told)) }
