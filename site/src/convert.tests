@@ -202,6 +202,22 @@ test "a locomotive by itself isn't a train" {
     == ["That would leave no coaches. If the train isn't running, say “cancelled”."]
 }
 
+test "“all coaches reversed” leaves the locomotive where it is" {
+  once = with_messages("1H07 all coaches reversed").cards[2].now
+  expect order(once.train.formation.coaches) == "L ~7 ~6 ~5 ~4 ~3 ~2 ~1"
+  expect points(once)[..2] == ["wheelchair 3 D 14850", "bicycle 7 B 4650"]
+  twice = with_messages("1H07 all coaches reversed\n1H07 all coaches reversed").cards[2]
+  expect twice.now == twice.booked
+  for message in ["1H07 arrives reversed", "1H07 whole train reversed"] {
+    expect doors_after(message, "1H07") == ["D 12800 3 Oban"]
+  }
+}
+
+test "only a locomotive between the coaches is reversed with them" {
+  conversion = with_train("1A 10:15 Oban P1 east: 2LOC F LOC 2K LOC", "1A all coaches reversed")
+  expect order(conversion.cards[4].now.train.formation.coaches) == "L L ~3 ~2 ~L ~1 L"
+}
+
 test "a locomotive by itself isn't taken for a unit" {
   (list, message) = each(
     ("LOC IC5", "front unit to Wick"),
