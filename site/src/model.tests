@@ -79,12 +79,30 @@ test "meeting points match a plain model" (morning: Morning) {
   }
 }
 
-test "the coaches and the overhang match the model" (morning: Morning) {
+const pieces: List<Piece> = [
+  :unsaid, :whole, :all_coaches, :unit(:rear), :portion(:front), :end(:rear, 1), :range(1, 2),
+]
+
+fn expect_same_coaches(morning: Morning) {
   for (card, journey) in morning.cards_and_journeys() {
     coaches = card.now.layout.berths.map(berth => berth.coach)
     expect coaches.map(it => (it.number else 0, it.destination, it.is_locked))
       == journey.now.cars.map(it => (it.number, it.destination, it.is_locked))
     expect card.now.layout.overhang() == journey.now.walk().1 * 100
+  }
+}
+
+test "the coaches and the overhang match the model" (morning: Morning) {
+  expect_same_coaches(morning)
+}
+
+test "each part is reversed as in the model, wherever the locomotives are" (list: CoachList) {
+  for piece in pieces {
+    expect_same_coaches(Morning {
+      first: Booking { list },
+      second: Booking { list, plan: [:reverse(piece)] },
+      messages: [Message { service: :first, clause: :reverse(piece) }],
+    })
   }
 }
 
@@ -114,14 +132,7 @@ test "each change after each other is left out just when the model refuses it" {
     :arrive_reversed, :attach(list, :rear), :move(2), :head(false), :divide(:wick),
     :cancel(true, true), :cancel(true, false), :cancel(false, true), :cancel(false, false),
   ]
-  for piece in [
-    Piece.unsaid,
-    :whole,
-    :unit(:rear),
-    :portion(:front),
-    :end(:rear, 1),
-    :range(1, 2),
-  ] {
+  for piece in pieces {
     clauses.extend([
       :reverse(piece),
       :detach(piece),

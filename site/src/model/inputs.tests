@@ -57,6 +57,7 @@ pub type Few = Int where 1 <= it <= 3
 pub type Piece =
   | unsaid
   | whole
+  | all_coaches
   | unit(Side)
   | middle
   | portion(Side)
@@ -68,6 +69,7 @@ fn Piece.words(self) -> Text {
   match self {
     :unsaid => "train"
     :whole => "whole train"
+    :all_coaches => "all coaches"
     :unit(side) => "{side.name} unit"
     :middle => "middle unit"
     :portion(side) => "{side.name} portion"

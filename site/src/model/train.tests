@@ -88,7 +88,7 @@ fn Model.places(self, piece: Piece) -> List<Int>? {
 
   coaches = all.filter(place => @cars[place].number > 0)
   found: List<Int> = match piece {
-    :unsaid | :whole => all
+    :unsaid | :whole | :all_coaches => all
     :unit(_) if units.size == 1 => return none
     :unit(side) => units[if side == :front { 0 } else { units.size - 1 }]
     :middle => if units.size == 3 { units[1] } else { return none }
@@ -105,7 +105,7 @@ fn Model.places(self, piece: Piece) -> List<Int>? {
     }
   }
 
-  if piece is :unsaid | :whole or found.any(place => coaches.has(place)) { found } else { none }
+  if piece is :unsaid | :whole | :all_coaches or found.any(place => coaches.has(place)) { found } else { none }
 }
 
 // Once a train divides, a unit is only a portion if it has just the coaches for one town.
@@ -129,6 +129,11 @@ fn could_be_english(list: CoachList) -> Bool {
 fn Model.after_clause(self, clause: Clause) -> Model? {
   var next = copy self
   match clause {
+    :reverse(:all_coaches) => {
+      first = try @cars.find_where(car => car.number > 0)
+      last = try @cars.find_last_where(car => car.number > 0)
+      turn(edit next.cars[first..last + 1])
+    }
     :reverse(piece) => {
       places = try @places(piece)
       turn(edit next.cars[places[0]..places[0] + places.size])
@@ -166,7 +171,7 @@ fn piece_of(clause: Clause) -> Piece? {
 // After a clause about some of the train, one that doesn't say what it's about could be either.
 fn is_ambiguous(clauses: [Clause]) -> Bool {
   first = clauses.find_where(clause => {
-    clause is :attach(_, _) or (piece_of(clause) else :unsaid) is not :unsaid | :whole
+    clause is :attach(_, _) or (piece_of(clause) else :unsaid) is not :unsaid | :whole | :all_coaches
   }) else return false
 
   clauses[first..].any(clause => piece_of(clause) == Piece.unsaid)
