@@ -16,9 +16,6 @@ It's written in Stet, whose pages are experimental. It has only been tried in Ch
 
 The brief doesn't settle these. Each can give a wrong card or moved list with no warning.
 
-2. **Does a hauled train's locomotive change ends?** `arrives reversed` and `all coaches reversed`
-   both take it to the rear, and `coaches 1-7 reversed` leaves it in front. The doors differ by its
-   length. There's also no message that detaches just a locomotive.
 5. **May an attached coach take a detached one's number?** It does if that was the highest, which
    suits a swap. The moved list then gives the right place, but says that the same coach has moved.
 7. **Should the rule for names be stricter?** Besides its limit below, a train's own line takes
@@ -63,6 +60,12 @@ with a reason. So write `rear unit reversed, rear unit locked`. This goes for a 
 - Attaching vehicles names them, so `R3 attached at rear, locked` is flagged. A train's own coach list
   doesn't, and nor does `all coaches`.
 
+### Locomotives
+
+`all coaches reversed` reverses everything from the first coach to the last, and leaves a locomotive
+at either end where it is. `arrives reversed` and `whole train reversed` turn every vehicle. No message
+detaches just a locomotive.
+
 ### Times
 
 A message may start with a time, as in a log. Messages still apply from the top, but one is flagged if
@@ -101,7 +104,8 @@ These are proved for every train and platform.
 - **Order and orientation follow every reversal.** The coaches that are reversed change ends and each
   faces about, and the others stay as they were. A door is measured from whichever end its coach is
   facing.
-- **Two reversals restore the original,** whether of the whole train, a unit or some coaches.
+- **Two reversals restore the original,** whether of the whole train, a unit, or some or all of the
+  coaches.
 - **Each coach appears once.** No train has a coach number twice, and none loses a coach unless it's
   detached, or gains one unless it's attached. Each coach has one place along the platform, as far
   behind the stopping mark as the vehicles ahead of it are long.
@@ -179,7 +183,7 @@ which names are believed.
   counts among, and a locomotive counts as a car there, though it isn't a coach.
 - A named unit is always a unit by itself, and so are the loose vehicles beside it. A message about a
   unit that's only locomotives is left out, such as "front unit" of `LOC IC5`, since it may mean the
-  next unit. So a locomotive can't be detached by itself.
+  next unit.
 - A "portion" in a message is a unit. If the train divides and that unit isn't just the coaches for one
   destination, the message is left out.
 - A door counts as on the platform if its middle is at least 1 m inside, to leave room for a ramp.

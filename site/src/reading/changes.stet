@@ -4,6 +4,7 @@
 // reversed" for "reversed".
 import unicode
 import ../rules/formation { Coach, End, Formation }
+import ../rules/part { Part }
 import ../rules/train { Change, Train }
 import ./coach_lists { Stock }
 import ./lines { Unreadable, key_words, read_count, words_of }
@@ -70,9 +71,12 @@ fn platform_and_heading(words: [Text], station: Station) -> List<Change>? {
 fn read_action(words: [Text], formation: Formation) -> Change? {
   for split in 0..words.size {
     part = read_part(words[..split], formation) else continue
+
+    // "All coaches" is the whole train, except that a reversal leaves out a locomotive at either end.
+    turned = if words[..split].join(" ") == "all coaches" { Part.all_coaches } else { part }
     match words[split..].join(" ") {
       "reversed" | "turned" | "in reverse" | "in reverse order" | "in reverse formation"
-        | "reverse formation" => return :reverse(part)
+        | "reverse formation" => return :reverse(turned)
       "detached" | "removed" => return :detach(part)
       "locked" | "closed" | "out of use" | "locked out of use" => return :lock(part)
       "unlocked" | "reopened" | "back in use" => return :unlock(part)

@@ -4,6 +4,7 @@ import ./formation { Coach, End, Formation, Span }
 
 pub type Part =
   | whole
+  | all_coaches
   | end_unit(End)
   | middle_unit
   | end_coaches(End, count: Int)
@@ -31,6 +32,7 @@ pub fn Part.span_in(self, formation: Formation) -> Span {
   coaches = formation.coaches
   match self {
     :whole => formation.whole()
+    :all_coaches => all_coaches(coaches)
     :end_unit(end) => with_a_coach(coaches, end_unit(coaches, end))
     :middle_unit => with_a_coach(coaches, middle_unit(coaches))
     :end_coaches(:front, count) => front_coaches(coaches, count)
@@ -66,6 +68,12 @@ fn is_numbered(coach: Coach) -> Bool { coach.number is not none }
 fn with_a_coach(coaches: [Coach], unit: Span) -> Span {
   if not coaches[unit.from..unit.to].any(is_numbered) { fail NoSuchPart.only_locomotives }
   unit
+}
+
+fn all_coaches(coaches: [Coach]) -> Span {
+  from = coaches.find_where(is_numbered) else fail NoSuchPart.too_few_coaches
+  last = coaches.find_last_where(is_numbered) else fail NoSuchPart.too_few_coaches
+  Span { from, to: last + 1 }
 }
 
 fn front_coaches(coaches: [Coach], count: Int) -> Span {
@@ -111,6 +119,7 @@ fn numbered(coaches: [Coach], low: Int, high: Int) -> Span {
 pub spec fn names(part: Part, coaches: [Coach], span: Span) -> Bool {
   span.to <= coaches.size and match part {
     :whole => span.from == 0 and span.to == coaches.size
+    :all_coaches => are_all_coaches(coaches, span)
     :end_unit(:front) => span.from == 0 and span.to < coaches.size and is_unit(coaches, span)
     :end_unit(:rear) => span.from > 0 and span.to == coaches.size and is_unit(coaches, span)
     :middle_unit => is_middle_unit(coaches, span)
@@ -133,6 +142,13 @@ spec fn is_middle_unit(coaches: [Coach], span: Span) -> Bool {
     and is_unit(coaches, span)
     and (every place in 0..span.from { coaches[place].unit == coaches[0].unit })
     and every place in span.to..coaches.size { coaches[place].unit == coaches[span.to].unit }
+}
+
+// From the first coach to the last, so a locomotive is only among them if it's between two.
+spec fn are_all_coaches(coaches: [Coach], span: Span) -> Bool {
+  is_numbered(coaches[span.from])
+    and is_numbered(coaches[span.to - 1])
+    and every place, coach in coaches { span.has(place) or not is_numbered(coach) }
 }
 
 spec fn are_end_coaches(coaches: [Coach], span: Span, end: End, count: Int) -> Bool {

@@ -31,14 +31,10 @@ pub type Reach = whole_train | part | no_coaches
 
 pub fn Change.reach(self) -> Reach {
   match self {
-    :reverse(part) | :detach(part) | :lock(part) | :unlock(part) | :send(part, _) => if part
-        == :whole {
-      :whole_train
-    } else {
-      :part
-    }
+    :reverse(part) | :detach(part) | :lock(part) | :unlock(part) | :send(part, _)
+      if part is :whole | :all_coaches => :whole_train
     :cancel | :reinstate => :whole_train
-    :attach(_, _) => :part
+    :reverse(_) | :detach(_) | :lock(_) | :unlock(_) | :send(_, _) | :attach(_, _) => :part
     :use_platform(_) | :head(_) | :divide_at(_) => :no_coaches
   }
 }

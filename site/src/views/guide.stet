@@ -22,7 +22,11 @@ pub fn tips(sheet: Sheet) -> List<Tip> {
 fn tip(example: Str, meaning: Str) -> Tip { Tip { example, meaning } }
 
 const message_tips: List<Tip> = [
-  tip("1S11 arrives reversed", "Or one part of it, as in “rear unit reversed”."),
+  tip(
+    "1S11 arrives reversed",
+    "Every vehicle turns. Or name one part, as in “rear unit reversed”.",
+  ),
+  tip("1H07 all coaches reversed", "A locomotive at either end stays where it is."),
   tip("2N40 rear unit detached", "Or the front unit, the middle unit, or the rear 2 coaches."),
   tip("1H07 coaches 4-5 locked", "They can be unlocked again, or removed."),
   tip("2D15 R3 attached at rear", "Any coach list, at the front or the rear."),
