@@ -295,6 +295,18 @@ test "a vehicle's door can be named again for bicycles" {
   expect points(conversion.cards[3].now)[1..] == ["bicycle 2 C 7950", "bicycle 3 B 4850"]
 }
 
+test "the vehicles and the platforms can be all in capitals" {
+  (vehicles, platforms) = (example.vehicles.upper_ascii(), example.platforms.upper_ascii())
+  conversion = convert(Sheets { ..example, vehicles, platforms })
+  expect conversion.problems == []
+  expect conversion.cards == convert(example).cards
+}
+
+test "“to be” can have capitals" {
+  expect doors_after("1S11 TO BE REVERSED", "1S11").has("C 11850 5 Aberdeen")
+  expect with_messages("2D15 To Be Cancelled").cards[3].now.train.is_cancelled
+}
+
 fn sentences(card: Card) -> List<Text> {
   announcement(card.booked, card.now).flat_map(paragraph => paragraph)
 }
