@@ -24,7 +24,7 @@ The brief doesn't settle these. Each can give a wrong card or moved list with no
 ## Using it
 
 The page opens with a made-up morning. Replace its four lists with your own, and the cards follow as
-you type. Each list has a guide below it.
+you type. Each list has a guide below it. In all four, capitals matter only in the names of places.
 
 | List | A line of it |
 |-|-|

@@ -44,7 +44,7 @@ pub fn says_whole_train(clause: Str) -> Bool {
 }
 
 fn without_to_be(text: Str) -> Text {
-  text.replace(" to be ", " ").replace(" TO BE ", " ").trim_prefix("to be ")
+  text.lower_ascii().replace(" to be ", " ").trim_prefix("to be ")
 }
 
 fn read_platform_change(words: [Text], station: Station) -> List<Change>? {
@@ -72,7 +72,8 @@ fn read_action(words: [Text], formation: Formation) -> Change? {
   for split in 0..words.size {
     part = read_part(words[..split], formation) else continue
 
-    // "All coaches" is the whole train, except that a reversal leaves out a locomotive at either end.
+    // "All coaches" is the whole train, except that a reversal leaves out a locomotive at either
+    // end.
     turned = if words[..split].join(" ") == "all coaches" { Part.all_coaches } else { part }
     match words[split..].join(" ") {
       "reversed" | "turned" | "in reverse" | "in reverse order" | "in reverse formation"

@@ -68,7 +68,8 @@ pub fn split_outside_quotes(text: Str, separator: Char) -> List<Str> {
 // The name and the length in a first clause such as "S 26 m". The name may itself be M.
 pub fn name_and_length(clauses: [Text]) -> (Text, Text)? {
   words = words_of(try clauses.first())
-  if words.size == 2 or (words.size == 3 and words[2] == "m") { (words[0], words[1]) } else { none }
+  has_unit = words.size == 3 and words[2].lower_ascii() == "m"
+  if words.size == 2 or has_unit { (words[0], words[1]) } else { none }
 }
 
 // Reads a number of up to four digits, which is more than anything on a train needs.
@@ -79,7 +80,8 @@ pub fn read_count(word: Str) -> Int? {
 
 // Reads metres, as in "26", "26.45" or "26m".
 pub fn read_distance(word: Str) -> Cm {
-  (whole, decimals) = word.trim_suffix("m").cut('.')
+  lower = word.lower_ascii()
+  (whole, decimals) = lower.trim_suffix("m").cut('.')
   hundredths = (decimals else "").pad_end(2, '0')
   if hundredths.size == 2 and (read_count(whole), read_count(hundredths)) is (some(m), some(cm)) {
     return m * 100 + cm

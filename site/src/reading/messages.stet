@@ -1,4 +1,5 @@
 // Applies a whole message to a train, and puts any refusal into words.
+import unicode
 import ../rules/clock { Time }
 import ../rules/formation { Refusal, max_vehicles }
 import ../rules/layout { NoMark }
@@ -27,7 +28,7 @@ pub fn read_message(text: Str) -> Message {
 
 const colons = ascii_set(":")
 
-pub fn read_train_id(word: Str) -> Text { word.trim_end_chars(colons).upper_ascii() }
+pub fn read_train_id(word: Str) -> Text { unicode.upper(word.trim_end_chars(colons)) }
 
 // Reads "09:05" or "9:05".
 pub fn read_time(word: Str) -> Time? {

@@ -1,4 +1,5 @@
 // Reads a platform, such as "P2 245 m, zones every 35, east stop 240, east 5-car stop 175".
+import unicode
 import ../rules/distance { Cm, metre, metres }
 import ../rules/formation { max_vehicles }
 import ../rules/platform { Heading, Mark, Platform, max_platform_length, max_zones }
@@ -8,7 +9,7 @@ const fillers: List<Text> = ["m", "at", "and", "mark"]
 
 // "P4a" and "4A" are both platform 4A.
 pub fn read_platform_name(word: Str) -> Text? {
-  name = word.upper_ascii().trim_prefix("P")
+  name = unicode.upper(word).trim_prefix("P")
   if (try name.get(0)).is_digit() { name } else { none }
 }
 
@@ -36,7 +37,7 @@ pub fn read_platform(text: Str) -> Platform {
 
   var zone_starts = List<Cm>(), marks = List<Mark>()
   for clause in clauses[1..] {
-    words = key_words(clause.replace("-car", " car"), fillers)
+    words = key_words(clause.lower_ascii().replace("-car", " car"), fillers)
     match words.map(word => word[..]) {
       ["zones", "every", _] | ["zones", "from", _, ..]
         if not zone_starts.is_empty() => fail Unreadable { why: "Its zones are given twice." }

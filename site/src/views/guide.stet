@@ -38,7 +38,7 @@ const message_tips: List<Tip> = [
   ),
   tip(
     "1S11 rear unit to terminate at Perth",
-    "A place can be any that's in the list of trains, or that this train already has. Capitals don't matter.",
+    "A place can be any that's in the list of trains, or that this train already has, with or without its capitals.",
   ),
   tip(
     `2D15 diverted to "Fort William"`,
@@ -96,6 +96,6 @@ pub view Guide(sheet: Sheet) {
         <div><dt><code>{entry.example}</code></dt><dd>{entry.meaning}</dd></div>
       }
     </dl>
-    <p>"A line that starts with # is a comment."</p>
+    <p>"Capitals only matter in the names of places. A line that starts with # is a comment."</p>
   </details>
 }
