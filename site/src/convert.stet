@@ -28,8 +28,9 @@ fn Card.last_timed(self) -> read Step? {
 
 // The train as this message would leave it.
 fn Card.after(self, message: Message, station: Station) -> Stop {
-  if @last_timed() is some(last)
-      and (message.time, last.time) is (some(time), some(last_time))
+  if message.time is some(time)
+      and @last_timed() is some(last)
+      and last.time is some(last_time)
       and is_earlier(time, last_time) {
     fail Unreadable {
       why: "This is earlier than the {clock_text(last_time)} message on line {last.line}. Put the train's messages in order, oldest first, or correct the time.",

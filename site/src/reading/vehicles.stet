@@ -66,14 +66,16 @@ fn is_door(word: Str) -> Bool { word is "door" | "doors" }
 fn positions_in(clause: Str) -> List<Text> {
   words = key_words(clause, fillers)
   positions = words[1..].filter(word => not is_door(word))
-  door = words.find_where(word => is_door(word))
+  has_door = words.any(word => is_door(word))
   if positions.is_empty() {
-    example = if door is none { "{clause} door" } else { clause }
+    example = if has_door { clause } else { "{clause} door" }
     fail Unreadable { why: "Say how many metres along the door is, as in “{example} 2.5”." }
   }
 
   // The 6 is no more a position in "bikes 6 at door 7.5" than it is in "bikes 6".
-  if door is none or (door is some(at) and 1 < at <= positions.size) {
+  is_on_both_sides =
+    words.find_where(word => is_door(word)) is some(at) and 1 < at <= positions.size
+  if not has_door or is_on_both_sides {
     fail Unreadable {
       why: "“{clause}” could be a count. Give only where the door is, as in “wheelchair door 2.5” or “bicycle door 7.5”.",
     }
