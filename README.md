@@ -12,19 +12,11 @@ It's written in Stet, whose pages are experimental. It has only been tried in Ch
     stet prove
     stet release        # writes the site to site/dist
 
-## Questions for the owner
-
-The brief doesn't settle these. Each can give a wrong card or moved list with no warning.
-
-5. **May an attached coach take a detached one's number?** It does if that was the highest, which
-   suits a swap. The moved list then gives the right place, but says that the same coach has moved.
-7. **Should the rule for names be stricter?** Besides its limit below, a train's own line takes
-   `rear unit to call additionally at Leuchars` for a destination.
-
 ## Using it
 
 The page opens with a made-up morning. Replace its four lists with your own, and the cards follow as
 you type. Each list has a guide below it. In all four, capitals matter only in the names of places.
+A line that's *flagged* is left out whole, with a reason that says what to do instead.
 
 | List | A line of it |
 |-|-|
@@ -53,8 +45,8 @@ give staff the cards afresh.
 
 Once a line has named a unit, a portion or some coaches, any later change in it that reverses,
 detaches, locks, unlocks, cancels, reinstates or gives a destination has to name its own part, or say
-`whole train` or `all coaches`. Otherwise the line is flagged, which means that it's left out whole,
-with a reason. So write `rear unit reversed, rear unit locked`. This goes for a train's own line too.
+`whole train` or `all coaches`. Otherwise the line is flagged. So write
+`rear unit reversed, rear unit locked`. This goes for a train's own line too.
 
 - The one exception is `arrives reversed`, in just those words, which always means the whole train.
 - Attaching vehicles names them, so `R3 attached at rear, locked` is flagged. A train's own coach list
@@ -77,7 +69,8 @@ names that message's line. "Earlier" means by less than twelve hours, counting r
 
 Any clause of a vehicle that gives positions has to have the word "door" or "doors", so `bikes 6` and
 `wheelchair space 2` are flagged. So is `bikes 6 at door 7.5`, which has numbers on both sides of that
-word. Plain `first class` marks all of the vehicle's doors.
+word. Otherwise every number in a clause that has it is taken for a door. Plain `first class` marks
+all of the vehicle's doors.
 
 ### Names of places
 
@@ -94,8 +87,9 @@ Otherwise the message is left out whole and flagged. **The rule's limit is that 
 capitalised word is believed,** so `1S11 Running To Time` sends the train to a place called Time.
 
 Quotes work on a train's own line too, for its destination and in its planned changes, but a name in
-a planned change only needs a capital. There and in a message, "to terminate at" and "to divide at"
-mean the same as "terminates at" and "divides at".
+a planned change only needs a capital, so `rear unit to call additionally at Leuchars` is taken for a
+destination there. There and in a message, "to terminate at" and "to divide at" mean the same as
+"terminates at" and "divides at".
 
 ## The rules, and what's proved
 
@@ -114,8 +108,9 @@ These are proved for every train and platform.
   destination, and every portion has a coach.
 - **A change does what it says and nothing else,** to the coaches, their locks, the platform, the
   heading, the dividing place or the cancellation. Once it's understood, it's refused only if the
-  part isn't there or has no coach, or if the train would have no coaches, too many vehicles, a number
-  twice or no stopping mark. A change to part of a train is always made to at least one coach.
+  part isn't there or has no coach, if the train would have no coaches, too many vehicles, a number
+  twice or no stopping mark, or by the rules below on named parts and on times. A change to part of a
+  train is always made to at least one coach.
 - **A change never spreads past a part that was named.** Once a line has named or attached a part, no
   later change in it reaches the whole train unless it says so. Which words say so is only tested.
 - **A door beyond the platform's end is never a meeting point.** Every meeting point is at a real door
@@ -139,8 +134,9 @@ These are proved for every train and platform.
   only sends them to a current point for the same train, need and destination: their own coach's if
   there is one, or else the nearest. It says that there's none only if there isn't. That covers each
   row's platform, zone, coach and position, but not its reason or the line that's copied.
-- **Staff have been told only records lists in which every line of the trains has a card.** That it
-  does record them, and what the page says when it doesn't, are only tested.
+- **"Staff have been told" only records lists in which every line of the trains has a card.** That it
+  does record those, what the page says when it doesn't, and the warning about an older record are
+  only tested.
 - **A vehicle or a platform that's accepted makes sense.** A coach has doors within its length, a
   locomotive has none, and the zones run in order from the west end.
 - **Start again asks before it erases.** This rests on Stet's experimental model of a page.
@@ -154,8 +150,9 @@ readers limit every length and count. They start from what the readers make of t
 before the wording and the drawing. So these are only tested:
 
 - Splitting the four lists into lines and reading them, including the shorthand, the numbers and
-  destinations of attached coaches, what "portion" means, and the rule for names of places. The
-  proofs compare destinations as they're spelled, so it's only tested that one town doesn't become two.
+  destinations of attached coaches, what "portion" and "all coaches" mean, that a count isn't a door,
+  that capitals don't matter, and the rule for names of places. The proofs compare destinations as
+  they're spelled, so it's only tested that one town doesn't become two.
 - The zones' letters, how a distance is written, the announcements and the moved list's reasons.
 - All that the page draws and saves, including the lists that **Staff have been told** keeps.
 
@@ -165,7 +162,7 @@ metres. It's compared on the coaches, the meeting points, the lines left out, an
 announcements and the moved list, and some of its cards are read back from the page. The other says
 which names are believed.
 
-## What the brief left open
+## Other rules and limits
 
 - Messages apply from the top, and "front" and "rear" mean the train as the lines above have left it.
   The same reversal twice is two reversals.
@@ -189,7 +186,8 @@ which names are believed.
 - A door counts as on the platform if its middle is at least 1 m inside, to leave room for a ramp.
   If a coach has several that would do, the meeting point is at the first that its vehicle lists.
 - Coaches are numbered from the front as booked, and keep their numbers. Attached ones go on from the
-  highest number in the train, and take the nearest coach's destination.
+  highest number in the train, and take the nearest coach's destination. So one may take a detached
+  coach's number. The moved list then gives the right place, but says that the same coach has moved.
 - Staff follow their own coach if they can, and otherwise go to the nearest that will do, or in a tie
   the one nearer the front.
 - Announcements and a card's badges compare with the booked train, which is what passengers expect.

@@ -105,7 +105,11 @@ fn Model.places(self, piece: Piece) -> List<Int>? {
     }
   }
 
-  if piece is :unsaid | :whole | :all_coaches or found.any(place => coaches.has(place)) { found } else { none }
+  if piece is :unsaid | :whole | :all_coaches or found.any(place => coaches.has(place)) {
+    found
+  } else {
+    none
+  }
 }
 
 // Once a train divides, a unit is only a portion if it has just the coaches for one town.
@@ -171,7 +175,8 @@ fn piece_of(clause: Clause) -> Piece? {
 // After a clause about some of the train, one that doesn't say what it's about could be either.
 fn is_ambiguous(clauses: [Clause]) -> Bool {
   first = clauses.find_where(clause => {
-    clause is :attach(_, _) or (piece_of(clause) else :unsaid) is not :unsaid | :whole | :all_coaches
+    clause is :attach(_, _)
+      or (piece_of(clause) else :unsaid) is not :unsaid | :whole | :all_coaches
   }) else return false
 
   clauses[first..].any(clause => piece_of(clause) == Piece.unsaid)

@@ -27,9 +27,15 @@ const message_tips: List<Tip> = [
     "Every vehicle turns. Or name one part, as in “rear unit reversed”.",
   ),
   tip("1H07 all coaches reversed", "A locomotive at either end stays where it is."),
-  tip("2N40 rear unit detached", "Or the front unit, the middle unit, or the rear 2 coaches."),
+  tip(
+    "2N40 rear unit detached",
+    "Or the front unit, the middle unit, or the rear 2 coaches, but not just a locomotive.",
+  ),
   tip("1H07 coaches 4-5 locked", "They can be unlocked again, or removed."),
-  tip("2D15 R3 attached at rear", "Any coach list, at the front or the rear."),
+  tip(
+    "2D15 R3 attached at rear",
+    "Any coach list, at the front or the rear. Its numbers go on from the highest left in the train.",
+  ),
   tip("2D15 now platform 2", "Add east or west if its heading changes too."),
   tip("2N40 divides at Larbert, rear unit to Alloa", "Commas separate the changes in one message."),
   tip(

@@ -34,7 +34,10 @@ pub view Moved() {
           />
         }
         if @has_news {
-          <button class="primary small" on.click={if not desk.mark_as_told() { show_sheet(:trains) }}>
+          <button
+            class="primary small"
+            on.click={if not desk.mark_as_told() { show_sheet(:trains) }}
+          >
             <Icon name={icons.check}/>"Staff have been told"
           </button>
         }

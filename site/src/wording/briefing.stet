@@ -32,8 +32,8 @@ pub fn told_points(card: Card, told: Conversion?) -> List<MeetingPoint> {
   card.booked.points
 }
 
-// The trains that may have been on a line that's flagged in what staff were told. Only a record that
-// an older version of the page saved can have such a line.
+// The trains that may have been on a line that's flagged in what staff were told. Only a record
+// that an older version of the page saved can have such a line.
 pub fn unknown_trains(cards: [Card], told: Conversion?) -> List<Text> {
   earlier = told else return []
   if earlier.problems_in(:trains).is_empty() { return [] }
