@@ -29,6 +29,8 @@ pub fn read_vehicle(text: Str) -> Vehicle {
   var vehicle = bare_vehicle(read_code(code), read_distance(length))
   var is_all_first_class = false
   for clause in clauses[1..] {
+    invariant every door in vehicle.doors { 0 < door.offset < vehicle.length }
+
     words = key_words(clause, fillers)
     match words.map(word => word[..]) {
       ["first"] => is_all_first_class = true
@@ -86,6 +88,9 @@ fn positions_in(clause: Str) -> List<Text> {
 
 // A door may be named twice.
 fn add_doors(edit vehicle: Vehicle, clause: Str, need: Need?) {
+  proved require every door in vehicle.doors { 0 < door.offset < vehicle.length }
+  claim every door in vehicle.doors { 0 < door.offset < vehicle.length }
+
   for position in positions_in(clause) {
     offset = read_distance(position)
     if not (0 < offset < vehicle.length) {
