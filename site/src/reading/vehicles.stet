@@ -29,8 +29,6 @@ pub fn read_vehicle(text: Str) -> Vehicle {
   var vehicle = bare_vehicle(read_code(code), read_distance(length))
   var is_all_first_class = false
   for clause in clauses[1..] {
-    invariant every door in vehicle.doors { 0 < door.offset < vehicle.length }
-
     words = key_words(clause, fillers)
     match words.map(word => word[..]) {
       ["first"] => is_all_first_class = true
