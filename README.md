@@ -2,8 +2,9 @@
 
 A web page that turns terse coach lists and last-minute messages into a card for each train. A card
 has a lettered platform diagram, the places to meet people for the wheelchair door, the bicycle
-space and first class, and an announcement. Beside the cards is a list of the meeting points that
-have moved. There's no server, and the lists are kept in the browser.
+space and first class, and an announcement. It also places each booked passenger at a door. Beside
+the cards are a list of what has moved, and a list of those passengers. There's no server, and the
+lists are kept in the browser.
 
 It's written in Stet, whose pages are experimental. It has only been tried in Chromium.
 
@@ -14,9 +15,10 @@ It's written in Stet, whose pages are experimental. It has only been tried in Ch
 
 ## Using it
 
-The page opens with a made-up morning. Replace its four lists with your own, and the cards follow as
-you type. Each list has a guide below it. In all four, capitals matter only in the names of places.
-A line that's *flagged* is left out whole, with a reason that says what to do instead.
+The page opens with a made-up morning. Replace its five lists with your own, and the cards follow as
+you type. Each list has a guide below it. Capitals matter only in the names of places, and in the
+assists they never do. A line that's *flagged* is left out whole, with a reason that says what to do
+instead.
 
 | List | A line of it |
 |-|-|
@@ -24,10 +26,11 @@ A line that's *flagged* is left out whole, with a reason that says what to do in
 | Platforms | `P1 280 m, zones every 40, east stop 272, east 5-car stop 205, west stop 8` |
 | Trains | `1S11 09:12 Aberdeen P1 east: IC5 + IC5, divides at Perth, rear unit to Inverness` |
 | Messages | `1S11 arrives reversed`, `2N40 rear unit detached`, `1H07 now platform 3` |
+| Assists | `1S11 Mrs Reid: wheelchair, to Inverness, coach 10, with Ann` |
 
 **Report a change** on a card writes the common messages for you. Once you've passed on the moved
 meeting points, press **Staff have been told**, and that list starts again from there. **Print**
-prints the cards or the moved list, whichever is showing.
+prints the cards, the moved list or the assists, whichever is showing.
 
 ### Telling staff
 
@@ -40,6 +43,51 @@ What staff were told is kept as lists, and read by today's rules. If an older ve
 saved them and a train's line in them is flagged, the page names the trains that it can't be sure of,
 until the next press. It can't tell if one of their messages now reads differently, so after an update
 give staff the cards afresh.
+
+### Assists
+
+A line has a train, a name, a colon, and then these clauses in any order:
+
+- One need: `wheelchair`, `bicycle` or `first class`.
+- Either `to` a destination, quoted or not, or `any portion`. With neither, it's the train's booked
+  destination, and the line is flagged if the train is booked with several.
+- Optionally the reserved `coach`, and `with` a member of staff.
+
+A line is also flagged if it lacks a name or a need, has an unknown or repeated kind of clause, is for
+a train with no card, or repeats a name that was accepted for that train. A destination or a reserved
+coach that the train doesn't have isn't flagged. All that follows `with` is one person's name. Two
+names are the same if they differ only in capitals, spacing or a last full stop. Lists that were saved
+before there were assists open with none, and **Start again** erases the assists with the trains.
+
+**Room.** A coach takes one wheelchair and two bicycles, unless its vehicle has a clause such as
+`room for 2 wheelchairs` or `room for 1 bicycle`, from 1 to 20. The vehicle is flagged if it has no
+such door, or gives that room twice. First class has no limit.
+
+**Placing.** A coach *will do* if, after all the messages, it has a meeting point for the need, goes to
+the passenger's destination and has room left. People are placed in three rounds, each in list order:
+those whose reserved coach will do, the others who have a destination, and the others for any portion.
+The last two take the lowest-numbered coach that will do. Anyone who isn't in their reserved coach is
+marked with its number, placed or not. Anyone left is "Not placed", with the first reason that applies:
+the train is cancelled, no coach goes there, no such door is available for them, or it's full.
+
+**Clashes.** One member of staff can't meet two placed passengers at different doors of one train, nor
+on two trains timed less than 5 minutes apart, or less than 10 if their platforms now differ, counting
+round midnight. Both are marked, each naming the other, and nobody is moved.
+
+**Where they're shown.** Each card lists its own passengers. The Assists tab lists everyone: the
+unplaced first, and otherwise by the cards' order and then the list's. It can be narrowed to one member
+of staff until you leave the tab, and prints and copies as shown. While anyone is unplaced or clashes,
+a warning above every tab counts them. It names nobody, since it's printed on a narrowed list too.
+
+**In the moved list,** above the meeting points, there's a row for each passenger whose place, need or
+member of staff isn't what staff were told. That includes anyone who's new, newly placed or unplaced, or
+no longer listed while their train has a card. A passenger is known by train and name.
+
+- The booked plan means today's assists on the booked trains.
+- Once staff have been told, anyone who wasn't listed then is new, even on a train that was added since.
+- A place is a platform, a zone, a coach and a position. So a new reason for not being placed, a new
+  destination or a new clash makes no row by itself.
+- Someone whose line is flagged counts as no longer listed, and doesn't stop **Staff have been told**.
 
 ### Several changes in a line
 
@@ -70,7 +118,8 @@ names that message's line. "Earlier" means by less than twelve hours, counting r
 Any clause of a vehicle that gives positions has to have the word "door" or "doors", so `bikes 6` and
 `wheelchair space 2` are flagged. So is `bikes 6 at door 7.5`, which has numbers on both sides of that
 word. Otherwise every number in a clause that has it is taken for a door. Plain `first class` marks
-all of the vehicle's doors.
+all of the vehicle's doors. A count goes in a clause of its own, such as `room for 6 bicycles`, and
+that number is never a door.
 
 ### Names of places
 
