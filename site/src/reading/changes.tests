@@ -15,7 +15,7 @@ fn station() -> Station {
 fn read_all(clause: Str, source: Source = :message([])) -> List<Change> {
   known = station()
   formation = Formation(known.stock.expand("2S", "Oban")).sent_to(Span { from: 1, to: 2 }, "Wick")
-  train = Train { id: "1A", time: "09:00", formation, platform: known.platforms[0], heading: :east }
+  train = Train { id: "1A", time: 9 * 60, formation, platform: known.platforms[0], heading: :east }
   read_changes(clause, train, known, source)
 }
 
@@ -101,7 +101,7 @@ test "no small word in an attachment adds a vehicle, whichever of them is also a
   var known = station()
   known.stock.add("{word} 20, wheelchair door 2")
   formation = Formation(known.stock.expand("S", "Oban"))
-  train = Train { id: "1A", time: "09:00", formation, platform: known.platforms[0], heading: :east }
+  train = Train { id: "1A", time: 9 * 60, formation, platform: known.platforms[0], heading: :east }
   for list in ["{word} S", "S + {word} S", "S+{word} 2S"] {
     expect read_changes("{list} attached at rear", train, known, :plan) fails Unreadable { .. }
   }

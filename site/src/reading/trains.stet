@@ -1,5 +1,4 @@
 // Reads a booked train, such as "1A23 09:12 Aberdeen P2 east: IC5 + IC5, rear unit to Inverness".
-import ../rules/clock { clock_text }
 import ../rules/formation { Formation }
 import ../rules/stop { Stop }
 import ../rules/train { Train }
@@ -41,7 +40,7 @@ pub fn read_booking(text: Str, station: Station) -> Booking {
   destination = read_name(words[2..words.size - 2].join(" "))
   coaches = station.stock.expand(list, destination)
   formation = Formation(coaches) catch refusal { fail explain(refusal) }
-  train = Train { id, time: clock_text(time), formation, platform, heading }
+  train = Train { id, time, formation, platform, heading }
   plan = apply(changes else "", train, station, :plan)
   Booking { shorthand: shorthand.trim(), stop: plan.stop, places: [destination] + plan.places }
 }

@@ -15,7 +15,7 @@ fn why(text: Str) -> Text {
 test "a train is read with the changes that are part of its plan" {
   train =
     read("1a23 9:05 to Canterbury West, platform 4 east: S + 2S, rear unit to Rye.").stop.train
-  expect (train.id, train.time, train.platform.name) == ("1A23", "09:05", "4")
+  expect (train.id, train.time, train.platform.name) == ("1A23", 9 * 60 + 5, "4")
   expect train.formation.coaches.map(coach => coach.destination)
     == ["Canterbury West", "Rye", "Rye"]
 }
@@ -48,7 +48,7 @@ test "a train that can't be laid out says why" {
 
 test "a time is from 0:00 to 23:59" {
   expect ["0:00", "23:59"].map(time => read("1A {time} Rye P4 east: S").stop.train.time)
-    == ["00:00", "23:59"]
+    == [0, 23 * 60 + 59]
   for time in ["9:60", "9:5", "9:005"] {
     expect why("1A {time} Rye P4 east: S") == "“{time}” isn't a time. Write it as 09:12."
   }

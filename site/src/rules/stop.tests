@@ -3,7 +3,7 @@ import ./samples { coach, halt, train_of }
 import ./vehicle { Door, Vehicle }
 
 fn stop_of(formation: Formation, is_cancelled: Bool = false) -> Stop {
-  Stop(Train { id: "1A", time: "09:00", formation, platform: halt, heading: :east, is_cancelled })
+  Stop(Train { id: "1A", time: 9 * 60, formation, platform: halt, heading: :east, is_cancelled })
 }
 
 test "a portion is warned of if its doors are locked or beyond the platform" {

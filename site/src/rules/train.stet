@@ -1,11 +1,12 @@
 // One train's call at the station, and the changes that a message can make to it.
+import ./clock { Time }
 import ./formation { Coach, End, Formation, two_reversals_restore_the_original }
 import ./part { Part, names_the_same_span_once_reversed }
 import ./platform { Heading, Platform }
 
 pub data Train {
   id: Text,
-  time: Text,
+  time: Time,
   formation: Formation,
   platform: Platform,
   heading: Heading,

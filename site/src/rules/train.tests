@@ -1,7 +1,7 @@
 import ./samples { coach, halt, order, train_of }
 
 fn train(unit_sizes: [Int]) -> Train {
-  Train { id: "1A", time: "09:00", formation: train_of(unit_sizes), platform: halt, heading: :east }
+  Train { id: "1A", time: 9 * 60, formation: train_of(unit_sizes), platform: halt, heading: :east }
 }
 
 fn order_after(start: Train, changes: [Change]) -> Text {

@@ -1,6 +1,7 @@
 // One train's card: its heading, its diagram, its meeting points and its announcement.
 import icons { Icon }
 import ../convert { Card }
+import ../rules/clock { clock_text }
 import ../rules/distance { metres }
 import ../rules/meeting { MeetingPoint }
 import ../rules/vehicle { Need }
@@ -40,7 +41,7 @@ view Heading(card: Card) {
 
   <header class.cancelled={train.is_cancelled}>
     <hgroup>
-      <h2><time>{train.time}</time>" {listed(card.now.destinations())}"</h2>
+      <h2><time>{clock_text(train.time)}</time>" {listed(card.now.destinations())}"</h2>
       <p>"{train.id} · {size} · {metres(layout.length())} · {train.heading.label}"</p>
     </hgroup>
     <p class="platform"><small>"Platform "</small>{train.platform.name}</p>

@@ -1,4 +1,5 @@
 // The words to read out for a train.
+import ../rules/clock { clock_text }
 import ../rules/layout { Berth }
 import ../rules/platform { Platform }
 import ../rules/stop { Stop }
@@ -19,7 +20,9 @@ pub fn announcement(booked: Stop, now: Stop) -> List<List<Text>> {
   ]
 }
 
-fn service(stop: Stop) -> Text { "{stop.train.time} to {listed(stop.destinations())}" }
+fn service(stop: Stop) -> Text {
+  "{clock_text(stop.train.time)} to {listed(stop.destinations())}"
+}
 
 fn opening(booked: Stop, now: Stop) -> List<Text> {
   (platform, usual) = (now.train.platform.name, booked.train.platform.name)

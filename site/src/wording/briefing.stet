@@ -1,6 +1,7 @@
 // The list of meeting points that have moved, in words for the staff who have to move with them.
 import fields
 import ../convert { Card, Conversion }
+import ../rules/clock { clock_text }
 import ../rules/distance { metres }
 import ../rules/meeting { MeetingPoint }
 import ../rules/moves { Move, is_best_choice, moves_between, new_points }
@@ -78,7 +79,7 @@ fn entry(
 ) -> Entry {
   Entry {
     id: "{card.id()} {point.need.name} {point.coach} {was is none}",
-    time: card.now.train.time,
+    time: clock_text(card.now.train.time),
     train: card.id(),
     need: point.need,
     destination: point.destination,
@@ -145,7 +146,7 @@ spec fn believed_points(card: Card, told: Conversion?) -> [MeetingPoint] {
 // The row is about this train and the people who use this point, and `shown` says where it is.
 spec fn gives(listed: Entry, shown: Place?, card: Card, point: MeetingPoint) -> Bool {
   listed.train == card.booked.train.id
-    and listed.time == card.now.train.time
+    and listed.time == clock_text(card.now.train.time)
     and listed.need == point.need
     and listed.destination == point.destination
     and shown is some(words)
