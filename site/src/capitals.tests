@@ -8,7 +8,7 @@ import ./sheets { Sheet, Sheets }
 // The names of places are in square brackets, and keep their capitals.
 const vehicles = """
   m 23 m, first class, café, wheelchair space door at 2.5 m, doors 8m and 20
-  b 22.5m, buffet, bike door 3, bicycles door 9, first class door 19
+  b 22.5m, buffet, bike door 3, bicycles door 9, first class door 19, room for 4 bicycles
   l 19 m, locomotive
   u = m ~2b
   """

@@ -1,7 +1,7 @@
 // Reads a vehicle, such as "DF 26 m, first class, wheelchair door 23, door 6".
 import ../rules/distance { Cm, metre, metres }
-import ../rules/vehicle { Door, Need, Vehicle, max_vehicle_length }
-import ./lines { Unreadable, clauses_of, key_words, name_and_length, read_distance }
+import ../rules/vehicle { Door, Need, Room, Vehicle, max_room, max_vehicle_length }
+import ./lines { Unreadable, clauses_of, key_words, name_and_length, read_count, read_distance }
 
 const fillers: List<Text> = ["m", "at", "and", "class", "space"]
 
@@ -27,7 +27,7 @@ pub fn read_vehicle(text: Str) -> Vehicle {
     else fail Unreadable { why: "Start with a code and a length, as in “S 26 m, doors 2 24”." }
 
   var vehicle = bare_vehicle(read_code(code), read_distance(length))
-  var is_all_first_class = false
+  var is_all_first_class = false, rooms = Map<Need, Room>()
   for clause in clauses[1..] {
     words = key_words(clause, fillers)
     match words.map(word => word[..]) {
@@ -38,8 +38,9 @@ pub fn read_vehicle(text: Str) -> Vehicle {
       ["wheelchair", ..] => add_doors(edit vehicle, clause, :wheelchair)
       ["bicycle" | "bicycles" | "bike" | "bikes", ..] => add_doors(edit vehicle, clause, :bicycle)
       ["first", ..] => add_doors(edit vehicle, clause, :first_class)
+      ["room", ..] => add_room(edit rooms, clause)
       else => fail Unreadable {
-        why: "“{clause}” isn't known. Try doors, wheelchair door, bicycle door, first class, cafe or locomotive.",
+        why: "“{clause}” isn't known. Try doors, wheelchair door, bicycle door, room for 2 wheelchairs, first class, cafe or locomotive.",
       }
     }
   }
@@ -49,6 +50,9 @@ pub fn read_vehicle(text: Str) -> Vehicle {
   }
 
   check_doors(vehicle)
+  check_rooms(vehicle, rooms)
+  vehicle.wheelchair_room = rooms.get(:wheelchair) else vehicle.wheelchair_room
+  vehicle.bicycle_room = rooms.get(:bicycle) else vehicle.bicycle_room
   vehicle
 }
 
@@ -112,5 +116,35 @@ fn check_doors(vehicle: Vehicle) {
 
   if not vehicle.is_locomotive and vehicle.doors.is_empty() {
     fail Unreadable { why: "Say where its doors are, as in “, doors 2 18”, or add “, locomotive”." }
+  }
+}
+
+// Reads "room for 2 wheelchairs".
+fn add_room(edit rooms: Map<Need, Room>, clause: Str) {
+  usage = Unreadable {
+    why: "Write “{clause}” as “room for 2 wheelchairs” or “room for 1 bicycle”, with a number from 1 to {max_room}.",
+  }
+
+  words = key_words(clause, [])
+  (count, need) = match words.map(word => word[..]) {
+    ["room", "for", count, "wheelchair" | "wheelchairs"] => (count, Need.wheelchair)
+    ["room", "for", count, "bicycle" | "bicycles" | "bike" | "bikes"] => (count, Need.bicycle)
+    else => fail usage
+  }
+
+  if rooms.has(need) {
+    fail Unreadable { why: "The room for {need.name}s is given twice. Give it just once." }
+  }
+
+  rooms[need] = Room.of(read_count(count) else fail usage) else fail usage
+}
+
+fn check_rooms(vehicle: Vehicle, rooms: Map<Need, Room>) {
+  for need, _ in rooms {
+    if not vehicle.serves(need) {
+      fail Unreadable {
+        why: "It has room for {need.name}s but no door for them. Add one, as in “{need.name} door 2.5”, or leave out the room.",
+      }
+    }
   }
 }

@@ -71,3 +71,40 @@ test "no number becomes a door unless its clause calls it one" {
     }
   }
 }
+
+fn rooms(clauses: Str) -> (Int, Int) {
+  vehicle = read_vehicle("W 26, {clauses}")
+  expect vehicle.doors.map(door => door.offset).sorted() == [300, 2100]
+  (vehicle.wheelchair_room, vehicle.bicycle_room)
+}
+
+test "a coach takes one wheelchair and two bicycles unless it gives its room, which is no door" {
+  doors = "wheelchair door 3, bicycle door 21"
+  expect rooms(doors) == (1, 2)
+  expect rooms("{doors}, room for 2 wheelchairs") == (2, 2)
+  expect rooms("Room For 1 Bicycle, {doors}") == (1, 1)
+  expect rooms("room for 20 bikes, {doors}, room for 1 wheelchair") == (1, 20)
+}
+
+test "room is from 1 to 20, in just the words of the guide" {
+  clause = each(
+    "room for 0 bicycles",
+    "room for 21 bicycles",
+    "room for 1.5 bicycles",
+    "room for bicycles",
+    "room for 2",
+    "room for 2 first class",
+    "room for 2 bicycles at door 7.5",
+  )
+
+  expect why("B 26, bicycle door 3, {clause}")
+    == "Write “{clause}” as “room for 2 wheelchairs” or “room for 1 bicycle”, with a number from 1 to 20."
+}
+
+test "room needs its door, and is given once" {
+  expect why("B 26, bicycle door 3, room for 2 wheelchairs")
+    == "It has room for wheelchairs but no door for them. Add one, as in “wheelchair door 2.5”, or leave out the room."
+  expect why("L 19, loco, room for 1 bicycle").starts_with("It has room for bicycles but no door")
+  expect why("B 26, bicycle door 3, room for 2 bicycles, room for 2 bikes")
+    == "The room for bicycles is given twice. Give it just once."
+}

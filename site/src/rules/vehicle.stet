@@ -2,6 +2,10 @@
 import ./distance { Cm, metre }
 
 pub const max_vehicle_length = 100 * metre
+pub const max_room = 20
+
+// How many wheelchairs, or how many bicycles, a coach takes.
+pub type Room = Int where 1 <= it <= max_room
 
 // The reasons for which staff meet someone at a door.
 pub table Need | label: Str {
@@ -19,6 +23,8 @@ pub data Vehicle {
   doors: List<Door>,
   is_locomotive: Bool = false,
   has_cafe: Bool = false,
+  wheelchair_room: Room = 1,
+  bicycle_room: Room = 2,
 } where 0 < length <= max_vehicle_length
 
 pub fn Vehicle.serves(self, need: Need) -> Bool { @doors.any(door => door.needs.has(need)) }

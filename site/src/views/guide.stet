@@ -78,6 +78,10 @@ const vehicle_tips: List<Tip> = [
     "Staff meet people at these doors. Always say “door” or “doors”, and leave out counts such as “bikes 6”.",
   ),
   tip(
+    "TB 23 m, bicycle door 2, room for 6 bicycles",
+    "A coach takes one wheelchair and two bicycles, unless it gives its room for either, from 1 to 20.",
+  ),
+  tip(
     "TF 23 m, first class, cafe, doors 2 21",
     "If only one end is first, write “first class door 2”.",
   ),
