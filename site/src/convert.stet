@@ -1,9 +1,11 @@
 // Turns the pasted lists into cards. It expands each coach list, applies the messages in order,
-// and lays the train against its stopping mark after each.
+// and lays the train against its stopping mark after each. Then it reads the booked passengers.
+import ./reading/assists { read_request }
 import ./reading/lines { Line, Problem, Unreadable, lines_of }
 import ./reading/messages { Message, apply, read_message }
 import ./reading/station { Station }
 import ./reading/trains { read_booking }
+import ./rules/assist { Assist }
 import ./rules/clock { Time, clock_text, day, is_earlier }
 import ./rules/stop { Stop }
 import ./sheets { Sheet, Sheets }
@@ -44,6 +46,7 @@ fn Card.after(self, message: Message, station: Station) -> Stop {
 pub type Conversion {
   pub readonly station: Station = Station {},
   pub readonly cards: List<Card> = [],
+  pub readonly assists: List<Assist> = [],
   pub readonly problems: List<(Sheet, Problem)> = [],
 }
   // A train has one card, so no message could mean two, and a card is about one train throughout.
@@ -55,14 +58,22 @@ pub type Conversion {
   }
   // A log that's pasted newest first is never applied backwards.
   claim every card in @cards { never_steps_back(card.steps) }
+  // Each passenger's train has a card, and nobody is on it twice.
+  claim every assist in @assists {
+    any card in @cards { card.id() == assist.train }
+  }
+  claim every later in 0..@assists.size {
+    every earlier in 0..later { not @assists[earlier].is_same_person(@assists[later]) }
+  }
 
 pub fn convert(sheets: Sheets) -> Conversion {
   // Each train has had its own messages and no others, from the top down.
   claim result.follows(lines_of(sheets.messages))
 
-  // No message and no train is dropped without a word.
+  // No message, train or passenger is dropped without a word.
   claim result.accounts_for(lines_of(sheets.messages))
   claim result.trains_accounted_for() == lines_of(sheets.trains).size
+  claim result.assists_accounted_for() == lines_of(sheets.assists).size
 
   var conversion = Conversion {}
   for sheet in [Sheet.vehicles, :platforms, :trains] {
@@ -70,7 +81,13 @@ pub fn convert(sheets: Sheets) -> Conversion {
   }
 
   conversion.read_list(:messages, lines_of(sheets.messages))
+  conversion.read_list(:assists, lines_of(sheets.assists))
   conversion
+}
+
+// Whatever the assists say, the cards are the same, with their meeting points and announcements.
+pub proof fn assists_change_no_card(sheets: Sheets, assists: Text) {
+  claim convert(Sheets { ..sheets, assists }).cards == convert(sheets).cards
 }
 
 pub fn Conversion.problems_in(self, wanted: Sheet) -> List<Problem> {
@@ -80,16 +97,29 @@ pub fn Conversion.problems_in(self, wanted: Sheet) -> List<Problem> {
 pub fn Conversion.card(self, id: Str) -> read Card? { @cards.first_where(card => card.id() == id) }
 
 fn Conversion.read_list(edit self, sheet: Sheet, lines: [Line]) {
-  proved require @follows([])
-  claim if sheet == :messages { @follows(lines) and @accounts_for(lines) } else { @follows([]) }
+  proved require sheet == :assists or @follows([])
+  claim match sheet {
+    :vehicles | :platforms | :trains => @follows([])
+    :messages => @follows(lines) and @accounts_for(lines)
+    :assists => @keeps_trains_of(old self)
+  }
+
   claim @trains_accounted_for()
     == (old self).trains_accounted_for() + if sheet == :trains { lines.size } else { 0 }
+  claim @assists_accounted_for()
+    == (old self).assists_accounted_for() + if sheet == :assists { lines.size } else { 0 }
 
   for at, line in lines {
-    invariant if sheet == :messages { @follows(lines[..at]) } else { @follows([]) }
-    invariant if sheet == :messages { @accounts_for(lines[..at]) }
+    invariant match sheet {
+      :vehicles | :platforms | :trains => @follows([])
+      :messages => @follows(lines[..at]) and @accounts_for(lines[..at])
+      :assists => @keeps_trains_of(old self)
+    }
+
     invariant @trains_accounted_for()
       == (old self).trains_accounted_for() + if sheet == :trains { at } else { 0 }
+    invariant @assists_accounted_for()
+      == (old self).assists_accounted_for() + if sheet == :assists { at } else { 0 }
 
     @read(sheet, line) catch e { @problems.push((sheet, Problem { line, why: e.why })) }
     prove if sheet == :messages {
@@ -106,6 +136,7 @@ fn Conversion.read(edit self, sheet: Sheet, line: Line) {
     :platforms => @station.add_platform(line.text)
     :trains => @add_train(line)
     :messages => @add_message(line)
+    :assists => @add_assist(line)
   }
 }
 
@@ -125,7 +156,7 @@ fn Conversion.add_train(edit self, line: Line) {
 fn Conversion.add_message(edit self, line: Line) {
   // No message adds a card, or makes a place known to other trains.
   claim @cards.size == old @cards.size and identical(@station, old @station)
-  claim identical(@problems, old @problems)
+  claim identical(@problems, old @problems) and identical(@assists, old @assists)
 
   // A card's positions, announcement and meeting points all come from these two stops.
   claim if fails {
@@ -163,8 +194,8 @@ fn Conversion.add_message(edit self, line: Line) {
   }
 
   message = read_message(line.text)
-  index = @cards.find_where(card => card.id() == message.train_id)
-    else fail Unreadable { why: "There's no card for a train called {message.train_id}." }
+  index =
+    @cards.find_where(card => card.id() == message.train_id) else fail no_card(message.train_id)
 
   edit card = @cards[index]
   stop = card.after(message, @station) catch e {
@@ -185,6 +216,21 @@ fn Conversion.add_message(edit self, line: Line) {
     message: message.body,
     outcome: :applied(card.now),
   })
+}
+
+fn Conversion.add_assist(edit self, line: Line) {
+  request = read_request(line.text)
+  card = @card(request.train_id) else fail no_card(request.train_id)
+  assist = request.assist(card.booked, card.now, @station.places)
+  if @assists.any(other => other.is_same_person(assist)) {
+    fail Unreadable { why: "{assist.name.text} is already listed above for {assist.train}." }
+  }
+
+  @assists.push(assist)
+}
+
+fn no_card(id: Str) -> Unreadable {
+  Unreadable { why: "There's no card for a train called {id}." }
 }
 
 // The rest is what the claims above mean.
@@ -263,4 +309,15 @@ spec fn Conversion.accounts_for(self, lines: [Line]) -> Bool {
 
 spec fn Conversion.trains_accounted_for(self) -> Int {
   @cards.size + @problems.count(((sheet, _)) => sheet == :trains)
+}
+
+spec fn Conversion.assists_accounted_for(self) -> Int {
+  @assists.size + @problems.count(((sheet, _)) => sheet == :assists)
+}
+
+// The cards and the station are as they were, and no problem has been lost.
+spec fn Conversion.keeps_trains_of(self, before: Conversion) -> Bool {
+  identical(@cards, before.cards)
+    and identical(@station, before.station)
+    and every problem in before.problems { @problems.has(problem) }
 }

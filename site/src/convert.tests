@@ -192,7 +192,7 @@ test "lines that name nothing, or name it twice, are reported" {
 
 test "any text at all converts without a panic" (sheet: Sheet, text: Text) {
   var sheets = example
-  sheets.set(sheet, "{example.text(sheet)}\n{text}\n1S11 {text}\nX 20, {text}")
+  sheets.set(sheet, "{example.text(sheet)}\n{text}\n1S11 {text}\nX 20, {text}\n2D15 Al: {text}")
   expect convert(sheets).cards.size >= 4
 }
 

@@ -1,4 +1,4 @@
-// The four lists that a supervisor pastes in, as plain text.
+// The five lists that a supervisor pastes in, as plain text.
 import json { Json }
 
 pub table Sheet | label: Str {
@@ -6,6 +6,7 @@ pub table Sheet | label: Str {
   trains        | "Trains"
   vehicles      | "Vehicles"
   platforms     | "Platforms"
+  assists       | "Assists"
 }
 
 pub data Sheets {
@@ -13,6 +14,7 @@ pub data Sheets {
   trains: Text = "",
   vehicles: Text = "",
   platforms: Text = "",
+  assists: Text = "",
 }
 
 pub Sheets is Json
@@ -23,6 +25,7 @@ pub fn Sheets.text(self, sheet: Sheet) -> Text {
     :trains => @trains
     :vehicles => @vehicles
     :platforms => @platforms
+    :assists => @assists
   }
 }
 
@@ -32,6 +35,7 @@ pub fn Sheets.set(edit self, sheet: Sheet, text: Str) {
     :trains => @trains = text
     :vehicles => @vehicles = text
     :platforms => @platforms = text
+    :assists => @assists = text
   }
 }
 

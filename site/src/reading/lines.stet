@@ -1,4 +1,4 @@
-// What the four pasted lists have in common: lines, words, distances and complaints.
+// What the pasted lists have in common: lines, words, distances and complaints.
 import unicode
 import ../rules/distance { Cm }
 

@@ -18,7 +18,7 @@ pub fn Places.add(edit self, name: Str) {
 }
 
 // A line loses its last full stop, and "Queen St." still has to be found.
-fn key_of(name: Str) -> Text { unicode.name_key(name.trim_suffix(".")) }
+pub fn key_of(name: Str) -> Text { unicode.name_key(name.trim_suffix(".")) }
 
 // Takes off the quotes, if there are any.
 pub fn read_name(written: Str) -> Text {

@@ -1,4 +1,4 @@
-// Where the four lists are pasted and corrected.
+// Where the five lists are pasted and corrected.
 import extra/code_view
 import widgets/tabs
 import ../desk

@@ -8,6 +8,7 @@ pub table introduction(sheet: Sheet) -> Str {
   :trains    => "One to a line: id, time, destination, platform and heading, and then the coaches from the front. Delete a train once it has gone."
   :vehicles  => "One to a line. Doors are in metres from the end that leads when the vehicle isn't turned."
   :platforms => "One to a line. Distances are in metres from the west end, where zone A starts."
+  :assists   => "One passenger to a line: train, name, a colon, and then the rest in any order. If room is short, reserved coaches come first, then those with a destination, each from the top."
 }
 
 pub fn tips(sheet: Sheet) -> List<Tip> {
@@ -16,6 +17,7 @@ pub fn tips(sheet: Sheet) -> List<Tip> {
     :trains => train_tips
     :vehicles => vehicle_tips
     :platforms => platform_tips
+    :assists => assist_tips
   }
 }
 
@@ -95,6 +97,29 @@ const platform_tips: List<Tip> = [
   tip("P7 200 m, zones every 50, west 4-car stop 60", "A mark for trains of up to four vehicles."),
 ]
 
+const assist_tips: List<Tip> = [
+  tip(
+    "2N40 Mr Adair: wheelchair",
+    "Or bicycle, or first class. They're going where the train is booked to go.",
+  ),
+  tip(
+    "1S11 Ms Baird: bicycle, to Inverness",
+    "If the train is booked to divide, say where they're going. Quotes are optional.",
+  ),
+  tip(
+    "1S11 Dr Craig: first class, any portion",
+    "For someone who gets off before the train divides.",
+  ),
+  tip(
+    "2D15 Mrs Doig: wheelchair, coach 1",
+    "Their reserved coach. If it won't do, they're put in the lowest-numbered one that will, and marked.",
+  ),
+  tip(
+    "1H07 Mr Ewan: wheelchair, with Cat",
+    "Who meets them. Nobody can be at two doors of a train, or at two trains less than 5 minutes apart, or 10 on different platforms.",
+  ),
+]
+
 pub view Guide(sheet: Sheet) {
   // On a narrow screen the guide is above the cards, and would push them out of sight.
   var has_room = Window.matches_media("(min-width: 60rem)")
@@ -106,6 +131,13 @@ pub view Guide(sheet: Sheet) {
         <div><dt><code>{entry.example}</code></dt><dd>{entry.meaning}</dd></div>
       }
     </dl>
-    <p>"Capitals only matter in the names of places. A line that starts with # is a comment."</p>
+    <p>
+      if sheet == :assists {
+        "Capitals never matter here. "
+      } else {
+        "Capitals only matter in the names of places. "
+      }
+      "A line that starts with # is a comment."
+    </p>
   </details>
 }

@@ -23,9 +23,9 @@ pub view Toolbar() {
 }
 
 table Start    | warning: Str {
-  same_station | "The trains and the messages will be erased. The vehicles and the platforms stay."
-  nothing      | "All four lists will be erased."
-  example      | "All four lists will be replaced by the example's."
+  same_station | "The trains, the messages and the assists will be erased. The vehicles and the platforms stay."
+  nothing      | "All five lists will be erased."
+  example      | "All five lists will be replaced by the example's."
 }
 
 action start_again(start: Start) {
@@ -39,7 +39,7 @@ action start_again(start: Start) {
   )
   if not is_sure { return }
   match start {
-    :same_station => desk.start_with(Sheets { ..desk.sheets, trains: "", messages: "" }, :trains)
+    :same_station => desk.start_with(Sheets { ..desk.sheets, trains: "", messages: "", assists: "" }, :trains)
     :nothing => desk.start_with(Sheets {}, :vehicles)
     :example => desk.start_with(example, :messages)
   }
