@@ -74,3 +74,70 @@ test "starting again with no trains erases their passengers too" {
   tab.click(css("#lists [role=tab]", text: "Assists"))
   expect tab.value("List of assists") == ""
 }
+
+fn places(tab: BrowserTab) -> List<Text> { tab.texts(css(".passengers .whereabouts")) }
+
+const reid = "1S11 Mrs Reid: wheelchair, to Inverness, with Ann"
+
+test "a passenger is on their own train's card, and follows their coach when it's reversed" {
+  tab = open_with(reid)
+  expect tab.texts(css("[data-train='1S11'] .who")) == ["Mrs Reid wheelchair, with Ann"]
+  expect places(tab) == ["Platform 1, zone A coach 10 at 35.5 m"]
+  expect tab.count(css(".passengers")) == 1
+  rewrite(tab, :messages, "1S11 arrives reversed")
+  expect places(tab) == ["Platform 1, zone G coach 10 at 248.5 m"]
+}
+
+const bell_and_cole = "2N40 Mr Bell: wheelchair\n2N40 Ms Cole: coach 1, wheelchair"
+
+const with_more_room = example.vehicles.replace(
+  "wheelchair door 7.5, door 15.5",
+  "wheelchair door 7.5, door 15.5, room for 2 wheelchairs",
+)
+
+test "a reserved coach comes first, and a coach takes no more than its room" {
+  tab = open_with(bell_and_cole)
+  expect places(tab)
+    == ["Platform 3, zone C coach 4 at 80.5 m", "Platform 3, zone A coach 1 at 11.5 m"]
+  rewrite(tab, :messages, "2N40 rear unit detached")
+  coach_1 = "Platform 3, zone B coach 1 at 47.5 m"
+  expect places(tab)
+    == ["Not placed It's full: there's no wheelchair room left for Glasgow.", coach_1]
+  rewrite(tab, :vehicles, with_more_room)
+  expect places(tab) == [coach_1, coach_1]
+}
+
+test "someone for any portion comes last, unless they've reserved" {
+  eddy = "1S11 Ms Eddy: WHEELCHAIR, TO ABERDEEN"
+  tab = open_with("1S11 Mr Dunn: wheelchair, any portion\n{eddy}")
+  coach_5 = "Platform 1, zone E coach 5 at 165.5 m"
+  expect places(tab) == ["Platform 1, zone A coach 10 at 35.5 m", coach_5]
+  rewrite(tab, :assists, "1S11 Mr Dunn: wheelchair, any portion, coach 5\n{eddy}")
+  expect places(tab)
+    == [coach_5, "Not placed It's full: there's no wheelchair room left for Aberdeen."]
+  expect tab.count(css(".reserved")) == 0
+}
+
+test "someone who isn't in their reserved coach is marked, and is told why if there's no other" {
+  tab = open_with("1S11 Mrs Reid: wheelchair, to Inverness, coach 5")
+  for (message, place) in [
+    ("", "Platform 1, zone A coach 10 at 35.5 m"),
+    ("1S11 now platform 2", "Not placed No wheelchair door is available for Inverness."),
+    ("1S11 rear unit detached", "Not placed No coach goes to Inverness."),
+    ("1S11 cancelled", "Not placed The train is cancelled."),
+  ] {
+    rewrite(tab, :messages, message)
+    expect places(tab) == [place]
+    expect tab.texts(css(".reserved")) == ["Reserved in coach 5."]
+  }
+}
+
+test "a third bicycle waits for another coach" {
+  tab = open_with("2D15 Al: bicycle\n2D15 Bo: bicycle\n2D15 Cy: bicycle")
+  booked = "Platform 3, zone B coach 3 at 48.5 m"
+  expect places(tab)
+    == [booked, booked, "Not placed It's full: there's no bicycle room left for Dundee."]
+  rewrite(tab, :messages, "2D15 R3 attached at rear")
+  longer = "Platform 3, zone C coach 3 at 84.5 m"
+  expect places(tab) == [longer, longer, "Platform 3, zone A coach 6 at 15.5 m"]
+}

@@ -7,6 +7,7 @@ import ./reading/station { Station }
 import ./reading/trains { read_booking }
 import ./rules/assist { Assist }
 import ./rules/clock { Time, clock_text, day, is_earlier }
+import ./rules/placing { Passenger, place }
 import ./rules/stop { Stop }
 import ./sheets { Sheet, Sheets }
 
@@ -96,6 +97,16 @@ pub fn Conversion.problems_in(self, wanted: Sheet) -> List<Problem> {
 
 pub fn Conversion.card(self, id: Str) -> read Card? { @cards.first_where(card => card.id() == id) }
 
+// Places a train's passengers on it, as it was booked or as it is now.
+pub fn Conversion.passengers_on(self, stop: Stop) -> List<Passenger> {
+  place(@assists.filter(assist => assist.train == stop.train.id), stop)
+}
+
+// In the cards' order, and then in the list's.
+pub fn Conversion.passengers(self) -> List<Passenger> {
+  @cards.flat_map(card => @passengers_on(card.now))
+}
+
 fn Conversion.read_list(edit self, sheet: Sheet, lines: [Line]) {
   proved require sheet == :assists or @follows([])
   claim match sheet {
@@ -144,7 +155,7 @@ fn Conversion.add_train(edit self, line: Line) {
   booking = read_booking(line.text, @station)
   id = booking.stop.train.id
   if @card(id) is not none { fail Unreadable { why: "{id} is already listed above." } }
-  for place in booking.places { @station.places.add(place) }
+  for name in booking.places { @station.places.add(name) }
   @cards.push(Card {
     shorthand: booking.shorthand,
     booked: booking.stop,

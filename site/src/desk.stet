@@ -8,6 +8,7 @@ import ./example { example }
 import ./reading/lines { lines_of }
 import ./sheets { Sheet, Sheets }
 import ./wording/briefing { briefing, unknown_trains }
+import ./wording/roster { roster }
 
 // `told` is the lists as they were when staff were last told. Keeping all of them means that any
 // later edit shows as a move, including a message that's corrected or deleted.
@@ -18,6 +19,7 @@ live store = storage.slot("platform-positions", Saved { sheets: example })
 
 pub live sheets = @store.value.sheets
 pub live conversion = convert(@sheets)
+pub live passengers = roster(@conversion.passengers())
 
 live told_sheets = @store.value.told
 pub live told = @told_sheets.map(convert)

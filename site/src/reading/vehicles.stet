@@ -133,7 +133,7 @@ fn add_room(edit rooms: Map<Need, Room>, clause: Str) {
   }
 
   if rooms.has(need) {
-    fail Unreadable { why: "The room for {need.name}s is given twice. Give it just once." }
+    fail Unreadable { why: "The room for {need.word}s is given twice. Give it just once." }
   }
 
   rooms[need] = Room.of(read_count(count) else fail usage) else fail usage
@@ -143,7 +143,7 @@ fn check_rooms(vehicle: Vehicle, rooms: Map<Need, Room>) {
   for need, _ in rooms {
     if not vehicle.serves(need) {
       fail Unreadable {
-        why: "It has room for {need.name}s but no door for them. Add one, as in “{need.name} door 2.5”, or leave out the room.",
+        why: "It has room for {need.word}s but no door for them. Add one, as in “{need.word} door 2.5”, or leave out the room.",
       }
     }
   }

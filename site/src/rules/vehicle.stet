@@ -8,10 +8,10 @@ pub const max_room = 20
 pub type Room = Int where 1 <= it <= max_room
 
 // The reasons for which staff meet someone at a door.
-pub table Need | label: Str {
-  wheelchair   | "Wheelchair door"
-  bicycle      | "Bicycle space"
-  first_class  | "First class"
+pub table Need | label: Str        | word: Str {
+  wheelchair   | "Wheelchair door" | "wheelchair"
+  bicycle      | "Bicycle space"   | "bicycle"
+  first_class  | "First class"     | "first class"
 }
 
 // `offset` runs from the end that leads when the vehicle isn't turned to the middle of the door.
@@ -28,3 +28,12 @@ pub data Vehicle {
 } where 0 < length <= max_vehicle_length
 
 pub fn Vehicle.serves(self, need: Need) -> Bool { @doors.any(door => door.needs.has(need)) }
+
+// Whether it takes this many people with one need.
+pub fn Vehicle.takes(self, count: Int, need: Need) -> Bool {
+  match need {
+    :wheelchair => count <= @wheelchair_room
+    :bicycle => count <= @bicycle_room
+    :first_class => true
+  }
+}

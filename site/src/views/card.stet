@@ -1,4 +1,5 @@
-// One train's card: its heading, its diagram, its meeting points and its announcement.
+// One train's card: its heading, its diagram, its meeting points, its passengers and its
+// announcement.
 import icons { Icon }
 import ../convert { Card }
 import ../rules/clock { clock_text }
@@ -7,14 +8,16 @@ import ../rules/meeting { MeetingPoint }
 import ../rules/vehicle { Need }
 import ../wording/announcement { announcement, order_of, shortage }
 import ../wording/lists { listed }
+import ../wording/roster { Row }
 import ./change_menu { ChangeMenu }
 import ./copy_button { CopyButton }
 import ./diagram { Diagram }
+import ./passengers { Passengers }
 import ./steps { Steps }
 import ./symbols { NeedSymbol }
 
 // `told` is where staff believe the meeting points to be.
-pub view TrainCard(card: Card, told: List<MeetingPoint>) {
+pub view TrainCard(card: Card, told: List<MeetingPoint>, passengers: List<Row>) {
   <article class="train" data-train={card.id()} aria-label="Train {card.id()}">
     <Heading card={card}/>
     <div class="content">
@@ -29,6 +32,7 @@ pub view TrainCard(card: Card, told: List<MeetingPoint>) {
         <Diagram card={card}/>
         <MeetingPoints card={card} told={told}/>
       }
+      if not passengers.is_empty() { <Passengers rows={passengers}/> }
       <Announcement card={card}/>
       <Steps card={card}/>
     </div>

@@ -60,8 +60,9 @@ view Cards() {
 view SteadyCard(card: Card) {
   live steady = card
   live told = told_points(card, desk.told)
+  live passengers = desk.passengers.filter(row => row.train == card.id())
 
-  <TrainCard card={@steady} told={@told}/>
+  <TrainCard card={@steady} told={@told} passengers={@passengers}/>
 }
 
 // This is printed too, so that nobody takes an incomplete set of cards for a whole one.

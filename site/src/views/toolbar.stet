@@ -39,7 +39,8 @@ action start_again(start: Start) {
   )
   if not is_sure { return }
   match start {
-    :same_station => desk.start_with(Sheets { ..desk.sheets, trains: "", messages: "", assists: "" }, :trains)
+    :same_station =>
+      desk.start_with(Sheets { ..desk.sheets, trains: "", messages: "", assists: "" }, :trains)
     :nothing => desk.start_with(Sheets {}, :vehicles)
     :example => desk.start_with(example, :messages)
   }

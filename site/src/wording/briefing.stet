@@ -89,7 +89,7 @@ fn entry(
   }
 }
 
-fn place(point: MeetingPoint) -> Place {
+pub fn place(point: MeetingPoint) -> Place {
   Place {
     platform: point.spot.platform,
     zone: point.spot.zone,
@@ -133,7 +133,7 @@ pub fn Entry.line(self) -> Text {
   "{@time} {@train}, {@need.label.lower_ascii()} for {@destination}: {now}.{was} {@why}"
 }
 
-fn Place.words(self) -> Text { "platform {@platform} zone {@zone}, {@detail}" }
+pub fn Place.words(self) -> Text { "platform {@platform} zone {@zone}, {@detail}" }
 
 // The rest is what the claims above mean.
 

@@ -1,0 +1,37 @@
+// A card's list of passengers, and the parts of a passenger's row that other lists share.
+import ../wording/roster { Meeting, Row }
+import ./symbols { NeedSymbol }
+
+pub view Passengers(rows: List<Row>) {
+  <section class="passengers">
+    <h3>"Passengers"</h3>
+    <ul>
+      for row in rows key row.id {
+        <li>
+          <div class="who">
+            <NeedSymbol need={row.meeting.need}/>
+            <div><b>{row.name}</b><small>" {row.meeting.help()}"</small></div>
+          </div>
+          <Whereabouts meeting={row.meeting}/>
+          <Marks row={row}/>
+        </li>
+      }
+    </ul>
+  </section>
+}
+
+pub view Whereabouts(meeting: Meeting) {
+  <div class="whereabouts">
+    if meeting.place is some(place) {
+      <b>"Platform {place.platform}, zone {place.zone}"</b><small>" {place.detail}"</small>
+    } else {
+      <b class="unplaced">"Not placed"</b><small>" {meeting.why_not}"</small>
+    }
+  </div>
+}
+
+pub view Marks(row: Row) {
+  <div class="marks">
+    if row.reserved is some(coach) { <p class="reserved">"Reserved in coach {coach}."</p> }
+  </div>
+}
