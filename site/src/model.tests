@@ -3,13 +3,16 @@ import test_tabs { BrowserTab, css, open_tab }
 import ./convert { Card, Conversion, convert }
 import ./model/announcer { expected_announcement }
 import ./model/inputs {
-  Booking, Clause, CoachList, Message, Piece, Service, Stamp, Term, platforms, vehicles,
+  Assist, Booking, Clause, CoachList, Message, Piece, Service, Stamp, Term, Want, platforms,
+  vehicles,
 }
 import ./model/moved_list { expected_lines }
+import ./model/passengers { Rider, riders, seated }
 import ./model/train { Model, Purpose, as_booked }
 import ./sheets { Sheet, Sheets }
 import ./wording/announcement { announcement }
 import ./wording/briefing { briefing }
+import ./wording/roster { roster }
 
 // Two trains, and the messages about them.
 data Morning { first: Booking, second: Booking, messages: List<Message> }
@@ -250,4 +253,73 @@ test "the page's cards show what the model does" (
 
   expect tab.count(css("article")) == morning.journeys().size
   for journey in morning.journeys() { expect_card(tab, journey) }
+}
+
+// A morning, and the passengers who are booked on its trains.
+data Shift { morning: Morning, assists: List<Assist> }
+
+fn Shift.converted(self) -> Conversion {
+  assists = @assists.map(assist => assist.line()).join("\n")
+  convert(Sheets { ..@morning.sheets(), assists })
+}
+
+fn Shift.riders(self, journey: Journey, train: Model) -> List<Rider> {
+  seated(riders(@assists.filter(it => it.service.id == journey.id), journey.booked), train)
+}
+
+// Drawn trains seldom divide or fill up. These do both, and their numbers run either way.
+fn crowded(assists: List<Assist>, messages: List<Message>) -> Shift {
+  (unit, hauled) = (Term { code: :u, is_turned: true }, Term { code: :t })
+  first = Booking {
+    list: CoachList { groups: [[hauled, unit]] },
+    track: 3,
+    plan: [:send(:unit(:rear), :wick)],
+  }
+
+  second = Booking { list: CoachList { groups: [[unit, Term { code: :d }]] } }
+  Shift { morning: Morning { first, second, messages }, assists }
+}
+
+fn expect_same_places(shift: Shift) {
+  conversion = shift.converted()
+  expect conversion.cards == shift.morning.converted().cards
+  rows = roster(conversion.passengers())
+  expect conversion.problems_in(:assists).size == shift.assists.size - rows.size
+
+  // A town that no train goes to keeps the capitals of its line.
+  found = rows.map(row => {
+    words = row.meeting.place.map(it => it.words()) else row.meeting.why_not
+    (row.train, row.name, words.lower_ascii(), row.reserved)
+  })
+
+  expect found == shift.morning.journeys().flat_map(journey => {
+    shift.riders(journey, journey.now).map(rider => {
+      assist = rider.assist
+      reserved: Int? = if assist.coach is some(coach) and rider.point?.coach != coach {
+        coach
+      } else {
+        none
+      }
+
+      (
+        journey.id,
+        assist.spelled(assist.person.name),
+        rider.whereabouts(journey.now).lower_ascii(),
+        reserved,
+      )
+    })
+  })
+}
+
+test "passengers are placed as in the model, and change no card" (shift: Shift) {
+  expect_same_places(shift)
+  expect_same_places(crowded(shift.assists, shift.morning.messages))
+}
+
+type Crowd = List<Assist> where 12 <= it.size <= 24
+
+test "passengers who compete for one kind of room are placed as in the model" (crowd: Crowd) {
+  for want in Want.all {
+    expect_same_places(crowded(crowd.map(assist => Assist { ..assist, want }), []))
+  }
 }

@@ -1,7 +1,7 @@
 // What the generated tests draw, and how a supervisor would write it.
 
 pub const vehicles = """
-  A 12, wheelchair door 3
+  A 12, wheelchair door 3, room for 2 wheelchairs
   B 9, bicycle door 7
   C 15, first class door 4
   D 10, first class, doors 8 3, wheelchair door 3
@@ -150,4 +150,39 @@ pub fn Message.clauses(self) -> List<Clause> {
 pub fn Message.line(self) -> Text {
   time = if @stamp is some(stamp) { "{stamp.words} " } else { "" }
   "{time}{@service.id} {@clauses().map(clause => clause.words()).join(", ")}"
+}
+
+pub table Want | words: Str {
+  wheelchair   | "wheelchair"
+  bicycle      | "bicycle"
+  first_class  | "first class"
+}
+
+pub type Person = al | bo | cy | di | ed | flo | gus | hal
+pub type Helper = ann | bob
+pub type Goal = unsaid | any_portion | to(Town)
+
+pub data Assist {
+  service: Service,
+  person: Person,
+  want: Want,
+  goal: Goal,
+  coach: Number?,
+  helper: Helper?,
+  is_shouted: Bool,
+}
+
+// A name keeps the capitals of its own line.
+pub fn Assist.spelled(self, words: Str) -> Text {
+  if @is_shouted { words.upper_ascii() } else { words }
+}
+
+pub fn Assist.line(self) -> Text {
+  var clauses: List<Text> = [@want.words]
+  if @goal is :to(town) { clauses.push("to {town.words}") }
+  if @goal is :any_portion { clauses.push("any portion") }
+  if @coach is some(number) { clauses.push("coach {number}") }
+  if @helper is some(helper) { clauses.push("with {helper.name}") }
+  if @is_shouted { clauses.reverse() }
+  @spelled("{@service.id} {@person.name}: {clauses.join(", ")}")
 }
