@@ -141,3 +141,28 @@ test "a third bicycle waits for another coach" {
   longer = "Platform 3, zone C coach 3 at 84.5 m"
   expect places(tab) == [longer, longer, "Platform 3, zone A coach 6 at 15.5 m"]
 }
+
+const ford_and_gray = "1H07 Mr Ford: wheelchair, with Ann\n2D15 Ms Gray: wheelchair, with ANN"
+
+const the_hays = """
+  1S11 Mr Hay: wheelchair, to Aberdeen, with Bob
+  1S11 Mrs Hay: first class, to Aberdeen, with Bob
+  """
+
+test "passengers seven minutes apart clash until their trains use one platform" {
+  tab = open_with(ford_and_gray)
+  expect tab.texts(css("[data-train='1H07'] .clash")) == ["Clashes with Ms Gray on 2D15."]
+  expect tab.texts(css("[data-train='2D15'] .clash")) == ["Clashes with Mr Ford on 1H07."]
+  rewrite(tab, :messages, "2D15 now platform 2")
+  expect tab.count(css(".clash")) == 0
+}
+
+test "passengers on one train clash only at different doors" {
+  tab = open_with(the_hays)
+  coach_5 = "Platform 1, zone E coach 5 at 165.5 m"
+  expect places(tab) == [coach_5, coach_5] and tab.count(css(".clash")) == 0
+  rewrite(tab, :assists, the_hays.replace("first class", "bicycle"))
+  expect places(tab) == [coach_5, "Platform 1, zone G coach 1 at 264 m"]
+  expect tab.texts(css(".clash"))
+    == ["Clashes with Mrs Hay on 1S11.", "Clashes with Mr Hay on 1S11."]
+}

@@ -14,3 +14,12 @@ pub fn is_earlier(time: Time, other: Time) -> Bool {
 
   0 < (other - time).floor_mod(day) < day / 2
 }
+
+// The shorter way round the clock, so 23:58 and 00:02 are 4 minutes apart.
+pub fn minutes_apart(time: Time, other: Time) -> Int {
+  claim 0 <= result <= day / 2
+  claim (time + result) % day == other or (other + result) % day == time
+
+  direct = (time - other).abs()
+  min(direct, day - direct)
+}

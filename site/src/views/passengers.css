@@ -14,7 +14,7 @@ li {
 
 .who { display: flex; align-items: center; gap: 0.5rem }
 small { display: block; color: var(--muted-foreground); font-size: 0.8rem }
-.unplaced { color: var(--alarm) }
+.unplaced, .clash { color: var(--alarm) }
 .marks p { margin: 0; font-size: 0.8rem; font-weight: 600 }
 .reserved { color: var(--changed) }
 

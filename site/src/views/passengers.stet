@@ -32,6 +32,7 @@ pub view Whereabouts(meeting: Meeting) {
 
 pub view Marks(row: Row) {
   <div class="marks">
-    if row.reserved is some(coach) { <p class="reserved">"Reserved in coach {coach}."</p> }
+    if row.reservation_mark() is some(mark) { <p class="reserved">{mark}</p> }
+    if row.clash_mark() is some(mark) { <p class="clash">{mark}</p> }
   </div>
 }
