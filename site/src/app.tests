@@ -74,7 +74,8 @@ test "a place that's in doubt is flagged until it's put in quotes" {
     "This card leaves out the message on line 1. If “call additionally at Leuchars” is a place, put it in quotes.",
     "This card leaves out the message on line 2. If “Fort William” is a place, put it in quotes.",
   ]
-  expect tab.texts(css("#results [role=tab]")) == ["Platform cards 4", "Moved meeting points 0"]
+  expect tab.texts(css("#results [role=tab]"))
+    == ["Platform cards 4", "Moved meeting points 0", "Assists 0"]
   tab.type("List of messages", `2N40 reversed, rear unit to "Fort William"`)
   expect tab.count(css(".refusal")) == 0
   expect tab.texts(css("[data-train='2N40'] h2")) == ["09:20 Glasgow and Fort William"]
@@ -141,11 +142,12 @@ test "the steps show the train after each message" {
   expect tab.texts(css("[data-train='2D15'] .strip.eastbound .front")) == ["Front →"]
 }
 
-fn show_moves(tab: BrowserTab) { tab.click(css("#results [role=tab]:last-child")) }
+fn show_moves(tab: BrowserTab) { tab.click(css("#results [role=tab]:nth-child(2)")) }
 
 test "the moved list says where each point was, where to go and why" {
   tab = open_tab("/")
-  expect tab.texts(css("#results [role=tab]")) == ["Platform cards 4", "Moved meeting points 14"]
+  expect tab.texts(css("#results [role=tab]"))
+    == ["Platform cards 4", "Moved meeting points 14", "Assists 0"]
   tab.type("List of messages", "1H07 now platform 3")
   expect tab.count(css(".news")) == 3 and tab.count(css("[data-train='1H07'] .news")) == 3
   show_moves(tab)

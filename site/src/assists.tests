@@ -166,3 +166,109 @@ test "passengers on one train clash only at different doors" {
   expect tab.texts(css(".clash"))
     == ["Clashes with Mrs Hay on 1S11.", "Clashes with Mr Hay on 1S11."]
 }
+
+type Output = cards | moves | assists
+
+fn show(tab: BrowserTab, output: Output) {
+  tab.click(css("#results [role=tab]:nth-child({Int(output) + 1})"))
+}
+
+fn names(tab: BrowserTab) -> List<Text> { tab.texts(css(".assists .who b")) }
+
+fn warnings(tab: BrowserTab) -> List<Text> { tab.texts(css(".trouble p")) }
+
+test "the Assists tab has the unplaced first, and then goes by the cards and the list" {
+  tab = open_with("")
+  show(tab, :assists)
+  expect tab.texts(css(".assists h2")) == ["0 passengers"]
+  rewrite(tab, :messages, "2N40 rear unit detached")
+  rewrite(
+    tab,
+    :assists,
+    "2D15 Bo: first class\n2D15 Zed: bicycle\n2D15 Al: bicycle\n{bell_and_cole}\n{reid}, coach 5",
+  )
+  expect names(tab) == ["Mr Bell", "Bo", "Mrs Reid", "Ms Cole", "Zed", "Al"]
+  cells = tab.texts(css(".assists td"))
+  expect cells[..4] == [
+    "Mr Bell wheelchair",
+    "09:20 2N40",
+    "Not placed It's full: there's no wheelchair room left for Glasgow.",
+    "—",
+  ]
+  expect cells[8..12] == [
+    "Mrs Reid wheelchair",
+    "09:12 1S11",
+    "Platform 1, zone A coach 10 at 35.5 m Reserved in coach 5.",
+    "Ann",
+  ]
+  tab.click("Copy the assists")
+  expect (tab.copied() else "").lines()[1..4] == [
+    "09:41 2D15, Bo, first class: not placed. No first class door is available for Dundee.",
+    "09:12 1S11, Mrs Reid, wheelchair, with Ann: platform 1 zone A, coach 10 at 35.5 m. Reserved in coach 5.",
+    "09:20 2N40, Ms Cole, wheelchair: platform 3 zone B, coach 1 at 47.5 m.",
+  ]
+}
+
+test "every tab has a warning while anyone is unplaced or clashes" {
+  tab = open_with(bell_and_cole)
+  expect warnings(tab) == []
+  rewrite(tab, :messages, "2N40 rear unit detached")
+  tab.click("See who")
+  expect names(tab) == ["Mr Bell", "Ms Cole"]
+  for output in Output.all {
+    show(tab, output)
+    expect warnings(tab) == ["1 passenger is not placed."]
+  }
+
+  rewrite(tab, :vehicles, with_more_room)
+  expect warnings(tab) == []
+  rewrite(tab, :assists, ford_and_gray)
+  expect warnings(tab) == ["2 passengers have a clash."]
+  rewrite(tab, :assists, "{ford_and_gray}\n2D15 Al: first class\n2D15 Bo: first class")
+  expect warnings(tab) == ["2 passengers are not placed. 2 passengers have a clash."]
+}
+
+test "narrowed to one member of staff, the tab shows, prints and copies just their passengers" {
+  hays = the_hays.replace("first class", "bicycle")
+  tab = open_with("{ford_and_gray}\n{hays}")
+  show(tab, :assists)
+  expect tab.texts(css(".assists option")) == ["All staff", "Ann", "Bob"]
+  tab.type("Member of staff", "Ann")
+  expect names(tab) == ["Mr Ford", "Ms Gray"]
+  tab.click("Copy the assists")
+  expect (tab.copied() else "").lines() == [
+    "09:34 1H07, Mr Ford, wheelchair, with Ann: platform 2 zone C, coach 3 at 86.5 m. Clashes with Ms Gray on 2D15.",
+    "09:41 2D15, Ms Gray, wheelchair, with ANN: platform 3 zone D, coach 1 at 102.5 m. Clashes with Mr Ford on 1H07.",
+  ]
+  tab.set_printing(true)
+  expect names(tab) == ["Mr Ford", "Ms Gray"] and not tab.screen().contains("Hay")
+  expect tab.is_visible("2 passengers with Ann") and not tab.is_visible("Member of staff")
+  tab.set_printing(false)
+
+  // Ann isn't handed Bob's passengers when hers have gone.
+  rewrite(tab, :assists, hays)
+  expect names(tab) == [] and tab.is_visible("0 passengers with Ann")
+  tab.type("Member of staff", "All staff")
+  expect names(tab) == ["Mr Hay", "Mrs Hay"]
+}
+
+test "a long list is printed in full" {
+  tab = open_with(List.filled_by(150, at => "1S11 No. {at}: first class, any portion").join("\n"))
+  show(tab, :assists)
+  tab.set_printing(true)
+  expect names(tab).size == 150
+}
+
+test "passengers with long names fit a phone, and so do all the tabs" {
+  name = "Featherstonehaugh".repeat(3)
+  tab = open_with("{ford_and_gray}\n2D15 {name}: bicycle, coach 9, to {name}, with {name}\n9Z99")
+  tab.resize(360, 740)
+  for output in Output.all {
+    show(tab, output)
+    for box in [css("html"), css("#lists"), css("#results")] {
+      expect not tab.overflows_horizontally(box)
+    }
+  }
+
+  expect not tab.overflows_horizontally(css(".assists .in-pane"))
+}

@@ -24,7 +24,7 @@ pub fn read_request(text: Str) -> Request {
   // A train's id may have a colon in it or after it.
   rest = words[min(1, words.size)..].join(" ")
   (name, some(clauses)) = rest.cut(':') else fail usage
-  if name.is_blank() { fail usage }
+  if key_of(name.trim()).is_empty() { fail usage }
   var request = Request { train_id: read_train_id(words[0]), name: person(name.trim()) }
   for clause in clauses_of(clauses) { request.add(clause) }
   request
@@ -48,7 +48,7 @@ fn Request.add(edit self, clause: Str) {
     ["any", "portion"] => set_once(edit @goal, :any_portion, one_goal)
     ["coach", digits] if digits.parse_digits(10) is some(number) =>
       set_once(edit @reserved, number, "one coach")
-    ["with", ..] if not staff.is_empty() =>
+    ["with", ..] if not key_of(staff).is_empty() =>
       set_once(edit @staff, person(staff), "one member of staff")
     else => fail Unreadable {
       why: "“{clause}” isn't known. Try wheelchair, bicycle, first class, to Perth, any portion, coach 4 or with Ann.",

@@ -65,13 +65,23 @@ test why {
 }
 
 test "a clause that isn't known is never skipped" {
-  clause = each("window seat", "with", `with ""`, "coach", "coach B", "coach 4 5", "no wheelchair")
+  clause = each(
+    "window seat",
+    "with",
+    `with ""`,
+    `with "."`,
+    "coach",
+    "coach B",
+    "coach 4 5",
+    "no wheelchair",
+  )
   expect why("2N40 Mr Innes: wheelchair, {clause}")
     == "“{clause}” isn't known. Try wheelchair, bicycle, first class, to Perth, any portion, coach 4 or with Ann."
 }
 
 test "a line needs a name and a colon" {
-  line = each("2N40: bicycle", "2N40 : bicycle", "2N40 Al bicycle", "2N40", ".", ":")
+  line =
+    each("2N40: bicycle", "2N40 : bicycle", "2N40 .: bicycle", "2N40 Al bicycle", "2N40", ".", ":")
   expect why(line) == usage.why
 }
 

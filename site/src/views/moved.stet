@@ -12,7 +12,7 @@ pub view Moved() {
   live count = desk.moves.size
   live has_news = @count > 0 or not desk.unknown.is_empty()
 
-  <section class="moved">
+  <section class="moved result-list">
     <header>
       <h2>
         match @count {

@@ -1,4 +1,4 @@
-.passengers { margin: 0; padding: 0; border: 0; font-size: 0.875rem; overflow-wrap: anywhere }
+.passengers { margin: 0; padding: 0; border: 0; font-size: 0.875rem }
 h3 { margin: 0 0 0.35rem; font-size: 0.95rem }
 ul { margin: 0; padding: 0; list-style: none }
 
@@ -12,7 +12,8 @@ li {
   border-top: 1px solid var(--border);
 }
 
-.who { display: flex; align-items: center; gap: 0.5rem }
+.who { display: flex; align-items: center; gap: 0.5rem; white-space: normal; overflow-wrap: anywhere }
+.whereabouts, .marks { overflow-wrap: anywhere }
 small { display: block; color: var(--muted-foreground); font-size: 0.8rem }
 .unplaced, .clash { color: var(--alarm) }
 .marks p { margin: 0; font-size: 0.8rem; font-weight: 600 }

@@ -1,4 +1,5 @@
 // A card's list of passengers, and the parts of a passenger's row that other lists share.
+import ../rules/vehicle { Need }
 import ../wording/roster { Meeting, Row }
 import ./symbols { NeedSymbol }
 
@@ -8,16 +9,20 @@ pub view Passengers(rows: List<Row>) {
     <ul>
       for row in rows key row.id {
         <li>
-          <div class="who">
-            <NeedSymbol need={row.meeting.need}/>
-            <div><b>{row.name}</b><small>" {row.meeting.help()}"</small></div>
-          </div>
+          <Who name={row.name} need={row.meeting.need} detail={row.meeting.help()}/>
           <Whereabouts meeting={row.meeting}/>
           <Marks row={row}/>
         </li>
       }
     </ul>
   </section>
+}
+
+pub view Who(name: Str, need: Need, detail: Str) {
+  <div class="who">
+    <NeedSymbol need={need}/>
+    <div><b>{name}</b><small>" {detail}"</small></div>
+  </div>
 }
 
 pub view Whereabouts(meeting: Meeting) {

@@ -4,14 +4,17 @@ import ../convert { Card }
 import ../desk
 import ../wording/briefing { told_points }
 import ../wording/lists { listed }
+import ../wording/roster { warning }
+import ./assists { Assists }
 import ./card { TrainCard }
 import ./editor { show_sheet }
 import ./moved { Moved }
 
-type Output = cards | moves
+type Output = cards | moves | assists
 
 pub view Results() {
   var output = Output.cards
+  live trouble = warning(desk.passengers)
 
   <div class="results">
     <tabs.Tabs
@@ -25,24 +28,43 @@ pub view Results() {
       view label(item) {
         match item {
           :cards => {
-            "Platform cards " <span class="badge">"{desk.conversion.cards.size}"</span>
+            <Caption full="Platform cards" short="Cards"/>
+            <span class="badge">"{desk.conversion.cards.size}"</span>
           }
           :moves => {
-            "Moved meeting points "
+            <Caption full="Moved meeting points" short="Moved"/>
             <span class="badge" class.warning={not desk.moves.is_empty()}>"{desk.moves.size}"</span>
+          }
+          :assists => {
+            "Assists "
+            <span class="badge" class.danger={@trouble is not none}>"{desk.passengers.size}"</span>
           }
         }
       }
     </tabs.Tabs>
     <LeftOut/>
     <Unknown/>
+    if @trouble is some(sentences) {
+      <div class="alert danger trouble">
+        <p><strong>{sentences}</strong></p>
+        if @output != :assists {
+          <button class="small screen-only" on.click={@output = :assists}>"See who"</button>
+        }
+      </div>
+    }
     <tabs.Panel id="results" class="output">
       match @output {
         :cards => <Cards/>
         :moves => <Moved/>
+        :assists => <Assists/>
       }
     </tabs.Panel>
   </div>
+}
+
+// The three tabs wouldn't fit across a phone in full.
+view Caption(full: Str, short: Str) {
+  <span class="wide-only">"{full} "</span><span class="narrow-only">"{short} "</span>
 }
 
 view Cards() {

@@ -1,4 +1,5 @@
 // The booked passengers and their places, in words for the staff who meet them.
+import fields
 import ../rules/assist { Name }
 import ../rules/clashes { clashes_with }
 import ../rules/clock { clock_text }
@@ -9,6 +10,7 @@ import ./lists { listed }
 
 // `place` is none for someone who isn't placed, and then `why_not` is a sentence.
 pub data Meeting { need: Need, staff: Name?, place: Place?, why_not: Text }
+pub Meeting is fields.Fields
 
 // `reserved` is the coach that they reserved, if they aren't in it. `clashes` names each passenger
 // whom their member of staff can't meet as well.
@@ -21,6 +23,8 @@ pub data Row {
   reserved: Int?,
   clashes: List<Text>,
 }
+
+pub Row is fields.Fields
 
 pub fn roster(passengers: [Passenger]) -> List<Row> {
   passengers.map(passenger => {
@@ -68,4 +72,51 @@ pub fn Row.reservation_mark(self) -> Text? { @reserved.map(coach => "Reserved in
 
 pub fn Row.clash_mark(self) -> Text? {
   if @clashes.is_empty() { none } else { "Clashes with {listed(@clashes)}." }
+}
+
+fn Row.is_unplaced(self) -> Bool { @meeting.place is none }
+
+// What the Assists tab lists, for everyone or for one member of staff.
+pub fn rows_for(staff: Name?, rows: [Row]) -> List<Row> {
+  theirs = rows.filter(row => staff is none or row.meeting.staff?.key == staff?.key)
+  theirs.filter(row => row.is_unplaced()) + theirs.filter(row => not row.is_unplaced())
+}
+
+// Each member of staff once, as they're first spelled. Whoever is `chosen` stays among them, so
+// that the list isn't widened when their last passenger goes.
+pub fn staff_in(rows: [Row], chosen: Name?) -> List<Name> {
+  var names = Map<Text, Name>()
+  for name in (rows.map(row => row.meeting.staff) + [chosen]).filter_map(staff => staff) {
+    if not names.has(name.key) { names[name.key] = name }
+  }
+
+  names.values().sorted_by(name => name.key)
+}
+
+// It names nobody, since it's also printed above one member of staff's list.
+pub fn warning(rows: [Row]) -> Text? {
+  (unplaced, clashing) =
+    (rows.count(row => row.is_unplaced()), rows.count(row => not row.clashes.is_empty()))
+  var parts = List<Text>()
+  if unplaced > 0 {
+    parts.push("{unplaced.with_noun("passenger is", "passengers are")} not placed.")
+  }
+
+  if clashing > 0 { parts.push("{clashing} passengers have a clash.") }
+  if parts.is_empty() { none } else { parts.join(" ") }
+}
+
+// One line of plain text, to paste into a message to staff.
+pub fn Row.line(self) -> Text {
+  marks = [@reservation_mark(), @clash_mark()].filter_map(mark => " {try mark}").join("")
+  "{@time} {@train}, {@name}, {@meeting.words()}{marks}"
+}
+
+// Gives "wheelchair, with Ann: platform 1 zone A, coach 10 at 35.5 m."
+pub fn Meeting.words(self) -> Text {
+  if @place is some(spot) {
+    "{@help()}: {spot.words()}."
+  } else {
+    "{@help()}: not placed. {@why_not}"
+  }
 }
