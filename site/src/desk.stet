@@ -9,6 +9,7 @@ import ./reading/lines { lines_of }
 import ./sheets { Sheet, Sheets }
 import ./wording/briefing { briefing, unknown_trains }
 import ./wording/roster { roster }
+import ./wording/updates { updates }
 
 // `told` is the lists as they were when staff were last told. Keeping all of them means that any
 // later edit shows as a move, including a message that's corrected or deleted.
@@ -25,6 +26,8 @@ live told_sheets = @store.value.told
 pub live told = @told_sheets.map(convert)
 pub live has_told = @told_sheets is not none
 pub live moves = briefing(@conversion.cards, @told)
+pub live passenger_moves = updates(@conversion, @told)
+pub live move_count = @passenger_moves.size + @moves.size
 pub live unknown = unknown_trains(@conversion.cards, @told)
 
 // The list that the editor is showing.

@@ -3,3 +3,9 @@
 .need { display: flex; align-items: center; gap: 0.5rem }
 .target { font-weight: 700 }
 .nowhere { color: var(--alarm) }
+
+.updates:not(:last-child) { margin-bottom: 1.25rem }
+.help { overflow-wrap: anywhere }
+
+/* Only where to go now should catch the eye. */
+.updates .was :global(b) { color: inherit; font-weight: 400 }

@@ -1,26 +1,23 @@
-// The list of staff meeting points that have moved.
+// The list of passengers and staff meeting points that have moved.
 import icons { Icon }
 import extra/data_table
 import ../desk
 import ../wording/briefing { Entry, Place }
+import ../wording/lists { listed }
+import ../wording/roster { Meeting }
 import ./copy_button { CopyButton }
 import ./editor { show_sheet }
+import ./passengers { Whereabouts, Who }
 import ./symbols { NeedSymbol }
 
 pub view Moved() {
   live since = if desk.has_told { "since staff were last told" } else { "from the booked plan" }
-  live count = desk.moves.size
+  live count = desk.move_count
   live has_news = @count > 0 or not desk.unknown.is_empty()
 
   <section class="moved result-list">
     <header>
-      <h2>
-        match @count {
-          0 => "Nothing has changed {@since}"
-          1 => "1 meeting point has changed {@since}"
-          else => "{@count} meeting points have changed {@since}"
-        }
-      </h2>
+      <h2>"{what_has_changed(desk.passenger_moves.size, desk.moves.size)} {@since}"</h2>
       <div class="row screen-only">
         if desk.has_told {
           <button class="ghost small" on.click={desk.compare_with_plan()}>
@@ -29,7 +26,12 @@ pub view Moved() {
         }
         if @count > 0 {
           <CopyButton
-            text={desk.moves.map(entry => entry.line()).join("\n")}
+            text={
+              (
+                desk.passenger_moves.map(update => update.line())
+                  + desk.moves.map(entry => entry.line())
+              ).join("\n")
+            }
             label="Copy the list"
           />
         }
@@ -50,12 +52,61 @@ pub view Moved() {
     }
     if @count == 0 {
       <p class="muted">
-        "When a change moves a wheelchair, bicycle or first class door, it's listed here."
+        "When a change moves a wheelchair, bicycle or first class door, or a passenger, it's listed here."
       </p>
-    } else {
-      <Entries/>
     }
+    if not desk.passenger_moves.is_empty() { <Updates/> }
+    if not desk.moves.is_empty() { <Entries/> }
   </section>
+}
+
+fn what_has_changed(passengers: Size, points: Size) -> Text {
+  var counts = List<Text>()
+  if passengers > 0 { counts.push(passengers.with_noun("passenger", "passengers")) }
+  if points > 0 {
+    counts.push(points.with_noun("meeting point", "meeting points"))
+  }
+
+  match passengers + points {
+    0 => "Nothing has changed"
+    1 => "{listed(counts)} has changed"
+    else => "{listed(counts)} have changed"
+  }
+}
+
+// These have a table of their own, so that they stay on top however the meeting points are sorted.
+view Updates() {
+  live columns = [
+    data_table.column("time", "Train", sortable: false, width: 80, cell_class: "card-top"),
+    data_table.column("name", "Passenger", sortable: false, cell_class: "card-top"),
+    data_table.column("was", "Was", cell_class: "wrap", has_data: false),
+    data_table.column("now", "Now", cell_class: "wrap", has_data: false),
+  ]
+  live table =
+    data_table.table(desk.passenger_moves, update => update.id, @columns, is_paged: false)
+
+  <div class="updates">
+    <data_table.Table table={@table} label="Changed passengers" class="in-pane">
+      view cell(update, field) {
+        match field {
+          "time" => <div><b>{update.time}</b><small>" {update.train}"</small></div>
+          "name" => <Who name={update.name} need={update.need}/>
+          "was" => <Arrangement meeting={update.was} otherwise="Not listed" class="was"/>
+          else => <Arrangement meeting={update.now} otherwise="No longer listed"/>
+        }
+      }
+    </data_table.Table>
+  </div>
+}
+
+view Arrangement(meeting: Meeting?, otherwise: Str, ...div) {
+  <div ...>
+    if meeting is some(it) {
+      <Whereabouts meeting={it}/><small class="help">" {it.help()}"</small>
+    } else {
+      <b>{otherwise}</b>
+    }
+  </div>
 }
 
 view Entries() {

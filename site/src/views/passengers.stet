@@ -18,7 +18,7 @@ pub view Passengers(rows: List<Row>) {
   </section>
 }
 
-pub view Who(name: Str, need: Need, detail: Str) {
+pub view Who(name: Str, need: Need, detail: Str = "") {
   <div class="who">
     <NeedSymbol need={need}/>
     <div><b>{name}</b><small>" {detail}"</small></div>

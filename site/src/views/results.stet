@@ -33,7 +33,7 @@ pub view Results() {
           }
           :moves => {
             <Caption full="Moved meeting points" short="Moved"/>
-            <span class="badge" class.warning={not desk.moves.is_empty()}>"{desk.moves.size}"</span>
+            <span class="badge" class.warning={desk.move_count > 0}>"{desk.move_count}"</span>
           }
           :assists => {
             "Assists "

@@ -42,7 +42,7 @@ pub fn roster(passengers: [Passenger]) -> List<Row> {
   })
 }
 
-fn meeting(passenger: Passenger) -> Meeting {
+pub fn meeting(passenger: Passenger) -> Meeting {
   assist = passenger.assist
   Meeting {
     need: assist.need,
