@@ -1,7 +1,8 @@
-// Rewrites four lists that have every kind of word, with other capitals, and expects the same
-// cards.
+// Rewrites five lists that have every kind of word, with other capitals, and expects the same
+// cards and passengers.
 import unicode
 import ./convert { Conversion, convert }
+import ./rules/placing { Passenger }
 import ./rules/stop { Stop }
 import ./sheets { Sheet, Sheets }
 
@@ -35,6 +36,13 @@ const messages = """
   2é40 has been reinstated.
   """
 
+// Here not even the places keep their capitals.
+const assists = """
+  1s11 zoë: wheelchair, to perth, coach 21, with éa
+  1s11 al: first class, any portion, with bo
+  2é40 cy: bicycle, to "oban"
+  """
+
 // Each letter is a capital or not as the next of `pattern` says, round and round.
 fn recased(text: Str, pattern: [Bool]) -> Text {
   var written = "", is_name = false
@@ -52,8 +60,8 @@ fn recased(text: Str, pattern: [Bool]) -> Text {
 }
 
 // Only one list is rewritten, so that it has to agree with the others.
-fn stops(rewritten: Sheet, pattern: [Bool]) -> List<Stop> {
-  var sheets = Sheets { vehicles, platforms, trains, messages }
+fn meaning(rewritten: Sheet, pattern: [Bool]) -> (List<Stop>, List<Passenger>) {
+  var sheets = Sheets { vehicles, platforms, trains, messages, assists }
   for sheet in Sheet.all {
     sheets.set(
       sheet,
@@ -63,19 +71,28 @@ fn stops(rewritten: Sheet, pattern: [Bool]) -> List<Stop> {
 
   conversion = convert(sheets)
   expect conversion.problems == []
-  conversion.cards.flat_map(card => {
+  stops = conversion.cards.flat_map(card => {
     [card.booked]
       + card.steps.filter_map(step => if step.outcome is :applied(stop) { stop } else { none })
   })
+
+  // People are shown as they were written, and known by their keys.
+  var passengers = conversion.passengers()
+  for edit passenger in passengers {
+    passenger.assist.name.text = ""
+    if edit passenger.assist.staff is some(name) { name.text = "" }
+  }
+
+  (stops, passengers)
 }
 
 test "a list can be all in capitals, apart from its places" {
   sheet = each(Sheet.all)
-  expect stops(sheet, [true]) == stops(sheet, [false])
+  expect meaning(sheet, [true]) == meaning(sheet, [false])
 }
 
 type Pattern = List<Bool> where it.size > 0
 
 test "no mix of capitals changes what a list means" (sheet: Sheet, pattern: Pattern) {
-  expect stops(sheet, pattern) == stops(sheet, [false])
+  expect meaning(sheet, pattern) == meaning(sheet, [false])
 }

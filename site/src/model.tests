@@ -3,16 +3,17 @@ import test_tabs { BrowserTab, css, open_tab }
 import ./convert { Card, Conversion, convert }
 import ./model/announcer { expected_announcement }
 import ./model/inputs {
-  Assist, Booking, Clause, CoachList, Message, Piece, Service, Stamp, Term, Want, platforms,
+  Assist, Booking, Clause, CoachList, Message, Piece, Service, Stamp, Term, Track, Want, platforms,
   vehicles,
 }
 import ./model/moved_list { expected_lines }
-import ./model/passengers { Rider, riders, seated }
+import ./model/passengers { Rider, expected_updates, riders, seated }
 import ./model/train { Model, Purpose, as_booked }
 import ./sheets { Sheet, Sheets }
 import ./wording/announcement { announcement }
 import ./wording/briefing { briefing }
 import ./wording/roster { roster }
+import ./wording/updates { updates }
 
 // Two trains, and the messages about them.
 data Morning { first: Booking, second: Booking, messages: List<Message> }
@@ -258,10 +259,11 @@ test "the page's cards show what the model does" (
 // A morning, and the passengers who are booked on its trains.
 data Shift { morning: Morning, assists: List<Assist> }
 
-fn Shift.converted(self) -> Conversion {
-  assists = @assists.map(assist => assist.line()).join("\n")
-  convert(Sheets { ..@morning.sheets(), assists })
+fn Shift.sheets(self) -> Sheets {
+  Sheets { ..@morning.sheets(), assists: @assists.map(assist => assist.line()).join("\n") }
 }
+
+fn Shift.converted(self) -> Conversion { convert(@sheets()) }
 
 fn Shift.riders(self, journey: Journey, train: Model) -> List<Rider> {
   seated(riders(@assists.filter(it => it.service.id == journey.id), journey.booked), train)
@@ -322,4 +324,50 @@ test "passengers who compete for one kind of room are placed as in the model" (c
   for want in Want.all {
     expect_same_places(crowded(crowd.map(assist => Assist { ..assist, want }), []))
   }
+}
+
+type Gap = Int where 0 <= it <= 11
+
+test "passengers clash as in the model, either side of midnight" (
+  crowd: Crowd,
+  gap: Gap,
+  track: Track,
+) {
+  shift = crowded(crowd, [Message { service: :second, clause: :move(track) }])
+  later = if gap < 4 { "23:{56 + gap}" } else { "0:0{gap - 4}" }
+  trains = shift.sheets().trains.replace("1A 09:00", "1A {later}").replace("09:00", "23:56")
+  rows = roster(convert(Sheets { ..shift.sheets(), trains }).passengers())
+  everyone = shift.morning.journeys().flat_map(journey => shift.riders(journey, journey.now))
+  expect rows.map(row => row.clashes) == everyone.map(rider => {
+    others = everyone.filter(other => rider.clashes(other, gap)).map(other => other.assist)
+    others.map(it => "{it.spelled(it.person.name)} on {it.service.id}")
+  })
+}
+
+fn expect_updates(shift: Shift, told: Shift?) {
+  found = updates(shift.converted(), told.map(it => it.converted()))
+  expected = shift.morning.journeys().flat_map(journey => {
+    var was = copy journey.booked, known = shift.riders(journey, journey.booked)
+    if told is some(earlier) {
+      known = []
+      for before in earlier.morning.journeys().filter(it => it.id == journey.id) {
+        (was, known) = (before.now, earlier.riders(before, before.now))
+      }
+    }
+
+    lines = expected_updates(known, was, shift.riders(journey, journey.now), journey.now)
+    lines.map(line => "09:00 {journey.id}, {line}".lower_ascii())
+  })
+
+  expect found.map(update => update.line().lower_ascii()) == expected
+  expect Set.of(found.map(update => update.id)).size == found.size
+}
+
+test "the passengers on the moved list are the model's" (shift: Shift, told: Shift) {
+  expect_updates(shift, none)
+  expect_updates(shift, told)
+  busy = crowded(shift.assists + told.assists, shift.morning.messages)
+  expect_updates(busy, none)
+  expect_updates(busy, crowded(told.assists, []))
+  expect_updates(crowded(told.assists, []), busy)
 }

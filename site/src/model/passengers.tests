@@ -76,3 +76,48 @@ pub fn Rider.whereabouts(self, train: Model) -> Text {
     "It's full: there's no {want} room left for {town}."
   }
 }
+
+// Who meets them, for what and where, if anywhere.
+fn Rider.duty(self) -> Text {
+  place = if @point is some(it) { "{it.track} {it.zone} {it.coach} {it.at}" } else { "" }
+  "{@assist.want.name} {@assist.helper?.name else ""} {place}"
+}
+
+fn Rider.words(self, train: Model) -> Text {
+  helper = if @assist.helper is some(it) { ", with {it.name}" } else { "" }
+  place = if @point is none {
+    "not placed. {@whereabouts(train)}"
+  } else {
+    "{@whereabouts(train)}."
+  }
+
+  "{@assist.want.words}{helper}: {place}"
+}
+
+// Goes down today's riders, crossing each off the old sheet. Whoever is left on it has gone.
+pub fn expected_updates(told: [Rider], was: Model, today: [Rider], now: Model) -> List<Text> {
+  var sheet: List<Rider> = copy told, lines = List<Text>()
+  for rider in today {
+    start = "{rider.assist.person.name}, {rider.words(now)}"
+    if sheet.find_where(it => it.assist.person == rider.assist.person) is some(at) {
+      before = sheet.remove(at)
+      if before.duty() != rider.duty() { lines.push("{start} Was {before.words(was)}") }
+    } else {
+      lines.push("{start} Newly listed.")
+    }
+  }
+
+  lines + sheet.map(it => "{it.assist.person.name}, no longer listed. Was {it.words(was)}")
+}
+
+// The two trains are `gap` minutes apart.
+pub fn Rider.clashes(self, other: Rider, gap: Int) -> Bool {
+  (some(mine), some(theirs)) = (@point, other.point) else return false
+  is_too_far = if @assist.service == other.assist.service {
+    mine.at != theirs.at
+  } else {
+    gap < 5 or (gap < 10 and mine.track != theirs.track)
+  }
+
+  is_too_far and @assist.helper is not none and @assist.helper == other.assist.helper
+}
