@@ -75,7 +75,7 @@ test "a place that's in doubt is flagged until it's put in quotes" {
     "This card leaves out the message on line 2. If “Fort William” is a place, put it in quotes.",
   ]
   expect tab.texts(css("#results [role=tab]"))
-    == ["Platform cards 4", "Moved meeting points 0", "Assists 0"]
+    == ["Platform cards 4", "Moved meeting points 0", "Assists 4"]
   tab.type("List of messages", `2N40 reversed, rear unit to "Fort William"`)
   expect tab.count(css(".refusal")) == 0
   expect tab.texts(css("[data-train='2N40'] h2")) == ["09:20 Glasgow and Fort William"]
@@ -144,8 +144,16 @@ test "the steps show the train after each message" {
 
 fn show_moves(tab: BrowserTab) { tab.click(css("#results [role=tab]:nth-child(2)")) }
 
-test "the moved list says where each point was, where to go and why" {
+// Its moved list has only meeting points.
+fn open_without_assists() -> BrowserTab {
   tab = open_tab("/")
+  rewrite(tab, "Assists", "")
+  tab.click("Messages")
+  tab
+}
+
+test "the moved list says where each point was, where to go and why" {
+  tab = open_without_assists()
   expect tab.texts(css("#results [role=tab]"))
     == ["Platform cards 4", "Moved meeting points 14", "Assists 0"]
   tab.type("List of messages", "1H07 now platform 3")
@@ -193,7 +201,7 @@ fn rewrite(tab: BrowserTab, list: Str, text: Str) {
 }
 
 test "what staff were told isn't forgotten while a train's line is flagged" {
-  tab = open_tab("/")
+  tab = open_without_assists()
   rewrite(tab, "Messages", "1S11 arrives reversed")
   show_moves(tab)
   tab.click("Staff have been told")
@@ -330,7 +338,7 @@ test "two tabs can report, undo and tell staff without losing each other's chang
     expect tab.value("List of messages") == "1H07 cancelled"
     show_moves(tab)
     expect tab.texts(css(".moved h2"))
-      == ["6 meeting points have changed since staff were last told"]
+      == ["1 passenger and 6 meeting points have changed since staff were last told"]
   }
 }
 
@@ -370,7 +378,8 @@ test "starting again forgets what staff were told" {
   show_moves(tab)
   tab.click("Staff have been told")
   start_again(tab, "With the example", "Erase")
-  expect tab.texts(css(".moved h2")) == ["14 meeting points have changed from the booked plan"]
+  expect tab.texts(css(".moved h2"))
+    == ["3 passengers and 14 meeting points have changed from the booked plan"]
 }
 
 test "the page fits a phone" {

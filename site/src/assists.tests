@@ -351,3 +351,12 @@ test "two tabs can list passengers and tell staff without losing each other's ch
     expect moved_rows(tab) == ["09:41 2D15 | Al | {coach_3} | {coach_3}, with Ann"]
   }
 }
+
+test "the example has a few passengers, and one whom the shorter train has no room for" {
+  tab = open_tab("/")
+  expect tab.count(css(".left-out")) == 0
+  expect warnings(tab) == ["1 passenger is not placed."]
+  expect tab.texts(css("#results .badge")) == ["4", "17", "4"]
+  show(tab, :assists)
+  expect names(tab) == ["Mr Bell", "Mrs Reid", "Ms Cole", "Al"]
+}

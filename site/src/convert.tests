@@ -144,14 +144,16 @@ test "a train's id may have a colon after it, on its own line as in a message" {
   expect conversion.card("1Y41")?.now.numbers() == [3, 2, 1]
 }
 
-test "every card can be reached by the message that its menu writes" {
+test "every card can be reached by an assist, and by the message that its menu writes" {
   pieces: List<Text> = ["", "1a", "9", "12", ":", "#", ".", ",", "é", "to"]
   for first in pieces {
     for second in pieces {
       for third in pieces {
-        sheets = Sheets { ..example, trains: "{first}{second}{third} 10:15 Oban P2 west: R3" }
+        trains = "{first}{second}{third} 10:15 Oban P2 west: R3"
+        sheets = Sheets { ..example, trains }
         card = convert(sheets).cards.first() else continue
-        expect convert(Sheets { ..sheets, messages: "{card.id()} cancelled" }).problems == []
+        (messages, assists) = ("{card.id()} cancelled", "{card.id()} Al: bicycle")
+        expect convert(Sheets { ..sheets, messages, assists }).problems == []
       }
     }
   }

@@ -42,4 +42,11 @@ const platforms = """
   P3 150 m, zones every 30, east stop 146, east 3-car stop 110, west stop 4, west 3-car stop 40
   """
 
-pub const example = Sheets { messages, trains, vehicles, platforms }
+const assists = """
+  1S11 Mrs Reid: wheelchair, to Inverness, coach 10, with Ann
+  2N40 Mr Bell: wheelchair, with Bob
+  2N40 Ms Cole: wheelchair, coach 1, with Bob
+  2D15 Al: bicycle
+  """
+
+pub const example = Sheets { messages, trains, vehicles, platforms, assists }
