@@ -7,7 +7,7 @@ import ./reading/station { Station }
 import ./reading/trains { read_booking }
 import ./rules/assist { Assist }
 import ./rules/clock { Time, clock_text, day, is_earlier }
-import ./rules/placing { Passenger, place }
+import ./rules/placing { Passenger, is_sound, leaves_nobody_out, place }
 import ./rules/stop { Stop }
 import ./sheets { Sheet, Sheets }
 
@@ -76,19 +76,29 @@ pub fn convert(sheets: Sheets) -> Conversion {
   claim result.trains_accounted_for() == lines_of(sheets.trains).size
   claim result.assists_accounted_for() == lines_of(sheets.assists).size
 
+  // The cards are made without sight of the assists.
+  claim result.cards == convert_trains(Sheets { ..sheets, assists: "" }).cards
+
+  var conversion = convert_trains(Sheets { ..sheets, assists: "" })
+  conversion.read_list(:assists, lines_of(sheets.assists))
+  conversion
+}
+
+fn convert_trains(sheets: Sheets) -> Conversion {
   var conversion = Conversion {}
   for sheet in [Sheet.vehicles, :platforms, :trains] {
     conversion.read_list(sheet, lines_of(sheets.text(sheet)))
   }
 
   conversion.read_list(:messages, lines_of(sheets.messages))
-  conversion.read_list(:assists, lines_of(sheets.assists))
   conversion
 }
 
 // Whatever the assists say, the cards are the same, with their meeting points and announcements.
 pub proof fn assists_change_no_card(sheets: Sheets, assists: Text) {
-  claim convert(Sheets { ..sheets, assists }).cards == convert(sheets).cards
+  claim if convert(sheets) returns before and convert(Sheets { ..sheets, assists }) returns after {
+    after.cards == before.cards
+  }
 }
 
 pub fn Conversion.problems_in(self, wanted: Sheet) -> List<Problem> {
@@ -99,11 +109,26 @@ pub fn Conversion.card(self, id: Str) -> read Card? { @cards.first_where(card =>
 
 // Places a train's passengers on it, as it was booked or as it is now.
 pub fn Conversion.passengers_on(self, stop: Stop) -> List<Passenger> {
+  claim result.map(passenger => passenger.assist)
+    == @assists.filter(assist => assist.train == stop.train.id)
+  claim is_sound(result, stop) and leaves_nobody_out(result, stop)
+
   place(@assists.filter(assist => assist.train == stop.train.id), stop)
 }
 
 // In the cards' order, and then in the list's.
 pub fn Conversion.passengers(self) -> List<Passenger> {
+  // Nobody is left off, and nobody is sent to where a train stood before its messages.
+  claim every assist in @assists {
+    any passenger in result { passenger.assist == assist }
+  }
+
+  claim every passenger in result {
+    any card in @cards {
+      card.id() == passenger.assist.train and @passengers_on(card.now).has(passenger)
+    }
+  }
+
   @cards.flat_map(card => @passengers_on(card.now))
 }
 

@@ -25,6 +25,50 @@ fn news_of(passenger: Passenger, told: [Passenger]) -> News? {
 }
 
 pub fn news_between(told: [Passenger], now: [Passenger]) -> List<News> {
+  claim every news in result { is_true_news(news, told, now) }
+
+  // Staff either know just how to meet each passenger, or else are told.
+  claim every passenger in now {
+    (any was in told { is_same(was, passenger) and not differs(was, passenger) })
+      or any news in result { news is :added(it) | :changed(_, it) and it == passenger }
+  }
+
+  // Nobody is left waiting for someone who isn't coming.
+  claim every was in told {
+    (any passenger in now { is_same(was, passenger) }) or result.has(:gone(was))
+  }
+
   gone = told.filter(was => not now.any(other => other.assist.is_same_person(was.assist)))
   now.filter_map(passenger => news_of(passenger, told)) + gone.map(was => News.gone(was))
+}
+
+// The rest is what the claims above mean.
+
+spec fn is_same(a: Passenger, b: Passenger) -> Bool {
+  a.assist.train == b.assist.train and a.assist.name.key == b.assist.name.key
+}
+
+spec fn differs(was: Passenger, now: Passenger) -> Bool {
+  has_other_staff = match (was.assist.staff, now.assist.staff) {
+    (some(before), some(after)) => before.key != after.key
+    (none, none) => false
+    else => true
+  }
+
+  has_other_place = match (was.placing, now.placing) {
+    (:at(from), :at(to)) => from.spot != to.spot or from.coach != to.coach
+    (:not_placed(_), :not_placed(_)) => false
+    else => true
+  }
+
+  was.assist.need != now.assist.need or has_other_staff or has_other_place
+}
+
+spec fn is_true_news(news: News, told: [Passenger], now: [Passenger]) -> Bool {
+  match news {
+    :added(after) => now.has(after) and every was in told { not is_same(was, after) }
+    :changed(before, after) =>
+      told.has(before) and now.has(after) and is_same(before, after) and differs(before, after)
+    :gone(before) => told.has(before) and every passenger in now { not is_same(before, passenger) }
+  }
 }

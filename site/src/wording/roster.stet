@@ -78,6 +78,19 @@ fn Row.is_unplaced(self) -> Bool { @meeting.place is none }
 
 // What the Assists tab lists, for everyone or for one member of staff.
 pub fn rows_for(staff: Name?, rows: [Row]) -> List<Row> {
+  // It has all of their passengers and nobody else's, with the unplaced first.
+  claim is_permutation(result, rows.filter(row => {
+    if staff is some(chosen) {
+      row.meeting.staff is some(name) and name.key == chosen.key
+    } else {
+      true
+    }
+  }))
+
+  claim every at in 1..result.size {
+    result[at - 1].meeting.place is none or result[at].meeting.place is not none
+  }
+
   theirs = rows.filter(row => staff is none or row.meeting.staff?.key == staff?.key)
   theirs.filter(row => row.is_unplaced()) + theirs.filter(row => not row.is_unplaced())
 }
@@ -95,6 +108,9 @@ pub fn staff_in(rows: [Row], chosen: Name?) -> List<Name> {
 
 // It names nobody, since it's also printed above one member of staff's list.
 pub fn warning(rows: [Row]) -> Text? {
+  claim (result is not none)
+    == any row in rows { row.meeting.place is none or row.clashes.size > 0 }
+
   (unplaced, clashing) =
     (rows.count(row => row.is_unplaced()), rows.count(row => not row.clashes.is_empty()))
   var parts = List<Text>()
