@@ -158,6 +158,10 @@ fn Conversion.read_list(edit self, sheet: Sheet, lines: [Line]) {
       == (old self).assists_accounted_for() + if sheet == :assists { at } else { 0 }
 
     @read(sheet, line) catch e { @problems.push((sheet, Problem { line, why: e.why })) }
+    prove if sheet is :vehicles | :platforms | :trains {
+      every card in @cards { card.steps.is_empty() and card.now == card.booked }
+    }
+
     prove if sheet == :messages {
       every card in @cards {
         card.progress() == after_messages(lines[..at + 1], card.booked, @station)
