@@ -177,12 +177,28 @@ These are proved for every train and platform.
   goes forward by twelve hours at most, and a message is only left out for its time if it would break
   that. Reading the time, and the line that the reason names, are only tested.
 - **Nothing is dropped without a word.** Each message is applied or listed as a problem, and there's
-  a card or a problem for each line of the trains. No train has two cards.
-- **The moved list is true and complete for each train that has a card.** It has a point that staff
-  were told of just when that's no longer right, and every current point that they don't know of. It
-  only sends them to a current point for the same train, need and destination: their own coach's if
-  there is one, or else the nearest. It says that there's none only if there isn't. That covers each
-  row's platform, zone, coach and position, but not its reason or the line that's copied.
+  a card or a problem for each line of the trains, and a passenger or a problem for each line of the
+  assists. No train has two cards, and no name is on a train twice.
+- **The moved meeting points are true and complete for each train that has a card.** The list has a
+  point that staff were told of just when that's no longer right, and every current point that they
+  don't know of. It only sends them to a current point for the same train, need and destination: their
+  own coach's if there is one, or else the nearest. It says that there's none only if there isn't. That
+  covers each row's platform, zone, coach and position, but not its reason or the line that's copied.
+- **No coach gets more wheelchairs or bicycles than it has room for, and nobody is unplaced while a
+  coach will do.** Anyone who's unplaced has the first reason that applies. The order of the three
+  rounds and of the people in each, and the mark for a reserved coach, are only tested.
+- **A passenger is only placed at a current meeting point** of their own train, for their need, on a
+  coach that goes to their destination.
+- **Assists never change a card's train or its meeting points,** which are all that its announcement
+  is made from.
+- **Two passengers clash just when the rule says so,** and then each clashes with the other. The names
+  in the marks are only tested.
+- **Comparing two lists of passengers misses nobody and invents nothing.** It finds just those who are
+  new, gone, or have another place, need or member of staff. Which two lists the moved list compares,
+  and the words of its rows, are only tested.
+- **Narrowing the assists** keeps all of that member of staff's rows and no others, with the unplaced
+  first. There's a warning just when a row is unplaced or has a clash. The rest of the order, and what's
+  printed and copied, are only tested.
 - **"Staff have been told" only records lists in which every line of the trains has a card.** That it
   does record those, what the page says when it doesn't, and the warning about an older record are
   only tested.
@@ -198,18 +214,20 @@ The proofs say nothing about a run that panics, such as from a number that overf
 readers limit every length and count. They start from what the readers make of the text, and stop
 before the wording and the drawing. So these are only tested:
 
-- Splitting the four lists into lines and reading them, including the shorthand, the numbers and
+- Splitting the five lists into lines and reading them, including the shorthand, the numbers and
   destinations of attached coaches, what "portion" and "all coaches" mean, that a count isn't a door,
   that capitals don't matter, and the rule for names of places. The proofs compare destinations as
   they're spelled, so it's only tested that one town doesn't become two.
+- Reading a vehicle's room and an assist's clauses, the destination of someone who gives none, and
+  which spellings are the same person or place.
 - The zones' letters, how a distance is written, the announcements and the moved list's reasons.
 - All that the page draws and saves, including the lists that **Staff have been told** keeps.
 
 Generated trains and messages are run from text onward, and compared with two plain models that share
 no code with the page. The one in site/src/model has every kind of coach list and change, in whole
 metres. It's compared on the coaches, the meeting points, the lines left out, and every word of the
-announcements and the moved list, and some of its cards are read back from the page. The other says
-which names are believed.
+announcements and the moved list, and on the passengers' places and clashes. Some of its cards are
+read back from the page. The other says which names are believed.
 
 ## Other rules and limits
 
@@ -240,6 +258,8 @@ which names are believed.
 - Staff follow their own coach if they can, and otherwise go to the nearest that will do, or in a tie
   the one nearer the front.
 - Announcements and a card's badges compare with the booked train, which is what passengers expect.
+- The assists have no limit, but are all placed afresh at each keystroke. 500 keep up with typing, and
+  5,000 take over half a second.
 - A train has up to 40 vehicles of up to 100 m, and a platform up to 2,000 m and 26 zones.
 
 ## The code
@@ -253,4 +273,6 @@ leaves these parts:
 - extra/panes' own `Panes`, since the two sides have to stack on a phone and print in full.
 - extra/sortable, since messages are pasted lines of text, and are put in order as text.
 - extra/zoomable, since a diagram is one strip that only has to scroll sideways, and has to print.
+- The data table's filter, for narrowing the assists, since it ticks several values as they're spelled,
+  and this needs one member of staff, whatever the capitals.
 - extra/undo, since the fields have the browser's undo, and a card's change is one line to remove.
