@@ -106,6 +106,26 @@ detaches, locks, unlocks, cancels, reinstates or gives a destination has to name
 at either end where it is. `arrives reversed` and `whole train reversed` turn every vehicle. No message
 detaches just a locomotive.
 
+### Stopping short or past
+
+`stops 10 m short` and `stops 10 m past` move the whole train that far before or after its mark, in
+the direction that it's heading, and `stops at the mark` puts it back. They work in a message or on a
+train's own line. The distance is from 1 to 100 m, and is written like any other, so `7.5m` will do.
+One that's missing or out of range is flagged.
+
+- They always mean the whole train, so they may follow a named part, but are flagged if they name one.
+  `whole train` and `all coaches` aren't parts.
+- The latest replaces any earlier one. It's measured from whichever mark the train uses, so it lasts
+  through a reversal, a change of length or a cancellation.
+- It ends when the train moves to a different platform or takes the other heading, even later in the
+  same line, and going back doesn't restore it. So write `now platform 2, stops 20 m short` in that
+  order.
+- It may put some or all of the train beyond the platform. That isn't flagged: the card says how much
+  is off, and those doors aren't meeting points.
+- The diagram's label gives where the front really is and the difference, as in "Stop at 262 m, 10 m
+  short" or "3-car stop at 45 m, 5 m short". While the difference isn't as booked, the card has a badge,
+  such as "Stops 10 m short" or "Stops at the mark", unless the train is cancelled.
+
 ### Times
 
 A message may start with a time, as in a log. Messages still apply from the top, but one is flagged if
