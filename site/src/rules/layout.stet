@@ -1,6 +1,7 @@
-// Lays a train along a platform, with its front at the stopping mark.
+// Lays a train along a platform, with its front at the stopping mark, or short of it or past it.
 import ./distance { Cm, metre }
 import ./formation { Coach, Formation, has_no_repeats }
+import ./offset { Offset }
 import ./platform { Heading, Mark, Platform }
 import ./vehicle { Door }
 
@@ -62,6 +63,7 @@ pub fn Berth.doors_beyond(self, platform: Platform) -> List<Door> {
 pub type Layout {
   pub readonly platform: Platform,
   pub readonly mark: Mark,
+  pub readonly offset: Offset,
   pub readonly berths: List<Berth>,
 }
   claim @platform.marks.has(@mark)
@@ -69,20 +71,31 @@ pub type Layout {
   claim every place, berth in @berths {
     ahead = @berths[..place].sum(other => other.coach.vehicle.length)
     berth.heading == @mark.heading
-      and berth.nose == if @mark.heading == :east { @mark.at - ahead } else { @mark.at + ahead }
+      and berth.nose
+        == if @mark.heading == :east {
+          @mark.at + @offset - ahead
+        } else {
+          @mark.at - @offset + ahead
+        }
   }
 
 pub data NoMark { platform: Text, heading: Heading, cars: Int }
 
-pub fn lay_out(formation: Formation, platform: Platform, heading: Heading) -> Layout {
+pub fn lay_out(
+  formation: Formation,
+  platform: Platform,
+  heading: Heading,
+  offset: Offset = 0,
+) -> Layout {
   claim fails == (platform.mark_for(heading, formation.coaches.size) is none)
   claim if succeeds {
     result.platform == platform
       and platform.mark_for(heading, formation.coaches.size) == result.mark
+      and result.offset == offset
       and result.berths.size == formation.coaches.size
   }
 
-  // Each coach has one berth, which is as far behind the mark as the coaches ahead of it are long.
+  // Each coach has one berth, which is as far behind the front as the coaches ahead of it are long.
   claim if succeeds {
     every place, coach in formation.coaches {
       ahead = formation.coaches[..place].sum(other => other.vehicle.length)
@@ -90,20 +103,31 @@ pub fn lay_out(formation: Formation, platform: Platform, heading: Heading) -> La
       berth.coach == coach
         and berth.heading == heading
         and berth.nose
-          == if heading == :east { result.mark.at - ahead } else { result.mark.at + ahead }
+          == if heading == :east {
+            result.mark.at + offset - ahead
+          } else {
+            result.mark.at - offset + ahead
+          }
     }
   }
 
   cars = formation.coaches.size
   mark = platform.mark_for(heading, cars)
     else fail NoMark { platform: platform.name, heading, cars }
-  var berths = List<Berth>(), nose = mark.at
+  var berths = List<Berth>(), nose = behind(mark.at, -offset, heading)
   for coach in formation.coaches {
     berths.push(Berth { coach, heading, nose })
     nose = behind(nose, coach.vehicle.length, heading)
   }
 
-  Layout { platform, mark, berths }
+  Layout { platform, mark, offset, berths }
+}
+
+// Where the train really stops, which may be beyond the platform.
+pub fn Layout.front(self) -> Cm {
+  claim if @berths.first() is some(leader) { result == leader.nose }
+
+  behind(@mark.at, -@offset, @mark.heading)
 }
 
 pub fn Layout.length(self) -> Cm { @berths.sum(berth => berth.coach.vehicle.length) }
@@ -121,6 +145,10 @@ pub fn Layout.overhang(self) -> Cm {
     0 <= berth.west_end() <= @platform.length - berth.coach.vehicle.length
   }
 
-  rear = behind(@mark.at, @length(), @mark.heading)
-  max(0, -min(@mark.at, rear)) + max(0, max(@mark.at, rear) - @platform.length)
+  (front, length) = (@front(), @length())
+  rear = behind(front, length, @mark.heading)
+  (west, east) = (min(front, rear), max(front, rear))
+
+  // If the train misses the platform altogether, the gap between them doesn't count.
+  min(length, max(0, -west) + max(0, east - @platform.length))
 }

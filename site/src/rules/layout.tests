@@ -1,3 +1,4 @@
+import ./offset { max_offset }
 import ./samples { accessible, halt, train_of }
 
 fn wheelchair_doors(layout: Layout) -> List<Cm> {
@@ -33,4 +34,26 @@ test "a long train overhangs, and loses the doors at its rear" {
 
 test "a train with no mark isn't laid out" {
   expect lay_out(train_of([7]), halt, :west) fails NoMark { cars: 7, .. }
+}
+
+test "short and past are measured in the direction that the train is heading" {
+  (heading, offset, front, doors) = each(
+    (Heading.east, -1000, 8500, [8200, 6200, 4200]),
+    (Heading.east, 250, 9750, [9450, 7450, 5450]),
+    (Heading.west, -1000, 2000, [2300, 4300, 6300]),
+    (Heading.west, 250, 750, [1050, 3050, 5050]),
+  )
+
+  layout = lay_out(train_of([3]), halt, heading, offset)
+  expect layout.front() == front and wheelchair_doors(layout) == doors
+}
+
+test "a train can overhang at its front, but never by more than its length" {
+  expect lay_out(train_of([3]), halt, :east, 1000).overhang() == 500
+  expect lay_out(train_of([6]), halt, :east, 1000).overhang() == 500 + 1500
+  for heading in Heading.all {
+    for offset in [-max_offset, max_offset] {
+      expect lay_out(train_of([3]), halt, heading, offset).overhang() == 6000
+    }
+  }
 }

@@ -17,6 +17,7 @@ pub type Stop {
   claim @layout.platform == @train.platform
   claim @layout.berths.map(berth => berth.coach) == @train.formation.coaches
   claim @train.platform.mark_for(@train.heading, @train.formation.coaches.size) == @layout.mark
+  claim @layout.offset == @train.offset
   // Nobody is sent beyond the platform's end, or to meet a train that isn't coming.
   claim every point in @points { 0 < point.spot.at < @train.platform.length }
   claim if @train.is_cancelled { @points.is_empty() }
@@ -28,11 +29,11 @@ pub fn Stop.new(train: Train) -> Stop {
   claim fails == (train.platform.mark_for(train.heading, train.formation.coaches.size) is none)
   claim if succeeds {
     result.train == train
-      and result.layout == lay_out(train.formation, train.platform, train.heading)
+      and result.layout == lay_out(train.formation, train.platform, train.heading, train.offset)
       and (train.is_cancelled or result.points == meeting_points(result.layout))
   }
 
-  layout = lay_out(train.formation, train.platform, train.heading)
+  layout = lay_out(train.formation, train.platform, train.heading, train.offset)
   Stop { train, layout, points: if train.is_cancelled { [] } else { meeting_points(layout) } }
 }
 

@@ -1,6 +1,7 @@
 // One train's call at the station, and the changes that a message can make to it.
 import ./clock { Time }
 import ./formation { Coach, End, Formation, two_reversals_restore_the_original }
+import ./offset { Offset }
 import ./part { Part, names_the_same_span_once_reversed }
 import ./platform { Heading, Platform }
 
@@ -10,6 +11,7 @@ pub data Train {
   formation: Formation,
   platform: Platform,
   heading: Heading,
+  offset: Offset = 0,
   divides_at: Text? = none,
   is_cancelled: Bool = false,
 }
@@ -23,6 +25,7 @@ pub type Change =
   | attach(End, List<Coach>)
   | use_platform(Platform)
   | head(Heading)
+  | stop_at(Offset)
   | divide_at(Text)
   | cancel
   | reinstate
@@ -36,7 +39,7 @@ pub fn Change.reach(self) -> Reach {
       if part is :whole | :all_coaches => :whole_train
     :cancel | :reinstate => :whole_train
     :reverse(_) | :detach(_) | :lock(_) | :unlock(_) | :send(_, _) | :attach(_, _) => :part
-    :use_platform(_) | :head(_) | :divide_at(_) => :no_coaches
+    :use_platform(_) | :head(_) | :stop_at(_) | :divide_at(_) => :no_coaches
   }
 }
 
@@ -72,7 +75,7 @@ pub fn Train.after(self, change: Change) -> Train {
       :unlock(part) => @formation.with_locks(part.span_in(@formation), false)
       :send(part, to) => @formation.sent_to(part.span_in(@formation), to)
       :attach(end, added) => @formation.joined(added, end)
-      :use_platform(_) | :head(_) | :divide_at(_) | :cancel | :reinstate => @formation
+      :use_platform(_) | :head(_) | :stop_at(_) | :divide_at(_) | :cancel | :reinstate => @formation
     }
   }
 
@@ -84,6 +87,13 @@ pub fn Train.after(self, change: Change) -> Train {
       and result.heading == (if change is :head(to) { to } else { @heading })
       and result.divides_at == (if change is :divide_at(at) { some(at) } else { @divides_at })
       and result.is_cancelled == (change == :cancel or (@is_cancelled and change != :reinstate))
+  }
+
+  // The latest offset replaces any other, and lasts until the platform or the heading is different.
+  claim if succeeds {
+    is_same_approach = result.platform == @platform and result.heading == @heading
+    result.offset
+      == if change is :stop_at(to) { to } else if is_same_approach { @offset } else { 0 }
   }
 
   // Nobody is sent to a coach that isn't there or can't be opened: none appears unless it's
@@ -104,7 +114,7 @@ pub fn Train.after(self, change: Change) -> Train {
       part.span_in(@formation) succeeds
     :detach(part) => part.span_in(@formation) returns span and span.to - span.from < size
     :attach(_, added) => @formation.has_room_for(added)
-    :use_platform(_) | :head(_) | :divide_at(_) | :cancel | :reinstate => true
+    :use_platform(_) | :head(_) | :stop_at(_) | :divide_at(_) | :cancel | :reinstate => true
   }
 
   now = @formation
@@ -115,8 +125,17 @@ pub fn Train.after(self, change: Change) -> Train {
     :unlock(part) => @formed(now.with_locks(part.span_in(now), false))
     :send(part, destination) => @formed(now.sent_to(part.span_in(now), destination))
     :attach(end, coaches) => @formed(now.joined(coaches, end))
-    :use_platform(platform) => Train { ..copy self, platform }
-    :head(heading) => Train { ..copy self, heading }
+    :use_platform(platform) => Train {
+      ..copy self,
+      platform,
+      offset: if platform == @platform { @offset } else { 0 },
+    }
+    :head(heading) => Train {
+      ..copy self,
+      heading,
+      offset: if heading == @heading { @offset } else { 0 },
+    }
+    :stop_at(offset) => Train { ..copy self, offset }
     :divide_at(place) => Train { ..copy self, divides_at: place }
     :cancel => Train { ..copy self, is_cancelled: true }
     :reinstate => Train { ..copy self, is_cancelled: false }

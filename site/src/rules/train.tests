@@ -47,3 +47,19 @@ test "a train can be cancelled and reinstated, and a coach locked and opened" {
   locked = booked.after(:lock(:end_unit(:rear))).after(:unlock(:coaches(4, 4)))
   expect locked.formation.coaches.map(it => it.is_locked) == [false, false, true, false, true]
 }
+
+test "an offset lasts until another replaces it, or the platform or the heading is different" {
+  short = train([2, 3]).after(:stop_at(-1000))
+  expect short.after(:stop_at(-500)).offset == -500
+  expect short.after(:stop_at(0)) == train([2, 3])
+  keeping: List<Change> = [
+    :reverse(:whole),
+    :detach(:end_unit(:rear)),
+    :cancel,
+    :use_platform(halt),
+    :head(:east),
+  ]
+  for change in keeping { expect short.after(change).offset == -1000 }
+  expect short.after(:use_platform(Platform { ..halt, name: "2" })).offset == 0
+  expect short.after(:head(:west)).after(:head(:east)).offset == 0
+}
