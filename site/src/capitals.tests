@@ -32,6 +32,7 @@ const messages = """
   1s11 now moved to platform 2é westbound
   2é40 coaches 4 to 6 will be in reverse order, coaches 1 and 2 closed, coach 3 back in use
   2é40 changed to p1, now eastbound, all coaches turned
+  2é40 stops 7.5m short, stops at the mark, whole train stops 10 m past
   2é40 to be cancelled
   2é40 has been reinstated.
   """

@@ -3,11 +3,13 @@
 // Every word has to be accounted for. A reader that only looked for key words would take "not
 // reversed" for "reversed".
 import unicode
+import ../rules/distance { metres }
 import ../rules/formation { Coach, End, Formation }
+import ../rules/offset { Offset, max_offset, min_offset }
 import ../rules/part { Part }
 import ../rules/train { Change, Train }
 import ./coach_lists { Stock }
-import ./lines { Unreadable, key_words, read_count, words_of }
+import ./lines { Unreadable, key_words, read_count, read_distance, words_of }
 import ./phrases { read_part }
 import ./places { Places, Source }
 import ./platforms { read_heading, read_platform_name }
@@ -27,6 +29,9 @@ pub fn read_changes(clause: Str, train: Train, station: Station, source: Source)
   if read_journey(words_of(clause), train, station.places, source) is some(change) {
     return [change]
   }
+
+  // This comes last, since a vehicle or a place may be called Stops.
+  if read_offset(words, train.formation) is some(offset) { return [:stop_at(offset)] }
 
   fail Unreadable {
     why: "“{clause}” isn't understood. Try “arrives reversed”, “rear unit detached” or “platform 4”.",
@@ -88,6 +93,35 @@ fn read_action(words: [Text], formation: Formation) -> Change? {
   }
 
   none
+}
+
+fn read_offset(words: [Text], formation: Formation) -> Offset? {
+  verb = try words.find_where(word => word == "stops")
+  if (try read_part(words[..verb], formation)) != :whole {
+    fail Unreadable {
+      why: "Only the whole train can stop somewhere else. Name no part, as in “stops 10 m short”.",
+    }
+  }
+
+  match words[verb + 1..].filter(word => word != "m").map(word => word[..]) {
+    ["at", "mark"] => 0
+    [distance, "short"] => -read_offset_size(distance)
+    [distance, "past"] => read_offset_size(distance)
+    else => fail Unreadable {
+      why: "Say how far and which way, as in “stops 10 m short” or “stops 10 m past”, or say “stops at the mark”.",
+    }
+  }
+}
+
+fn read_offset_size(word: Str) -> Offset {
+  distance = read_distance(word)
+  if not (min_offset <= distance <= max_offset) {
+    fail Unreadable {
+      why: "A train can stop from {metres(min_offset)} to {metres(max_offset)} short or past. Give a distance in that range, or say “stops at the mark”.",
+    }
+  }
+
+  distance
 }
 
 fn read_attachment(clause: Str, train: Train, stock: Stock) -> Change? {

@@ -88,6 +88,50 @@ test "the platform and the heading can change" {
   expect why("platform 9") == "Platform 9 isn't in the list of platforms."
 }
 
+test "a train can stop from 1 to 100 m short or past, or at the mark" {
+  source = each(Source.plan, :message([]))
+  (clause, offset) = each(
+    ("stops 10 m short", -1000),
+    ("STOPS 7.5M PAST", 750),
+    ("now stops 1 short", -100),
+    ("the whole train stops 100 m past", 10_000),
+    ("all coaches stops 99.99 m short", -9999),
+    ("Stops At The Mark", 0),
+  )
+
+  expect read_all(clause, source) == [:stop_at(offset)]
+}
+
+test "where a train stops is never guessed at" {
+  for rest in ["", "short", "m past", "10 m", "10 20 m short", "10 m short past", "at Perth"] {
+    expect why("stops {rest}").starts_with("Say how far and which way,")
+  }
+
+  for rest in ["0 m short", "0.99 m past", "100.01 m short", "9999 m past"] {
+    expect why("stops {rest}").starts_with("A train can stop from 1 m to 100 m short or past.")
+  }
+
+  for word in ["-10", "ten", "1.234", "10ft"] {
+    expect why("stops {word} short").starts_with("“{word}” isn't a distance.")
+  }
+
+  for part in ["rear unit", "front portion", "coach 2", "coaches 1 to 2", "front 2 coaches"] {
+    for rest in ["10 m short", "at the mark"] {
+      expect why("{part} stops {rest}").starts_with("Only the whole train can stop")
+    }
+  }
+
+  expect why("no longer stops 10 m short").contains("isn't understood.")
+}
+
+test "a place may be called Stops, but doesn't swallow a change that has lost its comma" {
+  expect one("rear unit to Stops") == :send(:end_unit(:rear), "Stops")
+  expect read_all("to Three Stops", :plan) == [:send(:whole, "Three Stops")]
+  rest = each("10 m short", "10 m past", "at the mark")
+  expect why("rear unit to Wick stops {rest}", :plan)
+    == "“Wick stops {rest}” isn't a place. Put a comma between one change and the next."
+}
+
 test "attached vehicles go where their neighbour is going" {
   :attach(:rear, rear) = one("2S attached at the rear") else panic("it isn't attached")
   expect order(rear) == "3 4" and rear.all(coach => coach.destination == "Wick")

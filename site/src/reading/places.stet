@@ -88,5 +88,7 @@ const instructions: List<Text> = [
 ]
 
 fn has_instruction(name: Str) -> Bool {
-  words_of(unicode.lower(name)).any(word => instructions.has(word))
+  words = words_of(unicode.lower(name))
+  says_where_it_stops = words.has("stops") and words[words.size - 1] is "short" | "past" | "mark"
+  says_where_it_stops or words.any(word => instructions.has(word))
 }

@@ -39,6 +39,15 @@ const message_tips: List<Tip> = [
     "Any coach list, at the front or the rear. Its numbers go on from the highest left in the train.",
   ),
   tip("2D15 now platform 2", "Add east or west if its heading changes too."),
+  tip(
+    "1S11 stops 10 m short",
+    "The whole train stops that far before its mark, from 1 to 100 m. It replaces any earlier distance.",
+  ),
+  tip(
+    "2D15 now platform 2, stops 5 m past",
+    "That far after its mark. A different platform or heading ends any distance, so give those first.",
+  ),
+  tip("1S11 stops at the mark", "As usual again."),
   tip("2N40 divides at Larbert, rear unit to Alloa", "Commas separate the changes in one message."),
   tip(
     "1S11 rear unit reversed, rear unit locked",
