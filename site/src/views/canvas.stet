@@ -73,6 +73,8 @@ pub fn stretches(layout: Layout) -> List<Stretch> {
 
 const letter_width = 8.5
 
+pub fn label_width(label: Str) -> F64 { F64(label.char_count()) * letter_width }
+
 // Cuts a label short if it would run into the next. The card's heading has it in full.
 pub fn fitted(label: Str, width: F64) -> Text {
   room = (width / letter_width).to_int_clamped(4, 200) + 2

@@ -5,6 +5,7 @@ import ../convert { Card }
 import ../rules/clock { clock_text }
 import ../rules/distance { metres }
 import ../rules/meeting { MeetingPoint }
+import ../rules/offset { offset_text }
 import ../rules/vehicle { Need }
 import ../wording/announcement { announcement, order_of, shortage }
 import ../wording/lists { listed }
@@ -69,6 +70,7 @@ fn changes(card: Card) -> List<Text> {
   var found = List<Text>()
   if now.platform != booked.platform { found.push("Was platform {booked.platform.name}") }
   if now.heading != booked.heading { found.push("Was {booked.heading.label}") }
+  if now.offset != booked.offset { found.push("Stops {offset_text(now.offset)}") }
   if card.now.destinations().sorted() != card.booked.destinations().sorted() {
     found.push("Was for {listed(card.booked.destinations())}")
   }

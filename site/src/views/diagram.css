@@ -25,7 +25,7 @@ text { fill: var(--foreground); text-anchor: middle }
 .mark line { stroke: var(--alarm); stroke-width: 2 }
 .mark path { fill: var(--alarm) }
 .mark text { fill: var(--alarm); font-size: 15px; font-weight: 600; text-anchor: start }
-.mark.eastbound text { text-anchor: end }
+.mark.labelled-west text { text-anchor: end }
 
 .stretch path { fill: none; stroke: var(--livery); stroke-width: 1.5 }
 .stretch text { font-size: 16px; font-weight: 600 }

@@ -4,9 +4,10 @@ import ../convert { Card }
 import ../rules/distance { Cm, metres }
 import ../rules/formation { max_vehicles }
 import ../rules/layout { Berth, Layout }
-import ../rules/platform { Mark, Platform, zone_letter }
+import ../rules/offset { offset_text }
+import ../rules/platform { Platform, zone_letter }
 import ../rules/vehicle { Need }
-import ./canvas { Canvas, coach_outline, fitted, stretches }
+import ./canvas { Canvas, coach_outline, fitted, label_width, stretches }
 import ./symbols { NeedDisc, livery }
 
 // Heights in the drawing, from the top.
@@ -35,7 +36,7 @@ pub view Diagram(card: Card) {
       <Drop west={@canvas.west} east={0} canvas={@canvas}/>
       <Drop west={@layout.platform.length} east={@canvas.east} canvas={@canvas}/>
       <Train card={card} canvas={@canvas}/>
-      <StoppingMark mark={@layout.mark} canvas={@canvas}/>
+      <StoppingMark layout={@layout} canvas={@canvas}/>
       for index, pin in @pins key index {
         <line class="stem" x1={pin.x} x2={pin.x} y1={roof_y + coach_height} y2={lane_y(pin.lane)}/>
       }
@@ -104,22 +105,23 @@ view Drop(west: Cm, east: Cm, canvas: Canvas) {
   </g>
 }
 
-view StoppingMark(mark: Mark, canvas: Canvas) {
+view StoppingMark(layout: Layout, canvas: Canvas) {
+  (mark, x) = (layout.mark, canvas.x(layout.front()))
   kind = if mark.cars < max_vehicles { "{mark.cars}-car stop" } else { "Stop" }
-  words = "{kind} at {metres(mark.at)}"
+  difference = if layout.offset == 0 { "" } else { ", {offset_text(layout.offset)}" }
+  words = "{kind} at {metres(layout.front())}{difference}"
+  label = if mark.heading == :east { "{words} →" } else { "← {words}" }
 
-  <g
-    class="mark"
-    class.eastbound={mark.heading == :east}
-    transform="translate({canvas.x(mark.at)} 0)"
-  >
+  // The label is over the train, unless it would run off the drawing there.
+  room = label_width(label) + 16.0
+  is_to_west = if mark.heading == :east { x >= room } else { x + room > F64(canvas.width) }
+
+  <g class="mark" class.labelled-west={is_to_west} transform="translate({x} 0)">
     <line y1="12" y2={platform_y}/>
     <path d="M0 2l10 10l-10 10l-10 -10z"/>
-    if mark.heading == :east {
-      <text x="-16" y="17">"{words} →"</text>
-    } else {
-      <text x="16" y="17">"← {words}"</text>
-    }
+    <text x={if is_to_west { -16 } else { 16 }} y="17">
+      {label}
+    </text>
   </g>
 }
 

@@ -81,3 +81,22 @@ test "each destination is written over the middle of its own coaches" {
   expect tab.texts(css("{labels}[x^='317.']")) == ["Perth"]
   expect tab.texts(css("{labels}[x^='619.']")) == ["Oban"]
 }
+
+test "the stop is drawn where the train's front really is" {
+  tab = open_tab("/")
+  tab.type("List of messages", "1S11 stops 10 m short\n2N40 stops 10 m past")
+  expect tab.attribute(css("[data-train='1S11'] .mark"), "transform") == "translate(909.6 0)"
+  expect tab.attribute(css("[data-train='2N40'] .mark"), "transform") == "translate(30 0)"
+  expect tab.texts(css("[data-train='2N40'] .mark")) == ["← Stop at −6 m, 10 m past"]
+}
+
+test "a stop's label changes sides if it would run off the drawing" {
+  (heading, usual, other) = each(("east", "-16", "16"), ("west", "16", "-16"))
+  tab = open_tab("/")
+  label = css("[data-train='2D15'] .mark text")
+  shortened = "2D15 rear 2 coaches removed, now {heading}bound"
+  tab.type("List of messages", shortened)
+  expect tab.attribute(label, "x") == usual
+  tab.type("List of messages", "{shortened}, stops 100 m short")
+  expect tab.attribute(label, "x") == other
+}

@@ -33,7 +33,7 @@ pub view Steps(card: Card) {
         <li>
           <p>
             "Lay {metres(layout.length())} of train {layout.mark.heading.label} on platform "
-            "{layout.platform.name}, with its front at {metres(layout.mark.at)}"
+            "{layout.platform.name}, with its front at {metres(layout.front())}"
           </p>
         </li>
       }
