@@ -3,8 +3,8 @@ import test_tabs { BrowserTab, css, open_tab }
 import ./convert { Card, Conversion, convert }
 import ./model/announcer { expected_announcement }
 import ./model/inputs {
-  Assist, Booking, Clause, CoachList, Message, Piece, Service, Stamp, Term, Track, Want, platforms,
-  vehicles,
+  Assist, Booking, Clause, CoachList, Halt, Message, Piece, Service, Stamp, Term, Track, Want,
+  platforms, vehicles,
 }
 import ./model/moved_list { expected_lines }
 import ./model/passengers { Rider, expected_updates, riders, seated }
@@ -71,7 +71,7 @@ fn Morning.cards_and_journeys(self) -> List<(Card, Journey)> {
   List.filled_by(cards.size, at => (cards[at], journeys[at]))
 }
 
-test "meeting points match a plain model" (morning: Morning) {
+fn expect_same_points(morning: Morning) {
   for (card, journey) in morning.cards_and_journeys() {
     found = card.now.points.map(it => {
       (it.need.name, it.coach, it.destination, "{it.spot.platform}{it.spot.zone}", it.spot.at)
@@ -82,6 +82,8 @@ test "meeting points match a plain model" (morning: Morning) {
     })
   }
 }
+
+test "meeting points match a plain model" (morning: Morning) { expect_same_points(morning) }
 
 const pieces: List<Piece> = [
   :unsaid, :whole, :all_coaches, :unit(:rear), :portion(:front), :end(:rear, 1), :range(1, 2),
@@ -135,6 +137,7 @@ test "each change after each other is left out just when the model refuses it" {
   var clauses: List<Clause> = [
     :arrive_reversed, :attach(list, :rear), :move(2), :head(false), :divide(:wick),
     :cancel(true, true), :cancel(true, false), :cancel(false, true), :cancel(false, false),
+    :stop(:unsaid, :short(5)), :stop(:unit(:rear), :at_mark),
   ]
   for piece in pieces {
     clauses.extend([
@@ -204,6 +207,46 @@ test "the moved list matches the model's when the trains are rewritten" (
   expect_moved_list(morning, told)
 }
 
+// Drawn stops are often refused, and seldom meet the changes that keep or end them.
+test "a train stops where the model's does, whatever changes next" (halt: Halt, later: Halt) {
+  list = CoachList { groups: [[Term { code: :u }], [Term { code: :b }, Term { code: :a }]] }
+  stop = Clause.stop(:unsaid, halt)
+  changes: List<Clause> = [
+    :arrive_reversed, :detach(:unit(:front)), :attach(list, :front), :move(1), :move(3),
+    :head(true), :head(false), :stop(:whole, later),
+  ]
+  for change in changes {
+    morning = Morning {
+      first: Booking { list },
+      second: Booking { list, track: 3, is_eastbound: false, plan: [stop] },
+      messages: [
+        Message { service: :first, clause: stop, next: change },
+        Message { service: :second, clause: change },
+      ],
+    }
+
+    expect_same_points(morning)
+    expect_same_coaches(morning)
+    expect_moved_list(morning, none)
+  }
+}
+
+test "after “stops at the mark”, it's as if no distance had ever been given" (
+  morning: Morning,
+  halt: Halt,
+) {
+  var plain = morning, messages = List<Message>()
+  plain.first.plan = plain.first.plan.filter(clause => clause is not :stop(_, _))
+  plain.messages.retain(message => message.clauses().all(clause => clause is not :stop(_, _)))
+  for message in plain.messages {
+    messages.extend([Message { service: :first, clause: :stop(:unsaid, halt) }, message])
+  }
+
+  messages.push(Message { service: :first, clause: :stop(:unsaid, :at_mark) })
+  expect Morning { ..plain, messages }.converted().cards.map(card => card.now)
+    == plain.converted().cards.map(card => card.now)
+}
+
 fn expect_card(tab: BrowserTab, journey: Journey) {
   (card, now) = ("[data-train='{journey.id}']", journey.now)
   paragraphs = expected_announcement(journey.booked, now)
@@ -234,6 +277,11 @@ fn expect_card(tab: BrowserTab, journey: Journey) {
     == doors.count(door => door.zone is none or door.car.is_locked)
   badges = tab.texts(css("{card} .changes li")).filter(it => it.ends_with("off the platform"))
   expect badges == if overhang > 0 { ["{overhang} m off the platform"] } else { [] }
+  expect tab.texts(css("{card} .changes li")).filter(it => it.starts_with("Stops"))
+    == if now.halt == journey.booked.halt { [] } else { ["Stops {now.halt.words()}"] }
+  difference = if now.halt == :at_mark { "" } else { ", {now.halt.words()}" }
+  label = tab.texts(css("{card} .mark"))[0].trim_suffix(" →").replace("−", "-")
+  expect label.ends_with(" at {now.front()} m{difference}")
 }
 
 type FewMessages = List<Message> where it.size <= 8

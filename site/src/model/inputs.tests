@@ -80,6 +80,18 @@ fn Piece.words(self) -> Text {
   }
 }
 
+// The first and the last are out of range.
+pub type Metres = Int where 0 <= it <= 101
+pub type Halt = short(Metres) | past(Metres) | at_mark
+
+pub fn Halt.words(self) -> Text {
+  match self {
+    :short(metres) => "{metres} m short"
+    :past(metres) => "{metres} m past"
+    :at_mark => "at the mark"
+  }
+}
+
 pub type Clause =
   | reverse(Piece)
   | arrive_reversed
@@ -90,6 +102,7 @@ pub type Clause =
   | attach(CoachList, Side)
   | move(Track)
   | head(is_eastbound: Bool)
+  | stop(Piece, Halt)
   | divide(Town)
   | cancel(is_cancelled: Bool, says_whole: Bool)
 
@@ -108,6 +121,7 @@ fn Clause.words(self) -> Text {
     :attach(list, side) => "{list.words()} attached at {side.name}"
     :move(track) => "platform {track}"
     :head(is_eastbound) => "now {heading_word(is_eastbound)}bound"
+    :stop(piece, halt) => "{piece.words()} stops {halt.words()}"
     :divide(town) => "divides at {town.words}"
     :cancel(is_cancelled, says_whole) => {
       verb = if is_cancelled { "cancelled" } else { "reinstated" }

@@ -1,6 +1,6 @@
 // A plain model of a train. It shares no code with the converter, and draws each vehicle as a
 // string that has a character for each metre.
-import ./inputs { Booking, Clause, CoachList, Code, Piece, Term, Track }
+import ./inputs { Booking, Clause, CoachList, Code, Halt, Piece, Term, Track }
 
 // w, b and f are doors for wheelchairs, bicycles and first class, and d is a plain one. x is for
 // wheelchairs and first class, and was listed after its coach's f. A unit has several pictures.
@@ -30,6 +30,7 @@ pub data Model {
   cars: List<Car>,
   track: Track,
   is_eastbound: Bool,
+  halt: Halt = :at_mark,
   junction: Text? = none,
   is_cancelled: Bool = false,
 }
@@ -157,10 +158,14 @@ fn Model.after_clause(self, clause: Clause) -> Model? {
     }
     :move(track) => next.track = track
     :head(is_eastbound) => next.is_eastbound = is_eastbound
+    :stop(_, :short(0 | 101) | :past(0 | 101)) => return none
+    :stop(:unsaid | :whole | :all_coaches, halt) => next.halt = halt
+    :stop(_, _) => return none
     :divide(town) => next.junction = town.words
     :cancel(is_cancelled, _) => next.is_cancelled = is_cancelled
   }
 
+  if (next.track, next.is_eastbound) != (@track, @is_eastbound) { next.halt = :at_mark }
   if next.can_be_coupled() { next } else { none }
 }
 
@@ -211,6 +216,15 @@ fn Model.mark(self) -> Int? {
   }
 }
 
+pub fn Model.front(self) -> Int {
+  mark = @mark() else panic("the train has no mark")
+  match (@halt, @is_eastbound) {
+    (:at_mark, _) => mark
+    (:past(metres), true) | (:short(metres), false) => mark + metres
+    (:past(metres), false) | (:short(metres), true) => mark - metres
+  }
+}
+
 // A platform has its zone's letter for each metre.
 fn Model.platform(self) -> Text {
   sizes: List<Int> = match @track {
@@ -227,16 +241,17 @@ fn Model.platform(self) -> Text {
 // `zone` is none if the door is beyond the platform.
 pub data Door { car: Car, mark: u8, at: Int, zone: u8? }
 
-// Walks down the train from its mark, a metre at a time. It notes each door that it passes, and
+// Walks down the train from its front, a metre at a time. It notes each door that it passes, and
 // counts the metres that have no platform beside them.
 pub fn Model.walk(self) -> (List<Door>, Int) {
   platform = @platform()
-  var at = @mark() else panic("the train has no mark")
+  var at = @front()
   var doors = List<Door>(), overhang = 0
   for car in @cars {
     for mark in car.picture[1..] {
+      from = at
       at += if @is_eastbound { -1 } else { 1 }
-      if not (0 <= at <= platform.size) { overhang += 1 }
+      if min(from, at) < 0 or max(from, at) > platform.size { overhang += 1 }
       zone = if 0 < at < platform.size { some(platform[at]) } else { none }
       if mark != '.' { doors.push(Door { car, mark, at, zone }) }
     }
