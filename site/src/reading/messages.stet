@@ -5,7 +5,7 @@ import ../rules/formation { Refusal, max_vehicles }
 import ../rules/layout { NoMark }
 import ../rules/part { NoSuchPart }
 import ../rules/stop { Stop }
-import ../rules/train { Change, Reach, Train }
+import ../rules/train { Change, Reach, Train, an_offset_alters_no_other_change }
 import ./changes { read_changes, says_whole_train }
 import ./lines { Unreadable, clauses_of, read_count, words_of }
 import ./places { Source }
@@ -61,7 +61,39 @@ pub spec fn after_clauses(
 spec fn after_changes(changes: [Change], train: Train) -> Train? {
   last = changes.last() else return train
   before = try after_changes(changes[..changes.size - 1], train)
-  if before.after(last) returns changed { changed } else { none }
+  after_change(last, before)
+}
+
+// This is an ordinary function, so a proof knows that the call returned wherever it's `some`.
+fn after_change(change: Change, train: Train) -> Train? {
+  train.after(change) catch _ { return none }
+}
+
+// Whatever the changes were, "stops at the mark" then gives the train that they'd have given with
+// no distance among them.
+pub proof fn the_mark_undoes_every_offset(changes: [Change], train: Train) {
+  spec others = changes.filter(change => change is not :stop_at(_))
+  claim if after_changes(changes, train) is some(moved)
+      and after_changes(others, Train { ..train, offset: 0 }) is some(usual) {
+    moved.after(:stop_at(0)) == usual
+  }
+
+  if changes.last() is some(last) {
+    earlier = changes[..changes.size - 1]
+    the_mark_undoes_every_offset(earlier, train)
+    kept = earlier.filter(change => change is not :stop_at(_))
+    if last is :stop_at(_) {
+      prove others == kept
+    } else {
+      prove others == kept + [last]
+      prove others[..others.size - 1] == kept
+      if after_changes(earlier, train) is some(before)
+          and after_changes(kept, Train { ..train, offset: 0 }) is some(plain) {
+        prove before == Train { ..plain, offset: before.offset } and plain.offset == 0
+        an_offset_alters_no_other_change(plain, before, last)
+      }
+    }
+  }
 }
 
 // The clause at `at` has a change with this reach.

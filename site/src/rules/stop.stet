@@ -4,6 +4,7 @@ import ./meeting {
   MeetingPoint, are_all_at_doors, can_board, has_one_per_coach_and_need, leave_out_no_coach,
   meeting_points,
 }
+import ./offset { Offset }
 import ./portions { Portion, portions }
 import ./train { Train }
 import ./vehicle { Need }
@@ -100,4 +101,21 @@ pub fn Stop.unserved(self, need: Need, booked: Stop) -> List<Text> {
   @destinations().filter(destination => {
     not @points.any(point => point.need == need and point.destination == destination)
   })
+}
+
+// Saying where a train stops is never refused. Every coach keeps its place in the train, its facing
+// and its destination, and they all move by the same distance from where the mark would put them.
+pub proof fn an_offset_only_slides_the_train(usual: Stop, offset: Offset) {
+  require usual.train.offset == 0
+
+  spec eastward = if usual.train.heading == :east { offset } else { -offset }
+  claim usual.train.after(:stop_at(offset)) returns train
+    and Stop(train) returns moved
+    and moved.layout.berths.size == usual.layout.berths.size
+    and every place, berth in usual.layout.berths {
+      now = moved.layout.berths[place]
+      now.coach == berth.coach
+        and now.heading == berth.heading
+        and now.nose == berth.nose + eastward
+    }
 }
