@@ -5,7 +5,7 @@ import ../rules/formation { Refusal, max_vehicles }
 import ../rules/layout { NoMark }
 import ../rules/part { NoSuchPart }
 import ../rules/stop { Stop }
-import ../rules/train { Change, Reach, Train, an_offset_alters_no_other_change }
+import ../rules/train { Change, Reach, Train }
 import ./changes { read_changes, says_whole_train }
 import ./lines { Unreadable, clauses_of, read_count, words_of }
 import ./places { Source }
@@ -78,21 +78,8 @@ pub proof fn the_mark_undoes_every_offset(changes: [Change], train: Train) {
     moved.after(:stop_at(0)) == usual
   }
 
-  if changes.last() is some(last) {
-    earlier = changes[..changes.size - 1]
-    the_mark_undoes_every_offset(earlier, train)
-    kept = earlier.filter(change => change is not :stop_at(_))
-    if last is :stop_at(_) {
-      prove others == kept
-    } else {
-      prove others == kept + [last]
-      prove others[..others.size - 1] == kept
-      if after_changes(earlier, train) is some(before)
-          and after_changes(kept, Train { ..train, offset: 0 }) is some(plain) {
-        prove before == Train { ..plain, offset: before.offset } and plain.offset == 0
-        an_offset_alters_no_other_change(plain, before, last)
-      }
-    }
+  if not changes.is_empty() {
+    the_mark_undoes_every_offset(changes[..changes.size - 1], train)
   }
 }
 

@@ -164,9 +164,8 @@ pub proof fn reversing_twice_restores(train: Train, part: Part) {
 }
 
 // Where a train stops has no bearing on whether a change can be made, or on what else it does.
-pub proof fn an_offset_alters_no_other_change(train: Train, moved: Train, change: Change) {
-  require moved == Train { ..train, offset: moved.offset }
-
+pub proof fn an_offset_alters_no_other_change(train: Train, offset: Offset, change: Change) {
+  spec moved = Train { ..train, offset }
   claim (moved.after(change) succeeds) == (train.after(change) succeeds)
   claim if moved.after(change) returns one and train.after(change) returns other {
     Train { ..one, offset: 0 } == Train { ..other, offset: 0 }
