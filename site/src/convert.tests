@@ -439,3 +439,20 @@ test "the longest train converts at the longest platform" {
   expect entries.count(entry => entry.was is not none) == 20
   expect entries.filter(entry => entry.was is none).map(entry => entry.now?.zone) == [some("Z")]
 }
+
+test "the longest train can stop as far from its mark as is allowed" {
+  (way, count, first, overhang) = each(
+    ("past", 20, "Z 199900 10037 Oban", 200_000),
+    ("short", 19, "Y 189900 10038 Oban", 210_000),
+  )
+  conversion = convert(Sheets {
+    vehicles: "W 100, wheelchair door 99",
+    platforms: "1 2000, zones every 77, east stop 2000",
+    trains: "1A 09:00 Oban P1 east: 40W#9999",
+    messages: "1A reversed, stops 100 m {way}",
+  })
+
+  card = conversion.cards[0]
+  doors = wheelchair_doors(card)
+  expect (doors.size, doors[0], card.now.layout.overhang()) == (count, first, overhang)
+}
