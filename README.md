@@ -97,6 +97,7 @@ detaches, locks, unlocks, cancels, reinstates or gives a destination has to name
 `rear unit reversed, rear unit locked`. This goes for a train's own line too.
 
 - The one exception is `arrives reversed`, in just those words, which always means the whole train.
+  A platform, a heading and where the train stops aren't among those changes.
 - Attaching vehicles names them, so `R3 attached at rear, locked` is flagged. A train's own coach list
   doesn't, and nor does `all coaches`.
 
@@ -125,6 +126,8 @@ One that's missing or out of range is flagged.
 - The diagram's label gives where the front really is and the difference, as in "Stop at 262 m, 10 m
   short" or "3-car stop at 45 m, 5 m short". While the difference isn't as booked, the card has a badge,
   such as "Stops 10 m short" or "Stops at the mark", unless the train is cancelled.
+- On a train's own line, `rear unit to Wick stops 10 m short` is flagged for its missing comma, and
+  isn't taken for a place.
 
 ### Times
 
@@ -171,17 +174,26 @@ These are proved for every train and platform.
   coaches.
 - **Each coach appears once.** No train has a coach number twice, and none loses a coach unless it's
   detached, or gains one unless it's attached. Each coach has one place along the platform, as far
-  behind the stopping mark as the vehicles ahead of it are long.
+  behind the front as the vehicles ahead of it are long. The front is at the stopping mark, or as far
+  short or past as the train was told.
+- **Saying where a train stops only slides it along the platform.** Every coach moves by that distance
+  from where the mark would put it, and keeps its order, facing and destination. Like any message, it
+  changes no other train. The latest distance replaces any other, and lasts just until the platform or
+  the heading is different. Reading the words, the label and the badge are only tested.
+- **After `stops at the mark`, a train is just as the same changes would have left it with no distance
+  among them.** A distance has no bearing on whether another change can be made, or on what else it
+  does. That it has none on how later messages are read is only tested.
 - **Each coach has its own destination.** Only a change of destination alters it, and only for the
   coaches that are named. When a train divides, each coach is in just the portion for its
   destination, and every portion has a coach.
 - **A change does what it says and nothing else,** to the coaches, their locks, the platform, the
-  heading, the dividing place or the cancellation. Once it's understood, it's refused only if the
-  part isn't there or has no coach, if the train would have no coaches, too many vehicles, a number
-  twice or no stopping mark, or by the rules below on named parts and on times. A change to part of a
-  train is always made to at least one coach.
+  heading, the distance from the mark, the dividing place or the cancellation. Once it's understood,
+  it's refused only if the part isn't there or has no coach, if the train would have no coaches, too
+  many vehicles, a number twice or no stopping mark, or by the rules below on named parts and on times.
+  A change to part of a train is always made to at least one coach.
 - **A change never spreads past a part that was named.** Once a line has named or attached a part, no
-  later change in it reaches the whole train unless it says so. Which words say so is only tested.
+  later change to the coaches, nor a cancellation, reaches the whole train unless it says so. Which
+  words say so is only tested.
 - **A door beyond the platform's end is never a meeting point.** Every meeting point is at a real door
   of the right kind, on an unlocked coach, at least 1 m from both ends. Each coach that has such a
   door has just one point for that need, and a cancelled train has none.
@@ -226,9 +238,9 @@ These are proved for every train and platform.
   locomotive has none, and the zones run in order from the west end.
 - **Start again asks before it erases.** This rests on Stet's experimental model of a page.
 
-That a stopping mark is on its platform, and the limits on lengths and counts, are conditions on
-their types. The readers refuse a line that breaks one, and they're checked at run time wherever the
-compiler can't prove them.
+That a stopping mark is on its platform, and the limits on lengths, counts and the distance from a
+mark, are conditions on their types. The readers refuse a line that breaks one, and they're checked at
+run time wherever the compiler can't prove them.
 
 The proofs say nothing about a run that panics, such as from a number that overflows, though the
 readers limit every length and count. They start from what the readers make of the text, and stop
