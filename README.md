@@ -165,95 +165,111 @@ destination there. There and in a message, "to terminate at" and "to divide at" 
 
 ## The rules, and what's proved
 
-These are proved for every train and platform.
+The page reads the lists, works out the trains and the passengers' places, and then words and draws
+them. **Only the working out is proved.** The rules below hold for every train and platform, as the
+page has read them. Reading, wording, drawing and saving are [only tested](#only-tested), and
+REVIEWS.md has the bugs that have been found there.
+
+### Coaches and changes
 
 - **Order and orientation follow every reversal.** The coaches that are reversed change ends and each
-  faces about, and the others stay as they were. A door is measured from whichever end its coach is
-  facing.
+  faces about, and the others stay as they were. A coach's doors turn with it.
 - **Two reversals restore the original,** whether of the whole train, a unit, or some or all of the
   coaches.
-- **Each coach appears once.** No train has a coach number twice, and none loses a coach unless it's
-  detached, or gains one unless it's attached. Each coach has one place along the platform, as far
-  behind the front as the vehicles ahead of it are long. The front is at the stopping mark, or as far
-  short or past as the train was told.
-- **Saying where a train stops only slides it along the platform.** Every coach moves by that distance
-  from where the mark would put it, and keeps its order, facing and destination. Like any message, it
-  changes no other train. The latest distance replaces any other, and lasts just until the platform or
-  the heading is different. Reading the words, the label and the badge are only tested.
-- **After `stops at the mark`, a train is just as the same changes would have left it with no distance
-  among them.** A distance has no bearing on whether another change can be made, or on what else it
-  does. That it has none on how later messages are read is only tested.
+- **Each coach appears once.** No train has a coach number twice. None loses a coach unless it's
+  detached, or gains one unless it's attached.
 - **Each coach has its own destination.** Only a change of destination alters it, and only for the
   coaches that are named. When a train divides, each coach is in just the portion for its
   destination, and every portion has a coach.
-- **A change does what it says and nothing else,** to the coaches, their locks, the platform, the
-  heading, the distance from the mark, the dividing place or the cancellation. Once it's understood,
-  it's refused only if the part isn't there or has no coach, if the train would have no coaches, too
-  many vehicles, a number twice or no stopping mark, or by the rules below on named parts and on times.
-  A change to part of a train is always made to at least one coach.
-- **A change never spreads past a part that was named.** Once a line has named or attached a part, no
-  later change to the coaches, nor a cancellation, reaches the whole train unless it says so. Which
-  words say so is only tested.
-- **A door beyond the platform's end is never a meeting point.** Every meeting point is at a real door
-  of the right kind, on an unlocked coach, at least 1 m from both ends. Each coach that has such a
-  door has just one point for that need, and a cancelled train has none.
-- **A missing door is warned of.** Unless the train is cancelled, each of its destinations has a
-  wheelchair meeting point or else a warning, and never both. The same goes for bicycles and first
-  class, if the train has such a door or was booked to. The warning's words are only tested.
-- **What's off the platform is counted exactly.** The doors that count as beyond it are just those
-  where nobody could wait, and the overhang is the length of train with no platform beside it.
+- **A change does what it says and nothing else.** A change to part of a train always reaches at
+  least one coach.
+- **A change that's understood is only refused for a reason:** the part isn't there or has no coach,
+  it breaks the rule on named parts or on times, or the train would have no coaches, too many
+  vehicles, a number twice or no stopping mark.
+- **A change never spreads past a part that was named.** It's proved that a line is refused if a
+  change to a part is followed by a change to the whole train that doesn't say so. Which changes count
+  as each kind, such as that a cancellation is for the whole train, is only tested.
+
+### Messages
+
 - **Messages apply from the top, each to its own train alone,** and the changes in one message from
-  left to right. One that's left out changes no train, nor its positions or meeting points. Which
-  train and which changes a line's words mean is only tested.
-- **The timed messages applied to a train never step back in time.** From each to the next, the clock
-  goes forward by twelve hours at most, and a message is only left out for its time if it would break
-  that. Reading the time, and the line that the reason names, are only tested.
-- **Nothing is dropped without a word.** Each message is applied or listed as a problem, and there's
-  a card or a problem for each line of the trains, and a passenger or a problem for each line of the
-  assists. No train has two cards, and no name is on a train twice.
-- **The moved meeting points are true and complete for each train that has a card.** The list has a
-  point that staff were told of just when that's no longer right, and every current point that they
-  don't know of. It only sends them to a current point for the same train, need and destination: their
-  own coach's if there is one, or else the nearest. It says that there's none only if there isn't. That
-  covers each row's platform, zone, coach and position, but not its reason or the line that's copied.
-- **No coach gets more wheelchairs or bicycles than it has room for, and nobody is unplaced while a
-  coach will do.** Anyone who's unplaced has the first reason that applies. The order of the three
-  rounds and of the people in each, and the mark for a reserved coach, are only tested.
-- **A passenger is only placed at a current meeting point** of their own train, for their need, on a
-  coach that goes to their destination.
-- **Assists never change a card's train or its meeting points,** which are all that its announcement
-  is made from.
-- **Two passengers clash just when the rule says so,** and then each clashes with the other. The names
-  in the marks are only tested.
-- **Comparing two lists of passengers misses nobody and invents nothing.** It finds just those who are
-  new, gone, or have another place, need or member of staff. Which two lists the moved list compares,
-  and the words of its rows, are only tested.
-- **Narrowing the assists** keeps all of that member of staff's rows and no others, with the unplaced
-  first. There's a warning just when a row is unplaced or has a clash. The rest of the order, and what's
-  printed and copied, are only tested.
-- **"Staff have been told" only records lists in which every line of the trains has a card.** That it
-  does record those, what the page says when it doesn't, and the warning about an older record are
-  only tested.
+  left to right. One that's left out changes no train.
+- **A train's timed messages never step back in time.** From each one that's applied to the next, the
+  clock goes forward by twelve hours at most. A message is only left out for its time if it would
+  break that.
+- **Nothing is dropped without a word.** Each message is applied or flagged, each train gets a card or
+  is flagged, and each passenger is listed or flagged. No train has two cards, and no name is on a
+  train twice.
+
+### Along the platform
+
+- **Each coach has one place,** as far behind the front as the vehicles ahead of it are long. The front
+  is at the stopping mark, or as far short or past as the train was told.
+- **Stopping short or past only slides the train.** Every coach moves by that distance, and keeps its
+  order, facing and destination. The latest distance replaces any other, and lasts until the platform
+  or the heading is different.
+- **`stops at the mark` undoes every distance.** The train is then just as its other changes would
+  have left it.
+- **A door beyond the platform's end is never a meeting point.** Every meeting point is at a listed
+  door of the right kind, on an unlocked coach, at least 1 m from both ends. Each coach that has such a
+  door has just one point for that need. A cancelled train has none.
+- **A missing door is warned of.** Unless the train is cancelled, each of its destinations has either a
+  wheelchair meeting point or a warning. The same goes for bicycles and first class, if the train has
+  such a door or was booked to.
+- **What's off the platform is counted exactly,** both the length of train and the doors where nobody
+  could wait.
 - **A vehicle or a platform that's accepted makes sense.** A coach has doors within its length, a
   locomotive has none, and the zones run in order from the west end.
+
+### Passengers
+
+- **A passenger is only placed at a current meeting point** of their own train, for their need, on a
+  coach that goes to their destination.
+- **No coach gets more wheelchairs or bicycles than it has room for, and nobody is unplaced while a
+  coach will do.** Anyone who's unplaced has the first reason that applies. Who gets a place first,
+  including that a reservation is honoured, is only tested.
+- **Assists never change a train, its meeting points or its announcement.**
+- **Two passengers clash just when the rule under "Clashes" says so,** and then each clashes with the
+  other.
+- **Narrowing the assists** keeps all of that member of staff's rows and no others, with the unplaced
+  first. There's a warning just when a row is unplaced or has a clash.
+
+### The moved list
+
+The list compares each train that has a card with the lists as they were at the last press of **Staff
+have been told**. The comparing is proved, but not that those lists are what staff really know. If the
+train wasn't in them, staff are taken to know its booked meeting points, so editing its own line makes
+no row for those.
+
+- **No moved meeting point is missed or invented.** Each old point that's no longer right is listed,
+  and so is each current point that's new.
+- **Staff are sent to the best current point** for the same train, need and destination: their own
+  coach's if there is one, or else the nearest. A row says that there's none only if there isn't.
+- **No changed passenger is missed or invented.** Comparing two lists finds just those who are new,
+  gone, or have another place, need or member of staff. That it's given the right two lists of
+  passengers is only tested.
+- **"Staff have been told" only records lists in which every line of the trains has a card.**
 - **Start again asks before it erases.** This rests on Stet's experimental model of a page.
 
-That a stopping mark is on its platform, and the limits on lengths, counts and the distance from a
-mark, are conditions on their types. The readers refuse a line that breaks one, and they're checked at
-run time wherever the compiler can't prove them.
+### Only tested
 
-The proofs say nothing about a run that panics, such as from a number that overflows, though the
-readers limit every length and count. They start from what the readers make of the text, and stop
-before the wording and the drawing. So these are only tested:
+- **Reading the five lists.** That includes which train and which changes a message means, its time,
+  the words that say "whole train", "portion" and "all coaches", the shorthand, the numbers and
+  destinations of attached coaches, that a count isn't a door, a vehicle's room, an assist's clauses,
+  and the destination of someone who gives none. It also includes that capitals don't matter, and that
+  a distance from the mark doesn't alter how later messages are read.
+- **Names:** which words are a place, and which spellings are the same place or person, so that one
+  town or one member of staff doesn't become two.
+- **The wording:** the zones' letters, how a distance is written, the announcements, the warnings, the
+  reasons, the labels, the badges and all that's copied.
+- **The passengers' rows.** The proofs don't cover putting a place, a clash or a lost reservation into
+  a row, nor the rows' order beyond the unplaced being first.
+- **All that the page draws, prints and saves,** including that **Staff have been told** does record
+  the lists, and how long that record lasts.
 
-- Splitting the five lists into lines and reading them, including the shorthand, the numbers and
-  destinations of attached coaches, what "portion" and "all coaches" mean, that a count isn't a door,
-  that capitals don't matter, and the rule for names of places. The proofs compare destinations as
-  they're spelled, so it's only tested that one town doesn't become two.
-- Reading a vehicle's room and an assist's clauses, the destination of someone who gives none, and
-  which spellings are the same person or place.
-- The zones' letters, how a distance is written, the announcements and the moved list's reasons.
-- All that the page draws and saves, including the lists that **Staff have been told** keeps.
+The limits on lengths, counts and distances, and that a stopping mark is on its platform, are checked
+as each line is read, and again at run time wherever they aren't proved. The proofs say nothing about a
+run that panics, such as from a number that overflows.
 
 Generated trains and messages are run from text onward, and compared with two plain models that share
 no code with the page. The one in site/src/model has every kind of coach list and change, in whole
