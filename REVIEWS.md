@@ -79,3 +79,74 @@ I saw each of these, and none is flagged. Most follow a rule or a limit in READM
   unit open and offers its doors. There, `Edinburgh to Aberdeen` is also shown as "Edinburgh Aberdeen".
 - **A list's undo ends when another list is opened.** Delete all the trains, look at the messages and
   come back, and Ctrl+Z no longer restores them.
+
+## 2027-01-09, a second review, at 77ba492
+
+I tried the released page in Chromium, where the review above hadn't: what one train's line does to
+another train, vehicle codes that look like other words, real keystrokes with undo and redo, copied
+text, and printing cards, including in dark mode and one that's longer than a page. Through 60 random
+runs of edits, each pin stayed at a usable door in its zone, and the page ended just as a reload drew
+it. Scrolling reached all of 360 moved rows and 180 assists at three widths. No odd character made it
+panic. The code hasn't changed since the review above, and I don't repeat its findings.
+
+Each input starts from the example's vehicles, platforms and trains, with no messages and no assists.
+
+### Bugs, worst first
+
+1. **The moved list says "No meeting point" for doors that haven't moved, if a town's capitals change.**
+   Clearing another train that has gone is enough.
+   - Input: enter `2D15 DIVERTED TO "INVERNESS"`, and press **Staff have been told**. Then delete 1S11's
+     line from the trains.
+   - Right: nothing has changed. 2D15 has the same doors, and goes to the same town. README.md says that
+     no move is invented, and that one town doesn't become two.
+   - Seen: 4 rows, with nothing flagged. The first is copied as "wheelchair door for Inverness: no
+     meeting point. Was platform 3 zone D, coach 1 at 102.5 m. Coach 1 now goes to INVERNESS." The third
+     gives that same door as "a new meeting point". Correcting `DUNDEE` to `Dundee` on 2D15's own line,
+     after a press, gives 4 such rows too.
+
+2. **After "Report a change", undo and redo garble the messages.**
+   - Input: type `1S11 arrives reversed`. On 2D15's card choose **Report a change**, and **Cancelled**.
+     Click at the end of the messages, and press Ctrl+Z and then Ctrl+Y.
+   - Right: the same two lines as before, since a redo only takes back an undo. README.md says that the
+     fields have the browser's undo.
+   - Seen: Ctrl+Z does nothing. Ctrl+Y makes the second line
+     `2D15 cancelled1S11 arrives reversed1S11 arrives reversed`, which is saved. It's flagged, and 2D15
+     is shown as running. Another Ctrl+Z mends it. A line that was deleted before the report can't be
+     brought back by Ctrl+Z at all.
+
+3. **A vehicle or a unit with a code such as P4 is taken for a platform when it's attached.**
+   - Input: add `P4 = RW 2RS RB` to the vehicles, and enter `2D15 P4 attached at rear`.
+   - Right: 2D15 has 7 coaches. The code is accepted, it works on a train's line, and the guide says that
+     any coach list can be attached.
+   - Seen: the message is left out, because "Platform 4 isn't in the list of platforms". So is
+     `1H07 P42 attached at rear`, with `P42 21 m, locomotive`. `1P4` works, but nothing says so, and so
+     does a unit called P3, since there is a platform 3.
+
+### For the owner to decide
+
+I saw each of these. They follow README.md, but could hurt. The first two matter most.
+
+- **Clearing a train that has gone can undo another train's message.** Enter
+  `2D15 NOW PLATFORM 2, TERMINATES AT PERTH`, tell staff, and delete 1S11, whose line was the only one
+  to name Perth. The message is now flagged, 2D15 is announced for Dundee from platform 3, and the moved
+  list sends staff back there. An unquoted `Fort William` is lost in the same way, whatever its capitals.
+- **What's copied doesn't say that a line was left out,** though the screen does. Tell staff of
+  `2D15 Ms Gray: wheelchair, with Ann`, and then add `, ramp`. The copy says only that she's "no longer
+  listed", and where she was. With `1S11 arrives reversed` and `1S11 now platfrom 2`, the copied list and
+  announcement send everyone to platform 1, with no warning.
+- **A dividing train that's named as its card names it gets a wrong announcement.** Change 1S11's
+  destination to `Aberdeen and Inverness`. Nothing is flagged, and it says "For Aberdeen and Inverness,
+  travel in coaches 1 to 5", which don't go to Inverness. On a train to `Dundee via Perth`, an assist
+  `to Dundee` gets "No coach goes to Dundee".
+- **A new time makes no row.** After a press, change 2D15 from 09:41 to 09:25. "Nothing has changed",
+  though Ann would be 16 minutes late for Ms Gray. No message gives a delay, so that edit is the only way.
+- **Until the first press, changing an assist's staff or deleting it makes no row,** and on a morning
+  with no moves there's no button to press.
+- **Some changes are announced as if all were usual.** After `1H07 now platform 3`, a later
+  `1H07 now platform 2` has no "This is a platform change", for those who have gone to platform 3.
+  `1S11 front unit to Inverness, rear unit to Aberdeen` swaps the portions with no badge and no word of a
+  change. `2D15 R3 attached at front` runs 4, 5, 6, 1, 2, 3 with no word about the order.
+- **A reservation can leave a wheelchair user behind.** With `1S11 A: wheelchair, any portion, coach 10`
+  and `1S11 B: wheelchair, to Inverness`, B gets "It's full", though A could use the empty coach 5.
+- **Notes on a train's line become part of a place.** `1A01 2:15 pm Perth P1 east: R3` is "the 02:15 to
+  pm Perth", and `rear unit to Wick # ask Bob` is announced with its comment.
