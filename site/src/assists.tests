@@ -3,15 +3,9 @@ import json
 import test_tabs { BrowserTab, css, open_tab }
 import ./example { example }
 import ./sheets { Sheet, Sheets }
+import ./supervisor { Output, moved_rows, rewrite, show }
 
 with test_tabs
-
-fn rewrite(tab: BrowserTab, sheet: Sheet, text: Str) {
-  field = "List of {sheet.label.lower_ascii()}"
-  tab.click(css("#lists [role=tab]:nth-child({Int(sheet) + 1})"))
-  tab.type(field, "")
-  tab.paste(field, text)
-}
 
 // The example's station and trains, with no messages.
 fn open_with(assists: Str) -> BrowserTab {
@@ -170,12 +164,6 @@ test "passengers on one train clash only at different doors" {
     == ["Clashes with Mrs Hay on 1S11.", "Clashes with Mr Hay on 1S11."]
 }
 
-type Output = cards | moves | assists
-
-fn show(tab: BrowserTab, output: Output) {
-  tab.click(css("#results [role=tab]:nth-child({Int(output) + 1})"))
-}
-
 fn names(tab: BrowserTab) -> List<Text> { tab.texts(css(".assists .who b")) }
 
 fn warnings(tab: BrowserTab) -> List<Text> { tab.texts(css(".trouble p")) }
@@ -275,15 +263,6 @@ test "passengers with long names fit a phone, and so do all the tabs" {
   }
 
   expect not tab.overflows_horizontally(css(".assists .in-pane"))
-}
-
-// Each row of the moved list, with its cells between bars.
-fn moved_rows(tab: BrowserTab) -> List<Text> {
-  show(tab, :moves)
-  cells = tab.texts(css(".moved td"))
-  split = tab.count(css(".updates td"))
-  cells[..split].chunks(4).map(row => row.join(" | "))
-    + cells[split..].chunks(5).map(row => row.join(" | "))
 }
 
 test "a reversal puts the passenger's row above the meeting points', and a second empties the list" {

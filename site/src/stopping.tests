@@ -1,24 +1,9 @@
 // Trains that stop short of their marks or past them, as the page shows them.
-import test_tabs { BrowserTab, css, open_tab }
+import test_tabs { BrowserTab, css }
 import ./example { example }
-import ./sheets { Sheet }
+import ./supervisor { open_with, rewrite }
 
 with test_tabs
-
-fn rewrite(tab: BrowserTab, sheet: Sheet, text: Str) {
-  field = "List of {sheet.label.lower_ascii()}"
-  tab.click(css("#lists [role=tab]:nth-child({Int(sheet) + 1})"))
-  tab.type(field, "")
-  tab.paste(field, text)
-}
-
-// The example's station and trains, with no assists.
-fn open_with(messages: Str) -> BrowserTab {
-  tab = open_tab("/")
-  rewrite(tab, :assists, "")
-  rewrite(tab, :messages, messages)
-  tab
-}
 
 fn on_card(tab: BrowserTab, id: Str, part: Str) -> List<Text> {
   tab.texts(css("[data-train='{id}'] {part}"))
