@@ -31,3 +31,8 @@ pub fn open_with(messages: Str) -> BrowserTab {
   rewrite(tab, :messages, messages)
   tab
 }
+
+pub fn tell_staff(tab: BrowserTab) {
+  show(tab, :moves)
+  tab.click("Staff have been told")
+}
