@@ -1,4 +1,5 @@
 // How long the page keeps what staff were told, and what may erase it.
+import random
 import test_tabs { BrowserTab, css, open_tab, wait }
 import ./example { example }
 import ./supervisor { moved_rows, open_with, rewrite, tell_staff }
@@ -58,4 +59,77 @@ test "a train that's back sooner, or is only flagged, isn't forgotten" {
   expect moved_rows(tab) == []
   rewrite(tab, :messages, "")
   expect_1s11_to_move(tab, zone_g, zone_a)
+}
+
+type Presence = listed | deleted | flagged
+
+table Pause | minutes: Int {
+  brief     | 1
+  middling  | 5
+  just_less | 9
+  ten       | 10
+  overnight | 900
+}
+
+// The trains are rewritten, staff may be told, and then some time passes.
+data Spell { first: Presence, second: Presence, tells: Bool, pause: Pause, is_left_open: Bool }
+
+// Opening the page is slow, so a few long runs are drawn, in place of hundreds of short ones.
+fn drawn_spells(seed: Int) -> List<Spell> {
+  var rng = random.new(seed), spells = List<Spell>()
+  for _ in 0..40 {
+    spells.push(Spell {
+      first: Presence.all[rng.below(3)],
+      second: Presence.all[rng.below(3)],
+      tells: rng.below(3) > 0,
+      pause: Pause.all[rng.below(5)],
+      is_left_open: rng.below(3) > 0,
+    })
+  }
+
+  spells
+}
+
+// A plain model of whether staff know that a train is reversed, and who's on it.
+data Memory { id: Text, is_known: Bool = true, minutes_gone: Int = 0 }
+
+fn line_for(id: Str, presence: Presence) -> Text {
+  match presence {
+    :listed => "{id} 09:00 Oban P3 east: R3"
+    :flagged => "{id} 09:00 Oban P9 east: R3"
+    :deleted => ""
+  }
+}
+
+test "however trains come and go, the moved list has just those that staff don't know of" {
+  set_time_limit(120s)
+  var tab = open_with("1A reversed\n1A1 reversed")
+  rewrite(tab, :trains, "{line_for("1A", :listed)}\n{line_for("1A1", :listed)}")
+  rewrite(tab, :assists, "1A Al: bicycle\n1A1 Bo: bicycle")
+  tell_staff(tab)
+  var model = [Memory { id: "1A" }, Memory { id: "1A1" }]
+  for spell in drawn_spells(each(0..4)) {
+    lines = [spell.first, spell.second]
+    rewrite(tab, :trains, "{line_for("1A", lines[0])}\n{line_for("1A1", lines[1])}")
+    news = [0, 1].filter(at => lines[at] == :listed and not model[at].is_known)
+
+    // Such a train has a row for its passenger, and one for each of its two doors.
+    passengers = news.map(at => "09:00 {model[at].id}")
+    expect moved_rows(tab).map(row => "{row.cut_text(" |").0}")
+      == passengers + passengers.flat_map(train => [train, train])
+
+    is_told = spell.tells and not news.is_empty() and not lines.has(:flagged)
+    if is_told { tell_staff(tab) }
+    tab = after_a_wait(tab, 1m * spell.pause.minutes, spell.is_left_open)
+    for at, edit train in model {
+      if is_told { train.is_known = lines[at] == :listed }
+      train.minutes_gone = if lines[at] == :deleted {
+        train.minutes_gone + spell.pause.minutes
+      } else {
+        0
+      }
+
+      if train.minutes_gone >= 10 { train.is_known = false }
+    }
+  }
 }
