@@ -36,8 +36,19 @@ prints the cards, the moved list or the assists, whichever is showing.
 
 While any line of the trains is flagged, **Staff have been told** records nothing, and the page says
 which line to mend or delete first. That includes a line that's flagged because of its vehicles or its
-platform. A train whose line is deleted leaves the moved list and is forgotten, since that's how
-departed trains are cleared. So cancel one that isn't coming.
+platform. A train whose line is deleted leaves the moved list, since that's how departed trains are
+cleared. So cancel one that isn't coming.
+
+Once a train's line has been gone for ten minutes, whether or not the page was open, what staff were
+told of that train and its passengers is forgotten, and nothing of any other. If it returns, it counts
+as added since they were told. If it's back sooner, with no press of **Staff have been told** in
+between, nothing is forgotten. **So for a new day's list pasted straight over the old one, use Start
+again,** or its trains are taken for yesterday's.
+
+- A line that's only flagged hasn't gone, but one that's made a comment has. A flagged line that
+  doesn't start with an id and a time counts for every train whose id is in it.
+- The minutes are by the device's clock. A train that an older version of the page deleted counts as
+  long gone.
 
 What staff were told is kept as lists, and read by today's rules. If an older version of the page
 saved them and a train's line in them is flagged, the page names the trains that it can't be sure of,
@@ -238,8 +249,8 @@ REVIEWS.md has the bugs that have been found there.
 
 The list compares each train that has a card with the lists as they were at the last press of **Staff
 have been told**. The comparing is proved, but not that those lists are what staff really know. If the
-train wasn't in them, staff are taken to know its booked meeting points, so editing its own line makes
-no row for those.
+train wasn't in them, or has been forgotten, staff are taken to know its booked meeting points, so
+editing its own line makes no row for those.
 
 - **No moved meeting point is missed or invented.** Each old point that's no longer right is listed,
   and so is each current point that's new.
@@ -249,6 +260,9 @@ no row for those.
   gone, or have another place, need or member of staff. That it's given the right two lists of
   passengers is only tested.
 - **"Staff have been told" only records lists in which every line of the trains has a card.**
+- **A train is forgotten once it has been gone for ten minutes, and no sooner,** unless an older version
+  of the page deleted it. Forgetting it leaves every other train's card and passengers as staff were
+  told. Which trains have a line, and that each edit is timed and saved, are only tested.
 - **Start again asks before it erases.** This rests on Stet's experimental model of a page.
 
 ### Only tested
@@ -265,7 +279,7 @@ no row for those.
 - **The passengers' rows.** The proofs don't cover putting a place, a clash or a lost reservation into
   a row, nor the rows' order beyond the unplaced being first.
 - **All that the page draws, prints and saves,** including that **Staff have been told** does record
-  the lists, and how long that record lasts.
+  the lists.
 
 The limits on lengths, counts and distances, and that a stopping mark is on its platform, are checked
 as each line is read, and again at run time wherever they aren't proved. The proofs say nothing about a
@@ -313,7 +327,8 @@ read back from the page. The other says which names are believed.
 ## The code
 
 In site/src, `reading` turns text into values, `rules` has the railway, `convert.stet` runs the
-steps, `wording` writes the sentences, `desk.stet` has the state, and `views` draws it.
+steps, `wording` writes the sentences, `absences.stet` says when a deleted train is forgotten,
+`desk.stet` has the state, and `views` draws it.
 
 It uses Stet's look, code field, data table, pane divider, tabs, menus, dialog, toasts and icons. It
 leaves these parts:

@@ -3,9 +3,11 @@
 import json { Json }
 import storage
 import widgets/toasts
+import ./absences { Absences, after_edit, forgotten }
 import ./convert { convert }
 import ./example { example }
 import ./reading/lines { lines_of }
+import ./reading/trains { Roll }
 import ./sheets { Sheet, Sheets }
 import ./wording/briefing { briefing, unknown_trains }
 import ./wording/roster { roster }
@@ -13,8 +15,14 @@ import ./wording/updates { updates }
 
 // `told` is the lists as they were when staff were last told. Keeping all of them means that any
 // later edit shows as a move, including a message that's corrected or deleted.
-data Saved { sheets: Sheets, told: Sheets? = none }
+data Saved { sheets: Sheets, told: Sheets? = none, absences: Absences = Absences() }
 Saved is Json
+
+// Call this whenever the list of trains has changed from `before`.
+fn Saved.note_absences(edit self, before: Str, now: Moment) {
+  ids = Roll(@told?.trains else return).ids.keys()
+  @absences = after_edit(@absences, ids, Roll(before), Roll(@sheets.trains), now)
+}
 
 live store = storage.slot("platform-positions", Saved { sheets: example })
 
@@ -23,19 +31,28 @@ pub live conversion = convert(@sheets)
 pub live passengers = roster(@conversion.passengers())
 
 live told_sheets = @store.value.told
-pub live told = @told_sheets.map(convert)
+live recorded = @told_sheets.map(convert)
+live forgotten_trains = forgotten(@store.value.absences)
+pub live told = @recorded.map(it => it.without(@forgotten_trains))
 pub live has_told = @told_sheets is not none
 pub live moves = briefing(@conversion.cards, @told)
 pub live passenger_moves = updates(@conversion, @told)
 pub live move_count = @passenger_moves.size + @moves.size
-pub live unknown = unknown_trains(@conversion.cards, @told)
+pub live unknown = unknown_trains(@conversion.cards, @recorded)
 
 // The list that the editor is showing.
 pub var open_sheet = Sheet.messages
 
 pub fn open(sheet: Sheet) { @open_sheet = sheet }
 
-pub fn write(sheet: Sheet, text: Str) { @store.change(saved => saved.sheets.set(sheet, text)) }
+pub fn write(sheet: Sheet, text: Str) {
+  now = Clock.now()
+  @store.change(saved => {
+    before = copy saved.sheets.trains
+    saved.sheets.set(sheet, text)
+    if sheet == :trains { saved.note_absences(before, now) }
+  })
+}
 
 // Records what's on this screen, even if another tab has only just saved something newer. While a
 // line of the trains is flagged, it records nothing and returns false.
@@ -50,10 +67,22 @@ fn record_as_told(shown: Sheets) {
   // A listed train that had no card would lose what staff knew of it.
   proved require convert(shown).cards.size == lines_of(shown.trains).size
 
-  @store.change(saved => saved.told = copy shown)
+  now = Clock.now()
+  @store.change(saved => {
+    saved.told = copy shown
+    saved.absences = Absences()
+
+    // Another tab may have only just deleted a train.
+    saved.note_absences(shown.trains, now)
+  })
 }
 
-pub fn compare_with_plan() { @store.change(saved => saved.told = none) }
+pub fn compare_with_plan() {
+  @store.change(saved => {
+    saved.told = none
+    saved.absences = Absences()
+  })
+}
 
 pub action report(message: Text) {
   overlap if running

@@ -1,7 +1,9 @@
 // How long the page keeps what staff were told, and what may erase it.
+import json
 import random
 import test_tabs { BrowserTab, css, open_tab, wait }
 import ./example { example }
+import ./sheets { Sheets }
 import ./supervisor { moved_rows, open_with, rewrite, tell_staff }
 
 with test_tabs
@@ -132,4 +134,39 @@ test "however trains come and go, the moved list has just those that staff don't
       if train.minutes_gone >= 10 { train.is_known = false }
     }
   }
+}
+
+test "a press while a train is away forgets it at once, and one after it's back records it again" {
+  tab = open_with(reversed)
+  tell_staff(tab)
+  rewrite(tab, :trains, without_1s11)
+  rewrite(tab, :messages, "{reversed}\n2D15 cancelled")
+  tell_staff(tab)
+  rewrite(tab, :trains, example.trains)
+  expect_1s11_to_move(tab, zone_a, zone_g)
+  tell_staff(tab)
+  expect moved_rows(tab) == []
+}
+
+test "a train may be deleted in one tab and put back in another" {
+  (ann, bo) = (open_with(reversed), open_tab("/"))
+  tell_staff(ann)
+  rewrite(bo, :trains, without_1s11)
+  wait(9m)
+  rewrite(ann, :trains, example.trains)
+  expect moved_rows(bo) == []
+  rewrite(ann, :trains, without_1s11)
+  wait(10m)
+  rewrite(bo, :trains, example.trains)
+  for tab in [ann, bo] { expect_1s11_to_move(tab, zone_a, zone_g) }
+}
+
+test "a train that an older version of the page deleted counts as long gone, and the others don't" {
+  told = Sheets { ..example, messages: "{reversed}\n2D15 reversed", assists: "" }
+  saved = Map.of([("sheets", Sheets { ..told, trains: without_1s11 }), ("told", told)], it => it)
+  tab = open_tab("/")
+  tab.store(:local, "platform-positions", json.encode(saved))
+  tab.reload()
+  rewrite(tab, :trains, example.trains)
+  expect_1s11_to_move(tab, zone_a, zone_g)
 }
