@@ -170,3 +170,22 @@ test "a train that an older version of the page deleted counts as long gone, and
   rewrite(tab, :trains, example.trains)
   expect_1s11_to_move(tab, zone_a, zone_g)
 }
+
+// Staff are waiting for 1S11 reversed, and haven't heard that it's been turned back.
+fn open_with_six_untold_moves() -> BrowserTab {
+  tab = open_with(reversed)
+  tell_staff(tab)
+  rewrite(tab, :messages, "{reversed}\n{reversed}")
+  expect_1s11_to_move(tab, zone_g, zone_a)
+  tab
+}
+
+test "forgetting what staff were told asks first, and declining changes nothing" {
+  tab = open_with_six_untold_moves()
+  tab.click("Compare with the booked plan")
+  expect tab.is_visible(css("dialog"))
+  tab.click("Cancel")
+  expect_1s11_to_move(tab, zone_g, zone_a)
+  tab.reload()
+  expect_1s11_to_move(tab, zone_g, zone_a)
+}
