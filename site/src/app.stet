@@ -9,8 +9,18 @@ import ./views/editor { Editor }
 import ./views/results { Results }
 import ./views/toolbar { Toolbar }
 
-// The lists are never erased without asking.
+// Neither the lists nor what staff were told is ever erased without asking.
 claim before desk.start_with(_, _) { dialog.confirm returned true }
+claim before desk.compare_with_plan() { dialog.confirm returned true }
+
+// Nothing else saves, except to edit a list or to record that staff have been told again.
+claim never uses Storage.set except [
+  desk.start_with,
+  desk.compare_with_plan,
+  desk.write,
+  desk.report,
+  desk.record_as_told,
+]
 
 const least_editor_width = 300
 const most_editor_width = 900
