@@ -50,6 +50,10 @@ again,** or its trains are taken for yesterday's.
 - The minutes are by the device's clock. A train that an older version of the page deleted counts as
   long gone.
 
+**Forget what staff were told** erases that record for every train, along with any changes that they
+haven't heard of, and the moved list starts again from the booked plan. It asks first, and declining
+changes nothing. **Start again** asks too, and erases the record with the lists.
+
 What staff were told is kept as lists, and read by today's rules. If an older version of the page
 saved them and a train's line in them is flagged, the page names the trains that it can't be sure of,
 until the next press. It can't tell if one of their messages now reads differently, so after an update
@@ -263,7 +267,9 @@ editing its own line makes no row for those.
 - **A train is forgotten once it has been gone for ten minutes, and no sooner,** unless an older version
   of the page deleted it. Forgetting it leaves every other train's card and passengers as staff were
   told. Which trains have a line, and that each edit is timed and saved, are only tested.
-- **Start again asks before it erases.** This rests on Stet's experimental model of a page.
+- **Start again and Forget what staff were told ask before they erase.** Nothing else saves, except to
+  edit a list or to record that staff have been told. That an edit keeps the record is only tested.
+  This rests on Stet's experimental model of a page.
 
 ### Only tested
 

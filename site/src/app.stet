@@ -11,12 +11,12 @@ import ./views/toolbar { Toolbar }
 
 // Neither the lists nor what staff were told is ever erased without asking.
 claim before desk.start_with(_, _) { dialog.confirm returned true }
-claim before desk.compare_with_plan() { dialog.confirm returned true }
+claim before desk.forget_told() { dialog.confirm returned true }
 
 // Nothing else saves, except to edit a list or to record that staff have been told again.
 claim never uses Storage.set except [
   desk.start_with,
-  desk.compare_with_plan,
+  desk.forget_told,
   desk.write,
   desk.report,
   desk.record_as_told,

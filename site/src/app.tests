@@ -191,7 +191,8 @@ test "once staff have been told, the list has only what has changed since" {
   show_moves(tab)
   expect tab.texts(css(".target"))
     == ["Platform 3, zone D coach 1 at 102.5 m", "Platform 3, zone B coach 3 at 48.5 m"]
-  tab.click("Compare with the booked plan")
+  tab.click("Forget what staff were told")
+  tab.click("Forget")
   expect tab.texts(css(".moved h2")) == ["Nothing has changed from the booked plan"]
 }
 

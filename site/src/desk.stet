@@ -77,7 +77,7 @@ fn record_as_told(shown: Sheets) {
   })
 }
 
-pub fn compare_with_plan() {
+pub fn forget_told() {
   @store.change(saved => {
     saved.told = none
     saved.absences = Absences()

@@ -182,10 +182,27 @@ fn open_with_six_untold_moves() -> BrowserTab {
 
 test "forgetting what staff were told asks first, and declining changes nothing" {
   tab = open_with_six_untold_moves()
-  tab.click("Compare with the booked plan")
-  expect tab.is_visible(css("dialog"))
-  tab.click("Cancel")
+  tab.click("Forget what staff were told")
+  expect tab.is_visible(
+    "The record of what staff were last told will be erased, and with it the 6 changes that they haven't heard of. The moved list will start again from the booked plan."
+  )
+  if each(true, false) { tab.click("Cancel") } else { tab.press("escape") }
   expect_1s11_to_move(tab, zone_g, zone_a)
   tab.reload()
   expect_1s11_to_move(tab, zone_g, zone_a)
+
+  tab.click("Forget what staff were told")
+  tab.click("Forget")
+  expect tab.texts(css(".moved h2")) == ["Nothing has changed from the booked plan"]
+}
+
+test "it asks even if staff have heard of every change" {
+  tab = open_with(reversed)
+  tell_staff(tab)
+  tab.click("Forget what staff were told")
+  expect tab.is_visible(
+    "The record of what staff were last told will be erased. The moved list will start again from the booked plan."
+  )
+  tab.click("Forget")
+  expect_1s11_to_move(tab, zone_a, zone_g)
 }

@@ -1,6 +1,7 @@
 // The list of passengers and staff meeting points that have moved.
 import icons { Icon }
 import extra/data_table
+import widgets/dialog
 import ../desk
 import ../wording/briefing { Entry, Place }
 import ../wording/lists { listed }
@@ -20,8 +21,8 @@ pub view Moved() {
       <h2>"{what_has_changed(desk.passenger_moves.size, desk.moves.size)} {@since}"</h2>
       <div class="row screen-only">
         if desk.has_told {
-          <button class="ghost small" on.click={desk.compare_with_plan()}>
-            "Compare with the booked plan"
+          <button class="ghost small" on.click={ask_to_forget()}>
+            "Forget what staff were told"
           </button>
         }
         if @count > 0 {
@@ -58,6 +59,24 @@ pub view Moved() {
     if not desk.passenger_moves.is_empty() { <Updates/> }
     if not desk.moves.is_empty() { <Entries/> }
   </section>
+}
+
+action ask_to_forget() {
+  skip if running
+
+  untold = if desk.move_count == 0 {
+    ""
+  } else {
+    ", and with it the {desk.move_count.with_noun("change", "changes")} that they haven't heard of"
+  }
+
+  is_sure = await dialog.confirm(
+    "Forget what staff were told?",
+    detail: "The record of what staff were last told will be erased{untold}. The moved list will start again from the booked plan.",
+    accept: "Forget",
+    is_destructive: true,
+  )
+  if is_sure { desk.forget_told() }
 }
 
 fn what_has_changed(passengers: Size, points: Size) -> Text {
