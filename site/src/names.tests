@@ -1,7 +1,14 @@
 // One name is one place or one person, however it's spelled.
 import test_tabs { css }
+import unicode
+import ./convert { Conversion, convert }
 import ./example { example }
+import ./sheets { Sheet, Sheets }
 import ./supervisor { moved_rows, open_with, rewrite, show, tell_staff }
+import ./wording/announcement { announcement }
+import ./wording/briefing { briefing }
+import ./wording/roster { roster, staff_in }
+import ./wording/updates { updates }
 
 test "correcting a town's capitals moves nothing" with test_tabs {
   tab = open_with("2D15 reversed")
@@ -58,4 +65,124 @@ test "a passenger who's spelled in two ways is a repeated name" with test_tabs {
   tab = open_with("")
   rewrite(tab, :assists, "2N40 Mr McKay: wheelchair\n2N40 Mr Mc Kay: wheelchair")
   expect tab.texts(css(".problems li")) == ["Line 2. Mr Mc Kay is already listed above for 2N40."]
+}
+
+// Each name is in square brackets. A place has quotes wherever its capitals might get it flagged.
+const trains = """
+  1A 09:00 [King's Lynn] P1 east: 3R3, divides at "[St. Neots]", rear unit to "[Bo'ness]"
+  2B 09:03 [Bo'ness] P2 east: 2R3, rear unit to [Bo'ness]
+  3C 09:30 [St. Neots] P3 east: 2R3
+  """
+
+const messages = """
+  1A middle unit to [Bo'ness]
+  2B front unit to [Bo'ness]
+  3C diverted to "[Land's End]"
+  3C rear unit to [Land's End]
+  """
+
+const assists = """
+  1A [Mrs O'Hara]: wheelchair, to [Bo'ness], with [Pat O'Neil]
+  1A [Mr Mc Kay]: wheelchair, to [King's Lynn]
+  1A [Mr Mc Kay]: bicycle, any portion
+  2B [Zoë D'Arcy]: wheelchair, with [Pat O'Neil], to [Bo'ness]
+  3C [Al]: bicycle, to [Land's End], with [J. Smith]
+  3C [Bo]: wheelchair, with [J. Smith], to [Land's End]
+  """
+
+type Capitals = usual | upper | lower
+
+table Spaces | between: Str {
+  single     | " "
+  missing    | ""
+  doubled    | "  "
+  narrow     | "\u{202f}"
+}
+
+table Apostrophe | mark: Str {
+  straight       | "'"
+  closing        | "’"
+  opening        | "‘"
+}
+
+data Spelling {
+  capitals: Capitals = :usual,
+  spaces: Spaces = :single,
+  apostrophe: Apostrophe = :straight,
+  is_split: Bool = false,
+  has_full_stop: Bool = false,
+}
+
+fn Spelling.of(self, name: Str) -> Text {
+  split = if @is_split { "{name[..1]} {name[1..]}" } else { name }
+  written = split.replace(" ", @spaces.between).replace("'", @apostrophe.mark)
+  cased = match @capitals {
+    :usual => written
+    :upper => unicode.upper(written)
+    :lower => unicode.lower(written)
+  }
+
+  if @has_full_stop { "{cased}." } else { cased }
+}
+
+type Spellings = List<Spelling> where it.size > 0
+
+// Each name is written as the next of `spellings` says, round and round.
+fn respelled(spellings: [Spelling], later: Str) -> Conversion {
+  var sheets = Sheets { ..example, trains, messages: "{messages}\n{later}", assists }, count = 0
+  for sheet in Sheet.all {
+    var written = ""
+    for piece in sheets.text(sheet).split('[') {
+      if piece.cut(']') is (name, some(rest)) {
+        written.add(spellings[count % spellings.size].of(name) + rest)
+        count += 1
+      } else {
+        written.add(piece)
+      }
+    }
+
+    sheets.set(sheet, written)
+  }
+
+  convert(sheets)
+}
+
+// All that staff and passengers hear, with only its letters and digits.
+fn heard(now: Conversion, told: Conversion) -> List<Text> {
+  rows = roster(now.passengers())
+  lines = briefing(now.cards, told).map(entry => entry.line())
+    + updates(now, told).map(update => update.line())
+    + rows.map(row => row.line())
+    + now.cards.map(card => announcement(card.booked, card.now).flat_map(it => it).join(" "))
+    + now.problems.map(((_, problem)) => problem.why)
+    + ["{staff_in(rows, none).size} staff"]
+  lines.map(
+    line => unicode.split_where(unicode.lower(line), c => not unicode.is_word_char(c)).join("")
+  )
+}
+
+test "respelling names makes no row, divides no train and hides no clash" (
+  before: Spellings,
+  after: Spellings,
+) {
+  (told, now) = (respelled(before, ""), respelled(after, ""))
+  expect briefing(now.cards, told) == [] and updates(now, told) == []
+  expect now.cards.map(card => card.now.destinations().size) == [2, 1, 1]
+  expect roster(now.passengers()).map(row => row.clashes.size) == [1, 0, 1, 1, 1]
+}
+
+test "a real change is told in the same words, however its names are spelled" (
+  before: Spellings,
+  after: Spellings,
+) {
+  usual = [Spelling {}]
+  for later in [
+    "1A reversed",
+    "1A middle unit locked",
+    "2B rear unit to [King's Lynn]",
+    "3C front unit detached",
+  ] {
+    expect heard(respelled(after, later), respelled(before, ""))
+      == heard(respelled(usual, later), respelled(usual, ""))
+  }
 }
