@@ -70,9 +70,9 @@ A line has a train, a name, a colon, and then these clauses in any order:
 
 A line is also flagged if it lacks a name or a need, has an unknown or repeated kind of clause, is for
 a train with no card, or repeats a name that was accepted for that train. A destination or a reserved
-coach that the train doesn't have isn't flagged. All that follows `with` is one person's name. Two
-names are the same if they differ only in capitals, spacing or a last full stop. Lists that were saved
-before there were assists open with none, and **Start again** erases the assists with the trains.
+coach that the train doesn't have isn't flagged. All that follows `with` is one person's name. Lists
+that were saved before there were assists open with none, and **Start again** erases the assists with
+the trains.
 
 **Room.** A coach takes one wheelchair and two bicycles, unless its vehicle has a clause such as
 `room for 2 wheelchairs` or `room for 1 bicycle`, from 1 to 20. The vehicle is flagged if it has no
@@ -159,12 +159,24 @@ word. Otherwise every number in a clause that has it is taken for a door. Plain 
 all of the vehicle's doors. A count goes in a clause of its own, such as `room for 6 bicycles`, and
 that number is never a door.
 
+### One name, spelled in two ways
+
+Two names, of a place, a passenger or a member of staff, are the same if they differ only in capitals,
+spaces (or having none), straight or curly apostrophes, or a last full stop. That goes everywhere,
+including between what staff were told and now. **The rule's limit is that `Jo Ann` and `Joann` are one
+person.**
+
+- A train keeps its own spelling of a place, and otherwise takes the first in the list of trains. A row
+  for a meeting point that has moved spells the place as staff were told it.
+- A place still has to be written in a way that's believed, as below. So if no train's line names
+  Alloa, `rear unit to ALLOA` is flagged and left out, though `rear unit to Alloa` isn't.
+
 ### Names of places
 
 In a message, a destination or a dividing place is one of these:
 
 - A name that the list of trains has, as a destination or a dividing place, or that this train
-  already has. Capitals don't matter, and the known spelling is kept.
+  already has. It may be spelled in any of those ways, and the known spelling is kept.
 - One word that starts with a capital and isn't all in capitals, as in `rear unit to Alloa`. A word
   is letters, which hyphens or apostrophes may join, so `Alloa?` isn't one.
 - Any name in double quotes, straight or curly, as in `rear unit to "Fort William"`. The quotes
@@ -257,7 +269,8 @@ train wasn't in them, or has been forgotten, staff are taken to know its booked 
 editing its own line makes no row for those.
 
 - **No moved meeting point is missed or invented.** Each old point that's no longer right is listed,
-  and so is each current point that's new.
+  and so is each current point that's new. A point is still right if its destination has only been
+  respelled. Which spellings are one name is only tested.
 - **Staff are sent to the best current point** for the same train, need and destination: their own
   coach's if there is one, or else the nearest. A row says that there's none only if there isn't.
 - **No changed passenger is missed or invented.** Comparing two lists finds just those who are new,
@@ -306,9 +319,8 @@ read back from the page. The other says which names are believed.
   listed, and a train needs a stopping mark for its heading and length.
 - A vehicle's code may also be a word, so `A K attached at rear` could be one coach or two, and is left
   out. Write `K` or `1A K`.
-- If a name is spelled in two ways, a train keeps its own spelling, and otherwise takes the first in
-  the list. A full stop at the end doesn't matter. A train's line that's left out makes no name known,
-  and a quoted name on a train's line takes its spelling only from that line and those above it.
+- A train's line that's left out makes no name known, and a quoted name on a train's line takes its
+  spelling only from that line and those above it.
 - A name with a comma always needs its quotes, since a comma ends a change. So does a new name that
   reads as a platform, such as Platform or P4a.
 - "West" is just the end where zone A starts. A train uses the mark for the shortest trains that it

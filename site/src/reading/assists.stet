@@ -1,10 +1,11 @@
 // Reads a booked passenger, such as "1S11 Mrs Reid: wheelchair, to Inverness, coach 10, with Ann".
 import ../rules/assist { Assist, Name }
+import ../rules/spelling { key_of }
 import ../rules/stop { Stop }
 import ../rules/vehicle { Need }
 import ./lines { Unreadable, clauses_of, in_quotes, key_words, words_of }
 import ./messages { read_train_id }
-import ./places { Places, key_of, read_name }
+import ./places { Places, read_name }
 
 type Goal = place(Text) | any_portion
 

@@ -25,7 +25,7 @@ test "the clauses come in any order, and capitals don't matter" {
 
   expect read(line) == Assist {
     train: "1S11",
-    name: Name { text: "Mrs Reid", key: "mrs reid" },
+    name: Name { text: "Mrs Reid", key: "mrsreid" },
     need: :first_class,
     destination: "Inverness",
     reserved: 10,

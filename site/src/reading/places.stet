@@ -1,6 +1,7 @@
 // Decides whether some words are the name of a destination or a dividing place, and how it's
 // spelled.
 import unicode
+import ../rules/spelling { is_apostrophe, is_same_name, key_of }
 import ../rules/train { Train }
 import ./lines { Unreadable, in_quotes, words_of }
 
@@ -16,9 +17,6 @@ pub fn Places.new() -> Places { Places { spellings: Map() } }
 pub fn Places.add(edit self, name: Str) {
   if not @spellings.has(key_of(name)) { @spellings[key_of(name)] = name }
 }
-
-// A line loses its last full stop, and "Queen St." still has to be found.
-pub fn key_of(name: Str) -> Text { unicode.name_key(name.trim_suffix(".")) }
 
 // Takes off the quotes, if there are any.
 pub fn read_name(written: Str) -> Text {
@@ -57,7 +55,7 @@ fn is_capitalised_word(name: Str) -> Bool {
 
 // As in "Stoke-on-Trent" or "Bo'ness". An accent may be a character of its own.
 fn is_one_word(name: Str) -> Bool {
-  unicode.split_where(name, c => c is '-' | '\'' | '’').all(part => {
+  unicode.split_where(name, c => c == '-' or is_apostrophe(c)).all(part => {
     not part.is_empty()
       and part.chars.all(c => unicode.is_letter(c) or unicode.mark_category(c) is not none)
   })
@@ -66,7 +64,7 @@ fn is_one_word(name: Str) -> Bool {
 // A train's own line is where names are introduced, so any name with a capital will do there.
 fn read_planned(name: Str, train: Train) -> Text {
   for coach in train.formation.coaches {
-    if key_of(coach.destination) == key_of(name) { return coach.destination }
+    if is_same_name(coach.destination, name) { return coach.destination }
   }
 
   if has_instruction(name) {

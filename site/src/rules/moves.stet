@@ -1,19 +1,39 @@
 // Compares the meeting points that staff were told about with those that there are now.
 import ./meeting { MeetingPoint, has_one_per_coach_and_need }
+import ./spelling { is_same_name, key_of }
 
 // `to` is none if there's nowhere left to go.
 pub data Move { from: MeetingPoint, to: MeetingPoint? }
 
 // Whoever was waiting at one of these points could use the other.
 pub fn serves_same_people(a: MeetingPoint, b: MeetingPoint) -> Bool {
-  a.need == b.need and a.destination == b.destination
+  a.need == b.need and is_same_name(a.destination, b.destination)
+}
+
+// A town may have been respelled since staff were told, so points can't be compared with `==`.
+pub fn is_among(point: MeetingPoint, points: [MeetingPoint]) -> Bool {
+  claim result == has_point(points, point)
+
+  points.any(other => {
+    other.coach == point.coach and other.spot == point.spot and serves_same_people(other, point)
+  })
+}
+
+pub spec fn are_for_the_same(a: MeetingPoint, b: MeetingPoint) -> Bool {
+  a.need == b.need and key_of(a.destination) == key_of(b.destination)
+}
+
+pub spec fn has_point(points: [MeetingPoint], point: MeetingPoint) -> Bool {
+  any other in points {
+    are_for_the_same(other, point) and other.coach == point.coach and other.spot == point.spot
+  }
 }
 
 // Staff follow their own coach if they can, since seats are reserved in it. Otherwise they go to
 // the nearest that will do.
 pub spec fn is_best_choice(from: MeetingPoint, to: MeetingPoint, now: [MeetingPoint]) -> Bool {
   to.coach == from.coach or every other in now {
-    if other.need == from.need and other.destination == from.destination {
+    if are_for_the_same(from, other) {
       other.coach != from.coach and gap(from, to) <= gap(from, other)
     }
   }
@@ -37,22 +57,20 @@ fn replacement(from: MeetingPoint, now: [MeetingPoint]) -> MeetingPoint? {
 
 pub fn moves_between(told: [MeetingPoint], now: [MeetingPoint]) -> List<Move> {
   // A point is listed once if it's no longer right, and only then.
-  claim result.map(move => move.from) == told.filter(point => not now.has(point))
+  claim result.map(move => move.from) == told.filter(point => not has_point(now, point))
   claim every point in told {
-    now.has(point) or any move in result { move.from == point }
+    has_point(now, point) or any move in result { move.from == point }
   }
 
-  claim every move in result { told.has(move.from) and not now.has(move.from) }
+  claim every move in result { told.has(move.from) and not has_point(now, move.from) }
 
   // Nobody is sent to the wrong kind of door, or to a coach that's going somewhere else. Nobody is
   // told that there's nowhere to go when there is.
   claim every move in result {
     if move.to is some(to) {
-      now.has(to) and to.need == move.from.need and to.destination == move.from.destination
+      now.has(to) and are_for_the_same(move.from, to)
     } else {
-      every point in now {
-        point.need != move.from.need or point.destination != move.from.destination
-      }
+      every point in now { not are_for_the_same(move.from, point) }
     }
   }
 
@@ -60,14 +78,16 @@ pub fn moves_between(told: [MeetingPoint], now: [MeetingPoint]) -> List<Move> {
     if move.to is some(to) { is_best_choice(move.from, to, now) }
   }
 
-  told.filter(point => not now.has(point)).map(from => Move { from, to: replacement(from, now) })
+  told
+    .filter(point => not is_among(point, now))
+    .map(from => Move { from, to: replacement(from, now) })
 }
 
 // The points that nobody has been told about, and that no move leads to.
 pub fn new_points(told: [MeetingPoint], now: [MeetingPoint]) -> List<MeetingPoint> {
   claim every point in now {
     result.has(point)
-      == not (told.has(point) or moves_between(told, now).any(move => move.to == point))
+      == not (has_point(told, point) or moves_between(told, now).any(move => move.to == point))
   }
 
   // Nobody is told of a point that isn't there, or of one twice.
@@ -75,5 +95,5 @@ pub fn new_points(told: [MeetingPoint], now: [MeetingPoint]) -> List<MeetingPoin
   claim if has_one_per_coach_and_need(now) { has_one_per_coach_and_need(result) }
 
   moves = moves_between(told, now)
-  now.filter(point => not told.has(point) and not moves.any(move => move.to == point))
+  now.filter(point => not is_among(point, told) and not moves.any(move => move.to == point))
 }

@@ -5,6 +5,7 @@ import ../convert { Card }
 import ../rules/clock { clock_text }
 import ../rules/distance { metres }
 import ../rules/meeting { MeetingPoint }
+import ../rules/moves { is_among }
 import ../rules/offset { offset_text }
 import ../rules/vehicle { Need }
 import ../wording/announcement { announcement, order_of, shortage }
@@ -103,7 +104,7 @@ view MeetingPoints(card: Card, told: List<MeetingPoint>) {
             <Point
               point={point}
               shows_destination={card.now.destinations().size > 1}
-              is_news={not told.has(point)}
+              is_news={not is_among(point, told)}
             />
           }
         </ul>

@@ -4,7 +4,10 @@ import ../convert { Card, Conversion }
 import ../rules/clock { clock_text }
 import ../rules/distance { metres }
 import ../rules/meeting { MeetingPoint }
-import ../rules/moves { Move, is_best_choice, moves_between, new_points }
+import ../rules/moves {
+  Move, are_for_the_same, has_point, is_best_choice, moves_between, new_points,
+}
+import ../rules/spelling { is_same_name, key_of }
 import ../rules/stop { Stop }
 import ../rules/vehicle { Need }
 
@@ -48,7 +51,17 @@ pub fn briefing(cards: [Card], told: Conversion?) -> List<Entry> {
 
   claim every card in cards { covers(result, card, believed_points(card, told)) }
 
-  cards.flat_map(card => entries_for(card, told_points(card, told)))
+  entries = cards.flat_map(card => entries_for(card, told_points(card, told)))
+  prove every card in cards { covers(entries, card, told_points(card, told)) } by {
+    more_rows_still_cover(
+      entries_for(card, told_points(card, told)),
+      entries,
+      card,
+      told_points(card, told),
+    )
+  }
+
+  entries
 }
 
 fn entries_for(card: Card, before: [MeetingPoint]) -> List<Entry> {
@@ -57,7 +70,7 @@ fn entries_for(card: Card, before: [MeetingPoint]) -> List<Entry> {
 
   // No row is repeated.
   claim result.size
-    == before.count(point => not card.now.points.has(point))
+    == before.count(point => not has_point(card.now.points, point))
       + new_points(before, card.now.points).size
 
   moved = moves_between(before, card.now.points).map(move => {
@@ -104,7 +117,7 @@ fn reason(move: Move, now: Stop) -> Text {
   coach = now.train.formation.coaches.first_where(it => it.number == from.coach)
     else return "Coach {from.coach} isn't in the train."
 
-  if coach.destination != from.destination {
+  if not is_same_name(coach.destination, from.destination) {
     "Coach {from.coach} now goes to {coach.destination}."
   } else if coach.is_locked {
     "Coach {from.coach} is locked."
@@ -148,7 +161,7 @@ spec fn gives(listed: Entry, shown: Place?, card: Card, point: MeetingPoint) -> 
   listed.train == card.booked.train.id
     and listed.time == clock_text(card.now.train.time)
     and listed.need == point.need
-    and listed.destination == point.destination
+    and key_of(listed.destination) == key_of(point.destination)
     and shown is some(words)
     and words.platform == point.spot.platform
     and words.zone == point.spot.zone
@@ -160,15 +173,15 @@ spec fn gives(listed: Entry, shown: Place?, card: Card, point: MeetingPoint) -> 
 spec fn is_true_of(listed: Entry, card: Card, before: [MeetingPoint]) -> Bool {
   now = card.now.points
   if listed.was is none {
-    any to in now { gives(listed, listed.now, card, to) and not before.has(to) }
+    any to in now {
+      gives(listed, listed.now, card, to) and not has_point(before, to)
+    }
   } else {
     any from in before {
       gives(listed, listed.was, card, from)
-        and not now.has(from)
+        and not has_point(now, from)
         and if listed.now is none {
-          every point in now {
-            point.need != from.need or point.destination != from.destination
-          }
+          every point in now { not are_for_the_same(from, point) }
         } else {
           any to in now {
             gives(listed, listed.now, card, to) and is_best_choice(from, to, now)
@@ -182,9 +195,15 @@ spec fn is_true_of(listed: Entry, card: Card, before: [MeetingPoint]) -> Bool {
 spec fn covers(entries: [Entry], card: Card, before: [MeetingPoint]) -> Bool {
   now = card.now.points
   (every from in before {
-    now.has(from) or any listed in entries { gives(listed, listed.was, card, from) }
+    has_point(now, from) or any listed in entries { gives(listed, listed.was, card, from) }
   })
     and every to in now {
-      before.has(to) or any listed in entries { gives(listed, listed.now, card, to) }
+      has_point(before, to) or any listed in entries { gives(listed, listed.now, card, to) }
     }
+}
+
+proof fn more_rows_still_cover(few: [Entry], more: [Entry], card: Card, before: [MeetingPoint]) {
+  require covers(few, card, before) and every listed in few { more.has(listed) }
+
+  claim covers(more, card, before)
 }

@@ -1,5 +1,6 @@
 // The booked passengers and their places, in words for the staff who meet them.
 import fields
+import unicode
 import ../rules/assist { Name }
 import ../rules/clashes { clashes_with }
 import ../rules/clock { clock_text }
@@ -103,7 +104,8 @@ pub fn staff_in(rows: [Row], chosen: Name?) -> List<Name> {
     if not names.has(name.key) { names[name.key] = name }
   }
 
-  names.values().sorted_by(name => name.key)
+  // A key has no spaces, so it would put Joan before Jo Smith.
+  names.values().sorted_by(name => unicode.name_key(name.text.trim_suffix(".")))
 }
 
 // It names nobody, since it's also printed above one member of staff's list.

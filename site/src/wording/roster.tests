@@ -62,3 +62,10 @@ test "a clash moves nobody, even if they could share a door" {
   expect found.map(row => row.meeting.place)
     == rows(assists.replace(", with Ann", "")).map(row => row.meeting.place)
 }
+
+test "the staff are in order of their first words, and each is spelled as they first were" {
+  found = rows(
+    "2D15 Al: bicycle, with Joan\n2D15 Bo: bicycle, with jo Smith\n2D15 Cy: bicycle, with Jo An"
+  )
+  expect staff_in(found, none).map(name => name.text) == ["jo Smith", "Joan"]
+}
