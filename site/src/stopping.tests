@@ -89,13 +89,32 @@ test "the distance ends at a different platform or the other heading" {
     ("now eastbound", "E at 122.5"),
     ("now platform 2", "F at 226.5"),
     ("now platform 2, stops 20 m short", "F at 206.5"),
-    ("stops 20 m short, now platform 2", "F at 226.5"),
+    ("stops 20 m short\n2D15 now platform 2", "F at 226.5"),
     ("now platform 2, now platform 3", "D at 102.5"),
     ("now westbound", "B at 47.5"),
   ] {
     rewrite(tab, :messages, "2D15 stops 20 m past\n2D15 {change}")
     expect doors(tab, "2D15") == ["Zone {place} m, coach 1"]
   }
+}
+
+test "a distance holds wherever it's written in its line" {
+  tab = open_with("2D15 stops 20 m short, now platform 2")
+  expect on_card(tab, "2D15", ".mark") == ["Stop at 214 m, 20 m short →"]
+  expect doors(tab, "2D15") == ["Zone F at 206.5 m, coach 1"]
+  for (changes, place) in [
+    ("stops 20 m past, now westbound", "A at 27.5"),
+    ("stops 5 m past, stops 20 m short, now platform 2", "F at 206.5"),
+    ("stops 20 m short, now platform 2, stops at the mark", "F at 226.5"),
+    ("stops 20 m past, now platform 2, now platform 3", "E at 122.5"),
+  ] {
+    rewrite(tab, :messages, "2D15 {changes}")
+    expect doors(tab, "2D15") == ["Zone {place} m, coach 1"]
+  }
+
+  rewrite(tab, :messages, "")
+  rewrite(tab, :trains, "{example.trains}, stops 20 m short, now platform 2")
+  expect doors(tab, "2D15") == ["Zone F at 206.5 m, coach 1"]
 }
 
 test "a distance on the train's own line is as booked, so the mark is a change" {
