@@ -228,6 +228,11 @@ test "a train stops where the model's does, whatever changes next" (halt: Halt, 
     expect_same_points(morning)
     expect_same_coaches(morning)
     expect_moved_list(morning, none)
+    expect_same_points(Morning {
+      ..morning,
+      first: Booking { list, plan: [stop, change] },
+      messages: [],
+    })
   }
 }
 

@@ -3,6 +3,7 @@ import unicode
 import ../rules/clock { Time }
 import ../rules/formation { Refusal, max_vehicles }
 import ../rules/layout { NoMark }
+import ../rules/offset { Offset }
 import ../rules/part { NoSuchPart }
 import ../rules/stop { Stop }
 import ../rules/train { Change, Reach, Train }
@@ -83,6 +84,23 @@ pub proof fn the_mark_undoes_every_offset(changes: [Change], train: Train) {
   }
 }
 
+// The last distance from the mark that any of these clauses gives.
+spec fn last_offset(clauses: [Text], train: Train, station: Station, source: Source) -> Offset? {
+  last = try clauses.last()
+  earlier = clauses[..clauses.size - 1]
+  if after_clauses(earlier, train, station, source) is some(before)
+      and read_changes(last, before, station, source) returns changes
+      and last_offset_in(changes) is some(offset) {
+    offset
+  } else {
+    last_offset(earlier, train, station, source)
+  }
+}
+
+spec fn last_offset_in(changes: [Change]) -> Offset? {
+  if (try changes.last()) is :stop_at(offset) { offset } else { last_offset_in(changes[..changes.size - 1]) }
+}
+
 // The clause at `at` has a change with this reach.
 spec fn reaches(
   reach: Reach,
@@ -121,6 +139,11 @@ pub fn apply(body: Str, train: Train, station: Station, source: Source) -> Appli
     fails Unreadable {
   claim if succeeds {
     result.stop.train == after_clauses(clauses_of(body), train, station, source)
+  }
+
+  // No distance is dropped by the line that gives it, whatever platform or heading follows.
+  claim if succeeds and last_offset(clauses_of(body), train, station, source) is some(offset) {
+    result.stop.train.offset == offset
   }
 
   // A change that may have been meant for some coaches never spreads to the rest.
