@@ -133,9 +133,10 @@ One that's missing or out of range is flagged.
   `whole train` and `all coaches` aren't parts.
 - The latest replaces any earlier one. It's measured from whichever mark the train uses, so it lasts
   through a reversal, a change of length or a cancellation.
-- It ends when the train moves to a different platform or takes the other heading, even later in the
-  same line, and going back doesn't restore it. So write `now platform 2, stops 20 m short` in that
-  order.
+- Within one line it holds wherever it's written, on the platform and in the heading that the line
+  leaves the train with. So `stops 20 m short, now platform 2` stops 20 m short on platform 2.
+- It ends when a later line moves the train to a different platform or gives it the other heading, and
+  going back doesn't restore it.
 - It may put some or all of the train beyond the platform. That isn't flagged: the card says how much
   is off, and those doors aren't meeting points.
 - The diagram's label gives where the front really is and the difference, as in "Stop at 262 m, 10 m
@@ -220,7 +221,7 @@ REVIEWS.md has the bugs that have been found there.
 ### Messages
 
 - **Messages apply from the top, each to its own train alone,** and the changes in one message from
-  left to right. One that's left out changes no train.
+  left to right, except that its distance from the mark comes last. One that's left out changes no train.
 - **A train's timed messages never step back in time.** From each one that's applied to the next, the
   clock goes forward by twelve hours at most. A message is only left out for its time if it would
   break that.
@@ -233,8 +234,8 @@ REVIEWS.md has the bugs that have been found there.
 - **Each coach has one place,** as far behind the front as the vehicles ahead of it are long. The front
   is at the stopping mark, or as far short or past as the train was told.
 - **Stopping short or past only slides the train.** Every coach moves by that distance, and keeps its
-  order, facing and destination. The latest distance replaces any other, and lasts until the platform
-  or the heading is different.
+  order, facing and destination. The latest distance replaces any other, holds wherever it's written in
+  its line, and lasts until a later line makes the platform or the heading different.
 - **`stops at the mark` undoes every distance.** The train is then just as its other changes would
   have left it.
 - **A door beyond the platform's end is never a meeting point.** Every meeting point is at a listed

@@ -134,11 +134,16 @@ spec fn is_clear_at(
 }
 
 // Makes every change in `body` in order, or none of them. The train is only laid out at the end, so
-// "platform 4, rear unit detached" needs no mark on platform 4 for the longer train.
+// "platform 4, rear unit detached" needs no mark on platform 4 for the longer train, and a
+// distance is for the platform and the heading that the train ends up with.
 pub fn apply(body: Str, train: Train, station: Station, source: Source) -> Applied
     fails Unreadable {
   claim if succeeds {
-    result.stop.train == after_clauses(clauses_of(body), train, station, source)
+    after_clauses(clauses_of(body), train, station, source) is some(last)
+      and result.stop.train == Train {
+        ..last,
+        offset: last_offset(clauses_of(body), train, station, source) else last.offset,
+      }
   }
 
   // No distance is dropped by the line that gives it, whatever platform or heading follows.
@@ -168,9 +173,11 @@ pub fn apply(body: Str, train: Train, station: Station, source: Source) -> Appli
 
   {
     var changed = copy train, places = List<Text>(), has_named_part = false
+    var offset: Offset? = none
     clauses = clauses_of(body)
     for at, clause in clauses {
       invariant changed == after_clauses(clauses[..at], train, station, source)
+      invariant offset == last_offset(clauses[..at], train, station, source)
 
       invariant changed.id == train.id and changed.time == train.time
 
@@ -179,6 +186,7 @@ pub fn apply(body: Str, train: Train, station: Station, source: Source) -> Appli
       invariant every earlier in 0..at { is_clear_at(clauses, earlier, train, station, source) }
 
       spec before = changed
+      spec earlier_offset = offset
       proof a_refused_clause_is_final(clauses, at + 1, train, station, source)
       changes = read_changes(clause, changed, station, source)
       is_for_whole_train = changes.any(change => change.reach() == :whole_train)
@@ -191,13 +199,16 @@ pub fn apply(body: Str, train: Train, station: Station, source: Source) -> Appli
       if changes.any(change => change.reach() == :part) { has_named_part = true }
       for done, change in changes {
         invariant changed == after_changes(changes[..done], before)
+        invariant offset == if last_offset_in(changes[..done]) is some(given) { some(given) } else { earlier_offset }
 
         proof a_refused_change_is_final(changes, done + 1, before)
         if change is :send(_, place) | :divide_at(place) { places.push(place) }
+        if change is :stop_at(given) { offset = given }
         changed = changed.after(change)
       }
     }
 
+    if offset is some(given) { changed.offset = given }
     if changed.formation.coaches.all(coach => coach.number is none) { fail Refusal.nothing_left }
     Applied { stop: Stop(changed), places }
   } catch e {

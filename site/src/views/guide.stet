@@ -45,7 +45,7 @@ const message_tips: List<Tip> = [
   ),
   tip(
     "2D15 now platform 2, stops 5 m past",
-    "That far after its mark. A different platform or heading ends any distance, so give those first.",
+    "That far after its mark. A different platform or heading in a later line ends it.",
   ),
   tip("1S11 stops at the mark", "As usual again."),
   tip("2N40 divides at Larbert, rear unit to Alloa", "Commas separate the changes in one message."),
