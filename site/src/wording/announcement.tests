@@ -84,3 +84,12 @@ test "a missing wheelchair door is announced even if none was booked" {
 test "a train can divide without saying where" {
   expect said("2N40", "2N40 rear unit to Alloa").has("This train divides on its way.")
 }
+
+test "the platform is only blamed if the train is longer than it" {
+  because = "Because of where this train stops, you can't board"
+  expect said("2D15", "2D15 stops 60 m past").has("{because} coach 1.")
+  expect said("2D15", "2D15 stops 100 m short")[3..5]
+    == ["{because} coaches 2 and 3.", "The platform doesn't reach every door of coach 1."]
+  expect said("1S11", "1S11 stops 40 m short").has("{because} coach 10.")
+  expect said("1H07", "1H07 now platform 3").has("The platform is too short to board coach 7.")
+}
