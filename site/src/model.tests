@@ -3,7 +3,7 @@ import test_tabs { BrowserTab, css, open_tab }
 import ./convert { Card, Conversion, convert }
 import ./model/announcer { expected_announcement }
 import ./model/inputs {
-  Assist, Booking, Clause, CoachList, Halt, Message, Piece, Service, Stamp, Term, Track, Want,
+  Assist, Booking, Clause, CoachList, Code, Halt, Message, Piece, Service, Stamp, Term, Track, Want,
   platforms, vehicles,
 }
 import ./model/moved_list { expected_lines }
@@ -172,9 +172,26 @@ test "a message is left out for its time just when the model's is" (
   expect_same_lines_left_out(Morning { first: booking, second: booking, messages })
 }
 
-test "announcements match the model's, word for word" (morning: Morning) {
+fn expect_same_announcements(morning: Morning) {
   for (card, journey) in morning.cards_and_journeys() {
     expect announcement(card.booked, card.now) == expected_announcement(journey.booked, journey.now)
+  }
+}
+
+test "announcements match the model's, word for word" (morning: Morning) {
+  expect_same_announcements(morning)
+}
+
+// Platform 2 is 40 m long. These trains are 39, 40 and 41 m, counting the locomotive.
+test "a train that only just fits, or doesn't, is announced as in the model" (halt: Halt) {
+  for last in [Code.s, :b, :d] {
+    list = CoachList { groups: [[Code.l, :a, :a, last].map(code => Term { code })] }
+    booking = Booking { list, track: 2, plan: [:stop(:unsaid, halt)] }
+    expect_same_announcements(Morning {
+      first: booking,
+      second: Booking { ..booking, is_eastbound: false },
+      messages: [],
+    })
   }
 }
 

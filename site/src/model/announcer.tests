@@ -86,8 +86,10 @@ fn boarding(now: Model) -> List<Text> {
   on_platform = doors.filter(door => door.zone is not none).map(door => door.car.number)
   beyond =
     doors.filter(door => door.zone is none and not door.car.is_locked).map(door => door.car.number)
+  fits = now.cars.sum(car => car.picture.size - 1) <= now.platform().size
+  cause = if fits { "Because of where this train stops, you can't" } else { "The platform is too short to" }
   for (lead, numbers) in [
-    ("The platform is too short to board", beyond.filter(it => not on_platform.has(it))),
+    (cause + " board", beyond.filter(it => not on_platform.has(it))),
     ("The platform doesn't reach every door of", beyond.filter(it => on_platform.has(it))),
     ("The doors are locked on", now.coaches().filter(car => car.is_locked).map(car => car.number)),
   ] {

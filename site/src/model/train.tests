@@ -227,7 +227,7 @@ pub fn Model.front(self) -> Int {
 }
 
 // A platform has its zone's letter for each metre.
-fn Model.platform(self) -> Text {
+pub fn Model.platform(self) -> Text {
   sizes: List<Int> = match @track {
     1 => [20, 20, 20, 10]
     2 => [20, 20]
