@@ -139,6 +139,9 @@ One that's missing or out of range is flagged.
   going back doesn't restore it.
 - It may put some or all of the train beyond the platform. That isn't flagged: the card says how much
   is off, and those doors aren't meeting points.
+- The announcement says "The platform is too short to board coach 1" only if the train, with any
+  locomotive, is longer than the platform. Otherwise it says "Because of where this train stops, you
+  can't board coach 1", even if the train is at its mark.
 - The diagram's label gives where the front really is and the difference, as in "Stop at 262 m, 10 m
   short" or "3-car stop at 45 m, 5 m short". While the difference isn't as booked, the card has a badge,
   such as "Stops 10 m short" or "Stops at the mark", unless the train is cancelled.

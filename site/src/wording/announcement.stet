@@ -157,8 +157,14 @@ fn coaches_to_avoid(now: Stop) -> List<Text> {
     }
   }
 
+  why_beyond = if now.layout.length() > now.train.platform.length {
+    "The platform is too short to board"
+  } else {
+    "Because of where this train stops, you can't board"
+  }
+
   [
-    (beyond, "The platform is too short to board"),
+    (beyond, why_beyond),
     (partly_beyond, "The platform doesn't reach every door of"),
     (locked, "The doors are locked on"),
   ].filter_map(((coaches, lead)) => {
