@@ -281,9 +281,10 @@ editing its own line makes no row for those.
   gone, or have another place, need or member of staff. That it's given the right two lists of
   passengers is only tested.
 - **"Staff have been told" only records lists in which every line of the trains has a card.**
-- **A train is forgotten once it has been gone for ten minutes, and no sooner,** unless an older version
-  of the page deleted it. Forgetting it leaves every other train's card and passengers as staff were
-  told. Which trains have a line, and that each edit is timed and saved, are only tested.
+- **An edit forgets a train just when its line has been gone for ten minutes,** or was deleted by an
+  older version of the page. Forgetting it leaves every other train's card and passengers as staff were
+  told. Which trains have a line, and that the page times each edit, saves the answer and uses it for
+  the moved list, are only tested.
 - **Start again and Forget what staff were told ask before they erase.** Nothing else saves, except to
   edit a list or to record that staff have been told. That an edit keeps the record is only tested.
   This rests on Stet's experimental model of a page.

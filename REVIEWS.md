@@ -1,5 +1,8 @@
 # Reviews
 
+Since mended: the first review's four bugs, its limits on a distance in the same line and on blaming
+the platform, `O'Neil` and `O’Neil` being two people, and the second review's first bug.
+
 ## 2027-01-09, at 7e9d8ed
 
 I tried the built page in Chromium. 1,000 random trains with reversals, detachments, locks, new
