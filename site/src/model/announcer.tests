@@ -87,7 +87,12 @@ fn boarding(now: Model) -> List<Text> {
   beyond =
     doors.filter(door => door.zone is none and not door.car.is_locked).map(door => door.car.number)
   fits = now.cars.sum(car => car.picture.size - 1) <= now.platform().size
-  cause = if fits { "Because of where this train stops, you can't" } else { "The platform is too short to" }
+  cause = if fits {
+    "Because of where this train stops, you can't"
+  } else {
+    "The platform is too short to"
+  }
+
   for (lead, numbers) in [
     (cause + " board", beyond.filter(it => not on_platform.has(it))),
     ("The platform doesn't reach every door of", beyond.filter(it => on_platform.has(it))),

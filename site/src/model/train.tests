@@ -192,7 +192,10 @@ pub fn Model.after(self, clauses: [Clause]) -> Model? {
   if is_ambiguous(clauses) { return none }
   var next = copy self
   for clause in clauses { next = try next.after_clause(clause) }
-  if clauses.last_where(clause => clause is :stop(_, _)) is some(:stop(_, halt)) { next.halt = halt }
+  if clauses.last_where(clause => clause is :stop(_, _)) is some(:stop(_, halt)) {
+    next.halt = halt
+  }
+
   if next.coaches().is_empty() or next.mark() is none { none } else { next }
 }
 

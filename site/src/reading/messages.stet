@@ -98,7 +98,11 @@ spec fn last_offset(clauses: [Text], train: Train, station: Station, source: Sou
 }
 
 spec fn last_offset_in(changes: [Change]) -> Offset? {
-  if (try changes.last()) is :stop_at(offset) { offset } else { last_offset_in(changes[..changes.size - 1]) }
+  if (try changes.last()) is :stop_at(offset) {
+    offset
+  } else {
+    last_offset_in(changes[..changes.size - 1])
+  }
 }
 
 // The clause at `at` has a change with this reach.
@@ -199,7 +203,12 @@ pub fn apply(body: Str, train: Train, station: Station, source: Source) -> Appli
       if changes.any(change => change.reach() == :part) { has_named_part = true }
       for done, change in changes {
         invariant changed == after_changes(changes[..done], before)
-        invariant offset == if last_offset_in(changes[..done]) is some(given) { some(given) } else { earlier_offset }
+        invariant offset
+          == if last_offset_in(changes[..done]) is some(given) {
+            some(given)
+          } else {
+            earlier_offset
+          }
 
         proof a_refused_change_is_final(changes, done + 1, before)
         if change is :send(_, place) | :divide_at(place) { places.push(place) }
