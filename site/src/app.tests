@@ -1,14 +1,11 @@
-import json
-import test_tabs { BrowserTab, css, open_tab }
+import test_tabs { css, open_tab }
 import ./example { example }
 import ./sheets { Sheet, Sheets }
+import ./supervisor {
+  open_older, open_with, paste_over, report, rewrite, show, start_again, tell_staff,
+}
 
 with test_tabs
-
-fn paste_over(tab: BrowserTab, field: Str, text: Str) {
-  tab.type(field, "")
-  tab.paste(field, text)
-}
 
 test "each card lists its meeting points and what has changed" {
   tab = open_tab("/")
@@ -87,13 +84,18 @@ test "a broken vehicle takes its trains away, and the warning leads to it" {
   tab = open_tab("/")
   tab.click("Vehicles")
   vehicles = tab.value("List of vehicles")
-  paste_over(tab, "List of vehicles", vehicles.replace("LOC 20.5", "LOC twenty"))
+  paste_over(tab, :vehicles, vehicles.replace("LOC 20.5", "LOC twenty"))
   expect tab.count(css("article")) == 3
   tab.click(css("[role=tab]", text: "Platforms"))
   tab.click("See vehicles, line 15")
   expect tab.is_focused("List of vehicles")
-  paste_over(tab, "List of vehicles", vehicles)
+  paste_over(tab, :vehicles, vehicles)
   expect tab.count(css("article")) == 4
+}
+
+test "each list has a tab with its name" {
+  expect open_tab("/").texts(css("#lists [role=tab]"))
+    == ["Messages", "Trains", "Vehicles", "Platforms", "Assists"]
 }
 
 test "the lists outlast a reload, and follow another tab" {
@@ -142,23 +144,13 @@ test "the steps show the train after each message" {
   expect tab.texts(css("[data-train='2D15'] .strip.eastbound .front")) == ["Front →"]
 }
 
-fn show_moves(tab: BrowserTab) { tab.click(css("#results [role=tab]:nth-child(2)")) }
-
-// Its moved list has only meeting points.
-fn open_without_assists() -> BrowserTab {
-  tab = open_tab("/")
-  rewrite(tab, "Assists", "")
-  tab.click("Messages")
-  tab
-}
-
 test "the moved list says where each point was, where to go and why" {
-  tab = open_without_assists()
+  tab = open_with(messages: example.messages)
   expect tab.texts(css("#results [role=tab]"))
     == ["Platform cards 4", "Moved meeting points 14", "Assists 0"]
   tab.type("List of messages", "1H07 now platform 3")
   expect tab.count(css(".news")) == 3 and tab.count(css("[data-train='1H07'] .news")) == 3
-  show_moves(tab)
+  show(tab, :moves)
   expect tab.texts(css(".moved h2")) == ["4 meeting points have changed from the booked plan"]
   expect tab.texts(css(".moved td"))[..10] == [
     "09:34 1H07",
@@ -180,15 +172,14 @@ test "the moved list says where each point was, where to go and why" {
 test "once staff have been told, the list has only what has changed since" {
   tab = open_tab("/")
   tab.type("List of messages", "2D15 reversed")
-  show_moves(tab)
-  tab.click("Staff have been told")
+  tell_staff(tab)
   expect tab.texts(css(".moved h2")) == ["Nothing has changed since staff were last told"]
 
   // The train is back as it was booked, but the staff are now standing in the wrong places.
   tab.type("List of messages", "")
   tab.reload()
   expect tab.count(css(".news")) == 2
-  show_moves(tab)
+  show(tab, :moves)
   expect tab.texts(css(".target"))
     == ["Platform 3, zone D coach 1 at 102.5 m", "Platform 3, zone B coach 3 at 48.5 m"]
   tab.click("Forget what staff were told")
@@ -196,20 +187,13 @@ test "once staff have been told, the list has only what has changed since" {
   expect tab.texts(css(".moved h2")) == ["Nothing has changed from the booked plan"]
 }
 
-fn rewrite(tab: BrowserTab, list: Str, text: Str) {
-  tab.click(css("#lists [role=tab]", text: list))
-  paste_over(tab, "List of {list.lower_ascii()}", text)
-}
-
 test "what staff were told isn't forgotten while a train's line is flagged" {
-  tab = open_without_assists()
-  rewrite(tab, "Messages", "1S11 arrives reversed")
-  show_moves(tab)
-  tab.click("Staff have been told")
-  rewrite(tab, "Trains", example.trains.replace("IC5 + IC5", "IC5 + IC6"))
+  tab = open_with(messages: example.messages)
+  rewrite(tab, :messages, "1S11 arrives reversed")
+  tell_staff(tab)
+  rewrite(tab, :trains, example.trains.replace("IC5 + IC5", "IC5 + IC6"))
   messages = "1S11 arrives reversed\n2N40 rear unit detached"
-  tab.click(css("#lists [role=tab]:first-child"))
-  paste_over(tab, "List of messages", messages)
+  rewrite(tab, :messages, messages)
   tab.click("Staff have been told")
   expect tab.texts(css(".moved h2")) == ["4 meeting points have changed since staff were last told"]
   expect tab.texts(css(".moved .alert")) == [
@@ -217,8 +201,8 @@ test "what staff were told isn't forgotten while a train's line is flagged" {
   ]
   expect tab.is_focused("List of trains")
 
-  paste_over(tab, "List of trains", example.trains)
-  rewrite(tab, "Messages", "{messages}\n1S11 arrives reversed")
+  paste_over(tab, :trains, example.trains)
+  rewrite(tab, :messages, "{messages}\n1S11 arrives reversed")
   expect tab.count(css(".moved .alert")) == 0
   cells = tab.texts(css(".moved td"))
   expect (cells.size, cells.count(it => it == "09:12 1S11"), cells.count(it => it == "09:20 2N40"))
@@ -242,8 +226,8 @@ test "no slip that flags a train's line lets the press record anything" {
   )
 
   tab = open_tab("/")
-  show_moves(tab)
-  rewrite(tab, sheet.label, example.text(sheet).replace(right, wrong))
+  show(tab, :moves)
+  rewrite(tab, sheet, example.text(sheet).replace(right, wrong))
   saved = tab.stored(:local, "platform-positions")
   tab.click("Staff have been told")
   expect tab.stored(:local, "platform-positions") == saved
@@ -252,10 +236,9 @@ test "no slip that flags a train's line lets the press record anything" {
 
 test "a flagged message, or a deleted train, doesn't stop the press" {
   tab = open_tab("/")
-  show_moves(tab)
-  tab.click("Staff have been told")
-  rewrite(tab, "Trains", example.trains.lines()[1..].join("\n"))
-  rewrite(tab, "Messages", "1S11 arrives reversed\n2N40 rear unit detached\n2D15 reversed")
+  tell_staff(tab)
+  rewrite(tab, :trains, example.trains.lines()[1..].join("\n"))
+  rewrite(tab, :messages, "1S11 arrives reversed\n2N40 rear unit detached\n2D15 reversed")
   expect tab.is_visible(css(".left-out"))
   tab.click("Staff have been told")
   expect tab.texts(css(".moved h2")) == ["Nothing has changed since staff were last told"]
@@ -265,25 +248,16 @@ test "the page says so if an older record of what staff were told has a flagged 
   sheets = Sheets { ..example, messages: "" }
   vehicles = example.vehicles.replace("bicycle door 16", "bikes 16")
   told = Sheets { ..example, vehicles, messages: "1H07 arrives reversed" }
-  saved = Map.of([("sheets", sheets), ("told", told)], entry => entry)
-  tab = open_tab("/")
-  tab.store(:local, "platform-positions", json.encode(saved))
-  tab.reload()
+  tab = open_older(sheets, told)
   expect tab.texts(css(".unknown")) == [
     "What staff were last told about 1H07 can't be read, so the moved list may miss it. Give them every point on the card, and then press “Staff have been told”.",
   ]
-  show_moves(tab)
-  tab.click("Staff have been told")
+  tell_staff(tab)
   expect tab.count(css(".unknown")) == 0
 
   // A train that's added later was never theirs to know.
-  rewrite(tab, "Trains", "{example.trains}\n1Y41 10:15 Oban P2 west: R3")
+  rewrite(tab, :trains, "{example.trains}\n1Y41 10:15 Oban P2 west: R3")
   expect tab.count(css(".unknown")) == 0
-}
-
-fn report(tab: BrowserTab, id: Str, change: Str) {
-  tab.click("Report a change to {id}")
-  tab.click(change)
 }
 
 test "a card offers only the changes that could apply to its train" {
@@ -325,9 +299,8 @@ test "two tabs can report, undo and tell staff without losing each other's chang
   (ann, bo) = (open_tab("/"), open_tab("/"))
   ann.type("List of messages", "")
   report(ann, "2D15", "Arrives reversed")
-  show_moves(bo)
-  bo.click("Staff have been told")
-  bo.click(css("#results [role=tab]:first-child"))
+  tell_staff(bo)
+  show(bo, :cards)
   report(bo, "1H07", "Cancelled")
   expect ann.value("List of messages") == "2D15 arrives reversed\n1H07 cancelled"
   ann.click("Undo")
@@ -337,16 +310,10 @@ test "two tabs can report, undo and tell staff without losing each other's chang
   expect bo.is_visible("The messages have changed since then, so nothing was undone.")
   for tab in [ann, bo] {
     expect tab.value("List of messages") == "1H07 cancelled"
-    show_moves(tab)
+    show(tab, :moves)
     expect tab.texts(css(".moved h2"))
       == ["1 passenger and 6 meeting points have changed since staff were last told"]
   }
-}
-
-fn start_again(tab: BrowserTab, choice: Str, answer: Str) {
-  tab.click("Start again")
-  tab.click(choice)
-  tab.click(answer)
 }
 
 test "starting again asks first, and can keep the station" {
@@ -355,7 +322,7 @@ test "starting again asks first, and can keep the station" {
   expect tab.count(css("article")) == 4
   start_again(tab, "With no trains", "Erase")
   expect tab.is_visible("No trains yet") and tab.count(css(".left-out")) == 0
-  paste_over(tab, "List of trains", "5Z01 23:59 Perth P1 west: R3")
+  paste_over(tab, :trains, "5Z01 23:59 Perth P1 west: R3")
   expect tab.texts(css(".point")) == ["Zone A at 15.5 m, coach 1", "Zone B at 69.5 m, coach 3"]
 }
 
@@ -367,17 +334,16 @@ test "a station can be built from nothing" {
   tab.press_in("List of vehicles", "enter")
   tab.paste("List of vehicles", "S 10, door 5")
   tab.click("Platforms")
-  paste_over(tab, "List of platforms", "1 50, zones every 25, east stop 45")
+  paste_over(tab, :platforms, "1 50, zones every 25, east stop 45")
   tab.click("Trains")
-  paste_over(tab, "List of trains", "X 7:00 Rye 1 east: S ~W")
+  paste_over(tab, :trains, "X 7:00 Rye 1 east: S ~W")
   expect tab.texts(css(".point")) == ["Zone A at 19 m, coach 2"]
   expect tab.texts(css(".needs .muted")) == ["None on this train.", "None on this train."]
 }
 
 test "starting again forgets what staff were told" {
   tab = open_tab("/")
-  show_moves(tab)
-  tab.click("Staff have been told")
+  tell_staff(tab)
   start_again(tab, "With the example", "Erase")
   expect tab.texts(css(".moved h2"))
     == ["3 passengers and 14 meeting points have changed from the booked plan"]
@@ -387,7 +353,7 @@ test "the page fits a phone" {
   tab = open_tab("/")
   tab.resize(360, 740)
   expect not tab.overflows_horizontally(css("html"))
-  show_moves(tab)
+  show(tab, :moves)
   expect not tab.overflows_horizontally(css("html"))
 }
 

@@ -3,17 +3,11 @@ import json
 import test_tabs { BrowserTab, css, open_tab }
 import ./example { example }
 import ./sheets { Sheet, Sheets }
-import ./supervisor { Output, moved_rows, rewrite, show }
+import ./supervisor {
+  Output, moved_rows, open_list, open_saved, open_with, rewrite, show, start_again,
+}
 
 with test_tabs
-
-// The example's station and trains, with no messages.
-fn open_with(assists: Str) -> BrowserTab {
-  tab = open_tab("/")
-  rewrite(tab, :messages, "")
-  rewrite(tab, :assists, assists)
-  tab
-}
 
 fn flagged(tab: BrowserTab) -> List<Text> { tab.texts(css(".problems li strong")) }
 
@@ -27,7 +21,7 @@ test "assists that can't be used are flagged, and the others outlast a reload" {
     2D15 MR INNES: bicycle
     """
 
-  tab = open_with(assists)
+  tab = open_with(assists: assists)
   tab.reload()
   tab.click("See assists, line 1")
   expect tab.value("List of assists") == assists
@@ -41,7 +35,7 @@ test "a vehicle is flagged for room that it has no door for, for no room, or for
     ("bicycle door 15.5", "bikes 6", 11),
   )
 
-  tab = open_with("")
+  tab = open_with()
   rewrite(tab, :vehicles, example.vehicles.replace(end, "{end}, {clause}"))
   expect flagged(tab).first() == "Line {line}."
 }
@@ -54,11 +48,9 @@ fn old_lists(messages: Str) -> Map<Text, Text> {
 
 test "lists that were saved earlier open with no assists" {
   saved = Map.of(["sheets", "told"], name => ("{name}", old_lists("2D15 cancelled")))
-  tab = open_tab("/")
-  tab.store(:local, "platform-positions", json.encode(saved))
-  tab.reload()
+  tab = open_saved(json.encode(saved))
   expect tab.value("List of messages") == "2D15 cancelled"
-  tab.click(css("#lists [role=tab]", text: "Assists"))
+  open_list(tab, :assists)
   expect tab.value("List of assists") == ""
   rewrite(tab, :assists, "2N40 Al: bicycle")
   expect moved_rows(tab)
@@ -66,9 +58,9 @@ test "lists that were saved earlier open with no assists" {
 }
 
 test "starting again with no trains erases their passengers too" {
-  tab = open_with("2D15 Al: bicycle")
-  for label in ["Start again", "With no trains", "Erase"] { tab.click(label) }
-  tab.click(css("#lists [role=tab]", text: "Assists"))
+  tab = open_with(assists: "2D15 Al: bicycle")
+  start_again(tab, "With no trains", "Erase")
+  open_list(tab, :assists)
   expect tab.value("List of assists") == ""
 }
 
@@ -77,7 +69,7 @@ fn places(tab: BrowserTab) -> List<Text> { tab.texts(css(".passengers .whereabou
 const reid = "1S11 Mrs Reid: wheelchair, to Inverness, with Ann"
 
 test "a passenger is on their own train's card, and follows their coach when it's reversed" {
-  tab = open_with(reid)
+  tab = open_with(assists: reid)
   expect tab.texts(css("[data-train='1S11'] .who")) == ["Mrs Reid wheelchair, with Ann"]
   expect places(tab) == ["Platform 1, zone A coach 10 at 35.5 m"]
   expect tab.count(css(".passengers")) == 1
@@ -93,7 +85,7 @@ const with_more_room = example.vehicles.replace(
 )
 
 test "a reserved coach comes first, and a coach takes no more than its room" {
-  tab = open_with(bell_and_cole)
+  tab = open_with(assists: bell_and_cole)
   expect places(tab)
     == ["Platform 3, zone C coach 4 at 80.5 m", "Platform 3, zone A coach 1 at 11.5 m"]
   rewrite(tab, :messages, "2N40 rear unit detached")
@@ -106,7 +98,7 @@ test "a reserved coach comes first, and a coach takes no more than its room" {
 
 test "someone for any portion comes last, unless they've reserved" {
   eddy = "1S11 Ms Eddy: WHEELCHAIR, TO ABERDEEN"
-  tab = open_with("1S11 Mr Dunn: wheelchair, any portion\n{eddy}")
+  tab = open_with(assists: "1S11 Mr Dunn: wheelchair, any portion\n{eddy}")
   coach_5 = "Platform 1, zone E coach 5 at 165.5 m"
   expect places(tab) == ["Platform 1, zone A coach 10 at 35.5 m", coach_5]
   rewrite(tab, :assists, "1S11 Mr Dunn: wheelchair, any portion, coach 5\n{eddy}")
@@ -116,7 +108,7 @@ test "someone for any portion comes last, unless they've reserved" {
 }
 
 test "someone who isn't in their reserved coach is marked, and is told why if there's no other" {
-  tab = open_with("1S11 Mrs Reid: wheelchair, to Inverness, coach 5")
+  tab = open_with(assists: "1S11 Mrs Reid: wheelchair, to Inverness, coach 5")
   for (message, place) in [
     ("", "Platform 1, zone A coach 10 at 35.5 m"),
     ("1S11 now platform 2", "Not placed No wheelchair door is available for Inverness."),
@@ -130,7 +122,7 @@ test "someone who isn't in their reserved coach is marked, and is told why if th
 }
 
 test "a third bicycle waits for another coach" {
-  tab = open_with("2D15 Al: bicycle\n2D15 Bo: bicycle\n2D15 Cy: bicycle")
+  tab = open_with(assists: "2D15 Al: bicycle\n2D15 Bo: bicycle\n2D15 Cy: bicycle")
   booked = "Platform 3, zone B coach 3 at 48.5 m"
   expect places(tab)
     == [booked, booked, "Not placed It's full: there's no bicycle room left for Dundee."]
@@ -147,7 +139,7 @@ const the_hays = """
   """
 
 test "passengers seven minutes apart clash until their trains use one platform" {
-  tab = open_with(ford_and_gray)
+  tab = open_with(assists: ford_and_gray)
   expect tab.texts(css("[data-train='1H07'] .clash")) == ["Clashes with Ms Gray on 2D15."]
   expect tab.texts(css("[data-train='2D15'] .clash")) == ["Clashes with Mr Ford on 1H07."]
   rewrite(tab, :messages, "2D15 now platform 2")
@@ -155,7 +147,7 @@ test "passengers seven minutes apart clash until their trains use one platform" 
 }
 
 test "passengers on one train clash only at different doors" {
-  tab = open_with(the_hays)
+  tab = open_with(assists: the_hays)
   coach_5 = "Platform 1, zone E coach 5 at 165.5 m"
   expect places(tab) == [coach_5, coach_5] and tab.count(css(".clash")) == 0
   rewrite(tab, :assists, the_hays.replace("first class", "bicycle"))
@@ -169,7 +161,7 @@ fn names(tab: BrowserTab) -> List<Text> { tab.texts(css(".assists .who b")) }
 fn warnings(tab: BrowserTab) -> List<Text> { tab.texts(css(".trouble p")) }
 
 test "the Assists tab has the unplaced first, and then goes by the cards and the list" {
-  tab = open_with("")
+  tab = open_with()
   show(tab, :assists)
   expect tab.texts(css(".assists h2")) == ["0 passengers"]
   rewrite(tab, :messages, "2N40 rear unit detached")
@@ -201,7 +193,7 @@ test "the Assists tab has the unplaced first, and then goes by the cards and the
 }
 
 test "every tab has a warning while anyone is unplaced or clashes" {
-  tab = open_with(bell_and_cole)
+  tab = open_with(assists: bell_and_cole)
   expect warnings(tab) == []
   rewrite(tab, :messages, "2N40 rear unit detached")
   tab.click("See who")
@@ -221,7 +213,7 @@ test "every tab has a warning while anyone is unplaced or clashes" {
 
 test "narrowed to one member of staff, the tab shows, prints and copies just their passengers" {
   hays = the_hays.replace("first class", "bicycle")
-  tab = open_with("{ford_and_gray}\n{hays}")
+  tab = open_with(assists: "{ford_and_gray}\n{hays}")
   show(tab, :assists)
   expect tab.texts(css(".assists option")) == ["All staff", "Ann", "Bob"]
   tab.type("Member of staff", "Ann")
@@ -244,7 +236,9 @@ test "narrowed to one member of staff, the tab shows, prints and copies just the
 }
 
 test "a long list is printed in full" {
-  tab = open_with(List.filled_by(150, at => "1S11 No. {at}: first class, any portion").join("\n"))
+  tab = open_with(
+    assists: List.filled_by(150, at => "1S11 No. {at}: first class, any portion").join("\n")
+  )
   show(tab, :assists)
   tab.set_printing(true)
   expect names(tab).size == 150
@@ -252,7 +246,9 @@ test "a long list is printed in full" {
 
 test "passengers with long names fit a phone, and so do all the tabs" {
   name = "Featherstonehaugh".repeat(3)
-  tab = open_with("{ford_and_gray}\n2D15 {name}: bicycle, coach 9, to {name}, with {name}\n9Z99")
+  tab = open_with(
+    assists: "{ford_and_gray}\n2D15 {name}: bicycle, coach 9, to {name}, with {name}\n9Z99"
+  )
   rewrite(tab, :messages, "2D15 cancelled")
   tab.resize(360, 740)
   for output in Output.all {
@@ -266,7 +262,7 @@ test "passengers with long names fit a phone, and so do all the tabs" {
 }
 
 test "a reversal puts the passenger's row above the meeting points', and a second empties the list" {
-  tab = open_with("")
+  tab = open_with()
   rewrite(tab, :messages, "1S11 arrives reversed")
   points = moved_rows(tab)
   expect points.size == 6
@@ -288,7 +284,7 @@ test "a reversal puts the passenger's row above the meeting points', and a secon
 }
 
 test "once staff have been told, they hear who's newly placed, no longer listed or new" {
-  tab = open_with(bell_and_cole)
+  tab = open_with(assists: bell_and_cole)
   rewrite(tab, :messages, "2N40 rear unit detached")
   (coach_1, full) = (
     "Platform 3, zone B coach 1 at 47.5 m wheelchair",
@@ -320,7 +316,7 @@ test "once staff have been told, they hear who's newly placed, no longer listed 
 }
 
 test "two tabs can list passengers and tell staff without losing each other's changes" {
-  (ann, bo) = (open_with("2D15 Al: bicycle"), open_tab("/"))
+  (ann, bo) = (open_with(assists: "2D15 Al: bicycle"), open_tab("/"))
   show(bo, :moves)
   rewrite(bo, :messages, "2D15 arrives reversed")
   bo.click("Staff have been told")

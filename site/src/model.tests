@@ -10,6 +10,7 @@ import ./model/moved_list { expected_lines }
 import ./model/passengers { Rider, expected_updates, riders, seated }
 import ./model/train { Model, Purpose, as_booked }
 import ./sheets { Sheet, Sheets }
+import ./supervisor { rewrite }
 import ./wording/announcement { announcement }
 import ./wording/briefing { briefing }
 import ./wording/roster { roster }
@@ -316,12 +317,7 @@ test "the page's cards show what the model does" (
   set_time_limit(120s)
   morning = Morning { first, second, messages }
   tab = open_tab("/")
-  for sheet in Sheet.all {
-    tab.click(css("#lists [role=tab]", text: sheet.label))
-    tab.type("List of {sheet.label.lower_ascii()}", "")
-    tab.paste("List of {sheet.label.lower_ascii()}", morning.sheets().text(sheet))
-  }
-
+  for sheet in Sheet.all { rewrite(tab, sheet, morning.sheets().text(sheet)) }
   expect tab.count(css("article")) == morning.journeys().size
   for journey in morning.journeys() { expect_card(tab, journey) }
 }

@@ -11,7 +11,7 @@ import ./wording/roster { roster, staff_in }
 import ./wording/updates { updates }
 
 test "correcting a town's capitals moves nothing" with test_tabs {
-  tab = open_with("2D15 reversed")
+  tab = open_with(messages: "2D15 reversed")
   rewrite(tab, :trains, example.trains.replace("Dundee", "DUNDEE"))
   tell_staff(tab)
   rewrite(tab, :trains, example.trains)
@@ -23,7 +23,7 @@ test "correcting a town's capitals moves nothing" with test_tabs {
 
 test "nor does deleting the train whose line spelled a town" with test_tabs {
   diverted = `2D15 DIVERTED TO "INVERNESS"`
-  tab = open_with(diverted)
+  tab = open_with(messages: diverted)
   tell_staff(tab)
   rewrite(tab, :trains, example.trains.lines()[1..].join("\n"))
   expect moved_rows(tab) == []
@@ -36,7 +36,7 @@ test "nor does deleting the train whose line spelled a town" with test_tabs {
 }
 
 test "a curly apostrophe doesn't divide a train" with test_tabs {
-  tab = open_with("1T01 rear unit to Bo’ness")
+  tab = open_with(messages: "1T01 rear unit to Bo’ness")
   line = "1T01 10:00 Bo'ness P3 east: R3 + R3, rear unit to Alloa"
   rewrite(tab, :trains, "{example.trains}\n{line}")
   rewrite(tab, :assists, "1T01 B: wheelchair, to Bo'ness\n1T01 C: wheelchair, to Bo’ness")
@@ -49,7 +49,7 @@ test "a curly apostrophe doesn't divide a train" with test_tabs {
 
 test "a member of staff who's spelled in two ways still clashes" with test_tabs {
   (one, other) = each(("J. Smith", "J.Smith"), ("Pat O'Neil", "Pat O’Neil"))
-  tab = open_with("")
+  tab = open_with()
   rewrite(
     tab,
     :assists,
@@ -62,7 +62,7 @@ test "a member of staff who's spelled in two ways still clashes" with test_tabs 
 }
 
 test "a passenger who's spelled in two ways is a repeated name" with test_tabs {
-  tab = open_with("")
+  tab = open_with()
   rewrite(tab, :assists, "2N40 Mr McKay: wheelchair\n2N40 Mr Mc Kay: wheelchair")
   expect tab.texts(css(".problems li")) == ["Line 2. Mr Mc Kay is already listed above for 2N40."]
 }

@@ -1,13 +1,9 @@
 // Trains that stop short of their marks or past them, as the page shows them.
 import test_tabs { BrowserTab, css }
 import ./example { example }
-import ./supervisor { open_with, rewrite }
+import ./supervisor { on_card, open_with, rewrite, show }
 
 with test_tabs
-
-fn on_card(tab: BrowserTab, id: Str, part: Str) -> List<Text> {
-  tab.texts(css("[data-train='{id}'] {part}"))
-}
 
 fn doors(tab: BrowserTab, id: Str) -> List<Text> {
   on_card(tab, id, "[data-need=wheelchair] .point")
@@ -17,14 +13,14 @@ fn badges(tab: BrowserTab) -> List<Text> { tab.texts(css(".changes li")) }
 
 // The last cell of each row. It goes back to the cards afterwards.
 fn moved(tab: BrowserTab) -> List<Text> {
-  tab.click(css("#results [role=tab]:nth-child(2)"))
+  show(tab, :moves)
   cells = tab.texts(css(".moved td:last-child"))
-  tab.click(css("#results [role=tab]:nth-child(1)"))
+  show(tab, :cards)
   cells
 }
 
 test "a train that stops short takes its meeting points with it, even once it's reversed" {
-  tab = open_with("1S11 stops 10 m short")
+  tab = open_with(messages: "1S11 stops 10 m short")
   expect on_card(tab, "1S11", ".mark") == ["Stop at 262 m, 10 m short →"]
   expect badges(tab) == ["Stops 10 m short"]
   expect doors(tab, "1S11")
@@ -43,7 +39,7 @@ test "a train that stops short takes its meeting points with it, even once it's 
 }
 
 test "a westbound train stops short to the east, and another on its platform stays put" {
-  tab = open_with("")
+  tab = open_with()
   before = tab.texts(css("[data-train='2D15']"))
   rewrite(tab, :messages, "2N40 STOPS 7.5 M SHORT")
   expect doors(tab, "2N40") == ["Zone A at 19 m, coach 1", "Zone C at 88 m, coach 4"]
@@ -52,7 +48,7 @@ test "a westbound train stops short to the east, and another on its platform sta
 
 test "a passenger moves with their train, and the distances don't add up" {
   var messages = "2D15 stops 20 m past"
-  tab = open_with(messages)
+  tab = open_with(messages: messages)
   rewrite(tab, :assists, "2D15 Ms Gray: wheelchair")
   expect on_card(tab, "2D15", ".whereabouts") == ["Platform 3, zone E coach 1 at 122.5 m"]
   expect moved(tab) == [
@@ -77,13 +73,13 @@ test "the distance is from whichever mark the train uses" {
     "2N40 rear unit detached, stops 5 m short",
   )
 
-  tab = open_with(messages)
+  tab = open_with(messages: messages)
   expect on_card(tab, "2N40", ".mark") == ["← 3-car stop at 45 m, 5 m short"]
   expect doors(tab, "2N40") == ["Zone B at 52.5 m, coach 1"]
 }
 
 test "the distance ends at a different platform or the other heading" {
-  tab = open_with("")
+  tab = open_with()
   for (change, place) in [
     ("now platform 3", "E at 122.5"),
     ("now eastbound", "E at 122.5"),
@@ -99,7 +95,7 @@ test "the distance ends at a different platform or the other heading" {
 }
 
 test "a distance holds wherever it's written in its line" {
-  tab = open_with("2D15 stops 20 m short, now platform 2")
+  tab = open_with(messages: "2D15 stops 20 m short, now platform 2")
   expect on_card(tab, "2D15", ".mark") == ["Stop at 214 m, 20 m short →"]
   expect doors(tab, "2D15") == ["Zone F at 206.5 m, coach 1"]
   for (changes, place) in [
@@ -118,7 +114,7 @@ test "a distance holds wherever it's written in its line" {
 }
 
 test "a distance on the train's own line is as booked, so the mark is a change" {
-  tab = open_with("")
+  tab = open_with()
   rewrite(tab, :trains, example.trains.replace("P3 east: R3", "P3 east: R3, stops 20 m past"))
   expect doors(tab, "2D15") == ["Zone E at 122.5 m, coach 1"]
   expect on_card(tab, "2D15", ".mark") == ["3-car stop at 130 m, 20 m past →"]
@@ -131,7 +127,7 @@ test "a distance on the train's own line is as booked, so the mark is a change" 
 }
 
 test "a stop that's unclear, out of range or for part of a train is flagged, and changes nothing" {
-  tab = open_with("")
+  tab = open_with()
   before = on_card(tab, "1S11", ":is(.point, .mark)")
   for change in [
     "stops short",
@@ -151,7 +147,7 @@ test "a stop that's unclear, out of range or for part of a train is flagged, and
 
 // The train runs from 141 m to 210 m, on a platform of 150 m.
 test "a door that's carried past the platform's end isn't offered" {
-  tab = open_with("2D15 stops 100 m past")
+  tab = open_with(messages: "2D15 stops 100 m past")
   rewrite(tab, :assists, "2D15 Ms Gray: wheelchair")
   expect badges(tab) == ["Stops 100 m past", "60 m off the platform"]
   expect on_card(tab, "2D15", ".point") == ["Zone E at 148.5 m, coach 3"]

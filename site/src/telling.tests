@@ -1,10 +1,9 @@
 // How long the page keeps what staff were told, and what may erase it.
-import json
 import random
 import test_tabs { BrowserTab, css, open_tab, wait }
 import ./example { example }
 import ./sheets { Sheets }
-import ./supervisor { moved_rows, open_with, rewrite, tell_staff }
+import ./supervisor { moved_rows, open_older, open_with, rewrite, tell_staff }
 
 with test_tabs
 
@@ -31,7 +30,7 @@ fn after_a_wait(tab: BrowserTab, time: Duration, is_left_open: Bool) -> BrowserT
 }
 
 test "a train that has been gone for ten minutes is forgotten, and no other is" {
-  first = open_with("{reversed}\n{diverted}")
+  first = open_with(messages: "{reversed}\n{diverted}")
   rewrite(first, :assists, "1S11 Mrs Reid: wheelchair, to Inverness")
   tell_staff(first)
   rewrite(first, :trains, without_1s11)
@@ -47,7 +46,7 @@ test "a train that has been gone for ten minutes is forgotten, and no other is" 
 }
 
 test "a train that's back sooner, or is only flagged, isn't forgotten" {
-  tab = open_with(reversed)
+  tab = open_with(messages: reversed)
   tell_staff(tab)
   rewrite(tab, :trains, without_1s11)
   tab.reload()
@@ -105,7 +104,7 @@ fn line_for(id: Str, presence: Presence) -> Text {
 
 test "however trains come and go, the moved list has just those that staff don't know of" {
   set_time_limit(120s)
-  var tab = open_with("1A reversed\n1A1 reversed")
+  var tab = open_with(messages: "1A reversed\n1A1 reversed")
   rewrite(tab, :trains, "{line_for("1A", :listed)}\n{line_for("1A1", :listed)}")
   rewrite(tab, :assists, "1A Al: bicycle\n1A1 Bo: bicycle")
   tell_staff(tab)
@@ -137,7 +136,7 @@ test "however trains come and go, the moved list has just those that staff don't
 }
 
 test "a press while a train is away forgets it at once, and one after it's back records it again" {
-  tab = open_with(reversed)
+  tab = open_with(messages: reversed)
   tell_staff(tab)
   rewrite(tab, :trains, without_1s11)
   rewrite(tab, :messages, "{reversed}\n2D15 cancelled")
@@ -149,7 +148,7 @@ test "a press while a train is away forgets it at once, and one after it's back 
 }
 
 test "a train may be deleted in one tab and put back in another" {
-  (ann, bo) = (open_with(reversed), open_tab("/"))
+  (ann, bo) = (open_with(messages: reversed), open_tab("/"))
   tell_staff(ann)
   rewrite(bo, :trains, without_1s11)
   wait(9m)
@@ -163,17 +162,14 @@ test "a train may be deleted in one tab and put back in another" {
 
 test "a train that an older version of the page deleted counts as long gone, and the others don't" {
   told = Sheets { ..example, messages: "{reversed}\n2D15 reversed", assists: "" }
-  saved = Map.of([("sheets", Sheets { ..told, trains: without_1s11 }), ("told", told)], it => it)
-  tab = open_tab("/")
-  tab.store(:local, "platform-positions", json.encode(saved))
-  tab.reload()
+  tab = open_older(Sheets { ..told, trains: without_1s11 }, told)
   rewrite(tab, :trains, example.trains)
   expect_1s11_to_move(tab, zone_a, zone_g)
 }
 
 // Staff are waiting for 1S11 reversed, and haven't heard that it's been turned back.
 fn open_with_six_untold_moves() -> BrowserTab {
-  tab = open_with(reversed)
+  tab = open_with(messages: reversed)
   tell_staff(tab)
   rewrite(tab, :messages, "{reversed}\n{reversed}")
   expect_1s11_to_move(tab, zone_g, zone_a)
@@ -197,7 +193,7 @@ test "forgetting what staff were told asks first, and declining changes nothing"
 }
 
 test "it asks even if staff have heard of every change" {
-  tab = open_with(reversed)
+  tab = open_with(messages: reversed)
   tell_staff(tab)
   tab.click("Forget what staff were told")
   expect tab.is_visible(
