@@ -1,6 +1,4 @@
-import ./convert { convert }
-import ./example { example }
-import ./sheets { Sheets }
+import ./conversions { example_with }
 
 const line = "1S11 09:12 Aberdeen P1 east: IC5"
 
@@ -37,7 +35,7 @@ test "a line that's flagged hasn't gone, even if it doesn't start as a train's s
     "> {line}",
   )
 
-  expect convert(Sheets { ..example, trains: slip }).problems_in(:trains).size == 1
+  expect example_with(trains: slip).problems_in(:trains).size == 1
   expect not is_forgotten([(0, slip), (9000, line)])
 }
 
@@ -59,7 +57,7 @@ test "a train that has a card is on the roll by its id, however that's written" 
     for second in pieces {
       for third in pieces {
         trains = "{first}{second}{third} 10:15 Oban P2 west: R3"
-        card = convert(Sheets { ..example, trains }).cards.first() else continue
+        card = example_with(trains: trains).cards.first() else continue
         expect Roll(trains).ids.keys() == [card.id()]
       }
     }

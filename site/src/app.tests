@@ -1,4 +1,5 @@
 import test_tabs { css, open_tab }
+import ./conversions { without_1s11 }
 import ./example { example }
 import ./sheets { Sheet, Sheets }
 import ./supervisor {
@@ -237,7 +238,7 @@ test "no slip that flags a train's line lets the press record anything" {
 test "a flagged message, or a deleted train, doesn't stop the press" {
   tab = open_tab("/")
   tell_staff(tab)
-  rewrite(tab, :trains, example.trains.lines()[1..].join("\n"))
+  rewrite(tab, :trains, without_1s11)
   rewrite(tab, :messages, "1S11 arrives reversed\n2N40 rear unit detached\n2D15 reversed")
   expect tab.is_visible(css(".left-out"))
   tab.click("Staff have been told")

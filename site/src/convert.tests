@@ -1,13 +1,9 @@
+import ./conversions {
+  card_after, complaints, example_with, points, sentences, wheelchair_doors, with_extra_train,
+}
 import ./example { example }
 import ./rules/samples { order }
-import ./wording/announcement { announcement }
 import ./wording/briefing { briefing }
-
-fn with_messages(messages: Str) -> Conversion { convert(Sheets { ..example, messages }) }
-
-fn points(stop: Stop) -> List<Text> {
-  stop.points.map(point => "{point.need.name} {point.coach} {point.spot.zone} {point.spot.at}")
-}
 
 test "the example converts with no problems" {
   conversion = convert(example)
@@ -24,7 +20,8 @@ test "the example converts with no problems" {
 }
 
 test "a message that's partly wrong changes nothing, and later ones still apply" {
-  conversion = with_messages("2n40 reversed, coach 9 locked\n\n09:01 2N40: front unit detached.")
+  conversion =
+    example_with(messages: "2n40 reversed, coach 9 locked\n\n09:01 2N40: front unit detached.")
   card = conversion.cards[1]
   expect order(card.now.train.formation.coaches) == "4 5 6"
   expect card.steps.map(step => step.line) == [1, 3]
@@ -34,10 +31,9 @@ test "a message that's partly wrong changes nothing, and later ones still apply"
 }
 
 test "the changes in one message are made from left to right" {
-  coaches_after = with_messages("2N40 reversed, rear unit detached").cards[1].now.numbers()
+  coaches_after = card_after("2N40", "2N40 reversed, rear unit detached").now.numbers()
   expect coaches_after == [6, 5, 4]
-  expect with_messages("2N40 rear unit detached, arrives reversed").cards[1].now.numbers()
-    == [3, 2, 1]
+  expect card_after("2N40", "2N40 rear unit detached, arrives reversed").now.numbers() == [3, 2, 1]
 }
 
 test "a second change that names no part isn't spread to the whole train" {
@@ -54,7 +50,7 @@ test "a second change that names no part isn't spread to the whole train" {
     `rear unit reversed, diverted to "Whole Train"`,
   )
 
-  conversion = with_train("1Y41 10:15 Oban P2 west: R3 + R3, {changes}", "1S11 {changes}")
+  conversion = with_extra_train("1Y41 10:15 Oban P2 west: R3 + R3, {changes}", "1S11 {changes}")
   expect conversion.cards.size == 4 and conversion.cards[0].now == conversion.cards[0].booked
   last = changes.cut_last(',').1?.trim() else panic("it's only one change")
   why = "“{last}” could mean just the coaches named before it. Name its own part, or say “whole train” or “all coaches”."
@@ -62,24 +58,19 @@ test "a second change that names no part isn't spread to the whole train" {
     == [(Sheet.trains, why), (Sheet.messages, why)]
 }
 
-fn doors_after(messages: Str, id: Str) -> List<Text> {
-  conversion = with_messages(messages)
-  expect conversion.problems == []
-  wheelchair_doors(conversion.card(id) else panic("it has no card"))
-}
-
 test "a second change can name its own part, or the whole train" {
-  expect doors_after("1S11 rear unit reversed, rear unit locked", "1S11") == ["E 16550 5 Aberdeen"]
+  expect wheelchair_doors(card_after("1S11", "1S11 rear unit reversed, rear unit locked"))
+    == ["E 16550 5 Aberdeen"]
   for whole in ["whole train", "all coaches", "the whole train is to be", "all the coaches are"] {
-    expect doors_after("1S11 rear unit reversed, {whole} locked", "1S11") == []
-    expect doors_after("1S11 rear unit locked, {whole} cancelled", "1S11") == []
-    expect doors_after("1S11 rear unit detached, {whole} diverted to Wick", "1S11")
+    expect wheelchair_doors(card_after("1S11", "1S11 rear unit reversed, {whole} locked")) == []
+    expect wheelchair_doors(card_after("1S11", "1S11 rear unit locked, {whole} cancelled")) == []
+    expect wheelchair_doors(card_after("1S11", "1S11 rear unit detached, {whole} diverted to Wick"))
       == ["C 9850 5 Wick"]
   }
 }
 
 test "“arrives reversed” means the whole train, even after a part" {
-  now = with_messages("2N40 rear unit detached, arrives reversed, now platform 1").cards[1].now
+  now = card_after("2N40", "2N40 rear unit detached, arrives reversed, now platform 1").now
   expect (now.numbers(), now.train.platform.name) == ([3, 2, 1], "1")
   expect points(now)[0] == "wheelchair 1 B 6950"
 }
@@ -90,25 +81,26 @@ fn flagged(conversion: Conversion) -> List<(Int, Text)> {
 
 test "a log that's pasted newest first isn't applied backwards" {
   log = "09:05 1S11 rear unit detached\n08:50 2N40 arrives reversed\n09:00 1S11 arrives reversed"
-  conversion = with_messages(log)
+  conversion = example_with(messages: log)
   why = "This is earlier than the 09:05 message on line 1. Put the train's messages in order, oldest first, or correct the time."
   expect flagged(conversion) == [(3, why)]
   expect conversion.cards[0].now.numbers() == [1, 2, 3, 4, 5]
   expect wheelchair_doors(conversion.cards[0]) == ["C 9850 5 Aberdeen"]
-  expect doors_after(log.replace("09:00", "09:05"), "1S11") == ["E 18150 5 Aberdeen"]
+  expect wheelchair_doors(card_after("1S11", log.replace("09:00", "09:05")))
+    == ["E 18150 5 Aberdeen"]
 }
 
 test "times count round midnight" {
   (late, early) = ("23:58 1S11 arrives reversed", "00:02 1S11 rear unit detached")
-  expect with_messages("{late}\n{early}").cards[0].now.numbers() == [10, 9, 8, 7, 6]
-  expect doors_after("{late}\n{early}", "1S11") == ["E 18150 10 Inverness"]
-  expect flagged(with_messages("{early}\n{late}")).map(it => it.0) == [2]
+  expect card_after("1S11", "{late}\n{early}").now.numbers() == [10, 9, 8, 7, 6]
+  expect wheelchair_doors(card_after("1S11", "{late}\n{early}")) == ["E 18150 10 Inverness"]
+  expect flagged(example_with(messages: "{early}\n{late}")).map(it => it.0) == [2]
 }
 
 test "a time is earlier if it's less than twelve hours back" {
   (time, is_earlier) =
     each(("20:59", true), ("9:01", true), ("9:00", false), ("8:59", false), ("21:01", false))
-  conversion = with_messages("21:00 2D15 reversed\n{time} 2D15 reversed")
+  conversion = example_with(messages: "21:00 2D15 reversed\n{time} 2D15 reversed")
   expect flagged(conversion).size == if is_earlier { 1 } else { 0 }
 }
 
@@ -123,12 +115,13 @@ test "a time is compared with the last one that was applied" {
     09:20 2D15 reversed
     """
 
-  expect flagged(with_messages(log)).map(((line, why)) => (line, why.contains("on line 2.")))
+  expect flagged(example_with(messages: log))
+      .map(((line, why)) => (line, why.contains("on line 2.")))
     == [(4, false), (5, true), (6, true)]
 }
 
 test "a message changes its own train alone, even if another's id starts the same way" {
-  conversion = with_train(
+  conversion = with_extra_train(
     "2N4 10:15 Oban P2 west: R3 + R3",
     "2N4 reversed\n2N40 cancelled\n2N4 rear unit detached",
   )
@@ -139,7 +132,7 @@ test "a message changes its own train alone, even if another's id starts the sam
 }
 
 test "a train's id may have a colon after it, on its own line as in a message" {
-  conversion = with_train("1Y41: 10:15 Oban P2 west: R3", "1Y41: reversed")
+  conversion = with_extra_train("1Y41: 10:15 Oban P2 west: R3", "1Y41: reversed")
   expect conversion.problems == []
   expect conversion.card("1Y41")?.now.numbers() == [3, 2, 1]
 }
@@ -160,7 +153,7 @@ test "every card can be reached by an assist, and by the message that its menu w
 }
 
 fn why_left_out(message: Str) -> Text {
-  with_messages(message).problems_in(:messages).map(problem => problem.why).join(" ")
+  example_with(messages: message).problems_in(:messages).map(problem => problem.why).join(" ")
 }
 
 test why_left_out {
@@ -175,15 +168,14 @@ test why_left_out {
 }
 
 test "lines that name nothing, or name it twice, are reported" {
-  conversion = convert(Sheets {
-    ..example,
+  conversion = example_with(
     messages: "9Z99 reversed\n1S11\n1S11 ,",
     trains: example.trains + "\n2d15 10:41 Perth P3 east: R3",
     platforms: example.platforms + "\n1 90, zones every 30, east stop 80",
-  })
+  )
 
   expect conversion.cards.size == 4
-  expect conversion.problems.map(((_, problem)) => problem.why) == [
+  expect complaints(conversion) == [
     "Platform 1 is already listed above.",
     "2D15 is already listed above.",
     "There's no card for a train called 9Z99.",
@@ -199,24 +191,25 @@ test "any text at all converts without a panic" (sheet: Sheet, text: Text) {
 }
 
 test "a locomotive by itself isn't a train" {
-  problems = with_messages("1H07 coaches 1-7 removed").problems_in(:messages)
+  problems = example_with(messages: "1H07 coaches 1-7 removed").problems_in(:messages)
   expect problems.map(problem => problem.why)
     == ["That would leave no coaches. If the train isn't running, say “cancelled”."]
 }
 
 test "“all coaches reversed” leaves the locomotive where it is" {
-  once = with_messages("1H07 all coaches reversed").cards[2].now
+  once = card_after("1H07", "1H07 all coaches reversed").now
   expect order(once.train.formation.coaches) == "L ~7 ~6 ~5 ~4 ~3 ~2 ~1"
   expect points(once)[..2] == ["wheelchair 3 D 14850", "bicycle 7 B 4650"]
-  twice = with_messages("1H07 all coaches reversed\n1H07 all coaches reversed").cards[2]
+  twice = card_after("1H07", "1H07 all coaches reversed\n1H07 all coaches reversed")
   expect twice.now == twice.booked
   for message in ["1H07 arrives reversed", "1H07 whole train reversed"] {
-    expect doors_after(message, "1H07") == ["D 12800 3 Oban"]
+    expect wheelchair_doors(card_after("1H07", message)) == ["D 12800 3 Oban"]
   }
 }
 
 test "only a locomotive between the coaches is reversed with them" {
-  conversion = with_train("1A 10:15 Oban P1 east: 2LOC F LOC 2K LOC", "1A all coaches reversed")
+  conversion =
+    with_extra_train("1A 10:15 Oban P1 east: 2LOC F LOC 2K LOC", "1A all coaches reversed")
   expect order(conversion.cards[4].now.train.formation.coaches) == "L L ~3 ~2 ~L ~1 L"
 }
 
@@ -229,7 +222,7 @@ test "a locomotive by itself isn't taken for a unit" {
     ("R3 LOC R3", "middle unit unlocked"),
   )
 
-  conversion = with_train("1A 10:15 Oban P1 east: {list}", "1A {message}")
+  conversion = with_extra_train("1A 10:15 Oban P1 east: {list}", "1A {message}")
   expect conversion.problems_in(:messages).map(problem => problem.why)
     == ["Only a locomotive is there. Name the coaches, as in “front 3 coaches”."]
   expect conversion.cards[4].now == conversion.cards[4].booked
@@ -243,29 +236,27 @@ test "a portion isn't taken for a unit that has other coaches" {
     ("coaches 5-6 to Wick", "middle portion reversed"),
   )
 
-  conversion = with_train("1A 10:15 Oban P1 east: 3R3, {plan}", "1A {message}")
+  conversion = with_extra_train("1A 10:15 Oban P1 east: 3R3, {plan}", "1A {message}")
   expect conversion.cards[4].now == conversion.cards[4].booked
   expect conversion.problems_in(:messages).map(problem => problem.why)
     == ["That portion isn't the same as a unit. Name its coaches, as in “coaches 4 to 9”."]
 }
 
 test "a portion that's just one unit can be named" {
-  expect with_messages("1S11 rear portion detached").cards[0].now.destinations() == ["Aberdeen"]
-  expect with_messages("2N40 rear portion to Alloa").cards[1].now.destinations()
-    == ["Glasgow", "Alloa"]
+  expect card_after("1S11", "1S11 rear portion detached").now.destinations() == ["Aberdeen"]
+  expect card_after("2N40", "2N40 rear portion to Alloa").now.destinations() == ["Glasgow", "Alloa"]
 }
 
 test "coaches that are attached beside a locomotive go where the other coaches do" {
-  conversion = with_messages("1H07 coaches 1-7 to Perth\n1H07 K attached at front")
+  conversion = example_with(messages: "1H07 coaches 1-7 to Perth\n1H07 K attached at front")
   expect conversion.cards[2].now.destinations() == ["Perth"]
 }
 
 test "a vehicle whose code is an ordinary word isn't dropped from a message" {
-  conversion = convert(Sheets {
-    ..example,
-    vehicles: example.vehicles + "\nBE 20, door 2",
+  conversion = example_with(
     messages: "2D15 RS BE attached at rear\n2D15 RS 1BE attached at rear",
-  })
+    vehicles: example.vehicles + "\nBE 20, door 2",
+  )
 
   expect conversion.problems_in(:messages).map(problem => problem.why)
     == ["BE could be a word or a vehicle. Leave it out, or write 1BE."]
@@ -273,7 +264,8 @@ test "a vehicle whose code is an ordinary word isn't dropped from a message" {
 }
 
 test "the “a” in “a K” isn't taken for a vehicle" {
-  conversion = with_messages(each("2D15 a K attached at rear", "2D15 A K IS ATTACHED AT REAR"))
+  conversion =
+    example_with(messages: each("2D15 a K attached at rear", "2D15 A K IS ATTACHED AT REAR"))
   expect conversion.cards[3].now.numbers() == [1, 2, 3]
   expect conversion.problems_in(:messages).map(problem => problem.why)
     == ["A could be a word or a vehicle. Leave it out, or write 1A."]
@@ -281,7 +273,7 @@ test "the “a” in “a K” isn't taken for a vehicle" {
 
 fn with_vehicle(line: Str) -> Conversion {
   vehicles = example.vehicles.replace("RS 23 m, doors 7.5 15.5", line)
-  convert(Sheets { ..example, vehicles, messages: "" })
+  example_with(messages: "", vehicles: vehicles)
 }
 
 test "a count on a vehicle's line isn't taken for a door" {
@@ -299,23 +291,19 @@ test "a vehicle's door can be named again for bicycles" {
 
 test "the vehicles and the platforms can be all in capitals" {
   (vehicles, platforms) = (example.vehicles.upper_ascii(), example.platforms.upper_ascii())
-  conversion = convert(Sheets { ..example, vehicles, platforms })
+  conversion = example_with(vehicles: vehicles, platforms: platforms)
   expect conversion.problems == []
   expect conversion.cards == convert(example).cards
 }
 
 test "“to be” can have capitals" {
-  expect doors_after("1S11 TO BE REVERSED", "1S11").has("C 11850 5 Aberdeen")
-  expect with_messages("2D15 To Be Cancelled").cards[3].now.train.is_cancelled
-}
-
-fn sentences(card: Card) -> List<Text> {
-  announcement(card.booked, card.now).flat_map(paragraph => paragraph)
+  expect wheelchair_doors(card_after("1S11", "1S11 TO BE REVERSED")).has("C 11850 5 Aberdeen")
+  expect card_after("2D15", "2D15 To Be Cancelled").now.train.is_cancelled
 }
 
 test "an ordinary message isn't taken for a new place" {
-  conversion = with_messages(
-    each(
+  conversion = example_with(
+    messages: each(
       "1S11 to call additionally at Leuchars",
       "1S11 rear unit to Inverness today",
       "1S11 diverted to Plat 2",
@@ -339,26 +327,16 @@ test "an ordinary message isn't taken for a new place" {
   expect conversion.problems_in(:messages).map(it => it.why.contains("put it in quotes")) == [true]
 }
 
-fn wheelchair_doors(card: Card) -> List<Text> {
-  card.now.points
-    .filter(point => point.need == :wheelchair)
-    .map(point => "{point.spot.zone} {point.spot.at} {point.coach} {point.destination}")
-}
-
 test "a new place is one capitalised word, or is in quotes" {
-  expect with_messages("2N40 divides at Larbert, rear unit to Alloa").cards[1].now.destinations()
+  expect card_after("2N40", "2N40 divides at Larbert, rear unit to Alloa").now.destinations()
     == ["Glasgow", "Alloa"]
   name = each(`"Fort William"`, "“Fort William”")
-  expect wheelchair_doors(with_messages("2N40 reversed, rear unit to {name}").cards[1])
+  expect wheelchair_doors(card_after("2N40", "2N40 reversed, rear unit to {name}"))
     == ["C 6550 4 Glasgow", "E 13450 1 Fort William"]
 }
 
-fn with_train(line: Str, messages: Str) -> Conversion {
-  convert(Sheets { ..example, trains: "{example.trains}\n{line}", messages })
-}
-
 test "a message can name any place on another train's line" {
-  conversion = with_train(
+  conversion = with_extra_train(
     each(
       "1Y41 10:15 Oban P2 west: R3 + R3, rear unit to Fort William",
       "1Y41 10:15 Oban P2 west: R3 + R3, divides at Fort William, divides at Banavie",
@@ -371,12 +349,12 @@ test "a message can name any place on another train's line" {
 }
 
 test "a name on a train's own line needs no quotes" {
-  conversion = with_train("1Y41 10:15 Oban P2 west: R3 + R3, rear unit to Fort William", "")
+  conversion = with_extra_train("1Y41 10:15 Oban P2 west: R3 + R3, rear unit to Fort William", "")
   expect conversion.cards[4].now.destinations() == ["Oban", "Fort William"]
 }
 
 test "a listed name can end a message with its own full stop" {
-  conversion = with_train("1Y41 10:15 Queen St. P2 west: R3", "2D15 diverted to Queen St.")
+  conversion = with_extra_train("1Y41 10:15 Queen St. P2 west: R3", "2D15 diverted to Queen St.")
   expect conversion.cards[3].now.destinations() == ["Queen St."]
 }
 
@@ -387,13 +365,13 @@ test "a train isn't divided between two ways of writing its own destination" {
     ("Queen St. P2 west: 2R3, rear unit to Queen St.", "", "Queen St."),
   )
 
-  conversion = with_train("1Y41 10:15 {line}", message)
+  conversion = with_extra_train("1Y41 10:15 {line}", message)
   expect conversion.problems == []
   expect conversion.cards[4].now.destinations() == [name]
 }
 
 test "a name isn't learned from a line that's left out, or from a message to another train" {
-  conversion = with_train(
+  conversion = with_extra_train(
     "2D15 10:15 Fort William P2 west: R3",
     `2N40 to "Fort William"` + "\n2D15 to Fort William\n2N40 rear unit to FORT WILLIAM",
   )
@@ -403,17 +381,17 @@ test "a name isn't learned from a line that's left out, or from a message to ano
 }
 
 test "a unit can be told to terminate, in a message or on its train's line" {
-  card = with_messages("1S11 rear unit to terminate at Perth").cards[0]
+  card = card_after("1S11", "1S11 rear unit to terminate at Perth")
   expect card.now.destinations() == ["Aberdeen", "Perth"]
   expect wheelchair_doors(card) == ["E 16550 5 Aberdeen", "A 3550 10 Perth"]
   line = "1Y41 10:15 Oban P2 west: R3 + R3, to divide at Upper Tyndrum, rear unit to terminate at Fort William"
-  planned = with_train(line, "").cards[4]
+  planned = with_extra_train(line, "").cards[4]
   expect planned.now.destinations() == ["Oban", "Fort William"]
   expect sentences(planned).has("This train divides at Upper Tyndrum.")
 }
 
 test "a dividing place in capitals takes its spelling from another train" {
-  conversion = with_messages("1S11 TO DIVIDE AT DUNDEE")
+  conversion = example_with(messages: "1S11 TO DIVIDE AT DUNDEE")
   expect sentences(conversion.cards[0]).has("This train divides at Dundee.")
   expect conversion.cards[0].now.destinations() == ["Aberdeen", "Inverness"]
   expect briefing(conversion.cards, none) == []

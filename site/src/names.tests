@@ -1,6 +1,7 @@
 // One name is one place or one person, however it's spelled.
 import test_tabs { css }
 import unicode
+import ./conversions { complaints, without_1s11 }
 import ./convert { Conversion, convert }
 import ./example { example }
 import ./sheets { Sheet, Sheets }
@@ -25,7 +26,7 @@ test "nor does deleting the train whose line spelled a town" with test_tabs {
   diverted = `2D15 DIVERTED TO "INVERNESS"`
   tab = open_with(messages: diverted)
   tell_staff(tab)
-  rewrite(tab, :trains, example.trains.lines()[1..].join("\n"))
+  rewrite(tab, :trains, without_1s11)
   expect moved_rows(tab) == []
   rewrite(tab, :messages, "{diverted}\n2D15 arrives reversed")
   (zone_b, zone_d) = ("Platform 3, zone B", "Platform 3, zone D")
@@ -154,7 +155,7 @@ fn heard(now: Conversion, told: Conversion) -> List<Text> {
     + updates(now, told).map(update => update.line())
     + rows.map(row => row.line())
     + now.cards.map(card => announcement(card.booked, card.now).flat_map(it => it).join(" "))
-    + now.problems.map(((_, problem)) => problem.why)
+    + complaints(now)
     + ["{staff_in(rows, none).size} staff"]
   lines.map(
     line => unicode.split_where(unicode.lower(line), c => not unicode.is_word_char(c)).join("")

@@ -1,13 +1,12 @@
 // How long the page keeps what staff were told, and what may erase it.
 import random
 import test_tabs { BrowserTab, css, open_tab, wait }
+import ./conversions { without_1s11 }
 import ./example { example }
 import ./sheets { Sheets }
 import ./supervisor { moved_rows, open_older, open_with, rewrite, tell_staff }
 
 with test_tabs
-
-const without_1s11 = example.trains.lines()[1..].join("\n")
 
 const reversed = "1S11 arrives reversed"
 const diverted = "2D15 DIVERTED TO INVERNESS"

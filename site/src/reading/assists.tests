@@ -1,19 +1,13 @@
-import ../convert { Conversion, convert }
-import ../example { example }
-import ../sheets { Sheets }
-
-fn with_assists(assists: Str, messages: Str = "") -> Conversion {
-  convert(Sheets { ..example, messages, assists })
-}
+import ../conversions { complaints, example_with }
 
 fn read(line: Str, messages: Str = "") -> Assist {
-  conversion = with_assists(line, messages: messages)
+  conversion = example_with(messages: messages, assists: line)
   expect conversion.problems == []
   conversion.assists[0]
 }
 
-fn why(assists: Str) -> Text {
-  with_assists(assists).problems.map(((_, problem)) => problem.why).join(" ")
+fn why_flagged(assists: Str) -> Text {
+  complaints(example_with(messages: "", assists: assists)).join(" ")
 }
 
 test "the clauses come in any order, and capitals don't matter" {
@@ -38,7 +32,8 @@ test "with no destination it's the booked one, whatever the messages say" {
   expect read("2N40 Al: bicycle", messages: "2N40 diverted to Alloa").destination == "Glasgow"
   expect read("2N40 Al: bicycle", messages: "2N40 rear unit to Alloa").destination == "Glasgow"
   expect read("2N40 Al: bicycle, any portion").destination is none
-  expect with_assists("1S11 Al: bicycle", messages: "1S11 rear unit detached").assists == []
+  expect example_with(messages: "1S11 rear unit detached", assists: "1S11 Al: bicycle").assists
+    == []
 }
 
 test "a destination takes its train's spelling, and needn't be one of its own" {
@@ -50,7 +45,7 @@ test "a destination takes its train's spelling, and needn't be one of its own" {
   expect read("2D15 Al: bicycle, to far away").destination == "far away"
 }
 
-test why {
+test why_flagged {
   "1S11 Mr Innes: wheelchair"                    => "1S11 is booked to divide. Say where they're going, as in “to Aberdeen”, or “any portion”."
   "2N40 Mr Innes: wheelchair, bicycle"           => "Give just one need."
   "2N40 Mr Innes: wheelchair, wheelchair"        => "Give just one need."
@@ -75,20 +70,24 @@ test "a clause that isn't known is never skipped" {
     "coach 4 5",
     "no wheelchair",
   )
-  expect why("2N40 Mr Innes: wheelchair, {clause}")
+  expect why_flagged("2N40 Mr Innes: wheelchair, {clause}")
     == "“{clause}” isn't known. Try wheelchair, bicycle, first class, to Perth, any portion, coach 4 or with Ann."
 }
 
 test "a line needs a name and a colon" {
   line =
     each("2N40: bicycle", "2N40 : bicycle", "2N40 .: bicycle", "2N40 Al bicycle", "2N40", ".", ":")
-  expect why(line) == usage.why
+  expect why_flagged(line) == usage.why
 }
 
 test "a name can't repeat one that was accepted for the same train" {
-  expect why("2D15 Mr Innes: wheelchair\n2D15 MR INNES: bicycle")
+  expect why_flagged("2D15 Mr Innes: wheelchair\n2D15 MR INNES: bicycle")
     == "MR INNES is already listed above for 2D15."
-  expect why("2D15 Zoë: wheelchair\n2D15 ZOË: bicycle") == "ZOË is already listed above for 2D15."
-  expect why("2D15 Mr Innes: wheelchair\n2N40 Mr Innes: wheelchair") == ""
-  expect with_assists("2D15 Mr Innes: pram\n2D15 Mr Innes: bicycle").assists.size == 1
+  expect why_flagged("2D15 Zoë: wheelchair\n2D15 ZOË: bicycle")
+    == "ZOË is already listed above for 2D15."
+  expect why_flagged("2D15 Mr Innes: wheelchair\n2N40 Mr Innes: wheelchair") == ""
+  expect example_with(
+    messages: "",
+    assists: "2D15 Mr Innes: pram\n2D15 Mr Innes: bicycle",
+  ).assists.size == 1
 }

@@ -1,6 +1,7 @@
 import ../rules/formation { Formation, Span }
 import ../rules/part { Part }
 import ../rules/samples { order }
+import ./lines { why }
 
 fn station() -> Station {
   var station = Station {}
@@ -12,21 +13,21 @@ fn station() -> Station {
   station
 }
 
-fn read_all(clause: Str, source: Source = :message([])) -> List<Change> {
+fn read_all(clause: Str, source: Source) -> List<Change> {
   known = station()
-  formation = Formation(known.stock.expand("2S", "Oban")).sent_to(Span { from: 1, to: 2 }, "Wick")
+  for_oban = Formation(known.stock.expand("2S", "Oban")) catch _ { panic("it isn't a train") }
+  formation = for_oban.sent_to(Span { from: 1, to: 2 }, "Wick")
   train = Train { id: "1A", time: 9 * 60, formation, platform: known.platforms[0], heading: :east }
   read_changes(clause, train, known, source)
 }
 
-fn one(clause: Str) -> Change {
-  [change] = read_all(clause) else panic("it isn't one change")
-  change
-}
+fn in_message(clause: Str) -> List<Change> { read_all(clause, :message([])) }
 
-fn why(clause: Str, source: Source = :message([])) -> Text {
-  _ = read_all(clause, source) catch Unreadable(e) { return e.why }
-  "It was read."
+fn in_plan(clause: Str) -> List<Change> { read_all(clause, :plan) }
+
+fn one(clause: Str) -> Change {
+  [change] = in_message(clause) else panic("it isn't one change")
+  change
 }
 
 test "a change can be worded in several ways" {
@@ -77,15 +78,16 @@ test "“to terminate at” and “to divide at” mean “terminates at” and 
     == [:send(:coaches(6, 10), "Perth")]
   expect read_all("TO DIVIDE AT Perth", source) == [:divide_at("Perth")]
   expect read_all(`to "Ore to divide at Rye"`, source) == [:send(:whole, "Ore to divide at Rye")]
-  expect why("to terminate at", source) == "The name of a place is missing."
+  expect why(clause => read_all(clause, source), "to terminate at")
+    == "The name of a place is missing."
 }
 
 test "the platform and the heading can change" {
   four = station().platforms[0]
   expect one("moved to platform 4") == :use_platform(four)
-  expect read_all("now P4 westbound") == [:use_platform(four), :head(:west)]
+  expect in_message("now P4 westbound") == [:use_platform(four), :head(:west)]
   expect one("now westbound") == :head(:west)
-  expect why("platform 9") == "Platform 9 isn't in the list of platforms."
+  expect why(in_message, "platform 9") == "Platform 9 isn't in the list of platforms."
 }
 
 test "a train can stop from 1 to 100 m short or past, or at the mark" {
@@ -104,31 +106,32 @@ test "a train can stop from 1 to 100 m short or past, or at the mark" {
 
 test "where a train stops is never guessed at" {
   for rest in ["", "short", "m past", "10 m", "10 20 m short", "10 m short past", "at Perth"] {
-    expect why("stops {rest}").starts_with("Say how far and which way,")
+    expect why(in_message, "stops {rest}").starts_with("Say how far and which way,")
   }
 
   for rest in ["0 m short", "0.99 m past", "100.01 m short", "9999 m past"] {
-    expect why("stops {rest}").starts_with("A train can stop from 1 m to 100 m short or past.")
+    expect why(in_message, "stops {rest}")
+      .starts_with("A train can stop from 1 m to 100 m short or past.")
   }
 
   for word in ["-10", "ten", "1.234", "10ft"] {
-    expect why("stops {word} short").starts_with("“{word}” isn't a distance.")
+    expect why(in_message, "stops {word} short").starts_with("“{word}” isn't a distance.")
   }
 
   for part in ["rear unit", "front portion", "coach 2", "coaches 1 to 2", "front 2 coaches"] {
     for rest in ["10 m short", "at the mark"] {
-      expect why("{part} stops {rest}").starts_with("Only the whole train can stop")
+      expect why(in_message, "{part} stops {rest}").starts_with("Only the whole train can stop")
     }
   }
 
-  expect why("no longer stops 10 m short").contains("isn't understood.")
+  expect why(in_message, "no longer stops 10 m short").contains("isn't understood.")
 }
 
 test "a place may be called Stops, but doesn't swallow a change that has lost its comma" {
   expect one("rear unit to Stops") == :send(:end_unit(:rear), "Stops")
-  expect read_all("to Three Stops", :plan) == [:send(:whole, "Three Stops")]
+  expect in_plan("to Three Stops") == [:send(:whole, "Three Stops")]
   rest = each("10 m short", "10 m past", "at the mark")
-  expect why("rear unit to Wick stops {rest}", :plan)
+  expect why(in_plan, "rear unit to Wick stops {rest}")
     == "“Wick stops {rest}” isn't a place. Put a comma between one change and the next."
 }
 
@@ -179,15 +182,15 @@ test "a message that might mean something else isn't guessed at" {
     "S attached",
     "",
   )
-  expect why(clause).starts_with("“{clause}” isn't understood.")
+  expect why(in_message, clause).starts_with("“{clause}” isn't understood.")
 }
 
 test "in a message, only a place is taken for a destination" {
-  expect why("to run fast") == "If “run fast” is a place, put it in quotes."
-  expect why("rear unit to Wick and reversed")
+  expect why(in_message, "to run fast") == "If “run fast” is a place, put it in quotes."
+  expect why(in_message, "rear unit to Wick and reversed")
     == "If “Wick and reversed” is a place, put it in quotes. If not, put a comma between one change and the next."
   for name in ["", `""`, "“ ”"] {
-    expect why("rear unit to {name}") == "The name of a place is missing."
+    expect why(in_message, "rear unit to {name}") == "The name of a place is missing."
   }
 }
 
@@ -202,14 +205,15 @@ test "a name isn't believed for being nearly one word, or nearly in quotes" {
     "ÖREBRO",
     "X",
   )
-  expect why("diverted to {name}") == "If “{name}” is a place, put it in quotes."
+  expect why(in_message, "diverted to {name}") == "If “{name}” is a place, put it in quotes."
 }
 
 test "nothing in a name is read as part of the change" {
   name = each("Platform 4", "10", "Soon to be Closed", "S added at rear", "fort william")
   expect one(`rear unit to be diverted to "` + name + `"`) == :send(:end_unit(:rear), name)
   expect one("rear unit to 5 ways") == :send(:end_unit(:rear), "5 Ways")
-  expect why("divides at to be Advised") == "If “to be Advised” is a place, put it in quotes."
+  expect why(in_message, "divides at to be Advised")
+    == "If “to be Advised” is a place, put it in quotes."
 }
 
 test "any single capitalised word is believed" {
@@ -218,12 +222,12 @@ test "any single capitalised word is believed" {
 }
 
 test "in a train's plan, a name only needs a capital" {
-  expect read_all("to Port Glasgow", :plan) == [:send(:whole, "Port Glasgow")]
-  expect read_all("to THE LAKES", :plan) == [:send(:whole, "THE LAKES")]
-  expect read_all("to wick", :plan) == [:send(:whole, "Wick")]
-  expect read_all(`to "the lakes"`, :plan) == [:send(:whole, "The Lakes")]
-  expect why("to run fast", :plan) == "If “run fast” is a place, give it a capital letter."
-  expect why("rear unit to Wick and reversed", :plan)
+  expect in_plan("to Port Glasgow") == [:send(:whole, "Port Glasgow")]
+  expect in_plan("to THE LAKES") == [:send(:whole, "THE LAKES")]
+  expect in_plan("to wick") == [:send(:whole, "Wick")]
+  expect in_plan(`to "the lakes"`) == [:send(:whole, "The Lakes")]
+  expect why(in_plan, "to run fast") == "If “run fast” is a place, give it a capital letter."
+  expect why(in_plan, "rear unit to Wick and reversed")
     .starts_with("“Wick and reversed” isn't a place.")
-  expect why("rear unit to", :plan) == "The name of a place is missing."
+  expect why(in_plan, "rear unit to") == "The name of a place is missing."
 }

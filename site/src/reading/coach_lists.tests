@@ -1,4 +1,5 @@
 import ../rules/samples { order }
+import ./lines { why }
 
 fn stock() -> Stock {
   var stock = Stock()
@@ -10,11 +11,6 @@ fn stock() -> Stock {
 }
 
 fn expanded(list: Str) -> List<Coach> { stock().expand(list, "Oban") }
-
-fn why(list: Str) -> Text {
-  _ = expanded(list) catch e { return e.why }
-  "It was read."
-}
 
 // Gives "SS+F" for two of S in one unit and an F in another.
 fn units(coaches: [Coach]) -> Text {
@@ -50,11 +46,11 @@ test "vehicles that are added later get fresh numbers and a unit of their own" {
 }
 
 test "a list that can't be expanded says why" {
-  expect why("2S X") == "X isn't in the list of vehicles."
-  expect why("9999U3") == "That's more than 40 vehicles."
-  expect why("LOC +") == "List at least one coach, as in “3S F”."
+  expect why(expanded, "2S X") == "X isn't in the list of vehicles."
+  expect why(expanded, "9999U3") == "That's more than 40 vehicles."
+  expect why(expanded, "LOC +") == "List at least one coach, as in “3S F”."
   for word in ["3", "0S", "S#", "S#0", "~", "99999S"] {
-    expect why(word) == "“{word}” isn't shorthand. Write S, 3S, ~S or S#11."
+    expect why(expanded, word) == "“{word}” isn't shorthand. Write S, 3S, ~S or S#11."
   }
 }
 

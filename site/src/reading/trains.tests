@@ -1,15 +1,11 @@
 import ../rules/samples { order }
+import ./lines { why }
 
 fn read(text: Str) -> Booking {
   var station = Station {}
   station.stock.add("S 20, door 2")
   station.add_platform("P4 100, zones every 25, east stop 90, west 2-car stop 5")
   read_booking(text, station)
-}
-
-fn why(text: Str) -> Text {
-  _ = read(text) catch e { return e.why }
-  "It was read."
 }
 
 test "a train is read with the changes that are part of its plan" {
@@ -33,23 +29,27 @@ test "a train is only laid out once all of a line's changes are made" {
 }
 
 test "a train that can't be laid out says why" {
-  expect why("1A 09:05 Rye P4 west: 3S") == "Platform 4 has no westbound stopping mark for 3 cars."
-  expect why("1A 09:05 Rye P4 east: 2S S#2") == "There would be two coaches numbered 2."
-  expect why("1A 09:05 Rye P5 east: S") == "Platform 5 isn't in the list of platforms."
-  expect why("1A 24:00 Rye P4 east: S") == "“24:00” isn't a time. Write it as 09:12."
-  expect why("1A 09:05 Rye Harbour P4: S").starts_with("Put “east” or “west” before the colon")
-  expect why("1A 09:05 Rye P4 east S") == usage
-  expect why("9:05 09:05 Rye P4 east: S") == "“9:05” can't be a train's id. Use one such as 1A23."
-  expect why(`1A 09:05 "" P4 east: S`) == "The name of a place is missing."
-  expect why("1A 09:05 Rye P4 east: S, rear unit detached") == "The train is only one unit by then."
-  expect why("1A 09:05 Rye P4 east: S, coach 2 locked") == "The train has no coach 2 by then."
-  expect why("1A 09:05 Rye P4 east: S, detached").starts_with("That would leave no coaches")
+  expect why(read, "1A 09:05 Rye P4 west: 3S")
+    == "Platform 4 has no westbound stopping mark for 3 cars."
+  expect why(read, "1A 09:05 Rye P4 east: 2S S#2") == "There would be two coaches numbered 2."
+  expect why(read, "1A 09:05 Rye P5 east: S") == "Platform 5 isn't in the list of platforms."
+  expect why(read, "1A 24:00 Rye P4 east: S") == "“24:00” isn't a time. Write it as 09:12."
+  expect why(read, "1A 09:05 Rye Harbour P4: S")
+    .starts_with("Put “east” or “west” before the colon")
+  expect why(read, "1A 09:05 Rye P4 east S") == usage
+  expect why(read, "9:05 09:05 Rye P4 east: S")
+    == "“9:05” can't be a train's id. Use one such as 1A23."
+  expect why(read, `1A 09:05 "" P4 east: S`) == "The name of a place is missing."
+  expect why(read, "1A 09:05 Rye P4 east: S, rear unit detached")
+    == "The train is only one unit by then."
+  expect why(read, "1A 09:05 Rye P4 east: S, coach 2 locked") == "The train has no coach 2 by then."
+  expect why(read, "1A 09:05 Rye P4 east: S, detached").starts_with("That would leave no coaches")
 }
 
 test "a time is from 0:00 to 23:59" {
   expect ["0:00", "23:59"].map(time => read("1A {time} Rye P4 east: S").stop.train.time)
     == [0, 23 * 60 + 59]
   for time in ["9:60", "9:5", "9:005"] {
-    expect why("1A {time} Rye P4 east: S") == "“{time}” isn't a time. Write it as 09:12."
+    expect why(read, "1A {time} Rye P4 east: S") == "“{time}” isn't a time. Write it as 09:12."
   }
 }

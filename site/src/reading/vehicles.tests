@@ -1,7 +1,4 @@
-fn why(text: Str) -> Text {
-  _ = read_vehicle(text) catch e { return e.why }
-  "It was read."
-}
+import ./lines { why }
 
 test "a vehicle has its length and its doors" {
   vehicle = read_vehicle("df 23.45m, First class, wheelchair door at 21, doors 6 and 21, café")
@@ -18,27 +15,30 @@ test "first class can be at one end of a coach" {
 }
 
 test "a line that could put a door in the wrong place is refused" {
-  expect why("S 26,4 m, doors 2").starts_with("“4 m” isn't known.")
-  expect why("S 26, doors 2,5").starts_with("“5” isn't known.")
-  expect why("S 26, doors 2 26") == "A door at 26 m isn't inside a vehicle of 26 m."
-  expect why("S 26, wheelchair door").starts_with("Say how many metres along")
-  expect why("S 26, first class").starts_with("Say where its doors are")
-  expect why("S 0, loco") == "A vehicle is from 1 m to 100 m long."
-  expect why("L 19, loco, door 2").starts_with("A locomotive carries no passengers")
-  expect why("800 26, door 2").starts_with("“800” isn't a code.")
-  expect why(",").starts_with("Start with a code and a length")
+  expect why(read_vehicle, "S 26,4 m, doors 2").starts_with("“4 m” isn't known.")
+  expect why(read_vehicle, "S 26, doors 2,5").starts_with("“5” isn't known.")
+  expect why(read_vehicle, "S 26, doors 2 26") == "A door at 26 m isn't inside a vehicle of 26 m."
+  expect why(read_vehicle, "S 26, wheelchair door").starts_with("Say how many metres along")
+  expect why(read_vehicle, "S 26, first class").starts_with("Say where its doors are")
+  expect why(read_vehicle, "S 0, loco") == "A vehicle is from 1 m to 100 m long."
+  expect why(read_vehicle, "L 19, loco, door 2").starts_with("A locomotive carries no passengers")
+  expect why(read_vehicle, "800 26, door 2").starts_with("“800” isn't a code.")
+  expect why(read_vehicle, ",").starts_with("Start with a code and a length")
 }
 
 test "the hint for a missing position is itself accepted" {
   (clause, hint) =
     each(("wheelchair space", "wheelchair space door 2.5"), ("bike doors", "bike doors 2.5"))
-  expect why("S 26, {clause}") == "Say how many metres along the door is, as in “{hint}”."
-  expect why("S 26, {hint}") == "It was read."
+  expect why(read_vehicle, "S 26, {clause}")
+    == "Say how many metres along the door is, as in “{hint}”."
+  expect why(read_vehicle, "S 26, {hint}") == "It was read."
 }
 
 test "a vehicle is from 1 m to 100 m long" {
-  expect ["1", "100"].all(length => why("L {length}, loco") == "It was read.")
-  expect ["0.99", "100.01"].all(length => why("L {length}, loco").starts_with("A vehicle is from"))
+  expect ["1", "100"].all(length => why(read_vehicle, "L {length}, loco") == "It was read.")
+  expect ["0.99", "100.01"].all(
+    length => why(read_vehicle, "L {length}, loco").starts_with("A vehicle is from")
+  )
 }
 
 // The words after a clause's first. Each number is another, so a door shows which one made it.
@@ -97,14 +97,15 @@ test "room is from 1 to 20, in just the words of the guide" {
     "room for 2 bicycles at door 7.5",
   )
 
-  expect why("B 26, bicycle door 3, {clause}")
+  expect why(read_vehicle, "B 26, bicycle door 3, {clause}")
     == "Write “{clause}” as “room for 2 wheelchairs” or “room for 1 bicycle”, with a number from 1 to 20."
 }
 
 test "room needs its door, and is given once" {
-  expect why("B 26, bicycle door 3, room for 2 wheelchairs")
+  expect why(read_vehicle, "B 26, bicycle door 3, room for 2 wheelchairs")
     == "It has room for wheelchairs but no door for them. Add one, as in “wheelchair door 2.5”, or leave out the room."
-  expect why("L 19, loco, room for 1 bicycle").starts_with("It has room for bicycles but no door")
-  expect why("B 26, bicycle door 3, room for 2 bicycles, room for 2 bikes")
+  expect why(read_vehicle, "L 19, loco, room for 1 bicycle")
+    .starts_with("It has room for bicycles but no door")
+  expect why(read_vehicle, "B 26, bicycle door 3, room for 2 bicycles, room for 2 bikes")
     == "The room for bicycles is given twice. Give it just once."
 }

@@ -1,9 +1,8 @@
-import ../convert { convert }
+import ../conversions { example_with }
 import ../example { example }
-import ../sheets { Sheets }
 
 fn rows(assists: Str, messages: Str = "", trains: Str = example.trains) -> List<Row> {
-  conversion = convert(Sheets { ..example, assists, messages, trains })
+  conversion = example_with(messages: messages, trains: trains, assists: assists)
   expect conversion.problems == []
   roster(conversion.passengers())
 }

@@ -1,3 +1,4 @@
+import ../conversions { without_1s11 }
 import ../convert { convert }
 import ../example { example }
 import ../sheets { Sheets }
@@ -47,7 +48,7 @@ test "someone who moves to another train is no longer listed on the first, while
   moved = Sheets { ..told, assists: "2D15 Al: bicycle" }
   added = "09:41 2D15, Al, bicycle: platform 3 zone B, coach 3 at 48.5 m. Newly listed."
   expect lines(moved) == ["09:12 1S11, Al, no longer listed. {was}", added]
-  expect lines(Sheets { ..moved, trains: example.trains.lines()[1..].join("\n") }) == [added]
+  expect lines(Sheets { ..moved, trains: without_1s11 }) == [added]
 }
 
 test "someone on a train that was added since staff were told is new" {
