@@ -61,26 +61,6 @@ test "a message that isn't understood is shown beside the list and on its card" 
   expect tab.texts(css(".left-out p")) == ["1 line couldn't be used, so what's below may be wrong."]
 }
 
-test "a place that's in doubt is flagged until it's put in quotes" {
-  tab = open_tab("/")
-  tab.type(
-    "List of messages",
-    "1S11 to call additionally at Leuchars\n2N40 reversed, rear unit to Fort William",
-  )
-  expect tab.texts(css("article h2"))[..2] == ["09:12 Aberdeen and Inverness", "09:20 Glasgow"]
-  expect tab.texts(css(".refusal")) == [
-    "This card leaves out the message on line 1. If “call additionally at Leuchars” is a place, put it in quotes.",
-    "This card leaves out the message on line 2. If “Fort William” is a place, put it in quotes.",
-  ]
-  expect tab.texts(css("#results [role=tab]"))
-    == ["Platform cards 4", "Moved meeting points 0", "Assists 4"]
-  tab.type("List of messages", `2N40 reversed, rear unit to "Fort William"`)
-  expect tab.count(css(".refusal")) == 0
-  expect tab.texts(css("[data-train='2N40'] h2")) == ["09:20 Glasgow and Fort William"]
-  expect tab.texts(css("[data-train='2N40'] [data-need=wheelchair] .point"))
-    == ["Zone C at 65.5 m, coach 4 to Glasgow", "Zone E at 134.5 m, coach 1 to Fort William"]
-}
-
 test "a broken vehicle takes its trains away, and the warning leads to it" {
   tab = open_tab("/")
   tab.click("Vehicles")

@@ -1,7 +1,9 @@
 // Rewrites five lists that have every kind of word, with other capitals, and expects the same
 // cards and passengers.
 import unicode
-import ./convert { Conversion, convert }
+import ./conversions { card_after, example_with, wheelchair_doors }
+import ./convert { convert }
+import ./example { example }
 import ./rules/placing { Passenger }
 import ./rules/stop { Stop }
 import ./sheets { Sheet, Sheets }
@@ -96,4 +98,18 @@ type Pattern = List<Bool> where it.size > 0
 
 test "no mix of capitals changes what a list means" (sheet: Sheet, pattern: Pattern) {
   expect meaning(sheet, pattern) == meaning(sheet, [false])
+}
+
+test "the vehicles and the platforms can be all in capitals" {
+  conversion = example_with(
+    vehicles: example.vehicles.upper_ascii(),
+    platforms: example.platforms.upper_ascii(),
+  )
+  expect conversion.problems == []
+  expect conversion.cards == convert(example).cards
+}
+
+test "“to be” can have capitals" {
+  expect wheelchair_doors(card_after("1S11", "1S11 TO BE REVERSED")).has("C 11850 5 Aberdeen")
+  expect card_after("2D15", "2D15 To Be Cancelled").now.train.is_cancelled
 }

@@ -1,3 +1,5 @@
+import ../conversions { card_after, example_with }
+import ../example { example }
 import ../rules/formation { Formation, Span }
 import ../rules/part { Part }
 import ../rules/samples { order }
@@ -140,6 +142,30 @@ test "attached vehicles go where their neighbour is going" {
   expect order(rear) == "3 4" and rear.all(coach => coach.destination == "Wick")
   :attach(:front, front) = one("S#9 added to front") else panic("it isn't attached")
   expect order(front) == "9" and front[0].destination == "Oban"
+}
+
+test "coaches that are attached beside a locomotive go where the other coaches do" {
+  conversion = example_with(messages: "1H07 coaches 1-7 to Perth\n1H07 K attached at front")
+  expect conversion.cards[2].now.destinations() == ["Perth"]
+}
+
+test "a vehicle whose code is an ordinary word isn't dropped from a message" {
+  conversion = example_with(
+    messages: "2D15 RS BE attached at rear\n2D15 RS 1BE attached at rear",
+    vehicles: example.vehicles + "\nBE 20, door 2",
+  )
+
+  expect conversion.problems_in(:messages).map(problem => problem.why)
+    == ["BE could be a word or a vehicle. Leave it out, or write 1BE."]
+  expect conversion.cards[3].now.numbers() == [1, 2, 3, 4, 5]
+}
+
+test "the “a” in “a K” isn't taken for a vehicle" {
+  conversion =
+    example_with(messages: each("2D15 a K attached at rear", "2D15 A K IS ATTACHED AT REAR"))
+  expect conversion.cards[3].now.numbers() == [1, 2, 3]
+  expect conversion.problems_in(:messages).map(problem => problem.why)
+    == ["A could be a word or a vehicle. Leave it out, or write 1A."]
 }
 
 test "no small word in an attachment adds a vehicle, whichever of them is also a code" {

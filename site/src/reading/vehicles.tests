@@ -1,3 +1,6 @@
+import ../conversions { example_with, points }
+import ../convert { Conversion }
+import ../example { example }
 import ./lines { why }
 
 test "a vehicle has its length and its doors" {
@@ -108,4 +111,22 @@ test "room needs its door, and is given once" {
     .starts_with("It has room for bicycles but no door")
   expect why(read_vehicle, "B 26, bicycle door 3, room for 2 bicycles, room for 2 bikes")
     == "The room for bicycles is given twice. Give it just once."
+}
+
+fn with_vehicle(line: Str) -> Conversion {
+  vehicles = example.vehicles.replace("RS 23 m, doors 7.5 15.5", line)
+  example_with(messages: "", vehicles: vehicles)
+}
+
+test "a count on a vehicle's line isn't taken for a door" {
+  clause = each("wheelchair space 2", "bikes 6", "first class 12", "bikes 6 at door 7.5")
+  conversion = with_vehicle("RS 23 m, doors 7.5 15.5, {clause}")
+  expect conversion.problems_in(:vehicles).first()?.why
+    == "“{clause}” could be a count. Give only where the door is, as in “wheelchair door 2.5” or “bicycle door 7.5”."
+  expect conversion.card("2D15") is none
+}
+
+test "a vehicle's door can be named again for bicycles" {
+  conversion = with_vehicle("RS 23 m, doors 7.5 15.5, bike door 7.5")
+  expect points(conversion.cards[3].now)[1..] == ["bicycle 2 C 7950", "bicycle 3 B 4850"]
 }

@@ -1,15 +1,40 @@
 // One name is one place or one person, however it's spelled.
 import test_tabs { css }
 import unicode
-import ./conversions { complaints, without_1s11 }
-import ./convert { Conversion, convert }
-import ./example { example }
-import ./sheets { Sheet, Sheets }
-import ./supervisor { moved_rows, open_with, rewrite, show, tell_staff }
-import ./wording/announcement { announcement }
-import ./wording/briefing { briefing }
-import ./wording/roster { roster, staff_in }
-import ./wording/updates { updates }
+import ../conversions { complaints, example_with, sentences, with_extra_train, without_1s11 }
+import ../convert { Conversion, convert }
+import ../example { example }
+import ../sheets { Sheet, Sheets }
+import ../supervisor { moved_rows, open_with, rewrite, show, tell_staff }
+import ../wording/announcement { announcement }
+import ../wording/briefing { briefing }
+import ../wording/roster { roster, staff_in }
+import ../wording/updates { updates }
+import ./believed_model { Quotes }
+
+test "a listed name can end a message with its own full stop" {
+  conversion = with_extra_train("1Y41 10:15 Queen St. P2 west: R3", "2D15 diverted to Queen St.")
+  expect conversion.cards[3].now.destinations() == ["Queen St."]
+}
+
+test "a train isn't divided between two ways of writing its own destination" {
+  (line, message, name) = each(
+    (`"Newport, Fife" P2 west: 2R3`, `1Y41 rear unit to "Newport, Fife"`, "Newport, Fife"),
+    (`"Fort William" P2 west: 2R3, rear unit to Fort William`, "", "Fort William"),
+    ("Queen St. P2 west: 2R3, rear unit to Queen St.", "", "Queen St."),
+  )
+
+  conversion = with_extra_train("1Y41 10:15 {line}", message)
+  expect conversion.problems == []
+  expect conversion.cards[4].now.destinations() == [name]
+}
+
+test "a dividing place in capitals takes its spelling from another train" {
+  conversion = example_with(messages: "1S11 TO DIVIDE AT DUNDEE")
+  expect sentences(conversion.cards[0]).has("This train divides at Dundee.")
+  expect conversion.cards[0].now.destinations() == ["Aberdeen", "Inverness"]
+  expect briefing(conversion.cards, none) == []
+}
 
 test "correcting a town's capitals moves nothing" with test_tabs {
   tab = open_with(messages: "2D15 reversed")
@@ -186,4 +211,41 @@ test "a real change is told in the same words, however its names are spelled" (
     expect heard(respelled(after, later), respelled(before, ""))
       == heard(respelled(usual, later), respelled(usual, ""))
   }
+}
+
+table Town | words: Str {
+  plain    | "Fort William"
+  stop     | "Queen St."
+  comma    | "Newport, Fife"
+  colon    | "Ore: Low"
+  fillers  | "Platform to Nowhere"
+}
+
+data Quoting { quotes: Quotes, is_upper: Bool }
+
+fn Quoting.unquoted(self, town: Town) -> Text {
+  if @is_upper { town.words.upper_ascii() } else { town.words }
+}
+
+// Only the first two towns can be written without quotes.
+fn Quoting.of(self, town: Town) -> Text {
+  quotes = if @quotes == :bare and town is not :plain | :stop { Quotes.straight } else { @quotes }
+  "{quotes.open}{@unquoted(town)}{quotes.close}"
+}
+
+test "a town is one destination, however it's written on its train's line or in a message" (
+  town: Town,
+  booked: Quoting,
+  planned: Quoting,
+  sent: Quoting,
+) {
+  conversion = convert(Sheets {
+    vehicles: "A 10, wheelchair door 3",
+    platforms: "1 70, zones every 20, east stop 66",
+    trains: "1A 09:00 to {booked.of(town)}, P1 east: A + A + A, rear unit to {planned.of(town)}",
+    messages: "1A front unit to {sent.of(town)}",
+  })
+
+  expect conversion.problems == []
+  expect conversion.cards[0].now.destinations() == [booked.unquoted(town)]
 }

@@ -1,7 +1,7 @@
 // Sends generated messages that name places, or only seem to, and compares the whole converter with
 // a plain model of which names may be believed. The model shares no code with it.
-import ./convert { convert }
-import ./sheets { Sheets }
+import ../convert { convert }
+import ../sheets { Sheets }
 
 const vehicles = "A 10, wheelchair door 3"
 const platforms = "1 70, zones every 20, east stop 66"
@@ -45,10 +45,10 @@ table Lead     | words: Str                | is_for_front: Bool | is_for_rear: B
   to_divide    | "IS TO DIVIDE AT"         | false              | false
 }
 
-table Quotes | open: Str | close: Str {
-  bare       | ""        | ""
-  straight   | "\""      | "\""
-  curly      | "“"       | "”"
+pub table Quotes | open: Str | close: Str {
+  bare           | ""        | ""
+  straight       | "\""      | "\""
+  curly          | "“"       | "”"
 }
 
 type Capitals = usual | upper | lower
@@ -149,41 +149,4 @@ test "a run of messages only gives a train the places that the rule allows" (
   messages: List<Clauses>,
 ) {
   expect_as_modelled(messages.map(clauses => clauses))
-}
-
-table Town | words: Str {
-  plain    | "Fort William"
-  stop     | "Queen St."
-  comma    | "Newport, Fife"
-  colon    | "Ore: Low"
-  fillers  | "Platform to Nowhere"
-}
-
-data Spelling { quotes: Quotes, is_upper: Bool }
-
-fn Spelling.unquoted(self, town: Town) -> Text {
-  if @is_upper { town.words.upper_ascii() } else { town.words }
-}
-
-// Only the first two towns can be written without quotes.
-fn Spelling.of(self, town: Town) -> Text {
-  quotes = if @quotes == :bare and town is not :plain | :stop { Quotes.straight } else { @quotes }
-  "{quotes.open}{@unquoted(town)}{quotes.close}"
-}
-
-test "a town is one destination, however it's written on its train's line or in a message" (
-  town: Town,
-  booked: Spelling,
-  planned: Spelling,
-  sent: Spelling,
-) {
-  conversion = convert(Sheets {
-    vehicles,
-    platforms,
-    trains: "1A 09:00 to {booked.of(town)}, P1 east: A + A + A, rear unit to {planned.of(town)}",
-    messages: "1A front unit to {sent.of(town)}",
-  })
-
-  expect conversion.problems == []
-  expect conversion.cards[0].now.destinations() == [booked.unquoted(town)]
 }
