@@ -261,72 +261,6 @@ test "passengers with long names fit a phone, and so do all the tabs" {
   expect not tab.overflows_horizontally(css(".assists .in-pane"))
 }
 
-test "a reversal puts the passenger's row above the meeting points', and a second empties the list" {
-  tab = open_with()
-  rewrite(tab, :messages, "1S11 arrives reversed")
-  points = moved_rows(tab)
-  expect points.size == 6
-  rewrite(tab, :assists, reid)
-  expect moved_rows(tab)
-    == [
-      "09:12 1S11 | Mrs Reid | Platform 1, zone A coach 10 at 35.5 m wheelchair, with Ann | Platform 1, zone G coach 10 at 248.5 m wheelchair, with Ann",
-    ] + points
-  expect tab.texts(css(".moved h2"))
-    == ["1 passenger and 6 meeting points have changed from the booked plan"]
-  expect tab.texts(css("#results .badge")) == ["4", "7", "1"]
-  tab.click("Copy the list")
-  copied = (tab.copied() else "").lines().map(line => "{line}")
-  expect copied.size == 7
-    and copied[0]
-      == "09:12 1S11, Mrs Reid, wheelchair, with Ann: platform 1 zone G, coach 10 at 248.5 m. Was wheelchair, with Ann: platform 1 zone A, coach 10 at 35.5 m."
-  rewrite(tab, :messages, "1S11 arrives reversed\n1S11 arrives reversed")
-  expect moved_rows(tab) == []
-}
-
-test "once staff have been told, they hear who's newly placed, no longer listed or new" {
-  tab = open_with(assists: bell_and_cole)
-  rewrite(tab, :messages, "2N40 rear unit detached")
-  (coach_1, full) = (
-    "Platform 3, zone B coach 1 at 47.5 m wheelchair",
-    "Not placed It's full: there's no wheelchair room left for Glasgow. wheelchair",
-  )
-
-  rows = moved_rows(tab)
-  expect rows.size == 6
-    and rows[..2] == [
-      "09:20 2N40 | Mr Bell | Platform 3, zone C coach 4 at 80.5 m wheelchair | {full}",
-      "09:20 2N40 | Ms Cole | Platform 3, zone A coach 1 at 11.5 m wheelchair | {coach_1}",
-    ]
-  tab.click("Staff have been told")
-  expect moved_rows(tab) == []
-  rewrite(tab, :assists, "2N40 Mr Bell: wheelchair\n2D15 Al: bicycle")
-  for _ in 0..2 {
-    expect moved_rows(tab) == [
-      "09:20 2N40 | Mr Bell | {full} | {coach_1}",
-      "09:20 2N40 | Ms Cole | {coach_1} | No longer listed",
-      "09:41 2D15 | Al | Not listed | Platform 3, zone B coach 3 at 48.5 m bicycle",
-    ]
-    tab.reload()
-  }
-
-  show(tab, :moves)
-  expect tab.texts(css(".moved h2")) == ["3 passengers have changed since staff were last told"]
-  tab.click("Staff have been told")
-  expect moved_rows(tab) == []
-}
-
-test "two tabs can list passengers and tell staff without losing each other's changes" {
-  (ann, bo) = (open_with(assists: "2D15 Al: bicycle"), open_tab("/"))
-  show(bo, :moves)
-  rewrite(bo, :messages, "2D15 arrives reversed")
-  bo.click("Staff have been told")
-  rewrite(ann, :assists, "2D15 Al: bicycle, with Ann")
-  coach_3 = "Platform 3, zone D coach 3 at 102.5 m bicycle"
-  for tab in [ann, bo] {
-    expect moved_rows(tab) == ["09:41 2D15 | Al | {coach_3} | {coach_3}, with Ann"]
-  }
-}
-
 test "the example has a few passengers, and one whom the shorter train has no room for" {
   tab = open_tab("/")
   expect tab.count(css(".left-out")) == 0

@@ -1,10 +1,10 @@
 // How long the page keeps what staff were told, and what may erase it.
 import random
 import test_tabs { BrowserTab, css, open_tab, wait }
-import ./conversions { without_1s11 }
-import ./example { example }
-import ./sheets { Sheets }
-import ./supervisor { moved_rows, open_older, open_with, rewrite, tell_staff }
+import ../conversions { without_1s11 }
+import ../example { example }
+import ../sheets { Sheets }
+import ../supervisor { moved_rows, open_older, open_with, rewrite, start_again, tell_staff }
 
 with test_tabs
 
@@ -200,4 +200,12 @@ test "it asks even if staff have heard of every change" {
   )
   tab.click("Forget")
   expect_1s11_to_move(tab, zone_a, zone_g)
+}
+
+test "starting again forgets what staff were told" {
+  tab = open_tab("/")
+  tell_staff(tab)
+  start_again(tab, "With the example", "Erase")
+  expect tab.texts(css(".moved h2"))
+    == ["3 passengers and 14 meeting points have changed from the booked plan"]
 }
