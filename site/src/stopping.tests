@@ -155,3 +155,21 @@ test "a door that's carried past the platform's end isn't offered" {
   expect on_card(tab, "2D15", ".whereabouts")
     == ["Not placed No wheelchair door is available for Dundee."]
 }
+
+test "a train that's reversed, moved and carried past its mark in one line takes its passengers" {
+  tab = open_with(
+    messages: "1H07 all coaches reversed, stops 10 m past, now platform 3",
+    assists: "1H07 Mr Ford: wheelchair\n1H07 Al: bicycle\n1H07 Bo: first class",
+  )
+
+  expect on_card(tab, "1H07", ".mark") == ["← Stop at −6 m, 10 m past"]
+  expect badges(tab).last() == "24.5 m off the platform"
+
+  // Coach 1's other door is beyond the platform.
+  expect on_card(tab, "1H07", ".whereabouts") == [
+    "Platform 3, zone E coach 3 at 122.5 m",
+    "Platform 3, zone A coach 7 at 20.5 m",
+    "Platform 3, zone E coach 1 at 148.5 m",
+  ]
+  expect on_card(tab, "1H07", ".coach:has(.unusable) .coach-number") == ["1"]
+}

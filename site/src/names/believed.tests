@@ -1,6 +1,9 @@
 // Which words are believed to be the name of a place.
 import test_tabs { css, open_tab }
-import ../conversions { card_after, example_with, sentences, wheelchair_doors, with_extra_train }
+import ../conversions {
+  card_after, example_with, sentences, wheelchair_doors, with_extra_train, without_1s11,
+}
+import ../supervisor { on_card, open_with, rewrite }
 import ../wording/briefing { briefing }
 
 test "an ordinary message isn't taken for a new place" {
@@ -93,4 +96,18 @@ test "a place that's in doubt is flagged until it's put in quotes" with test_tab
   expect tab.texts(css("[data-train='2N40'] h2")) == ["09:20 Glasgow and Fort William"]
   expect tab.texts(css("[data-train='2N40'] [data-need=wheelchair] .point"))
     == ["Zone C at 65.5 m, coach 4 to Glasgow", "Zone E at 134.5 m, coach 1 to Fort William"]
+}
+
+test "a name in capitals needs quotes once the only train that names it has gone" with test_tabs {
+  tab = open_with(messages: "2D15 NOW PLATFORM 2, TERMINATES AT PERTH")
+  summary = ":is(h2, .platform, [data-need=wheelchair] .point)"
+  door = "Zone F at 226.5 m, coach 1"
+  expect on_card(tab, "2D15", summary) == ["09:41 Perth", "Platform 2", door]
+  rewrite(tab, :trains, without_1s11)
+  expect on_card(tab, "2D15", summary)
+    == ["09:41 Dundee", "Platform 3", "Zone D at 102.5 m, coach 1"]
+  expect on_card(tab, "2D15", ".refusal")
+    == ["This card leaves out the message on line 1. If “PERTH” is a place, put it in quotes."]
+  rewrite(tab, :messages, `2D15 NOW PLATFORM 2, TERMINATES AT "PERTH"`)
+  expect on_card(tab, "2D15", summary) == ["09:41 PERTH", "Platform 2", door]
 }

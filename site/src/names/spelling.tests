@@ -93,6 +93,21 @@ test "a passenger who's spelled in two ways is a repeated name" with test_tabs {
   expect tab.texts(css(".problems li")) == ["Line 2. Mr Mc Kay is already listed above for 2N40."]
 }
 
+test "respelling an assist makes no row, unless it drops a full stop inside a name" with test_tabs {
+  tab = open_with(
+    messages: "2D15 arrives reversed",
+    assists: "2D15 Ms O'Hara: wheelchair, with J. Smith",
+  )
+
+  tell_staff(tab)
+  rewrite(tab, :assists, "2D15 MS O’HARA: wheelchair, with j.smith")
+  expect moved_rows(tab) == []
+  rewrite(tab, :assists, "2D15 MS O’HARA: wheelchair, with J Smith")
+  door = "Platform 3, zone B coach 1 at 48.5 m wheelchair"
+  expect moved_rows(tab)
+    == ["09:41 2D15 | MS O’HARA | {door}, with J. Smith | {door}, with J Smith"]
+}
+
 // Each name is in square brackets. A place has quotes wherever its capitals might get it flagged.
 const trains = """
   1A 09:00 [King's Lynn] P1 east: 3R3, divides at "[St. Neots]", rear unit to "[Bo'ness]"

@@ -1,4 +1,4 @@
-import ../conversions { card_after, example_with }
+import ../conversions { card_after, complaints, example_with, points, sentences }
 import ../example { example }
 import ../rules/formation { Formation, Span }
 import ../rules/part { Part }
@@ -158,6 +158,16 @@ test "a vehicle whose code is an ordinary word isn't dropped from a message" {
   expect conversion.problems_in(:messages).map(problem => problem.why)
     == ["BE could be a word or a vehicle. Leave it out, or write 1BE."]
   expect conversion.cards[3].now.numbers() == [1, 2, 3, 4, 5]
+}
+
+test "a unit called P4 is taken for a platform, unless it has a count" {
+  vehicles = "{example.vehicles}\nP4 = RW 2RS RB"
+  expect complaints(example_with(messages: "2D15 P4 attached at rear", vehicles: vehicles))
+    == ["Platform 4 isn't in the list of platforms."]
+  card = example_with(messages: "2D15 1P4 attached at rear", vehicles: vehicles).cards[3]
+  expect (card.now.numbers().size, card.now.layout.overhang()) == (7, 1500)
+  expect points(card.now) == ["wheelchair 1 E 13850", "wheelchair 4 C 6950", "bicycle 3 C 8450"]
+  expect sentences(card).has("The platform is too short to board coach 7.")
 }
 
 test "the “a” in “a K” isn't taken for a vehicle" {

@@ -61,6 +61,43 @@ test "a train that's back sooner, or is only flagged, isn't forgotten" {
   expect_1s11_to_move(tab, zone_g, zone_a)
 }
 
+test "a forgotten train's passengers are new when it returns, and another train's aren't" {
+  tab = open_with(
+    messages: "{reversed}\n2D15 arrives reversed",
+    assists: "1S11 Mrs Reid: wheelchair, to Inverness\n2D15 Ms Gray: wheelchair, with Ann",
+  )
+
+  tell_staff(tab)
+  rewrite(tab, :trains, without_1s11)
+  wait(20m)
+  rewrite(tab, :trains, example.trains)
+  rows = moved_rows(tab)
+  expect rows[0] == "09:12 1S11 | Mrs Reid | Not listed | {zone_g} wheelchair"
+  expect rows.size == 7 and rows.all(row => row.starts_with("09:12 1S11 |"))
+}
+
+test "trains that are flagged for want of platforms aren't forgotten when their list is edited" {
+  tab = open_with(messages: reversed)
+  tell_staff(tab)
+  rewrite(tab, :platforms, "")
+  wait(2h)
+  rewrite(tab, :trains, "{example.trains}\n\n")
+  rewrite(tab, :platforms, example.platforms)
+  expect tab.texts(css(".moved h2")) == ["Nothing has changed since staff were last told"]
+}
+
+test "a train that's forgotten isn't taken for one that an older record has flagged" {
+  sheets = Sheets { ..example, messages: "", assists: "" }
+  vehicles = example.vehicles.replace("bicycle door 16", "bikes 16")
+  tab = open_older(sheets, Sheets { ..sheets, vehicles })
+  warning = "What staff were last told about 1H07 can't be read"
+  expect tab.has_text(css(".unknown"), warning)
+  rewrite(tab, :trains, without_1s11)
+  wait(11m)
+  rewrite(tab, :trains, example.trains)
+  expect tab.has_text(css(".unknown"), warning)
+}
+
 type Presence = listed | deleted | flagged
 
 table Pause | minutes: Int {

@@ -1,6 +1,6 @@
 import test_tabs { css }
 import ../example { example }
-import ../supervisor { moved_rows, open_with, rewrite, show }
+import ../supervisor { moved_rows, on_card, open_with, rewrite, show }
 
 with test_tabs
 
@@ -49,4 +49,14 @@ test "a reversal puts the passenger's row above the meeting points', and a secon
       == "09:12 1S11, Mrs Reid, wheelchair, with Ann: platform 1 zone G, coach 10 at 248.5 m. Was wheelchair, with Ann: platform 1 zone A, coach 10 at 35.5 m."
   rewrite(tab, :messages, "1S11 arrives reversed\n1S11 arrives reversed")
   expect moved_rows(tab) == []
+}
+
+test "a timed reversal that's pasted twice isn't flagged, and moves nothing" {
+  tab = open_with()
+  booked = on_card(tab, "1S11", ":is(h2, .changes, .point, .announcement)")
+  rewrite(tab, :messages, "09:05 1S11 arrives reversed\n09:05 1S11 arrives reversed")
+  expect tab.count(css(".left-out")) == 0
+  expect on_card(tab, "1S11", ":is(h2, .changes, .point, .announcement)") == booked
+  show(tab, :moves)
+  expect tab.texts(css(".moved h2")) == ["Nothing has changed from the booked plan"]
 }
