@@ -3,25 +3,25 @@
 import json { Json }
 import storage
 import widgets/toasts
-import ./absences { Absences, after_edit, forgotten }
 import ./convert { convert }
 import ./example { example }
 import ./reading/lines { lines_of }
-import ./reading/trains { Roll }
 import ./sheets { Sheet, Sheets }
+import ./told/absences { Absences, after_edit, forgotten_ids }
+import ./told/roll { Roll }
 import ./wording/briefing { briefing, unknown_trains }
 import ./wording/roster { roster }
 import ./wording/updates { updates }
 
-// `told` is the lists as they were when staff were last told. Keeping all of them means that any
-// later edit shows as a move, including a message that's corrected or deleted.
-data Saved { sheets: Sheets, told: Sheets? = none, absences: Absences = Absences() }
-Saved is Json
+// `told_sheets` is the lists as they were when staff were last told. Keeping all of them means that
+// any later edit shows as a move, including a message that's corrected or deleted.
+data Saved { sheets: Sheets, told_sheets: Sheets? = none, absences: Absences = Absences() }
+Saved is Json { told_sheets as "told" }
 
 // Call this whenever the list of trains has changed from `before`.
 fn Saved.note_absences(edit self, before: Str, now: Moment) {
-  ids = Roll(@told?.trains else return).ids.keys()
-  @absences = after_edit(@absences, ids, Roll(before), Roll(@sheets.trains), now)
+  told_ids = Roll(@told_sheets?.trains else return).ids.keys()
+  @absences = after_edit(@absences, told_ids, Roll(before), Roll(@sheets.trains), now)
 }
 
 live store = storage.slot("platform-positions", Saved { sheets: example })
@@ -30,9 +30,9 @@ pub live sheets = @store.value.sheets
 pub live conversion = convert(@sheets)
 pub live passengers = roster(@conversion.passengers())
 
-live told_sheets = @store.value.told
+live told_sheets = @store.value.told_sheets
 live recorded = @told_sheets.map(convert)
-live forgotten_trains = forgotten(@store.value.absences)
+live forgotten_trains = forgotten_ids(@store.value.absences)
 pub live told = @recorded.map(it => it.without(@forgotten_trains))
 pub live has_told = @told_sheets is not none
 pub live moves = briefing(@conversion.cards, @told)
@@ -69,7 +69,7 @@ fn record_as_told(shown: Sheets) {
 
   now = Clock.now()
   @store.change(saved => {
-    saved.told = copy shown
+    saved.told_sheets = copy shown
     saved.absences = Absences()
 
     // Another tab may have only just deleted a train.
@@ -79,7 +79,7 @@ fn record_as_told(shown: Sheets) {
 
 pub fn forget_told() {
   @store.change(saved => {
-    saved.told = none
+    saved.told_sheets = none
     saved.absences = Absences()
   })
 }

@@ -1,9 +1,8 @@
 // Reads a booked train, such as "1A23 09:12 Aberdeen P2 east: IC5 + IC5, rear unit to Inverness".
-import unicode
 import ../rules/formation { Formation }
 import ../rules/stop { Stop }
 import ../rules/train { Train }
-import ./lines { Unreadable, clauses_of, lines_of, split_outside_quotes, words_of }
+import ./lines { Unreadable, clauses_of, split_outside_quotes, words_of }
 import ./messages { apply, explain, read_time, read_train_id }
 import ./places { read_name }
 import ./platforms { read_heading, read_platform_name }
@@ -45,6 +44,12 @@ pub fn read_booking(text: Str, station: Station) -> Booking {
   Booking { shorthand: shorthand.trim(), stop: plan.stop, places: [destination] + plan.places }
 }
 
+// The id on a line that starts with an id and a time, whether or not the rest can be read.
+pub fn booked_id(text: Str) -> Text? {
+  [id, time, ..] = heading_words(text) else return none
+  if read_time(time) is none { none } else { read_train_id(id) }
+}
+
 // Commas count as spaces, and a name in quotes is one word.
 fn heading_words(text: Str) -> List<Text> {
   spaced = clauses_of(text).flat_map(clause => words_of(clause)).join(" ")
@@ -52,23 +57,3 @@ fn heading_words(text: Str) -> List<Text> {
     .map(word => "{word}")
     .filter(word => word.lower_ascii() is not "platform" | "to")
 }
-
-// The trains that have a line in the list, whether or not it's flagged. `unclear` has the lines
-// that don't start with an id and a time, in capitals.
-pub type Roll { pub readonly ids: Set<Text> = Set(), unclear: List<Text> = [] }
-
-pub fn Roll.new(trains: Str) -> Roll {
-  var roll = Roll {}
-  for line in lines_of(trains) {
-    if heading_words(line.text) is [id, time, ..] and read_time(time) is not none {
-      roll.ids.add(read_train_id(id))
-    } else {
-      roll.unclear.push(unicode.upper(line.text))
-    }
-  }
-
-  roll
-}
-
-// An unclear line may be for any train whose id is in it.
-pub fn Roll.has(self, id: Str) -> Bool { @ids.has(id) or @unclear.any(line => line.contains(id)) }

@@ -1,4 +1,4 @@
-import ./conversions { example_with }
+import ../conversions { example_with }
 
 const line = "1S11 09:12 Aberdeen P1 east: IC5"
 
@@ -11,7 +11,7 @@ fn is_forgotten(edits: [(Int, Text)]) -> Bool {
     trains = edited
   }
 
-  forgotten(absences) == ["1S11"]
+  forgotten_ids(absences) == ["1S11"]
 }
 
 test "a train is forgotten after ten minutes, and not a second sooner" {

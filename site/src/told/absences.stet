@@ -1,6 +1,6 @@
 // Decides when to forget what staff were told of a train whose line has been deleted.
 import json { Json }
-import ./reading/trains { Roll }
+import ./roll { Roll }
 
 // A line that's back sooner may only have been cut and pasted.
 const time_to_forget = 10m
@@ -15,18 +15,18 @@ pub type Absences = Map<Text, Absence>
 // trains is next edited. The page can be closed in between.
 pub fn after_edit(
   absences: Absences,
-  told: [Text],
+  told_ids: [Text],
   before: Roll,
   after: Roll,
   now: Moment,
 ) -> Absences {
   // Each train's fate rests on its own line alone.
-  claim every id in told {
+  claim every id in told_ids {
     result.get(id) == next_absence(absences.get(id), before.has(id), after.has(id), now)
   }
 
   var found = Absences()
-  for id in told {
+  for id in told_ids {
     if next_absence(absences.get(id), before.has(id), after.has(id), now) is some(absence) {
       found[id] = absence
     }
@@ -59,7 +59,7 @@ fn next_absence(absence: Absence?, was_listed: Bool, is_listed: Bool, now: Momen
   }
 }
 
-pub fn forgotten(absences: Absences) -> List<Text> {
+pub fn forgotten_ids(absences: Absences) -> List<Text> {
   claim every id: Text { result.has(id) == (absences.get(id) == Absence.forgotten) }
 
   absences.keys().filter(id => absences.get(id) == Absence.forgotten)
