@@ -107,34 +107,6 @@ pub fn Conversion.problems_in(self, wanted: Sheet) -> List<Problem> {
 
 pub fn Conversion.card(self, id: Str) -> read Card? { @cards.first_where(card => card.id() == id) }
 
-// The same, less these trains and their passengers. Nothing is read again, since one train's line
-// may name a place that another's message needs.
-pub fn Conversion.without(self, ids: [Text]) -> Conversion {
-  claim every card in result.cards { not ids.has(card.id()) }
-  claim every assist in result.assists { not ids.has(assist.train) }
-
-  // Every other train keeps its card and its passengers.
-  claim every id: Text {
-    ids.has(id)
-      or (result.card(id) == @card(id)
-        and result.assists.filter(it => it.train == id) == @assists.filter(it => it.train == id))
-  }
-
-  prove every id: Text {
-    ids.has(id)
-      or @assists.filter(it => not ids.has(it.train)).filter(it => it.train == id)
-        == @assists.filter(it => it.train == id)
-  } by {
-    keeps_other_passengers(@assists, ids, id)
-  }
-
-  Conversion {
-    ..copy self,
-    cards: @cards.filter(card => not ids.has(card.id())),
-    assists: @assists.filter(assist => not ids.has(assist.train)),
-  }
-}
-
 // Places a train's passengers on it, as it was booked or as it is now.
 pub fn Conversion.passengers_on(self, stop: Stop) -> List<Passenger> {
   claim result.map(passenger => passenger.assist)
@@ -388,12 +360,4 @@ spec fn Conversion.keeps_trains_of(self, before: Conversion) -> Bool {
   identical(@cards, before.cards)
     and identical(@station, before.station)
     and every problem in before.problems { @problems.has(problem) }
-}
-
-proof fn keeps_other_passengers(assists: [Assist], ids: [Text], id: Text) {
-  claim ids.has(id)
-    or assists.filter(it => not ids.has(it.train)).filter(it => it.train == id)
-      == assists.filter(it => it.train == id)
-
-  if not assists.is_empty() { keeps_other_passengers(assists[..assists.size - 1], ids, id) }
 }

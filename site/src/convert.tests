@@ -3,6 +3,7 @@ import ./conversions {
 }
 import ./example { example }
 import ./rules/samples { order }
+import ./told/knowledge { booked_plan }
 import ./wording/briefing { briefing }
 
 test "the example converts with no problems" {
@@ -146,7 +147,7 @@ test "the longest train converts at the longest platform" {
   expect sentences(card).has("The platform is too short to board coaches 9999 to 10018.")
 
   // Staff were 2 m east of where doors now are, so none of them is sent to the one at 1,999 m.
-  entries = briefing(conversion.cards, none)
+  entries = briefing(conversion.cards, booked_plan)
   expect entries.count(entry => entry.was is not none) == 20
   expect entries.filter(entry => entry.was is none).map(entry => entry.now?.zone) == [some("Z")]
 }

@@ -8,8 +8,9 @@ import ./example { example }
 import ./reading/lines { lines_of }
 import ./sheets { Sheet, Sheets }
 import ./told/absences { Absences, after_edit, forgotten_ids }
+import ./told/knowledge { Knowledge }
 import ./told/roll { Roll }
-import ./wording/briefing { briefing, unknown_trains }
+import ./wording/briefing { briefing }
 import ./wording/roster { roster }
 import ./wording/updates { updates }
 
@@ -30,15 +31,17 @@ pub live sheets = @store.value.sheets
 pub live conversion = convert(@sheets)
 pub live passengers = roster(@conversion.passengers())
 
+// Each of these is worked out again only when its own input changes, so a keystroke doesn't convert
+// what staff were told.
 live told_sheets = @store.value.told_sheets
-live recorded = @told_sheets.map(convert)
-live forgotten_trains = forgotten_ids(@store.value.absences)
-pub live told = @recorded.map(it => it.without(@forgotten_trains))
-pub live has_told = @told_sheets is not none
-pub live moves = briefing(@conversion.cards, @told)
-pub live passenger_moves = updates(@conversion, @told)
+live told_conversion = @told_sheets.map(convert)
+live forgotten = forgotten_ids(@store.value.absences)
+pub live knowledge = Knowledge(@told_conversion, @forgotten)
+
+pub live moves = briefing(@conversion.cards, @knowledge)
+pub live passenger_moves = updates(@conversion, @knowledge)
 pub live move_count = @passenger_moves.size + @moves.size
-pub live unknown = unknown_trains(@conversion.cards, @recorded)
+pub live unreadable_ids = @knowledge.unreadable_ids(@conversion.cards)
 
 // The list that the editor is showing.
 pub var open_sheet = Sheet.messages

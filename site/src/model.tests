@@ -11,6 +11,7 @@ import ./model/passengers { Rider, expected_updates, riders, seated }
 import ./model/train { Model, Purpose, as_booked }
 import ./sheets { Sheet, Sheets }
 import ./supervisor { rewrite }
+import ./told/knowledge { Knowledge, booked_plan }
 import ./wording/announcement { announcement }
 import ./wording/briefing { briefing }
 import ./wording/roster { roster }
@@ -197,7 +198,7 @@ test "a train that only just fits, or doesn't, is announced as in the model" (ha
 }
 
 fn expect_moved_list(morning: Morning, told: Morning?) {
-  entries = briefing(morning.converted().cards, told.map(it => it.converted()))
+  entries = briefing(morning.converted().cards, Knowledge(told.map(it => it.converted())))
   earlier = told.map(it => it.journeys()) else []
   expect entries.map(entry => entry.line()) == morning.journeys().flat_map(journey => {
     known = earlier.first_where(it => it.id == journey.id)?.now else journey.booked
@@ -411,7 +412,7 @@ test "passengers clash as in the model, either side of midnight" (
 }
 
 fn expect_updates(shift: Shift, told: Shift?) {
-  found = updates(shift.converted(), told.map(it => it.converted()))
+  found = updates(shift.converted(), Knowledge(told.map(it => it.converted())))
   expected = shift.morning.journeys().flat_map(journey => {
     var was = copy journey.booked, known = shift.riders(journey, journey.booked)
     if told is some(earlier) {

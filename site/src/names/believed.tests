@@ -4,6 +4,7 @@ import ../conversions {
   card_after, example_with, sentences, wheelchair_doors, with_extra_train, without_1s11,
 }
 import ../supervisor { on_card, open_with, rewrite }
+import ../told/knowledge { booked_plan }
 import ../wording/briefing { briefing }
 
 test "an ordinary message isn't taken for a new place" {
@@ -28,7 +29,7 @@ test "an ordinary message isn't taken for a new place" {
     and card.now.train.platform.name == "1"
   expect sentences(card).has("This train divides at Perth.")
   expect conversion.cards.all(it => it.now == it.booked)
-  expect briefing(conversion.cards, none) == []
+  expect briefing(conversion.cards, booked_plan) == []
   expect conversion.problems_in(:messages).map(it => it.why.contains("put it in quotes")) == [true]
 }
 

@@ -55,14 +55,14 @@ fn replacement(from: MeetingPoint, now: [MeetingPoint]) -> MeetingPoint? {
   suitable.min_by(point => (point.spot.at - from.spot.at).abs())
 }
 
-pub fn moves_between(told: [MeetingPoint], now: [MeetingPoint]) -> List<Move> {
+pub fn moves_between(known: [MeetingPoint], now: [MeetingPoint]) -> List<Move> {
   // A point is listed once if it's no longer right, and only then.
-  claim result.map(move => move.from) == told.filter(point => not has_point(now, point))
-  claim every point in told {
+  claim result.map(move => move.from) == known.filter(point => not has_point(now, point))
+  claim every point in known {
     has_point(now, point) or any move in result { move.from == point }
   }
 
-  claim every move in result { told.has(move.from) and not has_point(now, move.from) }
+  claim every move in result { known.has(move.from) and not has_point(now, move.from) }
 
   // Nobody is sent to the wrong kind of door, or to a coach that's going somewhere else. Nobody is
   // told that there's nowhere to go when there is.
@@ -78,22 +78,22 @@ pub fn moves_between(told: [MeetingPoint], now: [MeetingPoint]) -> List<Move> {
     if move.to is some(to) { is_best_choice(move.from, to, now) }
   }
 
-  told
+  known
     .filter(point => not is_among(point, now))
     .map(from => Move { from, to: replacement(from, now) })
 }
 
 // The points that nobody has been told about, and that no move leads to.
-pub fn new_points(told: [MeetingPoint], now: [MeetingPoint]) -> List<MeetingPoint> {
+pub fn new_points(known: [MeetingPoint], now: [MeetingPoint]) -> List<MeetingPoint> {
   claim every point in now {
     result.has(point)
-      == not (has_point(told, point) or moves_between(told, now).any(move => move.to == point))
+      == not (has_point(known, point) or moves_between(known, now).any(move => move.to == point))
   }
 
   // Nobody is told of a point that isn't there, or of one twice.
   claim every point in result { now.has(point) }
   claim if has_one_per_coach_and_need(now) { has_one_per_coach_and_need(result) }
 
-  moves = moves_between(told, now)
-  now.filter(point => not is_among(point, told) and not moves.any(move => move.to == point))
+  moves = moves_between(known, now)
+  now.filter(point => not is_among(point, known) and not moves.any(move => move.to == point))
 }

@@ -18,28 +18,28 @@ fn is_as_told(was: Passenger, now: Passenger) -> Bool {
     and was.point()?.coach == now.point()?.coach
 }
 
-fn news_of(passenger: Passenger, told: [Passenger]) -> News? {
-  was = told.first_where(other => other.assist.is_same_person(passenger.assist))
+fn news_of(passenger: Passenger, known: [Passenger]) -> News? {
+  was = known.first_where(other => other.assist.is_same_person(passenger.assist))
     else return :added(passenger)
   if is_as_told(was, passenger) { none } else { :changed(was, passenger) }
 }
 
-pub fn news_between(told: [Passenger], now: [Passenger]) -> List<News> {
-  claim every news in result { is_true_news(news, told, now) }
+pub fn news_between(known: [Passenger], now: [Passenger]) -> List<News> {
+  claim every news in result { is_true_news(news, known, now) }
 
   // Staff either know just how to meet each passenger, or else are told.
   claim every passenger in now {
-    (any was in told { is_same(was, passenger) and not differs(was, passenger) })
+    (any was in known { is_same(was, passenger) and not differs(was, passenger) })
       or any news in result { news is :added(it) | :changed(_, it) and it == passenger }
   }
 
   // Nobody is left waiting for someone who isn't coming.
-  claim every was in told {
+  claim every was in known {
     (any passenger in now { is_same(was, passenger) }) or result.has(:gone(was))
   }
 
-  gone = told.filter(was => not now.any(other => other.assist.is_same_person(was.assist)))
-  now.filter_map(passenger => news_of(passenger, told)) + gone.map(was => News.gone(was))
+  gone = known.filter(was => not now.any(other => other.assist.is_same_person(was.assist)))
+  now.filter_map(passenger => news_of(passenger, known)) + gone.map(was => News.gone(was))
 }
 
 // The rest is what the claims above mean.
@@ -64,11 +64,11 @@ spec fn differs(was: Passenger, now: Passenger) -> Bool {
   was.assist.need != now.assist.need or has_other_staff or has_other_place
 }
 
-spec fn is_true_news(news: News, told: [Passenger], now: [Passenger]) -> Bool {
+spec fn is_true_news(news: News, known: [Passenger], now: [Passenger]) -> Bool {
   match news {
-    :added(after) => now.has(after) and every was in told { not is_same(was, after) }
+    :added(after) => now.has(after) and every was in known { not is_same(was, after) }
     :changed(before, after) =>
-      told.has(before) and now.has(after) and is_same(before, after) and differs(before, after)
-    :gone(before) => told.has(before) and every passenger in now { not is_same(before, passenger) }
+      known.has(before) and now.has(after) and is_same(before, after) and differs(before, after)
+    :gone(before) => known.has(before) and every passenger in now { not is_same(before, passenger) }
   }
 }

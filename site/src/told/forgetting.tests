@@ -1,10 +1,13 @@
 // How long the page keeps what staff were told, and what may erase it.
+import json
 import random
 import test_tabs { BrowserTab, css, open_tab, wait }
 import ../conversions { without_1s11 }
 import ../example { example }
 import ../sheets { Sheets }
-import ../supervisor { moved_rows, open_older, open_with, rewrite, start_again, tell_staff }
+import ../supervisor {
+  moved_rows, open_older, open_saved, open_with, rewrite, start_again, tell_staff,
+}
 
 with test_tabs
 
@@ -201,6 +204,17 @@ test "a train that an older version of the page deleted counts as long gone, and
   tab = open_older(Sheets { ..told, trains: without_1s11 }, told)
   rewrite(tab, :trains, example.trains)
   expect_1s11_to_move(tab, zone_a, zone_g)
+}
+
+test "absences that an earlier version of the page saved are still read" {
+  sheets = json.encode(Sheets { ..example, messages: reversed, assists: "" })
+  absence = each(`"forgotten"`, `{"since":"2020-01-01T09:00:00Z"}`)
+  tab = open_saved(
+    `{"sheets":` + sheets + `,"told":` + sheets + `,"absences":{"1S11":` + absence + `}}`
+  )
+  rewrite(tab, :trains, example.trains)
+  expect_1s11_to_move(tab, zone_a, zone_g)
+  expect tab.texts(css(".moved h2")) == ["6 meeting points have changed since staff were last told"]
 }
 
 // Staff are waiting for 1S11 reversed, and haven't heard that it's been turned back.

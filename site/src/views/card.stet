@@ -18,8 +18,8 @@ import ./passengers { Passengers }
 import ./steps { Steps }
 import ./symbols { NeedSymbol }
 
-// `told` is where staff believe the meeting points to be.
-pub view TrainCard(card: Card, told: List<MeetingPoint>, passengers: List<Row>) {
+// `known_points` is where staff believe the meeting points to be.
+pub view TrainCard(card: Card, known_points: List<MeetingPoint>, passengers: List<Row>) {
   <article class="train" data-train={card.id()} aria-label="Train {card.id()}">
     <Heading card={card}/>
     <div class="content">
@@ -32,7 +32,7 @@ pub view TrainCard(card: Card, told: List<MeetingPoint>, passengers: List<Row>) 
       <Refusals card={card}/>
       if not card.now.train.is_cancelled {
         <Diagram card={card}/>
-        <MeetingPoints card={card} told={told}/>
+        <MeetingPoints card={card} known_points={known_points}/>
       }
       if not passengers.is_empty() { <Passengers rows={passengers}/> }
       <Announcement card={card}/>
@@ -92,7 +92,7 @@ fn changes(card: Card) -> List<Text> {
   found
 }
 
-view MeetingPoints(card: Card, told: List<MeetingPoint>) {
+view MeetingPoints(card: Card, known_points: List<MeetingPoint>) {
   <div class="needs">
     for need in Need.all key need {
       points = card.now.points.filter(point => point.need == need)
@@ -104,7 +104,7 @@ view MeetingPoints(card: Card, told: List<MeetingPoint>) {
             <Point
               point={point}
               shows_destination={card.now.destinations().size > 1}
-              is_news={not is_among(point, told)}
+              is_news={not is_among(point, known_points)}
             />
           }
         </ul>

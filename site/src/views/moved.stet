@@ -12,15 +12,20 @@ import ./passengers { Whereabouts, Who }
 import ./symbols { NeedSymbol }
 
 pub view Moved() {
-  live since = if desk.has_told { "since staff were last told" } else { "from the booked plan" }
+  live since = if desk.knowledge.has_been_told {
+    "since staff were last told"
+  } else {
+    "from the booked plan"
+  }
+
   live count = desk.move_count
-  live has_news = @count > 0 or not desk.unknown.is_empty()
+  live has_news = @count > 0 or not desk.unreadable_ids.is_empty()
 
   <section class="moved result-list">
     <header>
       <h2>"{what_has_changed(desk.passenger_moves.size, desk.moves.size)} {@since}"</h2>
       <div class="row screen-only">
-        if desk.has_told {
+        if desk.knowledge.has_been_told {
           <button class="ghost small" on.click={ask_to_forget()}>
             "Forget what staff were told"
           </button>

@@ -2,7 +2,6 @@
 import widgets/tabs
 import ../convert { Card }
 import ../desk
-import ../wording/briefing { told_points }
 import ../wording/lists { listed }
 import ../wording/roster { warning }
 import ./assists { Assists }
@@ -43,7 +42,7 @@ pub view Results() {
       }
     </tabs.Tabs>
     <LeftOut/>
-    <Unknown/>
+    <UnreadableRecord/>
     if @trouble is some(sentences) {
       <div class="alert danger trouble">
         <p><strong>{sentences}</strong></p>
@@ -81,10 +80,10 @@ view Cards() {
 // only the cards that changed are drawn again.
 view SteadyCard(card: Card) {
   live steady = card
-  live told = told_points(card, desk.told)
+  live known_points = desk.knowledge.points(card)
   live passengers = desk.passengers.filter(row => row.train == card.id())
 
-  <TrainCard card={@steady} told={@told} passengers={@passengers}/>
+  <TrainCard card={@steady} known_points={@known_points} passengers={@passengers}/>
 }
 
 // This is printed too, so that nobody takes an incomplete set of cards for a whole one.
@@ -105,11 +104,11 @@ view LeftOut() {
   </div>
 }
 
-view Unknown() {
-  if desk.unknown.is_empty() { return }
+view UnreadableRecord() {
+  if desk.unreadable_ids.is_empty() { return }
 
   <p class="alert danger unknown">
-    "What staff were last told about {listed(desk.unknown)} can't be read, so the moved list may miss it. "
+    "What staff were last told about {listed(desk.unreadable_ids)} can't be read, so the moved list may miss it. "
     "Give them every point on the card, and then press “Staff have been told”."
   </p>
 }

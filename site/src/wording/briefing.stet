@@ -1,6 +1,6 @@
 // The list of meeting points that have moved, in words for the staff who have to move with them.
 import fields
-import ../convert { Card, Conversion }
+import ../convert { Card }
 import ../rules/clock { clock_text }
 import ../rules/distance { metres }
 import ../rules/meeting { MeetingPoint }
@@ -10,6 +10,7 @@ import ../rules/moves {
 import ../rules/spelling { is_same_name, key_of }
 import ../rules/stop { Stop }
 import ../rules/vehicle { Need }
+import ../told/knowledge { Knowledge }
 
 pub data Place { platform: Text, zone: Text, detail: Text }
 pub Place is fields.Fields
@@ -28,36 +29,20 @@ pub data Entry {
 
 pub Entry is fields.Fields
 
-// What staff believe about a train. If they haven't been told of it, that's the booked plan.
-pub fn told_points(card: Card, told: Conversion?) -> List<MeetingPoint> {
-  claim result == believed_points(card, told)
-
-  if told is some(earlier) and earlier.card(card.id()) is some(known) { return known.now.points }
-  card.booked.points
-}
-
-// The trains that may have been on a line that's flagged in what staff were told. Only a record
-// that an older version of the page saved can have such a line.
-pub fn unknown_trains(cards: [Card], told: Conversion?) -> List<Text> {
-  earlier = told else return []
-  if earlier.problems_in(:trains).is_empty() { return [] }
-  cards.map(card => card.id()).filter(id => earlier.card(id) is none)
-}
-
-pub fn briefing(cards: [Card], told: Conversion?) -> List<Entry> {
+pub fn briefing(cards: [Card], knowledge: Knowledge) -> List<Entry> {
   claim every listed in result {
-    any card in cards { is_true_of(listed, card, believed_points(card, told)) }
+    any card in cards { is_true_of(listed, card, knowledge.points(card)) }
   }
 
-  claim every card in cards { covers(result, card, believed_points(card, told)) }
+  claim every card in cards { covers(result, card, knowledge.points(card)) }
 
-  entries = cards.flat_map(card => entries_for(card, told_points(card, told)))
-  prove every card in cards { covers(entries, card, told_points(card, told)) } by {
+  entries = cards.flat_map(card => entries_for(card, knowledge.points(card)))
+  prove every card in cards { covers(entries, card, knowledge.points(card)) } by {
     more_rows_still_cover(
-      entries_for(card, told_points(card, told)),
+      entries_for(card, knowledge.points(card)),
       entries,
       card,
-      told_points(card, told),
+      knowledge.points(card),
     )
   }
 
@@ -149,12 +134,6 @@ pub fn Entry.line(self) -> Text {
 pub fn Place.words(self) -> Text { "platform {@platform} zone {@zone}, {@detail}" }
 
 // The rest is what the claims above mean.
-
-spec fn believed_points(card: Card, told: Conversion?) -> [MeetingPoint] {
-  earlier = told else return card.booked.points
-  known = earlier.cards.first_where(other => other.booked.train.id == card.booked.train.id)
-  if known is some(same) { same.now.points } else { card.booked.points }
-}
 
 // The row is about this train and the people who use this point, and `shown` says where it is.
 spec fn gives(listed: Entry, shown: Place?, card: Card, point: MeetingPoint) -> Bool {

@@ -3,8 +3,8 @@ import fields
 import ../convert { Card, Conversion }
 import ../rules/clock { clock_text }
 import ../rules/news { News, news_between }
-import ../rules/placing { Passenger }
 import ../rules/vehicle { Need }
+import ../told/knowledge { Knowledge }
 import ./roster { Meeting, meeting }
 
 // `was` is none for someone new, and `now` is none for someone who's no longer listed.
@@ -20,18 +20,11 @@ pub data Update {
 
 pub Update is fields.Fields
 
-pub fn updates(today: Conversion, told: Conversion?) -> List<Update> {
+pub fn updates(today: Conversion, knowledge: Knowledge) -> List<Update> {
   today.cards.flat_map(card => {
-    news = news_between(told_passengers(card, today, told), today.passengers_on(card.now))
+    news = news_between(knowledge.passengers(card, today), today.passengers_on(card.now))
     news.map(item => update(item, card))
   })
-}
-
-// The booked plan is today's assists on the booked train. But once staff have been told, they know
-// of nobody on a train that was added since.
-fn told_passengers(card: Card, today: Conversion, told: Conversion?) -> List<Passenger> {
-  earlier = told else return today.passengers_on(card.booked)
-  if earlier.card(card.id()) is some(known) { earlier.passengers_on(known.now) } else { [] }
 }
 
 fn update(news: News, card: Card) -> Update {

@@ -2,6 +2,7 @@ import ../conversions { without_1s11 }
 import ../convert { convert }
 import ../example { example }
 import ../sheets { Sheets }
+import ../told/knowledge { booked_plan }
 
 const told = Sheets {
   ..example,
@@ -9,7 +10,9 @@ const told = Sheets {
   assists: "1S11 Al: wheelchair, to Aberdeen, with Ann",
 }
 
-fn lines(now: Sheets) -> List<Text> { updates(convert(now), convert(told)).map(it => it.line()) }
+fn lines(now: Sheets) -> List<Text> {
+  updates(convert(now), Knowledge(convert(told))).map(it => it.line())
+}
 
 const coach_5 = "platform 1 zone E, coach 5 at 165.5 m."
 const was = "Was wheelchair, with Ann: {coach_5}"
@@ -40,8 +43,8 @@ test "another zone or coach number makes a row, even at the same position" {
 
 test "a new reason for not being placed makes no row" {
   locked = convert(Sheets { ..told, messages: "1S11 coach 5 locked" })
-  expect updates(locked, convert(told)).size == 1
-  expect updates(convert(Sheets { ..told, messages: "1S11 cancelled" }), locked) == []
+  expect updates(locked, Knowledge(convert(told))).size == 1
+  expect updates(convert(Sheets { ..told, messages: "1S11 cancelled" }), Knowledge(locked)) == []
 }
 
 test "someone who moves to another train is no longer listed on the first, while it has a card" {
@@ -60,5 +63,5 @@ test "someone on a train that was added since staff were told is new" {
 
   expect lines(now)
     == ["10:15 1Y41, Bo, bicycle: platform 3 zone B, coach 3 at 48.5 m. Newly listed."]
-  expect updates(convert(now), none) == []
+  expect updates(convert(now), booked_plan) == []
 }
