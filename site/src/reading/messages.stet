@@ -1,7 +1,7 @@
-// Applies a whole message to a train, and puts any refusal into words.
+// Reads a message, and applies the whole of it to a train.
 import unicode
 import ../rules/clock { Time }
-import ../rules/formation { Refusal, max_vehicles }
+import ../rules/formation { Refusal }
 import ../rules/layout { NoMark }
 import ../rules/offset { Offset }
 import ../rules/part { NoSuchPart }
@@ -10,6 +10,7 @@ import ../rules/train { Change, Reach, Train }
 import ./changes { read_changes, says_whole_train }
 import ./lines { Unreadable, clauses_of, read_count, words_of }
 import ./places { Source }
+import ./refusals { explain_missing, explain_no_mark, explain_refusal }
 import ./station { Station }
 
 pub data Message { time: Time?, train_id: Text, body: Text }
@@ -42,14 +43,119 @@ pub fn read_time(word: Str) -> Time? {
 // `places` has each place that the changes named, even one that a later change replaced.
 pub data Applied { stop: Stop, places: List<Text> }
 
+// Makes every change in `body` in order, or none of them. The train is only laid out at the end, so
+// "platform 4, rear unit detached" needs no mark on platform 4 for the longer train, and a
+// distance is for the platform and the heading that the train ends up with.
+pub fn apply(body: Str, train: Train, station: Station, source: Source) -> Applied
+    fails Unreadable {
+  claim if succeeds {
+    after_clauses(clauses_of(body), train, station, source) is some(last)
+      and result.stop.train == Train {
+        ..last,
+        offset: last_offset(clauses_of(body), train, station, source) else last.offset,
+      }
+  }
+
+  // No distance is dropped by the line that gives it, whatever platform or heading follows. The
+  // claim above covers this, but would change with the rule, and this is the harm to keep out.
+  claim if succeeds and last_offset(clauses_of(body), train, station, source) is some(offset) {
+    result.stop.train.offset == offset
+  }
+
+  // A change that may have been meant for some coaches never spreads to the rest.
+  claim if succeeds { is_clear(clauses_of(body), train, station, source) }
+
+  // It's refused only if a change is, if it's unclear, if no coach is left, or if there's nowhere
+  // to stop.
+  claim if after_clauses(clauses_of(body), train, station, source) is some(last) {
+    coaches = last.formation.coaches
+    succeeds
+      == (is_clear(clauses_of(body), train, station, source)
+        and coaches.any(coach => coach.number is not none)
+        and last.platform.mark_for(last.heading, coaches.size) is not none)
+  }
+
+  // No message turns a train into another, or leaves it with only locomotives.
+  claim if succeeds {
+    result.stop.train.id == train.id
+      and result.stop.train.time == train.time
+      and any coach in result.stop.train.formation.coaches { coach.number is not none }
+  }
+
+  {
+    draft_of(clauses_of(body), train, station, source).finish()
+  } catch e {
+    fail match e {
+      Unreadable(unreadable) => unreadable
+      Refusal(refusal) => explain_refusal(refusal)
+      NoSuchPart(missing) => explain_missing(missing)
+      NoMark(wanted) => explain_no_mark(wanted)
+    }
+  }
+}
+
+// A train partway through a line's changes. `offset` is the last distance that the line has given,
+// which the train itself loses if a later change gives it another platform or heading.
+type Draft {
+  train: Train,
+  offset: Offset? = none,
+  places: List<Text> = [],
+  has_named_part: Bool = false,
+}
+
+fn draft_of(clauses: [Text], train: Train, station: Station, source: Source) -> Draft {
+  var draft = Draft { train }
+  for at, clause in clauses {
+    invariant draft.train == after_clauses(clauses[..at], train, station, source)
+    invariant draft.train.id == train.id and draft.train.time == train.time
+    invariant draft.offset == last_offset(clauses[..at], train, station, source)
+    invariant draft.has_named_part
+      == any earlier in 0..at { reaches(:part, clauses, earlier, train, station, source) }
+    invariant every earlier in 0..at { is_clear_at(clauses, earlier, train, station, source) }
+
+    proof a_refused_clause_is_final(clauses, at + 1, train, station, source)
+    changes = read_changes(clause, draft.train, station, source)
+    draft.check_reach(clause, changes)
+    draft.make(changes)
+  }
+
+  draft
+}
+
+// Once a clause has named a part, a later one has to say if it means the whole train.
+fn Draft.check_reach(self, clause: Str, changes: [Change]) {
+  is_for_whole_train = changes.any(change => change.reach() == :whole_train)
+  if @has_named_part and is_for_whole_train and not says_whole_train(clause) {
+    fail Unreadable {
+      why: "“{clause}” could mean just the coaches named before it. Name its own part, or say “whole train” or “all coaches”.",
+    }
+  }
+}
+
+fn Draft.make(edit self, changes: [Change]) {
+  if changes.any(change => change.reach() == :part) { @has_named_part = true }
+  for done, change in changes {
+    invariant @train == after_changes(changes[..done], old @train)
+    invariant @offset
+      == if last_offset_in(changes[..done]) is some(given) { some(given) } else { old @offset }
+
+    proof a_refused_change_is_final(changes, done + 1, old @train)
+    if change is :send(_, place) | :divide_at(place) { @places.push(place) }
+    if change is :stop_at(given) { @offset = given }
+    @train = @train.after(change)
+  }
+}
+
+fn Draft.finish(take self) -> Applied {
+  if @train.formation.coaches.all(coach => coach.number is none) { fail Refusal.nothing_left }
+  Applied { stop: Stop(Train { ..@train, offset: @offset else @train.offset }), places: @places }
+}
+
+// The rest is what the claims above mean, and what their proofs need.
+
 // Each clause is read against the train as the clauses before it have left it. This is none if one
 // can't be read or made.
-pub spec fn after_clauses(
-  clauses: [Text],
-  train: Train,
-  station: Station,
-  source: Source,
-) -> Train? {
+spec fn after_clauses(clauses: [Text], train: Train, station: Station, source: Source) -> Train? {
   last = clauses.last() else return train
   before = try after_clauses(clauses[..clauses.size - 1], train, station, source)
   if read_changes(last, before, station, source) returns changes {
@@ -68,20 +174,6 @@ spec fn after_changes(changes: [Change], train: Train) -> Train? {
 // This is an ordinary function, so a proof knows that the call returned wherever it's `some`.
 fn after_change(change: Change, train: Train) -> Train? {
   train.after(change) catch _ { return none }
-}
-
-// Whatever the changes were, "stops at the mark" then gives the train that they'd have given with
-// no distance among them.
-pub proof fn the_mark_undoes_every_offset(changes: [Change], train: Train) {
-  spec others = changes.filter(change => change is not :stop_at(_))
-  claim if after_changes(changes, train) is some(moved)
-      and after_changes(others, Train { ..train, offset: 0 }) is some(usual) {
-    moved.after(:stop_at(0)) == usual
-  }
-
-  if not changes.is_empty() {
-    the_mark_undoes_every_offset(changes[..changes.size - 1], train)
-  }
 }
 
 // The last distance from the mark that any of these clauses gives.
@@ -137,122 +229,18 @@ spec fn is_clear_at(
   }
 }
 
-// Makes every change in `body` in order, or none of them. The train is only laid out at the end, so
-// "platform 4, rear unit detached" needs no mark on platform 4 for the longer train, and a
-// distance is for the platform and the heading that the train ends up with.
-pub fn apply(body: Str, train: Train, station: Station, source: Source) -> Applied
-    fails Unreadable {
-  claim if succeeds {
-    after_clauses(clauses_of(body), train, station, source) is some(last)
-      and result.stop.train == Train {
-        ..last,
-        offset: last_offset(clauses_of(body), train, station, source) else last.offset,
-      }
+// Whatever the changes were, "stops at the mark" then gives the train that they'd have given with
+// no distance among them.
+pub proof fn the_mark_undoes_every_offset(changes: [Change], train: Train) {
+  spec others = changes.filter(change => change is not :stop_at(_))
+  claim if after_changes(changes, train) is some(moved)
+      and after_changes(others, Train { ..train, offset: 0 }) is some(usual) {
+    moved.after(:stop_at(0)) == usual
   }
 
-  // No distance is dropped by the line that gives it, whatever platform or heading follows.
-  claim if succeeds and last_offset(clauses_of(body), train, station, source) is some(offset) {
-    result.stop.train.offset == offset
+  if not changes.is_empty() {
+    the_mark_undoes_every_offset(changes[..changes.size - 1], train)
   }
-
-  // A change that may have been meant for some coaches never spreads to the rest.
-  claim if succeeds { is_clear(clauses_of(body), train, station, source) }
-
-  // It's refused only if a change is, if it's unclear, if no coach is left, or if there's nowhere
-  // to stop.
-  claim if after_clauses(clauses_of(body), train, station, source) is some(last) {
-    coaches = last.formation.coaches
-    succeeds
-      == (is_clear(clauses_of(body), train, station, source)
-        and coaches.any(coach => coach.number is not none)
-        and last.platform.mark_for(last.heading, coaches.size) is not none)
-  }
-
-  // No message turns a train into another, or leaves it with only locomotives.
-  claim if succeeds {
-    result.stop.train.id == train.id
-      and result.stop.train.time == train.time
-      and any coach in result.stop.train.formation.coaches { coach.number is not none }
-  }
-
-  {
-    var changed = copy train, places = List<Text>(), has_named_part = false
-    var offset: Offset? = none
-    clauses = clauses_of(body)
-    for at, clause in clauses {
-      invariant changed == after_clauses(clauses[..at], train, station, source)
-      invariant offset == last_offset(clauses[..at], train, station, source)
-
-      invariant changed.id == train.id and changed.time == train.time
-
-      invariant has_named_part
-        == any earlier in 0..at { reaches(:part, clauses, earlier, train, station, source) }
-      invariant every earlier in 0..at { is_clear_at(clauses, earlier, train, station, source) }
-
-      spec before = changed
-      spec earlier_offset = offset
-      proof a_refused_clause_is_final(clauses, at + 1, train, station, source)
-      changes = read_changes(clause, changed, station, source)
-      is_for_whole_train = changes.any(change => change.reach() == :whole_train)
-      if has_named_part and is_for_whole_train and not says_whole_train(clause) {
-        fail Unreadable {
-          why: "“{clause}” could mean just the coaches named before it. Name its own part, or say “whole train” or “all coaches”.",
-        }
-      }
-
-      if changes.any(change => change.reach() == :part) { has_named_part = true }
-      for done, change in changes {
-        invariant changed == after_changes(changes[..done], before)
-        invariant offset
-          == if last_offset_in(changes[..done]) is some(given) {
-            some(given)
-          } else {
-            earlier_offset
-          }
-
-        proof a_refused_change_is_final(changes, done + 1, before)
-        if change is :send(_, place) | :divide_at(place) { places.push(place) }
-        if change is :stop_at(given) { offset = given }
-        changed = changed.after(change)
-      }
-    }
-
-    if offset is some(given) { changed.offset = given }
-    if changed.formation.coaches.all(coach => coach.number is none) { fail Refusal.nothing_left }
-    Applied { stop: Stop(changed), places }
-  } catch e {
-    fail match e {
-      Unreadable(unreadable) => unreadable
-      Refusal(refusal) => explain(refusal)
-      NoSuchPart(missing) => explain_missing(missing)
-      NoMark(none_for) => Unreadable {
-        why: "Platform {none_for.platform} has no {none_for.heading.label} stopping mark for {none_for.cars.with_noun("car", "cars")}.",
-      }
-    }
-  }
-}
-
-pub fn explain(refusal: Refusal) -> Unreadable {
-  why = match refusal {
-    :repeated(number) => "There would be two coaches numbered {number}."
-    :too_long => "That's more than {max_vehicles} vehicles."
-    :nothing_left => "That would leave no coaches. If the train isn't running, say “cancelled”."
-  }
-
-  Unreadable { why }
-}
-
-fn explain_missing(missing: NoSuchPart) -> Unreadable {
-  why = match missing {
-    :only_one_unit => "The train is only one unit by then."
-    :no_middle_unit => "Only a train of three units has a middle one."
-    :only_locomotives => "Only a locomotive is there. Name the coaches, as in “front 3 coaches”."
-    :too_few_coaches => "The train hasn't that many coaches by then."
-    :no_coach(number) => "The train has no coach {number} by then."
-    :not_together(low, high) => "Coaches {low} to {high} aren't next to each other by then."
-  }
-
-  Unreadable { why }
 }
 
 proof fn a_refused_clause_is_final(

@@ -3,9 +3,10 @@ import ../rules/formation { Formation }
 import ../rules/stop { Stop }
 import ../rules/train { Train }
 import ./lines { Unreadable, clauses_of, split_outside_quotes, words_of }
-import ./messages { apply, explain, read_time, read_train_id }
+import ./messages { apply, read_time, read_train_id }
 import ./places { read_name }
 import ./platforms { read_heading, read_platform_name }
+import ./refusals { explain_refusal }
 import ./station { Station }
 
 // `shorthand` is all that follows the colon, and `places` is each place that the line names.
@@ -38,7 +39,7 @@ pub fn read_booking(text: Str, station: Station) -> Booking {
   (list, changes) = shorthand.cut(',')
   destination = read_name(words[2..words.size - 2].join(" "))
   coaches = station.stock.expand(list, destination)
-  formation = Formation(coaches) catch refusal { fail explain(refusal) }
+  formation = Formation(coaches) catch refusal { fail explain_refusal(refusal) }
   train = Train { id, time, formation, platform, heading }
   plan = apply(changes else "", train, station, :plan)
   Booking { shorthand: shorthand.trim(), stop: plan.stop, places: [destination] + plan.places }
