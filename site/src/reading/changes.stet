@@ -10,7 +10,7 @@ import ../rules/part { Part }
 import ../rules/train { Change, Train }
 import ./coach_lists { Stock }
 import ./lines { Unreadable, key_words, read_count, read_distance, words_of }
-import ./phrases { read_part }
+import ./phrases { is_all_coaches, read_part }
 import ./places { Places, Source }
 import ./platforms { read_heading, read_platform_name }
 import ./station { Station }
@@ -43,9 +43,10 @@ pub fn read_changes(clause: Str, train: Train, station: Station, source: Source)
 pub fn says_whole_train(clause: Str) -> Bool {
   words = key_words(clause, [])
   start = words.find_where(word => not fillers.has(word)) else return false
+  keys = key_words(clause, fillers)
   words.join(" ") == "arrives reversed"
     or words[start..].map(word => word[..]) is ["whole", "train", ..]
-    or key_words(clause, fillers).map(word => word[..]) is ["all", "coaches", ..]
+    or is_all_coaches(keys[..min(2, keys.size)])
 }
 
 fn without_to_be(text: Str) -> Text {
@@ -75,14 +76,11 @@ fn platform_and_heading(words: [Text], station: Station) -> List<Change>? {
 // The part of the train comes first, and the words from `split` on say what happens to it.
 fn read_action(words: [Text], formation: Formation) -> Change? {
   for split in 0..words.size {
-    part = read_part(words[..split], formation) else continue
-
-    // "All coaches" is the whole train, except that a reversal leaves out a locomotive at either
-    // end.
-    turned = if words[..split].join(" ") == "all coaches" { Part.all_coaches } else { part }
+    named = read_part(words[..split], formation) else continue
+    part = with_locomotives(named)
     match words[split..].join(" ") {
       "reversed" | "turned" | "in reverse" | "in reverse order" | "in reverse formation"
-        | "reverse formation" => return :reverse(turned)
+        | "reverse formation" => return :reverse(named)
       "detached" | "removed" => return :detach(part)
       "locked" | "closed" | "out of use" | "locked out of use" => return :lock(part)
       "unlocked" | "reopened" | "back in use" => return :unlock(part)
@@ -95,9 +93,15 @@ fn read_action(words: [Text], formation: Formation) -> Change? {
   none
 }
 
+// "All coaches" is the whole train to every change but a reversal, which leaves a locomotive at
+// either end where it is.
+fn with_locomotives(part: Part) -> Part {
+  if part == :all_coaches { :whole } else { part }
+}
+
 fn read_offset(words: [Text], formation: Formation) -> Offset? {
   verb = try words.find_where(word => word == "stops")
-  if (try read_part(words[..verb], formation)) != :whole {
+  if with_locomotives(try read_part(words[..verb], formation)) != :whole {
     fail Unreadable {
       why: "Only the whole train can stop somewhere else. Name no part, as in “stops 10 m short”.",
     }
@@ -176,7 +180,7 @@ fn read_journey(words: [Text], train: Train, places: Places, source: Source) -> 
     else => return none
   }
 
-  :send(part, places.read(name, train, source))
+  :send(with_locomotives(part), places.read(name, train, source))
 }
 
 fn is_platform(word: Str) -> Bool {

@@ -66,6 +66,13 @@ test "each word for a change means that change" {
   expect (one("canceled"), one("splits at Perth")) == (Change.cancel, Change.divide_at("Perth"))
 }
 
+test "“all coaches” is the whole train, except in a reversal" {
+  expect one("all coaches reversed") == :reverse(:all_coaches)
+  for rest in ["detached", "locked", "unlocked", "cancelled", "reinstated", "to Wick"] {
+    expect one("all coaches {rest}") == one("whole train {rest}")
+  }
+}
+
 test "a train can be divided or diverted" {
   expect one("divides at Bridge of Allan") == :divide_at("Bridge of Allan")
   expect one("coaches 6 to 10 to The Lakes") == :send(:coaches(6, 10), "The Lakes")

@@ -3,10 +3,13 @@ import ../rules/formation { Coach, End, Formation }
 import ../rules/part { Part }
 import ./lines { Unreadable, read_count }
 
+pub fn is_all_coaches(words: [Text]) -> Bool { words == ["all", "coaches"] }
+
 // The words are in lower case. No words at all mean the whole train.
 pub fn read_part(words: [Text], formation: Formation) -> Part? {
   match words.map(word => word[..]) {
-    [] | ["all"] | ["whole"] | ["all", "coaches"] => :whole
+    [] | ["all"] | ["whole"] => :whole
+    _ if is_all_coaches(words) => :all_coaches
     ["middle", "unit"] => :middle_unit
     [end, "unit"] => :end_unit(try End.from_name(end))
     ["middle", "portion"] => as_portion(:middle_unit, formation)
