@@ -4,7 +4,7 @@ import ./conversions {
 import ./example { example }
 import ./rules/samples { order }
 import ./told/knowledge { booked_plan }
-import ./wording/briefing { briefing }
+import ./wording/moved_points { moved_points_in }
 
 test "the example converts with no problems" {
   conversion = convert(example)
@@ -147,9 +147,9 @@ test "the longest train converts at the longest platform" {
   expect sentences(card).has("The platform is too short to board coaches 9999 to 10018.")
 
   // Staff were 2 m east of where doors now are, so none of them is sent to the one at 1,999 m.
-  entries = briefing(conversion.cards, booked_plan)
-  expect entries.count(entry => entry.was is not none) == 20
-  expect entries.filter(entry => entry.was is none).map(entry => entry.now?.zone) == [some("Z")]
+  rows = moved_points_in(conversion.cards, booked_plan)
+  expect rows.count(row => row.was is not none) == 20
+  expect rows.filter(row => row.was is none).map(row => row.now?.zone) == [some("Z")]
 }
 
 test "the longest train can stop as far from its mark as is allowed" {

@@ -10,9 +10,9 @@ import ./sheets { Sheet, Sheets }
 import ./told/absences { Absences, after_edit, forgotten_ids }
 import ./told/knowledge { Knowledge }
 import ./told/roll { Roll }
-import ./wording/briefing { briefing }
+import ./wording/moved_passengers { moved_passengers_in }
+import ./wording/moved_points { moved_points_in }
 import ./wording/roster { roster }
-import ./wording/updates { updates }
 
 // `told_sheets` is the lists as they were when staff were last told. Keeping all of them means that
 // any later edit shows as a move, including a message that's corrected or deleted.
@@ -38,9 +38,9 @@ live told_conversion = @told_sheets.map(convert)
 live forgotten = forgotten_ids(@store.value.absences)
 pub live knowledge = Knowledge(@told_conversion, @forgotten)
 
-pub live moves = briefing(@conversion.cards, @knowledge)
-pub live passenger_moves = updates(@conversion, @knowledge)
-pub live move_count = @passenger_moves.size + @moves.size
+pub live moved_points = moved_points_in(@conversion.cards, @knowledge)
+pub live moved_passengers = moved_passengers_in(@conversion, @knowledge)
+pub live moved_count = @moved_passengers.size + @moved_points.size
 pub live unreadable_ids = @knowledge.unreadable_ids(@conversion.cards)
 
 // The list that the editor is showing.

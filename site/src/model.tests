@@ -6,16 +6,16 @@ import ./model/inputs {
   Assist, Booking, Clause, CoachList, Code, Halt, Message, Piece, Service, Stamp, Term, Track, Want,
   platforms, vehicles,
 }
-import ./model/moved_list { expected_lines }
-import ./model/passengers { Rider, expected_updates, riders, seated }
+import ./model/moved_list { expected_point_lines }
+import ./model/passengers { Rider, expected_passenger_lines, riders, seated }
 import ./model/train { Model, Purpose, as_booked }
 import ./sheets { Sheet, Sheets }
 import ./supervisor { rewrite }
 import ./told/knowledge { Knowledge, booked_plan }
 import ./wording/announcement { announcement }
-import ./wording/briefing { briefing }
+import ./wording/moved_passengers { moved_passengers_in }
+import ./wording/moved_points { moved_points_in }
 import ./wording/roster { roster }
-import ./wording/updates { updates }
 
 // Two trains, and the messages about them.
 data Morning { first: Booking, second: Booking, messages: List<Message> }
@@ -197,16 +197,16 @@ test "a train that only just fits, or doesn't, is announced as in the model" (ha
   }
 }
 
-fn expect_moved_list(morning: Morning, told: Morning?) {
-  entries = briefing(morning.converted().cards, Knowledge(told.map(it => it.converted())))
+fn expect_moved_points(morning: Morning, told: Morning?) {
+  rows = moved_points_in(morning.converted().cards, Knowledge(told.map(it => it.converted())))
   earlier = told.map(it => it.journeys()) else []
-  expect entries.map(entry => entry.line()) == morning.journeys().flat_map(journey => {
+  expect rows.map(row => row.line()) == morning.journeys().flat_map(journey => {
     known = earlier.first_where(it => it.id == journey.id)?.now else journey.booked
-    expected_lines(journey.id, known, journey.now)
+    expected_point_lines(journey.id, known, journey.now)
   })
 
   // The table tells its rows apart by their ids.
-  expect Set.of(entries.map(entry => entry.id)).size == entries.size
+  expect Set.of(rows.map(row => row.id)).size == rows.size
 }
 
 test "the moved list matches the model's, as messages are added and deleted" (
@@ -214,16 +214,16 @@ test "the moved list matches the model's, as messages are added and deleted" (
   later: List<Message>,
 ) {
   extended = Morning { ..morning, messages: morning.messages + later }
-  expect_moved_list(extended, none)
-  expect_moved_list(extended, morning)
-  expect_moved_list(morning, extended)
+  expect_moved_points(extended, none)
+  expect_moved_points(extended, morning)
+  expect_moved_points(morning, extended)
 }
 
 test "the moved list matches the model's when the trains are rewritten" (
   morning: Morning,
   told: Morning,
 ) {
-  expect_moved_list(morning, told)
+  expect_moved_points(morning, told)
 }
 
 // Drawn stops are often refused, and seldom meet the changes that keep or end them.
@@ -246,7 +246,7 @@ test "a train stops where the model's does, whatever changes next" (halt: Halt, 
 
     expect_same_points(morning)
     expect_same_coaches(morning)
-    expect_moved_list(morning, none)
+    expect_moved_points(morning, none)
     expect_same_points(Morning {
       ..morning,
       first: Booking { list, plan: [stop, change] },
@@ -411,8 +411,8 @@ test "passengers clash as in the model, either side of midnight" (
   })
 }
 
-fn expect_updates(shift: Shift, told: Shift?) {
-  found = updates(shift.converted(), Knowledge(told.map(it => it.converted())))
+fn expect_moved_passengers(shift: Shift, told: Shift?) {
+  found = moved_passengers_in(shift.converted(), Knowledge(told.map(it => it.converted())))
   expected = shift.morning.journeys().flat_map(journey => {
     var was = copy journey.booked, known = shift.riders(journey, journey.booked)
     if told is some(earlier) {
@@ -422,19 +422,19 @@ fn expect_updates(shift: Shift, told: Shift?) {
       }
     }
 
-    lines = expected_updates(known, was, shift.riders(journey, journey.now), journey.now)
+    lines = expected_passenger_lines(known, was, shift.riders(journey, journey.now), journey.now)
     lines.map(line => "09:00 {journey.id}, {line}".lower_ascii())
   })
 
-  expect found.map(update => update.line().lower_ascii()) == expected
-  expect Set.of(found.map(update => update.id)).size == found.size
+  expect found.map(row => row.line().lower_ascii()) == expected
+  expect Set.of(found.map(row => row.id)).size == found.size
 }
 
 test "the passengers on the moved list are the model's" (shift: Shift, told: Shift) {
-  expect_updates(shift, none)
-  expect_updates(shift, told)
+  expect_moved_passengers(shift, none)
+  expect_moved_passengers(shift, told)
   busy = crowded(shift.assists + told.assists, shift.morning.messages)
-  expect_updates(busy, none)
-  expect_updates(busy, crowded(told.assists, []))
-  expect_updates(crowded(told.assists, []), busy)
+  expect_moved_passengers(busy, none)
+  expect_moved_passengers(busy, crowded(told.assists, []))
+  expect_moved_passengers(crowded(told.assists, []), busy)
 }

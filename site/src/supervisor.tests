@@ -70,7 +70,7 @@ pub fn on_card(tab: BrowserTab, id: Str, part: Str) -> List<Text> {
 pub fn moved_rows(tab: BrowserTab) -> List<Text> {
   show(tab, :moves)
   cells = tab.texts(css(".moved td"))
-  split = tab.count(css(".updates td"))
+  split = tab.count(css(".moved-passengers td"))
   cells[..split].chunks(4).map(row => row.join(" | "))
     + cells[split..].chunks(5).map(row => row.join(" | "))
 }

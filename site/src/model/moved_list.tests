@@ -25,7 +25,7 @@ fn why(was: Point, target: Point?, now: Model) -> Text {
 
 // Stands someone at each point that staff were told of, and moves those who are in the wrong place.
 // Any point that's still unstaffed is new.
-pub fn expected_lines(id: Str, told: Model, now: Model) -> List<Text> {
+pub fn expected_point_lines(id: Str, told: Model, now: Model) -> List<Text> {
   points = now.points()
   var lines = List<Text>(), staffed = List<Point>()
   for was in told.points() {

@@ -95,7 +95,12 @@ fn Rider.words(self, train: Model) -> Text {
 }
 
 // Goes down today's riders, crossing each off the old sheet. Whoever is left on it has gone.
-pub fn expected_updates(told: [Rider], was: Model, today: [Rider], now: Model) -> List<Text> {
+pub fn expected_passenger_lines(
+  told: [Rider],
+  was: Model,
+  today: [Rider],
+  now: Model,
+) -> List<Text> {
   var sheet: List<Rider> = copy told, lines = List<Text>()
   for rider in today {
     start = "{rider.assist.person.name}, {rider.words(now)}"

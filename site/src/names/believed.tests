@@ -5,7 +5,7 @@ import ../conversions {
 }
 import ../supervisor { on_card, open_with, rewrite }
 import ../told/knowledge { booked_plan }
-import ../wording/briefing { briefing }
+import ../wording/moved_points { moved_points_in }
 
 test "an ordinary message isn't taken for a new place" {
   conversion = example_with(
@@ -29,7 +29,7 @@ test "an ordinary message isn't taken for a new place" {
     and card.now.train.platform.name == "1"
   expect sentences(card).has("This train divides at Perth.")
   expect conversion.cards.all(it => it.now == it.booked)
-  expect briefing(conversion.cards, booked_plan) == []
+  expect moved_points_in(conversion.cards, booked_plan) == []
   expect conversion.problems_in(:messages).map(it => it.why.contains("put it in quotes")) == [true]
 }
 

@@ -8,9 +8,9 @@ import ../sheets { Sheet, Sheets }
 import ../supervisor { moved_rows, open_with, rewrite, show, tell_staff }
 import ../told/knowledge { Knowledge, booked_plan }
 import ../wording/announcement { announcement }
-import ../wording/briefing { briefing }
+import ../wording/moved_passengers { moved_passengers_in }
+import ../wording/moved_points { moved_points_in }
 import ../wording/roster { roster, staff_in }
-import ../wording/updates { updates }
 import ./believed_model { Quotes }
 
 test "a listed name can end a message with its own full stop" {
@@ -34,7 +34,7 @@ test "a dividing place in capitals takes its spelling from another train" {
   conversion = example_with(messages: "1S11 TO DIVIDE AT DUNDEE")
   expect sentences(conversion.cards[0]).has("This train divides at Dundee.")
   expect conversion.cards[0].now.destinations() == ["Aberdeen", "Inverness"]
-  expect briefing(conversion.cards, booked_plan) == []
+  expect moved_points_in(conversion.cards, booked_plan) == []
 }
 
 test "correcting a town's capitals moves nothing" with test_tabs {
@@ -192,8 +192,8 @@ fn respelled(spellings: [Spelling], later: Str) -> Conversion {
 // All that staff and passengers hear, with only its letters and digits.
 fn heard(now: Conversion, told: Conversion) -> List<Text> {
   rows = roster(now.passengers())
-  lines = briefing(now.cards, Knowledge(told)).map(entry => entry.line())
-    + updates(now, Knowledge(told)).map(update => update.line())
+  lines = moved_points_in(now.cards, Knowledge(told)).map(row => row.line())
+    + moved_passengers_in(now, Knowledge(told)).map(row => row.line())
     + rows.map(row => row.line())
     + now.cards.map(card => announcement(card.booked, card.now).flat_map(it => it).join(" "))
     + complaints(now)
@@ -208,7 +208,8 @@ test "respelling names makes no row, divides no train and hides no clash" (
   after: Spellings,
 ) {
   (told, now) = (respelled(before, ""), respelled(after, ""))
-  expect briefing(now.cards, Knowledge(told)) == [] and updates(now, Knowledge(told)) == []
+  expect moved_points_in(now.cards, Knowledge(told)) == []
+    and moved_passengers_in(now, Knowledge(told)) == []
   expect now.cards.map(card => card.now.destinations().size) == [2, 1, 1]
   expect roster(now.passengers()).map(row => row.clashes.size) == [1, 0, 1, 1, 1]
 }

@@ -5,8 +5,8 @@ import ../convert { Card }
 import ../rules/clock { clock_text }
 import ../rules/distance { metres }
 import ../rules/meeting { MeetingPoint }
-import ../rules/moves { is_among }
 import ../rules/offset { offset_text }
+import ../rules/point_moves { is_among }
 import ../rules/vehicle { Need }
 import ../wording/announcement { announcement, order_of, shortage }
 import ../wording/lists { listed }

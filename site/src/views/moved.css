@@ -4,8 +4,8 @@
 .target { font-weight: 700 }
 .nowhere { color: var(--alarm) }
 
-.updates:not(:last-child) { margin-bottom: 1.25rem }
+.moved-passengers:not(:last-child) { margin-bottom: 1.25rem }
 .help { overflow-wrap: anywhere }
 
 /* Only where to go now should catch the eye. */
-.updates .was :global(b) { color: inherit; font-weight: 400 }
+.moved-passengers .was :global(b) { color: inherit; font-weight: 400 }

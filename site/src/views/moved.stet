@@ -3,8 +3,8 @@ import icons { Icon }
 import extra/data_table
 import widgets/dialog
 import ../desk
-import ../wording/briefing { Entry, Place }
 import ../wording/lists { listed }
+import ../wording/moved_points { MovedPoint, Place }
 import ../wording/roster { Meeting }
 import ./copy_button { CopyButton }
 import ./editor { show_sheet }
@@ -18,12 +18,12 @@ pub view Moved() {
     "from the booked plan"
   }
 
-  live count = desk.move_count
+  live count = desk.moved_count
   live has_news = @count > 0 or not desk.unreadable_ids.is_empty()
 
   <section class="moved result-list">
     <header>
-      <h2>"{what_has_changed(desk.passenger_moves.size, desk.moves.size)} {@since}"</h2>
+      <h2>"{what_has_changed(desk.moved_passengers.size, desk.moved_points.size)} {@since}"</h2>
       <div class="row screen-only">
         if desk.knowledge.has_been_told {
           <button class="ghost small" on.click={ask_to_forget()}>
@@ -34,8 +34,8 @@ pub view Moved() {
           <CopyButton
             text={
               (
-                desk.passenger_moves.map(update => update.line())
-                  + desk.moves.map(entry => entry.line())
+                desk.moved_passengers.map(row => row.line())
+                  + desk.moved_points.map(row => row.line())
               ).join("\n")
             }
             label="Copy the list"
@@ -61,18 +61,18 @@ pub view Moved() {
         "When a change moves a wheelchair, bicycle or first class door, or a passenger, it's listed here."
       </p>
     }
-    if not desk.passenger_moves.is_empty() { <Updates/> }
-    if not desk.moves.is_empty() { <Entries/> }
+    if not desk.moved_passengers.is_empty() { <MovedPassengers/> }
+    if not desk.moved_points.is_empty() { <MovedPoints/> }
   </section>
 }
 
 action ask_to_forget() {
   skip if running
 
-  untold = if desk.move_count == 0 {
+  untold = if desk.moved_count == 0 {
     ""
   } else {
-    ", and with it the {desk.move_count.with_noun("change", "changes")} that they haven't heard of"
+    ", and with it the {desk.moved_count.with_noun("change", "changes")} that they haven't heard of"
   }
 
   is_sure = await dialog.confirm(
@@ -99,24 +99,23 @@ fn what_has_changed(passengers: Size, points: Size) -> Text {
 }
 
 // These have a table of their own, so that they stay on top however the meeting points are sorted.
-view Updates() {
+view MovedPassengers() {
   live columns = [
     data_table.column("time", "Train", sortable: false, width: 80, cell_class: "card-top"),
     data_table.column("name", "Passenger", sortable: false, cell_class: "card-top"),
     data_table.column("was", "Was", cell_class: "wrap", has_data: false),
     data_table.column("now", "Now", cell_class: "wrap", has_data: false),
   ]
-  live table =
-    data_table.table(desk.passenger_moves, update => update.id, @columns, is_paged: false)
+  live table = data_table.table(desk.moved_passengers, row => row.id, @columns, is_paged: false)
 
-  <div class="updates">
+  <div class="moved-passengers">
     <data_table.Table table={@table} label="Changed passengers" class="in-pane">
-      view cell(update, field) {
+      view cell(row, field) {
         match field {
-          "time" => <div><b>{update.time}</b><small>" {update.train}"</small></div>
-          "name" => <Who name={update.name} need={update.need}/>
-          "was" => <Arrangement meeting={update.was} otherwise="Not listed" class="was"/>
-          else => <Arrangement meeting={update.now} otherwise="No longer listed"/>
+          "time" => <div><b>{row.time}</b><small>" {row.train}"</small></div>
+          "name" => <Who name={row.name} need={row.need}/>
+          "was" => <Arrangement meeting={row.was} otherwise="Not listed" class="was"/>
+          else => <Arrangement meeting={row.now} otherwise="No longer listed"/>
         }
       }
     </data_table.Table>
@@ -133,7 +132,7 @@ view Arrangement(meeting: Meeting?, otherwise: Str, ...div) {
   </div>
 }
 
-view Entries() {
+view MovedPoints() {
   live columns = [
     data_table.column("time", "Train", width: 80, cell_class: "card-top"),
     data_table.column("need", "Meeting point", cell_class: "card-top"),
@@ -141,23 +140,23 @@ view Entries() {
     data_table.column("now", "Go to", has_data: false),
     data_table.column("why", "Why", sortable: false, cell_class: "wrap"),
   ]
-  live table = data_table.table(desk.moves, entry => entry.id, @columns, is_paged: false)
+  live table = data_table.table(desk.moved_points, row => row.id, @columns, is_paged: false)
 
   <data_table.Table table={@table} label="Moved meeting points" class="in-pane">
-    view cell(entry, field) {
+    view cell(row, field) {
       match field {
-        "time" => <div><b>{entry.time}</b><small>" {entry.train}"</small></div>
+        "time" => <div><b>{row.time}</b><small>" {row.train}"</small></div>
         "need" => <div class="need">
-          <NeedSymbol need={entry.need}/>
-          <div>{entry.need.label}<small>" for {entry.destination}"</small></div>
+          <NeedSymbol need={row.need}/>
+          <div>{row.need.label}<small>" for {row.destination}"</small></div>
         </div>
-        "was" => if entry.was is some(place) { <Where place={place}/> } else { "—" }
-        "now" => if entry.now is some(place) {
+        "was" => if row.was is some(place) { <Where place={place}/> } else { "—" }
+        "now" => if row.now is some(place) {
           <Where place={place} is_target/>
         } else {
           <b class="nowhere">"No meeting point"</b>
         }
-        else => "{entry.why}"
+        else => "{row.why}"
       }
     }
   </data_table.Table>

@@ -32,7 +32,7 @@ pub view Results() {
           }
           :moves => {
             <Caption full="Moved meeting points" short="Moved"/>
-            <span class="badge" class.warning={desk.move_count > 0}>"{desk.move_count}"</span>
+            <span class="badge" class.warning={desk.moved_count > 0}>"{desk.moved_count}"</span>
           }
           :assists => {
             "Assists "

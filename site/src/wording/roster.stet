@@ -6,8 +6,8 @@ import ../rules/clashes { clashes_with }
 import ../rules/clock { clock_text }
 import ../rules/placing { Passenger }
 import ../rules/vehicle { Need }
-import ./briefing { Place, place }
 import ./lists { listed }
+import ./moved_points { Place, place }
 
 // `place` is none for someone who isn't placed, and then `why_not` is a sentence.
 pub data Meeting { need: Need, staff: Name?, place: Place?, why_not: Text }

@@ -1,10 +1,13 @@
 // Compares the passengers that staff were told about with those that there are now.
 import ./placing { Passenger }
 
-pub type News = added(Passenger) | changed(was: Passenger, now: Passenger) | gone(Passenger)
+pub type PassengerMove =
+  | added(Passenger)
+  | changed(was: Passenger, now: Passenger)
+  | gone(Passenger)
 
 // As they're listed now, or else as they last were.
-pub fn News.passenger(self) -> read Passenger {
+pub fn PassengerMove.passenger(self) -> read Passenger {
   match self {
     :added(passenger) | :changed(_, passenger) | :gone(passenger) => passenger
   }
@@ -18,19 +21,19 @@ fn is_as_told(was: Passenger, now: Passenger) -> Bool {
     and was.point()?.coach == now.point()?.coach
 }
 
-fn news_of(passenger: Passenger, known: [Passenger]) -> News? {
+fn move_of(passenger: Passenger, known: [Passenger]) -> PassengerMove? {
   was = known.first_where(other => other.assist.is_same_person(passenger.assist))
     else return :added(passenger)
   if is_as_told(was, passenger) { none } else { :changed(was, passenger) }
 }
 
-pub fn news_between(known: [Passenger], now: [Passenger]) -> List<News> {
-  claim every news in result { is_true_news(news, known, now) }
+pub fn passenger_moves(known: [Passenger], now: [Passenger]) -> List<PassengerMove> {
+  claim every move in result { is_true_move(move, known, now) }
 
   // Staff either know just how to meet each passenger, or else are told.
   claim every passenger in now {
     (any was in known { is_same(was, passenger) and not differs(was, passenger) })
-      or any news in result { news is :added(it) | :changed(_, it) and it == passenger }
+      or any move in result { move is :added(it) | :changed(_, it) and it == passenger }
   }
 
   // Nobody is left waiting for someone who isn't coming.
@@ -39,7 +42,7 @@ pub fn news_between(known: [Passenger], now: [Passenger]) -> List<News> {
   }
 
   gone = known.filter(was => not now.any(other => other.assist.is_same_person(was.assist)))
-  now.filter_map(passenger => news_of(passenger, known)) + gone.map(was => News.gone(was))
+  now.filter_map(passenger => move_of(passenger, known)) + gone.map(was => PassengerMove.gone(was))
 }
 
 // The rest is what the claims above mean.
@@ -64,8 +67,8 @@ spec fn differs(was: Passenger, now: Passenger) -> Bool {
   was.assist.need != now.assist.need or has_other_staff or has_other_place
 }
 
-spec fn is_true_news(news: News, known: [Passenger], now: [Passenger]) -> Bool {
-  match news {
+spec fn is_true_move(move: PassengerMove, known: [Passenger], now: [Passenger]) -> Bool {
+  match move {
     :added(after) => now.has(after) and every was in known { not is_same(was, after) }
     :changed(before, after) =>
       known.has(before) and now.has(after) and is_same(before, after) and differs(before, after)

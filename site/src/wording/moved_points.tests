@@ -3,7 +3,7 @@ import ../example { example }
 import ../told/knowledge { booked_plan }
 
 fn reasons(messages: Str) -> List<Text> {
-  briefing(example_with(messages: messages).cards, booked_plan).map(it => it.why)
+  moved_points_in(example_with(messages: messages).cards, booked_plan).map(it => it.why)
 }
 
 test "nothing has moved if there are no messages, or if they cancel out" {
@@ -13,7 +13,7 @@ test "nothing has moved if there are no messages, or if they cancel out" {
 
 test "a detached unit moves the coaches that are left, since they stop at another mark" {
   now = example_with(messages: "2N40 rear unit detached")
-  expect briefing(now.cards, booked_plan).map(it => it.line())[..2] == [
+  expect moved_points_in(now.cards, booked_plan).map(it => it.line())[..2] == [
     "09:20 2N40, wheelchair door for Glasgow: go to platform 3 zone B, coach 1 at 47.5 m. Was platform 3 zone A, coach 1 at 11.5 m. It's 36 m further east.",
     "09:20 2N40, wheelchair door for Glasgow: go to platform 3 zone B, coach 1 at 47.5 m. Was platform 3 zone C, coach 4 at 80.5 m. Coach 4 isn't in the train.",
   ]
@@ -32,8 +32,8 @@ test "each move says why" {
 
 test "staff who were told of a reversal are told when it's undone" {
   told = example_with(messages: "2D15 reversed")
-  expect briefing(told.cards, Knowledge(told)) == []
-  expect briefing(example_with(messages: "").cards, Knowledge(told)).map(it => it.why)
+  expect moved_points_in(told.cards, Knowledge(told)) == []
+  expect moved_points_in(example_with(messages: "").cards, Knowledge(told)).map(it => it.why)
     == ["It's 54 m further east.", "It's 54 m further west."]
 }
 
@@ -41,13 +41,13 @@ test "correcting a platform only moves the points that it affects" {
   told = example_with(messages: "")
   platforms =
     example.platforms.replace("west stop 8", "west stop 9").replace("every 30", "every 50")
-  entries = briefing(example_with(messages: "", platforms: platforms).cards, Knowledge(told))
-  expect entries.all(it => it.train != "1S11" and it.why == "The zones have changed.")
-  expect entries.filter(it => it.train == "2D15").map(it => it.now?.zone) == [some("C"), some("A")]
+  rows = moved_points_in(example_with(messages: "", platforms: platforms).cards, Knowledge(told))
+  expect rows.all(it => it.train != "1S11" and it.why == "The zones have changed.")
+  expect rows.filter(it => it.train == "2D15").map(it => it.now?.zone) == [some("C"), some("A")]
 }
 
 test "a new meeting point has no place that it was" {
-  expect briefing(example_with(messages: "2D15 RW attached at rear").cards, booked_plan)
+  expect moved_points_in(example_with(messages: "2D15 RW attached at rear").cards, booked_plan)
       .last()
       ?.line()
     == "09:41 2D15, wheelchair door for Dundee: go to platform 3 zone C, coach 4 at 69.5 m. It's a new meeting point."
@@ -56,7 +56,7 @@ test "a new meeting point has no place that it was" {
 test "a train that was added since staff were told is compared with its own booking" {
   trains = "1Y41 10:15 Oban P2 west: R3\n{example.trains}"
   now = example_with(messages: "1Y41 coach 3 locked\n2D15 reversed", trains: trains)
-  expect briefing(now.cards, Knowledge(example_with(messages: "2D15 reversed")))
+  expect moved_points_in(now.cards, Knowledge(example_with(messages: "2D15 reversed")))
       .map(it => "{it.train}: {it.why}")
     == ["1Y41: Coach 3 is locked."]
 }

@@ -7,13 +7,13 @@ fn point(coach: Int, at: Int, need: Need = :wheelchair, destination: Str = "Oban
 
 test "only the points that changed are listed" {
   told = [point(1, 900), point(2, 2000)]
-  expect moves_between(told, told).is_empty()
-  expect moves_between(told, [point(1, 900), point(2, 2001)])
-    == [Move { from: point(2, 2000), to: point(2, 2001) }]
+  expect point_moves(told, told).is_empty()
+  expect point_moves(told, [point(1, 900), point(2, 2001)])
+    == [PointMove { from: point(2, 2000), to: point(2, 2001) }]
 }
 
 test "staff follow their coach, even if another stops where they're standing" {
-  moves = moves_between([point(1, 900)], [point(2, 900), point(1, 8000)])
+  moves = point_moves([point(1, 900)], [point(2, 900), point(1, 8000)])
   expect moves.map(move => move.to?.coach) == [some(1)]
 }
 
@@ -24,15 +24,15 @@ test "if the coach has gone, they go to the nearest for the same need and destin
     point(4, 5100, need: :bicycle),
     point(5, 7000),
   ]
-  expect moves_between([point(1, 5000)], now).map(move => move.to?.coach) == [some(5)]
+  expect point_moves([point(1, 5000)], now).map(move => move.to?.coach) == [some(5)]
   expect new_points([point(1, 5000)], now).map(it => it.coach) == [2, 3, 4]
 }
 
 test "a coach that's now going elsewhere is no use, though it hasn't moved" {
-  moves = moves_between([point(1, 900)], [point(1, 900, destination: "Mallaig")])
-  expect moves == [Move { from: point(1, 900), to: none }]
+  moves = point_moves([point(1, 900)], [point(1, 900, destination: "Mallaig")])
+  expect moves == [PointMove { from: point(1, 900), to: none }]
 }
 
 test "of two points that are as near, staff go to the one nearer the front" {
-  expect moves_between([point(2, 5000)], [point(1, 7000), point(3, 3000)])[0].to?.coach == 1
+  expect point_moves([point(2, 5000)], [point(1, 7000), point(3, 3000)])[0].to?.coach == 1
 }

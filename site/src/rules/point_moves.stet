@@ -3,44 +3,22 @@ import ./meeting { MeetingPoint, has_one_per_coach_and_need }
 import ./spelling { is_same_name, key_of }
 
 // `to` is none if there's nowhere left to go.
-pub data Move { from: MeetingPoint, to: MeetingPoint? }
+pub data PointMove { from: MeetingPoint, to: MeetingPoint? }
 
 // Whoever was waiting at one of these points could use the other.
 pub fn serves_same_people(a: MeetingPoint, b: MeetingPoint) -> Bool {
+  claim result == serves_same_people_spec(a, b)
+
   a.need == b.need and is_same_name(a.destination, b.destination)
 }
 
 // A town may have been respelled since staff were told, so points can't be compared with `==`.
 pub fn is_among(point: MeetingPoint, points: [MeetingPoint]) -> Bool {
-  claim result == has_point(points, point)
+  claim result == is_among_spec(point, points)
 
   points.any(other => {
     other.coach == point.coach and other.spot == point.spot and serves_same_people(other, point)
   })
-}
-
-pub spec fn are_for_the_same(a: MeetingPoint, b: MeetingPoint) -> Bool {
-  a.need == b.need and key_of(a.destination) == key_of(b.destination)
-}
-
-pub spec fn has_point(points: [MeetingPoint], point: MeetingPoint) -> Bool {
-  any other in points {
-    are_for_the_same(other, point) and other.coach == point.coach and other.spot == point.spot
-  }
-}
-
-// Staff follow their own coach if they can, since seats are reserved in it. Otherwise they go to
-// the nearest that will do.
-pub spec fn is_best_choice(from: MeetingPoint, to: MeetingPoint, now: [MeetingPoint]) -> Bool {
-  to.coach == from.coach or every other in now {
-    if are_for_the_same(from, other) {
-      other.coach != from.coach and gap(from, to) <= gap(from, other)
-    }
-  }
-}
-
-spec fn gap(a: MeetingPoint, b: MeetingPoint) -> Int {
-  max(a.spot.at - b.spot.at, b.spot.at - a.spot.at)
 }
 
 fn replacement(from: MeetingPoint, now: [MeetingPoint]) -> MeetingPoint? {
@@ -55,22 +33,22 @@ fn replacement(from: MeetingPoint, now: [MeetingPoint]) -> MeetingPoint? {
   suitable.min_by(point => (point.spot.at - from.spot.at).abs())
 }
 
-pub fn moves_between(known: [MeetingPoint], now: [MeetingPoint]) -> List<Move> {
+pub fn point_moves(known: [MeetingPoint], now: [MeetingPoint]) -> List<PointMove> {
   // A point is listed once if it's no longer right, and only then.
-  claim result.map(move => move.from) == known.filter(point => not has_point(now, point))
+  claim result.map(move => move.from) == known.filter(point => not is_among_spec(point, now))
   claim every point in known {
-    has_point(now, point) or any move in result { move.from == point }
+    is_among_spec(point, now) or any move in result { move.from == point }
   }
 
-  claim every move in result { known.has(move.from) and not has_point(now, move.from) }
+  claim every move in result { known.has(move.from) and not is_among_spec(move.from, now) }
 
   // Nobody is sent to the wrong kind of door, or to a coach that's going somewhere else. Nobody is
   // told that there's nowhere to go when there is.
   claim every move in result {
     if move.to is some(to) {
-      now.has(to) and are_for_the_same(move.from, to)
+      now.has(to) and serves_same_people_spec(move.from, to)
     } else {
-      every point in now { not are_for_the_same(move.from, point) }
+      every point in now { not serves_same_people_spec(move.from, point) }
     }
   }
 
@@ -80,20 +58,48 @@ pub fn moves_between(known: [MeetingPoint], now: [MeetingPoint]) -> List<Move> {
 
   known
     .filter(point => not is_among(point, now))
-    .map(from => Move { from, to: replacement(from, now) })
+    .map(from => PointMove { from, to: replacement(from, now) })
 }
 
 // The points that nobody has been told about, and that no move leads to.
 pub fn new_points(known: [MeetingPoint], now: [MeetingPoint]) -> List<MeetingPoint> {
   claim every point in now {
     result.has(point)
-      == not (has_point(known, point) or moves_between(known, now).any(move => move.to == point))
+      == not (is_among_spec(point, known) or point_moves(known, now).any(move => move.to == point))
   }
 
   // Nobody is told of a point that isn't there, or of one twice.
   claim every point in result { now.has(point) }
   claim if has_one_per_coach_and_need(now) { has_one_per_coach_and_need(result) }
 
-  moves = moves_between(known, now)
+  moves = point_moves(known, now)
   now.filter(point => not is_among(point, known) and not moves.any(move => move.to == point))
+}
+
+// The rest is what the claims above mean.
+
+pub spec fn serves_same_people_spec(a: MeetingPoint, b: MeetingPoint) -> Bool {
+  a.need == b.need and key_of(a.destination) == key_of(b.destination)
+}
+
+pub spec fn is_among_spec(point: MeetingPoint, points: [MeetingPoint]) -> Bool {
+  any other in points {
+    serves_same_people_spec(other, point)
+      and other.coach == point.coach
+      and other.spot == point.spot
+  }
+}
+
+// Staff follow their own coach if they can, since seats are reserved in it. Otherwise they go to
+// the nearest that will do.
+pub spec fn is_best_choice(from: MeetingPoint, to: MeetingPoint, now: [MeetingPoint]) -> Bool {
+  to.coach == from.coach or every other in now {
+    if serves_same_people_spec(from, other) {
+      other.coach != from.coach and gap(from, to) <= gap(from, other)
+    }
+  }
+}
+
+spec fn gap(a: MeetingPoint, b: MeetingPoint) -> Int {
+  max(a.spot.at - b.spot.at, b.spot.at - a.spot.at)
 }

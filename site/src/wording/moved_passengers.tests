@@ -11,7 +11,7 @@ const told = Sheets {
 }
 
 fn lines(now: Sheets) -> List<Text> {
-  updates(convert(now), Knowledge(convert(told))).map(it => it.line())
+  moved_passengers_in(convert(now), Knowledge(convert(told))).map(it => it.line())
 }
 
 const coach_5 = "platform 1 zone E, coach 5 at 165.5 m."
@@ -43,8 +43,11 @@ test "another zone or coach number makes a row, even at the same position" {
 
 test "a new reason for not being placed makes no row" {
   locked = convert(Sheets { ..told, messages: "1S11 coach 5 locked" })
-  expect updates(locked, Knowledge(convert(told))).size == 1
-  expect updates(convert(Sheets { ..told, messages: "1S11 cancelled" }), Knowledge(locked)) == []
+  expect moved_passengers_in(locked, Knowledge(convert(told))).size == 1
+  expect moved_passengers_in(
+    convert(Sheets { ..told, messages: "1S11 cancelled" }),
+    Knowledge(locked),
+  ) == []
 }
 
 test "someone who moves to another train is no longer listed on the first, while it has a card" {
@@ -63,5 +66,5 @@ test "someone on a train that was added since staff were told is new" {
 
   expect lines(now)
     == ["10:15 1Y41, Bo, bicycle: platform 3 zone B, coach 3 at 48.5 m. Newly listed."]
-  expect updates(convert(now), booked_plan) == []
+  expect moved_passengers_in(convert(now), booked_plan) == []
 }

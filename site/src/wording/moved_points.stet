@@ -1,11 +1,11 @@
-// The list of meeting points that have moved, in words for the staff who have to move with them.
+// The moved list's rows for meeting points, in words for the staff who have to move with them.
 import fields
 import ../convert { Card }
 import ../rules/clock { clock_text }
 import ../rules/distance { metres }
 import ../rules/meeting { MeetingPoint }
-import ../rules/moves {
-  Move, are_for_the_same, has_point, is_best_choice, moves_between, new_points,
+import ../rules/point_moves {
+  PointMove, is_among_spec, is_best_choice, new_points, point_moves, serves_same_people_spec,
 }
 import ../rules/spelling { is_same_name, key_of }
 import ../rules/stop { Stop }
@@ -16,7 +16,7 @@ pub data Place { platform: Text, zone: Text, detail: Text }
 pub Place is fields.Fields
 
 // `was` is none for a new point, and `now` is none if there's nowhere to go.
-pub data Entry {
+pub data MovedPoint {
   id: Text,
   time: Text,
   train: Text,
@@ -27,55 +27,55 @@ pub data Entry {
   why: Text,
 }
 
-pub Entry is fields.Fields
+pub MovedPoint is fields.Fields
 
-pub fn briefing(cards: [Card], knowledge: Knowledge) -> List<Entry> {
-  claim every listed in result {
-    any card in cards { is_true_of(listed, card, knowledge.points(card)) }
+pub fn moved_points_in(cards: [Card], knowledge: Knowledge) -> List<MovedPoint> {
+  claim every row in result {
+    any card in cards { is_true_of(row, card, knowledge.points(card)) }
   }
 
   claim every card in cards { covers(result, card, knowledge.points(card)) }
 
-  entries = cards.flat_map(card => entries_for(card, knowledge.points(card)))
-  prove every card in cards { covers(entries, card, knowledge.points(card)) } by {
+  rows = cards.flat_map(card => rows_about(card, knowledge.points(card)))
+  prove every card in cards { covers(rows, card, knowledge.points(card)) } by {
     more_rows_still_cover(
-      entries_for(card, knowledge.points(card)),
-      entries,
+      rows_about(card, knowledge.points(card)),
+      rows,
       card,
       knowledge.points(card),
     )
   }
 
-  entries
+  rows
 }
 
-fn entries_for(card: Card, before: [MeetingPoint]) -> List<Entry> {
-  claim every listed in result { is_true_of(listed, card, before) }
-  claim covers(result, card, before)
+fn rows_about(card: Card, known: [MeetingPoint]) -> List<MovedPoint> {
+  claim every row in result { is_true_of(row, card, known) }
+  claim covers(result, card, known)
 
   // No row is repeated.
   claim result.size
-    == before.count(point => not has_point(card.now.points, point))
-      + new_points(before, card.now.points).size
+    == known.count(point => not is_among_spec(point, card.now.points))
+      + new_points(known, card.now.points).size
 
-  moved = moves_between(before, card.now.points).map(move => {
-    entry(card, move.from, move.from, move.to, reason(move, card.now))
+  moved = point_moves(known, card.now.points).map(move => {
+    row_of(card, move.from, move.from, move.to, reason(move, card.now))
   })
 
-  added = new_points(before, card.now.points)
-    .map(point => { entry(card, point, none, point, "It's a new meeting point.") })
+  added = new_points(known, card.now.points)
+    .map(point => row_of(card, point, none, point, "It's a new meeting point."))
 
   moved + added
 }
 
-fn entry(
+fn row_of(
   card: Card,
   point: MeetingPoint,
   was: MeetingPoint?,
   now: MeetingPoint?,
   why: Str,
-) -> Entry {
-  Entry {
+) -> MovedPoint {
+  MovedPoint {
     id: "{card.id()} {point.need.name} {point.coach} {was is none}",
     time: clock_text(card.now.train.time),
     train: card.id(),
@@ -95,7 +95,7 @@ pub fn place(point: MeetingPoint) -> Place {
   }
 }
 
-fn reason(move: Move, now: Stop) -> Text {
+fn reason(move: PointMove, now: Stop) -> Text {
   from = move.from
   if move.to is some(to) and to.coach == from.coach { return shift(from, to) }
   if now.train.is_cancelled { return "The train is cancelled." }
@@ -125,7 +125,7 @@ fn shift(from: MeetingPoint, to: MeetingPoint) -> Text {
 }
 
 // One line of plain text, to paste into a message to staff.
-pub fn Entry.line(self) -> Text {
+pub fn MovedPoint.line(self) -> Text {
   now = if @now is some(spot) { "go to {spot.words()}" } else { "no meeting point" }
   was = if @was is some(spot) { " Was {spot.words()}." } else { "" }
   "{@time} {@train}, {@need.label.lower_ascii()} for {@destination}: {now}.{was} {@why}"
@@ -136,11 +136,11 @@ pub fn Place.words(self) -> Text { "platform {@platform} zone {@zone}, {@detail}
 // The rest is what the claims above mean.
 
 // The row is about this train and the people who use this point, and `shown` says where it is.
-spec fn gives(listed: Entry, shown: Place?, card: Card, point: MeetingPoint) -> Bool {
-  listed.train == card.booked.train.id
-    and listed.time == clock_text(card.now.train.time)
-    and listed.need == point.need
-    and key_of(listed.destination) == key_of(point.destination)
+spec fn gives(row: MovedPoint, shown: Place?, card: Card, point: MeetingPoint) -> Bool {
+  row.train == card.booked.train.id
+    and row.time == clock_text(card.now.train.time)
+    and row.need == point.need
+    and key_of(row.destination) == key_of(point.destination)
     and shown is some(words)
     and words.platform == point.spot.platform
     and words.zone == point.spot.zone
@@ -149,21 +149,21 @@ spec fn gives(listed: Entry, shown: Place?, card: Card, point: MeetingPoint) -> 
 
 // A row only takes staff away from a point that's no longer right, and only sends them to one that
 // is. It says that there's nowhere to go only if there isn't.
-spec fn is_true_of(listed: Entry, card: Card, before: [MeetingPoint]) -> Bool {
+spec fn is_true_of(row: MovedPoint, card: Card, known: [MeetingPoint]) -> Bool {
   now = card.now.points
-  if listed.was is none {
+  if row.was is none {
     any to in now {
-      gives(listed, listed.now, card, to) and not has_point(before, to)
+      gives(row, row.now, card, to) and not is_among_spec(to, known)
     }
   } else {
-    any from in before {
-      gives(listed, listed.was, card, from)
-        and not has_point(now, from)
-        and if listed.now is none {
-          every point in now { not are_for_the_same(from, point) }
+    any from in known {
+      gives(row, row.was, card, from)
+        and not is_among_spec(from, now)
+        and if row.now is none {
+          every point in now { not serves_same_people_spec(from, point) }
         } else {
           any to in now {
-            gives(listed, listed.now, card, to) and is_best_choice(from, to, now)
+            gives(row, row.now, card, to) and is_best_choice(from, to, now)
           }
         }
     }
@@ -171,18 +171,23 @@ spec fn is_true_of(listed: Entry, card: Card, before: [MeetingPoint]) -> Bool {
 }
 
 // Nobody is left at a point that's no longer right, and no point is left that nobody knows of.
-spec fn covers(entries: [Entry], card: Card, before: [MeetingPoint]) -> Bool {
+spec fn covers(rows: [MovedPoint], card: Card, known: [MeetingPoint]) -> Bool {
   now = card.now.points
-  (every from in before {
-    has_point(now, from) or any listed in entries { gives(listed, listed.was, card, from) }
+  (every from in known {
+    is_among_spec(from, now) or any row in rows { gives(row, row.was, card, from) }
   })
     and every to in now {
-      has_point(before, to) or any listed in entries { gives(listed, listed.now, card, to) }
+      is_among_spec(to, known) or any row in rows { gives(row, row.now, card, to) }
     }
 }
 
-proof fn more_rows_still_cover(few: [Entry], more: [Entry], card: Card, before: [MeetingPoint]) {
-  require covers(few, card, before) and every listed in few { more.has(listed) }
+proof fn more_rows_still_cover(
+  few: [MovedPoint],
+  more: [MovedPoint],
+  card: Card,
+  known: [MeetingPoint],
+) {
+  require covers(few, card, known) and every row in few { more.has(row) }
 
-  claim covers(more, card, before)
+  claim covers(more, card, known)
 }
