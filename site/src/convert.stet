@@ -7,7 +7,7 @@ import ./reading/station { Station }
 import ./reading/trains { read_booking }
 import ./rules/assist { Assist }
 import ./rules/clock { Time, clock_text, day, is_earlier }
-import ./rules/placing { Passenger, is_sound, leaves_nobody_out, place }
+import ./rules/placing { Passenger, is_sound, leaves_nobody_out, place_passengers }
 import ./rules/stop { Stop }
 import ./sheets { Sheet, Sheets }
 
@@ -40,7 +40,7 @@ fn Card.after(self, message: Message, station: Station) -> Stop {
     }
   }
 
-  apply(message.body, @now.train, station, :message(@booked.train.places())).stop
+  apply(message.body, @now.train, station, :message(@booked.train.towns())).stop
 }
 
 // A line that can't be used is left out and listed in `problems`, and the rest are still converted.
@@ -113,7 +113,7 @@ pub fn Conversion.passengers_on(self, stop: Stop) -> List<Passenger> {
     == @assists.filter(assist => assist.train == stop.train.id)
   claim is_sound(result, stop) and leaves_nobody_out(result, stop)
 
-  place(@assists.filter(assist => assist.train == stop.train.id), stop)
+  place_passengers(@assists.filter(assist => assist.train == stop.train.id), stop)
 }
 
 // In the cards' order, and then in the list's.
@@ -184,7 +184,7 @@ fn Conversion.add_train(edit self, line: Line) {
   booking = read_booking(line.text, @station)
   id = booking.stop.train.id
   if @card(id) is not none { fail Unreadable { why: "{id} is already listed above." } }
-  for name in booking.places { @station.places.add(name) }
+  for name in booking.towns { @station.towns.add(name) }
   @cards.push(Card {
     shorthand: booking.shorthand,
     booked: booking.stop,
@@ -194,7 +194,7 @@ fn Conversion.add_train(edit self, line: Line) {
 }
 
 fn Conversion.add_message(edit self, line: Line) {
-  // No message adds a card, or makes a place known to other trains.
+  // No message adds a card, or makes a town known to other trains.
   claim @cards.size == old @cards.size and identical(@station, old @station)
   claim identical(@problems, old @problems) and identical(@assists, old @assists)
 
@@ -261,7 +261,7 @@ fn Conversion.add_message(edit self, line: Line) {
 fn Conversion.add_assist(edit self, line: Line) {
   request = read_request(line.text)
   card = @card(request.train_id) else fail no_card(request.train_id)
-  assist = request.assist(card.booked, card.now, @station.places)
+  assist = request.assist(card.booked, card.now, @station.towns)
   if @assists.any(other => other.is_same_person(assist)) {
     fail Unreadable { why: "{assist.name.text} is already listed above for {assist.train}." }
   }
@@ -309,7 +309,7 @@ spec fn effect_of(line: Line, booked: Stop, before: Progress, station: Station) 
         message.body,
         before.stop.train,
         station,
-        :message(booked.train.places()),
+        :message(booked.train.towns()),
       ) returns applied {
     Progress {
       stop: applied.stop,

@@ -357,7 +357,7 @@ fn expect_same_places(shift: Shift) {
 
   // A town that no train goes to keeps the capitals of its line.
   found = rows.map(row => {
-    words = row.meeting.place.map(it => it.words()) else row.meeting.why_not
+    words = row.meeting.location.map(it => it.words()) else row.meeting.why_not
     (row.train, row.name, words.lower_ascii(), row.reserved)
   })
 

@@ -85,12 +85,12 @@ fn Model.believed(self, clause: Clause) -> Text? {
 fn Model.after(self, clauses: [Clause]) -> Model? {
   var next = copy self, has_named_a_part = false
   for clause in clauses {
-    (lead, place) = (clause.lead, try next.believed(clause))
+    (lead, town) = (clause.lead, try next.believed(clause))
     if has_named_a_part and lead is :whole | :to_terminate { return none }
     if lead.is_for_front != lead.is_for_rear { has_named_a_part = true }
-    if lead.is_for_front { next.front = place }
-    if lead.is_for_rear { next.rear = place }
-    if not lead.is_for_front and not lead.is_for_rear { next.junction = place }
+    if lead.is_for_front { next.front = town }
+    if lead.is_for_rear { next.rear = town }
+    if not lead.is_for_front and not lead.is_for_rear { next.junction = town }
   }
 
   next

@@ -5,9 +5,9 @@ import ../rules/stop { Stop }
 import ../rules/vehicle { Need }
 import ./lines { Unreadable, clauses_of, in_quotes, key_words, words_of }
 import ./messages { read_train_id }
-import ./places { Places, read_name }
+import ./towns { Towns, read_name }
 
-type Goal = place(Text) | any_portion
+type Goal = town(Text) | any_portion
 
 // What a line says. Only its train can tell what its destination means.
 pub type Request {
@@ -45,7 +45,7 @@ fn Request.add(edit self, clause: Str) {
     ["wheelchair"] => set_once(edit @need, :wheelchair, "one need")
     ["bicycle"] => set_once(edit @need, :bicycle, "one need")
     ["first", "class"] => set_once(edit @need, :first_class, "one need")
-    ["to", ..] => set_once(edit @goal, :place(read_name(written)), one_goal)
+    ["to", ..] => set_once(edit @goal, :town(read_name(written)), one_goal)
     ["any", "portion"] => set_once(edit @goal, :any_portion, one_goal)
     ["coach", digits] if digits.parse_digits(10) is some(number) =>
       set_once(edit @reserved, number, "one coach")
@@ -64,11 +64,11 @@ fn set_once<T: Owned>(edit field: T?, take value: T, allowed: Str) {
   field = value
 }
 
-// A place that the train doesn't go to is accepted, since a message may yet send it there.
-pub fn Request.assist(self, booked: Stop, now: Stop, places: Places) -> Assist {
+// A town that the train doesn't go to is accepted, since a message may yet send it there.
+pub fn Request.assist(self, booked: Stop, now: Stop, towns: Towns) -> Assist {
   need = @need else fail Unreadable { why: "Give a need: wheelchair, bicycle or first class." }
   destination: Text? = match @goal {
-    some(:place(name)) => places.known(name, now.train, :message(booked.train.places())) else name
+    some(:town(name)) => towns.known(name, now.train, :message(booked.train.towns())) else name
     some(:any_portion) => none
     none => only_destination(booked)
   }

@@ -11,9 +11,9 @@ import ../rules/train { Change, Train }
 import ./coach_lists { Stock }
 import ./lines { Unreadable, key_words, read_count, read_distance, words_of }
 import ./phrases { is_all_coaches, read_part }
-import ./places { Places, Source }
 import ./platforms { read_heading, read_platform_name }
 import ./station { Station }
+import ./towns { Source, Towns }
 
 const fillers: List<Text> = [
   "the", "this", "train", "is", "are", "will", "be", "has", "have", "been", "now", "today",
@@ -26,11 +26,11 @@ pub fn read_changes(clause: Str, train: Train, station: Station, source: Source)
   if read_platform_change(words, station) is some(changes) { return changes }
   if read_action(words, train.formation) is some(change) { return [change] }
   if read_attachment(plain, train, station.stock) is some(change) { return [change] }
-  if read_journey(words_of(clause), train, station.places, source) is some(change) {
+  if read_journey(words_of(clause), train, station.towns, source) is some(change) {
     return [change]
   }
 
-  // This comes last, since a vehicle or a place may be called Stops.
+  // This comes last, since a vehicle or a town may be called Stops.
   if read_offset(words, train.formation) is some(offset) { return [:stop_at(offset)] }
 
   fail Unreadable {
@@ -39,7 +39,7 @@ pub fn read_changes(clause: Str, train: Train, station: Station, source: Source)
 }
 
 // The clause means the whole train, whatever came before it. Only its first words count, since the
-// last may be the name of a place.
+// last may be the name of a town.
 pub fn says_whole_train(clause: Str) -> Bool {
   words = key_words(clause, [])
   start = words.find_where(word => not fillers.has(word)) else return false
@@ -164,32 +164,32 @@ fn destination_at(end: End, coaches: [Coach]) -> Text {
   (inward.first_where(coach => coach.number is not none) else inward[0]).destination
 }
 
-// These words are just as they were written, since the last of them name a place.
-fn read_journey(words: [Text], train: Train, places: Places, source: Source) -> Change? {
-  split = try place_start(words)
+// These words are just as they were written, since the last of them name a town.
+fn read_journey(words: [Text], train: Train, towns: Towns, source: Source) -> Change? {
+  split = try town_start(words)
   name = words[split..].join(" ")
   is_like_platform = words.get(split) is some(next) and is_platform(next)
-  if is_like_platform and places.known(name, train, source) is none { return none }
+  if is_like_platform and towns.known(name, train, source) is none { return none }
   lead = key_words(without_to_be(words[..split].join(" ")), fillers)
   part = match lead.map(word => word[..]) {
     ["divides" | "splits", "at"] | ["to", "divide", "at"] =>
-      return :divide_at(places.read(name, train, source))
+      return :divide_at(towns.read(name, train, source))
     [.., "to", "terminate", "at"] => try read_part(lead[..lead.size - 3], train.formation)
     [.., "terminates" | "terminate", "at"] => try read_part(lead[..lead.size - 2], train.formation)
     [.., "to"] => try read_part(lead[..lead.size - 1], train.formation)
     else => return none
   }
 
-  :send(with_locomotives(part), places.read(name, train, source))
+  :send(with_locomotives(part), towns.read(name, train, source))
 }
 
 fn is_platform(word: Str) -> Bool {
   word.lower_ascii() == "platform" or read_platform_name(word) is not none
 }
 
-// The place follows the first "to" or "at", apart from the "to" in "coaches 6 to 10" or before a
+// The town follows the first "to" or "at", apart from the "to" in "coaches 6 to 10" or before a
 // verb.
-fn place_start(words: [Text]) -> Size? {
+fn town_start(words: [Text]) -> Size? {
   lower = words.map(word => unicode.lower(word))
   for index in 0..lower.size {
     follows_number = index > 0 and read_count(lower[index - 1]) is not none

@@ -9,9 +9,9 @@ fn station() -> Station {
   var station = Station {}
   station.stock.add("S 20, door 2")
   station.add_platform("P4 100, zones every 25, east stop 90")
-  station.places.add("Bridge of Allan")
-  station.places.add("The Lakes")
-  station.places.add("5 Ways")
+  station.towns.add("Bridge of Allan")
+  station.towns.add("The Lakes")
+  station.towns.add("5 Ways")
   station
 }
 

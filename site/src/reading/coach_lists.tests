@@ -15,8 +15,8 @@ fn expanded(list: Str) -> List<Coach> { stock().expand(list, "Oban") }
 // Gives "SS+F" for two of S in one unit and an F in another.
 fn units(coaches: [Coach]) -> Text {
   var text = ""
-  for place, coach in coaches {
-    if place > 0 and coaches[place - 1].unit != coach.unit { text.add("+") }
+  for index, coach in coaches {
+    if index > 0 and coaches[index - 1].unit != coach.unit { text.add("+") }
     text.add(coach.vehicle.code)
   }
 

@@ -9,9 +9,9 @@ import ../rules/stop { Stop }
 import ../rules/train { Change, Reach, Train }
 import ./changes { read_changes, says_whole_train }
 import ./lines { Unreadable, clauses_of, read_count, words_of }
-import ./places { Source }
 import ./refusals { explain_missing, explain_no_mark, explain_refusal }
 import ./station { Station }
+import ./towns { Source }
 
 pub data Message { time: Time?, train_id: Text, body: Text }
 
@@ -40,8 +40,8 @@ pub fn read_time(word: Str) -> Time? {
   hour * 60 + minute
 }
 
-// `places` has each place that the changes named, even one that a later change replaced.
-pub data Applied { stop: Stop, places: List<Text> }
+// `towns` has each town that the changes named, even one that a later change replaced.
+pub data Applied { stop: Stop, towns: List<Text> }
 
 // Makes every change in `body` in order, or none of them. The train is only laid out at the end, so
 // "platform 4, rear unit detached" needs no mark on platform 4 for the longer train, and a
@@ -99,7 +99,7 @@ pub fn apply(body: Str, train: Train, station: Station, source: Source) -> Appli
 type Draft {
   train: Train,
   offset: Offset? = none,
-  places: List<Text> = [],
+  towns: List<Text> = [],
   has_named_part: Bool = false,
 }
 
@@ -140,7 +140,7 @@ fn Draft.make(edit self, changes: [Change]) {
       == if last_offset_in(changes[..done]) is some(given) { some(given) } else { old @offset }
 
     proof a_refused_change_is_final(changes, done + 1, old @train)
-    if change is :send(_, place) | :divide_at(place) { @places.push(place) }
+    if change is :send(_, town) | :divide_at(town) { @towns.push(town) }
     if change is :stop_at(given) { @offset = given }
     @train = @train.after(change)
   }
@@ -148,7 +148,7 @@ fn Draft.make(edit self, changes: [Change]) {
 
 fn Draft.finish(take self) -> Applied {
   if @train.formation.coaches.all(coach => coach.number is none) { fail Refusal.nothing_left }
-  Applied { stop: Stop(Train { ..@train, offset: @offset else @train.offset }), places: @places }
+  Applied { stop: Stop(Train { ..@train, offset: @offset else @train.offset }), towns: @towns }
 }
 
 // The rest is what the claims above mean, and what their proofs need.

@@ -1,15 +1,11 @@
-// The vehicles, platforms and places that have been listed, which trains and messages refer to.
+// The vehicles, platforms and towns that have been listed, which trains and messages refer to.
 import ../rules/platform { Platform }
 import ./coach_lists { Stock }
 import ./lines { Unreadable }
-import ./places { Places }
 import ./platforms { read_platform }
+import ./towns { Towns }
 
-pub data Station {
-  stock: Stock = Stock(),
-  platforms: List<Platform> = [],
-  places: Places = Places(),
-}
+pub data Station { stock: Stock = Stock(), platforms: List<Platform> = [], towns: Towns = Towns() }
 
 pub fn Station.add_platform(edit self, text: Str) {
   platform = read_platform(text)

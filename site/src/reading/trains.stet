@@ -4,13 +4,13 @@ import ../rules/stop { Stop }
 import ../rules/train { Train }
 import ./lines { Unreadable, clauses_of, split_outside_quotes, words_of }
 import ./messages { apply, read_time, read_train_id }
-import ./places { read_name }
 import ./platforms { read_heading, read_platform_name }
 import ./refusals { explain_refusal }
 import ./station { Station }
+import ./towns { read_name }
 
-// `shorthand` is all that follows the colon, and `places` is each place that the line names.
-pub data Booking { shorthand: Text, stop: Stop, places: List<Text> }
+// `shorthand` is all that follows the colon, and `towns` is each town that the line names.
+pub data Booking { shorthand: Text, stop: Stop, towns: List<Text> }
 
 const usage = "Write a train as “1A23 09:12 Aberdeen P2 east: 3S F”."
 
@@ -42,7 +42,7 @@ pub fn read_booking(text: Str, station: Station) -> Booking {
   formation = Formation(coaches) catch refusal { fail explain_refusal(refusal) }
   train = Train { id, time, formation, platform, heading }
   plan = apply(changes else "", train, station, :plan)
-  Booking { shorthand: shorthand.trim(), stop: plan.stop, places: [destination] + plan.places }
+  Booking { shorthand: shorthand.trim(), stop: plan.stop, towns: [destination] + plan.towns }
 }
 
 // The id on a line that starts with an id and a time, whether or not the rest can be read.

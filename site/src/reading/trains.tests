@@ -20,7 +20,7 @@ test "a planned name in quotes may have commas and colons" {
   train = read(
     `1A 09:05 Rye P4 east: S + S, divides at “Ore: Low”, rear unit to "Lydd, Kent".`
   ).stop.train
-  expect train.places() == ["Rye", "Lydd, Kent", "Ore: Low"]
+  expect train.towns() == ["Rye", "Lydd, Kent", "Ore: Low"]
 }
 
 test "a train is only laid out once all of a line's changes are made" {

@@ -19,7 +19,7 @@ pub fn read_vehicle(text: Str) -> Vehicle {
   // A coach has doors, which are within its length, and a locomotive has none.
   claim if succeeds {
     result.is_locomotive == result.doors.is_empty()
-      and every door in result.doors { 0 < door.offset < result.length }
+      and every door in result.doors { 0 < door.along < result.length }
   }
 
   clauses = clauses_of(text)
@@ -90,20 +90,21 @@ fn positions_in(clause: Str) -> List<Text> {
 
 // A door may be named twice.
 fn add_doors(edit vehicle: Vehicle, clause: Str, need: Need?) {
-  proved require every door in vehicle.doors { 0 < door.offset < vehicle.length }
-  claim every door in vehicle.doors { 0 < door.offset < vehicle.length }
+  proved require every door in vehicle.doors { 0 < door.along < vehicle.length }
+  claim every door in vehicle.doors { 0 < door.along < vehicle.length }
 
   for position in positions_in(clause) {
-    offset = read_distance(position)
-    if not (0 < offset < vehicle.length) {
+    along = read_distance(position)
+    if not (0 < along < vehicle.length) {
       fail Unreadable {
-        why: "A door at {metres(offset)} isn't inside a vehicle of {metres(vehicle.length)}.",
+        why: "A door at {metres(along)} isn't inside a vehicle of {metres(vehicle.length)}.",
       }
     }
 
-    if not vehicle.doors.any(door => door.offset == offset) { vehicle.doors.push(Door { offset }) }
+    if not vehicle.doors.any(door => door.along == along) { vehicle.doors.push(Door { along }) }
+
     for edit door in vehicle.doors {
-      if door.offset == offset and need is some(added) { door.needs.push(added) }
+      if door.along == along and need is some(added) { door.needs.push(added) }
     }
   }
 }

@@ -7,8 +7,8 @@ test "a vehicle has its length and its doors" {
   vehicle = read_vehicle("df 23.45m, First class, wheelchair door at 21, doors 6 and 21, café")
   expect (vehicle.code, vehicle.length, vehicle.has_cafe) == ("DF", 2345, true)
   expect vehicle.doors == [
-    Door { offset: 2100, needs: [:wheelchair, :first_class] },
-    Door { offset: 600, needs: [:first_class] },
+    Door { along: 2100, needs: [:wheelchair, :first_class] },
+    Door { along: 600, needs: [:first_class] },
   ]
 }
 
@@ -52,13 +52,13 @@ test "no number becomes a door unless its clause calls it one" {
   rest = [Word.number, each(Word.all), each(Word.all)]
   for shift in 0..rest.size {
     var words: List<Text> = [kind]
-    var offsets = List<Int>()
+    var distances = List<Int>()
     var before_door = 0
     var has_door = kind.starts_with("door")
     for word in rest[shift..] + rest[..shift] {
       if word is :door | :doors { has_door = true }
       if word == :number {
-        offsets.push(words.size * metre)
+        distances.push(words.size * metre)
         if not has_door { before_door += 1 }
       }
 
@@ -67,8 +67,8 @@ test "no number becomes a door unless its clause calls it one" {
 
     // In "bikes 1 door 3", only the 3 is said to be a door.
     line = "S 20, {words.join(" ")}"
-    if has_door and (before_door == 0 or before_door == offsets.size) {
-      expect read_vehicle(line).doors.map(door => door.offset) == offsets
+    if has_door and (before_door == 0 or before_door == distances.size) {
+      expect read_vehicle(line).doors.map(door => door.along) == distances
     } else {
       expect read_vehicle(line) fails Unreadable { .. }
     }
@@ -77,7 +77,7 @@ test "no number becomes a door unless its clause calls it one" {
 
 fn rooms(clauses: Str) -> (Int, Int) {
   vehicle = read_vehicle("W 26, {clauses}")
-  expect vehicle.doors.map(door => door.offset).sorted() == [300, 2100]
+  expect vehicle.doors.map(door => door.along).sorted() == [300, 2100]
   (vehicle.wheelchair_room, vehicle.bicycle_room)
 }
 

@@ -15,10 +15,10 @@ pub data Coach {
 
 pub fn Coach.turned(self) -> Coach { Coach { ..self, is_turned: not @is_turned } }
 
-// The places from `from` up to but not including `to`, where the front of the train is 0.
+// The indexes from `from` up to but not including `to`, where the front of the train is 0.
 pub data Span { from: Size, to: Size } where from < to
 
-pub fn Span.has(self, place: Int) -> Bool { @from <= place < @to }
+pub fn Span.has(self, index: Int) -> Bool { @from <= index < @to }
 
 pub type End = front | rear
 
@@ -43,8 +43,8 @@ pub fn Formation.new(coaches: [Coach]) -> Formation {
 
   if coaches.is_empty() { fail Refusal.nothing_left }
   if coaches.size > max_vehicles { fail Refusal.too_long }
-  for place, coach in coaches {
-    if coach.number is some(number) and coaches[..place].any(other => other.number == number) {
+  for index, coach in coaches {
+    if coach.number is some(number) and coaches[..index].any(other => other.number == number) {
       fail Refusal.repeated(number)
     }
   }
@@ -58,12 +58,12 @@ pub fn Formation.whole(self) -> Span { Span { from: 0, to: @coaches.size } }
 pub fn Formation.reversed(self, span: Span) -> Formation {
   proved require span.to <= @coaches.size
   claim result.coaches.size == @coaches.size
-  claim every place, coach in @coaches {
-    if span.has(place) {
-      result.coaches[span.from + span.to - 1 - place]
+  claim every index, coach in @coaches {
+    if span.has(index) {
+      result.coaches[span.from + span.to - 1 - index]
         == Coach { ..coach, is_turned: not coach.is_turned }
     } else {
-      result.coaches[place] == coach
+      result.coaches[index] == coach
     }
   }
 
@@ -106,13 +106,13 @@ pub fn Formation.joined(self, added: [Coach], end: End) -> Formation {
 
 pub fn Formation.sent_to(self, span: Span, destination: Str) -> Formation {
   claim result.coaches.size == @coaches.size
-  claim every place, coach in @coaches {
-    result.coaches[place] == if span.has(place) { Coach { ..coach, destination } } else { coach }
+  claim every index, coach in @coaches {
+    result.coaches[index] == if span.has(index) { Coach { ..coach, destination } } else { coach }
   }
 
   var coaches = copy @coaches
-  for place, edit coach in coaches {
-    if span.has(place) { coach.destination = destination }
+  for index, edit coach in coaches {
+    if span.has(index) { coach.destination = destination }
   }
 
   Formation { coaches }
@@ -120,13 +120,13 @@ pub fn Formation.sent_to(self, span: Span, destination: Str) -> Formation {
 
 pub fn Formation.with_locks(self, span: Span, is_locked: Bool) -> Formation {
   claim result.coaches.size == @coaches.size
-  claim every place, coach in @coaches {
-    result.coaches[place] == if span.has(place) { Coach { ..coach, is_locked } } else { coach }
+  claim every index, coach in @coaches {
+    result.coaches[index] == if span.has(index) { Coach { ..coach, is_locked } } else { coach }
   }
 
   var coaches = copy @coaches
-  for place, edit coach in coaches {
-    if span.has(place) { coach.is_locked = is_locked }
+  for index, edit coach in coaches {
+    if span.has(index) { coach.is_locked = is_locked }
   }
 
   Formation { coaches }

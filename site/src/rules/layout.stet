@@ -20,10 +20,10 @@ pub spec fn Berth.west_end(self) -> Cm {
   if @heading == :west { @nose } else { @nose - @coach.vehicle.length }
 }
 
-// A door's offset runs from the coach's west end or its east end, depending on how it faces.
+// A door is measured from the coach's west end or its east end, depending on how it faces.
 pub spec fn Berth.door_at(self, door: Door) -> Cm {
   faces_east = (@heading == :east) != @coach.is_turned
-  @west_end() + if faces_east { @coach.vehicle.length - door.offset } else { door.offset }
+  @west_end() + if faces_east { @coach.vehicle.length - door.along } else { door.along }
 }
 
 pub fn Berth.west(self) -> Cm {
@@ -41,7 +41,7 @@ pub fn Berth.east(self) -> Cm {
 pub fn Berth.position_of(self, door: Door) -> Cm {
   claim result == @door_at(door)
 
-  from_nose = if @coach.is_turned { @coach.vehicle.length - door.offset } else { door.offset }
+  from_nose = if @coach.is_turned { @coach.vehicle.length - door.along } else { door.along }
   behind(@nose, from_nose, @heading)
 }
 
@@ -68,8 +68,8 @@ pub type Layout {
 }
   claim @platform.marks.has(@mark)
   claim has_no_repeats(@berths.map(berth => berth.coach))
-  claim every place, berth in @berths {
-    ahead = @berths[..place].sum(other => other.coach.vehicle.length)
+  claim every index, berth in @berths {
+    ahead = @berths[..index].sum(other => other.coach.vehicle.length)
     berth.heading == @mark.heading
       and berth.nose
         == if @mark.heading == :east {
@@ -97,9 +97,9 @@ pub fn lay_out(
 
   // Each coach has one berth, which is as far behind the front as the coaches ahead of it are long.
   claim if succeeds {
-    every place, coach in formation.coaches {
-      ahead = formation.coaches[..place].sum(other => other.vehicle.length)
-      berth = result.berths[place]
+    every index, coach in formation.coaches {
+      ahead = formation.coaches[..index].sum(other => other.vehicle.length)
+      berth = result.berths[index]
       berth.coach == coach
         and berth.heading == heading
         and berth.nose

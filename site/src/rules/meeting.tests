@@ -21,16 +21,13 @@ test "a locked coach has no meeting point" {
 }
 
 test "first class is met at its other door if one is off the platform" {
-  doors = [
-    Door { offset: 1800, needs: [:first_class] },
-    Door { offset: 200, needs: [:first_class] },
-  ]
+  doors = [Door { along: 1800, needs: [:first_class] }, Door { along: 200, needs: [:first_class] }]
   first = Coach { ..coach(5), vehicle: Vehicle { code: "F", length: 2000, doors } }
   expect points(train_of([4]).joined([first], :rear)).last() == some((5, 1300))
 }
 
 test "a coach with two wheelchair doors on the platform has one meeting point, at the first listed" {
-  doors = [Door { offset: 1800, needs: [:wheelchair] }, Door { offset: 200, needs: [:wheelchair] }]
+  doors = [Door { along: 1800, needs: [:wheelchair] }, Door { along: 200, needs: [:wheelchair] }]
   both = Coach { ..coach(1), vehicle: Vehicle { code: "WW", length: 2000, doors } }
   expect points(Formation([both])) == [(1, 5200)]
 }

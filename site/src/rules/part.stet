@@ -26,7 +26,7 @@ pub fn Part.span_in(self, formation: Formation) -> Span {
 
   // A message about part of a train is never accepted and then applied to none of its coaches.
   claim if succeeds and self != :whole {
-    any place in result.from..result.to { formation.coaches[place].number is not none }
+    any index in result.from..result.to { formation.coaches[index].number is not none }
   }
 
   coaches = formation.coaches
@@ -133,22 +133,22 @@ spec fn is_unit(coaches: [Coach], span: Span) -> Bool {
   (span.from == 0 or coaches[span.from - 1].unit != unit)
     and (span.to == coaches.size or coaches[span.to].unit != unit)
     and coaches[span.from..span.to].any(is_numbered)
-    and every place in span.from..span.to { coaches[place].unit == unit }
+    and every index in span.from..span.to { coaches[index].unit == unit }
 }
 
 spec fn is_middle_unit(coaches: [Coach], span: Span) -> Bool {
   span.from > 0
     and span.to < coaches.size
     and is_unit(coaches, span)
-    and (every place in 0..span.from { coaches[place].unit == coaches[0].unit })
-    and every place in span.to..coaches.size { coaches[place].unit == coaches[span.to].unit }
+    and (every index in 0..span.from { coaches[index].unit == coaches[0].unit })
+    and every index in span.to..coaches.size { coaches[index].unit == coaches[span.to].unit }
 }
 
 // From the first coach to the last, so a locomotive is only among them if it's between two.
 spec fn are_all_coaches(coaches: [Coach], span: Span) -> Bool {
   is_numbered(coaches[span.from])
     and is_numbered(coaches[span.to - 1])
-    and every place, coach in coaches { span.has(place) or not is_numbered(coach) }
+    and every index, coach in coaches { span.has(index) or not is_numbered(coach) }
 }
 
 spec fn are_end_coaches(coaches: [Coach], span: Span, end: End, count: Int) -> Bool {
@@ -162,7 +162,7 @@ spec fn are_end_coaches(coaches: [Coach], span: Span, end: End, count: Int) -> B
 spec fn are_numbered(coaches: [Coach], span: Span, low: Int, high: Int) -> Bool {
   coaches.any(coach => coach.number == low)
     and coaches.any(coach => coach.number == high)
-    and every place, coach in coaches { span.has(place) == is_between(coach, low, high) }
+    and every index, coach in coaches { span.has(index) == is_between(coach, low, high) }
 }
 
 pub proof fn names_the_same_span_once_reversed(part: Part, formation: Formation, span: Span) {

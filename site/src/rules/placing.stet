@@ -24,7 +24,7 @@ pub fn Passenger.lost_reservation(self) -> Int? {
 type Round = reserved | with_destination | any_portion
 
 // The passengers stay in the order of `assists`.
-pub fn place(assists: [Assist], stop: Stop) -> List<Passenger> {
+pub fn place_passengers(assists: [Assist], stop: Stop) -> List<Passenger> {
   claim result.map(passenger => passenger.assist) == assists
   claim is_sound(result, stop)
   claim leaves_nobody_out(result, stop)
@@ -117,7 +117,7 @@ fn reason(assist: Assist, stop: Stop) -> Reason {
   claim is_first_reason(result, assist, stop)
 
   if stop.train.is_cancelled { return :cancelled }
-  if assist.destination is some(place) and not stop.destinations().has(place) { return :no_coach }
+  if assist.destination is some(town) and not stop.destinations().has(town) { return :no_coach }
   if stop.points.any(point => suits(point, assist)) { :full } else { :no_door }
 }
 

@@ -7,7 +7,7 @@ import ./vehicle { Door, Vehicle }
 pub const accessible = Vehicle {
   code: "W",
   length: 2000,
-  doors: [Door { offset: 300, needs: [:wheelchair] }, Door { offset: 1800 }],
+  doors: [Door { along: 300, needs: [:wheelchair] }, Door { along: 1800 }],
 }
 
 pub fn coach(number: Int?, unit: Int = 0) -> Coach {

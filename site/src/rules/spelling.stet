@@ -1,4 +1,4 @@
-// Which spellings are one name, whether of a place, a passenger or a member of staff.
+// Which spellings are one name, whether of a town, a passenger or a member of staff.
 import unicode
 
 pub fn is_apostrophe(c: Char) -> Bool { c is '\'' | '’' | '‘' }

@@ -112,8 +112,8 @@ pub proof fn an_offset_only_slides_the_train(usual: Stop, offset: Offset) {
   claim usual.train.after(:stop_at(offset)) returns train
     and Stop(train) returns moved
     and moved.layout.berths.size == usual.layout.berths.size
-    and every place, berth in usual.layout.berths {
-      now = moved.layout.berths[place]
+    and every index, berth in usual.layout.berths {
+      now = moved.layout.berths[index]
       now.coach == berth.coach
         and now.heading == berth.heading
         and now.nose == berth.nose + eastward

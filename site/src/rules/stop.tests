@@ -18,7 +18,7 @@ test "a portion is warned of if its doors are locked or beyond the platform" {
 }
 
 test "a bicycle space is only missed if the train has one or was booked to" {
-  van = Vehicle { code: "V", length: 2000, doors: [Door { offset: 1000, needs: [:bicycle] }] }
+  van = Vehicle { code: "V", length: 2000, doors: [Door { along: 1000, needs: [:bicycle] }] }
   plain = stop_of(train_of([6]))
   with_van = stop_of(train_of([6]).joined([Coach { ..coach(7), vehicle: van }], :rear))
   expect plain.unserved(:bicycle, plain) == []

@@ -60,8 +60,8 @@ pub fn Train.after(self, change: Change) -> Train {
   claim if change == :reverse(:whole) {
     succeeds
       and result.formation.coaches.size == size
-      and every place, coach in @formation.coaches {
-        result.formation.coaches[size - 1 - place]
+      and every index, coach in @formation.coaches {
+        result.formation.coaches[size - 1 - index]
           == Coach { ..coach, is_turned: not coach.is_turned }
       }
   }
@@ -136,17 +136,17 @@ pub fn Train.after(self, change: Change) -> Train {
       offset: if heading == @heading { @offset } else { 0 },
     }
     :stop_at(offset) => Train { ..copy self, offset }
-    :divide_at(place) => Train { ..copy self, divides_at: place }
+    :divide_at(town) => Train { ..copy self, divides_at: town }
     :cancel => Train { ..copy self, is_cancelled: true }
     :reinstate => Train { ..copy self, is_cancelled: false }
   }
 }
 
-// Each vehicle's destination, and then the dividing place if there is one.
-pub fn Train.places(self) -> List<Text> {
-  var places = @formation.coaches.map(coach => coach.destination)
-  if @divides_at is some(place) { places.push(place) }
-  places
+// Each vehicle's destination, and then where the train divides, if that was given.
+pub fn Train.towns(self) -> List<Text> {
+  var towns = @formation.coaches.map(coach => coach.destination)
+  if @divides_at is some(town) { towns.push(town) }
+  towns
 }
 
 fn Train.formed(self, take formation: Formation) -> Train { Train { ..copy self, formation } }

@@ -14,8 +14,8 @@ pub table Need | label: Str        | word: Str {
   first_class  | "First class"     | "first class"
 }
 
-// `offset` runs from the end that leads when the vehicle isn't turned to the middle of the door.
-pub data Door { offset: Cm, needs: List<Need> = [] }
+// `along` runs from the end that leads when the vehicle isn't turned to the middle of the door.
+pub data Door { along: Cm, needs: List<Need> = [] }
 
 pub data Vehicle {
   code: Text,

@@ -55,7 +55,7 @@ fn lane_y(lane: Int) -> Int { first_lane_y + lane * lane_height }
 // What a screen reader says in place of the drawing.
 fn description(layout: Layout) -> Text {
   platform = layout.platform
-  places = layout.berths.map(berth => {
+  phrases = layout.berths.map(berth => {
     name = if berth.coach.number is some(number) { "coach {number}" } else { "locomotive" }
     middle = (berth.west() + berth.east()) / 2
     if platform.reaches(middle) {
@@ -65,7 +65,7 @@ fn description(layout: Layout) -> Text {
     }
   })
 
-  "From the front: {places.join(", ")}."
+  "From the front: {phrases.join(", ")}."
 }
 
 view Zones(platform: Platform, canvas: Canvas, letters_y: Int) {
@@ -137,10 +137,10 @@ view Train(card: Card, canvas: Canvas) {
   }
 
   // The coaches stay in one order in the document, so that each can slide to its new place.
-  places = List.filled_by(layout.berths.size, place => place)
+  indexes = List.filled_by(layout.berths.size, index => index)
 
-  for place in places.sorted_by(it => identity(layout, it)) key identity(layout, place) {
-    berth = layout.berths[place]
+  for index in indexes.sorted_by(it => identity(layout, it)) key identity(layout, index) {
+    berth = layout.berths[index]
     <g
       class="coach"
       class.locomotive={berth.coach.number is none}
@@ -148,21 +148,21 @@ view Train(card: Card, canvas: Canvas) {
       data-livery={livery(card, berth.coach.destination)}
       transform="translate({canvas.x(berth.west())} {roof_y})"
     >
-      <Body layout={layout} place={place} width={canvas.length(berth.coach.vehicle.length)}/>
+      <Body layout={layout} index={index} width={canvas.length(berth.coach.vehicle.length)}/>
       <Doors berth={berth} platform={layout.platform} canvas={canvas}/>
     </g>
   }
 }
 
-fn identity(layout: Layout, place: Int) -> Int {
-  layout.berths[place].coach.number else (-1 - place)
+fn identity(layout: Layout, index: Int) -> Int {
+  layout.berths[index].coach.number else (-1 - index)
 }
 
-view Body(layout: Layout, place: Int, width: F64) {
-  coach = layout.berths[place].coach
+view Body(layout: Layout, index: Int, width: F64) {
+  coach = layout.berths[index].coach
   is_engine = coach.number is none
-  leads_unit = is_engine or layout.berths.get(place - 1)?.coach.unit != coach.unit
-  ends_unit = is_engine or layout.berths.get(place + 1)?.coach.unit != coach.unit
+  leads_unit = is_engine or layout.berths.get(index - 1)?.coach.unit != coach.unit
+  ends_unit = is_engine or layout.berths.get(index + 1)?.coach.unit != coach.unit
   (west_cab, east_cab) = if layout.mark.heading == :east {
     (ends_unit, leads_unit)
   } else {

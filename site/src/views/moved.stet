@@ -4,7 +4,7 @@ import extra/data_table
 import widgets/dialog
 import ../desk
 import ../wording/lists { listed }
-import ../wording/moved_points { MovedPoint, Place }
+import ../wording/location { Location }
 import ../wording/roster { Meeting }
 import ./copy_button { CopyButton }
 import ./editor { show_sheet }
@@ -150,9 +150,9 @@ view MovedPoints() {
           <NeedSymbol need={row.need}/>
           <div>{row.need.label}<small>" for {row.destination}"</small></div>
         </div>
-        "was" => if row.was is some(place) { <Where place={place}/> } else { "—" }
-        "now" => if row.now is some(place) {
-          <Where place={place} is_target/>
+        "was" => if row.was is some(location) { <Where location={location}/> } else { "—" }
+        "now" => if row.now is some(location) {
+          <Where location={location} is_target/>
         } else {
           <b class="nowhere">"No meeting point"</b>
         }
@@ -162,8 +162,8 @@ view MovedPoints() {
   </data_table.Table>
 }
 
-view Where(place: Place, is_target: Bool = false) {
+view Where(location: Location, is_target: Bool = false) {
   <div class.target={is_target}>
-    "Platform {place.platform}, zone {place.zone}"<small>" {place.detail}"</small>
+    "Platform {location.platform}, zone {location.zone}"<small>" {location.detail}"</small>
   </div>
 }

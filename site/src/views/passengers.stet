@@ -27,8 +27,8 @@ pub view Who(name: Str, need: Need, detail: Str = "") {
 
 pub view Whereabouts(meeting: Meeting) {
   <div class="whereabouts">
-    if meeting.place is some(place) {
-      <b>"Platform {place.platform}, zone {place.zone}"</b><small>" {place.detail}"</small>
+    if meeting.location is some(location) {
+      <b>"Platform {location.platform}, zone {location.zone}"</b><small>" {location.detail}"</small>
     } else {
       <b class="unplaced">"Not placed"</b><small>" {meeting.why_not}"</small>
     }

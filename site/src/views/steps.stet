@@ -49,7 +49,7 @@ view Strip(card: Card, stop: Stop) {
     <span class="front">
       if train.heading == :east { "Front →" } else { "← Front" }
     </span>
-    for place, coach in train.formation.coaches key place {
+    for index, coach in train.formation.coaches key index {
       <span
         class="car"
         class.idle={coach.is_locked or coach.number is none or train.is_cancelled}

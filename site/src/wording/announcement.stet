@@ -70,8 +70,8 @@ fn where_to_wait(now: Stop) -> List<Text> {
   var sentences = List<Text>()
   if portions.size > 1 {
     sentences.push(
-      if now.train.divides_at is some(place) {
-        "This train divides at {place}."
+      if now.train.divides_at is some(town) {
+        "This train divides at {town}."
       } else {
         "This train divides on its way."
       }

@@ -11,9 +11,7 @@ import ../rules/spelling { is_same_name, key_of }
 import ../rules/stop { Stop }
 import ../rules/vehicle { Need }
 import ../told/knowledge { Knowledge }
-
-pub data Place { platform: Text, zone: Text, detail: Text }
-pub Place is fields.Fields
+import ./location { Location, location_of }
 
 // `was` is none for a new point, and `now` is none if there's nowhere to go.
 pub data MovedPoint {
@@ -22,8 +20,8 @@ pub data MovedPoint {
   train: Text,
   need: Need,
   destination: Text,
-  was: Place?,
-  now: Place?,
+  was: Location?,
+  now: Location?,
   why: Text,
 }
 
@@ -81,17 +79,9 @@ fn row_of(
     train: card.id(),
     need: point.need,
     destination: point.destination,
-    was: was.map(place),
-    now: now.map(place),
+    was: was.map(location_of),
+    now: now.map(location_of),
     why,
-  }
-}
-
-pub fn place(point: MeetingPoint) -> Place {
-  Place {
-    platform: point.spot.platform,
-    zone: point.spot.zone,
-    detail: "coach {point.coach} at {metres(point.spot.at)}",
   }
 }
 
@@ -126,17 +116,15 @@ fn shift(from: MeetingPoint, to: MeetingPoint) -> Text {
 
 // One line of plain text, to paste into a message to staff.
 pub fn MovedPoint.line(self) -> Text {
-  now = if @now is some(spot) { "go to {spot.words()}" } else { "no meeting point" }
-  was = if @was is some(spot) { " Was {spot.words()}." } else { "" }
+  now = if @now is some(location) { "go to {location.words()}" } else { "no meeting point" }
+  was = if @was is some(location) { " Was {location.words()}." } else { "" }
   "{@time} {@train}, {@need.label.lower_ascii()} for {@destination}: {now}.{was} {@why}"
 }
-
-pub fn Place.words(self) -> Text { "platform {@platform} zone {@zone}, {@detail}" }
 
 // The rest is what the claims above mean.
 
 // The row is about this train and the people who use this point, and `shown` says where it is.
-spec fn gives(row: MovedPoint, shown: Place?, card: Card, point: MeetingPoint) -> Bool {
+spec fn gives(row: MovedPoint, shown: Location?, card: Card, point: MeetingPoint) -> Bool {
   row.train == card.booked.train.id
     and row.time == clock_text(card.now.train.time)
     and row.need == point.need

@@ -7,10 +7,10 @@ import ../rules/clock { clock_text }
 import ../rules/placing { Passenger }
 import ../rules/vehicle { Need }
 import ./lists { listed }
-import ./moved_points { Place, place }
+import ./location { Location, location_of }
 
-// `place` is none for someone who isn't placed, and then `why_not` is a sentence.
-pub data Meeting { need: Need, staff: Name?, place: Place?, why_not: Text }
+// `location` is none for someone who isn't placed, and then `why_not` is a sentence.
+pub data Meeting { need: Need, staff: Name?, location: Location?, why_not: Text }
 pub Meeting is fields.Fields
 
 // `reserved` is the coach that they reserved, if they aren't in it. `clashes` names each passenger
@@ -48,7 +48,7 @@ pub fn meeting(passenger: Passenger) -> Meeting {
   Meeting {
     need: assist.need,
     staff: assist.staff,
-    place: passenger.point().map(place),
+    location: passenger.point().map(location_of),
     why_not: why_not(passenger),
   }
 }
@@ -75,7 +75,7 @@ pub fn Row.clash_mark(self) -> Text? {
   if @clashes.is_empty() { none } else { "Clashes with {listed(@clashes)}." }
 }
 
-fn Row.is_unplaced(self) -> Bool { @meeting.place is none }
+fn Row.is_unplaced(self) -> Bool { @meeting.location is none }
 
 // What the Assists tab lists, for everyone or for one member of staff.
 pub fn rows_for(staff: Name?, rows: [Row]) -> List<Row> {
@@ -89,7 +89,7 @@ pub fn rows_for(staff: Name?, rows: [Row]) -> List<Row> {
   }))
 
   claim every at in 1..result.size {
-    result[at - 1].meeting.place is none or result[at].meeting.place is not none
+    result[at - 1].meeting.location is none or result[at].meeting.location is not none
   }
 
   theirs = rows.filter(row => staff is none or row.meeting.staff?.key == staff?.key)
@@ -111,7 +111,7 @@ pub fn staff_in(rows: [Row], chosen: Name?) -> List<Name> {
 // It names nobody, since it's also printed above one member of staff's list.
 pub fn warning(rows: [Row]) -> Text? {
   claim (result is not none)
-    == any row in rows { row.meeting.place is none or row.clashes.size > 0 }
+    == any row in rows { row.meeting.location is none or row.clashes.size > 0 }
 
   (unplaced, clashing) =
     (rows.count(row => row.is_unplaced()), rows.count(row => not row.clashes.is_empty()))
@@ -132,8 +132,8 @@ pub fn Row.line(self) -> Text {
 
 // Gives "wheelchair, with Ann: platform 1 zone A, coach 10 at 35.5 m."
 pub fn Meeting.words(self) -> Text {
-  if @place is some(spot) {
-    "{@help()}: {spot.words()}."
+  if @location is some(location) {
+    "{@help()}: {location.words()}."
   } else {
     "{@help()}: not placed. {@why_not}"
   }

@@ -58,8 +58,8 @@ test "a clash moves nobody, even if they could share a door" {
     "1S11 Al: first class, any portion, with Ann\n1S11 Bo: first class, to Inverness, with Ann"
   found = rows(assists)
   expect found.all(row => row.clashes.size == 1)
-  expect found.map(row => row.meeting.place)
-    == rows(assists.replace(", with Ann", "")).map(row => row.meeting.place)
+  expect found.map(row => row.meeting.location)
+    == rows(assists.replace(", with Ann", "")).map(row => row.meeting.location)
 }
 
 test "the staff are in order of their first words, and each is spelled as they first were" {

@@ -1,20 +1,20 @@
-// Decides whether some words are the name of a destination or a dividing place, and how it's
-// spelled.
+// Decides whether some words are the name of a town, and how it's spelled. A town is a destination
+// or somewhere that a train divides, which the page's messages call a place.
 import unicode
 import ../rules/spelling { is_apostrophe, is_same_name, key_of }
 import ../rules/train { Train }
 import ./lines { Unreadable, in_quotes, words_of }
 
 // Changes are written on a train's own line, as part of its plan, or else in a message. `booked` is
-// the places that the train had before any message.
+// the towns that the train had before any message.
 pub type Source = plan | message(booked: List<Text>)
 
-// The destinations and dividing places in the list of trains, each as it's first spelled there.
-pub type Places { spellings: Map<Text, Text> }
+// The towns in the list of trains, each as it's first spelled there.
+pub type Towns { spellings: Map<Text, Text> }
 
-pub fn Places.new() -> Places { Places { spellings: Map() } }
+pub fn Towns.new() -> Towns { Towns { spellings: Map() } }
 
-pub fn Places.add(edit self, name: Str) {
+pub fn Towns.add(edit self, name: Str) {
   if not @spellings.has(key_of(name)) { @spellings[key_of(name)] = name }
 }
 
@@ -26,14 +26,14 @@ pub fn read_name(written: Str) -> Text {
 }
 
 // The train's own spelling comes first, so that one of its destinations doesn't become two.
-pub fn Places.known(self, name: Str, train: Train, source: Source) -> Text? {
-  own = if source is :message(booked) { booked + train.places() } else { train.places() }
+pub fn Towns.known(self, name: Str, train: Train, source: Source) -> Text? {
+  own = if source is :message(booked) { booked + train.towns() } else { train.towns() }
   key = key_of(name)
   if own.first_where(other => key_of(other) == key) is some(same) { return same }
   try @spellings.get(key)
 }
 
-pub fn Places.read(self, written: Str, train: Train, source: Source) -> Text {
+pub fn Towns.read(self, written: Str, train: Train, source: Source) -> Text {
   (name, is_quoted) = (read_name(written), in_quotes(written) is not none)
   if source is :plan and not is_quoted { return read_planned(name, train) }
   if @known(name, train, source) is some(spelling) { return spelling }
@@ -78,7 +78,7 @@ fn read_planned(name: Str, train: Train) -> Text {
   name
 }
 
-// If one of these is among a place's words, the clause says more than where the train is going.
+// If one of these is among a town's words, the clause says more than where the train is going.
 const instructions: List<Text> = [
   "reverse", "reversed", "turned", "detached", "removed", "attached", "added", "locked", "unlocked",
   "closed", "reopened", "cancelled", "canceled", "reinstated", "divides", "terminates", "platform",
