@@ -4,6 +4,7 @@ import ./reading/assists { read_request }
 import ./reading/lines { Line, Problem, Unreadable, lines_of }
 import ./reading/messages { Message, apply, read_message }
 import ./reading/station { Station }
+import ./reading/towns { Source }
 import ./reading/trains { read_booking }
 import ./rules/assist { Assist }
 import ./rules/clock { Time, clock_text, day, is_earlier }
@@ -29,18 +30,19 @@ fn Card.last_timed(self) -> read Step? {
   @steps.last_where(step => step.applied_time() is not none)
 }
 
-// The train as this message would leave it.
-fn Card.after(self, message: Message, station: Station) -> Stop {
+fn Card.outcome_of(self, message: Message, station: Station) -> Outcome {
   if message.time is some(time)
       and @last_timed() is some(last)
       and last.time is some(last_time)
       and is_earlier(time, last_time) {
-    fail Unreadable {
-      why: "This is earlier than the {clock_text(last_time)} message on line {last.line}. Put the train's messages in order, oldest first, or correct the time.",
-    }
+    return :refused(
+      "This is earlier than the {clock_text(last_time)} message on line {last.line}. Put the train's messages in order, oldest first, or correct the time."
+    )
   }
 
-  apply(message.body, @now.train, station, :message(@booked.train.towns())).stop
+  source = Source.message(@booked.train.towns())
+  applied = apply(message.body, @now.train, station, source) catch e { return :refused(e.why) }
+  :applied(applied.stop)
 }
 
 // A line that can't be used is left out and listed in `problems`, and the rest are still converted.
@@ -80,17 +82,14 @@ pub fn convert(sheets: Sheets) -> Conversion {
   claim result.cards == convert_trains(Sheets { ..sheets, assists: "" }).cards
 
   var conversion = convert_trains(Sheets { ..sheets, assists: "" })
-  conversion.read_list(:assists, lines_of(sheets.assists))
+  conversion.read_assists(lines_of(sheets.assists))
   conversion
 }
 
 fn convert_trains(sheets: Sheets) -> Conversion {
-  var conversion = Conversion {}
-  for sheet in [Sheet.vehicles, :platforms, :trains] {
-    conversion.read_list(sheet, lines_of(sheets.text(sheet)))
-  }
-
-  conversion.read_list(:messages, lines_of(sheets.messages))
+  var conversion = read_station(lines_of(sheets.vehicles), lines_of(sheets.platforms))
+  conversion.read_trains(lines_of(sheets.trains))
+  conversion.read_messages(lines_of(sheets.messages))
   conversion
 }
 
@@ -132,51 +131,76 @@ pub fn Conversion.passengers(self) -> List<Passenger> {
   @cards.flat_map(card => @passengers_on(card.now))
 }
 
-fn Conversion.read_list(edit self, sheet: Sheet, lines: [Line]) {
-  proved require sheet == :assists or @follows([])
-  claim match sheet {
-    :vehicles | :platforms | :trains => @follows([])
-    :messages => @follows(lines) and @accounts_for(lines)
-    :assists => @keeps_trains_of(old self)
+fn Conversion.flag(edit self, sheet: Sheet, line: Line, why: Str) {
+  @problems.push((sheet, Problem { line, why }))
+}
+
+fn read_station(vehicles: [Line], platforms: [Line]) -> Conversion {
+  claim result.cards.is_empty()
+  claim result.trains_accounted_for() == 0 and result.assists_accounted_for() == 0
+
+  var conversion = Conversion {}
+  for line in vehicles {
+    conversion.station.stock.add(line.text) catch e { conversion.flag(:vehicles, line, e.why) }
   }
 
-  claim @trains_accounted_for()
-    == (old self).trains_accounted_for() + if sheet == :trains { lines.size } else { 0 }
-  claim @assists_accounted_for()
-    == (old self).assists_accounted_for() + if sheet == :assists { lines.size } else { 0 }
+  for line in platforms {
+    conversion.station.add_platform(line.text) catch e { conversion.flag(:platforms, line, e.why) }
+  }
+
+  conversion
+}
+
+fn Conversion.read_trains(edit self, lines: [Line]) {
+  proved require @follows([])
+
+  // Every card is still as booked, and each line has one or is flagged.
+  claim @follows([])
+  claim @trains_accounted_for() == (old self).trains_accounted_for() + lines.size
+  claim @assists_accounted_for() == (old self).assists_accounted_for()
 
   for at, line in lines {
-    invariant match sheet {
-      :vehicles | :platforms | :trains => @follows([])
-      :messages => @follows(lines[..at]) and @accounts_for(lines[..at])
-      :assists => @keeps_trains_of(old self)
-    }
+    invariant @follows([])
+    invariant @trains_accounted_for() == (old self).trains_accounted_for() + at
+    invariant @assists_accounted_for() == (old self).assists_accounted_for()
 
-    invariant @trains_accounted_for()
-      == (old self).trains_accounted_for() + if sheet == :trains { at } else { 0 }
-    invariant @assists_accounted_for()
-      == (old self).assists_accounted_for() + if sheet == :assists { at } else { 0 }
+    @add_train(line) catch e { @flag(:trains, line, e.why) }
+    prove every card in @cards { card.steps.is_empty() and card.now == card.booked }
+  }
+}
 
-    @read(sheet, line) catch e { @problems.push((sheet, Problem { line, why: e.why })) }
-    prove if sheet is :vehicles | :platforms | :trains {
-      every card in @cards { card.steps.is_empty() and card.now == card.booked }
-    }
+fn Conversion.read_messages(edit self, lines: [Line]) {
+  proved require @follows([])
 
-    prove if sheet == :messages {
-      every card in @cards {
-        card.progress() == after_messages(lines[..at + 1], card.booked, @station)
-      }
+  // Each train has had its own messages, and each line was applied or is flagged.
+  claim @follows(lines) and @accounts_for(lines)
+  claim @trains_accounted_for() == (old self).trains_accounted_for()
+  claim @assists_accounted_for() == (old self).assists_accounted_for()
+
+  for at, line in lines {
+    invariant @follows(lines[..at]) and @accounts_for(lines[..at])
+    invariant @trains_accounted_for() == (old self).trains_accounted_for()
+    invariant @assists_accounted_for() == (old self).assists_accounted_for()
+
+    @add_message(line) catch e { @flag(:messages, line, e.why) }
+    prove every card in @cards {
+      card.progress() == after_messages(lines[..at + 1], card.booked, @station)
     }
   }
 }
 
-fn Conversion.read(edit self, sheet: Sheet, line: Line) {
-  match sheet {
-    :vehicles => @station.stock.add(line.text)
-    :platforms => @station.add_platform(line.text)
-    :trains => @add_train(line)
-    :messages => @add_message(line)
-    :assists => @add_assist(line)
+fn Conversion.read_assists(edit self, lines: [Line]) {
+  // No train changes, and each line is listed or flagged.
+  claim @keeps_trains_of(old self)
+  claim @trains_accounted_for() == (old self).trains_accounted_for()
+  claim @assists_accounted_for() == (old self).assists_accounted_for() + lines.size
+
+  for at, line in lines {
+    invariant @keeps_trains_of(old self)
+    invariant @trains_accounted_for() == (old self).trains_accounted_for()
+    invariant @assists_accounted_for() == (old self).assists_accounted_for() + at
+
+    @add_assist(line) catch e { @flag(:assists, line, e.why) }
   }
 }
 
@@ -238,24 +262,12 @@ fn Conversion.add_message(edit self, line: Line) {
     @cards.find_where(card => card.id() == message.train_id) else fail no_card(message.train_id)
 
   edit card = @cards[index]
-  stop = card.after(message, @station) catch e {
-    card.steps.push(Step {
-      line: line.number,
-      time: message.time,
-      message: message.body,
-      outcome: :refused(e.why),
-    })
-
-    fail e
+  outcome = card.outcome_of(message, @station)
+  card.steps.push(Step { line: line.number, time: message.time, message: message.body, outcome })
+  match outcome {
+    :applied(stop) => card.now = stop
+    :refused(why) => fail Unreadable { why }
   }
-
-  card.now = stop
-  card.steps.push(Step {
-    line: line.number,
-    time: message.time,
-    message: message.body,
-    outcome: :applied(card.now),
-  })
 }
 
 fn Conversion.add_assist(edit self, line: Line) {
