@@ -161,7 +161,7 @@ fn small_words(clause: Str, list: Str) -> List<Text> {
 // message that names coaches doesn't change its destination.
 fn destination_at(end: End, coaches: [Coach]) -> Text {
   inward = if end == :front { copy coaches } else { coaches.reversed() }
-  (inward.first_where(coach => coach.number is not none) else inward[0]).destination
+  (inward.first_where(Coach.is_numbered) else inward[0]).destination
 }
 
 // These words are just as they were written, since the last of them name a town.

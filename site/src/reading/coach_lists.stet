@@ -125,7 +125,7 @@ pub fn Stock.expand(self, list: Str, destination: Str, existing: [Coach] = []) -
     for word in words_of(group) { expansion.add_term(read_term(word), self) }
   }
 
-  if expansion.coaches.all(coach => coach.number is none) and existing.is_empty() {
+  if not expansion.coaches.any(Coach.is_numbered) and existing.is_empty() {
     fail Unreadable { why: "List at least one coach, as in “3S F”." }
   }
 

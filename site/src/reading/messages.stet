@@ -1,7 +1,7 @@
 // Reads a message, and applies the whole of it to a train.
 import unicode
 import ../rules/clock { Time }
-import ../rules/formation { Refusal }
+import ../rules/formation { Coach, Refusal }
 import ../rules/layout { NoMark }
 import ../rules/offset { Offset }
 import ../rules/part { NoSuchPart }
@@ -147,7 +147,7 @@ fn Draft.make(edit self, changes: [Change]) {
 }
 
 fn Draft.finish(take self) -> Applied {
-  if @train.formation.coaches.all(coach => coach.number is none) { fail Refusal.nothing_left }
+  if not @train.formation.coaches.any(Coach.is_numbered) { fail Refusal.nothing_left }
   Applied { stop: Stop(Train { ..@train, offset: @offset else @train.offset }), towns: @towns }
 }
 

@@ -44,7 +44,7 @@ fn as_portion(unit: Part, formation: Formation) -> Part {
 }
 
 fn destinations(coaches: [Coach]) -> List<Text> {
-  Set.of(coaches.filter(coach => coach.number is not none).map(coach => coach.destination)).keys()
+  Set.of(coaches.filter(Coach.is_numbered).map(coach => coach.destination)).keys()
 }
 
 fn numbered(first: Int, last: Int) -> Part { :coaches(min(first, last), max(first, last)) }

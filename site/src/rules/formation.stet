@@ -13,6 +13,14 @@ pub data Coach {
   is_locked: Bool = false,
 }
 
+// Tells a coach from a locomotive, which doesn't count as one. Most claims read `number` for
+// themselves, so as to share nothing with the code that they check.
+pub fn Coach.is_numbered(self) -> Bool {
+  claim result == (@number is not none)
+
+  @number is not none
+}
+
 pub fn Coach.turned(self) -> Coach { Coach { ..self, is_turned: not @is_turned } }
 
 // The indexes from `from` up to but not including `to`, where the front of the train is 0.

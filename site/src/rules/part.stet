@@ -61,25 +61,22 @@ fn middle_unit(coaches: [Coach]) -> Span {
   Span { from, to }
 }
 
-// Locomotives have no numbers, and don't count as coaches.
-fn is_numbered(coach: Coach) -> Bool { coach.number is not none }
-
 // Whoever says "front unit" of a hauled train may well mean the unit behind the locomotive.
 fn with_a_coach(coaches: [Coach], unit: Span) -> Span {
-  if not coaches[unit.from..unit.to].any(is_numbered) { fail NoSuchPart.only_locomotives }
+  if not coaches[unit.from..unit.to].any(Coach.is_numbered) { fail NoSuchPart.only_locomotives }
   unit
 }
 
 fn all_coaches(coaches: [Coach]) -> Span {
-  from = coaches.find_where(is_numbered) else fail NoSuchPart.too_few_coaches
-  last = coaches.find_last_where(is_numbered) else fail NoSuchPart.too_few_coaches
+  from = coaches.find_where(Coach.is_numbered) else fail NoSuchPart.too_few_coaches
+  last = coaches.find_last_where(Coach.is_numbered) else fail NoSuchPart.too_few_coaches
   Span { from, to: last + 1 }
 }
 
 fn front_coaches(coaches: [Coach], count: Int) -> Span {
-  from = coaches.find_where(is_numbered) else fail NoSuchPart.too_few_coaches
+  from = coaches.find_where(Coach.is_numbered) else fail NoSuchPart.too_few_coaches
   for last in from..coaches.size {
-    if is_numbered(coaches[last]) and coaches[from..last + 1].count(is_numbered) == count {
+    if coaches[last].is_numbered() and coaches[from..last + 1].count(Coach.is_numbered) == count {
       return Span { from, to: last + 1 }
     }
   }
@@ -88,9 +85,9 @@ fn front_coaches(coaches: [Coach], count: Int) -> Span {
 }
 
 fn rear_coaches(coaches: [Coach], count: Int) -> Span {
-  to = (coaches.find_last_where(is_numbered) else fail NoSuchPart.too_few_coaches) + 1
+  to = (coaches.find_last_where(Coach.is_numbered) else fail NoSuchPart.too_few_coaches) + 1
   for from in 0..to {
-    if is_numbered(coaches[from]) and coaches[from..to].count(is_numbered) == count {
+    if coaches[from].is_numbered() and coaches[from..to].count(Coach.is_numbered) == count {
       return Span { from, to }
     }
   }
@@ -132,7 +129,7 @@ spec fn is_unit(coaches: [Coach], span: Span) -> Bool {
   unit = coaches[span.from].unit
   (span.from == 0 or coaches[span.from - 1].unit != unit)
     and (span.to == coaches.size or coaches[span.to].unit != unit)
-    and coaches[span.from..span.to].any(is_numbered)
+    and coaches[span.from..span.to].any(Coach.is_numbered)
     and every index in span.from..span.to { coaches[index].unit == unit }
 }
 
@@ -146,17 +143,17 @@ spec fn is_middle_unit(coaches: [Coach], span: Span) -> Bool {
 
 // From the first coach to the last, so a locomotive is only among them if it's between two.
 spec fn are_all_coaches(coaches: [Coach], span: Span) -> Bool {
-  is_numbered(coaches[span.from])
-    and is_numbered(coaches[span.to - 1])
-    and every index, coach in coaches { span.has(index) or not is_numbered(coach) }
+  coaches[span.from].is_numbered()
+    and coaches[span.to - 1].is_numbered()
+    and every index, coach in coaches { span.has(index) or not coach.is_numbered() }
 }
 
 spec fn are_end_coaches(coaches: [Coach], span: Span, end: End, count: Int) -> Bool {
   outside = if end == :front { coaches[..span.from] } else { coaches[span.to..] }
-  is_numbered(coaches[span.from])
-    and is_numbered(coaches[span.to - 1])
-    and coaches[span.from..span.to].count(is_numbered) == count
-    and not outside.any(is_numbered)
+  coaches[span.from].is_numbered()
+    and coaches[span.to - 1].is_numbered()
+    and coaches[span.from..span.to].count(Coach.is_numbered) == count
+    and not outside.any(Coach.is_numbered)
 }
 
 spec fn are_numbered(coaches: [Coach], span: Span, low: Int, high: Int) -> Bool {
@@ -173,5 +170,5 @@ pub proof fn names_the_same_span_once_reversed(part: Part, formation: Formation,
   before = formation.coaches[span.from..span.to]
   after = formation.reversed(span).coaches[span.from..span.to]
   prove after == before.reversed().map(coach => coach.turned())
-  prove after.count(is_numbered) == before.count(is_numbered)
+  prove after.count(Coach.is_numbered) == before.count(Coach.is_numbered)
 }

@@ -4,7 +4,7 @@ import ./layout { Berth }
 pub data Portion { destination: Text, berths: List<Berth> }
 
 fn is_coach_for(berth: Berth, destination: Str) -> Bool {
-  berth.coach.number is not none and berth.coach.destination == destination
+  berth.coach.is_numbered() and berth.coach.destination == destination
 }
 
 // The portions are in order from the front. A train that doesn't divide has one.
@@ -39,7 +39,7 @@ pub fn portions(berths: [Berth]) -> List<Portion> {
   var found = List<Portion>()
   for berth in berths {
     destination = berth.coach.destination
-    if berth.coach.number is not none and not found.any(it => it.destination == destination) {
+    if berth.coach.is_numbered() and not found.any(it => it.destination == destination) {
       found.push(Portion {
         destination,
         berths: berths.filter(it => is_coach_for(it, destination)),

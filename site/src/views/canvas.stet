@@ -56,7 +56,7 @@ pub data Stretch { destination: Text, west: Cm, east: Cm }
 pub fn stretches(layout: Layout) -> List<Stretch> {
   var found = List<Stretch>()
   for berth in layout.berths {
-    if berth.coach.number is none { continue }
+    if not berth.coach.is_numbered() { continue }
     if edit found.last() is some(last) and last.destination == berth.coach.destination {
       (last.west, last.east) = (min(last.west, berth.west()), max(last.east, berth.east()))
     } else {

@@ -143,7 +143,7 @@ view Train(card: Card, canvas: Canvas) {
     berth = layout.berths[index]
     <g
       class="coach"
-      class.locomotive={berth.coach.number is none}
+      class.locomotive={not berth.coach.is_numbered()}
       class.locked={berth.coach.is_locked}
       data-livery={livery(card, berth.coach.destination)}
       transform="translate({canvas.x(berth.west())} {roof_y})"
@@ -160,7 +160,7 @@ fn identity(layout: Layout, index: Int) -> Int {
 
 view Body(layout: Layout, index: Int, width: F64) {
   coach = layout.berths[index].coach
-  is_engine = coach.number is none
+  is_engine = not coach.is_numbered()
   leads_unit = is_engine or layout.berths.get(index - 1)?.coach.unit != coach.unit
   ends_unit = is_engine or layout.berths.get(index + 1)?.coach.unit != coach.unit
   (west_cab, east_cab) = if layout.mark.heading == :east {

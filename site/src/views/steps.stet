@@ -52,7 +52,7 @@ view Strip(card: Card, stop: Stop) {
     for index, coach in train.formation.coaches key index {
       <span
         class="car"
-        class.idle={coach.is_locked or coach.number is none or train.is_cancelled}
+        class.idle={coach.is_locked or not coach.is_numbered() or train.is_cancelled}
         data-livery={livery(card, coach.destination)}
       >
         <b>
