@@ -4,6 +4,7 @@ import unicode
 import ./conversions { card_after, example_with, wheelchair_doors }
 import ./convert { convert }
 import ./example { example }
+import ./rules/name { Name }
 import ./rules/placing { Passenger }
 import ./rules/stop { Stop }
 import ./sheets { Sheet, Sheets }
@@ -82,8 +83,8 @@ fn meaning(rewritten: Sheet, pattern: [Bool]) -> (List<Stop>, List<Passenger>) {
   // People are shown as they were written, and known by their keys.
   var passengers = conversion.passengers()
   for edit passenger in passengers {
-    passenger.assist.name.text = ""
-    if edit passenger.assist.staff is some(name) { name.text = "" }
+    passenger.assist.name = Name(passenger.assist.name.key)
+    passenger.assist.staff = passenger.assist.staff.map(name => Name(name.key))
   }
 
   (stops, passengers)

@@ -35,6 +35,13 @@ pub fn card_after(id: Str, messages: Str) -> Card {
   conversion.card(id) else panic("it has no card")
 }
 
+// It also expects the train to spell each of them in just one way.
+pub fn destinations(stop: Stop) -> List<Text> {
+  towns = stop.destinations()
+  expect stop.train.formation.coaches.all(it => not it.is_numbered() or towns.has(it.destination))
+  towns.map(town => town.text)
+}
+
 pub fn points(stop: Stop) -> List<Text> {
   stop.points.map(point => "{point.need.name} {point.coach} {point.spot.zone} {point.spot.at}")
 }
@@ -42,7 +49,7 @@ pub fn points(stop: Stop) -> List<Text> {
 pub fn wheelchair_doors(card: Card) -> List<Text> {
   card.now.points
     .filter(point => point.need == :wheelchair)
-    .map(point => "{point.spot.zone} {point.spot.at} {point.coach} {point.destination}")
+    .map(point => "{point.spot.zone} {point.spot.at} {point.coach} {point.destination.text}")
 }
 
 pub fn sentences(card: Card) -> List<Text> {

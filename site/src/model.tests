@@ -76,7 +76,7 @@ fn Morning.cards_and_journeys(self) -> List<(Card, Journey)> {
 fn expect_same_points(morning: Morning) {
   for (card, journey) in morning.cards_and_journeys() {
     found = card.now.points.map(it => {
-      (it.need.name, it.coach, it.destination, "{it.spot.platform}{it.spot.zone}", it.spot.at)
+      (it.need.name, it.coach, it.destination.text, "{it.spot.platform}{it.spot.zone}", it.spot.at)
     })
 
     expect found == journey.now.points().map(it => {
@@ -94,7 +94,7 @@ const pieces: List<Piece> = [
 fn expect_same_coaches(morning: Morning) {
   for (card, journey) in morning.cards_and_journeys() {
     coaches = card.now.layout.berths.map(berth => berth.coach)
-    expect coaches.map(it => (it.number else 0, it.destination, it.is_locked))
+    expect coaches.map(it => (it.number else 0, it.destination.text, it.is_locked))
       == journey.now.cars.map(it => (it.number, it.destination, it.is_locked))
     expect card.now.layout.overhang() == journey.now.walk().1 * 100
   }

@@ -1,7 +1,8 @@
 // Which words are believed to be the name of a place.
 import test_tabs { css, open_tab }
 import ../conversions {
-  card_after, example_with, sentences, wheelchair_doors, with_extra_train, without_1s11,
+  card_after, destinations, example_with, sentences, wheelchair_doors, with_extra_train,
+  without_1s11,
 }
 import ../supervisor { on_card, open_with, rewrite }
 import ../told/knowledge { booked_plan }
@@ -25,8 +26,7 @@ test "an ordinary message isn't taken for a new place" {
   )
 
   card = conversion.cards[0]
-  expect card.now.destinations() == ["Aberdeen", "Inverness"]
-    and card.now.train.platform.name == "1"
+  expect destinations(card.now) == ["Aberdeen", "Inverness"] and card.now.train.platform.name == "1"
   expect sentences(card).has("This train divides at Perth.")
   expect conversion.cards.all(it => it.now == it.booked)
   expect moved_points_in(conversion.cards, booked_plan) == []
@@ -34,7 +34,7 @@ test "an ordinary message isn't taken for a new place" {
 }
 
 test "a new place is one capitalised word, or is in quotes" {
-  expect card_after("2N40", "2N40 divides at Larbert, rear unit to Alloa").now.destinations()
+  expect destinations(card_after("2N40", "2N40 divides at Larbert, rear unit to Alloa").now)
     == ["Glasgow", "Alloa"]
   name = each(`"Fort William"`, "“Fort William”")
   expect wheelchair_doors(card_after("2N40", "2N40 reversed, rear unit to {name}"))
@@ -51,12 +51,12 @@ test "a message can name any place on another train's line" {
     "2D15 diverted to fort william",
   )
 
-  expect conversion.cards[3].now.destinations() == ["Fort William"]
+  expect destinations(conversion.cards[3].now) == ["Fort William"]
 }
 
 test "a name on a train's own line needs no quotes" {
   conversion = with_extra_train("1Y41 10:15 Oban P2 west: R3 + R3, rear unit to Fort William", "")
-  expect conversion.cards[4].now.destinations() == ["Oban", "Fort William"]
+  expect destinations(conversion.cards[4].now) == ["Oban", "Fort William"]
 }
 
 test "a name isn't learned from a line that's left out, or from a message to another train" {
@@ -66,16 +66,16 @@ test "a name isn't learned from a line that's left out, or from a message to ano
   )
 
   expect conversion.problems_in(:messages).map(problem => problem.line.number) == [2]
-  expect conversion.cards[1].now.destinations() == ["Fort William"]
+  expect destinations(conversion.cards[1].now) == ["Fort William"]
 }
 
 test "a unit can be told to terminate, in a message or on its train's line" {
   card = card_after("1S11", "1S11 rear unit to terminate at Perth")
-  expect card.now.destinations() == ["Aberdeen", "Perth"]
+  expect destinations(card.now) == ["Aberdeen", "Perth"]
   expect wheelchair_doors(card) == ["E 16550 5 Aberdeen", "A 3550 10 Perth"]
   line = "1Y41 10:15 Oban P2 west: R3 + R3, to divide at Upper Tyndrum, rear unit to terminate at Fort William"
   planned = with_extra_train(line, "").cards[4]
-  expect planned.now.destinations() == ["Oban", "Fort William"]
+  expect destinations(planned.now) == ["Oban", "Fort William"]
   expect sentences(planned).has("This train divides at Upper Tyndrum.")
 }
 

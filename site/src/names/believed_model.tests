@@ -105,8 +105,8 @@ fn expect_as_modelled(messages: [List<Clause>]) {
   lines = messages.map(clauses => "1A {clauses.map(clause => clause.written()).join(", ")}")
   conversion = convert(Sheets { vehicles, platforms, trains, messages: lines.join("\n") })
   now = conversion.cards[1].now
-  expect now.points.map(point => point.destination) == [model.front, model.rear]
-  expect now.train.divides_at == model.junction
+  expect now.points.map(point => point.destination.text) == [model.front, model.rear]
+  expect now.train.divides_at?.text == model.junction
   expect conversion.problems.map(((_, problem)) => Int(problem.line.number)) == left_out
 }
 

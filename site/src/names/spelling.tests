@@ -1,7 +1,9 @@
 // One name is one place or one person, however it's spelled.
 import test_tabs { css }
 import unicode
-import ../conversions { complaints, example_with, sentences, with_extra_train, without_1s11 }
+import ../conversions {
+  complaints, destinations, example_with, sentences, with_extra_train, without_1s11,
+}
 import ../convert { Conversion, convert }
 import ../example { example }
 import ../sheets { Sheet, Sheets }
@@ -15,7 +17,7 @@ import ./believed_model { Quotes }
 
 test "a listed name can end a message with its own full stop" {
   conversion = with_extra_train("1Y41 10:15 Queen St. P2 west: R3", "2D15 diverted to Queen St.")
-  expect conversion.cards[3].now.destinations() == ["Queen St."]
+  expect destinations(conversion.cards[3].now) == ["Queen St."]
 }
 
 test "a train isn't divided between two ways of writing its own destination" {
@@ -27,13 +29,13 @@ test "a train isn't divided between two ways of writing its own destination" {
 
   conversion = with_extra_train("1Y41 10:15 {line}", message)
   expect conversion.problems == []
-  expect conversion.cards[4].now.destinations() == [name]
+  expect destinations(conversion.cards[4].now) == [name]
 }
 
 test "a dividing place in capitals takes its spelling from another train" {
   conversion = example_with(messages: "1S11 TO DIVIDE AT DUNDEE")
   expect sentences(conversion.cards[0]).has("This train divides at Dundee.")
-  expect conversion.cards[0].now.destinations() == ["Aberdeen", "Inverness"]
+  expect destinations(conversion.cards[0].now) == ["Aberdeen", "Inverness"]
   expect moved_points_in(conversion.cards, booked_plan) == []
 }
 
@@ -210,7 +212,7 @@ test "respelling names makes no row, divides no train and hides no clash" (
   (told, now) = (respelled(before, ""), respelled(after, ""))
   expect moved_points_in(now.cards, Knowledge(told)) == []
     and moved_passengers_in(now, Knowledge(told)) == []
-  expect now.cards.map(card => card.now.destinations().size) == [2, 1, 1]
+  expect now.cards.map(card => destinations(card.now).size) == [2, 1, 1]
   expect roster(now.passengers()).map(row => row.clashes.size) == [1, 0, 1, 1, 1]
 }
 
@@ -264,5 +266,5 @@ test "a town is one destination, however it's written on its train's line or in 
   })
 
   expect conversion.problems == []
-  expect conversion.cards[0].now.destinations() == [booked.unquoted(town)]
+  expect destinations(conversion.cards[0].now) == [booked.unquoted(town)]
 }

@@ -1,13 +1,13 @@
 // Reads a booked passenger, such as "1S11 Mrs Reid: wheelchair, to Inverness, coach 10, with Ann".
-import ../rules/assist { Assist, Name }
-import ../rules/spelling { key_of }
+import ../rules/assist { Assist }
+import ../rules/name as spelling { Name, key_of }
 import ../rules/stop { Stop }
 import ../rules/vehicle { Need }
 import ./lines { Unreadable, clauses_of, in_quotes, key_words, words_of }
 import ./messages { read_train_id }
 import ./towns { Towns, read_name }
 
-type Goal = town(Text) | any_portion
+type Goal = town(Name) | any_portion
 
 // What a line says. Only its train can tell what its destination means.
 pub type Request {
@@ -26,7 +26,7 @@ pub fn read_request(text: Str) -> Request {
   rest = words[min(1, words.size)..].join(" ")
   (name, some(clauses)) = rest.cut(':') else fail usage
   if key_of(name.trim()).is_empty() { fail usage }
-  var request = Request { train_id: read_train_id(words[0]), name: person(name.trim()) }
+  var request = Request { train_id: read_train_id(words[0]), name: Name(name.trim()) }
   for clause in clauses_of(clauses) { request.add(clause) }
   request
 }
@@ -34,8 +34,6 @@ pub fn read_request(text: Str) -> Request {
 const usage = Unreadable {
   why: "Give the train, a name, a colon and the need, as in “1A23 Mrs Reid: wheelchair”.",
 }
-
-fn person(name: Str) -> Name { Name { text: name, key: key_of(name) } }
 
 fn Request.add(edit self, clause: Str) {
   words = key_words(clause, [])
@@ -50,7 +48,7 @@ fn Request.add(edit self, clause: Str) {
     ["coach", digits] if digits.parse_digits(10) is some(number) =>
       set_once(edit @reserved, number, "one coach")
     ["with", ..] if not key_of(staff).is_empty() =>
-      set_once(edit @staff, person(staff), "one member of staff")
+      set_once(edit @staff, Name(staff), "one member of staff")
     else => fail Unreadable {
       why: "“{clause}” isn't known. Try wheelchair, bicycle, first class, to Perth, any portion, coach 4 or with Ann.",
     }
@@ -67,7 +65,7 @@ fn set_once<T: Owned>(edit field: T?, take value: T, allowed: Str) {
 // A town that the train doesn't go to is accepted, since a message may yet send it there.
 pub fn Request.assist(self, booked: Stop, now: Stop, towns: Towns) -> Assist {
   need = @need else fail Unreadable { why: "Give a need: wheelchair, bicycle or first class." }
-  destination: Text? = match @goal {
+  destination: Name? = match @goal {
     some(:town(name)) => towns.known(name, now.train, :message(booked.train.towns())) else name
     some(:any_portion) => none
     none => only_destination(booked)
@@ -76,11 +74,11 @@ pub fn Request.assist(self, booked: Stop, now: Stop, towns: Towns) -> Assist {
   Assist { train: @train_id, name: @name, need, destination, reserved: @reserved, staff: @staff }
 }
 
-fn only_destination(booked: Stop) -> Text {
+fn only_destination(booked: Stop) -> Name {
   destinations = booked.destinations()
   if destinations.size > 1 {
     fail Unreadable {
-      why: "{booked.train.id} is booked to divide. Say where they're going, as in “to {destinations[0]}”, or “any portion”.",
+      why: "{booked.train.id} is booked to divide. Say where they're going, as in “to {destinations[0].text}”, or “any portion”.",
     }
   }
 

@@ -19,18 +19,21 @@ test "the clauses come in any order, and capitals don't matter" {
 
   expect read(line) == Assist {
     train: "1S11",
-    name: Name { text: "Mrs Reid", key: "mrsreid" },
+    name: Name("Mrs Reid"),
     need: :first_class,
-    destination: "Inverness",
+    destination: Name("Inverness"),
     reserved: 10,
-    staff: Name { text: "Ann", key: "ann" },
+    staff: Name("Ann"),
   }
+
+  expect (read(line).name.key, read(line).staff?.key) == ("mrsreid", some("ann"))
 }
 
 test "with no destination it's the booked one, whatever the messages say" {
-  expect read("2N40 Al: bicycle").destination == "Glasgow"
-  expect read("2N40 Al: bicycle", messages: "2N40 diverted to Alloa").destination == "Glasgow"
-  expect read("2N40 Al: bicycle", messages: "2N40 rear unit to Alloa").destination == "Glasgow"
+  expect read("2N40 Al: bicycle").destination?.text == "Glasgow"
+  expect read("2N40 Al: bicycle", messages: "2N40 diverted to Alloa").destination?.text == "Glasgow"
+  expect read("2N40 Al: bicycle", messages: "2N40 rear unit to Alloa").destination?.text
+    == "Glasgow"
   expect read("2N40 Al: bicycle, any portion").destination is none
   expect example_with(messages: "1S11 rear unit detached", assists: "1S11 Al: bicycle").assists
     == []
@@ -38,11 +41,12 @@ test "with no destination it's the booked one, whatever the messages say" {
 
 test "a destination takes its train's spelling, and needn't be one of its own" {
   messages = "2N40 rear unit to “Queen St., Low Level”\n2D15 to “Fort William”"
-  expect read(`2N40 Al: bicycle, to "queen st., low level"`, messages: messages).destination
+  expect read(`2N40 Al: bicycle, to "queen st., low level"`, messages: messages).destination?.text
     == "Queen St., Low Level"
-  expect read("2D15 Al: bicycle, to FORT WILLIAM", messages: messages).destination == "Fort William"
-  expect read("2D15 Al: bicycle, to oban").destination == "Oban"
-  expect read("2D15 Al: bicycle, to far away").destination == "far away"
+  expect read("2D15 Al: bicycle, to FORT WILLIAM", messages: messages).destination?.text
+    == "Fort William"
+  expect read("2D15 Al: bicycle, to oban").destination?.text == "Oban"
+  expect read("2D15 Al: bicycle, to far away").destination?.text == "far away"
 }
 
 test why_flagged {

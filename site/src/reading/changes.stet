@@ -5,6 +5,7 @@
 import unicode
 import ../rules/distance { metres }
 import ../rules/formation { Coach, End, Formation }
+import ../rules/name { Name }
 import ../rules/offset { Offset, max_offset, min_offset }
 import ../rules/part { Part }
 import ../rules/train { Change, Train }
@@ -159,7 +160,7 @@ fn small_words(clause: Str, list: Str) -> List<Text> {
 
 // Vehicles that are added go wherever the nearest coach is going. A locomotive is no guide, since a
 // message that names coaches doesn't change its destination.
-fn destination_at(end: End, coaches: [Coach]) -> Text {
+fn destination_at(end: End, coaches: [Coach]) -> Name {
   inward = if end == :front { copy coaches } else { coaches.reversed() }
   (inward.first_where(Coach.is_numbered) else inward[0]).destination
 }
@@ -169,7 +170,7 @@ fn read_journey(words: [Text], train: Train, towns: Towns, source: Source) -> Ch
   split = try town_start(words)
   name = words[split..].join(" ")
   is_like_platform = words.get(split) is some(next) and is_platform(next)
-  if is_like_platform and towns.known(name, train, source) is none { return none }
+  if is_like_platform and towns.known(Name(name), train, source) is none { return none }
   lead = key_words(without_to_be(words[..split].join(" ")), fillers)
   part = match lead.map(word => word[..]) {
     ["divides" | "splits", "at"] | ["to", "divide", "at"] =>

@@ -1,4 +1,4 @@
-import ../conversions { card_after, complaints, example_with, points, sentences }
+import ../conversions { card_after, complaints, destinations, example_with, points, sentences }
 import ../example { example }
 import ../rules/formation { Formation, Span }
 import ../rules/part { Part }
@@ -9,16 +9,16 @@ fn station() -> Station {
   var station = Station {}
   station.stock.add("S 20, door 2")
   station.add_platform("P4 100, zones every 25, east stop 90")
-  station.towns.add("Bridge of Allan")
-  station.towns.add("The Lakes")
-  station.towns.add("5 Ways")
+  station.towns.add(Name("Bridge of Allan"))
+  station.towns.add(Name("The Lakes"))
+  station.towns.add(Name("5 Ways"))
   station
 }
 
 fn read_all(clause: Str, source: Source) -> List<Change> {
   known = station()
-  for_oban = Formation(known.stock.expand("2S", "Oban")) catch _ { panic("it isn't a train") }
-  formation = for_oban.sent_to(Span { from: 1, to: 2 }, "Wick")
+  for_oban = Formation(known.stock.expand("2S", Name("Oban"))) catch _ { panic("it isn't a train") }
+  formation = for_oban.sent_to(Span { from: 1, to: 2 }, Name("Wick"))
   train = Train { id: "1A", time: 9 * 60, formation, platform: known.platforms[0], heading: :east }
   read_changes(clause, train, known, source)
 }
@@ -63,7 +63,8 @@ test "each word for a change means that change" {
     for wording in words.split(',') { expect one("rear portion {wording.trim()}") == change }
   }
 
-  expect (one("canceled"), one("splits at Perth")) == (Change.cancel, Change.divide_at("Perth"))
+  expect (one("canceled"), one("splits at Perth"))
+    == (Change.cancel, Change.divide_at(Name("Perth")))
 }
 
 test "“all coaches” is the whole train, except in a reversal" {
@@ -74,19 +75,20 @@ test "“all coaches” is the whole train, except in a reversal" {
 }
 
 test "a train can be divided or diverted" {
-  expect one("divides at Bridge of Allan") == :divide_at("Bridge of Allan")
-  expect one("coaches 6 to 10 to The Lakes") == :send(:coaches(6, 10), "The Lakes")
-  expect one("front unit terminates at Perth") == :send(:end_unit(:front), "Perth")
-  expect one("diverted to OBAN") == :send(:whole, "Oban")
+  expect one("divides at Bridge of Allan") == :divide_at(Name("Bridge of Allan"))
+  expect one("coaches 6 to 10 to The Lakes") == :send(:coaches(6, 10), Name("The Lakes"))
+  expect one("front unit terminates at Perth") == :send(:end_unit(:front), Name("Perth"))
+  expect one("diverted to OBAN") == :send(:whole, Name("Oban"))
 }
 
 test "“to terminate at” and “to divide at” mean “terminates at” and “divides at”" {
   source = each(Source.plan, :message([]))
-  expect read_all("to terminate at Perth", source) == [:send(:whole, "Perth")]
+  expect read_all("to terminate at Perth", source) == [:send(:whole, Name("Perth"))]
   expect read_all("coaches 6 to 10 are to terminate at Perth", source)
-    == [:send(:coaches(6, 10), "Perth")]
-  expect read_all("TO DIVIDE AT Perth", source) == [:divide_at("Perth")]
-  expect read_all(`to "Ore to divide at Rye"`, source) == [:send(:whole, "Ore to divide at Rye")]
+    == [:send(:coaches(6, 10), Name("Perth"))]
+  expect read_all("TO DIVIDE AT Perth", source) == [:divide_at(Name("Perth"))]
+  expect read_all(`to "Ore to divide at Rye"`, source)
+    == [:send(:whole, Name("Ore to divide at Rye"))]
   expect why(clause => read_all(clause, source), "to terminate at")
     == "The name of a place is missing."
 }
@@ -137,8 +139,8 @@ test "where a train stops is never guessed at" {
 }
 
 test "a place may be called Stops, but doesn't swallow a change that has lost its comma" {
-  expect one("rear unit to Stops") == :send(:end_unit(:rear), "Stops")
-  expect in_plan("to Three Stops") == [:send(:whole, "Three Stops")]
+  expect one("rear unit to Stops") == :send(:end_unit(:rear), Name("Stops"))
+  expect in_plan("to Three Stops") == [:send(:whole, Name("Three Stops"))]
   rest = each("10 m short", "10 m past", "at the mark")
   expect why(in_plan, "rear unit to Wick stops {rest}")
     == "“Wick stops {rest}” isn't a place. Put a comma between one change and the next."
@@ -146,14 +148,14 @@ test "a place may be called Stops, but doesn't swallow a change that has lost it
 
 test "attached vehicles go where their neighbour is going" {
   :attach(:rear, rear) = one("2S attached at the rear") else panic("it isn't attached")
-  expect order(rear) == "3 4" and rear.all(coach => coach.destination == "Wick")
+  expect order(rear) == "3 4" and rear.all(coach => coach.destination.text == "Wick")
   :attach(:front, front) = one("S#9 added to front") else panic("it isn't attached")
-  expect order(front) == "9" and front[0].destination == "Oban"
+  expect order(front) == "9" and front[0].destination.text == "Oban"
 }
 
 test "coaches that are attached beside a locomotive go where the other coaches do" {
   conversion = example_with(messages: "1H07 coaches 1-7 to Perth\n1H07 K attached at front")
-  expect conversion.cards[2].now.destinations() == ["Perth"]
+  expect destinations(conversion.cards[2].now) == ["Perth"]
 }
 
 test "a vehicle whose code is an ordinary word isn't dropped from a message" {
@@ -190,7 +192,7 @@ test "no small word in an attachment adds a vehicle, whichever of them is also a
   word = each(small, small.upper_ascii())
   var known = station()
   known.stock.add("{word} 20, wheelchair door 2")
-  formation = Formation(known.stock.expand("S", "Oban"))
+  formation = Formation(known.stock.expand("S", Name("Oban")))
   train = Train { id: "1A", time: 9 * 60, formation, platform: known.platforms[0], heading: :east }
   for list in ["{word} S", "S + {word} S", "S+{word} 2S"] {
     expect read_changes("{list} attached at rear", train, known, :plan) fails Unreadable { .. }
@@ -253,22 +255,22 @@ test "a name isn't believed for being nearly one word, or nearly in quotes" {
 
 test "nothing in a name is read as part of the change" {
   name = each("Platform 4", "10", "Soon to be Closed", "S added at rear", "fort william")
-  expect one(`rear unit to be diverted to "` + name + `"`) == :send(:end_unit(:rear), name)
-  expect one("rear unit to 5 ways") == :send(:end_unit(:rear), "5 Ways")
+  expect one(`rear unit to be diverted to "` + name + `"`) == :send(:end_unit(:rear), Name(name))
+  expect one("rear unit to 5 ways") == :send(:end_unit(:rear), Name("5 Ways"))
   expect why(in_message, "divides at to be Advised")
     == "If “to be Advised” is a place, put it in quotes."
 }
 
 test "any single capitalised word is believed" {
   word = each("Örebro", "Bo'ness", "Time", "Reverse")
-  expect one("running to {word}") == :send(:whole, word)
+  expect one("running to {word}") == :send(:whole, Name(word))
 }
 
 test "in a train's plan, a name only needs a capital" {
-  expect in_plan("to Port Glasgow") == [:send(:whole, "Port Glasgow")]
-  expect in_plan("to THE LAKES") == [:send(:whole, "THE LAKES")]
-  expect in_plan("to wick") == [:send(:whole, "Wick")]
-  expect in_plan(`to "the lakes"`) == [:send(:whole, "The Lakes")]
+  expect in_plan("to Port Glasgow") == [:send(:whole, Name("Port Glasgow"))]
+  expect in_plan("to THE LAKES") == [:send(:whole, Name("THE LAKES"))]
+  expect in_plan("to wick") == [:send(:whole, Name("Wick"))]
+  expect in_plan(`to "the lakes"`) == [:send(:whole, Name("The Lakes"))]
   expect why(in_plan, "to run fast") == "If “run fast” is a place, give it a capital letter."
   expect why(in_plan, "rear unit to Wick and reversed")
     .starts_with("“Wick and reversed” isn't a place.")

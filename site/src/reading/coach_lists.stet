@@ -1,5 +1,6 @@
 // Expands a shorthand coach list, such as "LOC 3S F" or "IC5 + ~IC5#21", into coaches.
 import ../rules/formation { Coach, max_vehicles }
+import ../rules/name { Name }
 import ../rules/vehicle { Vehicle }
 import ./lines { Unreadable, read_count, words_of }
 import ./vehicles { read_code, read_vehicle }
@@ -75,7 +76,7 @@ fn check_size(size: Int) {
 }
 
 // The coaches so far, and what the next one will be given.
-type Expansion { destination: Text, number: Int, unit: Int, coaches: List<Coach> = [] }
+type Expansion { destination: Name, number: Int, unit: Int, coaches: List<Coach> = [] }
 
 // A unit is numbered in its own order before it's turned, so "~IC5" runs from 5 down to 1.
 fn Expansion.add(edit self, members: [Member], is_turned: Bool) {
@@ -113,7 +114,7 @@ fn Expansion.add_term(edit self, term: Term, stock: Stock) {
 
 // A named unit is always a unit by itself, and "+" starts a new one among loose vehicles. The
 // numbers and the units go on from those of `existing`, which is the train that's being added to.
-pub fn Stock.expand(self, list: Str, destination: Str, existing: [Coach] = []) -> List<Coach> {
+pub fn Stock.expand(self, list: Str, destination: Name, existing: [Coach] = []) -> List<Coach> {
   var expansion = Expansion {
     destination,
     number: (existing.filter_map(coach => coach.number).max() else 0) + 1,

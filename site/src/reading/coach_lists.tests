@@ -10,7 +10,7 @@ fn stock() -> Stock {
   stock
 }
 
-fn expanded(list: Str) -> List<Coach> { stock().expand(list, "Oban") }
+fn expanded(list: Str) -> List<Coach> { stock().expand(list, Name("Oban")) }
 
 // Gives "SS+F" for two of S in one unit and an F in another.
 fn units(coaches: [Coach]) -> Text {
@@ -40,7 +40,7 @@ test "a turned unit keeps its own numbers, and each of its coaches faces about" 
 
 test "vehicles that are added later get fresh numbers and a unit of their own" {
   existing = expanded("2S#7")
-  added = stock().expand("S F", "Oban", existing: existing)
+  added = stock().expand("S F", Name("Oban"), existing: existing)
   expect order(added) == "9 10"
   expect units(existing + added) == "SS+SF"
 }

@@ -3,6 +3,7 @@ import unicode
 import ../rules/clock { Time }
 import ../rules/formation { Coach, Refusal }
 import ../rules/layout { NoMark }
+import ../rules/name { Name }
 import ../rules/offset { Offset }
 import ../rules/part { NoSuchPart }
 import ../rules/stop { Stop }
@@ -41,7 +42,7 @@ pub fn read_time(word: Str) -> Time? {
 }
 
 // `towns` has each town that the changes named, even one that a later change replaced.
-pub data Applied { stop: Stop, towns: List<Text> }
+pub data Applied { stop: Stop, towns: List<Name> }
 
 // Makes every change in `body` in order, or none of them. The train is only laid out at the end, so
 // "platform 4, rear unit detached" needs no mark on platform 4 for the longer train, and a
@@ -99,7 +100,7 @@ pub fn apply(body: Str, train: Train, station: Station, source: Source) -> Appli
 type Draft {
   train: Train,
   offset: Offset? = none,
-  towns: List<Text> = [],
+  towns: List<Name> = [],
   has_named_part: Bool = false,
 }
 

@@ -31,9 +31,9 @@ pub fn read_part(words: [Text], formation: Formation) -> Part? {
 fn as_portion(unit: Part, formation: Formation) -> Part {
   // If there's no such unit, the change is refused for that when it's made.
   span = unit.span_in(formation) catch _ { return unit }
-  inside = destinations(formation.coaches[span.from..span.to])
-  outside = destinations(formation.coaches[..span.from] + formation.coaches[span.to..])
-  divides = destinations(formation.coaches).size > 1
+  inside = destination_keys(formation.coaches[span.from..span.to])
+  outside = destination_keys(formation.coaches[..span.from] + formation.coaches[span.to..])
+  divides = destination_keys(formation.coaches).size > 1
   if divides and (inside.size > 1 or outside.has(inside[0])) {
     fail Unreadable {
       why: "That portion isn't the same as a unit. Name its coaches, as in “coaches 4 to 9”.",
@@ -43,8 +43,8 @@ fn as_portion(unit: Part, formation: Formation) -> Part {
   unit
 }
 
-fn destinations(coaches: [Coach]) -> List<Text> {
-  Set.of(coaches.filter(Coach.is_numbered).map(coach => coach.destination)).keys()
+fn destination_keys(coaches: [Coach]) -> List<Text> {
+  Set.of(coaches.filter(Coach.is_numbered).map(coach => coach.destination.key)).keys()
 }
 
 fn numbered(first: Int, last: Int) -> Part { :coaches(min(first, last), max(first, last)) }

@@ -1,4 +1,4 @@
-import ../conversions { card_after, points, wheelchair_doors, with_extra_train }
+import ../conversions { card_after, destinations, points, wheelchair_doors, with_extra_train }
 import ../rules/samples { order }
 
 test "“all coaches reversed” leaves the locomotive where it is" {
@@ -48,6 +48,6 @@ test "a portion isn't taken for a unit that has other coaches" {
 }
 
 test "a portion that's just one unit can be named" {
-  expect card_after("1S11", "1S11 rear portion detached").now.destinations() == ["Aberdeen"]
-  expect card_after("2N40", "2N40 rear portion to Alloa").now.destinations() == ["Glasgow", "Alloa"]
+  expect destinations(card_after("1S11", "1S11 rear portion detached").now) == ["Aberdeen"]
+  expect destinations(card_after("2N40", "2N40 rear portion to Alloa").now) == ["Glasgow", "Alloa"]
 }

@@ -1,50 +1,49 @@
 // Decides whether some words are the name of a town, and how it's spelled. A town is a destination
 // or somewhere that a train divides, which the page's messages call a place.
 import unicode
-import ../rules/spelling { is_apostrophe, is_same_name, key_of }
+import ../rules/name as spelling { Name, is_apostrophe }
 import ../rules/train { Train }
 import ./lines { Unreadable, in_quotes, words_of }
 
 // Changes are written on a train's own line, as part of its plan, or else in a message. `booked` is
 // the towns that the train had before any message.
-pub type Source = plan | message(booked: List<Text>)
+pub type Source = plan | message(booked: List<Name>)
 
 // The towns in the list of trains, each as it's first spelled there.
-pub type Towns { spellings: Map<Text, Text> }
+pub type Towns { by_key: Map<Text, Name> }
 
-pub fn Towns.new() -> Towns { Towns { spellings: Map() } }
+pub fn Towns.new() -> Towns { Towns { by_key: Map() } }
 
-pub fn Towns.add(edit self, name: Str) {
-  if not @spellings.has(key_of(name)) { @spellings[key_of(name)] = name }
+pub fn Towns.add(edit self, name: Name) {
+  if not @by_key.has(name.key) { @by_key[name.key] = name }
 }
 
 // Takes off the quotes, if there are any.
-pub fn read_name(written: Str) -> Text {
-  name = in_quotes(written) else written
-  if name.is_empty() { fail Unreadable { why: "The name of a place is missing." } }
-  name
+pub fn read_name(written: Str) -> Name {
+  text = in_quotes(written) else written
+  if text.is_empty() { fail Unreadable { why: "The name of a place is missing." } }
+  Name(text)
 }
 
-// The train's own spelling comes first, so that one of its destinations doesn't become two.
-pub fn Towns.known(self, name: Str, train: Train, source: Source) -> Text? {
+// The train's own spelling comes first, so that its card spells each town in one way.
+pub fn Towns.known(self, name: Name, train: Train, source: Source) -> Name? {
   own = if source is :message(booked) { booked + train.towns() } else { train.towns() }
-  key = key_of(name)
-  if own.first_where(other => key_of(other) == key) is some(same) { return same }
-  try @spellings.get(key)
+  if own.first_where(other => other.key == name.key) is some(same) { return same }
+  try @by_key.get(name.key)
 }
 
-pub fn Towns.read(self, written: Str, train: Train, source: Source) -> Text {
+pub fn Towns.read(self, written: Str, train: Train, source: Source) -> Name {
   (name, is_quoted) = (read_name(written), in_quotes(written) is not none)
   if source is :plan and not is_quoted { return read_planned(name, train) }
   if @known(name, train, source) is some(spelling) { return spelling }
-  if is_quoted or is_capitalised_word(name) { return name }
-  hint = if has_instruction(name) {
+  if is_quoted or is_capitalised_word(name.text) { return name }
+  hint = if has_instruction(name.text) {
     " If not, put a comma between one change and the next."
   } else {
     ""
   }
 
-  fail Unreadable { why: "If “{name}” is a place, put it in quotes.{hint}" }
+  fail Unreadable { why: "If “{name.text}” is a place, put it in quotes.{hint}" }
 }
 
 // A word that's all in capitals says nothing, since whole messages are written that way.
@@ -62,17 +61,19 @@ fn is_one_word(name: Str) -> Bool {
 }
 
 // A train's own line is where names are introduced, so any name with a capital will do there.
-fn read_planned(name: Str, train: Train) -> Text {
+fn read_planned(name: Name, train: Train) -> Name {
   for coach in train.formation.coaches {
-    if is_same_name(coach.destination, name) { return coach.destination }
+    if coach.destination.key == name.key { return coach.destination }
   }
 
-  if has_instruction(name) {
-    fail Unreadable { why: "“{name}” isn't a place. Put a comma between one change and the next." }
+  if has_instruction(name.text) {
+    fail Unreadable {
+      why: "“{name.text}” isn't a place. Put a comma between one change and the next.",
+    }
   }
 
-  if name == unicode.lower(name) and name != unicode.upper(name) {
-    fail Unreadable { why: "If “{name}” is a place, give it a capital letter." }
+  if name.text == unicode.lower(name.text) and name.text != unicode.upper(name.text) {
+    fail Unreadable { why: "If “{name.text}” is a place, give it a capital letter." }
   }
 
   name

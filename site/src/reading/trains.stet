@@ -1,5 +1,6 @@
 // Reads a booked train, such as "1A23 09:12 Aberdeen P2 east: IC5 + IC5, rear unit to Inverness".
 import ../rules/formation { Formation }
+import ../rules/name { Name }
 import ../rules/stop { Stop }
 import ../rules/train { Train }
 import ./lines { Unreadable, clauses_of, split_outside_quotes, words_of }
@@ -10,7 +11,7 @@ import ./station { Station }
 import ./towns { read_name }
 
 // `shorthand` is all that follows the colon, and `towns` is each town that the line names.
-pub data Booking { shorthand: Text, stop: Stop, towns: List<Text> }
+pub data Booking { shorthand: Text, stop: Stop, towns: List<Name> }
 
 const usage = "Write a train as “1A23 09:12 Aberdeen P2 east: 3S F”."
 

@@ -12,7 +12,7 @@ test "a train is read with the changes that are part of its plan" {
   train =
     read("1a23 9:05 to Canterbury West, platform 4 east: S + 2S, rear unit to Rye.").stop.train
   expect (train.id, train.time, train.platform.name) == ("1A23", 9 * 60 + 5, "4")
-  expect train.formation.coaches.map(coach => coach.destination)
+  expect train.formation.coaches.map(coach => coach.destination.text)
     == ["Canterbury West", "Rye", "Rye"]
 }
 
@@ -20,7 +20,7 @@ test "a planned name in quotes may have commas and colons" {
   train = read(
     `1A 09:05 Rye P4 east: S + S, divides at “Ore: Low”, rear unit to "Lydd, Kent".`
   ).stop.train
-  expect train.towns() == ["Rye", "Lydd, Kent", "Ore: Low"]
+  expect train.towns().map(town => town.text) == ["Rye", "Lydd, Kent", "Ore: Low"]
 }
 
 test "a train is only laid out once all of a line's changes are made" {

@@ -1,4 +1,5 @@
 // The coaches of a train in running order, and the things that can be done to them.
+import ./name { Name }
 import ./vehicle { Vehicle }
 
 pub const max_vehicles = 40
@@ -8,18 +9,14 @@ pub data Coach {
   number: Int?,
   vehicle: Vehicle,
   unit: Int,
-  destination: Text,
+  destination: Name,
   is_turned: Bool = false,
   is_locked: Bool = false,
 }
 
 // Tells a coach from a locomotive, which doesn't count as one. Most claims read `number` for
 // themselves, so as to share nothing with the code that they check.
-pub fn Coach.is_numbered(self) -> Bool {
-  claim result == (@number is not none)
-
-  @number is not none
-}
+pub fn Coach.is_numbered(self) -> Bool { @number is not none }
 
 pub fn Coach.turned(self) -> Coach { Coach { ..self, is_turned: not @is_turned } }
 
@@ -112,7 +109,7 @@ pub fn Formation.joined(self, added: [Coach], end: End) -> Formation {
   Formation(if end == :front { added + @coaches } else { @coaches + added })
 }
 
-pub fn Formation.sent_to(self, span: Span, destination: Str) -> Formation {
+pub fn Formation.sent_to(self, span: Span, destination: Name) -> Formation {
   claim result.coaches.size == @coaches.size
   claim every index, coach in @coaches {
     result.coaches[index] == if span.has(index) { Coach { ..coach, destination } } else { coach }

@@ -27,9 +27,9 @@ test "a coach can't be attached twice, though locomotives need no numbers" {
 
 test "a destination and a lock stay with their coach through a reversal" {
   train = train_of([1, 2])
-    .sent_to(Span { from: 1, to: 3 }, "Mallaig")
+    .sent_to(Span { from: 1, to: 3 }, Name("Mallaig"))
     .with_locks(Span { from: 0, to: 1 }, true)
   reversed = train.reversed(train.whole()).coaches
-  expect reversed.map(it => it.destination) == ["Mallaig", "Mallaig", "Oban"]
+  expect reversed.map(it => it.destination.text) == ["Mallaig", "Mallaig", "Oban"]
   expect reversed.map(it => it.is_locked) == [false, false, true]
 }

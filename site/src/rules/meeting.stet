@@ -1,10 +1,11 @@
 // The doors at which staff meet people: one for each need that a coach serves.
 import ./distance { metre }
 import ./layout { Berth, Layout }
+import ./name { Name }
 import ./platform { Platform, Spot }
 import ./vehicle { Door, Need }
 
-pub data MeetingPoint { need: Need, coach: Int, destination: Text, spot: Spot }
+pub data MeetingPoint { need: Need, coach: Int, destination: Name, spot: Spot }
 
 // Someone with this need could get on by this door.
 pub spec fn can_board(berth: Berth, door: Door, need: Need, platform: Platform) -> Bool {

@@ -35,7 +35,7 @@ pub fn place_passengers(assists: [Assist], stop: Stop) -> List<Passenger> {
       any berth in stop.layout.berths {
         is_at_door_of(point, berth, stop.train.platform)
           and (passenger.assist.destination is none
-            or passenger.assist.destination == berth.coach.destination)
+            or passenger.assist.destination?.key == berth.coach.destination.key)
       }
     }
   }
@@ -100,7 +100,7 @@ fn offers(round: Round, point: MeetingPoint, assist: Assist) -> Bool {
 
 fn suits(point: MeetingPoint, assist: Assist) -> Bool {
   point.need == assist.need
-    and (assist.destination is none or assist.destination == point.destination)
+    and (assist.destination is none or assist.destination?.key == point.destination.key)
 }
 
 fn has_room(point: MeetingPoint, passengers: [Passenger], stop: Stop) -> Bool {
@@ -117,7 +117,7 @@ fn reason(assist: Assist, stop: Stop) -> Reason {
   claim is_first_reason(result, assist, stop)
 
   if stop.train.is_cancelled { return :cancelled }
-  if assist.destination is some(town) and not stop.destinations().has(town) { return :no_coach }
+  if assist.destination is some(town) and not town.is_in(stop.destinations()) { return :no_coach }
   if stop.points.any(point => suits(point, assist)) { :full } else { :no_door }
 }
 
@@ -125,7 +125,7 @@ fn reason(assist: Assist, stop: Stop) -> Reason {
 
 spec fn is_for(point: MeetingPoint, assist: Assist) -> Bool {
   point.need == assist.need
-    and if assist.destination is some(destination) { point.destination == destination }
+    and if assist.destination is some(destination) { point.destination.key == destination.key }
 }
 
 // How many with this need are placed in the coach that has this number.

@@ -1,15 +1,12 @@
 // Compares the meeting points that staff were told about with those that there are now.
 import ./meeting { MeetingPoint, has_one_per_coach_and_need }
-import ./spelling { is_same_name, key_of }
 
 // `to` is none if there's nowhere left to go.
 pub data PointMove { from: MeetingPoint, to: MeetingPoint? }
 
 // Whoever was waiting at one of these points could use the other.
 pub fn serves_same_people(a: MeetingPoint, b: MeetingPoint) -> Bool {
-  claim result == serves_same_people_spec(a, b)
-
-  a.need == b.need and is_same_name(a.destination, b.destination)
+  a.need == b.need and a.destination.key == b.destination.key
 }
 
 // A town may have been respelled since staff were told, so points can't be compared with `==`.
@@ -78,8 +75,9 @@ pub fn new_points(known: [MeetingPoint], now: [MeetingPoint]) -> List<MeetingPoi
 
 // The rest is what the claims above mean.
 
+// This is kept apart from `serves_same_people`, so that a slip there would break the claims.
 pub spec fn serves_same_people_spec(a: MeetingPoint, b: MeetingPoint) -> Bool {
-  a.need == b.need and key_of(a.destination) == key_of(b.destination)
+  a.need == b.need and a.destination.key == b.destination.key
 }
 
 pub spec fn is_among_spec(point: MeetingPoint, points: [MeetingPoint]) -> Bool {

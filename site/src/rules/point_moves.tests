@@ -1,8 +1,14 @@
+import ./name { Name }
 import ./samples { halt }
 import ./vehicle { Need }
 
 fn point(coach: Int, at: Int, need: Need = :wheelchair, destination: Str = "Oban") -> MeetingPoint {
-  MeetingPoint { need, coach, destination, spot: halt.spot(at) else panic("off the platform") }
+  MeetingPoint {
+    need,
+    coach,
+    destination: Name(destination),
+    spot: halt.spot(at) else panic("off the platform"),
+  }
 }
 
 test "only the points that changed are listed" {

@@ -1,5 +1,6 @@
 // Small trains for the tests of the rules.
 import ./formation { Coach, Formation }
+import ./name { Name }
 import ./platform { Mark, Platform }
 import ./vehicle { Door, Vehicle }
 
@@ -11,7 +12,7 @@ pub const accessible = Vehicle {
 }
 
 pub fn coach(number: Int?, unit: Int = 0) -> Coach {
-  Coach { number, vehicle: accessible, unit, destination: "Oban" }
+  Coach { number, vehicle: accessible, unit, destination: Name("Oban") }
 }
 
 // Makes a train whose units have these sizes, and whose coaches are numbered from 1.

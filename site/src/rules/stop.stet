@@ -4,6 +4,7 @@ import ./meeting {
   MeetingPoint, are_all_at_doors, can_board, has_one_per_coach_and_need, leave_out_no_coach,
   meeting_points,
 }
+import ./name { Name }
 import ./offset { Offset }
 import ./portions { Portion, portions }
 import ./train { Train }
@@ -41,16 +42,24 @@ pub fn Stop.new(train: Train) -> Stop {
 pub fn Stop.portions(self) -> List<Portion> { portions(@layout.berths) }
 
 // A locomotive doesn't count, since nobody travels in it.
-pub spec fn Stop.goes_to(self, destination: Text) -> Bool {
+pub spec fn Stop.goes_to(self, destination: Name) -> Bool {
   any berth in @layout.berths {
-    berth.coach.number is not none and berth.coach.destination == destination
+    berth.coach.number is not none and berth.coach.destination.key == destination.key
   }
 }
 
-pub fn Stop.destinations(self) -> List<Text> {
-  claim every destination: Text { result.has(destination) == @goes_to(destination) }
+pub fn Stop.destinations(self) -> List<Name> {
+  claim every destination: Name {
+    result.any(it => it.key == destination.key) == @goes_to(destination)
+  }
 
   @portions().map(portion => portion.destination)
+}
+
+// The order of the portions doesn't matter.
+pub fn Stop.has_destinations_of(self, other: Stop) -> Bool {
+  @destinations().map(town => town.key).sorted()
+    == other.destinations().map(town => town.key).sorted()
 }
 
 // The numbers of the coaches, from the front.
@@ -59,9 +68,9 @@ pub fn Stop.numbers(self) -> List<Int> {
 }
 
 // Someone with this need could get into a coach that's going there.
-pub spec fn Stop.has_door(self, need: Need, destination: Text) -> Bool {
+pub spec fn Stop.has_door(self, need: Need, destination: Name) -> Bool {
   any berth in @layout.berths {
-    berth.coach.destination == destination
+    berth.coach.destination.key == destination.key
       and any door in berth.coach.vehicle.doors { can_board(berth, door, need, @layout.platform) }
   }
 }
@@ -75,10 +84,10 @@ pub spec fn Stop.carries(self, need: Need) -> Bool {
 
 // The destinations for which someone with this need has no door to use. A wheelchair door is always
 // looked for, and the others only if the train has one somewhere, or was booked to.
-pub fn Stop.unserved(self, need: Need, booked: Stop) -> List<Text> {
+pub fn Stop.unserved(self, need: Need, booked: Stop) -> List<Name> {
   spec is_looked_for = need == :wheelchair or @carries(need) or booked.carries(need)
-  claim every destination: Text {
-    result.has(destination)
+  claim every destination: Name {
+    result.any(it => it.key == destination.key)
       == (is_looked_for
         and not @train.is_cancelled
         and @goes_to(destination)
@@ -89,8 +98,8 @@ pub fn Stop.unserved(self, need: Need, booked: Stop) -> List<Text> {
   claim if need == :wheelchair and not @train.is_cancelled {
     every coach in @train.formation.coaches {
       coach.number is none
-        or result.has(coach.destination) != any point in @points {
-          point.need == need and point.destination == coach.destination
+        or result.any(it => it.key == coach.destination.key) != any point in @points {
+          point.need == need and point.destination.key == coach.destination.key
         }
     }
   }
@@ -99,7 +108,7 @@ pub fn Stop.unserved(self, need: Need, booked: Stop) -> List<Text> {
   is_expected = need == :wheelchair or coaches.any(coach => coach.vehicle.serves(need))
   if @train.is_cancelled or not is_expected { return [] }
   @destinations().filter(destination => {
-    not @points.any(point => point.need == need and point.destination == destination)
+    not @points.any(point => point.need == need and point.destination.key == destination.key)
   })
 }
 

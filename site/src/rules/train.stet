@@ -1,6 +1,7 @@
 // One train's call at the station, and the changes that a message can make to it.
 import ./clock { Time }
 import ./formation { Coach, End, Formation, two_reversals_restore_the_original }
+import ./name { Name }
 import ./offset { Offset }
 import ./part { Part, names_the_same_span_once_reversed }
 import ./platform { Heading, Platform }
@@ -12,7 +13,7 @@ pub data Train {
   platform: Platform,
   heading: Heading,
   offset: Offset = 0,
-  divides_at: Text? = none,
+  divides_at: Name? = none,
   is_cancelled: Bool = false,
 }
 
@@ -21,12 +22,12 @@ pub type Change =
   | detach(Part)
   | lock(Part)
   | unlock(Part)
-  | send(Part, destination: Text)
+  | send(Part, destination: Name)
   | attach(End, List<Coach>)
   | use_platform(Platform)
   | head(Heading)
   | stop_at(Offset)
-  | divide_at(Text)
+  | divide_at(Name)
   | cancel
   | reinstate
 
@@ -143,7 +144,7 @@ pub fn Train.after(self, change: Change) -> Train {
 }
 
 // Each vehicle's destination, and then where the train divides, if that was given.
-pub fn Train.towns(self) -> List<Text> {
+pub fn Train.towns(self) -> List<Name> {
   var towns = @formation.coaches.map(coach => coach.destination)
   if @divides_at is some(town) { towns.push(town) }
   towns

@@ -1,7 +1,7 @@
 // The list of every booked passenger, which can be narrowed to one member of staff.
 import extra/data_table
 import ../desk
-import ../rules/assist { Name }
+import ../rules/name { Name }
 import ../wording/roster { Row, rows_for, staff_in }
 import ./copy_button { CopyButton }
 import ./passengers { Marks, Whereabouts, Who }

@@ -2,6 +2,7 @@
 import ../rules/distance { Cm }
 import ../rules/layout { Layout }
 import ../rules/meeting { MeetingPoint }
+import ../rules/name { Name }
 
 const usual_width = 1000
 const max_width = 4000
@@ -51,13 +52,13 @@ pub fn Canvas.pins(self, points: [MeetingPoint]) -> List<Pin> {
 }
 
 // Coaches that are next to each other and have the same destination, which share a label.
-pub data Stretch { destination: Text, west: Cm, east: Cm }
+pub data Stretch { destination: Name, west: Cm, east: Cm }
 
 pub fn stretches(layout: Layout) -> List<Stretch> {
   var found = List<Stretch>()
   for berth in layout.berths {
     if not berth.coach.is_numbered() { continue }
-    if edit found.last() is some(last) and last.destination == berth.coach.destination {
+    if edit found.last() is some(last) and last.destination.key == berth.coach.destination.key {
       (last.west, last.east) = (min(last.west, berth.west()), max(last.east, berth.east()))
     } else {
       found.push(Stretch {

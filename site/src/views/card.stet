@@ -9,7 +9,7 @@ import ../rules/offset { offset_text }
 import ../rules/point_moves { is_among }
 import ../rules/vehicle { Need }
 import ../wording/announcement { announcement, order_of, shortage }
-import ../wording/lists { listed }
+import ../wording/lists { towns_listed }
 import ../wording/roster { Row }
 import ./change_menu { ChangeMenu }
 import ./copy_button { CopyButton }
@@ -47,7 +47,7 @@ view Heading(card: Card) {
 
   <header class.cancelled={train.is_cancelled}>
     <hgroup>
-      <h2><time>{clock_text(train.time)}</time>" {listed(card.now.destinations())}"</h2>
+      <h2><time>{clock_text(train.time)}</time>" {towns_listed(card.now.destinations())}"</h2>
       <p>"{train.id} · {size} · {metres(layout.length())} · {train.heading.label}"</p>
     </hgroup>
     <p class="platform"><small>"Platform "</small>{train.platform.name}</p>
@@ -72,8 +72,8 @@ fn changes(card: Card) -> List<Text> {
   if now.platform != booked.platform { found.push("Was platform {booked.platform.name}") }
   if now.heading != booked.heading { found.push("Was {booked.heading.label}") }
   if now.offset != booked.offset { found.push("Stops {offset_text(now.offset)}") }
-  if card.now.destinations().sorted() != card.booked.destinations().sorted() {
-    found.push("Was for {listed(card.booked.destinations())}")
+  if not card.now.has_destinations_of(card.booked) {
+    found.push("Was for {towns_listed(card.booked.destinations())}")
   }
 
   usual_size = card.booked.numbers().size
@@ -125,7 +125,7 @@ view Point(point: MeetingPoint, shows_destination: Bool, is_news: Bool) {
       " at {metres(point.spot.at)}, "
       <small>
         "coach {point.coach}"
-        if shows_destination { " to {point.destination}" }
+        if shows_destination { " to {point.destination.text}" }
       </small>
     </span>
     if is_news { <span class="news">"Changed"</span> }

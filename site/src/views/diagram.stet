@@ -132,7 +132,9 @@ view Train(card: Card, canvas: Canvas) {
     (west, east) = (canvas.x(stretch.west) + 5.0, canvas.x(stretch.east) - 5.0)
     <g class="stretch" data-livery={livery(card, stretch.destination)}>
       <path d="M{west} {label_y + 10}v-4H{east}v4"/>
-      <text x={(west + east) / 2.0} y={label_y}>{fitted(stretch.destination, east - west)}</text>
+      <text x={(west + east) / 2.0} y={label_y}>
+        {fitted(stretch.destination.text, east - west)}
+      </text>
     </g>
   }
 

@@ -148,7 +148,7 @@ view MovedPoints() {
         "time" => <div><b>{row.time}</b><small>" {row.train}"</small></div>
         "need" => <div class="need">
           <NeedSymbol need={row.need}/>
-          <div>{row.need.label}<small>" for {row.destination}"</small></div>
+          <div>{row.need.label}<small>" for {row.destination.text}"</small></div>
         </div>
         "was" => if row.was is some(location) { <Where location={location}/> } else { "—" }
         "now" => if row.now is some(location) {

@@ -1,18 +1,19 @@
 // The symbols and colors that the diagram, the cards and the lists share.
 import icons { Icon }
 import ../convert { Card }
+import ../rules/name { Name }
 import ../rules/vehicle { Need }
 
 const livery_count = 4
 
 // A destination keeps its color through every change, since the booked ones are counted first.
-pub fn livery(card: Card, destination: Str) -> Int {
+pub fn livery(card: Card, destination: Name) -> Int {
   var known = card.booked.destinations()
   for other in card.now.destinations() {
-    if not known.has(other) { known.push(other) }
+    if not other.is_in(known) { known.push(other) }
   }
 
-  (known.find_where(other => other == destination) else known.size) % livery_count
+  (known.find_where(other => other.key == destination.key) else known.size) % livery_count
 }
 
 // It's 28 units across, and is drawn around the origin of the SVG that it's in.

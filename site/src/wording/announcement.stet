@@ -4,7 +4,7 @@ import ../rules/layout { Berth }
 import ../rules/platform { Platform }
 import ../rules/stop { Stop }
 import ../rules/vehicle { Need }
-import ./lists { coaches_named, listed, zones_named }
+import ./lists { coaches_named, towns_listed, zones_named }
 
 // Gives paragraphs of sentences. Changes are told against the booked train, since that's what
 // passengers expect.
@@ -21,7 +21,7 @@ pub fn announcement(booked: Stop, now: Stop) -> List<List<Text>> {
 }
 
 fn service(stop: Stop) -> Text {
-  "{clock_text(stop.train.time)} to {listed(stop.destinations())}"
+  "{clock_text(stop.train.time)} to {towns_listed(stop.destinations())}"
 }
 
 fn opening(booked: Stop, now: Stop) -> List<Text> {
@@ -32,9 +32,9 @@ fn opening(booked: Stop, now: Stop) -> List<Text> {
     ["This is a platform change.", "The {service(now)} will now leave from platform {platform}."]
   }
 
-  if now.destinations().sorted() != booked.destinations().sorted() {
+  if not now.has_destinations_of(booked) {
     sentences.push(
-      "This is a change from the timetable, which shows {listed(booked.destinations())}."
+      "This is a change from the timetable, which shows {towns_listed(booked.destinations())}."
     )
   }
 
@@ -71,7 +71,7 @@ fn where_to_wait(now: Stop) -> List<Text> {
   if portions.size > 1 {
     sentences.push(
       if now.train.divides_at is some(town) {
-        "This train divides at {town}."
+        "This train divides at {town.text}."
       } else {
         "This train divides on its way."
       }
@@ -83,11 +83,11 @@ fn where_to_wait(now: Stop) -> List<Text> {
     zones = zones_named(open.flat_map(berth => boarding_zones(berth, platform)))
     sentences.push(
       if open.is_empty() {
-        "No coach for {portion.destination} can be boarded here."
+        "No coach for {portion.destination.text} can be boarded here."
       } else if portions.size == 1 {
         "Please wait in {zones}."
       } else {
-        "For {portion.destination}, travel in {coaches_named(numbers(open))}, and wait in {zones}."
+        "For {portion.destination.text}, travel in {coaches_named(numbers(open))}, and wait in {zones}."
       }
     )
   }
@@ -114,7 +114,7 @@ table spoken(need: Need) -> Str {
 fn doors_for(need: Need, booked: Stop, now: Stop) -> List<Text> {
   divides = now.destinations().size > 1
   choices = now.points.filter(point => point.need == need).map(point => {
-    to = if divides { " to {point.destination}" } else { "" }
+    to = if divides { " to {point.destination.text}" } else { "" }
     "in zone {point.spot.zone} for coach {point.coach}{to}"
   })
 
@@ -139,7 +139,7 @@ pub fn shortage(need: Need, booked: Stop, now: Stop) -> Text? {
 
   unserved = now.unserved(need, booked)
   if unserved.is_empty() { return none }
-  which = if now.destinations().size > 1 { " for {listed(unserved)}" } else { "" }
+  which = if now.destinations().size > 1 { " for {towns_listed(unserved)}" } else { "" }
   "No {need.label.lower_ascii()} is available{which} at this platform."
 }
 

@@ -1,4 +1,5 @@
 // Says lists as a person would.
+import ../rules/name { Name }
 import ../rules/platform { zone_letter }
 
 // Gives "A", "A and B" or "A, B and C".
@@ -6,6 +7,8 @@ pub fn listed(items: [Text]) -> Text {
   if items.size < 2 { return items.join("") }
   "{items[..items.size - 1].join(", ")} and {items[items.size - 1]}"
 }
+
+pub fn towns_listed(towns: [Name]) -> Text { listed(towns.map(town => town.text)) }
 
 // Gives "coach 4" or "coaches 1 to 3 and 6".
 pub fn coaches_named(numbers: [Int]) -> Text {

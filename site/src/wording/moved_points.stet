@@ -4,10 +4,10 @@ import ../convert { Card }
 import ../rules/clock { clock_text }
 import ../rules/distance { metres }
 import ../rules/meeting { MeetingPoint }
+import ../rules/name { Name }
 import ../rules/point_moves {
   PointMove, is_among_spec, is_best_choice, new_points, point_moves, serves_same_people_spec,
 }
-import ../rules/spelling { is_same_name, key_of }
 import ../rules/stop { Stop }
 import ../rules/vehicle { Need }
 import ../told/knowledge { Knowledge }
@@ -19,7 +19,7 @@ pub data MovedPoint {
   time: Text,
   train: Text,
   need: Need,
-  destination: Text,
+  destination: Name,
   was: Location?,
   now: Location?,
   why: Text,
@@ -92,8 +92,8 @@ fn reason(move: PointMove, now: Stop) -> Text {
   coach = now.train.formation.coaches.first_where(it => it.number == from.coach)
     else return "Coach {from.coach} isn't in the train."
 
-  if not is_same_name(coach.destination, from.destination) {
-    "Coach {from.coach} now goes to {coach.destination}."
+  if coach.destination.key != from.destination.key {
+    "Coach {from.coach} now goes to {coach.destination.text}."
   } else if coach.is_locked {
     "Coach {from.coach} is locked."
   } else if not coach.vehicle.serves(from.need) {
@@ -118,7 +118,7 @@ fn shift(from: MeetingPoint, to: MeetingPoint) -> Text {
 pub fn MovedPoint.line(self) -> Text {
   now = if @now is some(location) { "go to {location.words()}" } else { "no meeting point" }
   was = if @was is some(location) { " Was {location.words()}." } else { "" }
-  "{@time} {@train}, {@need.label.lower_ascii()} for {@destination}: {now}.{was} {@why}"
+  "{@time} {@train}, {@need.label.lower_ascii()} for {@destination.text}: {now}.{was} {@why}"
 }
 
 // The rest is what the claims above mean.
@@ -128,7 +128,7 @@ spec fn gives(row: MovedPoint, shown: Location?, card: Card, point: MeetingPoint
   row.train == card.booked.train.id
     and row.time == clock_text(card.now.train.time)
     and row.need == point.need
-    and key_of(row.destination) == key_of(point.destination)
+    and row.destination.key == point.destination.key
     and shown is some(words)
     and words.platform == point.spot.platform
     and words.zone == point.spot.zone

@@ -1,9 +1,9 @@
 // The booked passengers and their places, in words for the staff who meet them.
 import fields
 import unicode
-import ../rules/assist { Name }
 import ../rules/clashes { clashes_with }
 import ../rules/clock { clock_text }
+import ../rules/name { Name }
 import ../rules/placing { Passenger }
 import ../rules/vehicle { Need }
 import ./lists { listed }
@@ -54,7 +54,8 @@ pub fn meeting(passenger: Passenger) -> Meeting {
 }
 
 fn why_not(passenger: Passenger) -> Text {
-  (need, destination) = (passenger.assist.need, passenger.assist.destination else "any portion")
+  (need, destination) =
+    (passenger.assist.need, passenger.assist.destination?.text else "any portion")
   match passenger.placing {
     :at(_) => ""
     :not_placed(:cancelled) => "The train is cancelled."
