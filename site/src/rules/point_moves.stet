@@ -33,11 +33,6 @@ fn replacement(from: MeetingPoint, now: [MeetingPoint]) -> MeetingPoint? {
 pub fn point_moves(known: [MeetingPoint], now: [MeetingPoint]) -> List<PointMove> {
   // A point is listed once if it's no longer right, and only then.
   claim result.map(move => move.from) == known.filter(point => not is_among_spec(point, now))
-  claim every point in known {
-    is_among_spec(point, now) or any move in result { move.from == point }
-  }
-
-  claim every move in result { known.has(move.from) and not is_among_spec(move.from, now) }
 
   // Nobody is sent to the wrong kind of door, or to a coach that's going somewhere else. Nobody is
   // told that there's nowhere to go when there is.

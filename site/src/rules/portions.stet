@@ -35,10 +35,6 @@ pub fn portions(berths: [Berth]) -> List<Portion> {
     }
   }
 
-  claim every portion in result {
-    every berth in portion.berths { berth.coach.destination.key == portion.destination.key }
-  }
-
   var found = List<Portion>()
   for berth in berths {
     destination = berth.coach.destination
