@@ -29,7 +29,11 @@ live store = storage.slot("platform-positions", Saved { sheets: example })
 
 pub live sheets = @store.value.sheets
 pub live conversion = convert(@sheets)
-pub live passengers = roster(@conversion.passengers())
+
+// Finding clashes is slow, and this step spares it when a keystroke leaves everyone where they
+// were.
+live passengers = @conversion.passengers()
+pub live assist_rows = roster(@passengers)
 
 // Each of these is worked out again only when its own input changes, so a keystroke doesn't convert
 // what staff were told.

@@ -8,8 +8,8 @@ import ./passengers { Marks, Whereabouts, Who }
 
 pub view Assists() {
   var chosen: Name? = none
-  live staff = staff_in(desk.passengers, @chosen)
-  live rows = rows_for(@chosen, desk.passengers)
+  live staff = staff_in(desk.assist_rows, @chosen)
+  live rows = rows_for(@chosen, desk.assist_rows)
 
   <section class="assists result-list">
     <header>

@@ -13,7 +13,7 @@ type Output = cards | moves | assists
 
 pub view Results() {
   var output = Output.cards
-  live trouble = warning(desk.passengers)
+  live trouble = warning(desk.assist_rows)
 
   <div class="results">
     <tabs.Tabs
@@ -36,7 +36,7 @@ pub view Results() {
           }
           :assists => {
             "Assists "
-            <span class="badge" class.danger={@trouble is not none}>"{desk.passengers.size}"</span>
+            <span class="badge" class.danger={@trouble is not none}>"{desk.assist_rows.size}"</span>
           }
         }
       }
@@ -81,7 +81,7 @@ view Cards() {
 view SteadyCard(card: Card) {
   live steady = card
   live known_points = desk.knowledge.points(card)
-  live passengers = desk.passengers.filter(row => row.train == card.id())
+  live passengers = desk.assist_rows.filter(row => row.train == card.id())
 
   <TrainCard card={@steady} known_points={@known_points} passengers={@passengers}/>
 }
