@@ -1,8 +1,34 @@
 // The page as a whole: its lists, its warnings, its toolbar and its layout.
 import test_tabs { css, open_tab }
-import ./supervisor { paste_over, show, start_again }
+import ./supervisor { on_card, paste_over, rewrite, show, start_again }
 
 with test_tabs
+
+test "the example in README.md runs as shown" {
+  tab = open_tab("/")
+  start_again(tab, "With no trains", "Erase")
+  rewrite(tab, :trains, "2D15 09:41 Dundee P3 east: R3")
+  expect on_card(tab, "2D15", "[data-need=wheelchair] .point") == ["Zone D at 102.5 m, coach 1"]
+  rewrite(tab, :messages, "2D15 arrives reversed")
+  expect on_card(tab, "2D15", ".changes li") == ["Reversed"]
+  expect on_card(tab, "2D15", ".needs :is(.point, .muted)")
+    == ["Zone B at 48.5 m, coach 1", "Zone D at 102.5 m, coach 3", "None on this train."]
+  expect on_card(tab, "2D15", ".announcement p") == [
+    "Platform 3 for the 09:41 to Dundee. It has 3 coaches. They are in reverse order.",
+    "Please wait in zones B to D.",
+    "For the wheelchair door, wait in zone B for coach 1. For bicycles, wait in zone D for coach 3.",
+  ]
+
+  show(tab, :moves)
+  expect tab.texts(css(".moved h2")) == ["2 meeting points have changed from the booked plan"]
+  tab.click("Copy the list")
+  expect (tab.copied() else "").lines() == [
+    "09:41 2D15, wheelchair door for Dundee: go to platform 3 zone B, coach 1 at 48.5 m. Was platform 3 zone D, coach 1 at 102.5 m. It's 54 m further west.",
+    "09:41 2D15, bicycle space for Dundee: go to platform 3 zone D, coach 3 at 102.5 m. Was platform 3 zone B, coach 3 at 48.5 m. It's 54 m further east.",
+  ]
+  tab.click("Staff have been told")
+  expect tab.texts(css(".moved h2")) == ["Nothing has changed since staff were last told"]
+}
 
 test "a message that isn't understood is shown beside the list and on its card" {
   tab = open_tab("/")

@@ -30,8 +30,7 @@ live store = storage.slot("platform-positions", Saved { sheets: example })
 pub live sheets = @store.value.sheets
 pub live conversion = convert(@sheets)
 
-// Finding clashes is slow, and this step spares it when a keystroke leaves everyone where they
-// were.
+// Finding clashes is slow, and this step spares it when a keystroke moves nobody.
 live passengers = @conversion.passengers()
 pub live assist_rows = roster(@passengers)
 
