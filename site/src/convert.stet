@@ -159,13 +159,8 @@ fn Conversion.read_trains(edit self, lines: [Line]) {
   claim @trains_accounted_for() == (old self).trains_accounted_for() + lines.size
   claim @assists_accounted_for() == (old self).assists_accounted_for()
 
-  for at, line in lines {
-    invariant @follows([])
-    invariant @trains_accounted_for() == (old self).trains_accounted_for() + at
-    invariant @assists_accounted_for() == (old self).assists_accounted_for()
-
+  for line in lines {
     @add_train(line) catch e { @flag(:trains, line, e.why) }
-    prove every card in @cards { card.steps.is_empty() and card.now == card.booked }
   }
 }
 

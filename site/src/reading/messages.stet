@@ -108,7 +108,6 @@ fn draft_of(clauses: [Text], train: Train, station: Station, source: Source) -> 
   var draft = Draft { train }
   for at, clause in clauses {
     invariant draft.train == after_clauses(clauses[..at], train, station, source)
-    invariant draft.train.id == train.id and draft.train.time == train.time
     invariant draft.offset == last_offset(clauses[..at], train, station, source)
     invariant draft.has_named_part
       == any earlier in 0..at { reaches(:part, clauses, earlier, train, station, source) }

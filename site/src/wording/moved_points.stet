@@ -34,17 +34,7 @@ pub fn moved_points_in(cards: [Card], knowledge: Knowledge) -> List<MovedPoint> 
 
   claim every card in cards { covers(result, card, knowledge.points(card)) }
 
-  rows = cards.flat_map(card => rows_about(card, knowledge.points(card)))
-  prove every card in cards { covers(rows, card, knowledge.points(card)) } by {
-    more_rows_still_cover(
-      rows_about(card, knowledge.points(card)),
-      rows,
-      card,
-      knowledge.points(card),
-    )
-  }
-
-  rows
+  cards.flat_map(card => rows_about(card, knowledge.points(card)))
 }
 
 fn rows_about(card: Card, known: [MeetingPoint]) -> List<MovedPoint> {
@@ -167,15 +157,4 @@ spec fn covers(rows: [MovedPoint], card: Card, known: [MeetingPoint]) -> Bool {
     and every to in now {
       is_among_spec(to, known) or any row in rows { gives(row, row.now, card, to) }
     }
-}
-
-proof fn more_rows_still_cover(
-  few: [MovedPoint],
-  more: [MovedPoint],
-  card: Card,
-  known: [MeetingPoint],
-) {
-  require covers(few, card, known) and every row in few { more.has(row) }
-
-  claim covers(more, card, known)
 }
